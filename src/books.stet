@@ -1,0 +1,26 @@
+// A book is one stream of events, with the settings that its analyst chose.
+import server/store
+import ./values { Name, Period }
+
+pub type BookId = distinct Int
+
+pub type HalfLife = Period where it > 0s
+
+// How a purchase is divided among the visits before it.
+pub data Lookback {
+  window: Period,       // How far back from a purchase a visit can be, and still earn.
+  repeat_gap: Period,   // Clicks on one campaign that are no further apart than this are one visit.
+  half_life: HalfLife,  // Under the recency model, a visit's weight halves in this time.
+}
+
+pub data Settings {
+  lookback: Lookback,
+  retention: Period,  // How long after a purchase it can be refunded.
+  lateness: Period,   // How far an event can be behind the newest one, and still be sure to count.
+}
+
+pub type Book { pub readonly name: Name, pub readonly settings: Settings }
+
+pub Book is store.Row
+
+pub fn Book.new(name: Name, settings: Settings) -> Book { Book { name, settings } }

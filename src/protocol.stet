@@ -1,0 +1,47 @@
+// Parses a line into a request. README.md describes the commands.
+import time
+import ./books { HalfLife, Lookback, Settings }
+import ./rejection { Rejection }
+import ./values { Name, Period }
+
+pub type Request = open(book: Name, settings: Settings?)
+
+pub fn parse(line: [u8]) -> Request {
+  text = line.utf8_lossy()
+  words = text.words().list()
+  match words[..] {
+    ["OPEN", book] => :open(parse_name(book), none)
+    ["OPEN", book, ..] => :open(parse_name(book), parse_settings(words[2..]))
+    ["OPEN", ..] => fail Rejection.args
+    else => fail Rejection.unknown
+  }
+}
+
+type Setting = window | repeat_gap | half_life | retention | lateness
+
+const day = 24h
+
+// Each word is a setting such as "window=30d". Only the window has no default.
+fn parse_settings(words: [Str]) -> Settings {
+  var given = Map<Setting, Period>()
+  for word in words {
+    (setting, period) = parse_setting(word) else fail Rejection.bad_setting
+    if given.has(setting) { fail Rejection.bad_setting }
+    given[setting] = period
+  }
+
+  window = given.get(:window) else fail Rejection.bad_setting
+  half_life = HalfLife.of(given.get(:half_life) else (day * 7)) else fail Rejection.bad_setting
+  Settings {
+    lookback: Lookback { window, repeat_gap: given.get(:repeat_gap) else 30m, half_life },
+    retention: given.get(:retention) else (day * 90),
+    lateness: given.get(:lateness) else day,
+  }
+}
+
+fn parse_setting(word: Str) -> (Setting, Period)? {
+  (name, value) = word.cut('=')
+  (try Setting.from_name(name), try Period.of(try time.parse_duration(try value)))
+}
+
+fn parse_name(word: Str) -> Name { Name.of(word) else fail Rejection.bad_name }

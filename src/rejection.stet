@@ -1,0 +1,12 @@
+// Why a request was refused. The client gets "ERR", the case's name and its message.
+pub table Rejection | message: Str {
+  unknown           | "there's no such command"
+  args              | "the command has too many or too few words"
+  bad_name          | "a name is 1 to 128 printable ASCII characters"
+  bad_setting       | "a setting is unknown, given twice or out of range, or the window is missing"
+  no_book           | "open a book, and give it a window if it's new"
+  conflict          | "that name is already in use, with other details"
+  too_long          | "the line is too long"
+  busy              | "the server has too many connections"
+  down              | "the server can't save, so connect later and send what got no reply again"
+}

@@ -1,0 +1,12 @@
+// The values that requests are made of. Each one's range is part of its type, so it's checked where
+// it's read from a request or from the disk.
+
+// The name of a book, a campaign, an order or a refund.
+pub type Name = Text where is_name(it)
+
+// A length of time that an analyst can choose, up to ten years.
+pub type Period = Duration where 0s <= it <= 87_600h
+
+fn is_name(text: Str) -> Bool {
+  1 <= text.size <= 128 and text.bytes.all(c => c is '!'..='~')
+}
