@@ -1,4 +1,4 @@
-// A book is one stream of events, with the settings that its analyst chose.
+// A book is one stream of a client's events, with the settings that its analyst chose.
 import server/store
 import ./values { Name, Period }
 
@@ -19,8 +19,14 @@ pub data Settings {
   lateness: Period,   // How far an event can be behind the newest one, and still be sure to count.
 }
 
-pub type Book { pub readonly name: Name, pub readonly settings: Settings }
+pub type Book {
+  pub readonly client: Text,
+  pub readonly name: Name,
+  pub readonly settings: Settings,
+}
 
 pub Book is store.Row
 
-pub fn Book.new(name: Name, settings: Settings) -> Book { Book { name, settings } }
+pub fn Book.new(client: Str, name: Name, settings: Settings) -> Book {
+  Book { client, name, settings }
+}

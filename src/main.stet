@@ -1,4 +1,4 @@
-// credit --listen HOST:PORT
+// TOKENS=client:token,… credit --listen HOST:PORT
 //
 // Divides each sale among the campaigns that led to it. README.md describes the protocol.
 // The data is kept in the folder that DATA names, or else in ./data.
@@ -7,6 +7,7 @@ import cli
 import net
 import system
 import tasks
+import server/config
 import server/listener
 import server/saved_state
 import ./state { database }
@@ -16,14 +17,14 @@ data Options is cli.Cli {
   listen: net.Address,  // where analysts connect
 }
 
-fn serve(options: Options) {
+fn serve(options: Options, tokens: config.Tokens) {
   address = options.listen
   has_listened = listener.serve(
     address.host,
     address.port,
     talk.options,
     port => Console.line("listening on {address.line_with_port(port)}"),
-    connection => talk.handle_connection(edit connection),
+    connection => talk.handle_connection(edit connection, tokens),
     talk.send_goodbye,
   )
   if not has_listened { tasks.quit(1) }
@@ -34,5 +35,6 @@ fn serve(options: Options) {
 fn main() {
   system.private_file_modes()  // so that this machine's other users can't read what it saves
   options = cli.read<Options>("credit")
-  with saved_state.Store = database.open() { database.upkeep().run(() => serve(options)) }
+  tokens = config.tokens_from_env("TOKENS")
+  with saved_state.Store = database.open() { database.upkeep().run(() => serve(options, tokens)) }
 }

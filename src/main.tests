@@ -4,7 +4,8 @@ import server/scenarios { checkpoint, power_loss, send_sigterm, start, write_byt
 with scenarios
 
 fn with_server(scenario: fn()) {
-  scenarios.run(main, settings: ["--listen", "127.0.0.1:8090"], scenario)
+  tokens = "TOKENS=acme:acme-0123456789abcdef,bolt:bolt-0123456789abcdef"
+  scenarios.run(main, settings: [tokens, "--listen", "127.0.0.1:8090"], scenario)
 }
 
 // Sends lines on the named connection, which stays open, and returns what comes back.
@@ -12,15 +13,49 @@ fn send(connection: Str, lines: Str) -> Text {
   write_bytes(connection, "{lines}\n", 10s).bytes().utf8_lossy().trim_end()
 }
 
+fn log_in(connection: Str, client: Str = "acme") {
+  expect send(connection, "LOGIN {client}-0123456789abcdef") == "OK client {client}"
+}
+
+test "nothing runs without a valid token, or after a second LOGIN" {
+  lines = each(
+    "LOGIN wrong",
+    "LOGIN",
+    "OPEN other window=1d",
+    "LOGIN acme-0123456789abcdef\nLOGIN bolt-0123456789abcdef",
+    "LOGIN acme-0123456789abcdef\nLOGIN",
+  )
+  with_server(() => {
+    reply = write_bytes("stranger", "{lines}\nOPEN shop window=1d\n", 1s)
+    expect reply.bytes().contains("ERR denied ")
+    expect reply.is_closed()
+
+    log_in("analyst")
+    expect send("analyst", "OPEN shop").starts_with("ERR no_book ")
+  })
+}
+
+test "a client can't open another's book" {
+  with_server(() => {
+    log_in("ann", "acme")
+    log_in("bo", "bolt")
+    expect send("ann", "OPEN shop window=30d").starts_with("OK ")
+    expect send("bo", "OPEN shop").starts_with("ERR no_book ")
+    expect send("bo", "OPEN shop window=7d").starts_with("OK book shop window=7d ")
+  })
+}
+
 test "a book keeps the settings that it was created with" {
   with_server(() => {
     opened = "OK book shop window=30d repeat_gap=30m half_life=7d retention=90d lateness=1d"
+    log_in("before")
     expect send("before", "OPEN shop").starts_with("ERR no_book ")
     expect send("before", "OPEN shop window=30d") == opened
     expect send("before", "OPEN shop window=7d").starts_with("ERR conflict ")
 
     power_loss()
     start([])
+    log_in("after")
     expect send("after", "OPEN shop") == opened
     expect send("after", "OPEN shop window=30d") == opened
   })
@@ -29,6 +64,8 @@ test "a book keeps the settings that it was created with" {
 test "a line that isn't a command, or is too long, closes the connection" {
   (line, reason) = each(("HELLO".repeat(1), "unknown"), ("x".repeat(1_025), "too_long"))
   with_server(() => {
+    log_in("analyst")
+    log_in("stranger")
     reply = write_bytes("stranger", "{line}\nOPEN shop window=1d\n", 1s)
     expect reply.bytes().starts_with("ERR {reason} ")
     expect reply.is_closed()
@@ -38,7 +75,7 @@ test "a line that isn't a command, or is too long, closes the connection" {
 
 test "a shutdown doesn't wait for an idle client" {
   with_server(() => {
-    expect send("analyst", "OPEN shop window=30d").starts_with("OK ")
+    log_in("analyst")
     since = checkpoint()
     send_sigterm()
     expect since.exit_codes() == [0]

@@ -4,14 +4,16 @@ import ./books { HalfLife, Lookback, Settings }
 import ./rejection { Rejection }
 import ./values { Name, Period }
 
-pub type Request = open(book: Name, settings: Settings?)
+pub type Request = login(token: Text) | open(book: Name, settings: Settings?)
 
 pub fn parse(line: [u8]) -> Request {
   text = line.utf8_lossy()
   words = text.words().list()
   match words[..] {
+    ["LOGIN", token] => :login(token)
     ["OPEN", book] => :open(parse_name(book), none)
     ["OPEN", book, ..] => :open(parse_name(book), parse_settings(words[2..]))
+    ["LOGIN", ..] => fail Rejection.denied
     ["OPEN", ..] => fail Rejection.args
     else => fail Rejection.unknown
   }

@@ -1,6 +1,7 @@
 // Why a request was refused. The client gets "ERR", the case's name and its message.
 pub table Rejection | message: Str {
   unknown           | "there's no such command"
+  denied            | "log in once, on the first line, with a valid token"
   args              | "the command has too many or too few words"
   bad_name          | "a name is 1 to 128 printable ASCII characters"
   bad_setting       | "a setting is unknown, given twice or out of range, or the window is missing"

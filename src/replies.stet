@@ -5,6 +5,8 @@ import ./rejection { Rejection }
 
 pub fn rejected(reason: Rejection) -> Text { "ERR {reason.name} {reason.message}\n" }
 
+pub fn logged_in(client: Str) -> Text { "OK client {client}\n" }
+
 pub fn opened(book: Book) -> Text {
   settings = book.settings
   words = [

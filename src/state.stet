@@ -5,10 +5,10 @@ import ./books { Book, BookId, Settings }
 import ./rejection { Rejection }
 import ./values { Name }
 
-data BookIndexes { name: store.Index<Text> }
+data BookIndexes { name: store.Index<(Text, Text)> }
 
 BookIndexes is store.Indexes<BookId, Book> {
-  fn add_keys(edit self, _id: BookId, row: Book) { @name.add_unique(row.name) }
+  fn add_keys(edit self, _id: BookId, row: Book) { @name.add_unique((row.client, row.name)) }
 }
 
 pub type State {
@@ -24,9 +24,10 @@ pub State is saved_state.Stored {
   fn rules(_before: State, _after: State, edit _tx: saved_state.Tx) {}
 }
 
-// Finds a book, or creates it if it's new and has settings. A book's settings never change.
-pub fn State.open_book(edit self, name: Name, settings: Settings?) -> BookId {
-  if @books.find(it => it.name, name) is some((id, found)) {
+// Finds a client's book, or creates it if it's new and has settings. A book's settings never
+// change.
+pub fn State.open_book(edit self, client: Str, name: Name, settings: Settings?) -> BookId {
+  if @books.find(it => it.name, (client, name)) is some((id, found)) {
     if settings is some(chosen) and chosen != found.settings { fail Rejection.conflict }
     return id
   }
@@ -34,7 +35,7 @@ pub fn State.open_book(edit self, name: Name, settings: Settings?) -> BookId {
   chosen = settings else fail Rejection.no_book
   @books_created += 1
   id = BookId(@books_created)
-  @books.insert(id, Book(name, chosen))
+  @books.insert(id, Book(client, name, chosen))
   id
 }
 

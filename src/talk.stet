@@ -1,6 +1,8 @@
 // Handles one connection. A write gets its reply only once it's on disk.
 import error
 import net
+import server/auth_throttle
+import server/config
 import server/listener
 import server/rules
 import ./protocol
@@ -16,14 +18,16 @@ pub const options: listener.Options = listener.Options {
   shutdown_timeout: 4s,
 }
 
-pub fn handle_connection(edit connection: listener.Connection) {
+pub fn handle_connection(edit connection: listener.Connection, tokens: config.Tokens) {
+  client = log_in(edit connection, tokens) else return connection.send(replies.rejected(:denied))
   loop {
-    connection.mark_idle()  // A shutdown doesn't wait for a connection that is between requests.
-    line = connection.read_line(max_line_size)
-    reply = respond(line) catch e {
+    line = next_line(edit connection)
+    reply = respond(client, line) catch e {
       match e {
         // The client may be speaking another protocol, so its later lines mustn't run as commands.
         Rejection(:unknown) => return connection.send(replies.rejected(:unknown))
+        // After a second LOGIN, the lines that follow were meant for another client's books.
+        Rejection(:denied) => return connection.send(replies.rejected(:denied))
         Rejection(reason) => replies.rejected(reason)
         error.Error(failure) => {
           Log.line("can't save a change: {failure}")
@@ -36,10 +40,27 @@ pub fn handle_connection(edit connection: listener.Connection) {
   }
 }
 
-fn respond(line: [u8]) -> Text {
+fn next_line(edit connection: listener.Connection) -> List<u8> {
+  connection.mark_idle()  // A shutdown doesn't wait for a connection that is between requests.
+  connection.read_line(max_line_size)
+}
+
+// Returns the name of the agency's client whose token is on the first line.
+fn log_in(edit connection: listener.Connection, tokens: config.Tokens) -> Text? {
+  line = next_line(edit connection)
+  request = protocol.parse(line) catch _ { return none }
+  :login(token) = request else return none
+  :valid(client) =
+    auth_throttle.verify_token_text(connection.socket, token, tokens) else return none
+  connection.send(replies.logged_in(client))
+  client
+}
+
+fn respond(client: Str, line: [u8]) -> Text {
   match protocol.parse(line) {
+    :login(_) => fail Rejection.denied
     :open(name, settings) => database.change(rules.no_caller(), (state, _) => {
-      id = state.open_book(name, settings)
+      id = state.open_book(client, name, settings)
       replies.opened(state.book(id))
     })
   }
