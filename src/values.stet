@@ -1,6 +1,11 @@
 // The values that requests are made of. Each one's range is part of its type, so it's checked where
 // it's read from a request or from the disk.
 
+pub const max_cents = 1_000_000_000_000
+
+// The value of a purchase or a refund.
+pub type Cents = Int where 0 <= it <= max_cents
+
 // The name of a book, a campaign, an order or a refund.
 pub type Name = Text where is_name(it)
 
