@@ -1,0 +1,129 @@
+// The four models, which decide how much of a purchase each campaign earned.
+import ./books { HalfLife, Lookback }
+import ./splits { Credit, Model, Share, Split }
+import ./values { Cents, Name }
+
+pub data Visit { at: Moment, campaign: Name }
+
+// Both ends of the window are inside it.
+spec fn can_earn(visit: Visit, purchased_at: Moment, window: Duration) -> Bool {
+  visit.at <= purchased_at and purchased_at - visit.at <= window
+}
+
+spec fn rewards_ends(share: Share, visits: [Visit], reward: Int) -> Bool {
+  visits.size > 0
+    and share.credit.first == (if share.campaign == visits[0].campaign { reward } else { 0 })
+    and share.credit.last
+      == (if share.campaign == visits[visits.size - 1].campaign { reward } else { 0 })
+}
+
+// Divides a purchase among the campaigns in its visitor's trail, which has the oldest visit first.
+pub fn attribute(trail: [Visit], purchased_at: Moment, cents: Cents, lookback: Lookback) -> Split {
+  claim result.cents == cents
+
+  // A campaign has a share only if it has a visit in the window, and then it always has one.
+  claim every share in result.shares {
+    any visit in trail {
+      visit.campaign == share.campaign and can_earn(visit, purchased_at, lookback.window)
+    }
+  }
+
+  claim every visit in trail {
+    if can_earn(visit, purchased_at, lookback.window) {
+      any share in result.shares { share.campaign == visit.campaign }
+    }
+  }
+
+  // The first and the last visit in the window each get the whole sale, under their own models.
+  spec earning = trail.filter(visit => can_earn(visit, purchased_at, lookback.window))
+  claim every share in result.shares { rewards_ends(share, earning, cents) }
+
+  clicks = trail.filter(visit => purchased_at - lookback.window <= visit.at <= purchased_at)
+  visits = collapse(clicks, lookback.repeat_gap)
+  splits.divide(cents, weigh(visits, lookback.half_life))
+}
+
+// A visit after the purchase or outside the window changes no share, even its own campaign's.
+pub proof fn other_visits_earn_nothing(
+  earlier: [Visit],
+  visit: Visit,
+  later: [Visit],
+  purchased_at: Moment,
+  cents: Cents,
+  lookback: Lookback,
+) {
+  require not can_earn(visit, purchased_at, lookback.window)
+  require earlier.size + later.size < 1 << 48  // No list is longer than this.
+  claim attribute(earlier + [visit] + later, purchased_at, cents, lookback)
+    == attribute(earlier + later, purchased_at, cents, lookback)
+}
+
+// A run of clicks on one campaign, each within `gap` of the one before, becomes its last click.
+fn collapse(clicks: [Visit], gap: Duration) -> List<Visit> {
+  claim every visit in result { clicks.has(visit) }
+  claim every click in clicks { result.any(visit => visit.campaign == click.campaign) }
+  claim result.first()?.campaign == clicks.first()?.campaign and result.last() == clicks.last()
+
+  var visits = List<Visit>()
+  for click in clicks {
+    if visits.last() is some(last)
+        and last.campaign == click.campaign
+        and click.at - last.at <= gap {
+      visits[visits.size - 1] = click
+    } else {
+      visits.push(click)
+    }
+  }
+
+  visits
+}
+
+// Returns each campaign's weight under each model, in the order of their first visits.
+fn weigh(visits: [Visit], half_life: HalfLife) -> List<Share> {
+  claim result.is_empty() or splits.can_divide(result)
+  claim every weight in result { visits.any(visit => visit.campaign == weight.campaign) }
+  claim every visit in visits { result.any(weight => weight.campaign == visit.campaign) }
+  claim every weight in result { rewards_ends(weight, visits, 1) }
+  claim result.is_empty()
+    or (splits.total(result, :first) == 1 and splits.total(result, :last) == 1)
+
+  newest = visits.last() else return []
+  var weights = Map<Name, Credit>()
+  for i, visit in visits {
+    invariant weights.values().sum(credit => credit.first) == min(i, 1)
+    invariant weights.values().sum(credit => credit.last) == if i == visits.size { 1 } else { 0 }
+    invariant weights.values().sum(credit => credit.equal) == i
+    invariant weights.values().sum(credit => credit.recency) >= i
+    invariant every campaign, credit in weights {
+      credit.first == (if campaign == visits[0].campaign { 1 } else { 0 })
+        and credit.last == (if i == visits.size and campaign == newest.campaign { 1 } else { 0 })
+        and credit.equal >= 0
+        and credit.recency >= 0
+    }
+
+    invariant every done in visits[..i] { weights.has(done.campaign) }
+
+    weight = Credit {
+      first: if i == 0 { 1 } else { 0 },
+      last: if i == visits.size - 1 { 1 } else { 0 },
+      equal: 1,
+      recency: recency_weight(newest.at - visit.at, half_life),
+    }
+
+    weights[visit.campaign] = weight.plus(weights.get(visit.campaign) else Credit {})
+  }
+
+  weights.map((campaign, credit) => Share { campaign, credit })
+}
+
+// A thousand times the largest sale, so that rounding a weight costs a small fraction of a cent.
+const full_weight = 1 << 50
+
+// The age is counted from the newest visit, and not from the purchase. That gives the same
+// proportions, and keeps them precise when every visit is many half-lives old.
+fn recency_weight(age: Duration, half_life: HalfLife) -> Int {
+  claim 1 <= result <= full_weight
+
+  half_lives = age.float_seconds() / half_life.float_seconds()
+  (F64(full_weight) * (-half_lives).exp2()).to_int_clamped(1, full_weight)
+}

@@ -1,0 +1,46 @@
+const lookback: Lookback = Lookback { window: 100m, repeat_gap: 5m, half_life: 10m }
+
+fn minute(number: Int) -> Moment { Moment.epoch() + 1m * number }
+
+// Divides 700 cents that were spent at minute 200. Each share is "campaign first last equal
+// recency".
+fn shares(trail: [(Int, Name)], chosen: Lookback = lookback) -> List<Text> {
+  visits = trail.map(((number, campaign)) => Visit { at: minute(number), campaign })
+  attribute(visits, minute(200), 700, chosen).shares.map(share => {
+    credit = share.credit
+    "{share.campaign} {credit.first} {credit.last} {credit.equal} {credit.recency}"
+  })
+}
+
+test "each model divides the sale in its own way" {
+  expect shares([(170, "a"), (180, "b"), (190, "c")])
+    == ["a 700 0 234 100", "b 0 0 233 200", "c 0 700 233 400"]
+}
+
+test "the window includes both of its ends, and nothing beyond them" {
+  expect shares([]).is_empty()
+  expect shares([(99, "early"), (201, "late")]).is_empty()
+  expect shares([(99, "early"), (100, "a"), (200, "b"), (201, "late")])
+    == ["a 700 0 350 1", "b 0 700 350 699"]
+}
+
+test "a run of clicks is one visit, at the time of its last click" {
+  expect shares([(170, "a"), (175, "a"), (180, "a"), (190, "b")])
+    == ["a 700 0 350 233", "b 0 700 350 467"]
+}
+
+test "a click after a longer gap, or after another campaign, is a new visit" {
+  expect shares([(170, "a"), (180, "a"), (190, "b")]) == ["a 700 0 467 300", "b 0 700 233 400"]
+  expect shares([(188, "a"), (189, "b"), (190, "a")]) == ["a 700 700 467 467", "b 0 0 233 233"]
+}
+
+test "a repeat after the purchase doesn't take the visit out of the window" {
+  expect shares([(199, "a"), (201, "a")]) == ["a 700 700 700 700"]
+}
+
+test "recency works when visits are very many half-lives old" {
+  expect shares([(100, "a"), (101, "b")], Lookback { ..lookback, half_life: 30s })
+    == ["a 700 0 350 140", "b 0 700 350 560"]
+  expect shares([(100, "a"), (101, "b")], Lookback { ..lookback, half_life: 1us })
+    == ["a 700 0 350 0", "b 0 700 350 700"]
+}
