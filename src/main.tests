@@ -17,6 +17,19 @@ fn log_in(connection: Str, client: Str = "acme") {
   expect send(connection, "LOGIN {client}-0123456789abcdef") == "OK client {client}"
 }
 
+fn open_shop(connection: Str, client: Str = "acme") {
+  log_in(connection, client)
+  expect send(connection, "OPEN shop window=30d").starts_with("OK book shop ")
+}
+
+const noon = "2020-01-02T12:00:00Z"
+const visit = "VISIT 2020-01-01T12:00:00Z 7 search"
+const purchase = "PURCHASE 2020-01-02T12:00:00Z 7 A-1 900"
+
+fn search_earns(cents: Int) -> Text {
+  "CAMPAIGN search first={cents} last={cents} equal={cents} recency={cents}\nUNCLAIMED 0"
+}
+
 test "nothing runs without a valid token, or after a second LOGIN" {
   lines = each(
     "LOGIN wrong",
@@ -58,6 +71,28 @@ test "a book keeps the settings that it was created with" {
     log_in("after")
     expect send("after", "OPEN shop") == opened
     expect send("after", "OPEN shop window=30d") == opened
+  })
+}
+
+test "events after a rejected OPEN don't go into the book before it" {
+  rejected = each("OPEN other", "OPEN other window=soon", "OPEN", " OPEN shop window=2d")
+  with_server(() => {
+    open_shop("analyst")
+    expect send("analyst", rejected).starts_with("ERR ")
+    expect send("analyst", visit).starts_with("ERR no_book ")
+  })
+}
+
+test "confirmed events survive a power failure" {
+  with_server(() => {
+    open_shop("before")
+    expect send("before", "{visit}\n{purchase}") == "OK\n{search_earns(900)}\nOK sale A-1 900"
+
+    power_loss()
+    start([])
+    open_shop("after")
+    expect send("after", purchase) == "{search_earns(900)}\nOK sale A-1 900 repeat"
+    expect send("after", "PURCHASE {noon} 7 A-2 5") == "{search_earns(5)}\nOK sale A-2 5"
   })
 }
 

@@ -1,10 +1,14 @@
 // Parses a line into a request. README.md describes the commands.
 import time
+import ./attribution { Visit }
 import ./books { HalfLife, Lookback, Settings }
 import ./rejection { Rejection }
-import ./values { Name, Period }
+import ./sales { Purchase }
+import ./values { Cents, Name, Period, Visitor }
 
-pub type Request = login(token: Text) | open(book: Name, settings: Settings?)
+pub type Request = login(token: Text) | open(book: Name, settings: Settings?) | event(Event)
+
+pub type Event = visit(visitor: Visitor, visit: Visit) | purchase(order: Name, purchase: Purchase)
 
 pub fn parse(line: [u8]) -> Request {
   text = line.utf8_lossy()
@@ -13,11 +17,27 @@ pub fn parse(line: [u8]) -> Request {
     ["LOGIN", token] => :login(token)
     ["OPEN", book] => :open(parse_name(book), none)
     ["OPEN", book, ..] => :open(parse_name(book), parse_settings(words[2..]))
+    ["VISIT", at, visitor, campaign] => {
+      visit = Visit { at: parse_time(at), campaign: parse_name(campaign) }
+      :event(:visit(parse_visitor(visitor), visit))
+    }
+    ["PURCHASE", at, visitor, order, cents] => {
+      purchase = Purchase {
+        at: parse_time(at),
+        visitor: parse_visitor(visitor),
+        cents: parse_cents(cents),
+      }
+
+      :event(:purchase(parse_name(order), purchase))
+    }
     ["LOGIN", ..] => fail Rejection.denied
-    ["OPEN", ..] => fail Rejection.args
+    ["OPEN" | "VISIT" | "PURCHASE", ..] => fail Rejection.args
     else => fail Rejection.unknown
   }
 }
+
+// True of any OPEN, even one that doesn't parse.
+pub fn is_open(line: [u8]) -> Bool { line.words().first() is some(word) and word == "OPEN" }
 
 type Setting = window | repeat_gap | half_life | retention | lateness
 
@@ -47,3 +67,13 @@ fn parse_setting(word: Str) -> (Setting, Period)? {
 }
 
 fn parse_name(word: Str) -> Name { Name.of(word) else fail Rejection.bad_name }
+
+fn parse_time(word: Str) -> Moment { time.parse(word) else fail Rejection.bad_time }
+
+fn parse_visitor(word: Str) -> Visitor { Visitor(word.to_u64() else fail Rejection.bad_visitor) }
+
+fn parse_cents(word: Str) -> Cents {
+  cents = word.parse_digits(10) else fail Rejection.bad_amount
+  if not (1 <= cents <= values.max_cents) { fail Rejection.bad_amount }
+  cents
+}

@@ -4,6 +4,9 @@ pub table Rejection | message: Str {
   denied            | "log in once, on the first line, with a valid token"
   args              | "the command has too many or too few words"
   bad_name          | "a name is 1 to 128 printable ASCII characters"
+  bad_time          | "a time looks like 2027-01-08T09:30:00Z"
+  bad_visitor       | "a visitor is a whole number from 0 to 18446744073709551615"
+  bad_amount        | "an amount is a whole number of cents from 1 to 1000000000000"
   bad_setting       | "a setting is unknown, given twice or out of range, or the window is missing"
   no_book           | "open a book, and give it a window if it's new"
   conflict          | "that name is already in use, with other details"

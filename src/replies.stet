@@ -2,6 +2,10 @@
 import time
 import ./books { Book }
 import ./rejection { Rejection }
+import ./sales { Receipt }
+import ./splits { Model, Share }
+
+pub const ok = "OK\n"
 
 pub fn rejected(reason: Rejection) -> Text { "ERR {reason.name} {reason.message}\n" }
 
@@ -17,6 +21,25 @@ pub fn opened(book: Book) -> Text {
     "lateness={period(settings.lateness)}",
   ]
   "OK book {book.name} {words.join(" ")}\n"
+}
+
+pub fn sold(order: Str, receipt: Receipt) -> Text { acknowledged("sale {order}", receipt) }
+
+fn acknowledged(subject: Str, receipt: Receipt) -> Text {
+  split = receipt.split
+  mark = if receipt.is_repeat { " repeat" } else { "" }
+  "{side_by_side(split.shares, split.unclaimed())}OK {subject} {split.cents}{mark}\n"
+}
+
+fn side_by_side(shares: [Share], unclaimed: Int) -> Text {
+  var text = ""
+  for share in shares {
+    text.add("CAMPAIGN {share.campaign}")
+    for model in Model.all { text.add(" {model.name}={share.credit.under(model)}") }
+    text.push('\n')
+  }
+
+  text + "UNCLAIMED {unclaimed}\n"
 }
 
 fn period(length: Duration) -> Text {

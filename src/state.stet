@@ -1,9 +1,11 @@
 // The stored data, and the rules that every change to it has to follow.
 import server/saved_state
 import server/store
+import ./attribution { Visit }
 import ./books { Book, BookId, Settings }
 import ./rejection { Rejection }
-import ./values { Name }
+import ./sales { Purchase, Receipt, Sale }
+import ./values { Name, Visitor }
 
 data BookIndexes { name: store.Index<(Text, Text)> }
 
@@ -11,18 +13,31 @@ BookIndexes is store.Indexes<BookId, Book> {
   fn add_keys(edit self, _id: BookId, row: Book) { @name.add_unique((row.client, row.name)) }
 }
 
+// A click is all key, so one that's sent twice is kept once. A visitor's clicks sort by time, and
+// then by campaign.
+type ClickKey = (BookId, Visitor, Moment, Name)
+data Click {}
+
+type SaleKey = (BookId, Name)
+
 pub type State {
   books: store.Table<BookId, Book, store.InMemory, BookIndexes> = store.Table(),
   books_created: Int = 0,
+  clicks: store.Table<ClickKey, Click> = store.Table(),
+  sales: store.Table<SaleKey, Sale> = store.Table(),
 }
 
 pub State is store.Tables
 
 pub const database = saved_state.Database<State>.new()
 
+pub fn State.new() -> State { State {} }
+
 pub State is saved_state.Stored {
   fn rules(_before: State, _after: State, edit _tx: saved_state.Tx) {}
 }
+
+// ## Books
 
 // Finds a client's book, or creates it if it's new and has settings. A book's settings never
 // change.
@@ -40,3 +55,30 @@ pub fn State.open_book(edit self, client: Str, name: Name, settings: Settings?) 
 }
 
 pub fn State.book(self, id: BookId) -> Book { @books.get(id) else fail Rejection.no_book }
+
+// ## Events
+
+pub fn State.record_visit(edit self, id: BookId, visitor: Visitor, visit: Visit) {
+  claim if fails { identical(self, old self) }
+
+  _ = @book(id)
+  @clicks.put((id, visitor, visit.at, visit.campaign), Click {})
+}
+
+pub fn State.record_purchase(edit self, id: BookId, order: Name, purchase: Purchase) -> Receipt {
+  claim if fails or result.is_repeat { identical(self, old self) }
+
+  book = @book(id)
+  if @sales.get((id, order)) is some(earlier) {
+    if earlier.purchase != purchase { fail Rejection.conflict }
+    return Receipt { split: earlier.original, is_repeat: true }
+  }
+
+  sale = Sale(purchase, @trail(id, purchase.visitor), book.settings.lookback)
+  @sales.insert((id, order), sale)
+  Receipt { split: sale.original, is_repeat: false }
+}
+
+fn State.trail(self, id: BookId, visitor: Visitor) -> List<Visit> {
+  @clicks.all().under((id, visitor)).keys().map(((_, _, at, campaign)) => Visit { at, campaign })
+}

@@ -5,6 +5,8 @@ import server/auth_throttle
 import server/config
 import server/listener
 import server/rules
+import ./books { BookId }
+import ./events
 import ./protocol
 import ./rejection { Rejection }
 import ./replies
@@ -18,11 +20,15 @@ pub const options: listener.Options = listener.Options {
   shutdown_timeout: 4s,
 }
 
+// A book's id comes only from opening it as this client, so a session can't reach another's.
+type Session { client: Text, book: BookId? = none }
+
 pub fn handle_connection(edit connection: listener.Connection, tokens: config.Tokens) {
   client = log_in(edit connection, tokens) else return connection.send(replies.rejected(:denied))
+  var session = Session { client }
   loop {
     line = next_line(edit connection)
-    reply = respond(client, line) catch e {
+    reply = respond(edit session, line) catch e {
       match e {
         // The client may be speaking another protocol, so its later lines mustn't run as commands.
         Rejection(:unknown) => return connection.send(replies.rejected(:unknown))
@@ -56,13 +62,26 @@ fn log_in(edit connection: listener.Connection, tokens: config.Tokens) -> Text? 
   client
 }
 
-fn respond(client: Str, line: [u8]) -> Text {
+fn respond(edit session: Session, line: [u8]) -> Text {
+  // Even an OPEN that's rejected leaves the last book, since the events after it aren't for that
+  // one.
+  if protocol.is_open(line) { session.book = none }
+
   match protocol.parse(line) {
     :login(_) => fail Rejection.denied
-    :open(name, settings) => database.change(rules.no_caller(), (state, _) => {
-      id = state.open_book(client, name, settings)
-      replies.opened(state.book(id))
-    })
+    :open(name, settings) => {
+      (id, book) = database.change(rules.no_caller(), (state, _) => {
+        opened = state.open_book(session.client, name, settings)
+        (opened, state.book(opened))
+      })
+
+      session.book = id
+      replies.opened(book)
+    }
+    :event(event) => {
+      id = session.book else fail Rejection.no_book
+      database.change(rules.no_caller(), (state, _) => events.apply(edit state, id, event))
+    }
   }
 }
 

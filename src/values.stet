@@ -6,6 +6,9 @@ pub const max_cents = 1_000_000_000_000
 // The value of a purchase or a refund.
 pub type Cents = Int where 0 <= it <= max_cents
 
+// An anonymous number, which ties a purchase to the visits before it.
+pub type Visitor = distinct u64
+
 // The name of a book, a campaign, an order or a refund.
 pub type Name = Text where is_name(it)
 
