@@ -1,5 +1,7 @@
 // A book is one stream of a client's events, with the settings that its analyst chose.
 import server/store
+import ./rejection { Rejection }
+import ./splits { Split }
 import ./values { Name, Period }
 
 pub type BookId = distinct Int
@@ -23,10 +25,18 @@ pub type Book {
   pub readonly client: Text,
   pub readonly name: Name,
   pub readonly settings: Settings,
+  pub readonly sold: Int = 0,       // The value of every sale since the book was created.
+  pub readonly unclaimed: Int = 0,  // The part of that which no campaign earned.
 }
 
 pub Book is store.Row
 
 pub fn Book.new(client: Str, name: Name, settings: Settings) -> Book {
   Book { client, name, settings }
+}
+
+// No other total can be more than `sold`, so this is the only one that's tested for room.
+pub fn Book.add_sale(edit self, split: Split) {
+  @sold = @sold.checked_add(split.cents) else fail Rejection.total_too_large
+  @unclaimed += split.unclaimed()
 }

@@ -23,6 +23,10 @@ fn Stream.accept(edit self, lines: [Str]) {
   for line in lines { expect not @send(line).starts_with("ERR") }
 }
 
+fn Stream.flush(self) -> Text {
+  replies.flushed(@state.book(@id), @state.campaign_totals(@id)).trim_end()
+}
+
 test "a purchase is divided among its own visitor's visits, in order of their times" {
   var stream = Stream("window=2h half_life=1h")
   stream.accept([
@@ -57,4 +61,24 @@ test "a purchase that's sent again keeps its shares, and another can't take its 
   for other in ["@01T11 7 A-1 500", "@01T10 8 A-1 500", "@01T10 7 A-1 501"] {
     expect stream.send("PURCHASE {other}").starts_with("ERR conflict ")
   }
+}
+
+test "a flush adds up every sale once, and lists campaigns that earned nothing" {
+  var stream = Stream("window=1d half_life=1h")
+  stream.accept([
+    "VISIT @01T08 7 search",
+    "PURCHASE @01T08 7 A-1 100",
+    "VISIT @01T09 7 email",
+    "VISIT @01T09 8 banner",
+    "PURCHASE @01T10 7 A-2 30",
+    "PURCHASE @01T10 7 A-2 30",
+    "PURCHASE @01T10 9 A-3 5",
+  ])
+  expect stream.flush() == """
+    CAMPAIGN banner first=0 last=0 equal=0 recency=0
+    CAMPAIGN email first=0 last=30 equal=15 recency=20
+    CAMPAIGN search first=130 last=100 equal=115 recency=110
+    UNCLAIMED 5
+    OK sold=135
+    """
 }

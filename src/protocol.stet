@@ -6,7 +6,7 @@ import ./rejection { Rejection }
 import ./sales { Purchase }
 import ./values { Cents, Name, Period, Visitor }
 
-pub type Request = login(token: Text) | open(book: Name, settings: Settings?) | event(Event)
+pub type Request = login(token: Text) | open(book: Name, settings: Settings?) | event(Event) | flush
 
 pub type Event = visit(visitor: Visitor, visit: Visit) | purchase(order: Name, purchase: Purchase)
 
@@ -30,8 +30,9 @@ pub fn parse(line: [u8]) -> Request {
 
       :event(:purchase(parse_name(order), purchase))
     }
+    ["FLUSH"] => :flush
     ["LOGIN", ..] => fail Rejection.denied
-    ["OPEN" | "VISIT" | "PURCHASE", ..] => fail Rejection.args
+    ["OPEN" | "VISIT" | "PURCHASE" | "FLUSH", ..] => fail Rejection.args
     else => fail Rejection.unknown
   }
 }

@@ -10,6 +10,7 @@ pub table Rejection | message: Str {
   bad_setting       | "a setting is unknown, given twice or out of range, or the window is missing"
   no_book           | "open a book, and give it a window if it's new"
   conflict          | "that name is already in use, with other details"
+  total_too_large   | "the book's sales would pass 9223372036854775807 cents"
   too_long          | "the line is too long"
   busy              | "the server has too many connections"
   down              | "the server can't save, so connect later and send what got no reply again"

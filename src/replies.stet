@@ -25,6 +25,10 @@ pub fn opened(book: Book) -> Text {
 
 pub fn sold(order: Str, receipt: Receipt) -> Text { acknowledged("sale {order}", receipt) }
 
+pub fn flushed(book: Book, totals: [Share]) -> Text {
+  "{side_by_side(totals, book.unclaimed)}OK sold={book.sold}\n"
+}
+
 fn acknowledged(subject: Str, receipt: Receipt) -> Text {
   split = receipt.split
   mark = if receipt.is_repeat { " repeat" } else { "" }

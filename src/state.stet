@@ -5,6 +5,7 @@ import ./attribution { Visit }
 import ./books { Book, BookId, Settings }
 import ./rejection { Rejection }
 import ./sales { Purchase, Receipt, Sale }
+import ./splits { Credit, Model, Share }
 import ./values { Name, Visitor }
 
 data BookIndexes { name: store.Index<(Text, Text)> }
@@ -20,11 +21,15 @@ data Click {}
 
 type SaleKey = (BookId, Name)
 
+// What a campaign has earned. It has a total from its first visit on, even if it earns nothing.
+data Total { book: BookId, credit: Credit = Credit {} }
+
 pub type State {
   books: store.Table<BookId, Book, store.InMemory, BookIndexes> = store.Table(),
   books_created: Int = 0,
   clicks: store.Table<ClickKey, Click> = store.Table(),
   sales: store.Table<SaleKey, Sale> = store.Table(),
+  totals: store.Table<(BookId, Name), Total> = store.Table(),
 }
 
 pub State is store.Tables
@@ -34,7 +39,23 @@ pub const database = saved_state.Database<State>.new()
 pub fn State.new() -> State { State {} }
 
 pub State is saved_state.Stored {
-  fn rules(_before: State, _after: State, edit _tx: saved_state.Tx) {}
+  // This runs after every change, and nothing is saved if a rule is broken.
+  fn rules(before: State, after: State, edit tx: saved_state.Tx) {
+    totals_add_up = Model.all.all(
+      model => after.totals.totals_match(
+        before.totals,
+        key: total => total.book,
+        amount: total => total.credit.under(model),
+        totals: after.books,
+        totals_before: before.books,
+        total: book => book.sold - book.unclaimed,
+      )
+    )
+    tx.guard_rule(
+      "under each model, the campaigns' totals add up to the claimed sales",
+      totals_add_up,
+    )
+  }
 }
 
 // ## Books
@@ -63,22 +84,51 @@ pub fn State.record_visit(edit self, id: BookId, visitor: Visitor, visit: Visit)
 
   _ = @book(id)
   @clicks.put((id, visitor, visit.at, visit.campaign), Click {})
+  if not @totals.has((id, visit.campaign)) {
+    @totals.insert((id, visit.campaign), Total { book: id })
+  }
 }
 
 pub fn State.record_purchase(edit self, id: BookId, order: Name, purchase: Purchase) -> Receipt {
   claim if fails or result.is_repeat { identical(self, old self) }
 
-  book = @book(id)
+  var book = @book(id)
   if @sales.get((id, order)) is some(earlier) {
     if earlier.purchase != purchase { fail Rejection.conflict }
     return Receipt { split: earlier.original, is_repeat: true }
   }
 
   sale = Sale(purchase, @trail(id, purchase.visitor), book.settings.lookback)
+  book.add_sale(sale.original)
+
+  @books.put(id, book)
   @sales.insert((id, order), sale)
+  @update_totals(id, sale.original.shares, (total, share) => total.plus(share))
   Receipt { split: sale.original, is_repeat: false }
 }
 
 fn State.trail(self, id: BookId, visitor: Visitor) -> List<Visit> {
   @clicks.all().under((id, visitor)).keys().map(((_, _, at, campaign)) => Visit { at, campaign })
+}
+
+// ## Totals
+
+fn State.update_totals(
+  edit self,
+  id: BookId,
+  shares: [Share],
+  combine: fn(Credit, Credit) -> Credit,
+) {
+  for share in shares {
+    has_total = @totals.update((id, share.campaign), total => {
+      total.credit = combine(total.credit, share.credit)
+    })
+
+    if not has_total { panic("a campaign has a total from its first visit on") }
+  }
+}
+
+// These are in order of their campaigns' names.
+pub fn State.campaign_totals(self, id: BookId) -> List<Share> {
+  @totals.all().under(id).map(row => Share { campaign: row.key().1, credit: row.value().credit })
 }

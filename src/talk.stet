@@ -82,6 +82,11 @@ fn respond(edit session: Session, line: [u8]) -> Text {
       id = session.book else fail Rejection.no_book
       database.change(rules.no_caller(), (state, _) => events.apply(edit state, id, event))
     }
+    :flush => {
+      id = session.book else fail Rejection.no_book
+      saved = database.state()
+      replies.flushed(saved.book(id), saved.campaign_totals(id))
+    }
   }
 }
 
