@@ -26,7 +26,8 @@ pub type Book {
   pub readonly name: Name,
   pub readonly settings: Settings,
   pub readonly sold: Int = 0,       // The value of every sale since the book was created.
-  pub readonly unclaimed: Int = 0,  // The part of that which no campaign earned.
+  pub readonly refunded: Int = 0,   // The value of every refund.
+  pub readonly unclaimed: Int = 0,  // The sales that no campaign earned, less their refunds.
 }
 
 pub Book is store.Row
@@ -40,3 +41,10 @@ pub fn Book.add_sale(edit self, split: Split) {
   @sold = @sold.checked_add(split.cents) else fail Rejection.total_too_large
   @unclaimed += split.unclaimed()
 }
+
+pub fn Book.add_refund(edit self, split: Split) {
+  @refunded += split.cents
+  @unclaimed -= split.unclaimed()
+}
+
+pub fn Book.net(self) -> Int { @sold - @refunded }

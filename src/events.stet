@@ -16,5 +16,7 @@ fn record(edit state: State, id: BookId, event: Event) -> Text {
       replies.ok
     }
     :purchase(order, purchase) => replies.sold(order, state.record_purchase(id, order, purchase))
+    :refund(order, refund) =>
+      replies.refunded(order, refund.name, state.record_refund(id, order, refund))
   }
 }

@@ -79,6 +79,69 @@ test "a flush adds up every sale once, and lists campaigns that earned nothing" 
     CAMPAIGN email first=0 last=30 equal=15 recency=20
     CAMPAIGN search first=130 last=100 equal=115 recency=110
     UNCLAIMED 5
-    OK sold=135
+    OK sold=135 refunded=0 net=135
     """
+}
+
+// ## Refunds
+
+fn stream_with_sale() -> Stream {
+  var stream = Stream("window=1d half_life=1h retention=5d")
+  stream.accept(["VISIT @01T08 7 search", "VISIT @01T09 7 email", "PURCHASE @01T10 7 A-1 101"])
+  stream
+}
+
+test "a full refund reverses the original shares, whatever was clicked since" {
+  var stream = stream_with_sale()
+  stream.accept(["VISIT @01T07 7 banner", "VISIT @06T09 7 banner"])
+  expect stream.send("REFUND @06T10 A-1 R-1 101") == """
+    CAMPAIGN search first=101 last=0 equal=51 recency=34
+    CAMPAIGN email first=0 last=101 equal=50 recency=67
+    UNCLAIMED 0
+    OK refund A-1 R-1 101
+    """
+}
+
+test "refunds in parts come to the same, and one that's sent again counts once" {
+  var stream = stream_with_sale()
+  parts = ["REFUND @02T00 A-1 R-1 33", "REFUND @02T00 A-1 R-2 33", "REFUND @02T00 A-1 R-3 35"]
+  answers = parts.map(line => stream.send(line))
+  expect answers.map(answer => "{answer.lines()[0]}") == [
+    "CAMPAIGN search first=33 last=0 equal=17 recency=11",
+    "CAMPAIGN search first=33 last=0 equal=17 recency=11",
+    "CAMPAIGN search first=35 last=0 equal=17 recency=12",
+  ]
+  for i, line in parts { expect stream.send(line) == "{answers[i]} repeat" }
+
+  expect stream.flush() == """
+    CAMPAIGN email first=0 last=0 equal=0 recency=0
+    CAMPAIGN search first=0 last=0 equal=0 recency=0
+    UNCLAIMED 0
+    OK sold=101 refunded=101 net=0
+    """
+}
+
+test "a refund of an unclaimed sale comes out of the unclaimed total" {
+  var stream = Stream("window=1d")
+  stream.accept(["PURCHASE @01T10 7 A-1 500"])
+  expect stream.send("REFUND @01T10 A-1 R-1 200") == "UNCLAIMED 200\nOK refund A-1 R-1 200"
+  expect stream.flush() == "UNCLAIMED 300\nOK sold=500 refunded=200 net=300"
+}
+
+test "a rejected refund is told why, and changes no total" {
+  var stream = stream_with_sale()
+  stream.accept(["REFUND @02T00 A-1 R-1 1"])
+  before = stream.flush()
+  for (words, reason) in [
+    ("@02T00 A-2 R-2 1", "no_sale"),
+    ("@01T09 A-1 R-2 1", "early"),
+    ("@06T11 A-1 R-2 1", "expired"),
+    ("@02T00 A-1 R-2 101", "over"),
+    ("@02T00 A-1 R-1 2", "conflict"),
+    ("@02T01 A-1 R-1 1", "conflict"),
+  ] {
+    expect stream.send("REFUND {words}").starts_with("ERR {reason} ")
+  }
+
+  expect stream.flush() == before
 }

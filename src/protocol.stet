@@ -3,12 +3,15 @@ import time
 import ./attribution { Visit }
 import ./books { HalfLife, Lookback, Settings }
 import ./rejection { Rejection }
-import ./sales { Purchase }
-import ./values { Cents, Name, Period, Visitor }
+import ./sales { Purchase, Refund }
+import ./values { Name, Payment, Period, Visitor }
 
 pub type Request = login(token: Text) | open(book: Name, settings: Settings?) | event(Event) | flush
 
-pub type Event = visit(visitor: Visitor, visit: Visit) | purchase(order: Name, purchase: Purchase)
+pub type Event =
+  | visit(visitor: Visitor, visit: Visit)
+  | purchase(order: Name, purchase: Purchase)
+  | refund(order: Name, refund: Refund)
 
 pub fn parse(line: [u8]) -> Request {
   text = line.utf8_lossy()
@@ -30,9 +33,13 @@ pub fn parse(line: [u8]) -> Request {
 
       :event(:purchase(parse_name(order), purchase))
     }
+    ["REFUND", at, order, name, cents] => {
+      refund = Refund { at: parse_time(at), name: parse_name(name), cents: parse_cents(cents) }
+      :event(:refund(parse_name(order), refund))
+    }
     ["FLUSH"] => :flush
     ["LOGIN", ..] => fail Rejection.denied
-    ["OPEN" | "VISIT" | "PURCHASE" | "FLUSH", ..] => fail Rejection.args
+    ["OPEN" | "VISIT" | "PURCHASE" | "REFUND" | "FLUSH", ..] => fail Rejection.args
     else => fail Rejection.unknown
   }
 }
@@ -73,8 +80,7 @@ fn parse_time(word: Str) -> Moment { time.parse(word) else fail Rejection.bad_ti
 
 fn parse_visitor(word: Str) -> Visitor { Visitor(word.to_u64() else fail Rejection.bad_visitor) }
 
-fn parse_cents(word: Str) -> Cents {
+fn parse_cents(word: Str) -> Payment {
   cents = word.parse_digits(10) else fail Rejection.bad_amount
-  if not (1 <= cents <= values.max_cents) { fail Rejection.bad_amount }
-  cents
+  Payment.of(cents) else fail Rejection.bad_amount
 }

@@ -10,6 +10,10 @@ pub table Rejection | message: Str {
   bad_setting       | "a setting is unknown, given twice or out of range, or the window is missing"
   no_book           | "open a book, and give it a window if it's new"
   conflict          | "that name is already in use, with other details"
+  no_sale           | "there's no such order, or its retention period is over"
+  early             | "the refund is dated before its purchase"
+  expired           | "the refund is dated after the retention period"
+  over              | "the refund is for more than is left of the sale"
   total_too_large   | "the book's sales would pass 9223372036854775807 cents"
   too_long          | "the line is too long"
   busy              | "the server has too many connections"

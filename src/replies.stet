@@ -25,8 +25,13 @@ pub fn opened(book: Book) -> Text {
 
 pub fn sold(order: Str, receipt: Receipt) -> Text { acknowledged("sale {order}", receipt) }
 
+pub fn refunded(order: Str, refund: Str, receipt: Receipt) -> Text {
+  acknowledged("refund {order} {refund}", receipt)
+}
+
 pub fn flushed(book: Book, totals: [Share]) -> Text {
-  "{side_by_side(totals, book.unclaimed)}OK sold={book.sold}\n"
+  side_by_side(totals, book.unclaimed)
+    + "OK sold={book.sold} refunded={book.refunded} net={book.net()}\n"
 }
 
 fn acknowledged(subject: Str, receipt: Receipt) -> Text {

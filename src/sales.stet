@@ -1,14 +1,25 @@
-// A purchase, with the shares that it was divided into.
+// A purchase, with the shares that it was divided into, and its refunds.
 import server/store
 import ./attribution { Visit }
 import ./books { Lookback }
+import ./rejection { Rejection }
 import ./splits { Split }
-import ./values { Cents, Visitor }
+import ./values { Name, Payment, Period, Visitor }
 
-pub data Purchase { at: Moment, visitor: Visitor, cents: Cents }
+pub data Purchase { at: Moment, visitor: Visitor, cents: Payment }
 
-pub type Sale { pub readonly purchase: Purchase, pub readonly original: Split }
+// The name tells a refund that's sent again from another of the same amount.
+pub data Refund { at: Moment, name: Name, cents: Payment }
+
+pub type Sale {
+  pub readonly purchase: Purchase,
+  pub readonly original: Split,
+  pub readonly left: Split,  // What hasn't been refunded.
+  pub readonly refunds: List<Refund> = [],
+}
   claim @original.cents == @purchase.cents
+  claim @left.cents == @purchase.cents - @refunds.sum(refund => refund.cents)
+  claim if @refunds.is_empty() { @left == @original }
 
 pub Sale is store.Row
 
@@ -17,5 +28,50 @@ pub data Receipt { split: Split, is_repeat: Bool }
 
 pub fn Sale.new(purchase: Purchase, trail: [Visit], lookback: Lookback) -> Sale {
   original = attribution.attribute(trail, purchase.at, purchase.cents, lookback)
-  Sale { purchase, original }
+  Sale { purchase, original, left: original }
+}
+
+// Returns the shares that the refund reverses.
+pub fn Sale.refund(edit self, refund: Refund, retention: Period) -> Receipt {
+  spec is_new = (old @refunds).all(earlier => earlier.name != refund.name)
+  spec is_in_time = 0s <= refund.at - (old @purchase).at <= retention
+  claim if is_new { succeeds == (is_in_time and refund.cents <= old @left.cents) }
+  claim if succeeds { result.is_repeat == not is_new }
+  claim if fails or not is_new { self == old self }
+  claim @purchase == old @purchase and @original == old @original
+
+  // A refund takes its amount out of the shares that were left.
+  claim if is_new and succeeds {
+    result.split.cents == refund.cents and splits.is_sum(old @left, result.split, @left)
+  }
+
+  // A full refund reverses exactly the original shares.
+  claim if is_new and succeeds and refund.cents == @purchase.cents { result.split == @original }
+
+  if @refunds.find_where(earlier => earlier.name == refund.name) is some(index) {
+    if @refunds[index] != refund { fail Rejection.conflict }
+    return Receipt { split: @reversed_by(index), is_repeat: true }
+  }
+
+  if refund.at < @purchase.at { fail Rejection.early }
+  if refund.at - @purchase.at > retention { fail Rejection.expired }
+  if refund.cents > @left.cents { fail Rejection.over }
+
+  split = @left.take_back(refund.cents)
+  @refunds.push(refund)
+  Receipt { split, is_repeat: false }
+}
+
+// Once a sale's refunds add up to its value, no campaign has anything left of it under any model.
+pub proof fn refunds_in_parts_leave_nothing(sale: Sale) {
+  require sale.refunds.sum(refund => refund.cents) == sale.purchase.cents
+  claim every share in sale.left.shares { share.credit == splits.Credit {} }
+}
+
+// An earlier refund's shares are seldom asked for, so they're worked out again instead of stored.
+fn Sale.reversed_by(self, index: Size) -> Split {
+  var left = copy @original
+  for earlier in @refunds[..index] { _ = left.take_back(earlier.cents) }
+
+  left.take_back(@refunds[index].cents)
 }

@@ -4,7 +4,7 @@ import server/store
 import ./attribution { Visit }
 import ./books { Book, BookId, Settings }
 import ./rejection { Rejection }
-import ./sales { Purchase, Receipt, Sale }
+import ./sales { Purchase, Receipt, Refund, Sale }
 import ./splits { Credit, Model, Share }
 import ./values { Name, Visitor }
 
@@ -48,7 +48,7 @@ pub State is saved_state.Stored {
         amount: total => total.credit.under(model),
         totals: after.books,
         totals_before: before.books,
-        total: book => book.sold - book.unclaimed,
+        total: book => book.net() - book.unclaimed,
       )
     )
     tx.guard_rule(
@@ -105,6 +105,21 @@ pub fn State.record_purchase(edit self, id: BookId, order: Name, purchase: Purch
   @sales.insert((id, order), sale)
   @update_totals(id, sale.original.shares, (total, share) => total.plus(share))
   Receipt { split: sale.original, is_repeat: false }
+}
+
+pub fn State.record_refund(edit self, id: BookId, order: Name, refund: Refund) -> Receipt {
+  claim if fails or result.is_repeat { identical(self, old self) }
+
+  var book = @book(id)
+  var sale = @sales.get((id, order)) else fail Rejection.no_sale
+  receipt = sale.refund(refund, book.settings.retention)
+  if receipt.is_repeat { return receipt }
+  book.add_refund(receipt.split)
+
+  @books.put(id, book)
+  @sales.put((id, order), sale)
+  @update_totals(id, receipt.split.shares, (total, share) => total.minus(share))
+  receipt
 }
 
 fn State.trail(self, id: BookId, visitor: Visitor) -> List<Visit> {

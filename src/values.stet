@@ -3,8 +3,10 @@
 
 pub const max_cents = 1_000_000_000_000
 
-// The value of a purchase or a refund.
 pub type Cents = Int where 0 <= it <= max_cents
+
+// The value of a purchase or a refund.
+pub type Payment = Cents where it > 0
 
 // An anonymous number, which ties a purchase to the visits before it.
 pub type Visitor = distinct u64
