@@ -25,9 +25,10 @@ pub type Book {
   pub readonly client: Text,
   pub readonly name: Name,
   pub readonly settings: Settings,
-  pub readonly sold: Int = 0,       // The value of every sale since the book was created.
-  pub readonly refunded: Int = 0,   // The value of every refund.
-  pub readonly unclaimed: Int = 0,  // The sales that no campaign earned, less their refunds.
+  pub readonly newest: Moment? = none,  // The latest time on any event that it has accepted.
+  pub readonly sold: Int = 0,           // The value of every sale since the book was created.
+  pub readonly refunded: Int = 0,       // The value of every refund.
+  pub readonly unclaimed: Int = 0,      // The sales that no campaign earned, less their refunds.
 }
 
 pub Book is store.Row
@@ -35,6 +36,55 @@ pub Book is store.Row
 pub fn Book.new(client: Str, name: Name, settings: Settings) -> Book {
   Book { client, name, settings }
 }
+
+// ## Time
+// A book goes by its events' times and not the server's, so that old logs can be replayed.
+
+const max_clock_skew = 5m
+
+// One event from the future would expire every trail and sale, so that's rejected.
+pub fn Book.advance(edit self, at: Moment, now: Moment) {
+  claim if at <= now { succeeds }
+  claim if fails { self == old self }
+
+  // No event, however it's dated, can make a purchase that happens now too late.
+  claim if not (old self).is_late(now) { not @is_late(now) }
+
+  if at - now > min(max_clock_skew, @settings.lateness) { fail Rejection.future }
+  @newest = max(at, @newest else at)
+}
+
+// An event that's dated at the horizon or later finds all the visits and sales that it needs.
+fn Book.horizon(self) -> Moment? { (try @newest) - @settings.lateness }
+
+pub fn Book.visits_start(self) -> Moment? { (try @horizon()) - @settings.lookback.window }
+
+pub fn Book.sales_start(self) -> Moment? { (try @horizon()) - @settings.retention }
+
+pub fn Book.is_late(self, at: Moment) -> Bool { @horizon() is some(horizon) and at < horizon }
+
+pub fn Book.keeps_visit(self, at: Moment) -> Bool {
+  // A visit isn't forgotten while a purchase that it could earn from can still be accepted.
+  claim result or every purchased_at: Moment {
+    @is_late(purchased_at) or purchased_at - at > @settings.lookback.window
+  }
+
+  at >= (@visits_start() else return true)
+}
+
+pub fn Book.keeps_sale(self, at: Moment) -> Bool {
+  // A sale isn't forgotten while a refund in its retention period can still arrive on time.
+  claim result or every refunded_at: Moment {
+    @is_late(refunded_at) or refunded_at - at > @settings.retention
+  }
+
+  // A sale that's forgotten is too late to be sent and counted again.
+  claim result or @is_late(at)
+
+  at >= (@sales_start() else return true)
+}
+
+// ## Totals
 
 // No other total can be more than `sold`, so this is the only one that's tested for room.
 pub fn Book.add_sale(edit self, split: Split) {

@@ -5,18 +5,23 @@ import ./replies
 import ./state { State }
 
 // Returns the reply. An event that's rejected changes nothing.
-pub fn apply(edit state: State, id: BookId, event: Event) -> Text {
-  record(edit state, id, event) catch reason { replies.rejected(reason) }
+pub fn apply(edit state: State, id: BookId, event: Event, now: Moment) -> Text {
+  reply = record(edit state, id, event, now) catch reason { replies.rejected(reason) }
+
+  // This removes rows faster than events can add them, however busy the server is.
+  state.remove_old_rows(id, 2)
+  reply
 }
 
-fn record(edit state: State, id: BookId, event: Event) -> Text {
+fn record(edit state: State, id: BookId, event: Event, now: Moment) -> Text {
   match event {
     :visit(visitor, visit) => {
-      state.record_visit(id, visitor, visit)
+      state.record_visit(id, visitor, visit, now)
       replies.ok
     }
-    :purchase(order, purchase) => replies.sold(order, state.record_purchase(id, order, purchase))
+    :purchase(order, purchase) =>
+      replies.sold(order, state.record_purchase(id, order, purchase, now))
     :refund(order, refund) =>
-      replies.refunded(order, refund.name, state.record_refund(id, order, refund))
+      replies.refunded(order, refund.name, state.record_refund(id, order, refund, now))
   }
 }

@@ -1,3 +1,5 @@
+const now: Moment = Moment.from_seconds(1_580_428_800)  // This is @31T00.
+
 // One book, with no server or disk around it.
 type Stream { state: State, id: BookId }
 
@@ -16,7 +18,7 @@ fn Stream.send(edit self, line: Str) -> Text {
   })
 
   :event(event) = protocol.parse(words.join(" ")) else panic("that's an event")
-  apply(edit @state, @id, event).trim_end()
+  apply(edit @state, @id, event, now).trim_end()
 }
 
 fn Stream.accept(edit self, lines: [Str]) {
@@ -144,4 +146,36 @@ test "a rejected refund is told why, and changes no total" {
   }
 
   expect stream.flush() == before
+}
+
+// ## Time
+
+test "an event from the future is rejected, and expires nothing" {
+  var stream = Stream("window=1d retention=60d")
+  stream.accept(["VISIT @01T08 7 search", "PURCHASE @01T10 7 A-1 100"])
+  line = each("VISIT @31T01 7 email", "PURCHASE @31T01 7 A-2 5", "REFUND @31T01 A-1 R-1 5")
+  expect stream.send(line).starts_with("ERR future ")
+  expect stream.send("PURCHASE @01T10 7 A-2 5").starts_with("CAMPAIGN search first=5 last=5 ")
+}
+
+test "a purchase within the lateness finds its whole trail, and a later one is rejected" {
+  var stream = Stream("window=2d lateness=1d")
+  stream.accept(["VISIT @01T00 7 search", "VISIT @04T00 8 email", "VISIT @01T00 9 email"])
+  expect stream.send("PURCHASE @03T00 7 A-1 5").starts_with("CAMPAIGN search first=5 ")
+  expect stream.send("PURCHASE @02T23 7 A-2 5").starts_with("ERR late ")
+
+  stream.accept(["VISIT @04T01 8 email"])
+  expect stream.send("VISIT @01T00 6 email").starts_with("ERR late ")
+  expect stream.send("PURCHASE @03T00 7 A-1 5").ends_with(" repeat")
+}
+
+test "a sale can be refunded after its trail is gone, until its own time is up" {
+  var stream = stream_with_sale()
+  stream.accept(["VISIT @07T10 8 email"])
+  expect stream.send("REFUND @06T10 A-1 R-1 1").starts_with("CAMPAIGN search first=1 ")
+
+  stream.accept(["VISIT @07T11 8 email"])
+  expect stream.send("REFUND @06T10 A-1 R-2 1").starts_with("ERR no_sale ")
+  expect stream.send("PURCHASE @01T10 7 A-1 101").starts_with("ERR late ")
+  expect stream.flush().ends_with("OK sold=101 refunded=1 net=100")
 }

@@ -11,6 +11,7 @@ import server/config
 import server/listener
 import server/saved_state
 import ./state { database }
+import ./sweeper
 import ./talk
 
 data Options is cli.Cli {
@@ -26,6 +27,7 @@ fn serve(options: Options, tokens: config.Tokens) {
     port => Console.line("listening on {address.line_with_port(port)}"),
     connection => talk.handle_connection(edit connection, tokens),
     talk.send_goodbye,
+    background: sweeper.run,
   )
   if not has_listened { tasks.quit(1) }
 }

@@ -1,5 +1,7 @@
 // These tests run the real main on a simulated network, disk and clock.
-import server/scenarios { checkpoint, power_loss, send_sigterm, start, write_bytes }
+import server/scenarios {
+  checkpoint, power_loss, send_sigterm, start, stored_rows, wait, write_bytes,
+}
 
 with scenarios
 
@@ -93,6 +95,26 @@ test "confirmed events survive a power failure" {
     open_shop("after")
     expect send("after", purchase) == "{search_earns(900)}\nOK sale A-1 900 repeat"
     expect send("after", "PURCHASE {noon} 7 A-2 5") == "{search_earns(5)}\nOK sale A-2 5"
+  })
+}
+
+test "old rows are removed after a leap in time, even across a restart" {
+  with_server(() => {
+    open_shop("analyst")
+    for number in 0..20 {
+      ancient = "0000-01-01T00:00:00Z {number}"
+      expect send("analyst", "VISIT {ancient} search\nPURCHASE {ancient} A-{number} 5")
+        == "OK\n{search_earns(5)}\nOK sale A-{number} 5"
+    }
+
+    expect send("analyst", visit) == "OK"
+    power_loss()
+    start([])
+    wait(10s)
+    expect (stored_rows("clicks").size, stored_rows("sales").size) == (1, 0)
+
+    open_shop("after")
+    expect send("after", "FLUSH") == "{search_earns(100)}\nOK sold=100 refunded=0 net=100"
   })
 }
 

@@ -10,6 +10,8 @@ pub table Rejection | message: Str {
   bad_setting       | "a setting is unknown, given twice or out of range, or the window is missing"
   no_book           | "open a book, and give it a window if it's new"
   conflict          | "that name is already in use, with other details"
+  future            | "the event is dated ahead of the server's clock"
+  late              | "the event is too far behind the book's newest one"
   no_sale           | "there's no such order, or its retention period is over"
   early             | "the refund is dated before its purchase"
   expired           | "the refund is dated after the retention period"

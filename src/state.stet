@@ -19,7 +19,22 @@ BookIndexes is store.Indexes<BookId, Book> {
 type ClickKey = (BookId, Visitor, Moment, Name)
 data Click {}
 
+data ClickIndexes { time: store.Index<(BookId, Moment)> }
+
+ClickIndexes is store.Indexes<ClickKey, Click> {
+  fn add_keys(edit self, key: ClickKey, _click: Click) {
+    (id, _, at, _) = key
+    @time.add((id, at))
+  }
+}
+
 type SaleKey = (BookId, Name)
+
+data SaleIndexes { time: store.Index<(BookId, Moment)> }
+
+SaleIndexes is store.Indexes<SaleKey, Sale> {
+  fn add_keys(edit self, key: SaleKey, sale: Sale) { @time.add((key.0, sale.purchase.at)) }
+}
 
 // What a campaign has earned. It has a total from its first visit on, even if it earns nothing.
 data Total { book: BookId, credit: Credit = Credit {} }
@@ -27,8 +42,8 @@ data Total { book: BookId, credit: Credit = Credit {} }
 pub type State {
   books: store.Table<BookId, Book, store.InMemory, BookIndexes> = store.Table(),
   books_created: Int = 0,
-  clicks: store.Table<ClickKey, Click> = store.Table(),
-  sales: store.Table<SaleKey, Sale> = store.Table(),
+  clicks: store.Table<ClickKey, Click, store.InMemory, ClickIndexes> = store.Table(),
+  sales: store.Table<SaleKey, Sale, store.InMemory, SaleIndexes> = store.Table(),
   totals: store.Table<(BookId, Name), Total> = store.Table(),
 }
 
@@ -55,6 +70,15 @@ pub State is saved_state.Stored {
       "under each model, the campaigns' totals add up to the claimed sales",
       totals_add_up,
     )
+
+    sales_are_kept = after.sales.all_changes(before.sales, ((id, _), old_sale, new_sale) => {
+      sale = old_sale else return true
+      book = after.books.get(id) else return true
+      if not book.keeps_sale(sale.purchase.at) { return true }
+      new_sale is some(kept) and kept.purchase == sale.purchase and kept.original == sale.original
+    })
+
+    tx.guard_rule("a sale keeps its original shares while it can be refunded", sales_are_kept)
   }
 }
 
@@ -79,47 +103,73 @@ pub fn State.book(self, id: BookId) -> Book { @books.get(id) else fail Rejection
 
 // ## Events
 
-pub fn State.record_visit(edit self, id: BookId, visitor: Visitor, visit: Visit) {
+pub fn State.record_visit(edit self, id: BookId, visitor: Visitor, visit: Visit, now: Moment) {
   claim if fails { identical(self, old self) }
 
-  _ = @book(id)
+  var book = @book(id)
+  book.advance(visit.at, now)
+  if not book.keeps_visit(visit.at) { fail Rejection.late }
+
+  @books.put(id, book)
   @clicks.put((id, visitor, visit.at, visit.campaign), Click {})
   if not @totals.has((id, visit.campaign)) {
     @totals.insert((id, visit.campaign), Total { book: id })
   }
 }
 
-pub fn State.record_purchase(edit self, id: BookId, order: Name, purchase: Purchase) -> Receipt {
+pub fn State.record_purchase(
+  edit self,
+  id: BookId,
+  order: Name,
+  purchase: Purchase,
+  now: Moment,
+) -> Receipt {
   claim if fails or result.is_repeat { identical(self, old self) }
 
   var book = @book(id)
-  if @sales.get((id, order)) is some(earlier) {
+  if @kept_sale(id, book, order) is some(earlier) {
     if earlier.purchase != purchase { fail Rejection.conflict }
     return Receipt { split: earlier.original, is_repeat: true }
   }
 
+  // Part of a late purchase's trail may be gone, so it would be divided wrongly.
+  if book.is_late(purchase.at) { fail Rejection.late }
+  book.advance(purchase.at, now)
   sale = Sale(purchase, @trail(id, purchase.visitor), book.settings.lookback)
   book.add_sale(sale.original)
 
   @books.put(id, book)
-  @sales.insert((id, order), sale)
+  @sales.put((id, order), sale)  // This may replace a sale that's waiting to be removed.
   @update_totals(id, sale.original.shares, (total, share) => total.plus(share))
   Receipt { split: sale.original, is_repeat: false }
 }
 
-pub fn State.record_refund(edit self, id: BookId, order: Name, refund: Refund) -> Receipt {
+pub fn State.record_refund(
+  edit self,
+  id: BookId,
+  order: Name,
+  refund: Refund,
+  now: Moment,
+) -> Receipt {
   claim if fails or result.is_repeat { identical(self, old self) }
 
   var book = @book(id)
-  var sale = @sales.get((id, order)) else fail Rejection.no_sale
+  var sale = @kept_sale(id, book, order) else fail Rejection.no_sale
   receipt = sale.refund(refund, book.settings.retention)
   if receipt.is_repeat { return receipt }
+  book.advance(refund.at, now)
   book.add_refund(receipt.split)
 
   @books.put(id, book)
   @sales.put((id, order), sale)
   @update_totals(id, receipt.split.shares, (total, share) => total.minus(share))
   receipt
+}
+
+// A sale that's waiting to be removed counts as gone, so no reply depends on when that happens.
+fn State.kept_sale(self, id: BookId, book: Book, order: Name) -> Sale? {
+  sale = try @sales.get((id, order))
+  if book.keeps_sale(sale.purchase.at) { sale } else { none }
 }
 
 fn State.trail(self, id: BookId, visitor: Visitor) -> List<Visit> {
@@ -146,4 +196,29 @@ fn State.update_totals(
 // These are in order of their campaigns' names.
 pub fn State.campaign_totals(self, id: BookId) -> List<Share> {
   @totals.all().under(id).map(row => Share { campaign: row.key().1, credit: row.value().credit })
+}
+
+// ## Removing old rows
+
+pub fn State.books_with_old_rows(self) -> List<BookId> {
+  @books.all().keys().filter(id => {
+    (clicks, sales) = @old_rows(id, 1)
+    clicks.size + sales.size > 0
+  })
+}
+
+// Removes up to `limit` of a book's old clicks, and as many of its old sales.
+pub fn State.remove_old_rows(edit self, id: BookId, limit: Size) {
+  (clicks, sales) = @old_rows(id, limit)
+  for key in clicks { @clicks.remove(key) }
+  for key in sales { @sales.remove(key) }
+}
+
+fn State.old_rows(self, id: BookId, limit: Size) -> (List<ClickKey>, List<SaleKey>) {
+  book = @books.get(id) else return ([], [])
+  (some(visits_start), some(sales_start)) =
+    (book.visits_start(), book.sales_start()) else return ([], [])
+  clicks = @clicks.all_by(it => it.time).under(id).before((id, visits_start))
+  sales = @sales.all_by(it => it.time).under(id).before((id, sales_start))
+  (clicks.limit(limit).keys(), sales.limit(limit).keys())
 }

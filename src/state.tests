@@ -1,25 +1,33 @@
-// These tests break each rule in `State.rules` on purpose, which no event does.
+// These tests look at the tables, and break each rule in `State.rules` on purpose.
 import ./books { Lookback }
 
 const id: BookId = BookId(1)
 
-// Returns whether the rules allow this edit, in a book where search has earned the sale A-1.
-fn is_allowed(make_edit: fn(edit State) fails Rejection) -> Bool {
+fn state_with_sale() -> State {
   lookback = Lookback { window: 1h, repeat_gap: 0s, half_life: 1h }
-  var before = State.new()
-  _ = before.open_book("acme", "shop", Settings { lookback, retention: 1h, lateness: 0s })
-  before.record_visit(id, Visitor(7), Visit { at: Moment.epoch(), campaign: "search" })
-  sell(edit before, "A-1")
+  var state = State.new()
+  _ = state.open_book("acme", "shop", Settings { lookback, retention: 2h, lateness: 0s })
+  visit_at(edit state, 0s)
+  sell(edit state, "A-1")
+  state
+}
 
+fn is_allowed(make_edit: fn(edit State) fails Rejection) -> Bool {
+  before = state_with_sale()
   var after = copy before, tx = saved_state.fake_tx("", Moment.epoch())
   make_edit(edit after)
   saved_state.run_rules(before, after, edit tx)
   tx.broken_rule is none
 }
 
+fn visit_at(edit state: State, elapsed: Duration) {
+  at = Moment.epoch() + elapsed
+  state.record_visit(id, Visitor(7), Visit { at, campaign: "search" }, at)
+}
+
 fn sell(edit state: State, order: Name) {
   purchase = Purchase { at: Moment.epoch(), visitor: Visitor(7), cents: 100 }
-  _ = state.record_purchase(id, order, purchase)
+  _ = state.record_purchase(id, order, purchase, purchase.at)
 }
 
 test "a campaign's total can't change without a sale" {
@@ -30,4 +38,36 @@ test "a campaign's total can't change without a sale" {
   expect not is_allowed(
     state => state.update_totals(id, [gift], (total, share) => total.plus(share))
   )
+}
+
+test "a sale can't be removed while it can be refunded" {
+  elapsed = each(2h, 2h + 1us)
+  was_allowed = is_allowed(state => {
+    visit_at(edit state, elapsed)
+    state.sales.remove((id, "A-1"))
+  })
+
+  expect was_allowed == (elapsed > 2h)
+}
+
+test "clicks and sales are removed once they're too old to matter" {
+  var state = state_with_sale()
+  for (elapsed, clicks, sales) in [(1h, 2, 1), (1h + 1us, 2, 1), (2h, 3, 1), (2h + 1us, 3, 0)] {
+    visit_at(edit state, elapsed)
+    for due in state.books_with_old_rows() { state.remove_old_rows(due, 10) }
+
+    expect (state.clicks.size(), state.sales.size()) == (clicks, sales)
+    expect state.books_with_old_rows().is_empty()
+  }
+}
+
+test "a sale that's waiting to be removed counts as gone" {
+  var state = state_with_sale()
+  visit_at(edit state, 3h)
+  now = Moment.epoch() + 3h
+  refund = Refund { at: Moment.epoch(), name: "R-1", cents: 1 }
+  expect state.record_refund(id, "A-1", refund, now) fails :no_sale
+
+  purchase = Purchase { at: now, visitor: Visitor(8), cents: 5 }
+  expect state.record_purchase(id, "A-1", purchase, now).split.unclaimed() == 5
 }

@@ -80,7 +80,7 @@ fn respond(edit session: Session, line: [u8]) -> Text {
     }
     :event(event) => {
       id = session.book else fail Rejection.no_book
-      database.change(rules.no_caller(), (state, _) => events.apply(edit state, id, event))
+      database.change(rules.no_caller(), (state, tx) => events.apply(edit state, id, event, tx.now))
     }
     :flush => {
       id = session.book else fail Rejection.no_book
