@@ -118,6 +118,39 @@ test "old rows are removed after a leap in time, even across a restart" {
   })
 }
 
+test "a dropped book is gone for every connection, and its name starts afresh" {
+  with_server(() => {
+    open_shop("ann")
+    open_shop("amy")
+    expect send("ann", "{visit}\n{purchase}").ends_with("OK sale A-1 900")
+    expect send("ann", "DROP shop\nOPEN shop window=7d").starts_with("OK\nOK book shop window=7d ")
+    expect send("ann", purchase) == "UNCLAIMED 900\nOK sale A-1 900"
+    for line in [visit, "FLUSH"] { expect send("amy", line).starts_with("ERR no_book ") }
+
+    wait(10s)
+    expect ["clicks", "totals", "dropped"].all(name => stored_rows(name).is_empty())
+    expect stored_rows("sales").size == 1
+  })
+}
+
+test "clients share nothing, even with the same names and visitor numbers" {
+  with_server(() => {
+    open_shop("ann", "acme")
+    open_shop("bo", "bolt")
+    expect send("ann", "{visit}\n{purchase}").ends_with("OK sale A-1 900")
+
+    expect send("bo", "REFUND {noon} A-1 R-1 900").starts_with("ERR no_sale ")
+    expect send("bo", purchase) == "UNCLAIMED 900\nOK sale A-1 900"
+    expect send("bo", "FLUSH") == "UNCLAIMED 900\nOK sold=900 refunded=0 net=900"
+    expect send("bo", "VISIT 2021-01-01T00:00:00Z 7 email") == "OK"
+    expect send("bo", "DROP shop\nDROP shop").starts_with("OK\nERR no_book ")
+
+    wait(10s)
+    expect send("ann", purchase).ends_with(" repeat")
+    expect send("ann", "FLUSH") == "{search_earns(900)}\nOK sold=900 refunded=0 net=900"
+  })
+}
+
 test "a line that isn't a command, or is too long, closes the connection" {
   (line, reason) = each(("HELLO".repeat(1), "unknown"), ("x".repeat(1_025), "too_long"))
   with_server(() => {

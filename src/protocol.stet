@@ -6,7 +6,12 @@ import ./rejection { Rejection }
 import ./sales { Purchase, Refund }
 import ./values { Name, Payment, Period, Visitor }
 
-pub type Request = login(token: Text) | open(book: Name, settings: Settings?) | event(Event) | flush
+pub type Request =
+  | login(token: Text)
+  | open(book: Name, settings: Settings?)
+  | drop(book: Name)
+  | event(Event)
+  | flush
 
 pub type Event =
   | visit(visitor: Visitor, visit: Visit)
@@ -20,6 +25,7 @@ pub fn parse(line: [u8]) -> Request {
     ["LOGIN", token] => :login(token)
     ["OPEN", book] => :open(parse_name(book), none)
     ["OPEN", book, ..] => :open(parse_name(book), parse_settings(words[2..]))
+    ["DROP", book] => :drop(parse_name(book))
     ["VISIT", at, visitor, campaign] => {
       visit = Visit { at: parse_time(at), campaign: parse_name(campaign) }
       :event(:visit(parse_visitor(visitor), visit))
@@ -39,7 +45,7 @@ pub fn parse(line: [u8]) -> Request {
     }
     ["FLUSH"] => :flush
     ["LOGIN", ..] => fail Rejection.denied
-    ["OPEN" | "VISIT" | "PURCHASE" | "REFUND" | "FLUSH", ..] => fail Rejection.args
+    ["OPEN" | "DROP" | "VISIT" | "PURCHASE" | "REFUND" | "FLUSH", ..] => fail Rejection.args
     else => fail Rejection.unknown
   }
 }

@@ -8,7 +8,7 @@ pub table Rejection | message: Str {
   bad_visitor       | "a visitor is a whole number from 0 to 18446744073709551615"
   bad_amount        | "an amount is a whole number of cents from 1 to 1000000000000"
   bad_setting       | "a setting is unknown, given twice or out of range, or the window is missing"
-  no_book           | "open a book, and give it a window if it's new"
+  no_book           | "no book is open, or there's no such book (a new one needs a window)"
   conflict          | "that name is already in use, with other details"
   future            | "the event is dated ahead of the server's clock"
   late              | "the event is too far behind the book's newest one"

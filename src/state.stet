@@ -39,12 +39,16 @@ SaleIndexes is store.Indexes<SaleKey, Sale> {
 // What a campaign has earned. It has a total from its first visit on, even if it earns nothing.
 data Total { book: BookId, credit: Credit = Credit {} }
 
+// A book that has been dropped, and whose clicks and sales haven't all been removed yet.
+data Dropped { client: Text }
+
 pub type State {
   books: store.Table<BookId, Book, store.InMemory, BookIndexes> = store.Table(),
   books_created: Int = 0,
   clicks: store.Table<ClickKey, Click, store.InMemory, ClickIndexes> = store.Table(),
   sales: store.Table<SaleKey, Sale, store.InMemory, SaleIndexes> = store.Table(),
   totals: store.Table<(BookId, Name), Total> = store.Table(),
+  dropped: store.Table<BookId, Dropped> = store.Table(),
 }
 
 pub State is store.Tables
@@ -100,6 +104,14 @@ pub fn State.open_book(edit self, client: Str, name: Name, settings: Settings?) 
 }
 
 pub fn State.book(self, id: BookId) -> Book { @books.get(id) else fail Rejection.no_book }
+
+// No id is used twice, so a new book of the same name never sees this one's rows.
+pub fn State.drop_book(edit self, client: Str, name: Name) {
+  (id, _) = @books.find(it => it.name, (client, name)) else fail Rejection.no_book
+  @books.remove(id)
+  _ = @totals.remove_range(:under(id))
+  @dropped.insert(id, Dropped { client })
+}
 
 // ## Events
 
@@ -201,7 +213,7 @@ pub fn State.campaign_totals(self, id: BookId) -> List<Share> {
 // ## Removing old rows
 
 pub fn State.books_with_old_rows(self) -> List<BookId> {
-  @books.all().keys().filter(id => {
+  @dropped.all().keys() + @books.all().keys().filter(id => {
     (clicks, sales) = @old_rows(id, 1)
     clicks.size + sales.size > 0
   })
@@ -212,10 +224,16 @@ pub fn State.remove_old_rows(edit self, id: BookId, limit: Size) {
   (clicks, sales) = @old_rows(id, limit)
   for key in clicks { @clicks.remove(key) }
   for key in sales { @sales.remove(key) }
+  if clicks.size < limit and sales.size < limit { @dropped.remove(id) }
 }
 
 fn State.old_rows(self, id: BookId, limit: Size) -> (List<ClickKey>, List<SaleKey>) {
-  book = @books.get(id) else return ([], [])
+  book = @books.get(id)
+    else return (
+      @clicks.all().under(id).limit(limit).keys(),
+      @sales.all().under(id).limit(limit).keys(),
+    )
+
   (some(visits_start), some(sales_start)) =
     (book.visits_start(), book.sales_start()) else return ([], [])
   clicks = @clicks.all_by(it => it.time).under(id).before((id, visits_start))

@@ -78,6 +78,14 @@ fn respond(edit session: Session, line: [u8]) -> Text {
       session.book = id
       replies.opened(book)
     }
+    :drop(name) => {
+      database.change(rules.no_caller(), (state, tx) => {
+        tx.allow_when_full()
+        state.drop_book(session.client, name)
+      })
+
+      replies.ok
+    }
     :event(event) => {
       id = session.book else fail Rejection.no_book
       database.change(rules.no_caller(), (state, tx) => events.apply(edit state, id, event, tx.now))
