@@ -1,6 +1,8 @@
 // These tests run the real main on a simulated network, disk and clock.
+import tasks
 import server/scenarios {
-  checkpoint, power_loss, send_sigterm, start, stored_rows, wait, write_bytes,
+  checkpoint, power_loss, send_sigterm, set_disk_fault, start, stored_rows, wait, write_bytes,
+  write_bytes_until,
 }
 
 with scenarios
@@ -27,6 +29,7 @@ fn open_shop(connection: Str, client: Str = "acme") {
 const noon = "2020-01-02T12:00:00Z"
 const visit = "VISIT 2020-01-01T12:00:00Z 7 search"
 const purchase = "PURCHASE 2020-01-02T12:00:00Z 7 A-1 900"
+const refund = "REFUND 2020-01-03T12:00:00Z A-1 R-1 900"
 
 fn search_earns(cents: Int) -> Text {
   "CAMPAIGN search first={cents} last={cents} equal={cents} recency={cents}\nUNCLAIMED 0"
@@ -171,5 +174,115 @@ test "a shutdown doesn't wait for an idle client" {
     expect since.exit_codes() == [0]
     elapsed_ms = checkpoint().at - since.at
     expect elapsed_ms < 1000
+  })
+}
+
+// ## Streaming
+
+test "lines that arrive together are answered in order, with either line ending" {
+  lines = [
+    visit,
+    "VISIT soon 7 email",
+    purchase,
+    "REFUND 2020-01-03T00:00:00Z A-1 R-1 901",
+    "FLUSH",
+    refund,
+  ]
+  ending = each("\n", "\r\n")
+  with_server(() => {
+    open_shop("analyst")
+    expect send("analyst", lines.join(ending)) == """
+      OK
+      ERR bad_time a time looks like 2027-01-08T09:30:00Z
+      {search_earns(900)}
+      OK sale A-1 900
+      ERR over the refund is for more than is left of the sale
+      {search_earns(900)}
+      OK sold=900 refunded=0 net=900
+      {search_earns(900)}
+      OK refund A-1 R-1 900
+      """
+  })
+}
+
+test "a line isn't run until all of it has arrived" {
+  with_server(() => {
+    open_shop("analyst")
+    expect write_bytes("analyst", "{visit}\n{purchase}", 1s).bytes() == "OK\n"
+    expect send("analyst", "00").ends_with("OK sale A-1 90000")
+  })
+}
+
+test "a stream that takes several changes gets one reply for each event" {
+  visits = List.filled_by(600, i => "VISIT {noon} 7 campaign-{i}\n").join("")
+  purchases = List.filled_by(10, i => "PURCHASE {noon} 7 A-{i} 600\n").join("")
+  with_server(() => {
+    open_shop("analyst")
+    reply = write_bytes_until(
+      "analyst",
+      "{visits}{purchases}FLUSH\n",
+      1m,
+      so_far => so_far.bytes().contains("net="),
+    )
+    endings = reply.bytes().utf8_lossy().lines().filter(line => line.starts_with("OK")).join("\n")
+    sales = List.filled_by(10, i => "OK sale A-{i} 600\n").join("")
+    expect endings == "OK\n".repeat(600) + sales + "OK sold=6000 refunded=0 net=6000"
+  })
+}
+
+// ## Races and faults
+
+test "when analysts send one purchase at once, it's counted once" {
+  with_server(() => {
+    for i in 0..3 { open_shop("analyst-{i}") }
+    answers = simulate(only: [], () => tasks.map_index(3, i => send("analyst-{i}", purchase)))
+    expect answers.count(answer => answer.ends_with("OK sale A-1 900")) == 1
+    expect answers.count(answer => answer.ends_with("OK sale A-1 900 repeat")) == 2
+    expect send("analyst-0", "FLUSH") == "UNCLAIMED 900\nOK sold=900 refunded=0 net=900"
+  })
+}
+
+test "refunds that race can't take more than the sale" {
+  with_server(() => {
+    for i in 0..3 { open_shop("analyst-{i}") }
+    expect send("analyst-0", "{visit}\n{purchase}").ends_with("OK sale A-1 900")
+    answers = simulate(only: [], () => {
+      tasks.map_index(3, i => send("analyst-{i}", "REFUND {noon} A-1 R-{i} 400"))
+    })
+
+    expect answers.count(answer => answer.starts_with("ERR over ")) == 1
+    expect send("analyst-0", "FLUSH") == "{search_earns(100)}\nOK sold=900 refunded=800 net=100"
+  })
+}
+
+test "on a full disk a stream is stopped, and totals can still be read" {
+  with_server(() => {
+    open_shop("writer")
+    set_disk_fault(:full)
+    reply = write_bytes("writer", "{visit}\n{purchase}\n", 10s)
+    expect reply.bytes().starts_with("ERR down ")
+    expect reply.is_closed()
+
+    open_shop("reader")
+    expect send("reader", "FLUSH") == "UNCLAIMED 0\nOK sold=0 refunded=0 net=0"
+    set_disk_fault(:ok)
+    expect send("reader", visit) == "OK"
+  })
+}
+
+// This runs many times, with a crash, a power loss or a disk fault at each write and sync in turn.
+test "whatever fails, a confirmed event is kept, and sending the stream again counts it once" {
+  lines = "{visit}\n{purchase}\nFLUSH\nREFUND {noon} A-1 R-1 200"
+  with_server(() => {
+    open_shop("before")
+    first_try = simulate(() => send("before", lines))
+
+    open_shop("after")
+    second_try = send("after", lines)
+    for confirmation in ["OK sale A-1 900", "OK refund A-1 R-1 200"] {
+      if first_try.contains(confirmation) { expect second_try.contains("{confirmation} repeat") }
+    }
+
+    expect send("after", "FLUSH") == "{search_earns(700)}\nOK sold=900 refunded=200 net=700"
   })
 }

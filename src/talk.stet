@@ -7,12 +7,13 @@ import server/listener
 import server/rules
 import ./books { BookId }
 import ./events
-import ./protocol
+import ./protocol { Event }
 import ./rejection { Rejection }
 import ./replies
 import ./state { database }
 
 const max_line_size = 1_024
+const max_batch_size = 500
 
 pub const options: listener.Options = listener.Options {
   idle_timeout: 10m,
@@ -28,23 +29,25 @@ pub fn handle_connection(edit connection: listener.Connection, tokens: config.To
   var session = Session { client }
   loop {
     line = next_line(edit connection)
-    reply = respond(edit session, line) catch e {
-      match e {
-        // The client may be speaking another protocol, so its later lines mustn't run as commands.
-        Rejection(:unknown) => return connection.send(replies.rejected(:unknown))
-        // After a second LOGIN, the lines that follow were meant for another client's books.
-        Rejection(:denied) => return connection.send(replies.rejected(:denied))
-        Rejection(reason) => replies.rejected(reason)
+    respond(edit connection, edit session, line) catch e {
+      reason: Rejection = match e {
+        listener.EndReason(ending) => fail ending
+        Rejection(rejection) => rejection
         error.Error(failure) => {
           Log.line("can't save a change: {failure}")
-          return connection.send(replies.rejected(:down))
+          :down
         }
       }
-    }
 
-    connection.send(reply)
+      connection.send(replies.rejected(reason))
+      if closes_connection(reason) { return }
+    }
   }
 }
+
+// The lines that follow one of these mustn't run. They may be in another protocol, or be meant for
+// another client, or be purchases whose visits weren't saved.
+fn closes_connection(reason: Rejection) -> Bool { reason is :unknown | :denied | :down }
 
 fn next_line(edit connection: listener.Connection) -> List<u8> {
   connection.mark_idle()  // A shutdown doesn't wait for a connection that is between requests.
@@ -62,7 +65,7 @@ fn log_in(edit connection: listener.Connection, tokens: config.Tokens) -> Text? 
   client
 }
 
-fn respond(edit session: Session, line: [u8]) -> Text {
+fn respond(edit connection: listener.Connection, edit session: Session, line: [u8]) {
   // Even an OPEN that's rejected leaves the last book, since the events after it aren't for that
   // one.
   if protocol.is_open(line) { session.book = none }
@@ -76,7 +79,7 @@ fn respond(edit session: Session, line: [u8]) -> Text {
       })
 
       session.book = id
-      replies.opened(book)
+      connection.send(replies.opened(book))
     }
     :drop(name) => {
       database.change(rules.no_caller(), (state, tx) => {
@@ -84,17 +87,50 @@ fn respond(edit session: Session, line: [u8]) -> Text {
         state.drop_book(session.client, name)
       })
 
-      replies.ok
+      connection.send(replies.ok)
     }
     :event(event) => {
       id = session.book else fail Rejection.no_book
-      database.change(rules.no_caller(), (state, tx) => events.apply(edit state, id, event, tx.now))
+      batch = gather_batch(edit connection, event)
+      save_batch(edit connection, id, batch)
     }
     :flush => {
       id = session.book else fail Rejection.no_book
       saved = database.state()
-      replies.flushed(saved.book(id), saved.campaign_totals(id))
+      connection.send(replies.flushed(saved.book(id), saved.campaign_totals(id)))
     }
+  }
+}
+
+// Adds the events that have already arrived after this one, so that they share a wait for the disk.
+fn gather_batch(edit connection: listener.Connection, first: Event) -> List<Event> {
+  var batch: List<Event> = [first]
+  while batch.size < max_batch_size {
+    (event, size) = peek_event(connection.buffered()) else break
+    connection.skip(size)
+    batch.push(event)
+  }
+
+  batch
+}
+
+// Returns the event on the first line, and that line's size. Anything else is left for `respond`.
+fn peek_event(input: [u8]) -> (Event, Int)? {
+  end = try input.first_items(max_line_size).find('\n')
+  request = protocol.parse(input[..end]) catch _ { return none }
+  :event(event) = request else return none
+  (event, end + 1)
+}
+
+fn save_batch(edit connection: listener.Connection, id: BookId, batch: [Event]) {
+  var done = 0
+  while done < batch.size {
+    (text, count) = database.change(rules.no_caller(), (state, tx) => {
+      events.apply_batch(edit state, id, batch[done..], tx.now)
+    })
+
+    connection.send(text)
+    done += count
   }
 }
 
