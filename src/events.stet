@@ -34,6 +34,10 @@ fn record(edit state: State, id: BookId, event: Event, now: Moment) -> Text {
       state.record_visit(id, visitor, visit, now)
       replies.ok
     }
+    :tick(at) => {
+      state.record_tick(id, at, now)
+      replies.ok
+    }
     :purchase(order, purchase) =>
       replies.sold(order, state.record_purchase(id, order, purchase, now))
     :refund(order, refund) =>

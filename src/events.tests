@@ -153,7 +153,12 @@ test "a rejected refund is told why, and changes no total" {
 test "an event from the future is rejected, and expires nothing" {
   var stream = Stream("window=1d retention=60d")
   stream.accept(["VISIT @01T08 7 search", "PURCHASE @01T10 7 A-1 100"])
-  line = each("VISIT @31T01 7 email", "PURCHASE @31T01 7 A-2 5", "REFUND @31T01 A-1 R-1 5")
+  line = each(
+    "VISIT @31T01 7 email",
+    "PURCHASE @31T01 7 A-2 5",
+    "REFUND @31T01 A-1 R-1 5",
+    "TICK @31T01",
+  )
   expect stream.send(line).starts_with("ERR future ")
   expect stream.send("PURCHASE @01T10 7 A-2 5").starts_with("CAMPAIGN search first=5 last=5 ")
 }
@@ -178,4 +183,10 @@ test "a sale can be refunded after its trail is gone, until its own time is up" 
   expect stream.send("REFUND @06T10 A-1 R-2 1").starts_with("ERR no_sale ")
   expect stream.send("PURCHASE @01T10 7 A-1 101").starts_with("ERR late ")
   expect stream.flush().ends_with("OK sold=101 refunded=1 net=100")
+}
+
+test "a tick moves a quiet book's time forward, and never back" {
+  var stream = stream_with_sale()
+  stream.accept(["TICK @07T11", "TICK @01T00"])
+  expect stream.send("REFUND @06T10 A-1 R-1 1").starts_with("ERR no_sale ")
 }

@@ -17,6 +17,7 @@ pub type Event =
   | visit(visitor: Visitor, visit: Visit)
   | purchase(order: Name, purchase: Purchase)
   | refund(order: Name, refund: Refund)
+  | tick(at: Moment)
 
 pub fn parse(line: [u8]) -> Request {
   text = line.utf8_lossy()
@@ -43,9 +44,11 @@ pub fn parse(line: [u8]) -> Request {
       refund = Refund { at: parse_time(at), name: parse_name(name), cents: parse_cents(cents) }
       :event(:refund(parse_name(order), refund))
     }
+    ["TICK", at] => :event(:tick(parse_time(at)))
     ["FLUSH"] => :flush
     ["LOGIN", ..] => fail Rejection.denied
-    ["OPEN" | "DROP" | "VISIT" | "PURCHASE" | "REFUND" | "FLUSH", ..] => fail Rejection.args
+    ["OPEN" | "DROP" | "VISIT" | "PURCHASE" | "REFUND" | "TICK" | "FLUSH", ..] =>
+      fail Rejection.args
     else => fail Rejection.unknown
   }
 }

@@ -178,6 +178,15 @@ pub fn State.record_refund(
   receipt
 }
 
+// Time has passed with nothing to report.
+pub fn State.record_tick(edit self, id: BookId, at: Moment, now: Moment) {
+  claim if fails { identical(self, old self) }
+
+  var book = @book(id)
+  book.advance(at, now)
+  @books.put(id, book)
+}
+
 // A sale that's waiting to be removed counts as gone, so no reply depends on when that happens.
 fn State.kept_sale(self, id: BookId, book: Book, order: Name) -> Sale? {
   sale = try @sales.get((id, order))
