@@ -7,40 +7,52 @@ import ./state { State }
 // A reply grows with the work that it took, so this bounds a change's time as well as its memory.
 const batch_reply_bytes = 128 << 10
 
-// Applies the first of the events, and more while the replies are small. Returns the replies, and
-// how many events they answer.
-pub fn apply_batch(edit state: State, id: BookId, batch: [Event], now: Moment) -> (Text, Size) {
+// Applies events from the start of the batch, and returns their replies and how many they were.
+// It stops once the replies are large or the client is out of room, which is the only case in
+// which it applies none.
+pub fn apply_batch(
+  edit state: State,
+  id: BookId,
+  batch: [Event],
+  now: Moment,
+  max_entries: Size,
+) -> (Text, Size) {
   var text = ""
   for done, event in batch {
     if text.size >= batch_reply_bytes { return (text, done) }
-    text.add(apply(edit state, id, event, now))
+    if needs_room(event) and state.is_out_of_room(id, max_entries) { return (text, done) }
+    text.add(apply(edit state, id, event, now) catch reason { replies.rejected(reason) })
   }
 
   (text, batch.size)
 }
 
-// Returns the reply. An event that's rejected changes nothing.
-fn apply(edit state: State, id: BookId, event: Event, now: Moment) -> Text {
-  reply = record(edit state, id, event, now) catch reason { replies.rejected(reason) }
-
-  // This removes rows faster than events can add them, however busy the server is.
-  state.remove_old_rows(id, 2)
-  reply
+// A refund is never turned away for lack of room, and a tick is how room is made.
+fn needs_room(event: Event) -> Bool {
+  match event {
+    :visit(_, _) | :purchase(_, _) => true
+    :refund(_, _) | :tick(_) => false
+  }
 }
 
-fn record(edit state: State, id: BookId, event: Event, now: Moment) -> Text {
-  match event {
+// Returns the reply. An event that's rejected changes nothing, so the others can still be saved.
+fn apply(edit state: State, id: BookId, event: Event, now: Moment) -> Text {
+  reply: Text = match event {
     :visit(visitor, visit) => {
       state.record_visit(id, visitor, visit, now)
-      replies.ok
-    }
-    :tick(at) => {
-      state.record_tick(id, at, now)
       replies.ok
     }
     :purchase(order, purchase) =>
       replies.sold(order, state.record_purchase(id, order, purchase, now))
     :refund(order, refund) =>
       replies.refunded(order, refund.name, state.record_refund(id, order, refund, now))
+    :tick(at) => {
+      state.record_tick(id, at, now)
+      replies.ok
+    }
   }
+
+  // This removes rows faster than events can add them, however busy the server is.
+  state.remove_old_rows(id, 2)
+  reply
 }

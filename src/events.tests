@@ -1,3 +1,5 @@
+import ./quotas
+
 const now: Moment = Moment.from_seconds(1_580_428_800)  // This is @31T00.
 
 // One book, with no server or disk around it.
@@ -18,7 +20,8 @@ fn Stream.send(edit self, line: Str) -> Text {
   })
 
   :event(event) = protocol.parse(words.join(" ")) else panic("that's an event")
-  apply(edit @state, @id, event, now).trim_end()
+  (reply, _) = apply_batch(edit @state, @id, [event], now, quotas.entries_per_client)
+  reply.trim_end()
 }
 
 fn Stream.accept(edit self, lines: [Str]) {
@@ -189,4 +192,28 @@ test "a tick moves a quiet book's time forward, and never back" {
   var stream = stream_with_sale()
   stream.accept(["TICK @07T11", "TICK @01T00"])
   expect stream.send("REFUND @06T10 A-1 R-1 1").starts_with("ERR no_sale ")
+}
+
+// ## Quotas
+
+test "a full trail has room again once its clicks are old" {
+  var stream = Stream("window=1d")
+  for i in 0..1_000 { stream.accept(["VISIT @01T00 7 campaign-{i}"]) }
+  expect stream.send("VISIT @01T01 7 search").starts_with("ERR many_clicks ")
+  stream.accept(["VISIT @01T00 7 campaign-0", "VISIT @01T01 8 search", "VISIT @03T01 7 search"])
+}
+
+test "a book with the most campaigns still takes their visits" {
+  var stream = Stream("window=1d")
+  for i in 0..10_000 { stream.accept(["VISIT @01T00 {i} campaign-{i}"]) }
+  expect stream.send("VISIT @01T01 7 search").starts_with("ERR many_campaigns ")
+  stream.accept(["VISIT @01T01 7 campaign-0"])
+}
+
+test "the rest of a sale can be refunded after the most partial refunds" {
+  var stream = Stream("window=1d")
+  stream.accept(["PURCHASE @01T10 7 A-1 500"])
+  for i in 0..100 { stream.accept(["REFUND @01T10 A-1 R-{i} 1"]) }
+  expect stream.send("REFUND @01T10 A-1 more 399").starts_with("ERR many_refunds ")
+  expect stream.send("REFUND @01T10 A-1 rest 400") == "UNCLAIMED 400\nOK refund A-1 rest 400"
 }

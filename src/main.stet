@@ -10,12 +10,14 @@ import tasks
 import server/config
 import server/listener
 import server/saved_state
+import ./quotas
 import ./state { database }
 import ./sweeper
 import ./talk
 
 data Options is cli.Cli {
-  listen: net.Address,  // where analysts connect
+  listen: net.Address,                            // where analysts connect
+  max_entries: Size = quotas.entries_per_client,  // how much one client's books may hold
 }
 
 fn serve(options: Options, tokens: config.Tokens) {
@@ -25,7 +27,7 @@ fn serve(options: Options, tokens: config.Tokens) {
     address.port,
     talk.options,
     port => Console.line("listening on {address.line_with_port(port)}"),
-    connection => talk.handle_connection(edit connection, tokens),
+    connection => talk.handle_connection(edit connection, tokens, options.max_entries),
     talk.send_goodbye,
     background: sweeper.run,
   )

@@ -7,9 +7,10 @@ import server/scenarios {
 
 with scenarios
 
+const tokens_setting = "TOKENS=acme:acme-0123456789abcdef,bolt:bolt-0123456789abcdef"
+
 fn with_server(scenario: fn()) {
-  tokens = "TOKENS=acme:acme-0123456789abcdef,bolt:bolt-0123456789abcdef"
-  scenarios.run(main, settings: [tokens, "--listen", "127.0.0.1:8090"], scenario)
+  scenarios.run(main, settings: [tokens_setting, "--listen", "127.0.0.1:8090"], scenario)
 }
 
 // Sends lines on the named connection, which stays open, and returns what comes back.
@@ -228,6 +229,34 @@ test "a stream that takes several changes gets one reply for each event" {
     sales = List.filled_by(10, i => "OK sale A-{i} 600\n").join("")
     expect endings == "OK\n".repeat(600) + sales + "OK sold=6000 refunded=0 net=6000"
   })
+}
+
+test "a client that's out of room is stopped, can still refund, and can make room" {
+  make_room = each("TICK 2021-01-01T00:00:00Z", "DROP shop")
+  later = "VISIT 2021-01-01T00:00:00Z"
+  scenarios.run(
+    main,
+    settings: [tokens_setting, "--listen", "127.0.0.1:8090", "--max-entries", "3"],
+    () => {
+      open_shop("ann")
+      reply = write_bytes("ann", "{visit}\n{purchase}\nVISIT {noon} 8 email\nFLUSH\n", 10s)
+      expect reply.bytes().contains("OK sale A-1 900\nERR full ")
+      expect reply.is_closed() and not reply.bytes().contains("sold=")
+
+      open_shop("bo", "bolt")
+      expect send("bo", visit) == "OK"
+
+      open_shop("amy")
+      expect send("amy", refund).ends_with("OK refund A-1 R-1 900")
+      expect send("amy", make_room) == "OK"
+      wait(10s)
+
+      // All of the room is back, and no more.
+      open_shop("al")
+      for visitor in 0..3 { expect send("al", "{later} {visitor} email") == "OK" }
+      expect send("al", "{later} 3 email").starts_with("ERR full ")
+    },
+  )
 }
 
 // ## Races and faults

@@ -16,6 +16,11 @@ pub table Rejection | message: Str {
   early             | "the refund is dated before its purchase"
   expired           | "the refund is dated after the retention period"
   over              | "the refund is for more than is left of the sale"
+  many_books        | "the client has too many books"
+  many_campaigns    | "the book has too many campaigns"
+  many_clicks       | "the visitor has too many recent clicks"
+  many_refunds      | "the sale has too many partial refunds"
+  full              | "the client's books hold too much, so make room and send the rest again"
   total_too_large   | "the book's sales would pass 9223372036854775807 cents"
   too_long          | "the line is too long"
   busy              | "the server has too many connections"

@@ -2,6 +2,7 @@
 import server/store
 import ./attribution { Visit }
 import ./books { Lookback }
+import ./quotas
 import ./rejection { Rejection }
 import ./splits { Split }
 import ./values { Name, Payment, Period, Visitor }
@@ -31,11 +32,19 @@ pub fn Sale.new(purchase: Purchase, trail: [Visit], lookback: Lookback) -> Sale 
   Sale { purchase, original, left: original }
 }
 
+// How much of its client's quota the sale uses.
+pub fn Sale.entries(self) -> Int { 1 + @original.shares.size + @refunds.size }
+
 // Returns the shares that the refund reverses.
 pub fn Sale.refund(edit self, refund: Refund, retention: Period) -> Receipt {
   spec is_new = (old @refunds).all(earlier => earlier.name != refund.name)
   spec is_in_time = 0s <= refund.at - (old @purchase).at <= retention
-  claim if is_new { succeeds == (is_in_time and refund.cents <= old @left.cents) }
+  spec is_allowed_part =
+    refund.cents < old @left.cents and old @refunds.size < quotas.partial_refunds_per_sale
+  claim if is_new {
+    succeeds == (is_in_time and (refund.cents == old @left.cents or is_allowed_part))
+  }
+
   claim if succeeds { result.is_repeat == not is_new }
   claim if fails or not is_new { self == old self }
   claim @purchase == old @purchase and @original == old @original
@@ -56,6 +65,9 @@ pub fn Sale.refund(edit self, refund: Refund, retention: Period) -> Receipt {
   if refund.at < @purchase.at { fail Rejection.early }
   if refund.at - @purchase.at > retention { fail Rejection.expired }
   if refund.cents > @left.cents { fail Rejection.over }
+  if refund.cents < @left.cents and @refunds.size >= quotas.partial_refunds_per_sale {
+    fail Rejection.many_refunds
+  }
 
   split = @left.take_back(refund.cents)
   @refunds.push(refund)

@@ -3,6 +3,7 @@ import server/saved_state
 import server/store
 import ./attribution { Visit }
 import ./books { Book, BookId, Settings }
+import ./quotas
 import ./rejection { Rejection }
 import ./sales { Purchase, Receipt, Refund, Sale }
 import ./splits { Credit, Model, Share }
@@ -49,6 +50,7 @@ pub type State {
   sales: store.Table<SaleKey, Sale, store.InMemory, SaleIndexes> = store.Table(),
   totals: store.Table<(BookId, Name), Total> = store.Table(),
   dropped: store.Table<BookId, Dropped> = store.Table(),
+  entries_by_client: store.Table<Text, Size> = store.Table(),
 }
 
 pub State is store.Tables
@@ -97,6 +99,10 @@ pub fn State.open_book(edit self, client: Str, name: Name, settings: Settings?) 
   }
 
   chosen = settings else fail Rejection.no_book
+  if @books.all_by(it => it.name).under(client).count() >= quotas.books_per_client {
+    fail Rejection.many_books
+  }
+
   @books_created += 1
   id = BookId(@books_created)
   @books.insert(id, Book(client, name, chosen))
@@ -122,11 +128,18 @@ pub fn State.record_visit(edit self, id: BookId, visitor: Visitor, visit: Visit,
   book.advance(visit.at, now)
   if not book.keeps_visit(visit.at) { fail Rejection.late }
 
-  @books.put(id, book)
-  @clicks.put((id, visitor, visit.at, visit.campaign), Click {})
-  if not @totals.has((id, visit.campaign)) {
-    @totals.insert((id, visit.campaign), Total { book: id })
+  key: ClickKey = (id, visitor, visit.at, visit.campaign)
+  if @clicks.has(key) { return }
+  if @trail_size(id, book, visitor) >= quotas.clicks_per_trail { fail Rejection.many_clicks }
+  is_new_campaign = not @totals.has((id, visit.campaign))
+  if is_new_campaign and @totals.count_under(id) >= quotas.campaigns_per_book {
+    fail Rejection.many_campaigns
   }
+
+  @books.put(id, book)
+  @clicks.insert(key, Click {})
+  @count_entries(book.client, 1)
+  if is_new_campaign { @totals.insert((id, visit.campaign), Total { book: id }) }
 }
 
 pub fn State.record_purchase(
@@ -151,7 +164,9 @@ pub fn State.record_purchase(
   book.add_sale(sale.original)
 
   @books.put(id, book)
-  @sales.put((id, order), sale)  // This may replace a sale that's waiting to be removed.
+  @remove_sale(book.client, (id, order))  // An old sale of this name may not have been removed yet.
+  @sales.insert((id, order), sale)
+  @count_entries(book.client, sale.entries())
   @update_totals(id, sale.original.shares, (total, share) => total.plus(share))
   Receipt { split: sale.original, is_repeat: false }
 }
@@ -174,6 +189,7 @@ pub fn State.record_refund(
 
   @books.put(id, book)
   @sales.put((id, order), sale)
+  @count_entries(book.client, 1)
   @update_totals(id, receipt.split.shares, (total, share) => total.minus(share))
   receipt
 }
@@ -195,6 +211,24 @@ fn State.kept_sale(self, id: BookId, book: Book, order: Name) -> Sale? {
 
 fn State.trail(self, id: BookId, visitor: Visitor) -> List<Visit> {
   @clicks.all().under((id, visitor)).keys().map(((_, _, at, campaign)) => Visit { at, campaign })
+}
+
+// This leaves out the clicks that are waiting to be removed.
+fn State.trail_size(self, id: BookId, book: Book, visitor: Visitor) -> Size {
+  start = book.visits_start() else return 0
+  @clicks.all().under((id, visitor)).from((id, visitor, start)).count()
+}
+
+// ## Each client's quota
+
+pub fn State.is_out_of_room(self, id: BookId, max_entries: Size) -> Bool {
+  @books.get(id) is some(book) and @entries(book.client) >= max_entries
+}
+
+fn State.entries(self, client: Str) -> Size { @entries_by_client.get(client) else 0 }
+
+fn State.count_entries(edit self, client: Str, change: Int) {
+  @entries_by_client.put(client, @entries(client) + change)
 }
 
 // ## Totals
@@ -230,10 +264,22 @@ pub fn State.books_with_old_rows(self) -> List<BookId> {
 
 // Removes up to `limit` of a book's old clicks, and as many of its old sales.
 pub fn State.remove_old_rows(edit self, id: BookId, limit: Size) {
+  client = @books.get(id)?.client else @dropped.get(id)?.client else return
   (clicks, sales) = @old_rows(id, limit)
-  for key in clicks { @clicks.remove(key) }
-  for key in sales { @sales.remove(key) }
+  for key in clicks { @remove_click(client, key) }
+  for key in sales { @remove_sale(client, key) }
   if clicks.size < limit and sales.size < limit { @dropped.remove(id) }
+}
+
+fn State.remove_click(edit self, client: Str, key: ClickKey) {
+  @clicks.remove(key)
+  @count_entries(client, -1)
+}
+
+fn State.remove_sale(edit self, client: Str, key: SaleKey) {
+  entries = @sales.read(key, sale => sale.entries()) else return
+  @sales.remove(key)
+  @count_entries(client, -entries)
 }
 
 fn State.old_rows(self, id: BookId, limit: Size) -> (List<ClickKey>, List<SaleKey>) {

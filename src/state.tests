@@ -71,3 +71,12 @@ test "a sale that's waiting to be removed counts as gone" {
   purchase = Purchase { at: now, visitor: Visitor(8), cents: 5 }
   expect state.record_purchase(id, "A-1", purchase, now).split.unclaimed() == 5
 }
+
+test "each client has its own quota of books" {
+  var state = state_with_sale()
+  settings = state.book(id).settings
+  for i in 1..100 { _ = state.open_book("acme", "book-{i}", settings) }
+  expect state.open_book("acme", "more", settings) fails :many_books
+  expect state.open_book("acme", "shop", settings) == id
+  expect state.open_book("acm", "more", settings) == BookId(101)
+}

@@ -22,11 +22,15 @@ pub const options: listener.Options = listener.Options {
 }
 
 // A book's id comes only from opening it as this client, so a session can't reach another's.
-type Session { client: Text, book: BookId? = none }
+type Session { client: Text, max_entries: Size, book: BookId? = none }
 
-pub fn handle_connection(edit connection: listener.Connection, tokens: config.Tokens) {
+pub fn handle_connection(
+  edit connection: listener.Connection,
+  tokens: config.Tokens,
+  max_entries: Size,
+) {
   client = log_in(edit connection, tokens) else return connection.send(replies.rejected(:denied))
-  var session = Session { client }
+  var session = Session { client, max_entries }
   loop {
     line = next_line(edit connection)
     respond(edit connection, edit session, line) catch e {
@@ -47,7 +51,7 @@ pub fn handle_connection(edit connection: listener.Connection, tokens: config.To
 
 // The lines that follow one of these mustn't run. They may be in another protocol, or be meant for
 // another client, or be purchases whose visits weren't saved.
-fn closes_connection(reason: Rejection) -> Bool { reason is :unknown | :denied | :down }
+fn closes_connection(reason: Rejection) -> Bool { reason is :unknown | :denied | :down | :full }
 
 fn next_line(edit connection: listener.Connection) -> List<u8> {
   connection.mark_idle()  // A shutdown doesn't wait for a connection that is between requests.
@@ -92,7 +96,7 @@ fn respond(edit connection: listener.Connection, edit session: Session, line: [u
     :event(event) => {
       id = session.book else fail Rejection.no_book
       batch = gather_batch(edit connection, event)
-      save_batch(edit connection, id, batch)
+      save_batch(edit connection, id, batch, session.max_entries)
     }
     :flush => {
       id = session.book else fail Rejection.no_book
@@ -122,13 +126,14 @@ fn peek_event(input: [u8]) -> (Event, Int)? {
   (event, end + 1)
 }
 
-fn save_batch(edit connection: listener.Connection, id: BookId, batch: [Event]) {
+fn save_batch(edit connection: listener.Connection, id: BookId, batch: [Event], max_entries: Size) {
   var done = 0
   while done < batch.size {
     (text, count) = database.change(rules.no_caller(), (state, tx) => {
-      events.apply_batch(edit state, id, batch[done..], tx.now)
+      events.apply_batch(edit state, id, batch[done..], tx.now, max_entries)
     })
 
+    if count == 0 { fail Rejection.full }
     connection.send(text)
     done += count
   }
