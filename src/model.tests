@@ -1,0 +1,196 @@
+// Compares the books with a slow model, which never removes anything and shares no code with them.
+// Times are whole hours and the half-life is one hour, so the model needs no floats.
+import random
+import time
+import ./events
+import ./protocol
+import ./replies
+import ./state { State }
+
+type Hours = Int where 0 <= it <= 6
+
+data Click { hour: Int, visitor: Int, campaign: Text }
+
+// There's a column for each model, with a figure for each campaign.
+data Shares { cents: Int, campaigns: List<Text>, columns: List<List<Int>> }
+
+data Refund { hour: Int, name: Int, shares: Shares }
+data Sale { hour: Int, visitor: Int, order: Int, shares: Shares, refunds: List<Refund> = [] }
+
+data Model {
+  window: Hours,
+  gap: Hours,
+  retention: Hours,
+  lateness: Hours,
+  newest: Int = 0,
+  clicks: List<Click> = [],
+  sales: List<Sale> = [],
+}
+
+fn largest_remainder(cents: Int, weights: [Int]) -> List<Int> {
+  whole = weights.sum()
+  var parts = weights.map(weight => cents * weight / whole)
+  neediest = List.filled_by(weights.size, i => i).sorted_by(i => -(cents * weights[i] % whole))
+  for i in neediest.first_items(cents - parts.sum()) { parts[i] += 1 }
+
+  parts
+}
+
+fn Shares.of(self, campaign: Str, column: Int) -> Int {
+  row = @campaigns.find_where(name => name == campaign) else return 0
+  @columns[column][row]
+}
+
+fn Sale.left_for(self, campaign: Str, column: Int) -> Int {
+  @shares.of(campaign, column) - @refunds.sum(refund => refund.shares.of(campaign, column))
+}
+
+fn Sale.refunded(self) -> Int { @refunds.sum(refund => refund.shares.cents) }
+
+fn Shares.lines(self) -> Text {
+  var text = ""
+  for row, campaign in @campaigns {
+    text.add("CAMPAIGN {campaign} first={@columns[0][row]} last={@columns[1][row]} ")
+    text.add("equal={@columns[2][row]} recency={@columns[3][row]}\n")
+  }
+
+  "{text}UNCLAIMED {@cents - @columns[0].sum()}\n"
+}
+
+fn Model.visit(edit self, click: Click) -> Text {
+  if @newest - click.hour > @lateness + @window { return "ERR late" }
+  @newest = max(@newest, click.hour)
+  @clicks.push(click)
+  "OK\n"
+}
+
+fn Model.divide(self, hour: Int, visitor: Int, cents: Int) -> Shares {
+  clicks = @clicks
+    .filter(click => click.visitor == visitor and 0 <= hour - click.hour <= @window)
+    .sorted_by(click => (click.hour, click.campaign[..]))
+  var visits = List<Click>(), campaigns = List<Text>()
+  for i, click in clicks {
+    campaigns.push_unique(click.campaign)
+    is_repeated = clicks.get(i + 1) is some(next)
+      and next.campaign == click.campaign
+      and next.hour - click.hour <= @gap
+    if not is_repeated { visits.push(click) }
+  }
+
+  weights = [
+    campaigns.map(name => if name == visits[0].campaign { 1 } else { 0 }),
+    campaigns.map(name => if name == visits[visits.size - 1].campaign { 1 } else { 0 }),
+    campaigns.map(name => visits.sum(visit => if visit.campaign == name { 1 } else { 0 })),
+    campaigns.map(name => {
+      visits.filter(visit => visit.campaign == name).sum(visit => 64 >> (hour - visit.hour))
+    }),
+  ]
+  Shares { cents, campaigns, columns: weights.map(column => largest_remainder(cents, column)) }
+}
+
+fn Model.find_sale(self, order: Int) -> Int? {
+  @sales.find_where(sale => sale.order == order and @newest - sale.hour <= @lateness + @retention)
+}
+
+fn Model.purchase(edit self, hour: Int, visitor: Int, order: Int, cents: Int) -> Text {
+  if @find_sale(order) is some(index) {
+    sale = @sales[index]
+    if (sale.hour, sale.visitor, sale.shares.cents) != (hour, visitor, cents) {
+      return "ERR conflict"
+    }
+
+    return "{sale.shares.lines()}OK sale {order} {cents} repeat\n"
+  }
+
+  if @newest - hour > @lateness { return "ERR late" }
+  @newest = max(@newest, hour)
+  shares = @divide(hour, visitor, cents)
+  @sales.push(Sale { hour, visitor, order, shares })
+  "{shares.lines()}OK sale {order} {cents}\n"
+}
+
+fn Model.refund(edit self, hour: Int, order: Int, name: Int, cents: Int) -> Text {
+  index = @find_sale(order) else return "ERR no_sale"
+  sale = @sales[index]
+  if sale.refunds.first_where(refund => refund.name == name) is some(earlier) {
+    if (earlier.hour, earlier.shares.cents) != (hour, cents) { return "ERR conflict" }
+    return "{earlier.shares.lines()}OK refund {order} {name} {cents} repeat\n"
+  }
+
+  if hour < sale.hour { return "ERR early" }
+  if hour > sale.hour + @retention { return "ERR expired" }
+  if sale.refunded() + cents > sale.shares.cents { return "ERR over" }
+  @newest = max(@newest, hour)
+  campaigns = sale.shares.campaigns
+  columns = List.filled_by(4, column => {
+    largest_remainder(cents, campaigns.map(campaign => sale.left_for(campaign, column)))
+  })
+
+  shares = Shares { cents, campaigns, columns }
+  @sales[index].refunds.push(Refund { hour, name, shares })
+  "{shares.lines()}OK refund {order} {name} {cents}\n"
+}
+
+fn Model.flush(self) -> Text {
+  campaigns = Set.of(@clicks.map(click => copy click.campaign)).keys().sorted()
+  columns = List.filled_by(4, column => {
+    campaigns.map(campaign => @sales.sum(sale => sale.left_for(campaign, column)))
+  })
+
+  sold = @sales.sum(sale => sale.shares.cents)
+  refunded = @sales.sum(sale => sale.refunded())
+  totals = Shares { cents: sold - refunded, campaigns, columns }
+  "{totals.lines()}OK sold={sold} refunded={refunded} net={totals.cents}\n"
+}
+
+// Makes up an event at about this hour. Returns its line, and the model's reply.
+fn Model.random_event(edit self, edit rng: random.Rng, about: Int) -> (Text, Text) {
+  hour = about - rng.below(4)
+  visitor = rng.below(2)
+  order = about - rng.below(5)
+  cents = [1, 7, 33, 100][rng.below(4)]
+  match rng.below(4) {
+    0 => (
+      "PURCHASE {timestamp(hour)} {visitor} {order} {cents}",
+      @purchase(hour, visitor, order, cents),
+    )
+    1 => {
+      name = rng.below(3)
+      ("REFUND {timestamp(hour)} {order} {name} {cents}", @refund(hour, order, name, cents))
+    }
+    else => {
+      campaign = "campaign-{rng.below(3)}"
+      ("VISIT {timestamp(hour)} {visitor} {campaign}", @visit(Click { hour, visitor, campaign }))
+    }
+  }
+}
+
+fn timestamp(hour: Int) -> Text { time.format(Moment.epoch() + 1h * hour) }
+
+test "a long stream that's out of order gets the model's replies" (
+  seed: u64,
+  window: Hours,
+  gap: Hours,
+  retention: Hours,
+  lateness: Hours,
+) {
+  var rng = random.new(seed), model = Model { window, gap, retention, lateness }, real = State.new()
+  lookback = "window={window}h repeat_gap={gap}h half_life=1h"
+  :open(name, settings) = protocol.parse(
+    "OPEN shop {lookback} retention={retention}h lateness={lateness}h"
+  ) else panic("that's an OPEN")
+  id = real.open_book("acme", name, settings)
+
+  for step in 0..200 {
+    (line, expected) = model.random_event(edit rng, 10 + step / 8)
+    :event(event) = protocol.parse(line) else panic("that's an event")
+    (reply, _) = events.apply_batch(edit real, id, [event], Moment.epoch() + 100h, 10_000)
+    if expected.starts_with("ERR") {
+      expect reply.starts_with("{expected} ")
+    } else {
+      expect reply == expected
+    }
+  }
+
+  expect replies.flushed(real.book(id), real.campaign_totals(id)) == model.flush()
+}
