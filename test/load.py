@@ -1,0 +1,132 @@
+#!/usr/bin/env python3
+"""Runs the built server under load, and at its largest sizes.
+
+PROGRAM is its path, and PORT is a free port. SALES is the number of sales in each stream.
+"""
+import os
+import random
+import socket
+import subprocess
+import threading
+import time
+from collections import Counter
+from concurrent.futures import ThreadPoolExecutor
+
+PORT = int(os.environ["PORT"])
+SALES = int(os.environ.get("SALES", 5_000))
+TOKEN = "acme-0123456789abcdef"
+MODELS = ["first", "last", "equal", "recency"]
+MAX_CENTS = 10**12
+
+
+def start_server():
+    command = [os.environ["PROGRAM"], "--listen", f"127.0.0.1:{PORT}"]
+    env = {**os.environ, "TOKENS": f"acme:{TOKEN}", "DATA": "data"}
+    server = subprocess.Popen(command, env=env, stdout=subprocess.PIPE)
+    assert server.stdout.readline().startswith(b"listening on ")
+    return server
+
+
+def at(second):
+    return time.strftime("%Y-%m-%dT%H:%M:%SZ", time.gmtime(second))
+
+
+def stream(book, lines):
+    """Yields each line's reply, as its last line's words and its cents by campaign and model."""
+    requests = [f"LOGIN {TOKEN}", f"OPEN {book} window=7d retention=30d", *lines, ""]
+    with socket.create_connection(("127.0.0.1", PORT), timeout=60) as connection:
+        threading.Thread(target=connection.sendall, args=["\n".join(requests).encode()]).start()
+        with connection.makefile() as replies:
+            for _ in ["LOGIN", "OPEN"]:
+                read_reply(replies)
+            for _ in lines:
+                yield read_reply(replies)
+
+
+def read_reply(replies):
+    shares = {}
+    while True:
+        kind, *words = replies.readline().split()
+        if kind == "CAMPAIGN":
+            for model, word in zip(MODELS, words[1:]):
+                shares[words[0], model] = int(word.removeprefix(f"{model}="))
+        elif kind == "UNCLAIMED":
+            shares.update({(None, model): int(words[0]) for model in MODELS})
+        else:
+            assert kind == "OK", words
+            return words, shares
+
+
+def net_shares(book, lines):
+    """Checks that each sale and refund adds up, and returns the sales less the refunds."""
+    net = Counter()
+    for words, shares in stream(book, lines):
+        if not words:
+            continue
+        for model in MODELS:
+            assert sum(cents for key, cents in shares.items() if key[1] == model) == int(words[-1])
+        if words[0] == "sale":
+            net.update(shares)
+        else:
+            net.subtract(shares)
+    return net
+
+
+def flush(book):
+    [(_, totals)] = stream(book, ["FLUSH"])
+    return Counter(totals)
+
+
+def check_long_stream(book):
+    """Streams 100 days, so that trails and sales expire on the way. Returns the totals."""
+    rng = random.Random(book)
+    lines = []
+    for order in range(SALES):
+        now = at(order * 100 * 86_400 // SALES)
+        for _ in range(8):
+            lines.append(f"VISIT {now} {rng.randrange(SALES // 5)} campaign-{rng.randrange(50)}")
+        lines.append(f"PURCHASE {now} {rng.randrange(SALES // 5)} {order} {rng.randint(100, 9999)}")
+        if order % 10 == 9:
+            lines.append(f"REFUND {now} {order - 9} R-1 {rng.randint(1, 100)}")
+    net = net_shares(book, lines)
+    assert flush(book) == net
+    return net
+
+
+def check_largest_sizes():
+    campaigns = [f"{number:0128}" for number in range(10_000)]
+    net_shares("wide", [f"VISIT {at(i)} {i // 1_000} {name}" for i, name in enumerate(campaigns)])
+    now = at(10_000)
+    purchases = [f"PURCHASE {now} {visitor} {visitor} {MAX_CENTS}" for visitor in range(10)]
+    sold = net_shares("wide", purchases)
+    assert len(sold) == 10_001 * len(MODELS) and flush("wide") == sold
+
+    parts = [7_777_777_777] * 100
+    parts.append(MAX_CENTS - sum(parts))
+    refunds = [f"REFUND {now} 0 {i:0128} {cents}" for i, cents in enumerate(parts)]
+    refunds += [f"REFUND {now} {order} all {MAX_CENTS}" for order in range(1, 10)]
+    repeats = [(words + ["repeat"], shares) for words, shares in stream("wide", refunds)]
+    assert list(stream("wide", refunds)) == repeats
+    assert not any(flush("wide").values())
+    net_shares("wide", ["DROP wide"])
+
+
+def main():
+    books = ["a", "b", "c", "d"]
+    server = start_server()
+    try:
+        with ThreadPoolExecutor(100) as pool:
+            totals = list(pool.map(check_long_stream, books))
+            server.kill()
+            server.wait()
+            server = start_server()
+            assert list(pool.map(flush, books * 25)) == totals * 25
+        check_largest_sizes()
+        server.terminate()
+        assert server.wait(30) == 0
+    finally:
+        server.kill()
+
+
+if __name__ == "__main__":
+    main()
