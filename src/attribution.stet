@@ -78,6 +78,21 @@ fn collapse(clicks: [Visit], gap: Duration) -> List<Visit> {
   visits
 }
 
+// Returns clicks from the middle of runs. Without them, each run still has both of its ends, and no
+// gap that would break it in two or that a window could fit inside.
+pub fn spare_clicks(trail: [Visit], lookback: Lookback) -> List<Visit> {
+  gap = min(lookback.repeat_gap, lookback.window)
+  var spare = List<Visit>(), last_kept = 0
+  for i in 1..trail.size {
+    kept = trail[last_kept]
+    next = trail.get(i + 1) else break
+    is_one_campaign = kept.campaign == trail[i].campaign and kept.campaign == next.campaign
+    if is_one_campaign and next.at - kept.at <= gap { spare.push(trail[i]) } else { last_kept = i }
+  }
+
+  spare
+}
+
 // Returns each campaign's weight under each model, in the order of their first visits.
 fn weigh(visits: [Visit], half_life: HalfLife) -> List<Share> {
   claim result.is_empty() or splits.can_divide(result)

@@ -44,3 +44,24 @@ test "recency works when visits are very many half-lives old" {
   expect shares([(100, "a"), (101, "b")], Lookback { ..lookback, half_life: 1us })
     == ["a 700 0 350 0", "b 0 700 350 700"]
 }
+
+type Minutes = Int where 0 <= it <= 7
+
+test "a later purchase gets the same shares without the spare clicks" (
+  steps: List<(Minutes, Bool)>,
+  window: Minutes,
+  delay: Minutes,
+) {
+  chosen = Lookback { ..lookback, window: 3m * window }
+  var trail = List<Visit>(), at = Moment.epoch()
+  for (pause, is_email) in steps {
+    at = at + 1m * pause + 1s
+    trail.push(Visit { at, campaign: if is_email { "email" } else { "search" } })
+  }
+
+  spare = spare_clicks(trail, chosen)
+  thinned = trail.filter(visit => not spare.has(visit))
+  purchased_at = at + 1m * delay
+  expect attribute(thinned, purchased_at, 10_000, chosen)
+    == attribute(trail, purchased_at, 10_000, chosen)
+}

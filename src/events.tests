@@ -203,6 +203,16 @@ test "a full trail has room again once its clicks are old" {
   stream.accept(["VISIT @01T00 7 campaign-0", "VISIT @01T01 8 search", "VISIT @03T01 7 search"])
 }
 
+test "a flood of repeated clicks is one visit, and leaves room for other campaigns" {
+  var stream = Stream("window=1d half_life=1h")
+  for second in reverse 0..3_000 { stream.accept(["VISIT {now - 1h - 1s * second} 7 banner"]) }
+  stream.accept(["VISIT @31T00 7 email"])
+  expect stream.send("PURCHASE @31T00 7 A-1 30").lines()[..2] == [
+    "CAMPAIGN banner first=30 last=0 equal=15 recency=10",
+    "CAMPAIGN email first=0 last=30 equal=15 recency=20",
+  ]
+}
+
 test "a book with the most campaigns still takes their visits" {
   var stream = Stream("window=1d")
   for i in 0..10_000 { stream.accept(["VISIT @01T00 {i} campaign-{i}"]) }

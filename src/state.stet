@@ -130,10 +130,18 @@ pub fn State.record_visit(edit self, id: BookId, visitor: Visitor, visit: Visit,
 
   key: ClickKey = (id, visitor, visit.at, visit.campaign)
   if @clicks.has(key) { return }
-  if @trail_size(id, book, visitor) >= quotas.clicks_per_trail { fail Rejection.many_clicks }
   is_new_campaign = not @totals.has((id, visit.campaign))
   if is_new_campaign and @totals.count_under(id) >= quotas.campaigns_per_book {
     fail Rejection.many_campaigns
+  }
+
+  // A flood of repeated clicks mustn't keep other campaigns out of the trail.
+  if @trail_size(id, book, visitor) >= quotas.clicks_per_trail {
+    spare = attribution.spare_clicks(@trail(id, book, visitor), book.settings.lookback)
+    if spare.is_empty() { fail Rejection.many_clicks }
+    for click in spare {
+      @remove_click(book.client, (id, visitor, click.at, click.campaign))
+    }
   }
 
   @books.put(id, book)
@@ -160,7 +168,7 @@ pub fn State.record_purchase(
   // Part of a late purchase's trail may be gone, so it would be divided wrongly.
   if book.is_late(purchase.at) { fail Rejection.late }
   book.advance(purchase.at, now)
-  sale = Sale(purchase, @trail(id, purchase.visitor), book.settings.lookback)
+  sale = Sale(purchase, @trail(id, book, purchase.visitor), book.settings.lookback)
   book.add_sale(sale.original)
 
   @books.put(id, book)
@@ -209,11 +217,13 @@ fn State.kept_sale(self, id: BookId, book: Book, order: Name) -> Sale? {
   if book.keeps_sale(sale.purchase.at) { sale } else { none }
 }
 
-fn State.trail(self, id: BookId, visitor: Visitor) -> List<Visit> {
-  @clicks.all().under((id, visitor)).keys().map(((_, _, at, campaign)) => Visit { at, campaign })
+// A trail leaves out the clicks that are waiting to be removed.
+fn State.trail(self, id: BookId, book: Book, visitor: Visitor) -> List<Visit> {
+  start = book.visits_start() else return []
+  keys = @clicks.all().under((id, visitor)).from((id, visitor, start)).keys()
+  keys.map(((_, _, at, campaign)) => Visit { at, campaign })
 }
 
-// This leaves out the clicks that are waiting to be removed.
 fn State.trail_size(self, id: BookId, book: Book, visitor: Visitor) -> Size {
   start = book.visits_start() else return 0
   @clicks.all().under((id, visitor)).from((id, visitor, start)).count()
