@@ -206,6 +206,13 @@ test "lines that arrive together are answered in order, with either line ending"
   })
 }
 
+test "blank lines are ignored" {
+  with_server(() => {
+    open_shop("analyst")
+    expect send("analyst", "\n{visit}\n \r\n{visit}\n") == "OK\nOK"
+  })
+}
+
 test "a line isn't run until all of it has arrived" {
   with_server(() => {
     open_shop("analyst")

@@ -24,5 +24,5 @@ pub table Rejection | message: Str {
   total_too_large   | "the book's sales would pass 9223372036854775807 cents"
   too_long          | "the line is too long"
   busy              | "the server has too many connections"
-  down              | "the server can't save, so connect later and send what got no reply again"
+  down              | "the server can't save, so connect later and send the rest again"
 }

@@ -131,7 +131,7 @@ pub fn State.record_visit(edit self, id: BookId, visitor: Visitor, visit: Visit,
   key: ClickKey = (id, visitor, visit.at, visit.campaign)
   if @clicks.has(key) { return }
   is_new_campaign = not @totals.has((id, visit.campaign))
-  if is_new_campaign and @totals.count_under(id) >= quotas.campaigns_per_book {
+  if is_new_campaign and @campaign_count(id) >= quotas.campaigns_per_book {
     fail Rejection.many_campaigns
   }
 
@@ -257,6 +257,8 @@ fn State.update_totals(
     if not has_total { panic("a campaign has a total from its first visit on") }
   }
 }
+
+pub fn State.campaign_count(self, id: BookId) -> Int { @totals.count_under(id) }
 
 // These are in order of their campaigns' names.
 pub fn State.campaign_totals(self, id: BookId) -> List<Share> {

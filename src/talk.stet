@@ -14,6 +14,7 @@ import ./state { database }
 
 const max_line_size = 1_024
 const max_batch_size = 500
+const memory_per_total = 1_024  // About what each campaign takes, in bytes, while a flush is built.
 
 pub const options: listener.Options = listener.Options {
   idle_timeout: 10m,
@@ -33,6 +34,7 @@ pub fn handle_connection(
   var session = Session { client, max_entries }
   loop {
     line = next_line(edit connection)
+    if line.trim().is_empty() { continue }
     respond(edit connection, edit session, line) catch e {
       reason: Rejection = match e {
         listener.EndReason(ending) => fail ending
@@ -70,8 +72,7 @@ fn log_in(edit connection: listener.Connection, tokens: config.Tokens) -> Text? 
 }
 
 fn respond(edit connection: listener.Connection, edit session: Session, line: [u8]) {
-  // Even an OPEN that's rejected leaves the last book, since the events after it aren't for that
-  // one.
+  // Even a rejected OPEN closes the current book, since the events after it are for another.
   if protocol.is_open(line) { session.book = none }
 
   match protocol.parse(line) {
@@ -100,6 +101,7 @@ fn respond(edit connection: listener.Connection, edit session: Session, line: [u
     }
     :flush => {
       id = session.book else fail Rejection.no_book
+      connection.reserve_memory(database.state().campaign_count(id) * memory_per_total)
       saved = database.state()
       connection.send(replies.flushed(saved.book(id), saved.campaign_totals(id)))
     }
