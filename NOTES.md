@@ -5,6 +5,7 @@
 - **What is a repeated click?** Here it's a click on the same campaign as the visitor's previous click, soon after it. So search, email, search is three visits, and search is the last of them.
 - **What does "recency" weigh?** Here a visit's weight halves with each half-life of its age.
 - **What does a partial refund reverse?** Under each model, it takes from each campaign in proportion to what that campaign still has of the sale.
+- **Should one event be able to move a book's time far ahead?** It can, up to the present. So in a replay of old logs, a misdated line expires the trails and makes the lines after it late, and the book has to be dropped and replayed. A `lateness` as long as the log prevents that.
 
 ## Rules that must always hold
 1. Under each model, a sale's shares add up to its value, to the cent. A sale that no campaign earned is shown as unclaimed.
@@ -14,3 +15,21 @@
 5. Nothing is counted twice: not a repeated click, and not an event that's sent again.
 6. An event that got `OK` survives a crash.
 7. No client of the agency sees or changes another's figures.
+
+## Other rules
+- The window and the retention period include both of their ends.
+- Clicks are collapsed after the window is applied, and a run of them is dated by its last click.
+- Visits at the same microsecond are in order of their campaigns' names, whichever arrived first.
+- Equal shares are for each visit, so a campaign with two visits gets two.
+- Cents that rounding leaves over go to the largest remainders, and in a tie to the campaign that was visited first.
+- A sale lists its campaigns in order of their first visits. A flush lists them by name, including those that earned nothing, and resets nothing.
+- A book has one currency. An amount is from 1 to 1,000,000,000,000 cents, and a setting is at most ten years.
+- Commands and names are case-sensitive, and blank lines after the login are ignored.
+- An event is rejected if it's ahead of the server's clock by more than five minutes, or by more than `lateness`.
+- A visit or refund that's later than `lateness` is still accepted if the visit could yet earn, or the refund's sale is still kept.
+- Once a sale is forgotten, it stays in the totals, and its order's name can be used for a new one.
+- A rejected OPEN leaves the connection with no book open.
+- The server closes the connection after `unknown`, `denied`, `too_long` (over 1,024 bytes), `busy`, `down` and `full`, and after ten idle minutes. An event that got `down` may have been saved.
+- A client may have 100 books, and a book 10,000 campaigns. A sale may have 100 partial refunds, and then one of all that's left.
+- A trail holds 1,000 clicks. When it's full, clicks in the middle of runs are dropped, and a visit is rejected only if none can be. An event that then arrives out of order, dated inside such a run, sees only the clicks that are left.
+- A client's books may keep 5,000,000 clicks, sales, shares and refunds between them (`--max-entries`). After that its visits and purchases get `full`, until a TICK or a DROP makes room.

@@ -1,3 +1,89 @@
 # Sharing Credit for Sales
 
-A TCP server that divides each sale among the campaign visits that led to it. It's being built, as SPEC.md and NOTES.md describe.
+A TCP server that tells an agency's clients which campaigns earned their sales. An analyst streams visits, purchases and refunds. The server divides each purchase by first visit, last visit, equal shares and recency, and takes the shares back after a refund.
+
+## Running it
+
+    stet build
+    TOKENS=acme:replace-with-a-random-token tmp/main --listen 127.0.0.1:7400
+
+`TOKENS` has a `client:token` pair for each of the agency's clients, with commas between them. The data is saved in the folder that `DATA` names, or else in ./data. There's no TLS, so use a tunnel to reach it from another machine.
+
+This session, in bash, records a sale and refunds a quarter of it:
+
+    exec 3<> /dev/tcp/127.0.0.1/7400
+    cat >&3 <<END
+    LOGIN replace-with-a-random-token
+    OPEN shop window=30d
+    VISIT 2026-03-01T09:00:00Z 7 search
+    VISIT 2026-03-08T08:59:00Z 7 email
+    VISIT 2026-03-08T09:00:00Z 7 email
+    PURCHASE 2026-03-08T10:00:00Z 7 A-1 10000
+    PURCHASE 2026-03-08T11:00:00Z 8 A-2 999
+    REFUND 2026-03-20T12:00:00Z A-1 R-1 2500
+    FLUSH
+    END
+    head -n 19 <&3
+
+It prints:
+
+    OK client acme
+    OK book shop window=30d repeat_gap=30m half_life=7d retention=90d lateness=1d
+    OK
+    OK
+    OK
+    CAMPAIGN search first=10000 last=0 equal=5000 recency=3333
+    CAMPAIGN email first=0 last=10000 equal=5000 recency=6667
+    UNCLAIMED 0
+    OK sale A-1 10000
+    UNCLAIMED 999
+    OK sale A-2 999
+    CAMPAIGN search first=2500 last=0 equal=1250 recency=833
+    CAMPAIGN email first=0 last=2500 equal=1250 recency=1667
+    UNCLAIMED 0
+    OK refund A-1 R-1 2500
+    CAMPAIGN email first=0 last=7500 equal=3750 recency=5000
+    CAMPAIGN search first=7500 last=0 equal=3750 recency=2500
+    UNCLAIMED 999
+    OK sold=10999 refunded=2500 net=8499
+
+## The protocol
+
+A request is one line, ending in a newline. Each reply ends with a line that begins `OK` or `ERR reason` (src/rejection.stet lists the reasons). You needn't wait for one reply before you send more, but read the replies as you go, or the stream stalls.
+
+| Request | What it does |
+|-|-|
+| `LOGIN token` | Says which client this is. It has to be the first line. |
+| `OPEN book [setting=length …]` | Chooses one of the client's books. A new one is created with these settings, which never change. |
+| `VISIT time visitor campaign` | Adds a click to the visitor's trail. |
+| `PURCHASE time visitor order cents` | Divides the sale among the visits received so far, and returns the shares. |
+| `REFUND time order refund cents` | Reverses some or all of the sale, and returns the shares taken back. `refund` names this refund among the order's. |
+| `TICK time` | Says that time has passed, so that a quiet book forgets old data too. |
+| `FLUSH` | Returns each campaign's totals since the book was created, less refunds. |
+| `DROP book` | Deletes a book. |
+
+A time is in RFC 3339, a visitor is an unsigned 64-bit number, and a name is up to 128 printable ASCII characters.
+
+| Setting | Default | Meaning |
+|-|-|-|
+| `window` | none | How far back from a purchase a visit can be, and still earn |
+| `repeat_gap` | `30m` | Successive clicks on one campaign, no further apart than this, are one visit |
+| `half_life` | `7d` | Under recency, a visit's weight halves in this time |
+| `retention` | `90d` | How long after a purchase it can be refunded |
+| `lateness` | `1d` | How far a purchase can be behind the book's newest event. Beyond that it gets `ERR late` |
+
+A book goes by its events' times, so old logs can be replayed. It keeps a click for `window` plus `lateness`, and a sale for `retention` plus `lateness`.
+
+`OK` means that the event is on disk. If the connection breaks, send everything that wasn't confirmed again. A purchase or refund that was already counted gets the same shares, marked `repeat`. NOTES.md has the finer rules and the quotas.
+
+## What's proved
+
+- Under each model, the shares of a sale or a refund add up to its value, and none is negative, unless it has no shares and is unclaimed.
+- A campaign is among a sale's shares exactly when the trail has a visit of its in the window. A visit after the purchase or outside the window changes no share. The first and last in the window get the whole sale under their models. Finding the trail, in order, is only tested.
+- A full refund of a kept sale, dated within the retention period, reverses exactly the original shares. No refund takes more from a campaign than it has left, and refunds that add up to the sale leave it nothing. Finding the sale is only tested.
+- A visit or sale doesn't count as old while an event that needs it can still arrive on time. Removing just the old rows is only tested.
+- An event that's rejected for what it says, or is marked `repeat`, changes nothing.
+
+Two rules are checked on every write, and nothing is saved if one is broken. Under each model, the campaigns' totals and the unclaimed total add up to sales less refunds. And a sale keeps its original shares while it can be refunded.
+
+The rest is only tested. That includes collapsing clicks, the equal and recency weights, recognizing a repeated purchase and the text of replies, which are all compared with a slow model. It also includes keeping clients apart, quotas, races and crashes. test/load.py runs the built server under load and at its largest sizes.
