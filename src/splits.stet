@@ -139,8 +139,6 @@ pub fn Split.take_back(edit self, cents: Cents) -> Split {
 
   prove every model: Model {
     total(shares, model) == total(@shares, model) - total(taken.shares, model)
-  } by {
-    total_of_parts(@shares, taken.shares, shares, model)
   }
 
   prove every i in 0..@shares.size {
@@ -165,15 +163,4 @@ proof fn column_total(shares: [Share], model: Model, column: [Int]) {
   claim total(shares, model) == column.sum()
 
   if not shares.is_empty() { column_total(shares[1..], model, column[1..]) }
-}
-
-proof fn total_of_parts(whole: [Share], one: [Share], other: [Share], model: Model) {
-  require whole.size == one.size and whole.size == other.size
-  require every i in 0..whole.size {
-    whole[i].credit.under(model) == one[i].credit.under(model) + other[i].credit.under(model)
-  }
-
-  claim total(whole, model) == total(one, model) + total(other, model)
-
-  if not whole.is_empty() { total_of_parts(whole[1..], one[1..], other[1..], model) }
 }
