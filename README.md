@@ -78,11 +78,11 @@ A book goes by its events' times, so old logs can be replayed. It keeps a click 
 
 ## What's proved
 
-- Under each model, the shares of a sale or a refund add up to its value, and none is negative, unless it has no shares and is unclaimed.
-- A campaign is among a sale's shares exactly when the trail has a visit of its in the window. A visit after the purchase or outside the window changes no share. The first and last in the window get the whole sale under their models. Finding the trail, in order, is only tested.
-- A full refund of a kept sale, dated within the retention period, reverses exactly the original shares. No refund takes more from a campaign than it has left, and refunds that add up to the sale leave it nothing. Finding the sale is only tested.
+- A sale or a refund either has no shares, or has shares that add up to its value under each model. None is negative.
+- A campaign is among a sale's shares exactly when it has a visit in the window. A visit after the purchase or outside the window changes no share. The first and last in the window get the whole sale under their models. Passing this rule the right trail, in order, and the book's window is only tested.
+- A sale that has had no refund accepts a full one within the retention period, which reverses exactly the original shares. No refund takes more from a campaign than it has left, and refunds that add up to the sale leave it nothing. Finding the sale, and taking each share from the right campaign's total, are only tested.
 - A visit or sale doesn't count as old while an event that needs it can still arrive on time. Removing just the old rows is only tested.
-- An event that's rejected for what it says, or is marked `repeat`, changes nothing.
+- A book records nothing of an event that it rejects or marks `repeat`.
 
 Two rules are checked on every write, and nothing is saved if one is broken. Under each model, the campaigns' totals and the unclaimed total add up to sales less refunds. And a sale keeps its original shares while it can be refunded.
 
