@@ -194,6 +194,65 @@ test "a tick moves a quiet book's time forward, and never back" {
   expect stream.send("REFUND @06T10 A-1 R-1 1").starts_with("ERR no_sale ")
 }
 
+// ## The edges of each setting
+// Each setting has its own length here, so that one can't be mistaken for another.
+
+const uneven_settings = "window=3h repeat_gap=7m half_life=1h retention=5h lateness=2h"
+const start: Moment = now - 100h
+
+test "a visit earns from the window's first microsecond to the purchase's own" {
+  var stream = Stream(uneven_settings)
+  stream.accept([
+    "VISIT {start - 1us} 7 before",
+    "VISIT {start} 7 search",
+    "VISIT {start + 3h} 7 email",
+    "VISIT {start + 3h + 1us} 7 after",
+  ])
+  expect stream.send("PURCHASE {start + 3h} 7 A-1 900") == """
+    CAMPAIGN search first=900 last=0 equal=450 recency=100
+    CAMPAIGN email first=0 last=900 equal=450 recency=800
+    UNCLAIMED 0
+    OK sale A-1 900
+    """
+}
+
+test "a refund is accepted from the purchase's microsecond to the retention period's last" {
+  var stream = Stream(uneven_settings)
+  stream.accept(["PURCHASE {start} 7 A-1 900"])
+  expect stream.send("REFUND {start - 1us} A-1 R-1 1").starts_with("ERR early ")
+  expect stream.send("REFUND {start + 5h + 1us} A-1 R-1 1").starts_with("ERR expired ")
+  stream.accept(["REFUND {start} A-1 R-1 1", "REFUND {start + 5h} A-1 R-2 899"])
+}
+
+test "a click is a repeat up to the gap's last microsecond" {
+  (pause, equal) = each((7m, 450), (7m + 1us, 600))
+  var stream = Stream(uneven_settings)
+  stream.accept([
+    "VISIT {start} 7 search",
+    "VISIT {start + pause} 7 search",
+    "VISIT {start + 1h} 7 email",
+  ])
+  reply = stream.send("PURCHASE {start + 1h} 7 A-1 900")
+  expect reply.starts_with("CAMPAIGN search first=900 last=0 equal={equal} ")
+}
+
+test "an event can be five minutes ahead of the clock, or the lateness if that's less" {
+  (lateness, most) = each((2h, 5m), (10s, 10s), (0s, 0s))
+  (command, rest) =
+    each(("VISIT", "7 search"), ("PURCHASE", "7 A-2 5"), ("REFUND", "A-1 R-1 5"), ("TICK", ""))
+  var stream = Stream("window=3h lateness={lateness}")
+  stream.accept(["PURCHASE {now} 7 A-1 900"])
+  expect stream.send("{command} {now + most + 1us} {rest}").starts_with("ERR future ")
+  stream.accept(["{command} {now + most} {rest}"])
+}
+
+test "a trail that spans the start of 1970 is in order" {
+  var stream = Stream(uneven_settings)
+  stream.accept(["VISIT {Moment.epoch() + 1us} 7 email", "VISIT {Moment.epoch() - 1us} 7 search"])
+  reply = stream.send("PURCHASE {Moment.epoch() + 1h} 7 A-1 900")
+  expect reply.starts_with("CAMPAIGN search first=900 last=0 ")
+}
+
 // ## Quotas
 
 test "a full trail has room again once its clicks are old" {

@@ -1,27 +1,28 @@
 // Compares the books with a slow model, which never removes anything and shares no code with them.
-// Times are whole hours and the half-life is one hour, so the model needs no floats.
+// Times are whole units and the half-life is one unit, so the model needs no floats. When the unit
+// is a microsecond, the least slack in any setting shows.
 import random
-import time
 import ./events
 import ./protocol
 import ./replies
 import ./state { State }
 
-type Hours = Int where 0 <= it <= 6
+type Length = Int where 0 <= it <= 6
 
-data Click { hour: Int, visitor: Int, campaign: Text }
+data Click { at: Int, visitor: Int, campaign: Text }
 
 // There's a column for each model, with a figure for each campaign.
 data Shares { cents: Int, campaigns: List<Text>, columns: List<List<Int>> }
 
-data Refund { hour: Int, name: Int, shares: Shares }
-data Sale { hour: Int, visitor: Int, order: Int, shares: Shares, refunds: List<Refund> = [] }
+data Refund { at: Int, name: Int, shares: Shares }
+data Sale { at: Int, visitor: Int, order: Int, shares: Shares, refunds: List<Refund> = [] }
 
 data Model {
-  window: Hours,
-  gap: Hours,
-  retention: Hours,
-  lateness: Hours,
+  unit: Duration,
+  window: Length,
+  gap: Length,
+  retention: Length,
+  lateness: Length,
   newest: Int = 0,
   clicks: List<Click> = [],
   sales: List<Sale> = [],
@@ -58,22 +59,22 @@ fn Shares.lines(self) -> Text {
 }
 
 fn Model.visit(edit self, click: Click) -> Text {
-  if @newest - click.hour > @lateness + @window { return "ERR late" }
-  @newest = max(@newest, click.hour)
+  if @newest - click.at > @lateness + @window { return "ERR late" }
+  @newest = max(@newest, click.at)
   @clicks.push(click)
   "OK\n"
 }
 
-fn Model.divide(self, hour: Int, visitor: Int, cents: Int) -> Shares {
+fn Model.divide(self, at: Int, visitor: Int, cents: Int) -> Shares {
   clicks = @clicks
-    .filter(click => click.visitor == visitor and 0 <= hour - click.hour <= @window)
-    .sorted_by(click => (click.hour, click.campaign[..]))
+    .filter(click => click.visitor == visitor and 0 <= at - click.at <= @window)
+    .sorted_by(click => (click.at, click.campaign[..]))
   var visits = List<Click>(), campaigns = List<Text>()
   for i, click in clicks {
     campaigns.push_unique(click.campaign)
     is_repeated = clicks.get(i + 1) is some(next)
       and next.campaign == click.campaign
-      and next.hour - click.hour <= @gap
+      and next.at - click.at <= @gap
     if not is_repeated { visits.push(click) }
   }
 
@@ -82,53 +83,56 @@ fn Model.divide(self, hour: Int, visitor: Int, cents: Int) -> Shares {
     campaigns.map(name => if name == visits[visits.size - 1].campaign { 1 } else { 0 }),
     campaigns.map(name => visits.sum(visit => if visit.campaign == name { 1 } else { 0 })),
     campaigns.map(name => {
-      visits.filter(visit => visit.campaign == name).sum(visit => 64 >> (hour - visit.hour))
+      visits.filter(visit => visit.campaign == name).sum(visit => 64 >> (at - visit.at))
     }),
   ]
   Shares { cents, campaigns, columns: weights.map(column => largest_remainder(cents, column)) }
 }
 
 fn Model.find_sale(self, order: Int) -> Int? {
-  @sales.find_where(sale => sale.order == order and @newest - sale.hour <= @lateness + @retention)
+  @sales.find_where(sale => sale.order == order and @newest - sale.at <= @lateness + @retention)
 }
 
-fn Model.purchase(edit self, hour: Int, visitor: Int, order: Int, cents: Int) -> Text {
+fn Model.purchase(edit self, at: Int, visitor: Int, order: Int, cents: Int) -> Text {
   if @find_sale(order) is some(index) {
     sale = @sales[index]
-    if (sale.hour, sale.visitor, sale.shares.cents) != (hour, visitor, cents) {
-      return "ERR conflict"
-    }
+    if (sale.at, sale.visitor, sale.shares.cents) != (at, visitor, cents) { return "ERR conflict" }
 
     return "{sale.shares.lines()}OK sale {order} {cents} repeat\n"
   }
 
-  if @newest - hour > @lateness { return "ERR late" }
-  @newest = max(@newest, hour)
-  shares = @divide(hour, visitor, cents)
-  @sales.push(Sale { hour, visitor, order, shares })
+  if @newest - at > @lateness { return "ERR late" }
+  @newest = max(@newest, at)
+  shares = @divide(at, visitor, cents)
+  @sales.push(Sale { at, visitor, order, shares })
   "{shares.lines()}OK sale {order} {cents}\n"
 }
 
-fn Model.refund(edit self, hour: Int, order: Int, name: Int, cents: Int) -> Text {
+fn Model.refund(edit self, at: Int, order: Int, name: Int, cents: Int) -> Text {
   index = @find_sale(order) else return "ERR no_sale"
   sale = @sales[index]
   if sale.refunds.first_where(refund => refund.name == name) is some(earlier) {
-    if (earlier.hour, earlier.shares.cents) != (hour, cents) { return "ERR conflict" }
+    if (earlier.at, earlier.shares.cents) != (at, cents) { return "ERR conflict" }
     return "{earlier.shares.lines()}OK refund {order} {name} {cents} repeat\n"
   }
 
-  if hour < sale.hour { return "ERR early" }
-  if hour > sale.hour + @retention { return "ERR expired" }
+  if at < sale.at { return "ERR early" }
+  if at > sale.at + @retention { return "ERR expired" }
   if sale.refunded() + cents > sale.shares.cents { return "ERR over" }
-  @newest = max(@newest, hour)
+  @newest = max(@newest, at)
   campaigns = sale.shares.campaigns
   columns = List.filled_by(4, column => {
     largest_remainder(cents, campaigns.map(campaign => sale.left_for(campaign, column)))
   })
 
   shares = Shares { cents, campaigns, columns }
-  @sales[index].refunds.push(Refund { hour, name, shares })
+  @sales[index].refunds.push(Refund { at, name, shares })
   "{shares.lines()}OK refund {order} {name} {cents}\n"
+}
+
+fn Model.tick(edit self, at: Int) -> Text {
+  @newest = max(@newest, at)
+  "OK\n"
 }
 
 fn Model.flush(self) -> Text {
@@ -143,41 +147,44 @@ fn Model.flush(self) -> Text {
   "{totals.lines()}OK sold={sold} refunded={refunded} net={totals.cents}\n"
 }
 
-// Makes up an event at about this hour. Returns its line, and the model's reply.
+// Makes up an event at about this time. Returns its line, and the model's reply.
 fn Model.random_event(edit self, edit rng: random.Rng, about: Int) -> (Text, Text) {
-  hour = about - rng.below(4)
+  at = about - rng.below(4)
   visitor = rng.below(2)
   order = about - rng.below(5)
   cents = [1, 7, 33, 100][rng.below(4)]
+  if rng.below(20) == 0 { return ("TICK {@timestamp(at)}", @tick(at)) }
   match rng.below(4) {
     0 => (
-      "PURCHASE {timestamp(hour)} {visitor} {order} {cents}",
-      @purchase(hour, visitor, order, cents),
+      "PURCHASE {@timestamp(at)} {visitor} {order} {cents}",
+      @purchase(at, visitor, order, cents),
     )
     1 => {
       name = rng.below(3)
-      ("REFUND {timestamp(hour)} {order} {name} {cents}", @refund(hour, order, name, cents))
+      ("REFUND {@timestamp(at)} {order} {name} {cents}", @refund(at, order, name, cents))
     }
     else => {
       campaign = "campaign-{rng.below(3)}"
-      ("VISIT {timestamp(hour)} {visitor} {campaign}", @visit(Click { hour, visitor, campaign }))
+      ("VISIT {@timestamp(at)} {visitor} {campaign}", @visit(Click { at, visitor, campaign }))
     }
   }
 }
 
-fn timestamp(hour: Int) -> Text { time.format(Moment.epoch() + 1h * hour) }
+fn Model.timestamp(self, at: Int) -> Moment { Moment.epoch() + @unit * at }
 
 test "a long stream that's out of order gets the model's replies" (
   seed: u64,
-  window: Hours,
-  gap: Hours,
-  retention: Hours,
-  lateness: Hours,
+  window: Length,
+  gap: Length,
+  retention: Length,
+  lateness: Length,
 ) {
-  var rng = random.new(seed), model = Model { window, gap, retention, lateness }, real = State.new()
-  lookback = "window={window}h repeat_gap={gap}h half_life=1h"
+  unit = each(1h, 1us)
+  var rng = random.new(seed), real = State.new()
+  var model = Model { unit, window, gap, retention, lateness }
+  lookback = "window={unit * window} repeat_gap={unit * gap} half_life={unit}"
   :open(name, settings) = protocol.parse(
-    "OPEN shop {lookback} retention={retention}h lateness={lateness}h"
+    "OPEN shop {lookback} retention={unit * retention} lateness={unit * lateness}"
   ) else panic("that's an OPEN")
   id = real.open_book("acme", name, settings)
 
