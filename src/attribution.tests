@@ -1,3 +1,5 @@
+import ./values { Period }
+
 const lookback: Lookback = Lookback { window: 100m, repeat_gap: 5m, half_life: 10m }
 
 fn minute(number: Int) -> Moment { Moment.epoch() + 1m * number }
@@ -43,6 +45,34 @@ test "recency works when visits are very many half-lives old" {
     == ["a 700 0 350 140", "b 0 700 350 560"]
   expect shares([(100, "a"), (101, "b")], Lookback { ..lookback, half_life: 1us })
     == ["a 700 0 350 0", "b 0 700 350 700"]
+}
+
+// The part of the largest sale that the older of two visits gets, under the default half-life.
+fn older_share(age: Duration) -> Int {
+  chosen = Lookback { window: 720h, repeat_gap: 30m, half_life: 168h }
+  trail = [Visit { at: minute(0) - age, campaign: "a" }, Visit { at: minute(0), campaign: "b" }]
+  attribute(trail, minute(1), values.max_cents, chosen).shares[0].credit.recency
+}
+
+// These were worked out apart from this program, to 50 digits.
+test older_share {
+  1s   => 499_999_713_481
+  1h   => 498_968_532_445
+  24h  => 475_264_951_183
+  84h  => 414_213_562_373
+  240h => 270_870_549_771
+  696h => 53_574_971_545
+}
+
+type Fraction = Int where 1 <= it <= 12
+
+// Squaring the weight at half of a half-life gives a half, and so on. That needs no `exp2`.
+test "a weight falls smoothly between whole half-lives" (step: Period, steps: Fraction) {
+  half_life = HalfLife.of(step * steps) else return
+  for taken in 0..=steps * 3 {
+    weight = F64(recency_weight(step * taken, half_life)) / F64(full_weight)
+    expect (weight.powi(steps) * F64(1 << taken) - 1.0).abs() < 1e-12
+  }
 }
 
 type Minutes = Int where 0 <= it <= 7
