@@ -1,4 +1,5 @@
 // These tests run the real main on a simulated network, disk and clock.
+import random
 import tasks
 import server/scenarios {
   checkpoint, power_loss, send_sigterm, set_disk_fault, start, stored_rows, wait, write_bytes,
@@ -152,6 +153,54 @@ test "clients share nothing, even with the same names and visitor numbers" {
     wait(10s)
     expect send("ann", purchase).ends_with(" repeat")
     expect send("ann", "FLUSH") == "{search_earns(900)}\nOK sold=900 refunded=0 net=900"
+  })
+}
+
+// Every client draws on the same few names, visitors and times.
+fn random_line(edit rng: random.Rng, step: Int) -> Text {
+  at = Moment.epoch() + 1h * (step / 4 + rng.below(3))
+  book = "book-{rng.below(2)}"
+  match rng.below(16) {
+    0 => "DROP {book}\nOPEN {book} window={2 + rng.below(2)}h retention=4h lateness=2h"
+    1 => "OPEN {book} window=2h retention=4h lateness=2h"
+    2 => "TICK {at + 2h}"
+    3..=4 => "FLUSH"
+    5..=7 => "REFUND {at} A-{rng.below(3)} R-{rng.below(2)} {1 + rng.below(50)}"
+    8..=10 => "PURCHASE {at} {rng.below(2)} A-{rng.below(3)} {1 + rng.below(100)}"
+    else => "VISIT {at} {rng.below(2)} campaign-{rng.below(3)}"
+  }
+}
+
+// Two clients take turns, and only acme's replies are returned. If bolt isn't active, its lines
+// are drawn and not sent, so that acme's stay the same.
+fn replies_to_acme(seed: u64, is_bolt_active: Bool) -> List<Text> {
+  var rng = random.new(seed), replies = List<Text>()
+  clients = if rng.below(2) == 0 { ["acme", "bolt"] } else { ["bolt", "acme"] }
+  for step in 0..40 {
+    for client in clients {
+      line = if step == 0 {
+        "LOGIN {client}-0123456789abcdef\nOPEN book-0 window=2h retention=4h lateness=2h"
+      } else {
+        random_line(edit rng, step)
+      }
+
+      if client == "bolt" and not is_bolt_active { continue }
+      reply = send("{client}-{is_bolt_active}", line)
+      if client == "acme" { replies.push(reply) }
+    }
+  }
+
+  replies
+}
+
+test "a client gets the same replies, whatever another client sends" (seed: u64) {
+  with_server(() => {
+    alone = replies_to_acme(seed, is_bolt_active: false)
+    expect alone[0].starts_with("OK client acme\nOK book book-0 ")
+
+    send_sigterm()
+    start(["DATA=other-data"])
+    expect replies_to_acme(seed, is_bolt_active: true) == alone
   })
 }
 

@@ -1,4 +1,5 @@
 // These tests look at the tables, and break each rule in `State.rules` on purpose.
+import random
 import ./books { Lookback }
 
 const id: BookId = BookId(1)
@@ -79,4 +80,71 @@ test "each client has its own quota of books" {
   expect state.open_book("acme", "more", settings) fails :many_books
   expect state.open_book("acme", "shop", settings) == id
   expect state.open_book("acm", "more", settings) == BookId(101)
+}
+
+// ## Keeping clients apart
+
+// Opens a book for each client. Their ids are in this order, so acme's rows have others on both
+// sides, and so does its name.
+fn state_with_neighbors() -> (State, List<BookId>) {
+  lookback = Lookback { window: 2h, repeat_gap: 0s, half_life: 1h }
+  settings = Settings { lookback, retention: 3h, lateness: 1h }
+  var state = State.new()
+  ids = ["acm", "acme", "acme-2"].map(client => state.open_book(client, "shop", settings))
+  (state, ids)
+}
+
+fn click(edit state: State, book: BookId, visitor: Int, campaign: Name) {
+  visit = Visit { at: Moment.epoch(), campaign }
+  state.record_visit(book, Visitor(u64(visitor)), visit, visit.at)
+}
+
+test "each book has its whole quota of campaigns, and no more" {
+  var (state, ids) = state_with_neighbors()
+  for book in [ids[0], ids[2], ids[1]] {
+    for i in 0..10_000 { click(edit state, book, i, "campaign-{i}") }
+    expect click(edit state, book, 7, "more") fails :many_campaigns
+  }
+}
+
+test "each book has its whole quota of a visitor's clicks, and no more" {
+  var (state, ids) = state_with_neighbors()
+  for book in [ids[0], ids[2], ids[1]] {
+    for i in 0..1_000 { click(edit state, book, 7, "campaign-{i}") }
+    expect click(edit state, book, 7, "more") fails :many_clicks
+  }
+}
+
+fn State.random_change(edit self, edit rng: random.Rng, client: Str, at: Moment) {
+  name: Name = "book-{rng.below(2)}"
+  book = @open_book(client, name, @book(id).settings)
+  (visitor, order) = (Visitor(u64(rng.below(2))), "A-{rng.below(3)}")
+  match rng.below(20) {
+    0 => @drop_book(client, name)
+    1..=3 => for due in @books_with_old_rows() { @remove_old_rows(due, 1) }
+    4..=7 => _ = @record_refund(book, order, Refund { at, name: "R-{at}", cents: 1 }, at)
+    8..=11 => _ = @record_purchase(book, order, Purchase { at, visitor, cents: 100 }, at)
+    else => @record_visit(book, visitor, Visit { at, campaign: "campaign-{rng.below(3)}" }, at)
+  }
+}
+
+// Counts a client's clicks, sales, shares and refunds in the tables themselves.
+fn State.rows_of(self, client: Str) -> Int {
+  books = @books.all().to_list().filter(((_, book)) => book.client == client).map(row => row.0)
+    + @dropped.all().to_list().filter(((_, book)) => book.client == client).map(row => row.0)
+  sales = @sales.all().to_list().filter(((key, _)) => books.has(key.0))
+  @clicks.all().keys().count(key => books.has(key.0))
+    + sales.sum(((_, sale)) => 1 + sale.original.shares.size + sale.refunds.size)
+}
+
+test "a client's quota is used by just the rows that it keeps" (seed: u64) {
+  var (state, _) = state_with_neighbors()
+  var rng = random.new(seed)
+  for step in 0..150 {
+    at = Moment.epoch() + 10m * step
+    state.random_change(edit rng, ["acm", "acme"][rng.below(2)], at) catch _ {}
+    for client in ["acm", "acme", "acme-2"] {
+      expect state.entries(client) == state.rows_of(client)
+    }
+  }
 }
