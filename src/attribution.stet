@@ -139,6 +139,7 @@ const full_weight = 1 << 50
 fn recency_weight(age: Duration, half_life: HalfLife) -> Int {
   claim 1 <= result <= full_weight
 
-  half_lives = age.float_seconds() / half_life.float_seconds()
+  // A float holds microseconds exactly. Fractions of a second would round, and could break a tie.
+  half_lives = F64(age.micros()) / F64(half_life.micros())
   (F64(full_weight) * (-half_lives).exp2()).to_int_clamped(1, full_weight)
 }

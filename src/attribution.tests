@@ -64,6 +64,15 @@ test older_share {
   696h => 53_574_971_545
 }
 
+// The weights are 1, 2 and 32, so "b" and "c" have the same remainder, and "b" was visited first.
+test "a tie for a leftover cent goes to the earlier campaign, however short the half-life" {
+  half_life = each(1us, 100ms, 1h)
+  ages: List<(Int, Name)> = [(5, "a"), (4, "b"), (0, "c")]
+  trail = ages.map(((age, campaign)) => Visit { at: minute(0) - half_life * age, campaign })
+  split = attribute(trail, minute(0), 7, Lookback { window: 5h, repeat_gap: 0s, half_life })
+  expect split.shares.map(share => share.credit.recency) == [0, 1, 6]
+}
+
 type Fraction = Int where 1 <= it <= 12
 
 // Squaring the weight at half of a half-life gives a half, and so on. That needs no `exp2`.
