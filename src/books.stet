@@ -47,6 +47,14 @@ pub fn Book.advance(edit self, at: Moment, now: Moment) {
   claim if at <= now { succeeds }
   claim if fails { self == old self }
 
+  // The five minutes are written out, so that a change to `max_clock_skew` doesn't pass unnoticed.
+  claim fails == (at - now > 5m or at - now > @settings.lateness)
+
+  // Only its time changes, and that never goes back.
+  claim if succeeds {
+    self == Book { ..old self, newest: max(at, (old @newest) else at) }
+  }
+
   // No event, however it's dated, can make a purchase that happens now too late.
   claim if not (old self).is_late(now) { not @is_late(now) }
 
@@ -61,13 +69,20 @@ pub fn Book.visits_start(self) -> Moment? { (try @horizon()) - @settings.lookbac
 
 pub fn Book.sales_start(self) -> Moment? { (try @horizon()) - @settings.retention }
 
-pub fn Book.is_late(self, at: Moment) -> Bool { @horizon() is some(horizon) and at < horizon }
+pub fn Book.is_late(self, at: Moment) -> Bool {
+  claim result == (@newest is some(newest) and newest - at > @settings.lateness)
+
+  @horizon() is some(horizon) and at < horizon
+}
 
 pub fn Book.keeps_visit(self, at: Moment) -> Bool {
   // A visit isn't forgotten while a purchase that it could earn from can still be accepted.
   claim result or every purchased_at: Moment {
     @is_late(purchased_at) or purchased_at - at > @settings.lookback.window
   }
+
+  // And it's kept no longer than that.
+  claim result == not @is_late(at + @settings.lookback.window)
 
   at >= (@visits_start() else return true)
 }
@@ -80,6 +95,9 @@ pub fn Book.keeps_sale(self, at: Moment) -> Bool {
 
   // A sale that's forgotten is too late to be sent and counted again.
   claim result or @is_late(at)
+
+  // And it's kept no longer than its refunds need.
+  claim result == not @is_late(at + @settings.retention)
 
   at >= (@sales_start() else return true)
 }
