@@ -17,6 +17,33 @@ spec fn rewards_ends(share: Share, visits: [Visit], reward: Int) -> Bool {
       == (if share.campaign == visits[visits.size - 1].campaign { reward } else { 0 })
 }
 
+// The clicks that count as visits: those that the next click doesn't repeat.
+spec fn unrepeated(clicks: [Visit], gap: Duration) -> [Visit] {
+  range_list(0, clicks.size).filter(i => not is_repeated(clicks, i, gap)).map(i => clicks[i])
+}
+
+spec fn is_repeated(clicks: [Visit], i: Int, gap: Duration) -> Bool {
+  clicks.get(i) is some(click)
+    and clicks.get(i + 1) is some(next)
+    and next.campaign == click.campaign
+    and next.at - click.at <= gap
+}
+
+spec fn visits_to(campaign: Str, visits: [Visit]) -> Int {
+  visits.count(visit => visit.campaign == campaign)
+}
+
+// The weight under recency of a campaign's visits, or of all of them if no campaign is given.
+spec fn recency_of(campaign: Name?, visits: [Visit], newest: Moment, half_life: HalfLife) -> Int {
+  visits.sum(visit => {
+    if campaign is none or campaign == visit.campaign {
+      recency_weight(newest - visit.at, half_life)
+    } else {
+      0
+    }
+  })
+}
+
 // Divides a purchase among the campaigns in its visitor's trail, which has the oldest visit first.
 pub fn attribute(trail: [Visit], purchased_at: Moment, cents: Cents, lookback: Lookback) -> Split {
   claim result.cents == cents
@@ -38,9 +65,55 @@ pub fn attribute(trail: [Visit], purchased_at: Moment, cents: Cents, lookback: L
   spec earning = trail.filter(visit => can_earn(visit, purchased_at, lookback.window))
   claim every share in result.shares { rewards_ends(share, earning, cents) }
 
+  // Under equal shares, each visit gets the same to within a cent, and a repeated click gets
+  // nothing.
+  spec counted = unrepeated(earning, lookback.repeat_gap)
+  claim every share in result.shares {
+    splits.is_near(share.credit.equal, cents, visits_to(share.campaign, counted), counted.size)
+  }
+
+  // Under recency, each visit's part goes by its weight, to within a cent.
+  claim if earning.last() is some(newest) {
+    every share in result.shares {
+      splits.is_near(
+        share.credit.recency,
+        cents,
+        recency_of(share.campaign, counted, newest.at, lookback.half_life),
+        recency_of(none, counted, newest.at, lookback.half_life),
+      )
+    }
+  }
+
   clicks = trail.filter(visit => purchased_at - lookback.window <= visit.at <= purchased_at)
   visits = collapse(clicks, lookback.repeat_gap)
-  splits.divide(cents, weigh(visits, lookback.half_life))
+  weights = weigh(visits, lookback.half_life)
+  split = splits.divide(cents, weights)
+
+  prove clicks == earning
+  prove visits == counted
+  prove splits.is_in_proportion(split, weights, :first)
+  prove splits.is_in_proportion(split, weights, :last)
+  prove splits.is_in_proportion(split, weights, :equal)
+  prove every i, share in split.shares {
+    share.credit.first == cents * weights[i].credit.first
+      and share.credit.last == cents * weights[i].credit.last
+  }
+
+  prove every i, share in split.shares {
+    splits.is_near(share.credit.equal, cents, weights[i].credit.equal, visits.size)
+  }
+
+  prove splits.is_in_proportion(split, weights, :recency)
+  prove every i, share in split.shares {
+    splits.is_near(
+      share.credit.recency,
+      cents,
+      weights[i].credit.recency,
+      splits.total(weights, :recency),
+    )
+  }
+
+  split
 }
 
 // A visit after the purchase or outside the window changes no share, even its own campaign's.
@@ -60,12 +133,21 @@ pub proof fn other_visits_earn_nothing(
 
 // A run of clicks on one campaign, each within `gap` of the one before, becomes its last click.
 fn collapse(clicks: [Visit], gap: Duration) -> List<Visit> {
+  claim result == unrepeated(clicks, gap)
   claim every visit in result { clicks.has(visit) }
   claim every click in clicks { result.any(visit => visit.campaign == click.campaign) }
   claim result.first()?.campaign == clicks.first()?.campaign and result.last() == clicks.last()
 
   var visits = List<Visit>()
-  for click in clicks {
+  for done, click in clicks {
+    invariant if done == 0 {
+      visits.is_empty()
+    } else {
+      visits
+        == range_list(0, done - 1).filter(i => not is_repeated(clicks, i, gap)).map(i => clicks[i])
+          + [clicks[done - 1]]
+    }
+
     if visits.last() is some(last)
         and last.campaign == click.campaign
         and click.at - last.at <= gap {
@@ -101,6 +183,14 @@ fn weigh(visits: [Visit], half_life: HalfLife) -> List<Share> {
   claim every weight in result { rewards_ends(weight, visits, 1) }
   claim result.is_empty()
     or (splits.total(result, :first) == 1 and splits.total(result, :last) == 1)
+  claim every weight in result { weight.credit.equal == visits_to(weight.campaign, visits) }
+  claim splits.total(result, :equal) == visits.size
+  claim if visits.last() is some(last) {
+    splits.total(result, :recency) == recency_of(none, visits, last.at, half_life)
+      and every weight in result {
+        weight.credit.recency == recency_of(weight.campaign, visits, last.at, half_life)
+      }
+  }
 
   newest = visits.last() else return []
   var weights = Map<Name, Credit>()
@@ -109,10 +199,16 @@ fn weigh(visits: [Visit], half_life: HalfLife) -> List<Share> {
     invariant weights.values().sum(credit => credit.last) == if i == visits.size { 1 } else { 0 }
     invariant weights.values().sum(credit => credit.equal) == i
     invariant weights.values().sum(credit => credit.recency) >= i
+    invariant weights.values().sum(credit => credit.recency)
+      == recency_of(none, visits[..i], newest.at, half_life)
+    invariant every campaign, credit in weights {
+      credit.recency == recency_of(campaign, visits[..i], newest.at, half_life)
+    }
+
     invariant every campaign, credit in weights {
       credit.first == (if campaign == visits[0].campaign { 1 } else { 0 })
         and credit.last == (if i == visits.size and campaign == newest.campaign { 1 } else { 0 })
-        and credit.equal >= 0
+        and credit.equal == visits_to(campaign, visits[..i])
         and credit.recency >= 0
     }
 

@@ -70,7 +70,7 @@ pub spec fn is_in_proportion(split: Split, weights: [Share], model: Model) -> Bo
   }
 }
 
-spec fn is_near(share: Int, cents: Int, weight: Int, whole: Int) -> Bool {
+pub spec fn is_near(share: Int, cents: Int, weight: Int, whole: Int) -> Bool {
   (share - 1) * whole < cents * weight < (share + 1) * whole
 }
 
@@ -130,6 +130,7 @@ pub fn Split.take_back(edit self, cents: Cents) -> Split {
   require 0 < cents <= @cents
   claim result.cents == cents and is_sum(old self, result, self)
   claim if cents == old @cents { result == old self }
+  claim every model: Model { is_in_proportion(result, old @shares, model) }
 
   taken = divide(cents, @shares)
   shares = List.filled_by(@shares.size, i => Share {
