@@ -1,4 +1,6 @@
 // The stored data, and the rules that every change to it has to follow.
+part specs
+
 import server/saved_state
 import server/store
 import ./attribution { Visit }
@@ -159,6 +161,48 @@ pub fn State.record_purchase(
 ) -> Receipt {
   claim if fails or result.is_repeat { identical(self, old self) }
 
+  // An order that's still kept is never counted again. If it's the same purchase, it gets the
+  // shares that it got before.
+  claim match (old self).live_sale(id, order) {
+    some(earlier) => succeeds == (earlier.purchase == purchase)
+      and if succeeds { result.is_repeat and result.split == earlier.original }
+    none => if succeeds { not result.is_repeat }
+  }
+
+  // A new order is accepted if it's on time and the book has room for its amount.
+  claim if (old @books).row(id) is some(book) and (old self).live_sale(id, order) is none {
+    if purchase.at <= now
+        and not book.is_late(purchase.at)
+        and book.sold + purchase.cents <= Int.max_value() {
+      succeeds
+    }
+  }
+
+  // It's divided among the buyer's trail with the book's own settings, and saved with those shares.
+  spec is_new = succeeds and not result.is_repeat
+  claim if is_new {
+    (old @books).row(id) is some(was)
+      and @books.row(id) is some(book)
+      and result.split == attribution.attribute(
+        (old self).trail(id, book, purchase.visitor),
+        purchase.at,
+        purchase.cents,
+        was.settings.lookback,
+      )
+  }
+
+  claim if is_new {
+    @live_sale(id, order) is some(sale)
+      and sale.purchase == purchase
+      and sale.original == result.split
+      and sale.refunds.is_empty()
+  }
+
+  // No campaign earns without a click in the window.
+  claim if is_new {
+    every share in result.split.shares { (old self).led_to(id, share.campaign, purchase) }
+  }
+
   var book = @book(id)
   if @kept_sale(id, book, order) is some(earlier) {
     if earlier.purchase != purchase { fail Rejection.conflict }
@@ -219,6 +263,10 @@ fn State.kept_sale(self, id: BookId, book: Book, order: Name) -> Sale? {
 
 // A trail leaves out the clicks that are waiting to be removed.
 fn State.trail(self, id: BookId, book: Book, visitor: Visitor) -> List<Visit> {
+  // That it misses none is only tested, as the prover can't follow `from` to a key's third part.
+  claim every visit in result { @has_click(id, visitor, visit) }
+  claim every i in 1..result.size { result[i - 1].at <= result[i].at }
+
   start = book.visits_start() else return []
   keys = @clicks.all().under((id, visitor)).from((id, visitor, start)).keys()
   keys.map(((_, _, at, campaign)) => Visit { at, campaign })
