@@ -47,6 +47,7 @@ pub fn Sale.refund(edit self, refund: Refund, retention: Period) -> Receipt {
 
   claim if succeeds { result.is_repeat == not is_new }
   claim if fails or not is_new { self == old self }
+  claim if is_new and succeeds { @refunds == old @refunds + [refund] }
   claim @purchase == old @purchase and @original == old @original
 
   // A refund takes its amount out of the shares that were left.

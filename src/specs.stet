@@ -26,3 +26,24 @@ spec fn State.live_sale(self, id: BookId, order: Name) -> Sale? {
     sale
   }
 }
+
+// ## Totals
+
+// A campaign's total under one model, as a flush shows it.
+spec fn State.earned(self, id: BookId, campaign: Name, model: Model) -> Int {
+  if @totals.row((id, campaign)) is some(total) { total.credit.under(model) } else { 0 }
+}
+
+spec fn share_of(shares: [Share], campaign: Name, model: Model) -> Int {
+  shares.sum(share => if share.campaign == campaign { share.credit.under(model) } else { 0 })
+}
+
+// Each of the book's campaigns has moved by its own share, up if `sign` is 1 and down if it's -1.
+spec fn State.has_moved_totals(self, was: State, id: BookId, shares: [Share], sign: Int) -> Bool {
+  every campaign: Name {
+    every model: Model {
+      @earned(id, campaign, model)
+        == was.earned(id, campaign, model) + sign * share_of(shares, campaign, model)
+    }
+  }
+}

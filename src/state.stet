@@ -198,6 +198,17 @@ pub fn State.record_purchase(
       and sale.refunds.is_empty()
   }
 
+  // Each campaign's total goes up by its own share, and the book's by the sale.
+  claim if is_new { @has_moved_totals(old self, id, result.split.shares, 1) }
+  claim if is_new {
+    (old @books).row(id) is some(was)
+      and @books.row(id) is some(book)
+      and book.sold == was.sold + purchase.cents
+      and book.refunded == was.refunded
+      and book.unclaimed
+        == was.unclaimed + (if result.split.shares.is_empty() { purchase.cents } else { 0 })
+  }
+
   // No campaign earns without a click in the window.
   claim if is_new {
     every share in result.split.shares { (old self).led_to(id, share.campaign, purchase) }
@@ -219,7 +230,7 @@ pub fn State.record_purchase(
   @remove_sale(book.client, (id, order))  // An old sale of this name may not have been removed yet.
   @sales.insert((id, order), sale)
   @count_entries(book.client, sale.entries())
-  @update_totals(id, sale.original.shares, (total, share) => total.plus(share))
+  @update_totals(id, sale.original.shares, :add)
   Receipt { split: sale.original, is_repeat: false }
 }
 
@@ -232,6 +243,49 @@ pub fn State.record_refund(
 ) -> Receipt {
   claim if fails or result.is_repeat { identical(self, old self) }
 
+  // A refund needs a sale of this name in this book. If the sale has had it already, it's a repeat.
+  spec is_new = succeeds and not result.is_repeat
+  claim match (old self).live_sale(id, order) {
+    some(sale) => if succeeds {
+      result.is_repeat == sale.refunds.any(earlier => earlier.name == refund.name)
+    }
+    none => fails
+  }
+
+  claim if (old @books).row(id) is some(book) and (old self).live_sale(id, order) is some(sale) {
+    is_in_time = 0s <= refund.at - sale.purchase.at <= book.settings.retention
+    is_full = sale.refunds.is_empty() and refund.cents == sale.purchase.cents
+
+    // It counts only within the book's own retention period. There a full refund is accepted, and
+    // reverses exactly the original shares.
+    (if is_new { is_in_time })
+      and (if is_in_time and is_full and refund.at <= now {
+        is_new and result.split == sale.original
+      })
+  }
+
+  // It comes out of what that sale had left, and the sale remembers it.
+  claim if is_new {
+    (old self).live_sale(id, order) is some(was)
+      and @sales.row((id, order)) is some(sale)
+      and result.split.cents == refund.cents
+      and splits.is_sum(was.left, result.split, sale.left)
+      and sale.refunds == was.refunds + [refund]
+      and sale.purchase == was.purchase
+      and sale.original == was.original
+  }
+
+  // Each campaign's total goes down by its own share, and the book's by the refund.
+  claim if is_new { @has_moved_totals(old self, id, result.split.shares, -1) }
+  claim if is_new {
+    (old @books).row(id) is some(was)
+      and @books.row(id) is some(book)
+      and book.sold == was.sold
+      and book.refunded == was.refunded + refund.cents
+      and book.unclaimed
+        == was.unclaimed - (if result.split.shares.is_empty() { refund.cents } else { 0 })
+  }
+
   var book = @book(id)
   var sale = @kept_sale(id, book, order) else fail Rejection.no_sale
   receipt = sale.refund(refund, book.settings.retention)
@@ -242,7 +296,7 @@ pub fn State.record_refund(
   @books.put(id, book)
   @sales.put((id, order), sale)
   @count_entries(book.client, 1)
-  @update_totals(id, receipt.split.shares, (total, share) => total.minus(share))
+  @update_totals(id, receipt.split.shares, :subtract)
   receipt
 }
 
@@ -291,15 +345,23 @@ fn State.count_entries(edit self, client: Str, change: Int) {
 
 // ## Totals
 
-fn State.update_totals(
-  edit self,
-  id: BookId,
-  shares: [Share],
-  combine: fn(Credit, Credit) -> Credit,
-) {
-  for share in shares {
+table Direction | sign: Int {
+  add           | 1
+  subtract      | -1
+}
+
+fn State.update_totals(edit self, id: BookId, shares: [Share], direction: Direction) {
+  claim @has_moved_totals(old self, id, shares, direction.sign)
+  claim identical(self, State { ..old self, totals: @totals })
+
+  for done, share in shares {
+    invariant @has_moved_totals(old self, id, shares[..done], direction.sign)
+
     has_total = @totals.update((id, share.campaign), total => {
-      total.credit = combine(total.credit, share.credit)
+      total.credit = match direction {
+        :add => total.credit.plus(share.credit)
+        :subtract => total.credit.minus(share.credit)
+      }
     })
 
     if not has_total { panic("a campaign has a total from its first visit on") }

@@ -36,9 +36,7 @@ test "a campaign's total can't change without a sale" {
 
   credit = each(Credit { first: 1 }, Credit { last: 1 }, Credit { equal: 1 }, Credit { recency: 1 })
   gift = Share { campaign: "search", credit }
-  expect not is_allowed(
-    state => state.update_totals(id, [gift], (total, share) => total.plus(share))
-  )
+  expect not is_allowed(state => state.update_totals(id, [gift], :add))
 }
 
 test "a sale can't be removed while it can be refunded" {
