@@ -79,6 +79,31 @@ pub State is saved_state.Stored {
       totals_add_up,
     )
 
+    // The sum alone would let credit move from one campaign to another.
+    totals_follow_sales = after.totals.all_changes(
+      before.totals,
+      ((id, _), old_total, new_total) => {
+        (sold, refunded) = after.turnover(id) else return true
+        (sold_before, refunded_before) = before.turnover(id) else (0, 0)
+        change = (new_total?.credit else Credit {}).minus(old_total?.credit else Credit {})
+        Model.all.all(
+          model => refunded_before - refunded <= change.under(model) <= sold - sold_before
+        )
+      },
+    )
+
+    tx.guard_rule(
+      "a campaign's total rises only with sales, and falls only with refunds",
+      totals_follow_sales,
+    )
+
+    none_overdrawn = after.totals.all_changes(before.totals, (_, _, new_total) => {
+      total = new_total else return true
+      Model.all.all(model => total.credit.under(model) >= 0)
+    })
+
+    tx.guard_rule("no campaign gives back more than it got", none_overdrawn)
+
     sales_are_kept = after.sales.all_changes(before.sales, ((id, _), old_sale, new_sale) => {
       sale = old_sale else return true
       book = after.books.get(id) else return true
@@ -87,6 +112,15 @@ pub State is saved_state.Stored {
     })
 
     tx.guard_rule("a sale keeps its original shares while it can be refunded", sales_are_kept)
+
+    // A session holds only a book's id, so that id has to stay its client's.
+    books_are_fixed = after.books.all_changes(before.books, (id, old_book, new_book) => {
+      book = new_book else return true
+      was = old_book else return Int(id) > before.books_created
+      (book.client, book.name, book.settings) == (was.client, was.name, was.settings)
+    })
+
+    tx.guard_rule("a book has a new id, and keeps its client, name and settings", books_are_fixed)
   }
 }
 
@@ -366,6 +400,11 @@ fn State.update_totals(edit self, id: BookId, shares: [Share], direction: Direct
 
     if not has_total { panic("a campaign has a total from its first visit on") }
   }
+}
+
+// A book's sales and its refunds, each added up.
+fn State.turnover(self, id: BookId) -> (Int, Int)? {
+  @books.read(id, book => (book.sold, book.refunded))
 }
 
 pub fn State.campaign_count(self, id: BookId) -> Int { @totals.count_under(id) }

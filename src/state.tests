@@ -14,7 +14,10 @@ fn state_with_sale() -> State {
 }
 
 fn is_allowed(make_edit: fn(edit State) fails Rejection) -> Bool {
-  before = state_with_sale()
+  is_allowed_from(state_with_sale(), make_edit)
+}
+
+fn is_allowed_from(before: State, make_edit: fn(edit State) fails Rejection) -> Bool {
   var after = copy before, tx = saved_state.fake_tx("", Moment.epoch())
   make_edit(edit after)
   saved_state.run_rules(before, after, edit tx)
@@ -37,6 +40,54 @@ test "a campaign's total can't change without a sale" {
   credit = each(Credit { first: 1 }, Credit { last: 1 }, Credit { equal: 1 }, Credit { recency: 1 })
   gift = Share { campaign: "search", credit }
   expect not is_allowed(state => state.update_totals(id, [gift], :add))
+}
+
+// Moves one cent between two campaigns, which leaves the sum as it was.
+fn move_credit(edit state: State, from: Name, to: Name, credit: Credit) {
+  state.update_totals(id, [Share { campaign: from, credit }], :subtract)
+  state.update_totals(id, [Share { campaign: to, credit }], :add)
+}
+
+test "credit can't move between campaigns, even beside a sale or a refund" {
+  credit = each(Credit { first: 1 }, Credit { last: 1 }, Credit { equal: 1 }, Credit { recency: 1 })
+  at = Moment.epoch()
+  (event, is_moved) = (each("none", "sale", "refund"), each(false, true))
+  was_allowed = is_allowed(state => {
+    click(edit state, id, 8, "email")
+    if event == "sale" {
+      _ = state.record_purchase(id, "A-2", Purchase { at, visitor: Visitor(8), cents: 5 }, at)
+    } else if event == "refund" {
+      _ = state.record_refund(id, "A-1", Refund { at, name: "R-1", cents: 5 }, at)
+    }
+
+    if is_moved { move_credit(edit state, "search", "email", credit) }
+  })
+
+  expect was_allowed == not is_moved
+}
+
+test "a refund can't be taken from a campaign that earned nothing" {
+  expect not is_allowed(state => {
+    click(edit state, id, 8, "email")
+    refund = Refund { at: Moment.epoch(), name: "R-1", cents: 5 }
+    _ = state.record_refund(id, "A-1", refund, refund.at)
+    move_credit(edit state, "email", "search", Credit { equal: 5 })
+  })
+}
+
+test "a book can't change hands or settings, and an id isn't used twice" {
+  var before = state_with_sale()
+  settings = before.book(id).settings
+  (empty, dropped) =
+    (before.open_book("acme", "empty", settings), before.open_book("acme", "dropped", settings))
+  before.drop_book("acme", "dropped")
+  (key, book) = each(
+    (empty, Book("bolt", "empty", settings)),
+    (empty, Book("acme", "other", settings)),
+    (empty, Book("acme", "empty", Settings { ..settings, retention: 1h })),
+    (dropped, Book("bolt", "dropped", settings)),
+  )
+  expect not is_allowed_from(before, state => state.books.put(key, book))
 }
 
 test "a sale can't be removed while it can be refunded" {
@@ -144,5 +195,22 @@ test "a client's quota is used by just the rows that it keeps" (seed: u64) {
     for client in ["acm", "acme", "acme-2"] {
       expect state.entries(client) == state.rows_of(client)
     }
+  }
+}
+
+// A change is a batch of events, so it may make a sale, refund it and forget it.
+test "the rules allow any batch of events" (seed: u64) {
+  var (state, _) = state_with_neighbors()
+  var rng = random.new(seed), at = Moment.epoch()
+  for _ in 0..8 {
+    before = copy state
+    for _ in 0..rng.below(60) {
+      at = at + 10m
+      state.random_change(edit rng, ["acm", "acme"][rng.below(2)], at) catch _ {}
+    }
+
+    var tx = saved_state.fake_tx("", at)
+    saved_state.run_rules(before, state, edit tx)
+    expect tx.broken_rule is none
   }
 }
