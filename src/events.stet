@@ -17,8 +17,12 @@ pub fn apply_batch(
   now: Moment,
   max_entries: Size,
 ) -> (Text, Size) {
+  claim state.follows(old state, id)
+
   var text = ""
   for done, event in batch {
+    invariant state.follows(old state, id)
+
     if text.size >= batch_reply_bytes { return (text, done) }
     if needs_room(event) and state.is_out_of_room(id, max_entries) { return (text, done) }
     text.add(apply(edit state, id, event, now) catch reason { replies.rejected(reason) })
@@ -37,6 +41,8 @@ fn needs_room(event: Event) -> Bool {
 
 // Returns the reply. An event that's rejected changes nothing, so the others can still be saved.
 fn apply(edit state: State, id: BookId, event: Event, now: Moment) -> Text {
+  claim state.follows(old state, id)
+
   reply: Text = match event {
     :visit(visitor, visit) => {
       state.record_visit(id, visitor, visit, now)

@@ -47,3 +47,48 @@ spec fn State.has_moved_totals(self, was: State, id: BookId, shares: [Share], si
     }
   }
 }
+
+// ## Keeping clients apart
+
+// The client whose book this is, or was if it has been dropped.
+pub spec fn State.owner(self, id: BookId) -> Text? {
+  if @books.row(id) is some(book) { book.client } else { @dropped.row(id)?.client }
+}
+
+// Every other book's rows are as they were, and so is every other client's quota.
+pub spec fn State.differs_only_in(self, was: State, id: BookId) -> Bool {
+  (every other: BookId {
+    other == id
+      or (identical(@books.row(other), was.books.row(other))
+        and identical(@dropped.row(other), was.dropped.row(other)))
+  })
+    and (every key: ClickKey {
+      key.0 == id or identical(@clicks.row(key), was.clicks.row(key))
+    })
+    and (every key: SaleKey {
+      key.0 == id or identical(@sales.row(key), was.sales.row(key))
+    })
+    and (every key: (BookId, Name) {
+      key.0 == id or identical(@totals.row(key), was.totals.row(key))
+    })
+    and (every client: Text {
+      was.owner(id) == client or @entries_by_client.row(client) == was.entries_by_client.row(client)
+    })
+}
+
+// The book is still the same client's, with the same settings, and its time hasn't gone back.
+pub spec fn State.keeps_book(self, was: State, id: BookId) -> Bool {
+  (@owner(id) is none or @owner(id) == was.owner(id))
+    and match (was.books.row(id), @books.row(id)) {
+      (some(before), some(after)) => (after.client, after.name, after.settings)
+          == (before.client, before.name, before.settings)
+        and if before.newest is some(earlier) { after.newest is some(later) and later >= earlier }
+      (none, none) => true
+      else => false
+    }
+}
+
+// What's true of any event or sweep in a book, and of any series of them.
+pub spec fn State.follows(self, was: State, id: BookId) -> Bool {
+  @differs_only_in(was, id) and @keeps_book(was, id)
+}

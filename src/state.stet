@@ -120,7 +120,9 @@ pub State is saved_state.Stored {
       (book.client, book.name, book.settings) == (was.client, was.name, was.settings)
     })
 
-    tx.guard_rule("a book has a new id, and keeps its client, name and settings", books_are_fixed)
+    kept_books_are_fixed =
+      tx.keeps_rule("a book has a new id, and keeps its client, name and settings", books_are_fixed)
+    proved require kept_books_are_fixed
   }
 }
 
@@ -129,6 +131,17 @@ pub State is saved_state.Stored {
 // Finds a client's book, or creates it if it's new and has settings. A book's settings never
 // change.
 pub fn State.open_book(edit self, client: Str, name: Name, settings: Settings?) -> BookId {
+  // A client only ever gets a book of its own, and no book that was there is changed.
+  claim if succeeds {
+    @books.row(result) is some(book)
+      and book.client == client
+      and book.name == name
+      and (settings is none or settings == book.settings)
+      and @differs_only_in(old self, result)
+  }
+
+  claim if fails or (old @books).row(result) is not none { identical(self, old self) }
+
   if @books.find(it => it.name, (client, name)) is some((id, found)) {
     if settings is some(chosen) and chosen != found.settings { fail Rejection.conflict }
     return id
@@ -149,6 +162,19 @@ pub fn State.book(self, id: BookId) -> Book { @books.get(id) else fail Rejection
 
 // No id is used twice, so a new book of the same name never sees this one's rows.
 pub fn State.drop_book(edit self, client: Str, name: Name) {
+  // It drops a book of this client's, and nothing else.
+  claim if succeeds {
+    any id: BookId {
+      (old @books).row(id) is some(book)
+        and book.client == client
+        and book.name == name
+        and @books.row(id) is none
+        and @differs_only_in(old self, id)
+    }
+  }
+
+  claim if fails { identical(self, old self) }
+
   (id, _) = @books.find(it => it.name, (client, name)) else fail Rejection.no_book
   @books.remove(id)
   _ = @totals.remove_range(:under(id))
@@ -159,6 +185,7 @@ pub fn State.drop_book(edit self, client: Str, name: Name) {
 
 pub fn State.record_visit(edit self, id: BookId, visitor: Visitor, visit: Visit, now: Moment) {
   claim if fails { identical(self, old self) }
+  claim @follows(old self, id)
 
   var book = @book(id)
   book.advance(visit.at, now)
@@ -194,6 +221,7 @@ pub fn State.record_purchase(
   now: Moment,
 ) -> Receipt {
   claim if fails or result.is_repeat { identical(self, old self) }
+  claim @follows(old self, id)
 
   // An order that's still kept is never counted again. If it's the same purchase, it gets the
   // shares that it got before.
@@ -276,6 +304,7 @@ pub fn State.record_refund(
   now: Moment,
 ) -> Receipt {
   claim if fails or result.is_repeat { identical(self, old self) }
+  claim @follows(old self, id)
 
   // A refund needs a sale of this name in this book. If the sale has had it already, it's a repeat.
   spec is_new = succeeds and not result.is_repeat
@@ -337,6 +366,7 @@ pub fn State.record_refund(
 // Time has passed with nothing to report.
 pub fn State.record_tick(edit self, id: BookId, at: Moment, now: Moment) {
   claim if fails { identical(self, old self) }
+  claim @follows(old self, id)
 
   var book = @book(id)
   book.advance(at, now)
@@ -387,6 +417,7 @@ table Direction | sign: Int {
 fn State.update_totals(edit self, id: BookId, shares: [Share], direction: Direction) {
   claim @has_moved_totals(old self, id, shares, direction.sign)
   claim identical(self, State { ..old self, totals: @totals })
+  claim @differs_only_in(old self, id)
 
   for done, share in shares {
     invariant @has_moved_totals(old self, id, shares[..done], direction.sign)
@@ -425,6 +456,8 @@ pub fn State.books_with_old_rows(self) -> List<BookId> {
 
 // Removes up to `limit` of a book's old clicks, and as many of its old sales.
 pub fn State.remove_old_rows(edit self, id: BookId, limit: Size) {
+  claim @follows(old self, id)
+
   client = @books.get(id)?.client else @dropped.get(id)?.client else return
   (clicks, sales) = @old_rows(id, limit)
   for key in clicks { @remove_click(client, key) }
@@ -444,6 +477,12 @@ fn State.remove_sale(edit self, client: Str, key: SaleKey) {
 }
 
 fn State.old_rows(self, id: BookId, limit: Size) -> (List<ClickKey>, List<SaleKey>) {
+  claim every key in result.0 {
+    key.0 == id and if @books.row(id) is some(book) { not book.keeps_visit(key.2) }
+  }
+
+  claim every key in result.1 { key.0 == id and @live_sale(id, key.1) is none }
+
   book = @books.get(id)
     else return (
       @clicks.all().under(id).limit(limit).keys(),
