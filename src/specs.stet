@@ -88,7 +88,44 @@ pub spec fn State.keeps_book(self, was: State, id: BookId) -> Bool {
     }
 }
 
+// ## Any series of events
+
+// Each sale that can still be refunded is still there, with its original shares.
+spec fn State.keeps_sales(self, was: State, id: BookId) -> Bool {
+  every order: Name {
+    if was.sales.row((id, order)) is some(sale)
+        and @books.row(id) is some(book)
+        and book.keeps_sale(sale.purchase.at) {
+      @sales.row((id, order)) is some(kept)
+        and kept.purchase == sale.purchase
+        and kept.original == sale.original
+    }
+  }
+}
+
+// No campaign has gained more than the book has sold, or lost more than it has refunded.
+spec fn State.bounds_totals(self, was: State, id: BookId) -> Bool {
+  if was.books.row(id) is some(before) and @books.row(id) is some(after) {
+    every campaign: Name {
+      every model: Model {
+        before.refunded - after.refunded
+          <= @earned(id, campaign, model) - was.earned(id, campaign, model)
+          <= after.sold - before.sold
+      }
+    }
+  }
+}
+
 // What's true of any event or sweep in a book, and of any series of them.
 pub spec fn State.follows(self, was: State, id: BookId) -> Bool {
-  @differs_only_in(was, id) and @keeps_book(was, id)
+  @differs_only_in(was, id)
+    and @keeps_book(was, id)
+    and @keeps_sales(was, id)
+    and @bounds_totals(was, id)
+}
+
+proof fn share_is_within_amount(split: splits.Split) {
+  claim every campaign: Name {
+    every model: Model { 0 <= share_of(split.shares, campaign, model) <= split.cents }
+  }
 }

@@ -92,10 +92,11 @@ pub State is saved_state.Stored {
       },
     )
 
-    tx.guard_rule(
+    kept_totals_follow_sales = tx.keeps_rule(
       "a campaign's total rises only with sales, and falls only with refunds",
       totals_follow_sales,
     )
+    proved require kept_totals_follow_sales
 
     none_overdrawn = after.totals.all_changes(before.totals, (_, _, new_total) => {
       total = new_total else return true
@@ -111,7 +112,9 @@ pub State is saved_state.Stored {
       new_sale is some(kept) and kept.purchase == sale.purchase and kept.original == sale.original
     })
 
-    tx.guard_rule("a sale keeps its original shares while it can be refunded", sales_are_kept)
+    kept_sales =
+      tx.keeps_rule("a sale keeps its original shares while it can be refunded", sales_are_kept)
+    proved require kept_sales
 
     // A session holds only a book's id, so that id has to stay its client's.
     books_are_fixed = after.books.all_changes(before.books, (id, old_book, new_book) => {
@@ -203,6 +206,13 @@ pub fn State.record_visit(edit self, id: BookId, visitor: Visitor, visit: Visit,
     spare = attribution.spare_clicks(@trail(id, book, visitor), book.settings.lookback)
     if spare.is_empty() { fail Rejection.many_clicks }
     for click in spare {
+      invariant @differs_only_in(old self, id)
+      invariant identical(self, State {
+        ..old self,
+        clicks: @clicks,
+        entries_by_client: @entries_by_client,
+      })
+
       @remove_click(book.client, (id, visitor, click.at, click.campaign))
     }
   }
@@ -293,6 +303,7 @@ pub fn State.record_purchase(
   @sales.insert((id, order), sale)
   @count_entries(book.client, sale.entries())
   @update_totals(id, sale.original.shares, :add)
+  proof share_is_within_amount(sale.original)
   Receipt { split: sale.original, is_repeat: false }
 }
 
@@ -360,6 +371,7 @@ pub fn State.record_refund(
   @sales.put((id, order), sale)
   @count_entries(book.client, 1)
   @update_totals(id, receipt.split.shares, :subtract)
+  proof share_is_within_amount(receipt.split)
   receipt
 }
 
