@@ -1,5 +1,5 @@
 // The stored data, and the rules that every change to it has to follow.
-part specs
+part privacy, specs
 
 import server/saved_state
 import server/store
@@ -205,22 +205,36 @@ pub fn State.record_visit(edit self, id: BookId, visitor: Visitor, visit: Visit,
   if @trail_size(id, book, visitor) >= quotas.clicks_per_trail {
     spare = attribution.spare_clicks(@trail(id, book, visitor), book.settings.lookback)
     if spare.is_empty() { fail Rejection.many_clicks }
-    for click in spare {
-      invariant @differs_only_in(old self, id)
-      invariant identical(self, State {
-        ..old self,
-        clicks: @clicks,
-        entries_by_client: @entries_by_client,
-      })
-
-      @remove_click(book.client, (id, visitor, click.at, click.campaign))
-    }
+    @thin_trail(id, book.client, visitor, spare)
   }
 
   @books.put(id, book)
   @clicks.insert(key, Click {})
   @count_entries(book.client, 1)
   if is_new_campaign { @totals.insert((id, visit.campaign), Total { book: id }) }
+}
+
+fn State.thin_trail(edit self, id: BookId, client: Str, visitor: Visitor, spare: [Visit]) {
+  proved require @owner(id) == client
+  claim @differs_only_in(old self, id)
+  claim identical(self, State {
+    ..old self,
+    clicks: @clicks,
+    entries_by_client: @entries_by_client,
+  })
+
+  // It removes just the spare clicks.
+  claim every key: ClickKey {
+    is_spare = key.0 == id and key.1 == visitor and spare.has(Visit { at: key.2, campaign: key.3 })
+    @clicks.row(key) == if is_spare { none } else { (old @clicks).row(key) }
+  }
+
+  claim (@entries_by_client.row(client) else 0)
+    == ((old @entries_by_client).row(client) else 0) - spare.size
+
+  for click in spare {
+    @remove_click(client, (id, visitor, click.at, click.campaign))
+  }
 }
 
 pub fn State.record_purchase(
@@ -429,6 +443,7 @@ table Direction | sign: Int {
 fn State.update_totals(edit self, id: BookId, shares: [Share], direction: Direction) {
   claim @has_moved_totals(old self, id, shares, direction.sign)
   claim identical(self, State { ..old self, totals: @totals })
+  claim every key: (BookId, Name) { @totals.row(key)?.book == (old @totals).row(key)?.book }
   claim @differs_only_in(old self, id)
 
   for done, share in shares {
@@ -454,7 +469,15 @@ pub fn State.campaign_count(self, id: BookId) -> Int { @totals.count_under(id) }
 
 // These are in order of their campaigns' names.
 pub fn State.campaign_totals(self, id: BookId) -> List<Share> {
-  @totals.all().under(id).map(row => Share { campaign: row.key().1, credit: row.value().credit })
+  claim every share in result { @totals.row((id, share.campaign))?.credit == share.credit }
+  claim every campaign: Name {
+    if @totals.row((id, campaign)) is not none { result.any(share => share.campaign == campaign) }
+  }
+
+  claim every i in 1..result.size { result[i - 1].campaign < result[i].campaign }
+
+  rows = @totals.all().under(id).to_list()
+  rows.map((((_, campaign), total)) => Share { campaign, credit: total.credit })
 }
 
 // ## Removing old rows

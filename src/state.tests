@@ -148,6 +148,15 @@ fn click(edit state: State, book: BookId, visitor: Int, campaign: Name) {
   state.record_visit(book, Visitor(u64(visitor)), visit, visit.at)
 }
 
+test "each client has its whole quota of books, and no more" {
+  var (state, _) = state_with_neighbors()
+  settings = state.book(id).settings
+  for client in ["acm", "acme-2", "acme"] {
+    for i in 1..100 { _ = state.open_book(client, "book-{i}", settings) }
+    expect state.open_book(client, "more", settings) fails :many_books
+  }
+}
+
 test "each book has its whole quota of campaigns, and no more" {
   var (state, ids) = state_with_neighbors()
   for book in [ids[0], ids[2], ids[1]] {
