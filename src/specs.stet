@@ -27,6 +27,11 @@ spec fn State.live_sale(self, id: BookId, order: Name) -> Sale? {
   }
 }
 
+// The book's time is that of this event or of a later one before it, so nothing expires early.
+spec fn State.has_reached(self, was: State, id: BookId, at: Moment) -> Bool {
+  @books.row(id)?.newest == max(at, was.books.row(id)?.newest else at)
+}
+
 // ## Totals
 
 // A campaign's total under one model, as a flush shows it.
@@ -46,6 +51,15 @@ spec fn State.has_moved_totals(self, was: State, id: BookId, shares: [Share], si
         == was.earned(id, campaign, model) + sign * share_of(shares, campaign, model)
     }
   }
+}
+
+// No figure that a flush shows has moved.
+spec fn State.has_same_figures(self, was: State, id: BookId) -> Bool {
+  @has_moved_totals(was, id, [], 1)
+    and if was.books.row(id) is some(before) and @books.row(id) is some(after) {
+      (after.sold, after.refunded, after.unclaimed)
+        == (before.sold, before.refunded, before.unclaimed)
+    }
 }
 
 // ## Keeping clients apart

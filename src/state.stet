@@ -188,7 +188,28 @@ pub fn State.drop_book(edit self, client: Str, name: Name) {
 
 pub fn State.record_visit(edit self, id: BookId, visitor: Visitor, visit: Visit, now: Moment) {
   claim if fails { identical(self, old self) }
-  claim @follows(old self, id)
+  claim @follows(old self, id) and @has_same_figures(old self, id)
+
+  // The click is saved, and one that's sent again changes nothing.
+  claim if succeeds and not (old self).has_click(id, visitor, visit) {
+    @has_click(id, visitor, visit) and @has_reached(old self, id, visit.at)
+  }
+
+  claim if (old self).has_click(id, visitor, visit) { identical(self, old self) }
+
+  // No other click is added, and no other visitor's is removed.
+  claim every key: ClickKey {
+    key == (id, visitor, visit.at, visit.campaign)
+      or @clicks.row(key) == (old @clicks).row(key)
+      or (key.1 == visitor and @clicks.row(key) is none)
+  }
+
+  // A visit that could still earn is refused only for a quota.
+  claim if (old @books).row(id) is some(book) and visit.at <= now and book.keeps_visit(visit.at) {
+    succeeds
+      or fails :many_clicks
+      or (fails :many_campaigns and (old @totals).count_in(:under(id)) >= quotas.campaigns_per_book)
+  }
 
   var book = @book(id)
   book.advance(visit.at, now)
@@ -245,7 +266,8 @@ pub fn State.record_purchase(
   now: Moment,
 ) -> Receipt {
   claim if fails or result.is_repeat { identical(self, old self) }
-  claim @follows(old self, id)
+  claim @follows(old self, id) and identical(@clicks, old @clicks)
+  claim @sales.differs_only_at(old @sales, (id, order))
 
   // An order that's still kept is never counted again. If it's the same purchase, it gets the
   // shares that it got before.
@@ -286,6 +308,7 @@ pub fn State.record_purchase(
 
   // Each campaign's total goes up by its own share, and the book's by the sale.
   claim if is_new { @has_moved_totals(old self, id, result.split.shares, 1) }
+  claim if is_new { @has_reached(old self, id, purchase.at) }
   claim if is_new {
     (old @books).row(id) is some(was)
       and @books.row(id) is some(book)
@@ -329,7 +352,8 @@ pub fn State.record_refund(
   now: Moment,
 ) -> Receipt {
   claim if fails or result.is_repeat { identical(self, old self) }
-  claim @follows(old self, id)
+  claim @follows(old self, id) and identical(@clicks, old @clicks)
+  claim @sales.differs_only_at(old @sales, (id, order))
 
   // A refund needs a sale of this name in this book. If the sale has had it already, it's a repeat.
   spec is_new = succeeds and not result.is_repeat
@@ -365,6 +389,7 @@ pub fn State.record_refund(
 
   // Each campaign's total goes down by its own share, and the book's by the refund.
   claim if is_new { @has_moved_totals(old self, id, result.split.shares, -1) }
+  claim if is_new { @has_reached(old self, id, refund.at) }
   claim if is_new {
     (old @books).row(id) is some(was)
       and @books.row(id) is some(book)
@@ -392,7 +417,9 @@ pub fn State.record_refund(
 // Time has passed with nothing to report.
 pub fn State.record_tick(edit self, id: BookId, at: Moment, now: Moment) {
   claim if fails { identical(self, old self) }
-  claim @follows(old self, id)
+  claim @follows(old self, id) and @has_same_figures(old self, id)
+  claim identical(self, State { ..old self, books: @books })
+  claim if succeeds { @has_reached(old self, id, at) }
 
   var book = @book(id)
   book.advance(at, now)
@@ -492,6 +519,14 @@ pub fn State.books_with_old_rows(self) -> List<BookId> {
 // Removes up to `limit` of a book's old clicks, and as many of its old sales.
 pub fn State.remove_old_rows(edit self, id: BookId, limit: Size) {
   claim @follows(old self, id)
+  claim identical(@books, old @books) and identical(@totals, old @totals)
+
+  // Every click that could still earn stays. `follows` says the same of sales.
+  claim every key: ClickKey {
+    if @books.row(key.0) is some(book) and book.keeps_visit(key.2) {
+      @clicks.row(key) == (old @clicks).row(key)
+    }
+  }
 
   client = @books.get(id)?.client else @dropped.get(id)?.client else return
   (clicks, sales) = @old_rows(id, limit)
