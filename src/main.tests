@@ -270,6 +270,18 @@ test "a line isn't run until all of it has arrived" {
   })
 }
 
+test "a line that's cut off by a broken connection isn't run" {
+  with_server(() => {
+    open_shop("before")
+    expect write_bytes("before", "{visit}\n{purchase}", 1s).bytes() == "OK\n"
+    scenarios.close("before")
+    wait(1s)
+
+    open_shop("after")
+    expect send("after", "{purchase}00") == "{search_earns(90_000)}\nOK sale A-1 90000"
+  })
+}
+
 test "a stream that takes several changes gets one reply for each event" {
   visits = List.filled_by(600, i => "VISIT {noon} 7 campaign-{i}\n").join("")
   purchases = List.filled_by(10, i => "PURCHASE {noon} 7 A-{i} 600\n").join("")
@@ -352,6 +364,31 @@ test "on a full disk a stream is stopped, and totals can still be read" {
     expect send("reader", "FLUSH") == "UNCLAIMED 0\nOK sold=0 refunded=0 net=0"
     set_disk_fault(:ok)
     expect send("reader", visit) == "OK"
+  })
+}
+
+test "no kind of write is confirmed until it's on disk, and then it survives by itself" {
+  // A write, and then a line whose reply shows that it was kept.
+  (line, probe, ending) = each(
+    ("VISIT {noon} 8 email", "PURCHASE {noon} 8 A-2 5", "recency=5\nUNCLAIMED 0\nOK sale A-2 5"),
+    ("PURCHASE {noon} 8 A-2 5", "FLUSH", "OK sold=905 refunded=0 net=905"),
+    ("REFUND {noon} A-1 R-1 5", "FLUSH", "OK sold=900 refunded=5 net=895"),
+    ("TICK 2020-01-09T12:00:00Z", "PURCHASE {noon} 8 A-2 5", "behind the book's newest one"),
+    ("OPEN other window=1d", "OPEN other", "lateness=1d"),
+    ("DROP shop", "FLUSH", "OK sold=0 refunded=0 net=0"),
+  )
+  with_server(() => {
+    open_shop("before")
+    expect send("before", purchase).ends_with("OK sale A-1 900")
+    set_disk_fault(:slow(2s))
+    expect write_bytes("before", "{line}\n", 1s).bytes().is_empty()
+    expect write_bytes("before", "", 10s).bytes().contains("OK")
+
+    power_loss()
+    set_disk_fault(:ok)
+    start([])
+    open_shop("after")
+    expect send("after", probe).ends_with(ending)
   })
 }
 

@@ -188,6 +188,7 @@ test "a long stream that's out of order gets the model's replies" (
   ) else panic("that's an OPEN")
   id = real.open_book("acme", name, settings)
 
+  var confirmed = List<protocol.Event>()
   for step in 0..200 {
     (line, expected) = model.random_event(edit rng, 10 + step / 8)
     :event(event) = protocol.parse(line) else panic("that's an event")
@@ -196,7 +197,15 @@ test "a long stream that's out of order gets the model's replies" (
       expect reply.starts_with("{expected} ")
     } else {
       expect reply == expected
+      confirmed.push(event)
     }
+  }
+
+  expect replies.flushed(real.book(id), real.campaign_totals(id)) == model.flush()
+
+  // Nothing counts twice, even if its sale has been forgotten and its order's name used again.
+  for event in confirmed {
+    _ = events.apply_batch(edit real, id, [event], Moment.epoch() + 100h, 10_000)
   }
 
   expect replies.flushed(real.book(id), real.campaign_totals(id)) == model.flush()
