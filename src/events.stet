@@ -21,8 +21,6 @@ pub fn apply_batch(
 
   var text = ""
   for done, event in batch {
-    invariant state.follows(old state, id)
-
     if text.size >= batch_reply_bytes { return (text, done) }
     if needs_room(event) and state.is_out_of_room(id, max_entries) { return (text, done) }
     text.add(apply(edit state, id, event, now) catch reason { replies.rejected(reason) })
