@@ -277,6 +277,12 @@ pub fn State.record_purchase(
     none => if succeeds { not result.is_repeat }
   }
 
+  // Nor is one that has been forgotten, since by then it's late (see `Book.keeps_sale`).
+  spec is_new = succeeds and not result.is_repeat
+  claim if is_new {
+    (old @books).row(id) is some(book) and not book.is_late(purchase.at)
+  }
+
   // A new order is accepted if it's on time and the book has room for its amount.
   claim if (old @books).row(id) is some(book) and (old self).live_sale(id, order) is none {
     if purchase.at <= now
@@ -287,7 +293,6 @@ pub fn State.record_purchase(
   }
 
   // It's divided among the buyer's trail with the book's own settings, and saved with those shares.
-  spec is_new = succeeds and not result.is_repeat
   claim if is_new {
     (old @books).row(id) is some(was)
       and @books.row(id) is some(book)
