@@ -91,6 +91,11 @@ pub fn attribute(trail: [Visit], purchased_at: Moment, cents: Cents, lookback: L
 
   prove clicks == earning
   prove visits == counted
+
+  // These two make it quick to prove that no campaign is left out.
+  prove every click in clicks { weights.any(weight => weight.campaign == click.campaign) }
+  prove every weight in weights { split.shares.any(share => share.campaign == weight.campaign) }
+
   prove splits.is_in_proportion(split, weights, :first)
   prove splits.is_in_proportion(split, weights, :last)
   prove splits.is_in_proportion(split, weights, :equal)
@@ -224,7 +229,16 @@ fn weigh(visits: [Visit], half_life: HalfLife) -> List<Share> {
     weights[visit.campaign] = weight.plus(weights.get(visit.campaign) else Credit {})
   }
 
-  weights.map((campaign, credit) => Share { campaign, credit })
+  shares = weights.map((campaign, credit) => Share { campaign, credit })
+
+  // These steps make the proof of `can_divide` quick.
+  prove splits.total(shares, :first) == 1 and splits.total(shares, :last) == 1
+  prove splits.total(shares, :equal) > 0 and splits.total(shares, :recency) > 0
+  prove every share in shares {
+    every model: Model { share.credit.under(model) >= 0 }
+  }
+
+  shares
 }
 
 // A thousand times the largest sale, so that rounding a weight costs a small fraction of a cent.
