@@ -11,7 +11,7 @@
 1. Under each model, a sale's shares add up to its value, to the cent. A sale that no campaign earned is shown as unclaimed.
 2. A visit after the purchase, or outside the window, earns nothing.
 3. A full refund within the retention period reverses exactly the original shares, even if it comes in parts. No campaign gives back more than it got.
-4. At every flush, the campaigns' totals and the unclaimed total add up to sales less refunds, under each model.
+4. At every flush, the campaigns' totals and the unclaimed total add up to sales less refunds, under each model. A campaign's total moves only by its own shares.
 5. Nothing is counted twice: not a repeated click, and not an event that's sent again.
 6. An event that got `OK` survives a crash.
 7. No client of the agency sees or changes another's figures.

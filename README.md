@@ -78,12 +78,35 @@ A book goes by its events' times, so old logs can be replayed. It keeps a click 
 
 ## What's proved
 
+The proofs start from a parsed request and end at the figures in its reply. They take the store's word for how its tables work.
+
+**Dividing a sale**
 - A sale or a refund either has no shares, or has shares that add up to its value under each model. None is negative.
-- A campaign is among a sale's shares exactly when it has a visit in the window. A visit after the purchase or outside the window changes no share. The first and last in the window get the whole sale under their models. Passing this rule the right trail, in order, and the book's window is only tested.
-- A sale that has had no refund accepts a full one within the retention period, which reverses exactly the original shares. No refund takes more from a campaign than it has left, and refunds that add up to the sale leave it nothing. Finding the sale, and taking each share from the right campaign's total, are only tested.
-- A visit or sale doesn't count as old while an event that needs it can still arrive on time. Removing just the old rows is only tested.
-- A book records nothing of an event that it rejects or marks `repeat`.
+- A purchase is divided with its own book's settings, among its own visitor's saved clicks, in order of time. No campaign earns without a click in the window, and a click after the purchase or outside the window changes no share.
+- Among the clicks that were found, the first and last in the window get the whole sale under their models. Exactly the repeated clicks are collapsed, and each campaign's equal and recency shares are within a cent of its visits' exact part. That the search misses no click, that a weight halves with each half-life, and who gets a leftover cent are only tested.
 
-Two rules are checked on every write, and nothing is saved if one is broken. Under each model, the campaigns' totals and the unclaimed total add up to sales less refunds. And a sale keeps its original shares while it can be refunded.
+**Refunds and totals**
+- A refund goes to the sale of that name in its own book, and counts only within that book's retention period. There, a sale that has had no refund accepts a full one, unless it's dated ahead of the server's clock or the sale has been forgotten. That reverses exactly the original shares.
+- A partial refund is in proportion to what each campaign has left of the sale, to within a cent, and never takes more than that. Refunds that add up to the sale leave nothing.
+- A sale raises each campaign's total by that campaign's own share, and a refund lowers it likewise. The book's sold, refunded and unclaimed figures move with them. A visit, a tick or the removal of old rows moves none, and a flush gets every campaign's total once.
+- A purchase, refund or click that the book still keeps isn't counted again, and a purchase that it has forgotten is refused. A book records nothing of an event that it rejects or marks `repeat`. That a repeated refund is shown the same shares is only tested.
 
-The rest is only tested. That includes collapsing clicks, the equal and recency weights, recognizing a repeated purchase and the text of replies, which are all compared with a slow model. It also includes keeping clients apart, quotas, races and crashes. test/load.py runs the built server under load and at its largest sizes.
+**Time**
+- A book's time is that of its newest event. An event can't move it more than five minutes ahead of the server's clock, or more than `lateness`.
+- A click or sale counts as old exactly when no event that needs it can still arrive on time, and only old ones are swept from a book that hasn't been dropped. That they're all removed in the end, and that thinning a full trail changes no later purchase's shares, are only tested.
+
+**Keeping clients apart**
+- OPEN and DROP reach only the client's own books. No request or sweep changes another book, or another client's quota.
+- No other client's data changes the answer to an OPEN, DROP, VISIT, PURCHASE, REFUND, TICK or FLUSH, even a refusal, or what an event records (src/privacy.stet).
+- That leaves out `many_books`, how soon a sweep makes room, and that a connection passes on its own client and book, which are only tested. Clients also share the server's time, memory and disk, so one can slow another, or cause a `busy` or a `down`.
+
+**Every write,** including any that's added later, is proved to keep three rules, and is checked for them too:
+- A sale keeps its original shares while it can be refunded.
+- In one change, no campaign gains more than its book sold, or loses more than it refunded.
+- A new book has a new id, and a book keeps its client, name and settings.
+
+## What's checked or tested
+
+Two more rules are checked on every write, but not proved, and nothing is saved if one is broken. Under each model, the campaigns' totals and the unclaimed total add up to sales less refunds. And no campaign's total is below zero.
+
+The rest is only tested, including parsing, logging in, the text of replies, quotas, races and crashes. Long streams are compared with a slow model, in hours and in microseconds. A client's replies are compared with and without another client's traffic. test/load.py runs the built server under load and at its largest sizes.
