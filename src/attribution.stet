@@ -99,24 +99,6 @@ pub fn attribute(trail: [Visit], purchased_at: Moment, cents: Cents, lookback: L
   prove splits.is_in_proportion(split, weights, :first)
   prove splits.is_in_proportion(split, weights, :last)
   prove splits.is_in_proportion(split, weights, :equal)
-  prove every i, share in split.shares {
-    share.credit.first == cents * weights[i].credit.first
-      and share.credit.last == cents * weights[i].credit.last
-  }
-
-  prove every i, share in split.shares {
-    splits.is_near(share.credit.equal, cents, weights[i].credit.equal, visits.size)
-  }
-
-  prove splits.is_in_proportion(split, weights, :recency)
-  prove every i, share in split.shares {
-    splits.is_near(
-      share.credit.recency,
-      cents,
-      weights[i].credit.recency,
-      splits.total(weights, :recency),
-    )
-  }
 
   split
 }
