@@ -78,7 +78,7 @@ A book goes by its events' times, so old logs can be replayed. It keeps a click 
 
 ## What's proved
 
-The proofs start from a parsed request and end at the figures in its reply. They take the store's word for how its tables work.
+The proofs cover the functions in src/state.stet that the commands call. Handing them a request and writing out their answer are only tested, and the proofs take the store's word for how its tables work.
 
 **Dividing a sale**
 - A sale or a refund either has no shares, or has shares that add up to its value under each model. None is negative.

@@ -55,6 +55,12 @@ pub fn Sale.refund(edit self, refund: Refund, retention: Period) -> Receipt {
     result.split.cents == refund.cents and splits.is_sum(old @left, result.split, @left)
   }
 
+  claim if is_new and succeeds {
+    every model: splits.Model {
+      splits.is_in_proportion(result.split, old @left.shares, model)
+    }
+  }
+
   // A full refund reverses exactly the original shares.
   claim if is_new and succeeds and refund.cents == @purchase.cents { result.split == @original }
 

@@ -27,9 +27,12 @@ spec fn State.live_sale(self, id: BookId, order: Name) -> Sale? {
   }
 }
 
-// The book's time is that of this event or of a later one before it, so nothing expires early.
-spec fn State.has_reached(self, was: State, id: BookId, at: Moment) -> Bool {
-  @books.row(id)?.newest == max(at, was.books.row(id)?.newest else at)
+// The book's time is that of this event or of a later one before it, and the event isn't from the
+// future. So nothing expires early.
+spec fn State.has_reached(self, was: State, id: BookId, at: Moment, now: Moment) -> Bool {
+  was.books.row(id) is some(book)
+    and at - now <= min(5m, book.settings.lateness)
+    and @books.row(id)?.newest == max(at, book.newest else at)
 }
 
 // ## Totals

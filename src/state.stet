@@ -192,7 +192,7 @@ pub fn State.record_visit(edit self, id: BookId, visitor: Visitor, visit: Visit,
 
   // The click is saved, and one that's sent again changes nothing.
   claim if succeeds and not (old self).has_click(id, visitor, visit) {
-    @has_click(id, visitor, visit) and @has_reached(old self, id, visit.at)
+    @has_click(id, visitor, visit) and @has_reached(old self, id, visit.at, now)
   }
 
   claim if (old self).has_click(id, visitor, visit) { identical(self, old self) }
@@ -313,7 +313,7 @@ pub fn State.record_purchase(
 
   // Each campaign's total goes up by its own share, and the book's by the sale.
   claim if is_new { @has_moved_totals(old self, id, result.split.shares, 1) }
-  claim if is_new { @has_reached(old self, id, purchase.at) }
+  claim if is_new { @has_reached(old self, id, purchase.at, now) }
   claim if is_new {
     (old @books).row(id) is some(was)
       and @books.row(id) is some(book)
@@ -381,12 +381,15 @@ pub fn State.record_refund(
       })
   }
 
-  // It comes out of what that sale had left, and the sale remembers it.
+  // It comes out of what that sale had left, in proportion, and the sale remembers it.
   claim if is_new {
     (old self).live_sale(id, order) is some(was)
       and @sales.row((id, order)) is some(sale)
       and result.split.cents == refund.cents
       and splits.is_sum(was.left, result.split, sale.left)
+      and (every model: Model {
+        splits.is_in_proportion(result.split, was.left.shares, model)
+      })
       and sale.refunds == was.refunds + [refund]
       and sale.purchase == was.purchase
       and sale.original == was.original
@@ -394,7 +397,7 @@ pub fn State.record_refund(
 
   // Each campaign's total goes down by its own share, and the book's by the refund.
   claim if is_new { @has_moved_totals(old self, id, result.split.shares, -1) }
-  claim if is_new { @has_reached(old self, id, refund.at) }
+  claim if is_new { @has_reached(old self, id, refund.at, now) }
   claim if is_new {
     (old @books).row(id) is some(was)
       and @books.row(id) is some(book)
@@ -424,7 +427,7 @@ pub fn State.record_tick(edit self, id: BookId, at: Moment, now: Moment) {
   claim if fails { identical(self, old self) }
   claim @follows(old self, id) and @has_same_figures(old self, id)
   claim identical(self, State { ..old self, books: @books })
-  claim if succeeds { @has_reached(old self, id, at) }
+  claim if succeeds { @has_reached(old self, id, at, now) }
 
   var book = @book(id)
   book.advance(at, now)
