@@ -392,6 +392,18 @@ test "no kind of write is confirmed until it's on disk, and then it survives by 
   })
 }
 
+test "a repeat on another connection isn't confirmed before the original is on disk" {
+  line = each(visit, purchase, "OPEN other window=1d")
+  with_server(() => {
+    open_shop("first")
+    open_shop("second")
+    set_disk_fault(:slow(5s))
+    expect write_bytes("first", "{line}\n", 1s).bytes().is_empty()
+    expect write_bytes("second", "{line}\n", 1s).bytes().is_empty()
+    expect write_bytes("second", "", 20s).bytes().contains("OK")
+  })
+}
+
 // This runs many times, with a crash, a power loss or a disk fault at each write and sync in turn.
 test "whatever fails, a confirmed event is kept, and sending the stream again counts it once" {
   lines = "{visit}\n{purchase}\nFLUSH\nREFUND {noon} A-1 R-1 200"
