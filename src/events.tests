@@ -272,6 +272,18 @@ test "a flood of repeated clicks is one visit, and leaves room for other campaig
   ]
 }
 
+test "a visit in the same second as a full trail's last click doesn't backdate the run before it" {
+  var stream = Stream("window=1d half_life=1s")
+  for second in 0..1_000 { stream.accept(["VISIT {now - 999s + 1s * second} 7 search"]) }
+  stream.accept(["VISIT {now} 7 email"])
+
+  // The visits are search a second ago, and then email and search now.
+  expect stream.send("PURCHASE {now} 7 A-1 300").lines()[..2] == [
+    "CAMPAIGN search first=300 last=300 equal=200 recency=180",
+    "CAMPAIGN email first=0 last=0 equal=100 recency=120",
+  ]
+}
+
 test "a book with the most campaigns still takes their visits" {
   var stream = Stream("window=1d")
   for i in 0..10_000 { stream.accept(["VISIT @01T00 {i} campaign-{i}"]) }
