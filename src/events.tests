@@ -1,4 +1,7 @@
+import ./attribution { Visit }
 import ./quotas
+import ./sales { Receipt }
+import ./values { Name }
 
 const now: Moment = Moment.from_seconds(1_580_428_800)  // This is @31T00.
 
@@ -262,6 +265,23 @@ test "a full trail has room again once its clicks are old" {
   stream.accept(["VISIT @01T00 7 campaign-0", "VISIT @01T01 8 search", "VISIT @03T01 7 search"])
 }
 
+test "a book with the most campaigns still takes their visits" {
+  var stream = Stream("window=1d")
+  for i in 0..10_000 { stream.accept(["VISIT @01T00 {i} campaign-{i}"]) }
+  expect stream.send("VISIT @01T01 7 search").starts_with("ERR many_campaigns ")
+  stream.accept(["VISIT @01T01 7 campaign-0"])
+}
+
+test "the rest of a sale can be refunded after the most partial refunds" {
+  var stream = Stream("window=1d")
+  stream.accept(["PURCHASE @01T10 7 A-1 500"])
+  for i in 0..100 { stream.accept(["REFUND @01T10 A-1 R-{i} 1"]) }
+  expect stream.send("REFUND @01T10 A-1 more 399").starts_with("ERR many_refunds ")
+  expect stream.send("REFUND @01T10 A-1 rest 400") == "UNCLAIMED 400\nOK refund A-1 rest 400"
+}
+
+// ## Thinning a full trail
+
 test "a flood of repeated clicks is one visit, and leaves room for other campaigns" {
   var stream = Stream("window=1d half_life=1h")
   for second in reverse 0..3_000 { stream.accept(["VISIT {now - 1h - 1s * second} 7 banner"]) }
@@ -284,17 +304,41 @@ test "a visit in the same second as a full trail's last click doesn't backdate t
   ]
 }
 
-test "a book with the most campaigns still takes their visits" {
-  var stream = Stream("window=1d")
-  for i in 0..10_000 { stream.accept(["VISIT @01T00 {i} campaign-{i}"]) }
-  expect stream.send("VISIT @01T01 7 search").starts_with("ERR many_campaigns ")
-  stream.accept(["VISIT @01T01 7 campaign-0"])
+// A stream with one visitor, and every click that they've made, whether or not the book kept it.
+type Regular { stream: Stream, clicks: Set<Visit> = Set(), orders: Int = 0 }
+
+// The visitor has clicked on search at a steady pace up to `start`, and their trail is nearly full.
+fn Regular.new(settings: Str, pace: Duration, room: Int) -> Regular {
+  var regular = Regular { stream: Stream(settings) }
+  for i in reverse 0..quotas.clicks_per_trail - room { regular.click(start - pace * i, "search") }
+
+  regular
 }
 
-test "the rest of a sale can be refunded after the most partial refunds" {
-  var stream = Stream("window=1d")
-  stream.accept(["PURCHASE @01T10 7 A-1 500"])
-  for i in 0..100 { stream.accept(["REFUND @01T10 A-1 R-{i} 1"]) }
-  expect stream.send("REFUND @01T10 A-1 more 399").starts_with("ERR many_refunds ")
-  expect stream.send("REFUND @01T10 A-1 rest 400") == "UNCLAIMED 400\nOK refund A-1 rest 400"
+fn Regular.click(edit self, at: Moment, campaign: Name) {
+  @stream.accept(["VISIT {at} 7 {campaign}"])
+  @clicks.add(Visit { at, campaign })
+}
+
+// Expects a purchase to get the shares that it would if no click had been dropped.
+fn Regular.buy(edit self, at: Moment) {
+  trail = @clicks.keys().sorted_by(click => (click.at, click.campaign[..]))
+  lookback = @stream.state.book(@stream.id).settings.lookback
+  split = attribution.attribute(trail, at, 1_000_000, lookback)
+  @orders += 1
+  expect @stream.send("PURCHASE {at} 7 {@orders} 1000000")
+    == replies.sold("{@orders}", Receipt { split, is_repeat: false }).trim_end()
+}
+
+// These sort on both sides of search, which decides the order of clicks at the same moment.
+const campaigns: List<Name> = ["email", "search", "video"]
+
+// The trail is thinned at the first of the two clicks, or at the second.
+test "thinning changes no share in a stream that's in order" {
+  var regular = Regular("window=1d repeat_gap=1m half_life=1m", 1s, room: each(0, 1)), at = start
+  for _ in 0..2 {
+    at = at + each(0s, 1us, 2m)
+    regular.click(at, each(campaigns))
+    regular.buy(at)
+  }
 }
