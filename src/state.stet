@@ -224,7 +224,7 @@ pub fn State.record_visit(edit self, id: BookId, visitor: Visitor, visit: Visit,
 
   // A flood of repeated clicks mustn't keep other campaigns out of the trail.
   if @trail_size(id, book, visitor) >= quotas.clicks_per_trail {
-    spare = attribution.spare_clicks(@trail(id, book, visitor), book.settings.lookback)
+    spare = clicks_to_drop(@trail(id, book, visitor), book)
     if spare.is_empty() { fail Rejection.many_clicks }
     @thin_trail(id, book.client, visitor, spare)
   }
@@ -233,6 +233,12 @@ pub fn State.record_visit(edit self, id: BookId, visitor: Visitor, visit: Visit,
   @clicks.insert(key, Click {})
   @count_entries(book.client, 1)
   if is_new_campaign { @totals.insert((id, visit.campaign), Total { book: id }) }
+}
+
+// An event that's dated among dropped clicks would miss them. Even the next one in order may sort
+// before a click at the book's newest moment, so a run is thinned only up to there.
+fn clicks_to_drop(trail: [Visit], book: Book) -> List<Visit> {
+  attribution.spare_clicks(trail.filter(click => click.at != book.newest), book.settings.lookback)
 }
 
 fn State.thin_trail(edit self, id: BookId, client: Str, visitor: Visitor, spare: [Visit]) {
