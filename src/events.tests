@@ -304,6 +304,16 @@ test "a visit in the same second as a full trail's last click doesn't backdate t
   ]
 }
 
+test "a visit that's a few minutes late doesn't become a regular visitor's last" {
+  var stream = Stream("window=30d")
+  for i in reverse 0..=1_000 { stream.accept(["VISIT {now - 5m * i} 7 search"]) }
+  stream.accept(["VISIT {now - 14m} 7 email"])
+
+  // Search was clicked again ten minutes ago.
+  expect stream.send("PURCHASE {now - 9m} 7 A-1 300")
+    .starts_with("CAMPAIGN search first=300 last=300 equal=200 ")
+}
+
 // A stream with one visitor, and every click that they've made, whether or not the book kept it.
 type Regular { stream: Stream, clicks: Set<Visit> = Set(), orders: Int = 0 }
 
