@@ -352,3 +352,12 @@ test "thinning changes no share in a stream that's in order" {
     regular.buy(at)
   }
 }
+
+// The horizon is the earliest that an event can be on time. It falls on a click, or between two.
+test "thinning changes no share for events that are on time, if there are older clicks to drop" {
+  var regular = Regular("window=1d repeat_gap=10m half_life=1m lateness=10m", 1m, room: 0)
+  horizon = start + each(30s, 1m) - 10m
+  regular.click(horizon + 10m, "search")
+  regular.click(horizon + each(0s, 1us, 5m, 10m), each(campaigns))
+  for minutes in 0..=10 { regular.buy(horizon + 1m * minutes) }
+}
