@@ -235,10 +235,15 @@ pub fn State.record_visit(edit self, id: BookId, visitor: Visitor, visit: Visit,
   if is_new_campaign { @totals.insert((id, visit.campaign), Total { book: id }) }
 }
 
-// An event that's dated among dropped clicks would miss them. Even the next one in order may sort
-// before a click at the book's newest moment, so a run is thinned only up to there.
+// An event that's dated among dropped clicks would miss them. So the first to go are those where no
+// event can be on time, and then those where none can be in order. One that's in order may still
+// sort before a click at the book's newest moment.
 fn clicks_to_drop(trail: [Visit], book: Book) -> List<Visit> {
-  attribution.spare_clicks(trail.filter(click => click.at != book.newest), book.settings.lookback)
+  lookback = book.settings.lookback
+  settled = attribution.spare_clicks(trail.filter(click => book.is_late(click.at)), lookback)
+  if not settled.is_empty() { return settled }
+
+  attribution.spare_clicks(trail.filter(click => click.at != book.newest), lookback)
 }
 
 fn State.thin_trail(edit self, id: BookId, client: Str, visitor: Visitor, spare: [Visit]) {
