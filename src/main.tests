@@ -14,6 +14,14 @@ fn with_server(scenario: fn()) {
   scenarios.run(main, settings: [tokens_setting, "--listen", "127.0.0.1:8090"], scenario)
 }
 
+fn with_quota(max_entries: Int, scenario: fn()) {
+  scenarios.run(
+    main,
+    settings: [tokens_setting, "--listen", "127.0.0.1:8090", "--max-entries", "{max_entries}"],
+    scenario,
+  )
+}
+
 // Sends lines on the named connection, which stays open, and returns what comes back.
 fn send(connection: Str, lines: Str) -> Text {
   write_bytes(connection, "{lines}\n", 10s).bytes().utf8_lossy().trim_end()
@@ -302,29 +310,41 @@ test "a stream that takes several changes gets one reply for each event" {
 test "a client that's out of room is stopped, can still refund, and can make room" {
   make_room = each("TICK 2021-01-01T00:00:00Z", "DROP shop")
   later = "VISIT 2021-01-01T00:00:00Z"
-  scenarios.run(
-    main,
-    settings: [tokens_setting, "--listen", "127.0.0.1:8090", "--max-entries", "3"],
-    () => {
-      open_shop("ann")
-      reply = write_bytes("ann", "{visit}\n{purchase}\nVISIT {noon} 8 email\nFLUSH\n", 10s)
-      expect reply.bytes().contains("OK sale A-1 900\nERR full ")
-      expect reply.is_closed() and not reply.bytes().contains("sold=")
+  with_quota(3, () => {
+    open_shop("ann")
+    reply = write_bytes("ann", "{visit}\n{purchase}\nVISIT {noon} 8 email\nFLUSH\n", 10s)
+    expect reply.bytes().contains("OK sale A-1 900\nERR full ")
+    expect reply.is_closed() and not reply.bytes().contains("sold=")
 
-      open_shop("bo", "bolt")
-      expect send("bo", visit) == "OK"
+    open_shop("bo", "bolt")
+    expect send("bo", visit) == "OK"
 
-      open_shop("amy")
-      expect send("amy", refund).ends_with("OK refund A-1 R-1 900")
-      expect send("amy", make_room) == "OK"
-      wait(10s)
+    open_shop("amy")
+    expect send("amy", refund).ends_with("OK refund A-1 R-1 900")
+    expect send("amy", make_room) == "OK"
+    wait(10s)
 
-      // All of the room is back, and no more.
-      open_shop("al")
-      for visitor in 0..3 { expect send("al", "{later} {visitor} email") == "OK" }
-      expect send("al", "{later} 3 email").starts_with("ERR full ")
-    },
-  )
+    // All of the room is back, and no more.
+    open_shop("al")
+    for visitor in 0..3 { expect send("al", "{later} {visitor} email") == "OK" }
+    expect send("al", "{later} 3 email").starts_with("ERR full ")
+  })
+}
+
+test "the room that a DROP or a TICK makes can be used at once" {
+  make_room = each("DROP shop", "TICK 2021-01-01T00:00:00Z")
+  with_quota(5, () => {
+    open_shop("analyst")
+    for i in 0..5 {
+      expect send("analyst", "VISIT {noon} 7 campaign-{i}") == "OK"
+    }
+
+    expect send("analyst", make_room) == "OK"
+    expect send("analyst", "OPEN other window=1d").starts_with("OK ")
+    for i in 0..5 {
+      expect send("analyst", "VISIT {noon} 7 campaign-{i}") == "OK"
+    }
+  })
 }
 
 // ## Races and faults
