@@ -347,6 +347,35 @@ test "the room that a DROP or a TICK makes can be used at once" {
   })
 }
 
+// Each line has a connection of its own, since `full` closes it.
+fn replies_with_pauses(seed: u64, pause: Duration) -> List<Text> {
+  var rng = random.new(seed), replies = List<Text>()
+  for step in 0..30 {
+    connection = "analyst-{pause}-{step}"
+    book = "book-{rng.below(2)}"
+    opening = "OPEN {book} window=2h retention=4h lateness=2h\nOPEN {book}"
+    line = random_line(edit rng, step * 4)
+    replies.push(send(connection, "LOGIN acme-0123456789abcdef\n{opening}\n{line}"))
+    scenarios.close(connection)
+    wait(pause)
+  }
+
+  replies
+}
+
+test "a client near its quota gets the same replies, whether or not it waits for the sweeper" (
+  seed: u64,
+) {
+  with_quota(4, () => {
+    patient = replies_with_pauses(seed, 10s)
+    expect patient[0].starts_with("OK client acme\nOK book ")
+
+    send_sigterm()
+    start(["DATA=other-data"])
+    expect replies_with_pauses(seed, 1ms) == patient
+  })
+}
+
 // ## Races and faults
 
 test "when analysts send one purchase at once, it's counted once" {
