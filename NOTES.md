@@ -32,4 +32,4 @@
 - The server closes the connection after `unknown`, `denied`, `too_long` (over 1,024 bytes), `busy`, `down` and `full`, and after ten idle minutes. An event that got `down` may have been saved.
 - A client may have 100 books, and a book 10,000 campaigns. A sale may have 100 partial refunds, and then one of all that's left.
 - A trail holds 1,000 clicks. When it's full, clicks in the middle of runs are dropped, and a visit is rejected only if none can be. Clicks within `lateness` of the book's newest event are dropped only if no older one can be. An event that then arrives out of order, dated among dropped clicks, sees only those that are left.
-- A client's books may keep 5,000,000 clicks, sales, shares and refunds between them (`--max-entries`). After that its visits and purchases get `full`, until a TICK or a DROP makes room.
+- A client's books may keep 5,000,000 clicks, sales, shares and refunds between them (`--max-entries`). After that its visits and purchases get `full`, even those that are sent again, until a TICK or a DROP makes room. That room can be used at once.

@@ -96,9 +96,9 @@ The proofs cover the functions in src/state.stet that the commands call. Handing
 - A click or sale counts as old exactly when no event that needs it can still arrive on time, and only old ones are swept from a book that hasn't been dropped. That they're all removed in the end, and that thinning a full trail changes no later purchase's shares, are only tested.
 
 **Keeping clients apart**
-- OPEN and DROP reach only the client's own books. No request or sweep changes another book, or another client's quota.
+- OPEN and DROP reach only the client's own books. No event or sweep in one book changes another book, or another client's quota. To make room for a client, only its own books are swept.
 - No other client's data changes the answer to an OPEN, DROP, VISIT, PURCHASE, REFUND, TICK or FLUSH, even a refusal, or what an event records (src/privacy.stet).
-- That leaves out `many_books`, how soon a sweep makes room, and that a connection passes on its own client and book, which are only tested. Clients also share the server's time, memory and disk, so one can slow another, or cause a `busy` or a `down`.
+- That leaves out `many_books`, making room before a `full`, and that a connection passes on its own client and book, which are only tested. Clients also share the server's time, memory and disk, so one can slow another, or cause a `busy` or a `down`.
 
 **Every write,** including any that's added later, is proved to keep three rules, and is checked for them too:
 - A sale keeps its original shares while it can be refunded.

@@ -401,6 +401,21 @@ test "refunds that race can't take more than the sale" {
   })
 }
 
+test "analysts who race for the room that a DROP made get all of it, and no more" {
+  with_quota(3, () => {
+    log_in("owner")
+    expect send("owner", "OPEN old window=30d\n{visit}\n{purchase}").ends_with("OK sale A-1 900")
+    for i in 0..4 { open_shop("analyst-{i}") }
+    expect send("owner", "DROP old") == "OK"
+    answers = simulate(only: [], () => {
+      tasks.map_index(4, i => send("analyst-{i}", "VISIT {noon} {i} email"))
+    })
+
+    expect answers.count(answer => answer == "OK") == 3
+    expect answers.count(answer => answer.starts_with("ERR full ")) == 1
+  })
+}
+
 test "on a full disk a stream is stopped, and totals can still be read" {
   with_server(() => {
     open_shop("writer")

@@ -2,6 +2,7 @@
 // can leave more than one change should handle.
 import tasks
 import server/rules
+import ./books { BookId }
 import ./state { database }
 
 const rows_per_change = 2_000
@@ -19,11 +20,16 @@ fn sweep() {
   loop {
     due = database.state().books_with_old_rows()
     if due.is_empty() { return }
-    for id in due {
-      database.change(rules.no_caller(), (state, tx) => {
-        tx.allow_when_full()
-        state.remove_old_rows(id, rows_per_change)
-      })
-    }
+    sweep_once(due)
+  }
+}
+
+// Removes one change's worth of old rows from each of the books.
+pub fn sweep_once(due: [BookId]) {
+  for id in due {
+    database.change(rules.no_caller(), (state, tx) => {
+      tx.allow_when_full()
+      state.remove_old_rows(id, rows_per_change)
+    })
   }
 }

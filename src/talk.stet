@@ -11,6 +11,7 @@ import ./protocol { Event }
 import ./rejection { Rejection }
 import ./replies
 import ./state { database }
+import ./sweeper
 
 const max_line_size = 1_024
 const max_batch_size = 500
@@ -135,7 +136,12 @@ fn save_batch(edit connection: listener.Connection, id: BookId, batch: [Event], 
       events.apply_batch(edit state, id, batch[done..], tx.now, max_entries)
     })
 
-    if count == 0 { fail Rejection.full }
+    if count == 0 {
+      due = database.state().books_to_sweep_for_room(id, max_entries)  // This may fail with `full`.
+      sweeper.sweep_once(due)
+      continue
+    }
+
     connection.send(text)
     done += count
   }
