@@ -119,13 +119,17 @@ pub State is saved_state.Stored {
     // A session holds only a book's id, so that id has to stay its client's.
     books_are_fixed = after.books.all_changes(before.books, (id, old_book, new_book) => {
       book = new_book else return true
-      was = old_book else return Int(id) > before.books_created
+      was = old_book else return before.books_created < Int(id) <= after.books_created
       (book.client, book.name, book.settings) == (was.client, was.name, was.settings)
     })
 
     kept_books_are_fixed =
       tx.keeps_rule("a book has a new id, and keeps its client, name and settings", books_are_fixed)
     proved require kept_books_are_fixed
+
+    kept_ids_spent =
+      tx.keeps_rule("a dropped book's id stays used", after.books_created >= before.books_created)
+    proved require kept_ids_spent
   }
 }
 

@@ -90,6 +90,18 @@ test "a book can't change hands or settings, and an id isn't used twice" {
   expect not is_allowed_from(before, state => state.books.put(key, book))
 }
 
+test "no change can leave an id to be given out again" {
+  expect is_allowed(state => state.drop_book("acme", "shop"))
+  expect not is_allowed(state => {
+    state.drop_book("acme", "shop")
+    state.books_created -= 1
+  })
+
+  book = Book("bolt", "shop", state_with_sale().book(id).settings)
+  expect is_allowed(state => _ = state.open_book(book.client, book.name, book.settings))
+  expect not is_allowed(state => state.books.put(BookId(2), book))
+}
+
 test "a sale can't be removed while it can be refunded" {
   elapsed = each(2h, 2h + 1us)
   was_allowed = is_allowed(state => {
