@@ -5,7 +5,10 @@
 - **What is a repeated click?** Here it's a click on the same campaign as the visitor's previous click, soon after it. So search, email, search is three visits, and search is the last of them.
 - **What does "recency" weigh?** Here a visit's weight halves with each half-life of its age.
 - **What does a partial refund reverse?** Under each model, it takes from each campaign in proportion to what that campaign still has of the sale.
-- **Should one event be able to move a book's time far ahead?** It can, up to the present. So in a replay of old logs, a misdated line expires the trails and makes the lines after it late, and the book has to be dropped and replayed. A `lateness` as long as the log prevents that.
+- **Should one event be able to move a book's time far ahead?** It can, up to the present. So in a replay of old logs, a misdated line expires the trails and the sales, and makes the lines after it late, and the book has to be dropped and replayed. A `lateness` as long as the log prevents that.
+- **Should a client that's over its quota still make partial refunds?** It can, so that no refund is lost. But with 100 on each sale, it can hold about 100 times its quota, fill the server's memory and get every client's writes a `down`. The alternative is `full` for any refund but one of all that's left.
+- **Should a flood of clicks cost exact shares, or visits?** Here it costs exact shares. If a full trail has to drop clicks within `lateness`, an event that's out of order but on time can change a sale's recency shares, or even its last visit, with no warning. The alternative is to reject that visitor's visits until the flood is old.
+- **Should a book ever forget a campaign?** It doesn't, even one that earned nothing. So after 10,000 names, perhaps junk from links, every new campaign's visits are rejected until the book is dropped. Their sales are still accepted, and go to other campaigns or are unclaimed. The alternative is to forget a campaign that has no credit and no kept click or sale.
 
 ## Rules that must always hold
 1. Under each model, a sale's shares add up to its value, to the cent. A sale that no campaign earned is shown as unclaimed.
@@ -18,6 +21,7 @@
 
 ## Other rules
 - The window and the retention period include both of their ends.
+- Anything finer than a microsecond is dropped from a time. So a visit in the purchase's own microsecond earns, even if it was nanoseconds later.
 - Clicks are collapsed after the window is applied, and a run of them is dated by its last click.
 - Visits at the same microsecond are in order of their campaigns' names, whichever arrived first.
 - Equal shares are for each visit, so a campaign with two visits gets two.
@@ -29,7 +33,7 @@
 - A visit or refund that's later than `lateness` is still accepted if the visit could yet earn, or the refund's sale is still kept.
 - Once a sale is forgotten, it stays in the totals, and its order's name can be used for a new one.
 - A rejected OPEN leaves the connection with no book open.
-- The server closes the connection after `unknown`, `denied`, `too_long` (over 1,024 bytes), `busy`, `down` and `full`, and after ten idle minutes. An event that got `down` may have been saved.
+- The server closes the connection after `unknown`, `denied`, `too_long` (over 1,024 bytes), `busy`, `down` and `full`. It also closes it after ten idle minutes, or when a line takes over 30 seconds to arrive. A last line with no newline isn't run, and gets no reply. An event that got `down` may have been saved.
 - A client may have 100 books, and a book 10,000 campaigns. A sale may have 100 partial refunds, and then one of all that's left.
 - A trail holds 1,000 clicks. When it's full, clicks in the middle of runs are dropped, and a visit is rejected only if none can be. Clicks within `lateness` of the book's newest event are dropped only if no older one can be. An event that then arrives out of order, dated among dropped clicks, sees only those that are left.
 - A client's books may keep 5,000,000 clicks, sales, shares and refunds between them (`--max-entries`). After that its visits and purchases get `full`, even those that are sent again, until a TICK or a DROP makes room. That room can be used at once.

@@ -74,7 +74,7 @@ A time is in RFC 3339, a visitor is an unsigned 64-bit number, and a name is up 
 
 A book goes by its events' times, so old logs can be replayed. It keeps a click for `window` plus `lateness`, and a sale for `retention` plus `lateness`.
 
-`OK` means that the event is on disk. If the connection breaks, send everything that wasn't confirmed again. A purchase or refund that was already counted gets the same shares, marked `repeat`. NOTES.md has the finer rules and the quotas.
+`OK` means that the event is on disk. If the connection breaks, send everything that wasn't confirmed again. A purchase or refund that was already counted gets the same shares, marked `repeat`, for as long as the book keeps its sale. NOTES.md has the finer rules and the quotas.
 
 ## What's proved
 
@@ -93,7 +93,8 @@ The proofs cover the functions in src/state.stet that the commands call. Handing
 
 **Time**
 - A book's time is that of its newest event. An event can't move it more than five minutes ahead of the server's clock, or more than `lateness`.
-- A click or sale counts as old exactly when no event that needs it can still arrive on time, and only old ones are swept from a book that hasn't been dropped. That they're all removed in the end, and that thinning a full trail changes no later purchase's shares, are only tested.
+- A click or sale counts as old exactly when no event that needs it can still arrive on time, and only old ones are swept from a book that hasn't been dropped. That they're all removed in the end is only tested.
+- A visit removes no other visitor's clicks. That it removes its own visitor's only to thin a full trail, and that this changes no share in a stream that's in order, are only tested. Out of order, it can change one (see NOTES.md).
 
 **Keeping clients apart**
 - OPEN and DROP reach only the client's own books. No event or sweep in one book changes another book, or another client's quota. To make room for a client, only its own books are swept.

@@ -4,7 +4,7 @@ import ./protocol { Event }
 import ./replies
 import ./state { State }
 
-// A reply grows with the work that it took, so this bounds a change's time as well as its memory.
+// A sale's reply grows with its shares, so this bounds how many of them one change handles.
 const batch_reply_bytes = 128 << 10
 
 // Applies events from the start of the batch, and returns their replies and how many they were.
