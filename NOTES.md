@@ -1,11 +1,6 @@
 # Notes
 
 ## Open questions
-- **Should a visit that arrives after its purchase change the shares?** It doesn't. A sale is divided once, when it arrives, so that a refund has fixed shares to reverse. Send a purchase after the visits that led to it.
-- **What is a repeated click?** Here it's a click on the same campaign as the visitor's previous click, soon after it. So search, email, search is three visits, and search is the last of them.
-- **What does "recency" weigh?** Here a visit's weight halves with each half-life of its age.
-- **What does a partial refund reverse?** Under each model, it takes from each campaign in proportion to what that campaign still has of the sale.
-- **Should one event be able to move a book's time far ahead?** It can, up to the present. So in a replay of old logs, a misdated line expires the trails and the sales, and makes the lines after it late, and the book has to be dropped and replayed. A `lateness` as long as the log prevents that.
 - **Should a client that's over its quota still make partial refunds?** It can, so that no refund is lost. But with 100 on each sale, it can hold about 100 times its quota, fill the server's memory and get every client's writes a `down`. The alternative is `full` for any refund but one of all that's left.
 - **Should a flood of clicks cost exact shares, or visits?** Here it costs exact shares. If a full trail has to drop clicks within `lateness`, an event that's out of order but on time can change a sale's recency shares, or even its last visit, with no warning. The alternative is to reject that visitor's visits until the flood is old.
 - **Should a book ever forget a campaign?** It doesn't, even one that earned nothing. So after 10,000 names, perhaps junk from links, every new campaign's visits are rejected until the book is dropped. Their sales are still accepted, and go to other campaigns or are unclaimed. The alternative is to forget a campaign that has no credit and no kept click or sale.
@@ -20,6 +15,11 @@
 7. No client of the agency sees or changes another's figures.
 
 ## Other rules
+- A sale is divided once, when it arrives, so a visit that arrives after it changes no share. Send a purchase after the visits that led to it.
+- A repeated click is one on the same campaign as the visitor's previous click, within `repeat_gap` of it. So search, email, search is three visits, and search is the last of them.
+- Under recency, a visit's weight halves with each half-life of its age.
+- Under each model, a partial refund takes from each campaign in proportion to what that campaign still has of the sale.
+- One event can move a book's time far ahead, up to the present. So in a replay of old logs, a misdated line expires the trails and the sales, and makes the lines after it late, and the book has to be dropped and replayed. A `lateness` as long as the log prevents that.
 - The window and the retention period include both of their ends.
 - Anything finer than a microsecond is dropped from a time. So a visit in the purchase's own microsecond earns, even if it was nanoseconds later.
 - Clicks are collapsed after the window is applied, and a run of them is dated by its last click.
