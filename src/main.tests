@@ -376,6 +376,33 @@ test "a client near its quota gets the same replies, whether or not it waits for
   })
 }
 
+// ## At the quotas
+
+const march: Moment = Moment.from_seconds(1_772_323_200)  // This is 2026-03-01T00:00:00Z.
+
+test "a flood of clicks is refused until it's old, and its sales keep the right last visit" {
+  clicks = List.filled_by(1_001, i => "VISIT {march + 1m * i} 7 search").join("\n")
+  refusal = "ERR many_clicks the visitor has too many recent clicks"
+  with_server(() => {
+    open_shop("analyst")
+    answers = send("analyst", clicks)
+    expect answers.lines()[1_000..] == [refusal]
+    expect answers.starts_with("OK\n".repeat(1_000))
+    expect send("analyst", "VISIT 2026-03-01T10:05:00Z 7 email") == refusal
+    expect send("analyst", "PURCHASE 2026-03-01T10:10:00Z 7 A-1 10000")
+      == "{search_earns(10_000)}\nOK sale A-1 10000"
+    expect send("analyst", "FLUSH") == "{search_earns(10_000)}\nOK sold=10000 refunded=0 net=10000"
+
+    expect send("analyst", "VISIT 2026-03-03T00:00:00Z 7 email") == "OK"
+    expect send("analyst", "PURCHASE 2026-03-03T00:01:00Z 7 A-2 10000") == """
+      CAMPAIGN search first=10000 last=0 equal=5000 recency=4677
+      CAMPAIGN email first=0 last=10000 equal=5000 recency=5323
+      UNCLAIMED 0
+      OK sale A-2 10000
+      """
+  })
+}
+
 // ## Races and faults
 
 test "when analysts send one purchase at once, it's counted once" {
