@@ -1,3 +1,4 @@
+import random
 import ./attribution { Visit }
 import ./quotas
 import ./sales { Receipt }
@@ -360,4 +361,28 @@ test "thinning changes no share for events that are on time, if there are older 
   regular.click(horizon + 10m, "search")
   regular.click(horizon + each(0s, 1us, 5m, 10m), each(campaigns))
   for minutes in 0..=10 { regular.buy(horizon + 1m * minutes) }
+}
+
+// The trail spans 1,000 minutes, so most of it is older than the lateness, or a little, or none.
+test "however a full trail's events arrive on time, sales follow the visits that got OK" (
+  seed: u64,
+) {
+  var rng = random.new(seed), newest = start
+  lateness = each(10, 990, 1_440)
+  window = [995m, 720h][rng.below(2)]
+  var regular = Regular("window={window} half_life=1m lateness={lateness}m", 1m, room: rng.below(3))
+  for _ in 0..20 {
+    at = newest + 1m * if rng.below(2) == 0 { rng.below(3) } else { -rng.below(lateness + 1) }
+    click = Visit { at, campaign: campaigns[rng.below(3)] }
+    reply = regular.stream.send("VISIT {at} 7 {click.campaign}")
+    if reply == "OK" {
+      regular.clicks.add(click)
+    } else {
+      expect reply.starts_with("ERR many_clicks ")
+    }
+
+    purchased_at = at + 1m * rng.below(3)
+    regular.buy(purchased_at)
+    newest = max(newest, purchased_at)
+  }
 }

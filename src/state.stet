@@ -208,6 +208,13 @@ pub fn State.record_visit(edit self, id: BookId, visitor: Visitor, visit: Visit,
       or (key.1 == visitor and @clicks.row(key) is none)
   }
 
+  // No click is dropped while an event that's dated beside it could still be on time.
+  claim every key: ClickKey {
+    if (old @clicks).row(key) is not none and @clicks.row(key) is none {
+      @books.row(id) is some(book) and book.is_late(key.2)
+    }
+  }
+
   // A visit that could still earn is refused only for a quota.
   claim if (old @books).row(id) is some(book) and visit.at <= now and book.keeps_visit(visit.at) {
     succeeds
