@@ -74,6 +74,8 @@ A time is in RFC 3339, a visitor is an unsigned 64-bit number, and a name is up 
 
 A book goes by its events' times, so old logs can be replayed. It keeps a click for `window` plus `lateness`, and a sale for `retention` plus `lateness`.
 
+A visitor's trail holds 1,000 clicks. A full one drops repeated clicks that are older than `lateness`, and if it has none to spare, the visit gets `ERR many_clicks`. A visit that's itself later than `lateness` may fall among dropped clicks, and a sale's shares can then differ from those of all the clicks.
+
 `OK` means that the event is on disk. If the connection breaks, send everything that wasn't confirmed again. A purchase or refund that was already counted gets the same shares, marked `repeat`, for as long as the book keeps its sale. NOTES.md has the finer rules and the quotas.
 
 ## What's proved
@@ -94,7 +96,7 @@ The proofs cover the functions in src/state.stet that the commands call. Handing
 **Time**
 - A book's time is that of its newest event. An event can't move it more than five minutes ahead of the server's clock, or more than `lateness`.
 - A click or sale counts as old exactly when no event that needs it can still arrive on time, and only old ones are swept from a book that hasn't been dropped. That they're all removed in the end is only tested.
-- A visit removes no other visitor's clicks. That it removes its own visitor's only to thin a full trail, and that this changes no share in a stream that's in order, are only tested. Out of order, it can change one (see NOTES.md).
+- A visit removes no other visitor's clicks, and no click within `lateness` of the book's newest event. That it removes older ones only to thin a full trail, and that this changes no share while events arrive within `lateness`, are only tested.
 
 **Keeping clients apart**
 - OPEN and DROP reach only the client's own books. No event or sweep in one book changes another book, or another client's quota. To make room for a client, only its own books are swept.

@@ -150,6 +150,8 @@ fn collapse(clicks: [Visit], gap: Duration) -> List<Visit> {
 // Returns clicks from the middle of runs. Without them, each run still has both of its ends, and no
 // gap that would break it in two or that a window could fit inside.
 pub fn spare_clicks(trail: [Visit], lookback: Lookback) -> List<Visit> {
+  claim every click in result { trail.has(click) }
+
   gap = min(lookback.repeat_gap, lookback.window)
   var spare = List<Visit>(), last_kept = 0
   for i in 1..trail.size {

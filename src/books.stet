@@ -63,7 +63,7 @@ pub fn Book.advance(edit self, at: Moment, now: Moment) {
 }
 
 // An event that's dated at the horizon or later finds all the visits and sales that it needs.
-fn Book.horizon(self) -> Moment? { (try @newest) - @settings.lateness }
+pub fn Book.horizon(self) -> Moment? { (try @newest) - @settings.lateness }
 
 pub fn Book.visits_start(self) -> Moment? { (try @horizon()) - @settings.lookback.window }
 

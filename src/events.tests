@@ -284,7 +284,7 @@ test "the rest of a sale can be refunded after the most partial refunds" {
 // ## Thinning a full trail
 
 test "a flood of repeated clicks is one visit, and leaves room for other campaigns" {
-  var stream = Stream("window=1d half_life=1h")
+  var stream = Stream("window=1d half_life=1h lateness=10m")
   for second in reverse 0..3_000 { stream.accept(["VISIT {now - 1h - 1s * second} 7 banner"]) }
   stream.accept(["VISIT @31T00 7 email"])
   expect stream.send("PURCHASE @31T00 7 A-1 30").lines()[..2] == [
@@ -294,7 +294,7 @@ test "a flood of repeated clicks is one visit, and leaves room for other campaig
 }
 
 test "a visit in the same second as a full trail's last click doesn't backdate the run before it" {
-  var stream = Stream("window=1d half_life=1s")
+  var stream = Stream("window=1d half_life=1s lateness=0s")
   for second in 0..1_000 { stream.accept(["VISIT {now - 999s + 1s * second} 7 search"]) }
   stream.accept(["VISIT {now} 7 email"])
 
@@ -341,12 +341,23 @@ fn Regular.buy(edit self, at: Moment) {
     == replies.sold("{@orders}", Receipt { split, is_repeat: false }).trim_end()
 }
 
+// A run keeps both of its ends, so it takes three old clicks to spare one.
+test "a full trail refuses visits until the microsecond that it has an old click to spare" {
+  var regular = Regular("window=1d lateness=1000m", 1m, room: 0)
+  expect regular.stream.send("VISIT {start + 3m} 7 email").starts_with("ERR many_clicks ")
+  expect regular.stream.state.book(regular.stream.id).newest == start
+
+  regular.click(start + 3m + 1us, "email")
+  expect regular.stream.send("VISIT {start + 3m + 1us} 7 video").starts_with("ERR many_clicks ")
+}
+
 // These sort on both sides of search, which decides the order of clicks at the same moment.
 const campaigns: List<Name> = ["email", "search", "video"]
 
 // The trail is thinned at the first of the two clicks, or at the second.
 test "thinning changes no share in a stream that's in order" {
-  var regular = Regular("window=1d repeat_gap=1m half_life=1m", 1s, room: each(0, 1)), at = start
+  var regular = Regular("window=1d repeat_gap=1m half_life=1m lateness=0s", 1s, room: each(0, 1))
+  var at = start
   for _ in 0..2 {
     at = at + each(0s, 1us, 2m)
     regular.click(at, each(campaigns))

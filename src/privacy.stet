@@ -184,6 +184,7 @@ fn compare_trails(one: State, other: State, id: BookId, visitor: Visitor, at: Mo
   var book = one.book(id) catch _ { return }
   book.advance(at, now) catch _ { return }
   trails_agree(one, other, id, book, visitor)
+  settled_trails_agree(one, other, id, book, visitor)
 }
 
 fn trails_agree(one: State, other: State, id: BookId, book: Book, visitor: Visitor) {
@@ -201,6 +202,21 @@ fn trails_agree(one: State, other: State, id: BookId, book: Book, visitor: Visit
   prove walk.plan.rows.size() == other_walk.plan.rows.size()
 
   (keys, other_keys) = (walk.keys(), other_walk.keys())
+  prove every key in keys { other_keys.has(key) }
+  prove every key in other_keys { keys.has(key) }
+  proof same_members_sorted(keys, other_keys, (a, b) => a < b)
+}
+
+fn settled_trails_agree(one: State, other: State, id: BookId, book: Book, visitor: Visitor) {
+  proved require one.agrees_on(other, id)
+  claim one.settled_trail(id, book, visitor) == other.settled_trail(id, book, visitor)
+
+  _ = (one.settled_trail(id, book, visitor), other.settled_trail(id, book, visitor))
+  (some(start), some(horizon)) = (book.visits_start(), book.horizon()) else return
+  walk = one.clicks.all().under((id, visitor)).from((id, visitor, start))
+  other_walk = other.clicks.all().under((id, visitor)).from((id, visitor, start))
+  keys = walk.before((id, visitor, horizon)).keys()
+  other_keys = other_walk.before((id, visitor, horizon)).keys()
   prove every key in keys { other_keys.has(key) }
   prove every key in other_keys { keys.has(key) }
   proof same_members_sorted(keys, other_keys, (a, b) => a < b)

@@ -233,9 +233,9 @@ pub fn State.record_visit(edit self, id: BookId, visitor: Visitor, visit: Visit,
     fail Rejection.many_campaigns
   }
 
-  // A flood of repeated clicks mustn't keep other campaigns out of the trail.
+  // A flood of repeated clicks mustn't keep other campaigns out of the trail for the whole window.
   if @trail_size(id, book, visitor) >= quotas.clicks_per_trail {
-    spare = clicks_to_drop(@trail(id, book, visitor), book)
+    spare = clicks_to_drop(@settled_trail(id, book, visitor), book)
     if spare.is_empty() { fail Rejection.many_clicks }
     @thin_trail(id, book.client, visitor, spare)
   }
@@ -246,15 +246,10 @@ pub fn State.record_visit(edit self, id: BookId, visitor: Visitor, visit: Visit,
   if is_new_campaign { @totals.insert((id, visit.campaign), Total { book: id }) }
 }
 
-// An event that's dated among dropped clicks would miss them. So the first to go are those where no
-// event can be on time, and then those where none can be in order. One that's in order may still
-// sort before a click at the book's newest moment.
+// An event that's dated among dropped clicks would miss them. So the only ones to go are those
+// where no event can be on time.
 fn clicks_to_drop(trail: [Visit], book: Book) -> List<Visit> {
-  lookback = book.settings.lookback
-  settled = attribution.spare_clicks(trail.filter(click => book.is_late(click.at)), lookback)
-  if not settled.is_empty() { return settled }
-
-  attribution.spare_clicks(trail.filter(click => click.at != book.newest), lookback)
+  attribution.spare_clicks(trail.filter(click => book.is_late(click.at)), book.settings.lookback)
 }
 
 fn State.thin_trail(edit self, id: BookId, client: Str, visitor: Visitor, spare: [Visit]) {
@@ -471,6 +466,14 @@ fn State.trail(self, id: BookId, book: Book, visitor: Visitor) -> List<Visit> {
   start = book.visits_start() else return []
   keys = @clicks.all().under((id, visitor)).from((id, visitor, start)).keys()
   keys.map(((_, _, at, campaign)) => Visit { at, campaign })
+}
+
+// The part of a trail that's older than the lateness. Reading no more keeps it cheap to refuse a
+// flood.
+fn State.settled_trail(self, id: BookId, book: Book, visitor: Visitor) -> List<Visit> {
+  (some(start), some(horizon)) = (book.visits_start(), book.horizon()) else return []
+  clicks = @clicks.all().under((id, visitor)).from((id, visitor, start))
+  clicks.before((id, visitor, horizon)).keys().map(((_, _, at, campaign)) => Visit { at, campaign })
 }
 
 fn State.trail_size(self, id: BookId, book: Book, visitor: Visitor) -> Size {
