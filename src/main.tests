@@ -41,9 +41,11 @@ const visit = "VISIT 2020-01-01T12:00:00Z 7 search"
 const purchase = "PURCHASE 2020-01-02T12:00:00Z 7 A-1 900"
 const refund = "REFUND 2020-01-03T12:00:00Z A-1 R-1 900"
 
-fn search_earns(cents: Int) -> Text {
-  "CAMPAIGN search first={cents} last={cents} equal={cents} recency={cents}\nUNCLAIMED 0"
+fn earns(campaign: Str, cents: Int) -> Text {
+  "CAMPAIGN {campaign} first={cents} last={cents} equal={cents} recency={cents}"
 }
+
+fn search_earns(cents: Int) -> Text { "{earns("search", cents)}\nUNCLAIMED 0" }
 
 test "nothing runs without a valid token, or after a second LOGIN" {
   lines = each(
@@ -400,6 +402,39 @@ test "a flood of clicks is refused until it's old, and its sales keep the right 
       UNCLAIMED 0
       OK sale A-2 10000
       """
+  })
+}
+
+test "junk campaigns make way for a new one once their clicks are old" {
+  junk = List.filled_by(10_000, i => "VISIT {march} {i + 1} j{i + 1}").join("\n")
+  full_refund = "REFUND {march} A-2 R-1 300"
+  totals = """
+    {earns("j1", 500)}
+    {earns("j2", 0)}
+    {earns("spring", 900)}
+    UNCLAIMED 0
+    OK sold=1700 refunded=300 net=1400
+    """
+  with_server(() => {
+    open_shop("before")
+    expect send("before", junk).count("OK") == 10_000
+    sales = "PURCHASE {march} 1 A-1 500\nPURCHASE {march} 2 A-2 300"
+    expect send("before", "{sales}\n{full_refund}").ends_with("OK refund A-2 R-1 300")
+    expect send("before", "VISIT 2026-04-01T00:00:00Z 20000 spring")
+      .starts_with("ERR many_campaigns ")
+    expect send("before", "FLUSH").count("CAMPAIGN ") == 10_000
+
+    expect send("before", "VISIT 2026-04-01T00:00:01Z 20000 spring") == "OK"
+    expect send("before", "PURCHASE 2026-04-01T00:01:00Z 20000 A-3 900")
+      .ends_with("OK sale A-3 900")
+    expect send("before", "FLUSH") == totals
+    expect send("before", full_refund)
+      == "{earns("j2", 300)}\nUNCLAIMED 0\nOK refund A-2 R-1 300 repeat"
+
+    power_loss()
+    start([])
+    open_shop("after")
+    expect send("after", "FLUSH") == totals
   })
 }
 
