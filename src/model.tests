@@ -1,7 +1,8 @@
-// Compares the books with a slow model, which never removes anything and shares no code with them.
-// Times are whole units and the half-life is one unit, so the model needs no floats. When the unit
-// is a microsecond, the least slack in any setting shows.
+// Compares the books with a slow model, which removes no click or sale, and shares no code with
+// them. Times are whole units and the half-life is one unit, so the model needs no floats. When the
+// unit is a microsecond, the least slack in any setting shows.
 import random
+import ./books { BookId }
 import ./events
 import ./protocol
 import ./replies
@@ -23,7 +24,9 @@ data Model {
   gap: Length,
   retention: Length,
   lateness: Length,
+  max_campaigns: Int = 10_000,
   newest: Int = 0,
+  campaigns: List<Text> = [],
   clicks: List<Click> = [],
   sales: List<Sale> = [],
 }
@@ -58,9 +61,25 @@ fn Shares.lines(self) -> Text {
   "{text}UNCLAIMED {@cents - @columns[0].sum()}\n"
 }
 
+fn Model.is_idle(self, campaign: Text, newest: Int) -> Bool {
+  kept_clicks = @clicks.filter(click => newest - click.at <= @lateness + @window)
+  kept_sales = @sales.filter(sale => newest - sale.at <= @lateness + @retention)
+  [0, 1, 2, 3].all(column => @sales.sum(sale => sale.left_for(campaign, column)) == 0)
+    and not kept_clicks.any(click => click.campaign == campaign)
+    and not kept_sales.any(sale => sale.shares.campaigns.has(campaign))
+}
+
 fn Model.visit(edit self, click: Click) -> Text {
   if @newest - click.at > @lateness + @window { return "ERR late" }
-  @newest = max(@newest, click.at)
+  newest = max(@newest, click.at)
+  if not @campaigns.has(click.campaign) and @campaigns.size == @max_campaigns {
+    busy = @campaigns.filter(campaign => not @is_idle(campaign, newest))
+    if busy == @campaigns { return "ERR many_campaigns" }
+    @campaigns = busy
+  }
+
+  @newest = newest
+  @campaigns.push_unique(click.campaign)
   @clicks.push(click)
   "OK\n"
 }
@@ -136,7 +155,7 @@ fn Model.tick(edit self, at: Int) -> Text {
 }
 
 fn Model.flush(self) -> Text {
-  campaigns = Set.of(@clicks.map(click => copy click.campaign)).keys().sorted()
+  campaigns = @campaigns.sorted()
   columns = List.filled_by(4, column => {
     campaigns.map(campaign => @sales.sum(sale => sale.left_for(campaign, column)))
   })
@@ -172,6 +191,40 @@ fn Model.random_event(edit self, edit rng: random.Rng, about: Int) -> (Text, Tex
 
 fn Model.timestamp(self, at: Int) -> Moment { Moment.epoch() + @unit * at }
 
+// The real state, and the book in it that has the model's settings.
+type Real { state: State, id: BookId }
+
+fn Real.new(model: Model) -> Real {
+  unit = model.unit
+  lookback = "window={unit * model.window} repeat_gap={unit * model.gap} half_life={unit}"
+  :open(name, settings) = protocol.parse(
+    "OPEN shop {lookback} retention={unit * model.retention} lateness={unit * model.lateness}"
+  ) else panic("that's an OPEN")
+  var state = State.new()
+  id = state.open_book("acme", name, settings)
+  Real { state, id }
+}
+
+fn Real.send(edit self, line: Str) -> Text {
+  :event(event) = protocol.parse(line) else panic("that's an event")
+  (reply, _) = events.apply_batch(edit @state, @id, [event], Moment.epoch() + 200h, 100_000)
+  reply
+}
+
+// The model gives an error's reason, and not its message.
+fn Real.expect_reply(edit self, line: Str, expected: Str) {
+  reply = @send(line)
+  if expected.starts_with("ERR") {
+    expect reply.starts_with("{expected} ")
+  } else {
+    expect reply == expected
+  }
+}
+
+fn Real.flush(self) -> Text {
+  replies.flushed(@state.book(@id), @state.campaign_totals(@id))
+}
+
 test "a long stream that's out of order gets the model's replies" (
   seed: u64,
   window: Length,
@@ -179,34 +232,65 @@ test "a long stream that's out of order gets the model's replies" (
   retention: Length,
   lateness: Length,
 ) {
-  unit = each(1h, 1us)
-  var rng = random.new(seed), real = State.new()
-  var model = Model { unit, window, gap, retention, lateness }
-  lookback = "window={unit * window} repeat_gap={unit * gap} half_life={unit}"
-  :open(name, settings) = protocol.parse(
-    "OPEN shop {lookback} retention={unit * retention} lateness={unit * lateness}"
-  ) else panic("that's an OPEN")
-  id = real.open_book("acme", name, settings)
-
-  var confirmed = List<protocol.Event>()
+  var model = Model { unit: each(1h, 1us), window, gap, retention, lateness }
+  var rng = random.new(seed), real = Real(model), confirmed = List<Text>()
   for step in 0..200 {
     (line, expected) = model.random_event(edit rng, 10 + step / 8)
-    :event(event) = protocol.parse(line) else panic("that's an event")
-    (reply, _) = events.apply_batch(edit real, id, [event], Moment.epoch() + 100h, 10_000)
-    if expected.starts_with("ERR") {
-      expect reply.starts_with("{expected} ")
-    } else {
-      expect reply == expected
-      confirmed.push(event)
-    }
+    real.expect_reply(line, expected)
+    if not expected.starts_with("ERR") { confirmed.push(line) }
   }
 
-  expect replies.flushed(real.book(id), real.campaign_totals(id)) == model.flush()
+  expect real.flush() == model.flush()
 
   // Nothing counts twice, even if its sale has been forgotten and its order's name used again.
-  for event in confirmed {
-    _ = events.apply_batch(edit real, id, [event], Moment.epoch() + 100h, 10_000)
+  for line in confirmed { _ = real.send(line) }
+
+  expect real.flush() == model.flush()
+}
+
+// ## At the quotas
+
+// There are many names, and most sales are refunded in full, so campaigns often become idle. A sale
+// of one cent lists campaigns that got none of it.
+fn Model.random_junk_event(edit self, edit rng: random.Rng, about: Int) -> (Text, Text) {
+  (at, visitor, kind) = (about - rng.below(4), rng.below(2), rng.below(8))
+  if kind == 0 {
+    order = @sales.size
+    ("PURCHASE {@timestamp(at)} {visitor} {order} 1", @purchase(at, visitor, order, 1))
+  } else if kind <= 3 and @sales.last() is some(sale) {
+    ("REFUND {@timestamp(sale.at)} {sale.order} 0 1", @refund(sale.at, sale.order, 0, 1))
+  } else {
+    campaign = "campaign-{rng.below(12)}"
+    ("VISIT {@timestamp(at)} {visitor} {campaign}", @visit(Click { at, visitor, campaign }))
+  }
+}
+
+// Adds campaigns that the model doesn't know of. Each has earned something, so it's never idle.
+fn Real.add_earners(edit self, count: Int) {
+  at = Moment.epoch()
+  for i in 0..count {
+    @expect_reply("VISIT {at} {100 + i % 10} earner-{i}", "OK\n")
   }
 
-  expect replies.flushed(real.book(id), real.campaign_totals(id)) == model.flush()
+  for i in 0..10 { _ = @send("PURCHASE {at} {100 + i} earned-{i} 1000") }
+}
+
+test "a book at its limit of campaigns forgets just those that the model does" (
+  seed: u64,
+  window: Length,
+  retention: Length,
+  lateness: Length,
+) {
+  var model = Model { unit: 1us, window, gap: 1, retention, lateness, max_campaigns: 6 }
+  var rng = random.new(seed), real = Real(model)
+  earners = 10_000 - model.max_campaigns
+  real.add_earners(earners)
+  for step in 0..400 {
+    (line, expected) = model.random_junk_event(edit rng, 10 + step / 3)
+    real.expect_reply(line, expected)
+    expect real.state.campaign_count(real.id) == earners + model.campaigns.size
+  }
+
+  listed = model.campaigns.size
+  expect real.flush().lines()[..listed] == model.flush().lines()[..listed]
 }
