@@ -2,7 +2,6 @@
 
 ## Open questions
 - **Should a client that's over its quota still make partial refunds?** It can, so that no refund is lost. But with 100 on each sale, it can hold about 100 times its quota, fill the server's memory and get every client's writes a `down`. The alternative is `full` for any refund but one of all that's left.
-- **Should a book ever forget a campaign?** It doesn't, even one that earned nothing. So after 10,000 names, perhaps junk from links, every new campaign's visits are rejected until the book is dropped. Their sales are still accepted, and go to other campaigns or are unclaimed. The alternative is to forget a campaign that has no credit and no kept click or sale.
 
 ## Rules that must always hold
 1. Under each model, a sale's shares add up to its value, to the cent. A sale that no campaign earned is shown as unclaimed.
@@ -13,6 +12,7 @@
 6. An event that got `OK` survives a crash.
 7. No client of the agency sees or changes another's figures.
 8. So long as every event arrives within `lateness`, a sale's shares are those of all the visits that got `OK` before it.
+9. Forgetting a campaign loses no credit, and changes no sale's or refund's shares.
 
 ## Other rules
 - A sale is divided once, when it arrives, so a visit that arrives after it changes no share. Send a purchase after the visits that led to it.
@@ -35,5 +35,7 @@
 - A rejected OPEN leaves the connection with no book open.
 - The server closes the connection after `unknown`, `denied`, `too_long` (over 1,024 bytes), `busy`, `down` and `full`. It also closes it after ten idle minutes, or when a line takes over 30 seconds to arrive. A last line with no newline isn't run, and gets no reply. An event that got `down` may have been saved.
 - A client may have 100 books, and a book 10,000 campaigns. A sale may have 100 partial refunds, and then one of all that's left.
+- A campaign is idle if its totals are zero under all four models, the book keeps no click on it, and no sale that the book keeps lists it. When a visit names a new campaign in a book that has 10,000, the book forgets all of its idle ones, judged with that visit's own time counted. If none is idle, the visit gets `many_campaigns`.
+- Nothing else makes a book forget a campaign, and nor does a visit that's rejected. A flush doesn't list a forgotten campaign, and a later visit can bring its name back as new.
 - A trail holds 1,000 clicks. When it's full, clicks in the middle of runs are dropped, but never one within `lateness` of the book's newest event, counting the new visit. If no older click can be spared, the visit gets `many_clicks` and changes nothing.
 - A client's books may keep 5,000,000 clicks, sales, shares and refunds between them (`--max-entries`). After that its visits and purchases get `full`, even those that are sent again, until a TICK or a DROP makes room. That room can be used at once.

@@ -25,10 +25,11 @@ pub type Book {
   pub readonly client: Text,
   pub readonly name: Name,
   pub readonly settings: Settings,
-  pub readonly newest: Moment? = none,  // The latest time on any event that it has accepted.
-  pub readonly sold: Int = 0,           // The value of every sale since the book was created.
-  pub readonly refunded: Int = 0,       // The value of every refund.
-  pub readonly unclaimed: Int = 0,      // The sales that no campaign earned, less their refunds.
+  pub readonly newest: Moment? = none,    // The latest time on any event that it has accepted.
+  pub readonly sold: Int = 0,             // The value of every sale since the book was created.
+  pub readonly refunded: Int = 0,         // The value of every refund.
+  pub readonly unclaimed: Int = 0,        // The sales that no campaign earned, less their refunds.
+  pub readonly is_crowded: Bool = false,  // Whether it has ever had no room for a new campaign.
 }
 
 pub Book is store.Row
@@ -36,6 +37,8 @@ pub Book is store.Row
 pub fn Book.new(client: Str, name: Name, settings: Settings) -> Book {
   Book { client, name, settings }
 }
+
+pub fn Book.mark_crowded(edit self) { @is_crowded = true }
 
 // ## Time
 // A book goes by its events' times and not the server's, so that old logs can be replayed.
@@ -68,6 +71,14 @@ pub fn Book.horizon(self) -> Moment? { (try @newest) - @settings.lateness }
 pub fn Book.visits_start(self) -> Moment? { (try @horizon()) - @settings.lookback.window }
 
 pub fn Book.sales_start(self) -> Moment? { (try @horizon()) - @settings.retention }
+
+pub fn Book.window_end(self, clicked_at: Moment) -> Moment {
+  clicked_at + @settings.lookback.window
+}
+
+pub fn Book.retention_end(self, purchased_at: Moment) -> Moment {
+  purchased_at + @settings.retention
+}
 
 pub fn Book.is_late(self, at: Moment) -> Bool {
   claim result == (@newest is some(newest) and newest - at > @settings.lateness)

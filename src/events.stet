@@ -43,6 +43,7 @@ fn apply(edit state: State, id: BookId, event: Event, now: Moment) -> Text {
 
   reply: Text = match event {
     :visit(visitor, visit) => {
+      state.prepare_for_campaign(id, visit.campaign)
       state.record_visit(id, visitor, visit, now)
       replies.ok
     }

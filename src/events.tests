@@ -273,6 +273,25 @@ test "a book with the most campaigns still takes their visits" {
   stream.accept(["VISIT @01T01 7 campaign-0"])
 }
 
+test "only a new campaign's accepted visit makes a book forget, and a name can come back" {
+  var stream = Stream("window=1d")
+  for i in 0..9_000 { stream.accept(["VISIT @01T00 {10 + i} junk-{i}"]) }
+  for i in 0..1_000 { stream.accept(["VISIT @03T00 7 campaign-{i}"]) }
+  expect stream.send("VISIT @04T00 7 search").starts_with("ERR many_clicks ")
+  expect stream.send("VISIT @31T01 8 search").starts_with("ERR future ")
+  expect stream.send("VISIT @03T00 8 search").starts_with("ERR many_campaigns ")
+
+  stream.accept(["TICK @04T00", "VISIT @04T00 8 junk-0", "PURCHASE @04T00 9 A-1 5"])
+  expect stream.send("VISIT @01T00 8 search").starts_with("ERR late ")
+  expect stream.state.campaign_count(stream.id) == 10_000
+
+  stream.accept(["VISIT @03T00 8 search"])
+  expect stream.state.campaign_count(stream.id) == 1_002
+
+  stream.accept(["VISIT @04T00 11 junk-1", "PURCHASE @04T00 11 A-2 5"])
+  expect stream.flush().contains("CAMPAIGN junk-1 first=5 last=5 equal=5 recency=5\n")
+}
+
 test "the rest of a sale can be refunded after the most partial refunds" {
   var stream = Stream("window=1d")
   stream.accept(["PURCHASE @01T10 7 A-1 500"])

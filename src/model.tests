@@ -250,8 +250,8 @@ test "a long stream that's out of order gets the model's replies" (
 
 // ## At the quotas
 
-// There are many names, and most sales are refunded in full, so campaigns often become idle. A sale
-// of one cent lists campaigns that got none of it.
+// There are more and more names, and most sales are refunded in full, so campaigns often become
+// idle. A sale of one cent lists campaigns that got none of it.
 fn Model.random_junk_event(edit self, edit rng: random.Rng, about: Int) -> (Text, Text) {
   (at, visitor, kind) = (about - rng.below(4), rng.below(2), rng.below(8))
   if kind == 0 {
@@ -260,7 +260,7 @@ fn Model.random_junk_event(edit self, edit rng: random.Rng, about: Int) -> (Text
   } else if kind <= 3 and @sales.last() is some(sale) {
     ("REFUND {@timestamp(sale.at)} {sale.order} 0 1", @refund(sale.at, sale.order, 0, 1))
   } else {
-    campaign = "campaign-{rng.below(12)}"
+    campaign = "campaign-{rng.below(2 + about / 8)}"
     ("VISIT {@timestamp(at)} {visitor} {campaign}", @visit(Click { at, visitor, campaign }))
   }
 }
@@ -286,6 +286,7 @@ test "a book at its limit of campaigns forgets just those that the model does" (
   earners = 10_000 - model.max_campaigns
   real.add_earners(earners)
   for step in 0..400 {
+    if rng.below(30) == 0 { real.state.remove_old_rows(real.id, 20_000) }
     (line, expected) = model.random_junk_event(edit rng, 10 + step / 3)
     real.expect_reply(line, expected)
     expect real.state.campaign_count(real.id) == earners + model.campaigns.size

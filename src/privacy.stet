@@ -27,6 +27,16 @@ fn outcome<T>(request: fn() -> T fails Rejection) -> Outcome<T> {
   :replied(request() catch reason { return :refused(reason) })
 }
 
+pub fn preparation_is_private(edit one: State, edit other: State, id: BookId, campaign: Name) {
+  proved require one.agrees_on(other, id)
+  claim one.agrees_on(other, id)
+
+  compare_campaign_counts(one, other, id)
+  if one.books.get(id) is some(book) { campaign_ends_agree(one, other, id, book) }
+  one.prepare_for_campaign(id, campaign)
+  other.prepare_for_campaign(id, campaign)
+}
+
 pub fn visit_is_private(
   edit one: State,
   edit other: State,
@@ -40,8 +50,17 @@ pub fn visit_is_private(
 
   compare_campaign_counts(one, other, id)
   compare_trails(one, other, id, visitor, visit.at, now)
-  outcome(() => one.record_visit(id, visitor, visit, now))
-    == outcome(() => other.record_visit(id, visitor, visit, now))
+  compare_idle_campaigns(one, other, id, visit.at, now)
+  first = outcome(() => one.record_visit(id, visitor, visit, now))
+  second = outcome(() => other.record_visit(id, visitor, visit, now))
+  prove first == second
+  prove one.books.row(id) == other.books.row(id)
+  prove one.totals.row((id, visit.campaign)) == other.totals.row((id, visit.campaign))
+  prove every campaign: Name {
+    campaign == visit.campaign or one.totals.row((id, campaign)) == other.totals.row((id, campaign))
+  }
+
+  first == second
 }
 
 pub fn purchase_is_private(
@@ -178,6 +197,40 @@ fn compare_campaign_counts(one: State, other: State, id: BookId) {
   proof same_members_sorted(keys, other_keys, (a, b) => a < b)
 }
 
+fn campaign_ends_agree(one: State, other: State, id: BookId, book: Book) {
+  proved require one.agrees_on(other, id)
+  claim every campaign: Name {
+    one.campaign_ends(id, book).get(campaign) == other.campaign_ends(id, book).get(campaign)
+  }
+
+  (ends, other_ends) = (one.campaign_ends(id, book), other.campaign_ends(id, book))
+  prove every campaign, end in ends { other.needs(id, book.settings, campaign, end) }
+  prove every campaign, end in other_ends { one.needs(id, book.settings, campaign, end) }
+  prove every campaign, end in ends { reaches(other_ends, campaign, end) }
+  prove every campaign, end in other_ends { reaches(ends, campaign, end) }
+}
+
+fn compare_idle_campaigns(one: State, other: State, id: BookId, at: Moment, now: Moment) {
+  proved require one.agrees_on(other, id)
+
+  var book = one.book(id) catch _ { return }
+  book.advance(at, now) catch _ { return }
+  idle_campaigns_agree(one, other, id, book)
+}
+
+fn idle_campaigns_agree(one: State, other: State, id: BookId, book: Book) {
+  proved require one.agrees_on(other, id)
+  claim one.idle_campaigns(id, book).is_empty() == other.idle_campaigns(id, book).is_empty()
+  claim every campaign: Name {
+    one.idle_campaigns(id, book).has(campaign) == other.idle_campaigns(id, book).has(campaign)
+  }
+
+  (idle, other_idle) = (one.idle_campaigns(id, book), other.idle_campaigns(id, book))
+  prove every campaign: Name { idle.has(campaign) == other_idle.has(campaign) }
+  prove if idle.first() is some(campaign) { other_idle.has(campaign) }
+  prove if other_idle.first() is some(campaign) { idle.has(campaign) }
+}
+
 fn compare_trails(one: State, other: State, id: BookId, visitor: Visitor, at: Moment, now: Moment) {
   proved require one.agrees_on(other, id)
 
@@ -225,6 +278,8 @@ fn settled_trails_agree(one: State, other: State, id: BookId, book: Book, visito
 proof fn totals_agree(one: State, other: State, id: BookId) {
   require every campaign: Name {
     one.totals.row((id, campaign))?.book == other.totals.row((id, campaign))?.book
+      and one.totals.row((id, campaign))?.needed_until
+        == other.totals.row((id, campaign))?.needed_until
       and every model: Model {
         one.earned(id, campaign, model) == other.earned(id, campaign, model)
       }

@@ -65,6 +65,76 @@ spec fn State.has_same_figures(self, was: State, id: BookId) -> Bool {
     }
 }
 
+// ## Forgetting campaigns
+
+// The book has a click on the campaign whose window ends then, or a sale that lists it whose
+// retention period does.
+spec fn State.needs(self, id: BookId, settings: Settings, campaign: Name, end: Moment) -> Bool {
+  (any key: ClickKey {
+    key.0 == id
+      and @clicks.row(key) is not none
+      and key.3 == campaign
+      and end == key.2 + settings.lookback.window
+  })
+    or any key: SaleKey {
+      key.0 == id
+        and @sales.row(key) is some(sale)
+        and sale.original.shares.any(share => share.campaign == campaign)
+        and end == sale.purchase.at + settings.retention
+    }
+}
+
+spec fn reaches(ends: Map<Name, Moment>, campaign: Name, end: Moment) -> Bool {
+  ends.get(campaign) is some(last) and end <= last
+}
+
+// The campaign has a total, and that isn't dated to go before `end`.
+spec fn State.lists_until(self, id: BookId, campaign: Name, end: Moment) -> Bool {
+  @totals.row((id, campaign)) is some(total) and end <= (total.needed_until else end)
+}
+
+// No campaign has been forgotten, or can be, while the book keeps a click on it or a sale that
+// lists it.
+spec fn State.lists_needed_campaigns(self, id: BookId) -> Bool {
+  book = @books.row(id) else return true
+  (every key: ClickKey {
+    if key.0 == id and @clicks.row(key) is not none and book.keeps_visit(key.2) {
+      @lists_until(id, key.3, key.2 + book.settings.lookback.window)
+    }
+  })
+    and every order: Name {
+      if @live_sale(id, order) is some(sale) {
+        every share in sale.original.shares {
+          @lists_until(id, share.campaign, sale.purchase.at + book.settings.retention)
+        }
+      }
+    }
+}
+
+// Each of these shares' campaigns that has a date is now kept until `end`, and no other date has
+// moved.
+spec fn State.has_moved_dates(self, was: State, id: BookId, shares: [Share], end: Moment?) -> Bool {
+  every campaign: Name {
+    before = was.totals.row((id, campaign))?.needed_until
+    after = @totals.row((id, campaign))?.needed_until
+    if before is some(earlier)
+        and end is some(later)
+        and shares.any(share => share.campaign == campaign) {
+      after == max(earlier, later)
+    } else {
+      after == before
+    }
+  }
+}
+
+// The campaign has no credit, and its date says that the book needs it no more.
+spec fn State.is_dated_idle(self, id: BookId, book: Book, campaign: Name) -> Bool {
+  @totals.row((id, campaign)) is some(total)
+    and total.credit == Credit {}
+    and total.needed_until is some(end)
+    and book.is_late(end)
+}
+
 // ## Keeping clients apart
 
 // The client whose book this is, or was if it has been dropped.
@@ -139,6 +209,7 @@ pub spec fn State.follows(self, was: State, id: BookId) -> Bool {
     and @keeps_book(was, id)
     and @keeps_sales(was, id)
     and @bounds_totals(was, id)
+    and if was.lists_needed_campaigns(id) { @lists_needed_campaigns(id) }
 }
 
 proof fn share_is_within_amount(split: splits.Split) {

@@ -39,8 +39,30 @@ SaleIndexes is store.Indexes<SaleKey, Sale> {
   fn add_keys(edit self, key: SaleKey, sale: Sale) { @time.add((key.0, sale.purchase.at)) }
 }
 
-// What a campaign has earned. It has a total from its first visit on, even if it earns nothing.
-data Total { book: BookId, credit: Credit = Credit {} }
+// What a campaign has earned. It has a total from its first visit until it's forgotten, even if it
+// earns nothing.
+data Total {
+  book: BookId,
+  credit: Credit = Credit {},
+
+  // When the last of its clicks' windows and its sales' retention periods ends. Once that's late,
+  // the book keeps none of them. It costs each visit a write, so it's none until the book is
+  // crowded.
+  needed_until: Moment? = none,
+}
+
+fn Total.keep_until(edit self, end: Moment) {
+  if @needed_until is some(earlier) { @needed_until = max(earlier, end) }
+}
+
+data TotalIndexes { without_credit: store.Index<(BookId, Moment)> }
+
+TotalIndexes is store.Indexes<(BookId, Name), Total> {
+  fn add_keys(edit self, key: (BookId, Name), total: Total) {
+    end = total.needed_until else return
+    if total.credit == (Credit {}) { @without_credit.add((key.0, end)) }
+  }
+}
 
 // A book that has been dropped, and whose clicks and sales haven't all been removed yet.
 data Dropped { client: Text }
@@ -50,7 +72,7 @@ pub type State {
   books_created: Int = 0,
   clicks: store.Table<ClickKey, Click, store.InMemory, ClickIndexes> = store.Table(),
   sales: store.Table<SaleKey, Sale, store.InMemory, SaleIndexes> = store.Table(),
-  totals: store.Table<(BookId, Name), Total> = store.Table(),
+  totals: store.Table<(BookId, Name), Total, store.InMemory, TotalIndexes> = store.Table(),
   dropped: store.Table<BookId, Dropped> = store.Table(),
   entries_by_client: store.Table<Text, Size> = store.Table(),
 }
@@ -215,6 +237,19 @@ pub fn State.record_visit(edit self, id: BookId, visitor: Visitor, visit: Visit,
     }
   }
 
+  // The campaigns that are dated as idle are forgotten, but only to let a new one into a full book.
+  spec makes_room = succeeds
+    and not (old self).has_click(id, visitor, visit)
+    and (old @totals).row((id, visit.campaign)) is none
+    and (old @totals).count_in(:under(id)) >= quotas.campaigns_per_book
+  claim every campaign: Name {
+    is_forgotten =
+      makes_room and @books.row(id) is some(book) and (old self).is_dated_idle(id, book, campaign)
+    campaign == visit.campaign
+      or @totals.row((id, campaign))
+        == if is_forgotten { none } else { (old @totals).row((id, campaign)) }
+  }
+
   // A visit that could still earn is refused only for a quota.
   claim if (old @books).row(id) is some(book) and visit.at <= now and book.keeps_visit(visit.at) {
     succeeds
@@ -228,9 +263,10 @@ pub fn State.record_visit(edit self, id: BookId, visitor: Visitor, visit: Visit,
 
   key: ClickKey = (id, visitor, visit.at, visit.campaign)
   if @clicks.has(key) { return }
-  is_new_campaign = not @totals.has((id, visit.campaign))
-  if is_new_campaign and @campaign_count(id) >= quotas.campaigns_per_book {
-    fail Rejection.many_campaigns
+  var forgotten = List<Name>()
+  if not @has_room_for(id, visit.campaign) {
+    forgotten = @idle_campaigns(id, book)
+    if forgotten.is_empty() { fail Rejection.many_campaigns }
   }
 
   // A flood of repeated clicks mustn't keep other campaigns out of the trail for the whole window.
@@ -241,9 +277,25 @@ pub fn State.record_visit(edit self, id: BookId, visitor: Visitor, visit: Visit,
   }
 
   @books.put(id, book)
+  prove if (old self).lists_needed_campaigns(id) { @lists_needed_campaigns(id) }
+  prove every campaign in forgotten { @is_dated_idle(id, book, campaign) }
+  @forget_campaigns(id, forgotten)
+  @list_campaign(id, book, visit)
+  prove if (old self).lists_needed_campaigns(id) { @lists_needed_campaigns(id) }
+  prove @lists_until(id, visit.campaign, book.window_end(visit.at))
   @clicks.insert(key, Click {})
   @count_entries(book.client, 1)
-  if is_new_campaign { @totals.insert((id, visit.campaign), Total { book: id }) }
+}
+
+fn State.list_campaign(edit self, id: BookId, book: Book, visit: Visit) {
+  key: (BookId, Name) = (id, visit.campaign)
+  end = book.window_end(visit.at)
+  found = @totals.get(key)
+  if found is none {
+    @totals.insert(key, Total { book: id, needed_until: if book.is_crowded { end } else { none } })
+  } else if found?.needed_until is not none {
+    _ = @totals.update(key, total => total.keep_until(end))
+  }
 }
 
 // An event that's dated among dropped clicks would miss them. So the only ones to go are those
@@ -361,7 +413,7 @@ pub fn State.record_purchase(
   @remove_sale(book.client, (id, order))  // An old sale of this name may not have been removed yet.
   @sales.insert((id, order), sale)
   @count_entries(book.client, sale.entries())
-  @update_totals(id, sale.original.shares, :add)
+  @update_totals(id, sale.original.shares, :add, book.retention_end(purchase.at))
   proof share_is_within_amount(sale.original)
   Receipt { split: sale.original, is_repeat: false }
 }
@@ -517,13 +569,22 @@ table Direction | sign: Int {
   subtract      | -1
 }
 
-fn State.update_totals(edit self, id: BookId, shares: [Share], direction: Direction) {
+fn State.update_totals(
+  edit self,
+  id: BookId,
+  shares: [Share],
+  direction: Direction,
+  needed_until: Moment? = none,
+) {
   claim @has_moved_totals(old self, id, shares, direction.sign)
   claim identical(self, State { ..old self, totals: @totals })
   claim every key: (BookId, Name) { @totals.row(key)?.book == (old @totals).row(key)?.book }
   claim @differs_only_in(old self, id)
+  claim @has_moved_dates(old self, id, shares, needed_until)
+  claim every share in shares { @totals.row((id, share.campaign)) is not none }
 
   for done, share in shares {
+    invariant @has_moved_dates(old self, id, shares[..done], needed_until)
     invariant @has_moved_totals(old self, id, shares[..done], direction.sign)
 
     has_total = @totals.update((id, share.campaign), total => {
@@ -531,9 +592,13 @@ fn State.update_totals(edit self, id: BookId, shares: [Share], direction: Direct
         :add => total.credit.plus(share.credit)
         :subtract => total.credit.minus(share.credit)
       }
+
+      if needed_until is some(end) { total.keep_until(end) }
     })
 
-    if not has_total { panic("a campaign has a total from its first visit on") }
+    if not has_total {
+      panic("a campaign has a total while its clicks or sales are kept")
+    }
   }
 }
 
@@ -555,6 +620,148 @@ pub fn State.campaign_totals(self, id: BookId) -> List<Share> {
 
   rows = @totals.all().under(id).to_list()
   rows.map((((_, campaign), total)) => Share { campaign, credit: total.credit })
+}
+
+// ## Finding idle campaigns
+
+// These have no credit, and the book keeps no click on them and no sale that lists them.
+fn State.idle_campaigns(self, id: BookId, book: Book) -> List<Name> {
+  claim every campaign: Name { result.has(campaign) == @is_dated_idle(id, book, campaign) }
+
+  horizon = book.horizon() else return []
+  keys = @totals.all_by(it => it.without_credit).under(id).before((id, horizon)).keys()
+  prove every key in keys { key.0 == id }
+  prove every key in keys {
+    @totals.row(key) is some(total) and total.credit == Credit {}
+  }
+
+  prove every key in keys { @is_dated_idle(id, book, key.1) }
+  prove every campaign: Name {
+    if @is_dated_idle(id, book, campaign) { keys.has((id, campaign)) }
+  }
+
+  keys.map(key => key.1)
+}
+
+fn State.forget_campaigns(edit self, id: BookId, campaigns: [Name]) {
+  proved require @books.row(id) is some(book)
+    and every campaign in campaigns { @is_dated_idle(id, book, campaign) }
+  claim if (old self).lists_needed_campaigns(id) { @lists_needed_campaigns(id) }
+  claim identical(self, State { ..old self, totals: @totals })
+  claim every key: (BookId, Name) {
+    @totals.row(key)
+      == if key.0 == id and campaigns.has(key.1) { none } else { (old @totals).row(key) }
+  }
+
+  for campaign in campaigns { @totals.remove((id, campaign)) }
+}
+
+// The first time that a book has no room for a campaign, this dates all of those that it has. Call
+// it before a visit. It's kept even if the visit is rejected, so that a flood can't repeat the
+// work.
+pub fn State.prepare_for_campaign(edit self, id: BookId, campaign: Name) {
+  claim @follows(old self, id) and @has_same_figures(old self, id)
+  claim identical(self, State { ..old self, books: @books, totals: @totals })
+  claim every key: (BookId, Name) { @totals.row(key)?.book == (old @totals).row(key)?.book }
+  claim @books.row(id)?.newest == (old @books).row(id)?.newest
+
+  if @has_room_for(id, campaign) { return }
+  var book = @books.get(id) else return
+  if book.is_crowded { return }
+  horizon = book.horizon() else panic("a book with campaigns has had a visit")
+
+  // Any late date will do for a campaign whose clicks and sales have all been swept.
+  @date_campaigns(id, @campaign_ends(id, book), otherwise: horizon - 1us)
+  book.mark_crowded()
+  @books.put(id, book)
+}
+
+fn State.has_room_for(self, id: BookId, campaign: Name) -> Bool {
+  @totals.has((id, campaign)) or @campaign_count(id) < quotas.campaigns_per_book
+}
+
+fn State.date_campaigns(edit self, id: BookId, ends: Map<Name, Moment>, otherwise: Moment) {
+  claim identical(self, State { ..old self, totals: @totals })
+  claim every key: (BookId, Name) {
+    @totals.row(key)
+      == if key.0 == id and (old @totals).row(key) is some(total) {
+        some(Total { ..total, needed_until: ends.get(key.1) else otherwise })
+      } else {
+        (old @totals).row(key)
+      }
+  }
+
+  keys = @totals.keys_in(:under(id))
+  for done, key in keys {
+    invariant every other: (BookId, Name) {
+      @totals.row(other)
+        == if keys[..done].has(other) and (old @totals).row(other) is some(was) {
+          some(Total { ..was, needed_until: ends.get(other.1) else otherwise })
+        } else {
+          (old @totals).row(other)
+        }
+    }
+
+    _ = @totals.update(key, total => { total.needed_until = ends.get(key.1) else otherwise })
+  }
+}
+
+fn State.campaign_ends(self, id: BookId, book: Book) -> Map<Name, Moment> {
+  claim every campaign, end in result { @needs(id, book.settings, campaign, end) }
+  claim every key: ClickKey {
+    if key.0 == id and @clicks.row(key) is not none {
+      reaches(result, key.3, book.window_end(key.2))
+    }
+  }
+
+  claim every key: SaleKey {
+    if key.0 == id and @sales.row(key) is some(sale) {
+      every share in sale.original.shares {
+        reaches(result, share.campaign, book.retention_end(sale.purchase.at))
+      }
+    }
+  }
+
+  var ends = Map<Name, Moment>()
+  for click in @clicks.all().under(id) {
+    invariant every key: ClickKey {
+      if key.0 == id and @clicks.row(key) is not none and _rest.rows_left().get(key) is none {
+        reaches(ends, key.3, book.window_end(key.2))
+      }
+    }
+
+    (_, _, at, campaign) = click.key()
+    extend(edit ends, campaign, book.window_end(at))
+  }
+
+  spec of_clicks = ends
+  for row in @sales.all().under(id) {
+    invariant every campaign, end in of_clicks { reaches(ends, campaign, end) }
+    invariant every key: SaleKey {
+      if key.0 == id and @sales.row(key) is some(done) and _rest.rows_left().get(key) is none {
+        every share in done.original.shares {
+          reaches(ends, share.campaign, book.retention_end(done.purchase.at))
+        }
+      }
+    }
+
+    sale = row.value()
+    spec earlier = ends
+    for i, share in sale.original.shares {
+      invariant every campaign, end in earlier { reaches(ends, campaign, end) }
+      invariant every done in sale.original.shares[..i] {
+        reaches(ends, done.campaign, book.retention_end(sale.purchase.at))
+      }
+
+      extend(edit ends, share.campaign, book.retention_end(sale.purchase.at))
+    }
+  }
+
+  ends
+}
+
+fn extend(edit ends: Map<Name, Moment>, campaign: Name, end: Moment) {
+  ends[campaign] = max(end, ends.get(campaign) else end)
 }
 
 // ## Removing old rows

@@ -111,6 +111,16 @@ def check_largest_sizes():
     net_shares("wide", ["DROP wide"])
 
 
+def check_junk_campaigns():
+    """Each name past the 10,000th makes the book forget one, and the last makes it forget all."""
+    kept_for = 8 * 86_400 + 1
+    lines = [f"VISIT {at(i * kept_for // 10_000)} {i} {i:0128}" for i in range(30_000)]
+    net_shares("junk", lines)
+    assert len(flush("junk")) == 10_001 * len(MODELS)
+    net_shares("junk", [f"VISIT {at(4 * kept_for)} 7 spring"])
+    assert {campaign for campaign, _ in flush("junk")} == {"spring", None}
+
+
 def main():
     books = ["a", "b", "c", "d"]
     server = start_server()
@@ -122,6 +132,7 @@ def main():
             server = start_server()
             assert list(pool.map(flush, books * 25)) == totals * 25
         check_largest_sizes()
+        check_junk_campaigns()
         server.terminate()
         assert server.wait(30) == 0
     finally:
