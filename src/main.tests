@@ -438,6 +438,33 @@ test "junk campaigns make way for a new one once their clicks are old" {
   })
 }
 
+test "a client that's out of room gets no new partial refund until it makes room" {
+  on_sale = "REFUND 2026-03-02T00:00:00Z A-1"
+  with_quota(10, () => {
+    log_in("before")
+    expect send("before", "OPEN old window=30d\nPURCHASE {march} 7 A-1 1000")
+      .ends_with("OK sale A-1 1000")
+    expect send("before", "OPEN shop window=30d").starts_with("OK ")
+    for i in 1..=8 {
+      expect send("before", "PURCHASE {march} 7 A-{i} 1000").ends_with("OK sale A-{i} 1000")
+    }
+
+    expect send("before", "{on_sale} R-1 100") == "UNCLAIMED 100\nOK refund A-1 R-1 100"
+    reply = write_bytes("before", "{on_sale} R-2 100\n", 10s)
+    expect reply.bytes().starts_with("ERR full ")
+    expect reply.is_closed()
+
+    open_shop("after")
+    expect send("after", "{on_sale} R-1 100") == "UNCLAIMED 100\nOK refund A-1 R-1 100 repeat"
+    expect send("after", "{on_sale} R-3 2000").starts_with("ERR over ")
+
+    expect send("after", "DROP old\n{on_sale} R-2 100")
+      == "OK\nUNCLAIMED 100\nOK refund A-1 R-2 100"
+    expect send("after", "{on_sale} R-4 800") == "UNCLAIMED 800\nOK refund A-1 R-4 800"
+    expect send("after", "FLUSH") == "UNCLAIMED 7000\nOK sold=8000 refunded=1000 net=7000"
+  })
+}
+
 // ## Races and faults
 
 test "when analysts send one purchase at once, it's counted once" {
