@@ -25,6 +25,7 @@ data Model {
   retention: Length,
   lateness: Length,
   max_campaigns: Int = 10_000,
+  max_entries: Size = 100_000,
   newest: Int = 0,
   campaigns: List<Text> = [],
   clicks: List<Click> = [],
@@ -69,7 +70,14 @@ fn Model.is_idle(self, campaign: Text, newest: Int) -> Bool {
     and not kept_sales.any(sale => sale.shares.campaigns.has(campaign))
 }
 
+fn Model.is_full(self) -> Bool {
+  clicks = @clicks.count(click => @newest - click.at <= @lateness + @window)
+  sales = @sales.filter(sale => @newest - sale.at <= @lateness + @retention)
+  clicks + sales.sum(sale => 1 + sale.shares.campaigns.size + sale.refunds.size) >= @max_entries
+}
+
 fn Model.visit(edit self, click: Click) -> Text {
+  if @is_full() { return "ERR full" }
   if @newest - click.at > @lateness + @window { return "ERR late" }
   newest = max(@newest, click.at)
   if not @campaigns.has(click.campaign) and @campaigns.size == @max_campaigns {
@@ -80,7 +88,7 @@ fn Model.visit(edit self, click: Click) -> Text {
 
   @newest = newest
   @campaigns.push_unique(click.campaign)
-  @clicks.push(click)
+  @clicks.push_unique(click)
   "OK\n"
 }
 
@@ -113,6 +121,7 @@ fn Model.find_sale(self, order: Int) -> Int? {
 }
 
 fn Model.purchase(edit self, at: Int, visitor: Int, order: Int, cents: Int) -> Text {
+  if @is_full() { return "ERR full" }
   if @find_sale(order) is some(index) {
     sale = @sales[index]
     if (sale.at, sale.visitor, sale.shares.cents) != (at, visitor, cents) { return "ERR conflict" }
@@ -138,6 +147,7 @@ fn Model.refund(edit self, at: Int, order: Int, name: Int, cents: Int) -> Text {
   if at < sale.at { return "ERR early" }
   if at > sale.at + @retention { return "ERR expired" }
   if sale.refunded() + cents > sale.shares.cents { return "ERR over" }
+  if sale.refunded() + cents < sale.shares.cents and @is_full() { return "ERR full" }
   @newest = max(@newest, at)
   campaigns = sale.shares.campaigns
   columns = List.filled_by(4, column => {
@@ -192,7 +202,7 @@ fn Model.random_event(edit self, edit rng: random.Rng, about: Int) -> (Text, Tex
 fn Model.timestamp(self, at: Int) -> Moment { Moment.epoch() + @unit * at }
 
 // The real state, and the book in it that has the model's settings.
-type Real { state: State, id: BookId }
+type Real { state: State, id: BookId, max_entries: Size }
 
 fn Real.new(model: Model) -> Real {
   unit = model.unit
@@ -202,13 +212,21 @@ fn Real.new(model: Model) -> Real {
   ) else panic("that's an OPEN")
   var state = State.new()
   id = state.open_book("acme", name, settings)
-  Real { state, id }
+  Real { state, id, max_entries: model.max_entries }
 }
 
 fn Real.send(edit self, line: Str) -> Text {
   :event(event) = protocol.parse(line) else panic("that's an event")
-  (reply, _) = events.apply_batch(edit @state, @id, [event], Moment.epoch() + 200h, 100_000)
-  reply
+  loop {
+    (reply, count) =
+      events.apply_batch(edit @state, @id, [event], Moment.epoch() + 200h, @max_entries)
+    if count == 1 { return reply }
+    due = @state.books_to_sweep_for_room(@id, @max_entries) catch reason {
+      return replies.rejected(reason)
+    }
+
+    for book in due { @state.remove_old_rows(book, 1) }
+  }
 }
 
 // The model gives an error's reason, and not its message.
@@ -249,6 +267,23 @@ test "a long stream that's out of order gets the model's replies" (
 }
 
 // ## At the quotas
+
+type SmallQuota = Int where 1 <= it <= 30
+
+test "a client near its quota is told that it's full just when the model is" (
+  seed: u64,
+  retention: Length,
+  max_entries: SmallQuota,
+) {
+  var model = Model { unit: 1h, window: 1, gap: 0, retention, lateness: 3, max_entries }
+  var rng = random.new(seed), real = Real(model)
+  for step in 0..400 {
+    (line, expected) = model.random_event(edit rng, 10 + step / 16)
+    real.expect_reply(line, expected)
+  }
+
+  expect real.flush() == model.flush()
+}
 
 // There are more and more names, and most sales are refunded in full, so campaigns often become
 // idle. A sale of one cent lists campaigns that got none of it.
