@@ -1,7 +1,7 @@
 # Notes
 
 ## Open questions
-- **Should a client that's over its quota still make partial refunds?** It can, so that no refund is lost. But with 100 on each sale, it can hold about 100 times its quota, fill the server's memory and get every client's writes a `down`. The alternative is `full` for any refund but one of all that's left.
+None.
 
 ## Rules that must always hold
 1. Under each model, a sale's shares add up to its value, to the cent. A sale that no campaign earned is shown as unclaimed.
@@ -13,6 +13,7 @@
 7. No client of the agency sees or changes another's figures.
 8. So long as every event arrives within `lateness`, a sale's shares are those of all the visits that got `OK` before it.
 9. Forgetting a campaign loses no credit, and changes no sale's or refund's shares.
+10. A sale can be refunded in full throughout its retention period, however full its client is.
 
 ## Other rules
 - A sale is divided once, when it arrives, so a visit that arrives after it changes no share. Send a purchase after the visits that led to it.
@@ -39,3 +40,4 @@
 - Nothing else makes a book forget a campaign, and nor does a visit that's rejected. A flush doesn't list a forgotten campaign, and a later visit can bring its name back as new.
 - A trail holds 1,000 clicks. When it's full, clicks in the middle of runs are dropped, but never one within `lateness` of the book's newest event, counting the new visit. If no older click can be spared, the visit gets `many_clicks` and changes nothing.
 - A client's books may keep 5,000,000 clicks, sales, shares and refunds between them (`--max-entries`). After that its visits and purchases get `full`, even those that are sent again, until a TICK or a DROP makes room. That room can be used at once.
+- A client that's out of room also gets `full` for a new refund that would leave some of its sale. A refund of all that's left is accepted, one that's sent again gets its shares, and one that's wrong in another way gets its own reason.

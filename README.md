@@ -92,6 +92,7 @@ The proofs cover the functions in src/state.stet that the commands call. Handing
 **Refunds and totals**
 - A refund goes to the sale of that name in its own book, and counts only within that book's retention period. There, a sale that has had no refund accepts a full one, unless it's dated ahead of the server's clock or the sale has been forgotten. That reverses exactly the original shares.
 - A partial refund is in proportion to what each campaign has left of the sale, to within a cent, and never takes more than that. Refunds that add up to the sale leave nothing.
+- A client that has used up its quota can make no new partial refund. A refund of all that's left is accepted on the same terms as a full one, however full the client is, and one that's sent again is never refused for room. Counting what a client has used is only tested.
 - A sale raises each campaign's total by that campaign's own share, and a refund lowers it likewise. The book's sold, refunded and unclaimed figures move with them. A visit, a tick or the removal of old rows moves none, and a flush gets every campaign's total once.
 - A purchase, refund or click that the book still keeps isn't counted again, and a purchase that it has forgotten is refused. A book records nothing of an event that it rejects or marks `repeat`. That a repeated refund is shown the same shares is only tested.
 

@@ -22,15 +22,20 @@ pub fn apply_batch(
   var text = ""
   for done, event in batch {
     if text.size >= batch_reply_bytes { return (text, done) }
-    if needs_room(event) and state.is_out_of_room(id, max_entries) { return (text, done) }
-    text.add(apply(edit state, id, event, now) catch reason { replies.rejected(reason) })
+    if always_needs_room(event) and state.is_out_of_room(id, max_entries) { return (text, done) }
+    reply = apply(edit state, id, event, now, max_entries) catch reason {
+      if reason is :full { return (text, done) }
+      replies.rejected(reason)
+    }
+
+    text.add(reply)
   }
 
   (text, batch.size)
 }
 
-// A refund is never turned away for lack of room, and a tick is how room is made.
-fn needs_room(event: Event) -> Bool {
+// Whether a refund needs room depends on its sale, and a tick is how room is made.
+fn always_needs_room(event: Event) -> Bool {
   match event {
     :visit(_, _) | :purchase(_, _) => true
     :refund(_, _) | :tick(_) => false
@@ -38,7 +43,7 @@ fn needs_room(event: Event) -> Bool {
 }
 
 // Returns the reply. An event that's rejected changes nothing, so the others can still be saved.
-fn apply(edit state: State, id: BookId, event: Event, now: Moment) -> Text {
+fn apply(edit state: State, id: BookId, event: Event, now: Moment, max_entries: Size) -> Text {
   claim state.follows(old state, id)
 
   reply: Text = match event {
@@ -50,7 +55,7 @@ fn apply(edit state: State, id: BookId, event: Event, now: Moment) -> Text {
     :purchase(order, purchase) =>
       replies.sold(order, state.record_purchase(id, order, purchase, now))
     :refund(order, refund) =>
-      replies.refunded(order, refund.name, state.record_refund(id, order, refund, now))
+      replies.refunded(order, refund.name, state.record_refund(id, order, refund, now, max_entries))
     :tick(at) => {
       state.record_tick(id, at, now)
       replies.ok

@@ -7,7 +7,7 @@ import ./values { Name }
 const now: Moment = Moment.from_seconds(1_580_428_800)  // This is @31T00.
 
 // One book, with no server or disk around it.
-type Stream { state: State, id: BookId }
+type Stream { state: State, id: BookId, max_entries: Size = quotas.entries_per_client }
 
 fn Stream.new(settings: Str) -> Stream {
   :open(name, chosen) = protocol.parse("OPEN shop {settings}") else panic("that's an OPEN")
@@ -24,7 +24,7 @@ fn Stream.send(edit self, line: Str) -> Text {
   })
 
   :event(event) = protocol.parse(words.join(" ")) else panic("that's an event")
-  (reply, _) = apply_batch(edit @state, @id, [event], now, quotas.entries_per_client)
+  (reply, _) = apply_batch(edit @state, @id, [event], now, @max_entries)
   reply.trim_end()
 }
 
@@ -298,6 +298,16 @@ test "the rest of a sale can be refunded after the most partial refunds" {
   for i in 0..100 { stream.accept(["REFUND @01T10 A-1 R-{i} 1"]) }
   expect stream.send("REFUND @01T10 A-1 more 399").starts_with("ERR many_refunds ")
   expect stream.send("REFUND @01T10 A-1 rest 400") == "UNCLAIMED 400\nOK refund A-1 rest 400"
+}
+
+test "a partial refund that's wrong in another way is told why, even with no room" {
+  var stream = Stream("window=1d")
+  stream.accept(["PURCHASE @01T10 7 A-1 500", "PURCHASE @01T10 7 A-2 500"])
+  for i in 0..100 { stream.accept(["REFUND @01T10 A-1 R-{i} 1"]) }
+  stream.max_entries = 0
+  expect stream.send("REFUND @01T10 A-1 more 1").starts_with("ERR many_refunds ")
+  expect stream.send("REFUND @31T01 A-2 R-1 1").starts_with("ERR future ")
+  stream.accept(["REFUND @01T10 A-1 rest 400", "REFUND @01T10 A-2 all 500"])
 }
 
 // ## Thinning a full trail

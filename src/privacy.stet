@@ -95,12 +95,13 @@ pub fn refund_is_private(
   order: Name,
   refund: Refund,
   now: Moment,
+  max_entries: Size,
 ) -> Bool fails nothing {
   proved require one.agrees_on(other, id)
   claim result and one.agrees_on(other, id)
 
-  first = outcome(() => one.record_refund(id, order, refund, now))
-  second = outcome(() => other.record_refund(id, order, refund, now))
+  first = outcome(() => one.record_refund(id, order, refund, now, max_entries))
+  second = outcome(() => other.record_refund(id, order, refund, now, max_entries))
   prove first == second
   prove every campaign: Name {
     every model: Model {

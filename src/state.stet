@@ -424,6 +424,7 @@ pub fn State.record_refund(
   order: Name,
   refund: Refund,
   now: Moment,
+  max_entries: Size,
 ) -> Receipt {
   claim if fails or result.is_repeat { identical(self, old self) }
   claim @follows(old self, id) and identical(@clicks, old @clicks)
@@ -448,6 +449,18 @@ pub fn State.record_refund(
       and (if is_in_time and is_full and refund.at <= now {
         is_new and result.split == sale.original
       })
+  }
+
+  // A client that's out of room can make no new refund that leaves some of its sale. But a refund
+  // of all that's left is accepted, and one that's sent again isn't told `full`.
+  claim if (old @books).row(id) is some(book) and (old self).live_sale(id, order) is some(sale) {
+    has_room = ((old @entries_by_client).row(book.client) else 0) < max_entries
+    is_rest = refund.cents == sale.left.cents
+    is_valid = sale.refunds.all(earlier => earlier.name != refund.name)
+      and 0s <= refund.at - sale.purchase.at <= book.settings.retention
+    (if is_new { has_room or is_rest })
+      and (if is_valid and is_rest and refund.at <= now { is_new })
+      and (if fails :full { is_valid and refund.cents < sale.left.cents and not has_room })
   }
 
   // It comes out of what that sale had left, in proportion, and the sale remembers it.
@@ -481,6 +494,9 @@ pub fn State.record_refund(
   receipt = sale.refund(refund, book.settings.retention)
   if receipt.is_repeat { return receipt }
   book.advance(refund.at, now)
+
+  // This comes last, so that a refund that's wrong in another way is told why.
+  if sale.left.cents > 0 and @is_out_of_room(id, max_entries) { fail Rejection.full }
   book.add_refund(receipt.split)
 
   @books.put(id, book)

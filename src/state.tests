@@ -3,6 +3,7 @@ import random
 import ./books { Lookback }
 
 const id: BookId = BookId(1)
+const max_entries = quotas.entries_per_client
 
 fn state_with_sale() -> State {
   lookback = Lookback { window: 1h, repeat_gap: 0s, half_life: 1h }
@@ -57,7 +58,7 @@ test "credit can't move between campaigns, even beside a sale or a refund" {
     if event == "sale" {
       _ = state.record_purchase(id, "A-2", Purchase { at, visitor: Visitor(8), cents: 5 }, at)
     } else if event == "refund" {
-      _ = state.record_refund(id, "A-1", Refund { at, name: "R-1", cents: 5 }, at)
+      _ = state.record_refund(id, "A-1", Refund { at, name: "R-1", cents: 5 }, at, max_entries)
     }
 
     if is_moved { move_credit(edit state, "search", "email", credit) }
@@ -70,7 +71,7 @@ test "a refund can't be taken from a campaign that earned nothing" {
   expect not is_allowed(state => {
     click(edit state, id, 8, "email")
     refund = Refund { at: Moment.epoch(), name: "R-1", cents: 5 }
-    _ = state.record_refund(id, "A-1", refund, refund.at)
+    _ = state.record_refund(id, "A-1", refund, refund.at, max_entries)
     move_credit(edit state, "email", "search", Credit { equal: 5 })
   })
 }
@@ -128,7 +129,7 @@ test "a sale that's waiting to be removed counts as gone" {
   visit_at(edit state, 3h)
   now = Moment.epoch() + 3h
   refund = Refund { at: Moment.epoch(), name: "R-1", cents: 1 }
-  expect state.record_refund(id, "A-1", refund, now) fails :no_sale
+  expect state.record_refund(id, "A-1", refund, now, max_entries) fails :no_sale
 
   purchase = Purchase { at: now, visitor: Visitor(8), cents: 5 }
   expect state.record_purchase(id, "A-1", purchase, now).split.unclaimed() == 5
@@ -192,7 +193,8 @@ fn State.random_change(edit self, edit rng: random.Rng, client: Str, at: Moment)
   match rng.below(20) {
     0 => @drop_book(client, name)
     1..=3 => for due in @books_with_old_rows() { @remove_old_rows(due, 1) }
-    4..=7 => _ = @record_refund(book, order, Refund { at, name: "R-{at}", cents: 1 }, at)
+    4..=7 =>
+      _ = @record_refund(book, order, Refund { at, name: "R-{at}", cents: 1 }, at, max_entries)
     8..=11 => _ = @record_purchase(book, order, Purchase { at, visitor, cents: 100 }, at)
     else => @record_visit(book, visitor, Visit { at, campaign: "campaign-{rng.below(3)}" }, at)
   }
