@@ -505,6 +505,22 @@ test "analysts who race for the room that a DROP made get all of it, and no more
   })
 }
 
+test "of refunds that race for the last room, one gets it, and its copy is a repeat" {
+  with_quota(2, () => {
+    open_shop("owner")
+    expect send("owner", "{purchase}\nOPEN old window=30d\n{visit}").count("OK") == 3
+    for i in 0..4 { open_shop("analyst-{i}") }
+    expect send("owner", "DROP old") == "OK"
+    answers = simulate(only: [], () => {
+      tasks.map_index(4, i => send("analyst-{i}", "REFUND {noon} A-1 R-{i % 2} 100"))
+    })
+
+    expect answers.count(answer => answer.ends_with(" 100 repeat")) == 1
+    expect answers.count(answer => answer.starts_with("ERR full ")) == 2
+    expect send("owner", "OPEN shop\nFLUSH").ends_with("OK sold=900 refunded=100 net=800")
+  })
+}
+
 test "on a full disk a stream is stopped, and totals can still be read" {
   with_server(() => {
     open_shop("writer")

@@ -132,12 +132,15 @@ fn peek_event(input: [u8]) -> (Event, Int)? {
 fn save_batch(edit connection: listener.Connection, id: BookId, batch: [Event], max_entries: Size) {
   var done = 0
   while done < batch.size {
-    (text, count) = database.change(rules.no_caller(), (state, tx) => {
-      events.apply_batch(edit state, id, batch[done..], tx.now, max_entries)
+    (text, count, due) = database.change(rules.no_caller(), (state, tx) => {
+      (answers, applied) = events.apply_batch(edit state, id, batch[done..], tx.now, max_entries)
+
+      // This may fail with `full`. After the change, a refund might no longer need room.
+      to_sweep = if applied == 0 { state.books_to_sweep_for_room(id, max_entries) } else { [] }
+      (answers, applied, to_sweep)
     })
 
     if count == 0 {
-      due = database.state().books_to_sweep_for_room(id, max_entries)  // This may fail with `full`.
       sweeper.sweep_once(due)
       continue
     }
