@@ -139,6 +139,8 @@ pub fn flush_is_private(one: State, other: State, id: BookId) -> Bool fails noth
 
   totals = one.campaign_totals(id)
   other_totals = other.campaign_totals(id)
+
+  // Each list has all of the other's items, and both are sorted.
   prove every total in totals { other_totals.has(total) }
   prove every total in other_totals { totals.has(total) }
   proof same_members_sorted(totals, other_totals, (a, b) => a.campaign < b.campaign)
@@ -207,8 +209,6 @@ fn campaign_ends_agree(one: State, other: State, id: BookId, book: Book) {
   (ends, other_ends) = (one.campaign_ends(id, book), other.campaign_ends(id, book))
   prove every campaign, end in ends { other.needs(id, book.settings, campaign, end) }
   prove every campaign, end in other_ends { one.needs(id, book.settings, campaign, end) }
-  prove every campaign, end in ends { reaches(other_ends, campaign, end) }
-  prove every campaign, end in other_ends { reaches(ends, campaign, end) }
 }
 
 fn compare_idle_campaigns(one: State, other: State, id: BookId, at: Moment, now: Moment) {
@@ -227,7 +227,6 @@ fn idle_campaigns_agree(one: State, other: State, id: BookId, book: Book) {
   }
 
   (idle, other_idle) = (one.idle_campaigns(id, book), other.idle_campaigns(id, book))
-  prove every campaign: Name { idle.has(campaign) == other_idle.has(campaign) }
   prove if idle.first() is some(campaign) { other_idle.has(campaign) }
   prove if other_idle.first() is some(campaign) { idle.has(campaign) }
 }

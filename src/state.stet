@@ -600,8 +600,9 @@ fn State.update_totals(
   claim every share in shares { @totals.row((id, share.campaign)) is not none }
 
   for done, share in shares {
-    invariant @has_moved_dates(old self, id, shares[..done], needed_until)
+    // Just the campaigns of the shares so far have moved.
     invariant @has_moved_totals(old self, id, shares[..done], direction.sign)
+    invariant @has_moved_dates(old self, id, shares[..done], needed_until)
 
     has_total = @totals.update((id, share.campaign), total => {
       total.credit = match direction {
