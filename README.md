@@ -78,6 +78,8 @@ A visitor's trail holds 1,000 clicks. A full one drops repeated clicks that are 
 
 A book holds 10,000 campaigns. When a visit names one more, the book forgets those that are idle, with no credit and no kept click or sale. If none is, the visit gets `ERR many_campaigns`.
 
+A client that has used up its quota gets `ERR full` for a visit, a purchase or a new partial refund, and the connection closes. It can still refund all that's left of a sale.
+
 `OK` means that the event is on disk. If the connection breaks, send everything that wasn't confirmed again. A purchase or refund that was already counted gets the same shares, marked `repeat`, for as long as the book keeps its sale. NOTES.md has the finer rules and the quotas.
 
 ## What's proved
@@ -94,11 +96,11 @@ The proofs cover the functions in src/state.stet that the commands call. Handing
 - A partial refund is in proportion to what each campaign has left of the sale, to within a cent, and never takes more than that. Refunds that add up to the sale leave nothing.
 - A client that has used up its quota can make no new partial refund. A refund of all that's left is accepted on the same terms as a full one, however full the client is, and one that's sent again is never refused for room. Counting what a client has used is only tested.
 - A sale raises each campaign's total by that campaign's own share, and a refund lowers it likewise. The book's sold, refunded and unclaimed figures move with them. A visit, a tick or the removal of old rows moves none, and a flush gets every campaign's total once.
-- A purchase, refund or click that the book still keeps isn't counted again, and a purchase that it has forgotten is refused. A book records nothing of an event that it rejects or marks `repeat`. That a repeated refund is shown the same shares is only tested.
+- A purchase, refund or click that the book still keeps isn't counted again, and a purchase that it has forgotten is refused. A book records nothing of an event that it rejects or marks `repeat`, though a rejected visit can prompt it to date its campaigns (see below). That a repeated refund is shown the same shares is only tested.
 
 **Forgetting campaigns**
 - Forgetting a campaign moves no total and touches no sale. A visit forgets only when it's accepted, and names a new campaign in a book that's at its limit.
-- Idle campaigns are found by a date that's kept for each. If a book lists the campaigns of all its kept clicks and sales, and none is dated too early, that's still so after any event or sweep. That a book starts out that way, and that every idle campaign is forgotten, are only tested.
+- Idle campaigns are found by a date on each, which a book keeps from the first time that it has no room for one. If a book lists the campaigns of all its kept clicks and sales, and none is dated too early, that's still so after any event or sweep. That a book starts out that way, and that every idle campaign is forgotten, are only tested.
 
 **Time**
 - A book's time is that of its newest event. An event can't move it more than five minutes ahead of the server's clock, or more than `lateness`.

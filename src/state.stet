@@ -215,6 +215,7 @@ pub fn State.drop_book(edit self, client: Str, name: Name) {
 pub fn State.record_visit(edit self, id: BookId, visitor: Visitor, visit: Visit, now: Moment) {
   claim if fails { identical(self, old self) }
   claim @follows(old self, id) and @has_same_figures(old self, id)
+  claim identical(@sales, old @sales)
 
   // The click is saved, and one that's sent again changes nothing.
   claim if succeeds and not (old self).has_click(id, visitor, visit) {
