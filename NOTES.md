@@ -7,16 +7,20 @@ None.
 1. Under each model, a sale's shares add up to its value, to the cent. A sale that no campaign earned is shown as unclaimed.
 2. A visit after the purchase, or outside the window, earns nothing.
 3. A full refund within the retention period reverses exactly the original shares, even if it comes in parts. No campaign gives back more than it got.
-4. At every flush, the campaigns' totals and the unclaimed total add up to sales less refunds, under each model. A campaign's total moves only by its own shares.
+4. At every flush, the campaigns' totals, the unclaimed total and the held total add up to sales less refunds, under each model. A campaign's total moves only by its own shares.
 5. Nothing is counted twice: not a repeated click, and not an event that's sent again.
 6. An event that got `OK` survives a crash.
 7. No client of the agency sees or changes another's figures.
-8. So long as every event arrives within `lateness`, a sale's shares are those of all the visits that got `OK` before it.
+8. So long as every event arrives within `lateness`, a sale's shares are those of all the visits that got `OK` before it settled.
 9. Forgetting a campaign loses no credit, and changes no sale's or refund's shares.
 10. A sale can be refunded in full throughout its retention period, however full its client is.
+11. If every visit arrives less than `wait` behind the book's time, a sale's shares are those of all the accepted visits in its window, whatever order they came in.
+12. A sale settles exactly once, and a full refund, before or after that, reverses exactly its original shares.
+13. An accepted event settles every sale that it makes due, however many, before any click, sale or campaign is dropped, forgotten or judged idle. A rejected event settles nothing.
 
 ## Other rules
-- A sale is divided once, when it arrives, so a visit that arrives after it changes no share. Send a purchase after the visits that led to it.
+- A sale settles when the book's time reaches the purchase's time plus `wait`, or on arrival if it already has. A visit that arrives after that changes no share. So in a book with no `wait`, send a purchase after the visits that led to it.
+- When a held sale settles, its refunds come out of its shares in the order that they were accepted, whatever their dates.
 - A repeated click is one on the same campaign as the visitor's previous click, within `repeat_gap` of it. So search, email, search is three visits, and search is the last of them.
 - Under recency, a visit's weight halves with each half-life of its age.
 - Under each model, a partial refund takes from each campaign in proportion to what that campaign still has of the sale.
@@ -40,4 +44,5 @@ None.
 - Nothing else makes a book forget a campaign, and nor does a visit that's rejected. A flush doesn't list a forgotten campaign, and a later visit can bring its name back as new.
 - A trail holds 1,000 clicks. When it's full, clicks in the middle of runs are dropped, but never one within `lateness` of the book's newest event, counting the new visit. If no older click can be spared, the visit gets `many_clicks` and changes nothing.
 - A client's books may keep 5,000,000 clicks, sales, shares and refunds between them (`--max-entries`). After that its visits and purchases get `full`, even those that are sent again, until a TICK or a DROP makes room. That room can be used at once.
+- A held sale uses as many entries as it would if it settled now, so settling needs no room. A lagging visit is accepted if its client has any room, even if the shares that it adds go past the quota.
 - A client that's out of room also gets `full` for a new refund that would leave some of its sale. A refund of all that's left is accepted, one that's sent again gets its shares, and one that's wrong in another way gets its own reason.
