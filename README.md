@@ -60,6 +60,7 @@ A request is one line, ending in a newline. Each reply ends with a line that beg
 | `REFUND time order refund cents` | Reverses some or all of the sale, and returns the shares taken back. `refund` names this refund among the order's. |
 | `TICK time` | Says that time has passed, so that a quiet book forgets old data too. |
 | `FLUSH` | Returns each campaign's totals since the book was created, less refunds. |
+| `ORDER order` | Returns what's left of a sale's shares after its refunds. It changes nothing. |
 | `DROP book` | Deletes a book. |
 
 A time is in RFC 3339, a visitor is an unsigned 64-bit number, and a name is up to 128 printable ASCII characters.

@@ -166,6 +166,25 @@ test "clients share nothing, even with the same names and visitor numbers" {
   })
 }
 
+test "ORDER shows what's left of a sale in the open book, even when the client is full" {
+  with_quota(3, () => {
+    log_in("ann")
+    expect send("ann", "ORDER A-1").starts_with("ERR no_book ")
+    expect send("ann", "OPEN shop window=30d\n{visit}\n{purchase}").ends_with("OK sale A-1 900")
+    expect send("ann", "ORDER A-1")
+      == "{search_earns(900)}\nOK order A-1 sold=900 refunded=0 net=900"
+    expect send("ann", "ORDER A-2").starts_with("ERR no_sale ")
+
+    open_shop("bo", "bolt")
+    expect send("bo", "ORDER A-1").starts_with("ERR no_sale ")
+
+    expect send("ann", refund).ends_with("OK refund A-1 R-1 900")
+    expect send("ann", "ORDER A-1") == "{search_earns(0)}\nOK order A-1 sold=900 refunded=900 net=0"
+    expect send("ann", "TICK 2021-01-01T00:00:00Z\nORDER A-1").starts_with("OK\nERR no_sale ")
+    expect send("ann", "DROP shop\nORDER A-1").starts_with("OK\nERR no_book ")
+  })
+}
+
 // Every client draws on the same few names, visitors and times.
 fn random_line(edit rng: random.Rng, step: Int) -> Text {
   at = Moment.epoch() + 1h * (step / 4 + rng.below(3))

@@ -147,6 +147,13 @@ pub fn flush_is_private(one: State, other: State, id: BookId) -> Bool fails noth
   totals == other_totals and outcome(() => one.book(id)) == outcome(() => other.book(id))
 }
 
+pub fn order_is_private(one: State, other: State, id: BookId, order: Name) -> Bool fails nothing {
+  proved require one.agrees_on(other, id)
+  claim result
+
+  outcome(() => one.balance(id, order)) == outcome(() => other.balance(id, order))
+}
+
 // The two states have the same books for this client, and may differ in any other way.
 spec fn State.has_same_books(self, other: State, client: Str) -> Bool {
   every id: BookId {

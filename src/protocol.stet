@@ -12,6 +12,7 @@ pub type Request =
   | drop(book: Name)
   | event(Event)
   | flush
+  | order(Name)
 
 pub type Event =
   | visit(visitor: Visitor, visit: Visit)
@@ -46,8 +47,9 @@ pub fn parse(line: [u8]) -> Request {
     }
     ["TICK", at] => :event(:tick(parse_time(at)))
     ["FLUSH"] => :flush
+    ["ORDER", order] => :order(parse_name(order))
     ["LOGIN", ..] => fail Rejection.denied
-    ["OPEN" | "DROP" | "VISIT" | "PURCHASE" | "REFUND" | "TICK" | "FLUSH", ..] =>
+    ["OPEN" | "DROP" | "VISIT" | "PURCHASE" | "REFUND" | "TICK" | "FLUSH" | "ORDER", ..] =>
       fail Rejection.args
     else => fail Rejection.unknown
   }

@@ -50,6 +50,9 @@ test "an event with a bad word is told which" {
 expect parse("OPEN") fails :args
 expect parse("OPEN café") fails :bad_name
 expect parse("OPEN {"x".repeat(129)}") fails :bad_name
+expect parse("ORDER") fails :args
+expect parse("ORDER A-1 A-2") fails :args
+expect parse("ORDER café") fails :bad_name
 expect parse("open shop") fails :unknown
 
 test "no line makes the parser panic" (line: List<u8>) {

@@ -2,7 +2,7 @@
 import time
 import ./books { Book }
 import ./rejection { Rejection }
-import ./sales { Receipt }
+import ./sales { Balance, Receipt }
 import ./splits { Model, Share }
 
 pub const ok = "OK\n"
@@ -30,9 +30,15 @@ pub fn refunded(order: Str, refund: Str, receipt: Receipt) -> Text {
 }
 
 pub fn flushed(book: Book, totals: [Share]) -> Text {
-  side_by_side(totals, book.unclaimed)
-    + "OK sold={book.sold} refunded={book.refunded} net={book.net()}\n"
+  "{side_by_side(totals, book.unclaimed)}OK {turnover(book.sold, book.net())}\n"
 }
+
+pub fn looked_up(order: Str, balance: Balance) -> Text {
+  shares = side_by_side(balance.left.shares, balance.left.unclaimed())
+  "{shares}OK order {order} {turnover(balance.sold, balance.net)}\n"
+}
+
+fn turnover(gross: Int, net: Int) -> Text { "sold={gross} refunded={gross - net} net={net}" }
 
 fn acknowledged(subject: Str, receipt: Receipt) -> Text {
   split = receipt.split

@@ -5,7 +5,7 @@ import ./books { Lookback }
 import ./quotas
 import ./rejection { Rejection }
 import ./splits { Split }
-import ./values { Name, Payment, Period, Visitor }
+import ./values { Cents, Name, Payment, Period, Visitor }
 
 pub data Purchase { at: Moment, visitor: Visitor, cents: Payment }
 
@@ -26,6 +26,9 @@ pub Sale is store.Row
 
 // The answer to an event. One that's sent again gets the same shares, and isn't counted again.
 pub data Receipt { split: Split, is_repeat: Bool }
+
+// Where a sale stands after its refunds.
+pub data Balance { sold: Payment, net: Cents, left: Split }
 
 pub fn Sale.new(purchase: Purchase, trail: [Visit], lookback: Lookback) -> Sale {
   original = attribution.attribute(trail, purchase.at, purchase.cents, lookback)

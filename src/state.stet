@@ -7,7 +7,7 @@ import ./attribution { Visit }
 import ./books { Book, BookId, Settings }
 import ./quotas
 import ./rejection { Rejection }
-import ./sales { Purchase, Receipt, Refund, Sale }
+import ./sales { Balance, Purchase, Receipt, Refund, Sale }
 import ./splits { Credit, Model, Share }
 import ./values { Name, Visitor }
 
@@ -518,6 +518,17 @@ pub fn State.record_tick(edit self, id: BookId, at: Moment, now: Moment) {
   var book = @book(id)
   book.advance(at, now)
   @books.put(id, book)
+}
+
+pub fn State.balance(self, id: BookId, order: Name) -> Balance {
+  claim match @live_sale(id, order) {
+    some(sale) => succeeds
+      and result == Balance { sold: sale.purchase.cents, net: sale.left.cents, left: sale.left }
+    none => fails
+  }
+
+  sale = @kept_sale(id, @book(id), order) else fail Rejection.no_sale
+  Balance { sold: sale.purchase.cents, net: sale.left.cents, left: sale.left }
 }
 
 // A sale that's waiting to be removed counts as gone, so no reply depends on when that happens.

@@ -106,6 +106,10 @@ fn respond(edit connection: listener.Connection, edit session: Session, line: [u
       saved = database.state()
       connection.send(replies.flushed(saved.book(id), saved.campaign_totals(id)))
     }
+    :order(order) => {
+      id = session.book else fail Rejection.no_book
+      connection.send(replies.looked_up(order, database.state().balance(id, order)))
+    }
   }
 }
 
