@@ -19,7 +19,8 @@ pub data Settings {
   lookback: Lookback,
   retention: Period,  // How long after a purchase it can be refunded.
   lateness: Period,   // How far an event can be behind the newest one, and still be sure to count.
-}
+  wait: Period = 0s,  // How long a sale is held, so that the clicks that led to it can arrive.
+} where wait <= lateness
 
 pub type Book {
   pub readonly client: Text,

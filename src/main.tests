@@ -91,6 +91,23 @@ test "a book keeps the settings that it was created with" {
   })
 }
 
+test "a book's wait never changes, and is shown only if it has one" {
+  defaults = "window=30d repeat_gap=30m half_life=7d retention=90d lateness=1d"
+  with_server(() => {
+    log_in("analyst")
+    expect send("analyst", "OPEN shop window=30d wait=1h") == "OK book shop {defaults} wait=1h"
+    expect send("analyst", "OPEN shop window=30d").starts_with("ERR conflict ")
+    expect send("analyst", "OPEN other window=30d wait=25h").starts_with("ERR bad_setting ")
+    expect send("analyst", "OPEN other window=30d wait=24h") == "OK book other {defaults} wait=1d"
+
+    expect send("analyst", "OPEN plain window=30d wait=0s") == "OK book plain {defaults}"
+    expect send("analyst", "PURCHASE 2026-03-08T10:00:00Z 8 A-1 999")
+      == "UNCLAIMED 999\nOK sale A-1 999"
+    expect send("analyst", "ORDER A-1") == "UNCLAIMED 999\nOK order A-1 sold=999 refunded=0 net=999"
+    expect send("analyst", "FLUSH") == "UNCLAIMED 999\nOK sold=999 refunded=0 net=999"
+  })
+}
+
 test "events after a rejected OPEN don't go into the book before it" {
   rejected = each("OPEN other", "OPEN other window=soon", "OPEN", " OPEN shop window=2d")
   with_server(() => {

@@ -58,7 +58,7 @@ pub fn parse(line: [u8]) -> Request {
 // True of any OPEN, even one that doesn't parse.
 pub fn is_open(line: [u8]) -> Bool { line.words().first() is some(word) and word == "OPEN" }
 
-type Setting = window | repeat_gap | half_life | retention | lateness
+type Setting = window | repeat_gap | half_life | retention | lateness | wait
 
 const day = 24h
 
@@ -73,10 +73,13 @@ fn parse_settings(words: [Str]) -> Settings {
 
   window = given.get(:window) else fail Rejection.bad_setting
   half_life = HalfLife.of(given.get(:half_life) else (day * 7)) else fail Rejection.bad_setting
+  (lateness, wait) = (given.get(:lateness) else day, given.get(:wait) else 0s)
+  if wait > lateness { fail Rejection.bad_setting }
   Settings {
     lookback: Lookback { window, repeat_gap: given.get(:repeat_gap) else 30m, half_life },
     retention: given.get(:retention) else (day * 90),
-    lateness: given.get(:lateness) else day,
+    lateness,
+    wait,
   }
 }
 

@@ -1,7 +1,7 @@
 test "each setting goes in its own field" {
   lookback = Lookback { window: 48h, repeat_gap: 10s, half_life: 3h }
-  expect parse("OPEN shop lateness=5m half_life=3h window=2d retention=4h repeat_gap=10s")
-    == :open("shop", Settings { lookback, retention: 4h, lateness: 5m })
+  expect parse("OPEN shop lateness=5m half_life=3h window=2d retention=4h repeat_gap=10s wait=1m")
+    == :open("shop", Settings { lookback, retention: 4h, lateness: 5m, wait: 1m })
 }
 
 test "bad settings are refused" {
@@ -15,6 +15,8 @@ test "bad settings are refused" {
     "window=1d window=2d",
     "window=1d half_life=0s",
     "window=1d color=1h",
+    "window=1d wait=25h",
+    "window=1d wait=1us lateness=0s",
   )
   expect parse("OPEN shop {settings}") fails :bad_setting
 }

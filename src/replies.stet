@@ -13,13 +13,14 @@ pub fn logged_in(client: Str) -> Text { "OK client {client}\n" }
 
 pub fn opened(book: Book) -> Text {
   settings = book.settings
-  words = [
+  var words: List<Text> = [
     "window={period(settings.lookback.window)}",
     "repeat_gap={period(settings.lookback.repeat_gap)}",
     "half_life={period(settings.lookback.half_life)}",
     "retention={period(settings.retention)}",
     "lateness={period(settings.lateness)}",
   ]
+  if settings.wait > 0s { words.push("wait={period(settings.wait)}") }
   "OK book {book.name} {words.join(" ")}\n"
 }
 
