@@ -2,7 +2,7 @@
 import server/store
 import ./rejection { Rejection }
 import ./splits { Split }
-import ./values { Name, Period }
+import ./values { Cents, Name, Period }
 
 pub type BookId = distinct Int
 
@@ -31,6 +31,7 @@ pub type Book {
   pub readonly refunded: Int = 0,         // The value of every refund.
   pub readonly unclaimed: Int = 0,        // The sales that no campaign earned, less their refunds.
   pub readonly is_crowded: Bool = false,  // Whether it has ever had no room for a new campaign.
+  pub readonly held: Int = 0,             // The sales that haven't settled, less their refunds.
 }
 
 pub Book is store.Row
@@ -114,12 +115,35 @@ pub fn Book.keeps_sale(self, at: Moment) -> Bool {
   at >= (@sales_start() else return true)
 }
 
+pub fn Book.holds_sale(self, at: Moment) -> Bool {
+  claim result == (@newest is none or (@newest is some(newest) and newest < at + @settings.wait))
+
+  // So the book still has every click that a held sale needs.
+  claim if result { not @is_late(at) }
+
+  at > (@due_through() else return true)
+}
+
+// The time of the latest purchase whose wait is over.
+pub fn Book.due_through(self) -> Moment? { (try @newest) - @settings.wait }
+
 // ## Totals
 
-// No other total can be more than `sold`, so this is the only one that's tested for room.
+// This is for a sale that settles as it arrives.
 pub fn Book.add_sale(edit self, split: Split) {
-  @sold = @sold.checked_add(split.cents) else fail Rejection.total_too_large
-  @unclaimed += split.unclaimed()
+  @hold_sale(split.cents)
+  @settle_sale(split)
+}
+
+// No other total can be more than `sold`, so this is the only one that's tested for room.
+pub fn Book.hold_sale(edit self, cents: Cents) {
+  @sold = @sold.checked_add(cents) else fail Rejection.total_too_large
+  @held += cents
+}
+
+pub fn Book.settle_sale(edit self, left: Split) {
+  @held -= left.cents
+  @unclaimed += left.unclaimed()
 }
 
 pub fn Book.add_refund(edit self, split: Split) {

@@ -53,14 +53,16 @@ fn apply(edit state: State, id: BookId, event: Event, now: Moment, max_entries: 
       replies.ok
     }
     :purchase(order, purchase) =>
-      replies.sold(order, state.record_purchase(id, order, purchase, now))
+      replies.sold(order, purchase.cents, state.record_purchase(id, order, purchase, now))
     :refund(order, refund) =>
-      replies.refunded(order, refund.name, state.record_refund(id, order, refund, now, max_entries))
+      replies.refunded(order, refund, state.record_refund(id, order, refund, now, max_entries))
     :tick(at) => {
       state.record_tick(id, at, now)
       replies.ok
     }
   }
+
+  state.settle_due_sales(id)
 
   // This removes rows faster than events can add them, however busy the server is.
   state.remove_old_rows(id, 2)

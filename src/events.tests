@@ -367,7 +367,7 @@ fn Regular.buy(edit self, at: Moment) {
   split = attribution.attribute(trail, at, 1_000_000, lookback)
   @orders += 1
   expect @stream.send("PURCHASE {at} 7 {@orders} 1000000")
-    == replies.sold("{@orders}", Receipt { split, is_repeat: false }).trim_end()
+    == replies.sold("{@orders}", 1_000_000, Receipt { split, is_repeat: false }).trim_end()
 }
 
 // A run keeps both of its ends, so it takes three old clicks to spare one.
@@ -425,4 +425,42 @@ test "however a full trail's events arrive on time, sales follow the visits that
     regular.buy(purchased_at)
     newest = max(newest, purchased_at)
   }
+}
+
+// ## Waiting for clicks
+
+test "a sale is held until the last microsecond of its wait, and then no visit changes it" {
+  var stream = Stream("{uneven_settings} wait=20m")
+  purchase = "PURCHASE {start} 7 A-1 900"
+  expect stream.send(purchase) == "OK sale A-1 900 held"
+  stream.accept([
+    "TICK {start + 20m - 1us}",
+    "VISIT {start - 3h} 7 search",
+    "VISIT {start} 7 email",
+  ])
+  expect stream.send(purchase) == "OK sale A-1 900 held repeat"
+  expect stream.send("PURCHASE {start + 1h} 7 A-1 900").starts_with("ERR conflict ")
+  expect stream.flush().ends_with("UNCLAIMED 0\nHELD 900\nOK sold=900 refunded=0 net=900")
+
+  end = start + 20m
+  stream.accept([each("TICK {end}", "VISIT {end} 7 video", "PURCHASE {end} 7 A-2 5")])
+  stream.accept(["VISIT {start} 7 video"])
+  expect stream.send(purchase) == """
+    CAMPAIGN search first=900 last=0 equal=450 recency=100
+    CAMPAIGN email first=0 last=900 equal=450 recency=800
+    UNCLAIMED 0
+    OK sale A-1 900 repeat
+    """
+}
+
+test "a leap in time settles a sale before it's forgotten, and its order can be held again" {
+  var stream = Stream("{uneven_settings} wait=20m")
+  stream.accept(["PURCHASE {start} 7 A-1 900", "VISIT {start} 7 search", "TICK {now}"])
+  expect stream.send("PURCHASE {now} 7 A-1 5") == "OK sale A-1 5 held"
+  expect stream.flush() == """
+    CAMPAIGN search first=900 last=900 equal=900 recency=900
+    UNCLAIMED 0
+    HELD 5
+    OK sold=905 refunded=0 net=905
+    """
 }

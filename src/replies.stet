@@ -2,8 +2,8 @@
 import time
 import ./books { Book }
 import ./rejection { Rejection }
-import ./sales { Balance, Receipt }
-import ./splits { Model, Share }
+import ./sales { Balance, Receipt, Refund }
+import ./splits { Model, Share, Split }
 
 pub const ok = "OK\n"
 
@@ -24,27 +24,33 @@ pub fn opened(book: Book) -> Text {
   "OK book {book.name} {words.join(" ")}\n"
 }
 
-pub fn sold(order: Str, receipt: Receipt) -> Text { acknowledged("sale {order}", receipt) }
+pub fn sold(order: Str, cents: Int, receipt: Receipt) -> Text {
+  acknowledged("sale {order} {cents}", receipt)
+}
 
-pub fn refunded(order: Str, refund: Str, receipt: Receipt) -> Text {
-  acknowledged("refund {order} {refund}", receipt)
+pub fn refunded(order: Str, refund: Refund, receipt: Receipt) -> Text {
+  acknowledged("refund {order} {refund.name} {refund.cents}", receipt)
 }
 
 pub fn flushed(book: Book, totals: [Share]) -> Text {
-  "{side_by_side(totals, book.unclaimed)}OK {turnover(book.sold, book.net())}\n"
+  held: Text = if book.settings.wait > 0s { "HELD {book.held}\n" } else { "" }
+  "{side_by_side(totals, book.unclaimed)}{held}OK {turnover(book.sold, book.net())}\n"
 }
 
 pub fn looked_up(order: Str, balance: Balance) -> Text {
-  shares = side_by_side(balance.left.shares, balance.left.unclaimed())
-  "{shares}OK order {order} {turnover(balance.sold, balance.net)}\n"
+  shares_or_held("order {order} {turnover(balance.sold, balance.net)}", balance.left) + "\n"
 }
 
 fn turnover(gross: Int, net: Int) -> Text { "sold={gross} refunded={gross - net} net={net}" }
 
 fn acknowledged(subject: Str, receipt: Receipt) -> Text {
-  split = receipt.split
   mark = if receipt.is_repeat { " repeat" } else { "" }
-  "{side_by_side(split.shares, split.unclaimed())}OK {subject} {split.cents}{mark}\n"
+  "{shares_or_held(subject, receipt.split)}{mark}\n"
+}
+
+fn shares_or_held(subject: Str, split: Split?) -> Text {
+  divided = split else return "OK {subject} held"
+  "{side_by_side(divided.shares, divided.unclaimed())}OK {subject}"
 }
 
 fn side_by_side(shares: [Share], unclaimed: Int) -> Text {

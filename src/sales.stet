@@ -24,11 +24,17 @@ pub type Sale {
 
 pub Sale is store.Row
 
-// The answer to an event. One that's sent again gets the same shares, and isn't counted again.
-pub data Receipt { split: Split, is_repeat: Bool }
+// A sale that hasn't been divided yet, since clicks that led to it may still arrive.
+pub type HeldSale { pub readonly purchase: Purchase }
 
-// Where a sale stands after its refunds.
-pub data Balance { sold: Payment, net: Cents, left: Split }
+pub HeldSale is store.Row
+
+// The answer to an event. One that's sent again gets the same shares, and isn't counted again.
+// There's no split while the sale is held.
+pub data Receipt { split: Split?, is_repeat: Bool }
+
+// Where a sale stands after its refunds. `left` is none while it's held.
+pub data Balance { sold: Payment, net: Cents, left: Split? }
 
 pub fn Sale.new(purchase: Purchase, trail: [Visit], lookback: Lookback) -> Sale {
   original = attribution.attribute(trail, purchase.at, purchase.cents, lookback)
@@ -55,13 +61,14 @@ pub fn Sale.refund(edit self, refund: Refund, retention: Period) -> Receipt {
 
   // A refund takes its amount out of the shares that were left.
   claim if is_new and succeeds {
-    result.split.cents == refund.cents and splits.is_sum(old @left, result.split, @left)
+    result.split is some(taken)
+      and taken.cents == refund.cents
+      and splits.is_sum(old @left, taken, @left)
   }
 
   claim if is_new and succeeds {
-    every model: splits.Model {
-      splits.is_in_proportion(result.split, old @left.shares, model)
-    }
+    result.split is some(taken)
+      and every model: splits.Model { splits.is_in_proportion(taken, old @left.shares, model) }
   }
 
   // A full refund reverses exactly the original shares.
@@ -96,4 +103,16 @@ fn Sale.reversed_by(self, index: Size) -> Split {
   for earlier in @refunds[..index] { _ = left.take_back(earlier.cents) }
 
   left.take_back(@refunds[index].cents)
+}
+
+// ## Held sales
+
+pub fn HeldSale.new(purchase: Purchase) -> HeldSale { HeldSale { purchase } }
+
+pub fn HeldSale.net(self) -> Cents { @purchase.cents }
+
+pub fn HeldSale.entries(self) -> Int { 1 }
+
+pub fn HeldSale.settle(self, trail: [Visit], lookback: Lookback) -> Sale {
+  Sale(@purchase, trail, lookback)
 }

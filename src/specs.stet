@@ -35,7 +35,17 @@ spec fn State.has_reached(self, was: State, id: BookId, at: Moment, now: Moment)
     and @books.row(id)?.newest == max(at, book.newest else at)
 }
 
+// The book's time is earlier than the purchase's time plus the wait.
+spec fn State.is_waiting(self, id: BookId, purchase: Purchase) -> Bool {
+  @books.row(id) is some(book)
+    and if book.newest is some(newest) { newest < purchase.at + book.settings.wait }
+}
+
 // ## Totals
+
+spec fn is_unclaimed(receipt: Receipt) -> Bool {
+  receipt.split is some(split) and split.shares.is_empty()
+}
 
 // A campaign's total under one model, as a flush shows it.
 spec fn State.earned(self, id: BookId, campaign: Name, model: Model) -> Int {
@@ -60,8 +70,8 @@ spec fn State.has_moved_totals(self, was: State, id: BookId, shares: [Share], si
 spec fn State.has_same_figures(self, was: State, id: BookId) -> Bool {
   @has_moved_totals(was, id, [], 1)
     and if was.books.row(id) is some(before) and @books.row(id) is some(after) {
-      (after.sold, after.refunded, after.unclaimed)
-        == (before.sold, before.refunded, before.unclaimed)
+      (after.sold, after.refunded, after.unclaimed, after.held)
+        == (before.sold, before.refunded, before.unclaimed, before.held)
     }
 }
 

@@ -1,5 +1,5 @@
 // The stored data, and the rules that every change to it has to follow.
-part privacy, specs
+part privacy, settling, specs
 
 import server/saved_state
 import server/store
@@ -7,7 +7,7 @@ import ./attribution { Visit }
 import ./books { Book, BookId, Settings }
 import ./quotas
 import ./rejection { Rejection }
-import ./sales { Balance, Purchase, Receipt, Refund, Sale }
+import ./sales { Balance, HeldSale, Purchase, Receipt, Refund, Sale }
 import ./splits { Credit, Model, Share }
 import ./values { Name, Visitor }
 
@@ -37,6 +37,12 @@ data SaleIndexes { time: store.Index<(BookId, Moment)> }
 
 SaleIndexes is store.Indexes<SaleKey, Sale> {
   fn add_keys(edit self, key: SaleKey, sale: Sale) { @time.add((key.0, sale.purchase.at)) }
+}
+
+data HeldIndexes { time: store.Index<(BookId, Moment)> }
+
+HeldIndexes is store.Indexes<SaleKey, HeldSale> {
+  fn add_keys(edit self, key: SaleKey, held: HeldSale) { @time.add((key.0, held.purchase.at)) }
 }
 
 // What a campaign has earned. It has a total from its first visit until it's forgotten, even if it
@@ -72,6 +78,7 @@ pub type State {
   books_created: Int = 0,
   clicks: store.Table<ClickKey, Click, store.InMemory, ClickIndexes> = store.Table(),
   sales: store.Table<SaleKey, Sale, store.InMemory, SaleIndexes> = store.Table(),
+  held: store.Table<SaleKey, HeldSale, store.InMemory, HeldIndexes> = store.Table(),
   totals: store.Table<(BookId, Name), Total, store.InMemory, TotalIndexes> = store.Table(),
   dropped: store.Table<BookId, Dropped> = store.Table(),
   entries_by_client: store.Table<Text, Size> = store.Table(),
@@ -93,7 +100,7 @@ pub State is saved_state.Stored {
         amount: total => total.credit.under(model),
         totals: after.books,
         totals_before: before.books,
-        total: book => book.net() - book.unclaimed,
+        total: book => book.net() - book.unclaimed - book.held,
       )
     )
     tx.guard_rule(
@@ -344,7 +351,12 @@ pub fn State.record_purchase(
   claim match (old self).live_sale(id, order) {
     some(earlier) => succeeds == (earlier.purchase == purchase)
       and if succeeds { result.is_repeat and result.split == earlier.original }
-    none => if succeeds { not result.is_repeat }
+    none => match (old @held).row((id, order)) {
+      some(earlier) => (if succeeds {
+        earlier.purchase == purchase and result.is_repeat and result.split is none
+      }) and if earlier.purchase == purchase and @books.row(id) is not none { succeeds }
+      none => if succeeds { not result.is_repeat }
+    }
   }
 
   // Nor is one that has been forgotten, since by then it's late (see `Book.keeps_sale`).
@@ -355,15 +367,29 @@ pub fn State.record_purchase(
 
   // A new order is accepted if it's on time and the book has room for its amount.
   claim if (old @books).row(id) is some(book) and (old self).live_sale(id, order) is none {
-    if purchase.at <= now
+    if (old @held).row((id, order)) is none
+        and purchase.at <= now
         and not book.is_late(purchase.at)
         and book.sold + purchase.cents <= Int.max_value() {
       succeeds
     }
   }
 
-  // It's divided among the buyer's trail with the book's own settings, and saved with those shares.
-  claim if is_new {
+  // It's held just if its wait isn't over, and then no campaign gains from it yet.
+  spec is_held = is_new and result.split is none
+  claim if is_new { is_held == @is_waiting(id, purchase) }
+  claim if is_held {
+    @held.row((id, order)) == HeldSale(purchase)
+      and @held.differs_only_at(old @held, (id, order))
+      and @sales.row((id, order)) is none
+      and identical(@totals, old @totals)
+  } else {
+    identical(@held, old @held)
+  }
+
+  // Otherwise it's divided among the buyer's trail with the book's own settings, and saved with
+  // those shares.
+  claim if is_new and not is_held {
     (old @books).row(id) is some(was)
       and @books.row(id) is some(book)
       and result.split == attribution.attribute(
@@ -374,7 +400,7 @@ pub fn State.record_purchase(
       )
   }
 
-  claim if is_new {
+  claim if is_new and not is_held {
     @live_sale(id, order) is some(sale)
       and sale.purchase == purchase
       and sale.original == result.split
@@ -382,20 +408,23 @@ pub fn State.record_purchase(
   }
 
   // Each campaign's total goes up by its own share, and the book's by the sale.
-  claim if is_new { @has_moved_totals(old self, id, result.split.shares, 1) }
+  claim if is_new and result.split is some(split) {
+    @has_moved_totals(old self, id, split.shares, 1)
+  }
+
   claim if is_new { @has_reached(old self, id, purchase.at, now) }
   claim if is_new {
     (old @books).row(id) is some(was)
       and @books.row(id) is some(book)
       and book.sold == was.sold + purchase.cents
       and book.refunded == was.refunded
-      and book.unclaimed
-        == was.unclaimed + (if result.split.shares.is_empty() { purchase.cents } else { 0 })
+      and book.unclaimed == was.unclaimed + (if is_unclaimed(result) { purchase.cents } else { 0 })
+      and book.held == was.held + (if is_held { purchase.cents } else { 0 })
   }
 
   // No campaign earns without a click in the window.
-  claim if is_new {
-    every share in result.split.shares { (old self).led_to(id, share.campaign, purchase) }
+  claim if is_new and result.split is some(split) {
+    every share in split.shares { (old self).led_to(id, share.campaign, purchase) }
   }
 
   var book = @book(id)
@@ -404,9 +433,19 @@ pub fn State.record_purchase(
     return Receipt { split: earlier.original, is_repeat: true }
   }
 
+  if @held.get((id, order)) is some(earlier) {
+    if earlier.purchase != purchase { fail Rejection.conflict }
+    return Receipt { split: none, is_repeat: true }
+  }
+
   // Part of a late purchase's trail may be gone, so it would be divided wrongly.
   if book.is_late(purchase.at) { fail Rejection.late }
   book.advance(purchase.at, now)
+  if book.holds_sale(purchase.at) {
+    @hold_sale(id, book, order, purchase)
+    return Receipt { split: none, is_repeat: false }
+  }
+
   sale = Sale(purchase, @trail(id, book, purchase.visitor), book.settings.lookback)
   book.add_sale(sale.original)
 
@@ -468,26 +507,28 @@ pub fn State.record_refund(
   claim if is_new {
     (old self).live_sale(id, order) is some(was)
       and @sales.row((id, order)) is some(sale)
-      and result.split.cents == refund.cents
-      and splits.is_sum(was.left, result.split, sale.left)
-      and (every model: Model {
-        splits.is_in_proportion(result.split, was.left.shares, model)
-      })
+      and result.split is some(split)
+      and split.cents == refund.cents
+      and splits.is_sum(was.left, split, sale.left)
+      and (every model: Model { splits.is_in_proportion(split, was.left.shares, model) })
       and sale.refunds == was.refunds + [refund]
       and sale.purchase == was.purchase
       and sale.original == was.original
   }
 
   // Each campaign's total goes down by its own share, and the book's by the refund.
-  claim if is_new { @has_moved_totals(old self, id, result.split.shares, -1) }
+  claim if is_new {
+    result.split is some(split) and @has_moved_totals(old self, id, split.shares, -1)
+  }
+
   claim if is_new { @has_reached(old self, id, refund.at, now) }
   claim if is_new {
     (old @books).row(id) is some(was)
       and @books.row(id) is some(book)
       and book.sold == was.sold
       and book.refunded == was.refunded + refund.cents
-      and book.unclaimed
-        == was.unclaimed - (if result.split.shares.is_empty() { refund.cents } else { 0 })
+      and book.unclaimed == was.unclaimed - (if is_unclaimed(result) { refund.cents } else { 0 })
+      and book.held == was.held
   }
 
   var book = @book(id)
@@ -498,13 +539,14 @@ pub fn State.record_refund(
 
   // This comes last, so that a refund that's wrong in another way is told why.
   if sale.left.cents > 0 and @is_out_of_room(id, max_entries) { fail Rejection.full }
-  book.add_refund(receipt.split)
+  taken = receipt.split else panic("a settled sale's refund has shares")
+  book.add_refund(taken)
 
   @books.put(id, book)
   @sales.put((id, order), sale)
   @count_entries(book.client, 1)
-  @update_totals(id, receipt.split.shares, :subtract)
-  proof share_is_within_amount(receipt.split)
+  @update_totals(id, taken.shares, :subtract)
+  proof share_is_within_amount(taken)
   receipt
 }
 
@@ -524,11 +566,19 @@ pub fn State.balance(self, id: BookId, order: Name) -> Balance {
   claim match @live_sale(id, order) {
     some(sale) => succeeds
       and result == Balance { sold: sale.purchase.cents, net: sale.left.cents, left: sale.left }
-    none => fails
+    none => if @books.row(id) is not none and @held.row((id, order)) is some(held) {
+      succeeds and result == Balance { sold: held.purchase.cents, net: held.net(), left: none }
+    } else {
+      fails
+    }
   }
 
-  sale = @kept_sale(id, @book(id), order) else fail Rejection.no_sale
-  Balance { sold: sale.purchase.cents, net: sale.left.cents, left: sale.left }
+  if @kept_sale(id, @book(id), order) is some(sale) {
+    return Balance { sold: sale.purchase.cents, net: sale.left.cents, left: sale.left }
+  }
+
+  held = @held.get((id, order)) else fail Rejection.no_sale
+  Balance { sold: held.purchase.cents, net: held.net(), left: none }
 }
 
 // A sale that's waiting to be removed counts as gone, so no reply depends on when that happens.
@@ -631,9 +681,9 @@ fn State.update_totals(
   }
 }
 
-// A book's sales and its refunds, each added up.
+// A book's sales, less what it still holds, and its refunds. Neither ever falls.
 fn State.turnover(self, id: BookId) -> (Int, Int)? {
-  @books.read(id, book => (book.sold, book.refunded))
+  @books.read(id, book => (book.sold - book.held, book.refunded))
 }
 
 pub fn State.campaign_count(self, id: BookId) -> Int { @totals.count_under(id) }
@@ -802,7 +852,8 @@ pub fn State.books_with_old_rows(self) -> List<BookId> {
   })
 }
 
-// Removes up to `limit` of a book's old clicks, and as many of its old sales.
+// Removes up to `limit` of a book's old clicks, and as many of its old sales. Held sales go
+// only once their book has been dropped.
 pub fn State.remove_old_rows(edit self, id: BookId, limit: Size) {
   claim @follows(old self, id)
   claim identical(@books, old @books) and identical(@totals, old @totals)
@@ -818,7 +869,11 @@ pub fn State.remove_old_rows(edit self, id: BookId, limit: Size) {
   (clicks, sales) = @old_rows(id, limit)
   for key in clicks { @remove_click(client, key) }
   for key in sales { @remove_sale(client, key) }
-  if clicks.size < limit and sales.size < limit { @dropped.remove(id) }
+  if @books.has(id) { return }
+
+  held = @held.all().under(id).limit(limit).keys()
+  for key in held { @remove_held_sale(client, key) }
+  if clicks.size < limit and sales.size < limit and held.size < limit { @dropped.remove(id) }
 }
 
 fn State.remove_click(edit self, client: Str, key: ClickKey) {
@@ -829,6 +884,12 @@ fn State.remove_click(edit self, client: Str, key: ClickKey) {
 fn State.remove_sale(edit self, client: Str, key: SaleKey) {
   entries = @sales.read(key, sale => sale.entries()) else return
   @sales.remove(key)
+  @count_entries(client, -entries)
+}
+
+fn State.remove_held_sale(edit self, client: Str, key: SaleKey) {
+  entries = @held.read(key, held => held.entries()) else return
+  @held.remove(key)
   @count_entries(client, -entries)
 }
 

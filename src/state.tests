@@ -132,7 +132,7 @@ test "a sale that's waiting to be removed counts as gone" {
   expect state.record_refund(id, "A-1", refund, now, max_entries) fails :no_sale
 
   purchase = Purchase { at: now, visitor: Visitor(8), cents: 5 }
-  expect state.record_purchase(id, "A-1", purchase, now).split.unclaimed() == 5
+  expect state.record_purchase(id, "A-1", purchase, now).split?.unclaimed() == 5
 }
 
 test "each client has its own quota of books" {

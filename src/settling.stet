@@ -1,0 +1,44 @@
+// Holds each sale until its book's time reaches the end of its wait, and then divides it.
+part of state
+
+// `book` has the purchase's time counted.
+fn State.hold_sale(edit self, id: BookId, take book: Book, order: Name, purchase: Purchase) {
+  held = HeldSale(purchase)
+  book.hold_sale(purchase.cents)
+
+  @books.put(id, book)
+  @remove_sale(book.client, (id, order))  // An old sale of this name may not have been removed yet.
+  @held.insert((id, order), held)
+  @count_entries(book.client, held.entries())
+}
+
+pub fn State.settle_due_sales(edit self, id: BookId) {
+  while @next_due_order(id) is some(order) { @settle_sale(id, order) }
+}
+
+fn State.next_due_order(self, id: BookId) -> Name? {
+  end = try (try @books.get(id)).due_through()
+  keys = @held.all_by(it => it.time).under(id).through((id, end)).limit(1).keys()
+  (try keys.first()).1
+}
+
+fn State.settle_sale(edit self, id: BookId, order: Name) {
+  var book = @books.get(id) else panic("only a book's time settles a sale")
+  held = @held.get((id, order)) else panic("only a held sale settles")
+  sale = held.settle(@clicks_in_window(id, book, held.purchase), book.settings.lookback)
+  book.settle_sale(sale.left)
+
+  @books.put(id, book)
+  @held.remove((id, order))
+  @sales.insert((id, order), sale)
+  @count_entries(book.client, sale.original.shares.size)
+  @update_totals(id, sale.left.shares, :add, book.retention_end(sale.purchase.at))
+}
+
+// After a leap in time these may be old, but none is removed until the sale has settled.
+fn State.clicks_in_window(self, id: BookId, book: Book, purchase: Purchase) -> List<Visit> {
+  Purchase { at: end, visitor, .. } = purchase
+  clicks =
+    @clicks.all().under((id, visitor)).from((id, visitor, end - book.settings.lookback.window))
+  clicks.through((id, visitor, end)).keys().map(((_, _, at, campaign)) => Visit { at, campaign })
+}
