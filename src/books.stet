@@ -151,4 +151,9 @@ pub fn Book.add_refund(edit self, split: Split) {
   @unclaimed -= split.unclaimed()
 }
 
+pub fn Book.add_held_refund(edit self, cents: Cents) {
+  @refunded += cents
+  @held -= cents
+}
+
 pub fn Book.net(self) -> Int { @sold - @refunded }

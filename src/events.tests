@@ -464,3 +464,45 @@ test "a leap in time settles a sale before it's forgotten, and its order can be 
     OK sold=905 refunded=0 net=905
     """
 }
+
+// The dates run backward, so the order of acceptance isn't theirs.
+test "refunds are judged alike, and come to the same shares, before a sale settles and after" (
+  seed: u64,
+) {
+  var rng = random.new(seed)
+  var held = Stream("{uneven_settings} wait=2h"), settled = Stream(uneven_settings)
+  var lines = List.filled_by(7, i => "VISIT {start - 11m * i} 7 campaign-{rng.below(5)}")
+  lines.push("PURCHASE {start} 7 A-1 {1 + rng.below(400)}")
+  for i in 0..110 {
+    lines.push("REFUND {start + 1m * (108 - i)} A-1 R-{rng.below(2_000)} {1 + rng.below(5)}")
+  }
+
+  for line in lines {
+    (reply, expected) = (held.send(line), settled.send(line))
+    expect if expected.starts_with("CAMPAIGN") {
+      reply.replace(" held", "") == expected.lines().last() and reply.contains(" held")
+    } else {
+      reply == expected
+    }
+  }
+
+  held.accept(["TICK {start + 2h}"])
+  for line in lines { expect held.send(line) == settled.send(line) }
+  expect held.flush().replace("HELD 0\n", "") == settled.flush()
+}
+
+test "an event that's rejected settles nothing" {
+  var stream = Stream("{uneven_settings} wait=20m")
+  stream.accept(["PURCHASE {now - 1h} 7 A-1 900"])
+  before = stream.flush()
+  (line, reason) = each(
+    ("TICK {now + 1h}", "future"),
+    ("VISIT {now + 1h} 7 search", "future"),
+    ("PURCHASE {now} 7 A-1 900", "conflict"),
+    ("REFUND {now + 1h} A-1 R-1 5", "future"),
+    ("REFUND {now} A-1 R-1 901", "over"),
+    ("REFUND {now} A-2 R-1 5", "no_sale"),
+  )
+  expect stream.send(line).starts_with("ERR {reason} ")
+  expect stream.flush() == before
+}

@@ -501,6 +501,82 @@ test "a client that's out of room gets no new partial refund until it makes room
   })
 }
 
+// ## Waiting for clicks
+
+fn open_waiting(connection: Str, book: Str = "shop") {
+  log_in(connection)
+  expect send(connection, "OPEN {book} window=30d wait=1h").ends_with(" wait=1h")
+}
+
+fn march_8(hour_and_minute: Str) -> Text { "2026-03-08T{hour_and_minute}:00Z" }
+
+const early_visit = "VISIT 2026-03-01T09:55:00Z 7 search"
+const lagging_visit = "VISIT 2026-03-08T09:55:00Z 7 email"
+const held_purchase = "PURCHASE 2026-03-08T10:00:00Z 7 A-1 10000"
+const held_refund = "REFUND 2026-03-08T10:30:00Z A-1 R-1 2500"
+
+const original_shares = """
+  CAMPAIGN search first=10000 last=0 equal=5000 recency=3333
+  CAMPAIGN email first=0 last=10000 equal=5000 recency=6667
+  UNCLAIMED 0
+  """
+const search_left = "CAMPAIGN search first=7500 last=0 equal=3750 recency=2500"
+const email_left = "CAMPAIGN email first=0 last=7500 equal=3750 recency=5000"
+const order_line = "OK order A-1 sold=10000 refunded=2500 net=7500"
+
+test "a sale and its refund are held across a restart, and settle with the click that lagged" {
+  while_held = """
+    {order_line} held
+    {earns("email", 0)}
+    {earns("search", 0)}
+    {earns("social", 0)}
+    UNCLAIMED 0
+    HELD 7500
+    OK sold=10000 refunded=2500 net=7500
+    """
+  with_server(() => {
+    open_waiting("before")
+    expect send("before", "{early_visit}\n{held_purchase}") == "OK\nOK sale A-1 10000 held"
+    expect send("before", held_purchase) == "OK sale A-1 10000 held repeat"
+    expect send("before", held_refund) == "OK refund A-1 R-1 2500 held"
+    expect send("before", held_refund) == "OK refund A-1 R-1 2500 held repeat"
+    expect send("before", "REFUND {march_8("12:00")} A-1 R-2 8000").starts_with("ERR over ")
+    expect send("before", "VISIT 2026-03-08T10:59:59Z 7 social\n{lagging_visit}") == "OK\nOK"
+    expect send("before", "ORDER A-1\nFLUSH") == while_held
+
+    power_loss()
+    start([])
+    open_waiting("after")
+    expect send("after", "ORDER A-1\nFLUSH") == while_held
+
+    expect send("after", "TICK {march_8("11:00")}\nVISIT {march_8("09:59")} 7 social") == "OK\nOK"
+    expect send("after", "ORDER A-1") == "{search_left}\n{email_left}\nUNCLAIMED 0\n{order_line}"
+    expect send("after", held_purchase) == "{original_shares}\nOK sale A-1 10000 repeat"
+    expect send("after", held_refund) == """
+      CAMPAIGN search first=2500 last=0 equal=1250 recency=833
+      CAMPAIGN email first=0 last=2500 equal=1250 recency=1667
+      UNCLAIMED 0
+      OK refund A-1 R-1 2500 repeat
+      """
+
+    // One purchase's wait is already over, and the other's is ended by its own refund's time.
+    expect send("after", "PURCHASE {march_8("10:00")} 8 A-2 999")
+      == "UNCLAIMED 999\nOK sale A-2 999"
+    expect send("after", "PURCHASE {march_8("11:00")} 9 A-3 600") == "OK sale A-3 600 held"
+    expect send("after", "VISIT {march_8("10:50")} 9 email") == "OK"
+    expect send("after", "REFUND {march_8("12:00")} A-3 R-1 600")
+      == "{earns("email", 600)}\nUNCLAIMED 0\nOK refund A-3 R-1 600"
+    expect send("after", "FLUSH") == """
+      {email_left}
+      {search_left}
+      {earns("social", 0)}
+      UNCLAIMED 999
+      HELD 0
+      OK sold=11599 refunded=3100 net=8499
+      """
+  })
+}
+
 // ## Races and faults
 
 test "when analysts send one purchase at once, it's counted once" {

@@ -25,7 +25,8 @@ pub type Sale {
 pub Sale is store.Row
 
 // A sale that hasn't been divided yet, since clicks that led to it may still arrive.
-pub type HeldSale { pub readonly purchase: Purchase }
+pub type HeldSale { pub readonly purchase: Purchase, pub readonly refunds: List<Refund> = [] }
+  claim @refunds.sum(refund => refund.cents) <= @purchase.cents
 
 pub HeldSale is store.Row
 
@@ -74,21 +75,31 @@ pub fn Sale.refund(edit self, refund: Refund, retention: Period) -> Receipt {
   // A full refund reverses exactly the original shares.
   claim if is_new and succeeds and refund.cents == @purchase.cents { result.split == @original }
 
-  if @refunds.find_where(earlier => earlier.name == refund.name) is some(index) {
-    if @refunds[index] != refund { fail Rejection.conflict }
+  if find_repeat(@refunds, refund) is some(index) {
     return Receipt { split: @reversed_by(index), is_repeat: true }
   }
 
-  if refund.at < @purchase.at { fail Rejection.early }
-  if refund.at - @purchase.at > retention { fail Rejection.expired }
-  if refund.cents > @left.cents { fail Rejection.over }
-  if refund.cents < @left.cents and @refunds.size >= quotas.partial_refunds_per_sale {
-    fail Rejection.many_refunds
-  }
-
+  check_refund(refund, @purchase, @refunds, retention)
   split = @left.take_back(refund.cents)
   @refunds.push(refund)
   Receipt { split, is_repeat: false }
+}
+
+fn find_repeat(refunds: [Refund], refund: Refund) -> Size? {
+  index = try refunds.find_where(earlier => earlier.name == refund.name)
+  if refunds[index] != refund { fail Rejection.conflict }
+  index
+}
+
+// The terms for a new refund, which are the same whether or not its sale is held.
+fn check_refund(refund: Refund, purchase: Purchase, earlier: [Refund], retention: Period) {
+  net = purchase.cents - earlier.sum(other => other.cents)
+  if refund.at < purchase.at { fail Rejection.early }
+  if refund.at - purchase.at > retention { fail Rejection.expired }
+  if refund.cents > net { fail Rejection.over }
+  if refund.cents < net and earlier.size >= quotas.partial_refunds_per_sale {
+    fail Rejection.many_refunds
+  }
 }
 
 // Once a sale's refunds add up to its value, no campaign has anything left of it under any model.
@@ -98,7 +109,11 @@ pub proof fn refunds_in_parts_leave_nothing(sale: Sale) {
 }
 
 // An earlier refund's shares are seldom asked for, so they're worked out again instead of stored.
-fn Sale.reversed_by(self, index: Size) -> Split {
+pub fn Sale.reversed_by(self, index: Size) -> Split {
+  require index < @refunds.size
+  claim result.cents == @refunds[index].cents
+  claim if index == 0 and result.cents == @purchase.cents { result == @original }
+
   var left = copy @original
   for earlier in @refunds[..index] { _ = left.take_back(earlier.cents) }
 
@@ -109,10 +124,38 @@ fn Sale.reversed_by(self, index: Size) -> Split {
 
 pub fn HeldSale.new(purchase: Purchase) -> HeldSale { HeldSale { purchase } }
 
-pub fn HeldSale.net(self) -> Cents { @purchase.cents }
+pub fn HeldSale.net(self) -> Cents { @purchase.cents - @refunds.sum(refund => refund.cents) }
 
-pub fn HeldSale.entries(self) -> Int { 1 }
+pub fn HeldSale.entries(self) -> Int { 1 + @refunds.size }
 
+pub fn HeldSale.refund(edit self, refund: Refund, retention: Period) -> Receipt {
+  spec is_new = (old @refunds).all(earlier => earlier.name != refund.name)
+  spec is_in_time = 0s <= refund.at - (old @purchase).at <= retention
+  spec is_allowed_part =
+    refund.cents < (old self).net() and old @refunds.size < quotas.partial_refunds_per_sale
+  claim if is_new {
+    succeeds == (is_in_time and (refund.cents == (old self).net() or is_allowed_part))
+  }
+
+  claim if succeeds { result.is_repeat == not is_new and result.split is none }
+  claim if fails or not is_new { self == old self }
+  claim if is_new and succeeds { @refunds == old @refunds + [refund] }
+  claim @purchase == old @purchase
+
+  if find_repeat(@refunds, refund) is not none { return Receipt { split: none, is_repeat: true } }
+  check_refund(refund, @purchase, @refunds, retention)
+  @refunds.push(refund)
+  Receipt { split: none, is_repeat: false }
+}
+
+// Divides the sale, and takes its refunds out of the shares in the order that they were accepted.
 pub fn HeldSale.settle(self, trail: [Visit], lookback: Lookback) -> Sale {
-  Sale(@purchase, trail, lookback)
+  claim result.purchase == @purchase and result.refunds == @refunds
+  claim result.original == attribution.attribute(trail, @purchase.at, @purchase.cents, lookback)
+
+  original = attribution.attribute(trail, @purchase.at, @purchase.cents, lookback)
+  var left = copy original
+  for refund in @refunds { _ = left.take_back(refund.cents) }
+
+  Sale { purchase: @purchase, original, left, refunds: @refunds }
 }

@@ -12,8 +12,34 @@ fn State.hold_sale(edit self, id: BookId, take book: Book, order: Name, purchase
   @count_entries(book.client, held.entries())
 }
 
+fn State.refund_held_sale(
+  edit self,
+  id: BookId,
+  order: Name,
+  refund: Refund,
+  now: Moment,
+  max_entries: Size,
+) -> Receipt {
+  var book = @book(id)
+  var held = @held.get((id, order)) else fail Rejection.no_sale
+  receipt = held.refund(refund, book.settings.retention)
+  if receipt.is_repeat { return receipt }
+  book.advance(refund.at, now)
+  if held.net() > 0 and @is_out_of_room(id, max_entries) { fail Rejection.full }
+  book.add_held_refund(refund.cents)
+
+  @books.put(id, book)
+  @held.put((id, order), held)
+  @count_entries(book.client, 1)
+  if book.holds_sale(held.purchase.at) { return receipt }
+
+  // The refund's own time has made the sale due.
+  sale = @settle_sale(id, order)
+  Receipt { split: sale.reversed_by(sale.refunds.size - 1), is_repeat: false }
+}
+
 pub fn State.settle_due_sales(edit self, id: BookId) {
-  while @next_due_order(id) is some(order) { @settle_sale(id, order) }
+  while @next_due_order(id) is some(order) { _ = @settle_sale(id, order) }
 }
 
 fn State.next_due_order(self, id: BookId) -> Name? {
@@ -22,7 +48,7 @@ fn State.next_due_order(self, id: BookId) -> Name? {
   (try keys.first()).1
 }
 
-fn State.settle_sale(edit self, id: BookId, order: Name) {
+fn State.settle_sale(edit self, id: BookId, order: Name) -> Sale {
   var book = @books.get(id) else panic("only a book's time settles a sale")
   held = @held.get((id, order)) else panic("only a held sale settles")
   sale = held.settle(@clicks_in_window(id, book, held.purchase), book.settings.lookback)
@@ -33,6 +59,7 @@ fn State.settle_sale(edit self, id: BookId, order: Name) {
   @sales.insert((id, order), sale)
   @count_entries(book.client, sale.original.shares.size)
   @update_totals(id, sale.left.shares, :add, book.retention_end(sale.purchase.at))
+  sale
 }
 
 // After a leap in time these may be old, but none is removed until the sale has settled.

@@ -471,12 +471,13 @@ pub fn State.record_refund(
   claim @sales.differs_only_at(old @sales, (id, order))
 
   // A refund needs a sale of this name in this book. If the sale has had it already, it's a repeat.
-  spec is_new = succeeds and not result.is_repeat
+  // The claims from here on are about a settled sale, and `refund_held_sale` has the others.
+  spec is_new = succeeds and not result.is_repeat and (old self).live_sale(id, order) is not none
   claim match (old self).live_sale(id, order) {
     some(sale) => if succeeds {
       result.is_repeat == sale.refunds.any(earlier => earlier.name == refund.name)
     }
-    none => fails
+    none => fails or (old @held).row((id, order)) is not none
   }
 
   claim if (old @books).row(id) is some(book) and (old self).live_sale(id, order) is some(sale) {
@@ -532,7 +533,8 @@ pub fn State.record_refund(
   }
 
   var book = @book(id)
-  var sale = @kept_sale(id, book, order) else fail Rejection.no_sale
+  var sale =
+    @kept_sale(id, book, order) else return @refund_held_sale(id, order, refund, now, max_entries)
   receipt = sale.refund(refund, book.settings.retention)
   if receipt.is_repeat { return receipt }
   book.advance(refund.at, now)
