@@ -32,6 +32,7 @@ pub type Book {
   pub readonly unclaimed: Int = 0,        // The sales that no campaign earned, less their refunds.
   pub readonly is_crowded: Bool = false,  // Whether it has ever had no room for a new campaign.
   pub readonly held: Int = 0,             // The sales that haven't settled, less their refunds.
+  pub readonly held_shares: Size = 0,     // How many shares those would have if they settled now.
 }
 
 pub Book is store.Row
@@ -41,6 +42,8 @@ pub fn Book.new(client: Str, name: Name, settings: Settings) -> Book {
 }
 
 pub fn Book.mark_crowded(edit self) { @is_crowded = true }
+
+pub fn Book.count_held_shares(edit self, change: Int) { @held_shares += change }
 
 // ## Time
 // A book goes by its events' times and not the server's, so that old logs can be replayed.

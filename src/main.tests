@@ -577,6 +577,20 @@ test "a sale and its refund are held across a restart, and settle with the click
   })
 }
 
+test "a held sale uses the entries that its shares will, and settles when its client is full" {
+  with_quota(5, () => {
+    open_waiting("before")
+    expect send("before", "{early_visit}\n{held_purchase}\n{lagging_visit}")
+      == "OK\nOK sale A-1 10000 held\nOK"
+    expect send("before", "VISIT {march_8("10:00")} 8 search").starts_with("ERR full ")
+
+    open_waiting("after")
+    expect send("after", "TICK {march_8("11:00")}") == "OK"
+    expect send("after", "ORDER A-1")
+      == "{original_shares}\nOK order A-1 sold=10000 refunded=0 net=10000"
+  })
+}
+
 // ## Races and faults
 
 test "when analysts send one purchase at once, it's counted once" {

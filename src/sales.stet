@@ -126,6 +126,7 @@ pub fn HeldSale.new(purchase: Purchase) -> HeldSale { HeldSale { purchase } }
 
 pub fn HeldSale.net(self) -> Cents { @purchase.cents - @refunds.sum(refund => refund.cents) }
 
+// This leaves out the shares that it will have, which its book counts.
 pub fn HeldSale.entries(self) -> Int { 1 + @refunds.size }
 
 pub fn HeldSale.refund(edit self, refund: Refund, retention: Period) -> Receipt {

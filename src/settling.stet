@@ -4,12 +4,44 @@ part of state
 // `book` has the purchase's time counted.
 fn State.hold_sale(edit self, id: BookId, take book: Book, order: Name, purchase: Purchase) {
   held = HeldSale(purchase)
+  shares = Set.of(@clicks_in_window(id, book, purchase).map(click => click.campaign)).size
   book.hold_sale(purchase.cents)
+  book.count_held_shares(shares)
 
   @books.put(id, book)
   @remove_sale(book.client, (id, order))  // An old sale of this name may not have been removed yet.
   @held.insert((id, order), held)
-  @count_entries(book.client, held.entries())
+  @count_entries(book.client, held.entries() + shares)
+}
+
+// How many held sales have this new click in their windows, and no other on its campaign. They're
+// counted without being read, so a lagging visit costs the same however many its visitor has.
+fn State.shares_added_by(self, id: BookId, book: Book, visitor: Visitor, visit: Visit) -> Size {
+  if book.settings.wait == 0s { return 0 }
+  if @held_between(id, visitor, visit.at, book.window_end(visit.at)) == 0 { return 0 }
+  (start, end) = sole_reach(visit, @trail(id, book, visitor), book)
+  @held_between(id, visitor, start, end)
+}
+
+// The first and last times at which a purchase's window has this visit, and none of the trail's
+// clicks on the same campaign. If there are no such times, the last is before the first.
+fn sole_reach(visit: Visit, trail: [Visit], book: Book) -> (Moment, Moment) {
+  var start = visit.at, end = book.window_end(visit.at)
+  for click in trail {
+    if click.campaign != visit.campaign { continue }
+    if click.at <= visit.at {
+      start = max(start, book.window_end(click.at) + 1us)
+    } else {
+      end = min(end, click.at - 1us)
+    }
+  }
+
+  (start, end)
+}
+
+fn State.held_between(self, id: BookId, buyer: Visitor, start: Moment, end: Moment) -> Size {
+  held = @held.all_by(it => it.buyer).under((id, buyer))
+  held.from((id, buyer, start)).through((id, buyer, end)).count()
 }
 
 fn State.refund_held_sale(
@@ -53,11 +85,11 @@ fn State.settle_sale(edit self, id: BookId, order: Name) -> Sale {
   held = @held.get((id, order)) else panic("only a held sale settles")
   sale = held.settle(@clicks_in_window(id, book, held.purchase), book.settings.lookback)
   book.settle_sale(sale.left)
+  book.count_held_shares(-sale.original.shares.size)
 
   @books.put(id, book)
   @held.remove((id, order))
   @sales.insert((id, order), sale)
-  @count_entries(book.client, sale.original.shares.size)
   @update_totals(id, sale.left.shares, :add, book.retention_end(sale.purchase.at))
   sale
 }

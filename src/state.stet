@@ -39,10 +39,16 @@ SaleIndexes is store.Indexes<SaleKey, Sale> {
   fn add_keys(edit self, key: SaleKey, sale: Sale) { @time.add((key.0, sale.purchase.at)) }
 }
 
-data HeldIndexes { time: store.Index<(BookId, Moment)> }
+data HeldIndexes {
+  time: store.Index<(BookId, Moment)>,
+  buyer: store.Index<(BookId, Visitor, Moment)>,
+}
 
 HeldIndexes is store.Indexes<SaleKey, HeldSale> {
-  fn add_keys(edit self, key: SaleKey, held: HeldSale) { @time.add((key.0, held.purchase.at)) }
+  fn add_keys(edit self, key: SaleKey, held: HeldSale) {
+    @time.add((key.0, held.purchase.at))
+    @buyer.add((key.0, held.purchase.visitor, held.purchase.at))
+  }
 }
 
 // What a campaign has earned. It has a total from its first visit until it's forgotten, even if it
@@ -211,10 +217,11 @@ pub fn State.drop_book(edit self, client: Str, name: Name) {
 
   claim if fails { identical(self, old self) }
 
-  (id, _) = @books.find(it => it.name, (client, name)) else fail Rejection.no_book
+  (id, dropped) = @books.find(it => it.name, (client, name)) else fail Rejection.no_book
   @books.remove(id)
   _ = @totals.remove_range(:under(id))
   @dropped.insert(id, Dropped { client })
+  if dropped.held_shares > 0 { @count_entries(client, -dropped.held_shares) }
 }
 
 // ## Events
@@ -271,6 +278,7 @@ pub fn State.record_visit(edit self, id: BookId, visitor: Visitor, visit: Visit,
 
   key: ClickKey = (id, visitor, visit.at, visit.campaign)
   if @clicks.has(key) { return }
+  new_shares = @shares_added_by(id, book, visitor, visit)
   var forgotten = List<Name>()
   if not @has_room_for(id, visit.campaign) {
     forgotten = @idle_campaigns(id, book)
@@ -284,6 +292,7 @@ pub fn State.record_visit(edit self, id: BookId, visitor: Visitor, visit: Visit,
     @thin_trail(id, book.client, visitor, spare)
   }
 
+  book.count_held_shares(new_shares)
   @books.put(id, book)
   prove if (old self).lists_needed_campaigns(id) { @lists_needed_campaigns(id) }
   prove every campaign in forgotten { @is_dated_idle(id, book, campaign) }
@@ -292,7 +301,7 @@ pub fn State.record_visit(edit self, id: BookId, visitor: Visitor, visit: Visit,
   prove if (old self).lists_needed_campaigns(id) { @lists_needed_campaigns(id) }
   prove @lists_until(id, visit.campaign, book.window_end(visit.at))
   @clicks.insert(key, Click {})
-  @count_entries(book.client, 1)
+  @count_entries(book.client, 1 + new_shares)
 }
 
 fn State.list_campaign(edit self, id: BookId, book: Book, visit: Visit) {

@@ -148,9 +148,9 @@ test "each client has its own quota of books" {
 
 // Opens a book for each client. Their ids are in this order, so acme's rows have others on both
 // sides, and so does its name.
-fn state_with_neighbors() -> (State, List<BookId>) {
+fn state_with_neighbors(wait: Duration = 0s) -> (State, List<BookId>) {
   lookback = Lookback { window: 2h, repeat_gap: 0s, half_life: 1h }
-  settings = Settings { lookback, retention: 3h, lateness: 1h }
+  settings = Settings { lookback, retention: 3h, lateness: 1h, wait }
   var state = State.new()
   ids = ["acm", "acme", "acme-2"].map(client => state.open_book(client, "shop", settings))
   (state, ids)
@@ -196,21 +196,36 @@ fn State.random_change(edit self, edit rng: random.Rng, client: Str, at: Moment)
     4..=7 =>
       _ = @record_refund(book, order, Refund { at, name: "R-{at}", cents: 1 }, at, max_entries)
     8..=11 => _ = @record_purchase(book, order, Purchase { at, visitor, cents: 100 }, at)
+    12..=14 => {
+      lagging = Visit { at: at - 10m * rng.below(18), campaign: "campaign-{rng.below(3)}" }
+      @record_visit(book, visitor, lagging, at)
+    }
     else => @record_visit(book, visitor, Visit { at, campaign: "campaign-{rng.below(3)}" }, at)
   }
+
+  @settle_due_sales(book)
 }
 
-// Counts a client's clicks, sales, shares and refunds in the tables themselves.
+// Counts a client's clicks, sales, shares and refunds in the tables themselves. A held sale counts
+// as it would if it settled now, unless its book has been dropped.
 fn State.rows_of(self, client: Str) -> Int {
   books = @books.all().to_list().filter(((_, book)) => book.client == client).map(row => row.0)
     + @dropped.all().to_list().filter(((_, book)) => book.client == client).map(row => row.0)
   sales = @sales.all().to_list().filter(((key, _)) => books.has(key.0))
+  held = @held.all().to_list().filter(((key, _)) => books.has(key.0))
   @clicks.all().keys().count(key => books.has(key.0))
+    + held.sum(((key, sale)) => 1 + @shares_if_settled(key.0, sale) + sale.refunds.size)
     + sales.sum(((_, sale)) => 1 + sale.original.shares.size + sale.refunds.size)
 }
 
+fn State.shares_if_settled(self, of_book: BookId, held: HeldSale) -> Int {
+  book = @books.get(of_book) else return 0
+  trail = @trail(of_book, book, held.purchase.visitor)
+  held.settle(trail, book.settings.lookback).original.shares.size
+}
+
 test "a client's quota is used by just the rows that it keeps" (seed: u64) {
-  var (state, _) = state_with_neighbors()
+  var (state, _) = state_with_neighbors(wait: each(0s, 1h))
   var rng = random.new(seed)
   for step in 0..150 {
     at = Moment.epoch() + 10m * step
@@ -223,7 +238,7 @@ test "a client's quota is used by just the rows that it keeps" (seed: u64) {
 
 // A change is a batch of events, so it may make a sale, refund it and forget it.
 test "the rules allow any batch of events" (seed: u64) {
-  var (state, _) = state_with_neighbors()
+  var (state, _) = state_with_neighbors(wait: each(0s, 1h))
   var rng = random.new(seed), at = Moment.epoch()
   for _ in 0..8 {
     before = copy state
