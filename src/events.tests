@@ -506,3 +506,38 @@ test "an event that's rejected settles nothing" {
   expect stream.send(line).starts_with("ERR {reason} ")
   expect stream.flush() == before
 }
+
+// Only search can be idle. It is if its sale has been refunded, and the visit's time forgets it.
+test "a visit settles nothing if the sales that it would settle leave no campaign idle" {
+  (is_refunded, elapsed) = (each(false, true), each(7h, 7h + 1us))
+  var stream = Stream("{uneven_settings} wait=20m")
+  for i in 1..10_000 { stream.accept(["VISIT {start} {10 + i % 10} campaign-{i}"]) }
+  for buyer in 10..20 { stream.accept(["PURCHASE {start} {buyer} B-{buyer} 1000"]) }
+  stream.accept(["PURCHASE {start} 7 A-1 900", "VISIT {start} 7 search"])
+  if is_refunded { stream.accept(["REFUND {start} A-1 R-1 900"]) }
+
+  before = stream.flush()
+  reply = stream.send("VISIT {start + elapsed} 8 spring")
+  if is_refunded and elapsed > 7h {
+    expect reply == "OK" and stream.state.campaign_count(stream.id) == 10_000
+    expect not stream.flush().contains("search")
+  } else {
+    expect reply.starts_with("ERR many_campaigns ") and stream.flush() == before
+  }
+}
+
+// Thinning would drop the clicks just before the purchases, and so backdate the visit to search.
+test "a visit settles its visitor's sales before it thins their trail" {
+  var regular = Regular("window=2d half_life=10h lateness=1h wait=1h", 1m, room: 1)
+  regular.click(start - 20h, "email")
+  purchases = [10m, 20m].map(ago => "PURCHASE {start - ago} 7 A-{ago} 1000000")
+  for line in purchases { expect regular.stream.send(line).ends_with(" held") }
+
+  var ticked = copy regular.stream
+  ticked.accept(["TICK {start + 2h}"])
+  regular.click(start + 2h, "video")
+  for line in purchases { expect regular.stream.send(line) == ticked.send(line) }
+
+  regular.stream.max_entries = 50
+  expect regular.stream.send("VISIT {start} 8 video") == "OK"
+}

@@ -577,6 +577,28 @@ test "a sale and its refund are held across a restart, and settle with the click
   })
 }
 
+test "a leap in time settles a sale before its campaign can be judged idle" {
+  junk = List.filled_by(10_000, i => "VISIT {march} {i + 1} j{i + 1}").join("\n")
+  with_server(() => {
+    open_waiting("analyst", "junk")
+    expect send("analyst", junk).count("OK") == 10_000
+    expect send("analyst", "PURCHASE {march} 1 A-1 500") == "OK sale A-1 500 held"
+    expect send("analyst", "VISIT 2026-03-02T00:00:00Z 20000 spring")
+      .starts_with("ERR many_campaigns ")
+    expect send("analyst", "ORDER A-1") == "OK order A-1 sold=500 refunded=0 net=500 held"
+
+    expect send("analyst", "VISIT 2026-09-01T00:00:00Z 20000 spring") == "OK"
+    expect send("analyst", "FLUSH") == """
+      {earns("j1", 500)}
+      {earns("spring", 0)}
+      UNCLAIMED 0
+      HELD 0
+      OK sold=500 refunded=0 net=500
+      """
+    expect send("analyst", "ORDER A-1").starts_with("ERR no_sale ")
+  })
+}
+
 test "a held sale uses the entries that its shares will, and settles when its client is full" {
   with_quota(5, () => {
     open_waiting("before")

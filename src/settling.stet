@@ -70,14 +70,29 @@ fn State.refund_held_sale(
   Receipt { split: sale.reversed_by(sale.refunds.size - 1), is_repeat: false }
 }
 
+// ## Settling
+
 pub fn State.settle_due_sales(edit self, id: BookId) {
-  while @next_due_order(id) is some(order) { _ = @settle_sale(id, order) }
+  book = @books.get(id) else return
+  for (_, order) in @due_sales(id, book) {
+    sale = @settle_sale(id, order)
+    @make_postponed_room(id, book, sale.purchase.visitor)
+  }
 }
 
-fn State.next_due_order(self, id: BookId) -> Name? {
-  end = try (try @books.get(id)).due_through()
-  keys = @held.all_by(it => it.time).under(id).through((id, end)).limit(1).keys()
-  (try keys.first()).1
+fn State.due_sales(self, id: BookId, book: Book) -> List<SaleKey> {
+  end = book.due_through() else return []
+  @held.all_by(it => it.time).under(id).through((id, end)).keys()
+}
+
+fn State.has_due_sales(self, id: BookId, book: Book) -> Bool {
+  end = book.due_through() else return false
+  @held.all_by(it => it.time).under(id).through((id, end)).count() > 0
+}
+
+fn State.has_due_sales_to(self, id: BookId, book: Book, buyer: Visitor) -> Bool {
+  end = book.due_through() else return false
+  @held.all_by(it => it.buyer).under((id, buyer)).through((id, buyer, end)).count() > 0
 }
 
 fn State.settle_sale(edit self, id: BookId, order: Name) -> Sale {
@@ -100,4 +115,39 @@ fn State.clicks_in_window(self, id: BookId, book: Book, purchase: Purchase) -> L
   clicks =
     @clicks.all().under((id, visitor)).from((id, visitor, end - book.settings.lookback.window))
   clicks.through((id, visitor, end)).keys().map(((_, _, at, campaign)) => Visit { at, campaign })
+}
+
+// ## Making room for a visit
+// The sales that a visit makes due come before the clicks that it drops and the campaigns that it
+// forgets. So it may leave a trail or a book one over its quota, until they've settled.
+
+// Whether a campaign will be idle once the due sales have settled. This settles none of them, since
+// the visit is rejected if it's false.
+fn State.will_have_idle_campaign(self, id: BookId, book: Book) -> Bool {
+  var idle = Set.of(@idle_campaigns(id, book))
+  end = book.due_through() else return false
+  for row in @held.all_by(it => it.time).under(id).through((id, end)) {
+    if idle.is_empty() { return false }
+    held = row.value()
+    clicks = @clicks_in_window(id, book, held.purchase)
+    if not clicks.any(click => idle.has(click.campaign)) { continue }
+    for share in held.settle(clicks, book.settings.lookback).left.shares {
+      if book.keeps_sale(held.purchase.at) or share.credit != (Credit {}) {
+        idle.swap_remove(share.campaign)
+      }
+    }
+  }
+
+  not idle.is_empty()
+}
+
+fn State.make_postponed_room(edit self, id: BookId, book: Book, buyer: Visitor) {
+  if @trail_size(id, book, buyer) > quotas.clicks_per_trail
+      and not @has_due_sales_to(id, book, buyer) {
+    @thin_trail(id, book.client, buyer, clicks_to_drop(@settled_trail(id, book, buyer), book))
+  }
+
+  if @campaign_count(id) > quotas.campaigns_per_book and not @has_due_sales(id, book) {
+    @forget_campaigns(id, @idle_campaigns(id, book))
+  }
 }

@@ -41,6 +41,13 @@ spec fn State.is_waiting(self, id: BookId, purchase: Purchase) -> Bool {
     and if book.newest is some(newest) { newest < purchase.at + book.settings.wait }
 }
 
+// Every sale whose wait is over has settled.
+spec fn State.is_settled(self, id: BookId) -> Bool {
+  @books.row(id) is none or every order: Name {
+    if @held.row((id, order)) is some(held) { @is_waiting(id, held.purchase) }
+  }
+}
+
 // ## Totals
 
 spec fn is_unclaimed(receipt: Receipt) -> Bool {

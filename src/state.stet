@@ -225,6 +225,7 @@ pub fn State.drop_book(edit self, client: Str, name: Name) {
 }
 
 // ## Events
+// After each of these, `settle_due_sales` settles the sales that it has made due.
 
 pub fn State.record_visit(edit self, id: BookId, visitor: Visitor, visit: Visit, now: Moment) {
   claim if fails { identical(self, old self) }
@@ -252,14 +253,17 @@ pub fn State.record_visit(edit self, id: BookId, visitor: Visitor, visit: Visit,
     }
   }
 
-  // The campaigns that are dated as idle are forgotten, but only to let a new one into a full book.
+  // The campaigns that are dated as idle are forgotten, but only to let a new one into a full book,
+  // and not while a sale is due.
   spec makes_room = succeeds
     and not (old self).has_click(id, visitor, visit)
     and (old @totals).row((id, visit.campaign)) is none
     and (old @totals).count_in(:under(id)) >= quotas.campaigns_per_book
   claim every campaign: Name {
-    is_forgotten =
-      makes_room and @books.row(id) is some(book) and (old self).is_dated_idle(id, book, campaign)
+    is_forgotten = makes_room
+      and @is_settled(id)
+      and @books.row(id) is some(book)
+      and (old self).is_dated_idle(id, book, campaign)
     campaign == visit.campaign
       or @totals.row((id, campaign))
         == if is_forgotten { none } else { (old @totals).row((id, campaign)) }
@@ -281,15 +285,15 @@ pub fn State.record_visit(edit self, id: BookId, visitor: Visitor, visit: Visit,
   new_shares = @shares_added_by(id, book, visitor, visit)
   var forgotten = List<Name>()
   if not @has_room_for(id, visit.campaign) {
-    forgotten = @idle_campaigns(id, book)
-    if forgotten.is_empty() { fail Rejection.many_campaigns }
+    if not @will_have_idle_campaign(id, book) { fail Rejection.many_campaigns }
+    if not @has_due_sales(id, book) { forgotten = @idle_campaigns(id, book) }
   }
 
   // A flood of repeated clicks mustn't keep other campaigns out of the trail for the whole window.
   if @trail_size(id, book, visitor) >= quotas.clicks_per_trail {
     spare = clicks_to_drop(@settled_trail(id, book, visitor), book)
     if spare.is_empty() { fail Rejection.many_clicks }
-    @thin_trail(id, book.client, visitor, spare)
+    if not @has_due_sales_to(id, book, visitor) { @thin_trail(id, book.client, visitor, spare) }
   }
 
   book.count_held_shares(new_shares)
