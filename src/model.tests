@@ -16,7 +16,16 @@ data Click { at: Int, visitor: Int, campaign: Text }
 data Shares { cents: Int, campaigns: List<Text>, columns: List<List<Int>> }
 
 data Refund { at: Int, name: Int, shares: Shares }
-data Sale { at: Int, visitor: Int, order: Int, shares: Shares, refunds: List<Refund> = [] }
+
+// While a sale is held, it and its refunds list no campaigns.
+data Sale {
+  at: Int,
+  visitor: Int,
+  order: Int,
+  shares: Shares,
+  refunds: List<Refund> = [],
+  is_held: Bool = true,
+}
 
 data Model {
   unit: Duration,
@@ -24,6 +33,7 @@ data Model {
   gap: Length,
   retention: Length,
   lateness: Length,
+  wait: Length = 0,
   max_campaigns: Int = 10_000,
   max_entries: Size = 100_000,
   newest: Int = 0,
@@ -62,9 +72,37 @@ fn Shares.lines(self) -> Text {
   "{text}UNCLAIMED {@cents - @columns[0].sum()}\n"
 }
 
-fn Model.is_idle(self, campaign: Text, newest: Int) -> Bool {
-  kept_clicks = @clicks.filter(click => newest - click.at <= @lateness + @window)
-  kept_sales = @sales.filter(sale => newest - sale.at <= @lateness + @retention)
+fn Sale.reply(self, shares: Shares, subject: Str) -> Text {
+  if @is_held { "OK {subject} held" } else { "{shares.lines()}OK {subject}" }
+}
+
+fn Sale.left(self) -> Shares {
+  campaigns = @shares.campaigns
+  columns = List.filled_by(4, column => campaigns.map(campaign => @left_for(campaign, column)))
+  Shares { cents: @shares.cents - @refunded(), campaigns, columns }
+}
+
+fn Sale.add_refund(edit self, at: Int, name: Int, cents: Int) {
+  left = @left()
+  columns = left.columns.map(column => largest_remainder(cents, column))
+  @refunds.push(Refund { at, name, shares: Shares { cents, campaigns: left.campaigns, columns } })
+}
+
+fn Model.advance(edit self, at: Int) {
+  @newest = max(@newest, at)
+  for i, held in copy @sales {
+    if not held.is_held or @newest < held.at + @wait { continue }
+    shares = @divide(held.at, held.visitor, held.shares.cents)
+    @sales[i] = Sale { ..held, shares, refunds: [], is_held: false }
+    for refund in held.refunds {
+      @sales[i].add_refund(refund.at, refund.name, refund.shares.cents)
+    }
+  }
+}
+
+fn Model.is_idle(self, campaign: Text) -> Bool {
+  kept_clicks = @clicks.filter(click => @newest - click.at <= @lateness + @window)
+  kept_sales = @sales.filter(sale => @newest - sale.at <= @lateness + @retention)
   [0, 1, 2, 3].all(column => @sales.sum(sale => sale.left_for(campaign, column)) == 0)
     and not kept_clicks.any(click => click.campaign == campaign)
     and not kept_sales.any(sale => sale.shares.campaigns.has(campaign))
@@ -73,20 +111,26 @@ fn Model.is_idle(self, campaign: Text, newest: Int) -> Bool {
 fn Model.is_full(self) -> Bool {
   clicks = @clicks.count(click => @newest - click.at <= @lateness + @window)
   sales = @sales.filter(sale => @newest - sale.at <= @lateness + @retention)
-  clicks + sales.sum(sale => 1 + sale.shares.campaigns.size + sale.refunds.size) >= @max_entries
+  clicks + sales.sum(sale => 1 + @share_count(sale) + sale.refunds.size) >= @max_entries
+}
+
+fn Model.share_count(self, sale: Sale) -> Int {
+  if not sale.is_held { return sale.shares.campaigns.size }
+  @divide(sale.at, sale.visitor, sale.shares.cents).campaigns.size
 }
 
 fn Model.visit(edit self, click: Click) -> Text {
   if @is_full() { return "ERR full" }
   if @newest - click.at > @lateness + @window { return "ERR late" }
-  newest = max(@newest, click.at)
   if not @campaigns.has(click.campaign) and @campaigns.size == @max_campaigns {
-    busy = @campaigns.filter(campaign => not @is_idle(campaign, newest))
+    var later = copy self
+    later.advance(click.at)
+    busy = @campaigns.filter(campaign => not later.is_idle(campaign))
     if busy == @campaigns { return "ERR many_campaigns" }
     @campaigns = busy
   }
 
-  @newest = newest
+  @advance(click.at)
   @campaigns.push_unique(click.campaign)
   @clicks.push_unique(click)
   "OK\n"
@@ -126,14 +170,15 @@ fn Model.purchase(edit self, at: Int, visitor: Int, order: Int, cents: Int) -> T
     sale = @sales[index]
     if (sale.at, sale.visitor, sale.shares.cents) != (at, visitor, cents) { return "ERR conflict" }
 
-    return "{sale.shares.lines()}OK sale {order} {cents} repeat\n"
+    return sale.reply(sale.shares, "sale {order} {cents}") + " repeat\n"
   }
 
   if @newest - at > @lateness { return "ERR late" }
-  @newest = max(@newest, at)
-  shares = @divide(at, visitor, cents)
+  shares = Shares { cents, campaigns: [], columns: [[], [], [], []] }
   @sales.push(Sale { at, visitor, order, shares })
-  "{shares.lines()}OK sale {order} {cents}\n"
+  @advance(at)
+  sale = @sales[@sales.size - 1]
+  sale.reply(sale.shares, "sale {order} {cents}") + "\n"
 }
 
 fn Model.refund(edit self, at: Int, order: Int, name: Int, cents: Int) -> Text {
@@ -141,27 +186,28 @@ fn Model.refund(edit self, at: Int, order: Int, name: Int, cents: Int) -> Text {
   sale = @sales[index]
   if sale.refunds.first_where(refund => refund.name == name) is some(earlier) {
     if (earlier.at, earlier.shares.cents) != (at, cents) { return "ERR conflict" }
-    return "{earlier.shares.lines()}OK refund {order} {name} {cents} repeat\n"
+    return sale.reply(earlier.shares, "refund {order} {name} {cents}") + " repeat\n"
   }
 
   if at < sale.at { return "ERR early" }
   if at > sale.at + @retention { return "ERR expired" }
   if sale.refunded() + cents > sale.shares.cents { return "ERR over" }
   if sale.refunded() + cents < sale.shares.cents and @is_full() { return "ERR full" }
-  @newest = max(@newest, at)
-  campaigns = sale.shares.campaigns
-  columns = List.filled_by(4, column => {
-    largest_remainder(cents, campaigns.map(campaign => sale.left_for(campaign, column)))
-  })
-
-  shares = Shares { cents, campaigns, columns }
-  @sales[index].refunds.push(Refund { at, name, shares })
-  "{shares.lines()}OK refund {order} {name} {cents}\n"
+  @sales[index].add_refund(at, name, cents)
+  @advance(at)
+  refunded = @sales[index]
+  refunded.reply(refunded.refunds[sale.refunds.size].shares, "refund {order} {name} {cents}") + "\n"
 }
 
 fn Model.tick(edit self, at: Int) -> Text {
-  @newest = max(@newest, at)
+  @advance(at)
   "OK\n"
+}
+
+fn Model.look_up(self, order: Int) -> Text {
+  sale = @sales[@find_sale(order) else return "ERR no_sale"]
+  figures = "sold={sale.shares.cents} refunded={sale.refunded()} net={sale.left().cents}"
+  sale.reply(sale.left(), "order {order} {figures}") + "\n"
 }
 
 fn Model.flush(self) -> Text {
@@ -172,8 +218,10 @@ fn Model.flush(self) -> Text {
 
   sold = @sales.sum(sale => sale.shares.cents)
   refunded = @sales.sum(sale => sale.refunded())
-  totals = Shares { cents: sold - refunded, campaigns, columns }
-  "{totals.lines()}OK sold={sold} refunded={refunded} net={totals.cents}\n"
+  held = @sales.filter(sale => sale.is_held).sum(sale => sale.left().cents)
+  var text = Shares { cents: sold - refunded - held, campaigns, columns }.lines()
+  if @wait > 0 { text.add("HELD {held}\n") }
+  "{text}OK sold={sold} refunded={refunded} net={sold - refunded}\n"
 }
 
 // Makes up an event at about this time. Returns its line, and the model's reply.
@@ -207,8 +255,9 @@ type Real { state: State, id: BookId, max_entries: Size }
 fn Real.new(model: Model) -> Real {
   unit = model.unit
   lookback = "window={unit * model.window} repeat_gap={unit * model.gap} half_life={unit}"
+  delays = "lateness={unit * model.lateness} wait={unit * model.wait}"
   :open(name, settings) = protocol.parse(
-    "OPEN shop {lookback} retention={unit * model.retention} lateness={unit * model.lateness}"
+    "OPEN shop {lookback} retention={unit * model.retention} {delays}"
   ) else panic("that's an OPEN")
   var state = State.new()
   id = state.open_book("acme", name, settings)
@@ -243,26 +292,75 @@ fn Real.flush(self) -> Text {
   replies.flushed(@state.book(@id), @state.campaign_totals(@id))
 }
 
+fn Real.look_up(self, order: Int) -> Text {
+  balance = @state.balance(@id, "{order}") catch reason { return "ERR {reason.name}" }
+  replies.looked_up("{order}", balance)
+}
+
 test "a long stream that's out of order gets the model's replies" (
   seed: u64,
   window: Length,
   gap: Length,
   retention: Length,
   lateness: Length,
+  wait: Length,
 ) {
   var model = Model { unit: each(1h, 1us), window, gap, retention, lateness }
+  model.wait = each(0, min(wait, lateness))
   var rng = random.new(seed), real = Real(model), confirmed = List<Text>()
   for step in 0..200 {
     (line, expected) = model.random_event(edit rng, 10 + step / 8)
     real.expect_reply(line, expected)
     if not expected.starts_with("ERR") { confirmed.push(line) }
-  }
 
-  expect real.flush() == model.flush()
+    order = 10 + step / 8 - step % 8
+    expect real.look_up(order) == model.look_up(order)
+    expect real.flush() == model.flush()
+  }
 
   // Nothing counts twice, even if its sale has been forgotten and its order's name used again.
   for line in confirmed { _ = real.send(line) }
 
+  expect real.flush() == model.flush()
+}
+
+// Each event is up to five units behind the book's time, which is less than the wait.
+test "if no visit lags by as much as the wait, every sale gets all the visits in its window" (
+  seed: u64,
+  window: Length,
+  gap: Length,
+) {
+  var model = Model { unit: 1us, window, gap, retention: 6, lateness: 6, wait: 6 }
+  var rng = random.new(seed), real = Real(model), bought = List<(Int, Int)>()
+  for step in 0..100 {
+    (at, visitor) = (10 + step / 3 - rng.below(6), rng.below(2))
+    if rng.below(3) == 0 {
+      real.expect_reply(
+        "PURCHASE {model.timestamp(at)} {visitor} {step} 999",
+        "OK sale {step} 999 held\n",
+      )
+      bought.push((at, visitor))
+    } else {
+      click = Click { at, visitor, campaign: "campaign-{rng.below(3)}" }
+      real.expect_reply(
+        "VISIT {model.timestamp(at)} {visitor} {click.campaign}",
+        model.visit(click),
+      )
+    }
+  }
+
+  // The model hears of the purchases only now, when it has every visit.
+  for order, (at, visitor) in bought {
+    model.sales.push(Sale {
+      at,
+      visitor,
+      order,
+      shares: model.divide(at, visitor, 999),
+      is_held: false,
+    })
+  }
+
+  real.expect_reply("TICK {model.timestamp(100)}", "OK\n")
   expect real.flush() == model.flush()
 }
 
@@ -276,6 +374,7 @@ test "a client near its quota is told that it's full just when the model is" (
   max_entries: SmallQuota,
 ) {
   var model = Model { unit: 1h, window: 1, gap: 0, retention, lateness: 3, max_entries }
+  model.wait = each(0, 3)
   var rng = random.new(seed), real = Real(model)
   for step in 0..400 {
     (line, expected) = model.random_event(edit rng, 10 + step / 16)
@@ -317,6 +416,7 @@ test "a book at its limit of campaigns forgets just those that the model does" (
   lateness: Length,
 ) {
   var model = Model { unit: 1us, window, gap: 1, retention, lateness, max_campaigns: 6 }
+  model.wait = each(0, lateness)
   var rng = random.new(seed), real = Real(model)
   earners = 10_000 - model.max_campaigns
   real.add_earners(earners)
