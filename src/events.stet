@@ -7,9 +7,12 @@ import ./state { State }
 // A sale's reply grows with its shares, so this bounds how many of them one change handles.
 const batch_reply_bytes = 128 << 10
 
+// One change settles sales until they come to this many entries.
+const batch_settled_entries = 2_000
+
 // Applies events from the start of the batch, and returns their replies and how many they were.
-// It stops once the replies are large or the client is out of room, which is the only case in
-// which it applies none.
+// It stops once the replies are large, the client is out of room or too many sales are due. Only
+// the last two can make it apply none.
 pub fn apply_batch(
   edit state: State,
   id: BookId,
@@ -19,16 +22,21 @@ pub fn apply_batch(
 ) -> (Text, Size) {
   claim state.follows(old state, id)
 
-  var text = ""
+  var text = "", allowance = state.settle_due_sales(id, batch_settled_entries)
   for done, event in batch {
-    if text.size >= batch_reply_bytes { return (text, done) }
+    if text.size >= batch_reply_bytes or state.is_settling(id) { return (text, done) }
     if always_needs_room(event) and state.is_out_of_room(id, max_entries) { return (text, done) }
     reply = apply(edit state, id, event, now, max_entries) catch reason {
       if reason is :full { return (text, done) }
-      replies.rejected(reason)
+      text.add(replies.rejected(reason))
+      continue
     }
 
     text.add(reply)
+    allowance = state.settle_due_sales(id, allowance)
+
+    // This removes rows faster than events can add them, however busy the server is.
+    state.remove_old_rows(id, 2)
   }
 
   (text, batch.size)
@@ -44,9 +52,10 @@ fn always_needs_room(event: Event) -> Bool {
 
 // Returns the reply. An event that's rejected changes nothing, so the others can still be saved.
 fn apply(edit state: State, id: BookId, event: Event, now: Moment, max_entries: Size) -> Text {
+  proved require state.is_settled(id)
   claim state.follows(old state, id)
 
-  reply: Text = match event {
+  match event {
     :visit(visitor, visit) => {
       state.prepare_for_campaign(id, visit.campaign)
       state.record_visit(id, visitor, visit, now)
@@ -61,10 +70,4 @@ fn apply(edit state: State, id: BookId, event: Event, now: Moment, max_entries: 
       replies.ok
     }
   }
-
-  state.settle_due_sales(id)
-
-  // This removes rows faster than events can add them, however busy the server is.
-  state.remove_old_rows(id, 2)
-  reply
 }

@@ -25,6 +25,9 @@ fn Stream.send(edit self, line: Str) -> Text {
 
   :event(event) = protocol.parse(words.join(" ")) else panic("that's an event")
   (reply, _) = apply_batch(edit @state, @id, [event], now, @max_entries)
+
+  // The server settles the rest of the due sales before the book's next request.
+  _ = @state.settle_due_sales(@id, quotas.entries_per_client)
   reply.trim_end()
 }
 

@@ -737,3 +737,60 @@ test "whatever fails, a confirmed event is kept, and sending the stream again co
     expect send("after", "FLUSH") == "{search_earns(700)}\nOK sold=900 refunded=200 net=700"
   })
 }
+
+// Each of these sales will have 500 shares, so it takes three changes to settle them.
+fn hold_wide_sales(connection: Str) {
+  purchases = List.filled_by(10, i => "PURCHASE {noon} 7 A-{i} 500").join("\n")
+  expect send(connection, purchases).count("held") == 10
+  visits = List.filled_by(500, i => "VISIT {noon} 7 campaign-{i}").join("\n")
+  expect send(connection, visits).count("OK") == 500
+}
+
+fn has_settled_wide_sales(flush: Str) -> Bool {
+  flush.count(" equal=10 recency=10\n") == 500
+    and flush.ends_with("UNCLAIMED 0\nHELD 0\nOK sold=5000 refunded=0 net=5000")
+}
+
+test "analysts who race to end a wait never see it half settled, or slip a click in" {
+  requests = ["FLUSH", "ORDER A-9", "VISIT {noon} 7 straggler"]
+  with_server(() => {
+    for i in 0..3 { open_waiting("analyst-{i}") }
+    hold_wide_sales("analyst-0")
+    answers = simulate(only: [], () => {
+      tasks.map_index(3, i => send("analyst-{i}", "TICK 2020-01-02T13:00:00Z\n{requests[i]}"))
+    })
+
+    expect has_settled_wide_sales(answers[0])
+    expect answers[1].count("CAMPAIGN ") == 500 and answers[2] == "OK\nOK"
+    expect has_settled_wide_sales(send("analyst-0", "FLUSH"))
+  })
+}
+
+test "whatever fails while sales settle, each settles once, with all of its clicks" {
+  leap = "TICK 2021-01-01T00:00:00Z\nFLUSH"
+  with_server(() => {
+    open_waiting("before")
+    hold_wide_sales("before")
+    first_try = simulate(() => send("before", leap))
+
+    open_waiting("after")
+    flush = send("after", "FLUSH")
+    expect has_settled_wide_sales(flush)
+      or (flush.contains("\nHELD 5000\n") and not first_try.starts_with("OK"))
+    expect has_settled_wide_sales(send("after", leap))
+  })
+}
+
+test "a book that's dropped or still settling gives up its room to another at once" {
+  make_room = each("DROP shop", "TICK 2021-01-01T00:00:00Z")
+  with_quota(5_510, () => {
+    open_waiting("before")
+    hold_wide_sales("before")
+    expect send("before", visit).starts_with("ERR full ")
+
+    open_waiting("after")
+    expect send("after", "{make_room}\nOPEN other window=1d\n{visit}").ends_with("\nOK")
+    wait(10s)
+    expect ["held", "sales", "dropped"].all(name => stored_rows(name).is_empty())
+  })
+}

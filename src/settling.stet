@@ -71,18 +71,30 @@ fn State.refund_held_sale(
 }
 
 // ## Settling
+// An event can make more sales due than one change should write. Until the rest have settled, their
+// book takes no event, answers no request and removes no row, so no reply can tell.
 
-pub fn State.settle_due_sales(edit self, id: BookId) {
-  book = @books.get(id) else return
-  for (_, order) in @due_sales(id, book) {
+// Settles due sales until they come to `limit` entries, and returns how much of that is left.
+pub fn State.settle_due_sales(edit self, id: BookId, limit: Size) -> Size {
+  book = @books.get(id) else return limit
+  var entries = 0
+  for (_, order) in @due_sales(id, book, limit) {
     sale = @settle_sale(id, order)
     @make_postponed_room(id, book, sale.purchase.visitor)
+    entries += sale.entries()
+    if entries >= limit { return 0 }
   }
+
+  limit - entries
 }
 
-fn State.due_sales(self, id: BookId, book: Book) -> List<SaleKey> {
+pub fn State.is_settling(self, id: BookId) -> Bool {
+  @books.get(id) is some(book) and @has_due_sales(id, book)
+}
+
+fn State.due_sales(self, id: BookId, book: Book, limit: Size) -> List<SaleKey> {
   end = book.due_through() else return []
-  @held.all_by(it => it.time).under(id).through((id, end)).keys()
+  @held.all_by(it => it.time).under(id).through((id, end)).limit(limit).keys()
 }
 
 fn State.has_due_sales(self, id: BookId, book: Book) -> Bool {

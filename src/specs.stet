@@ -42,7 +42,7 @@ spec fn State.is_waiting(self, id: BookId, purchase: Purchase) -> Bool {
 }
 
 // Every sale whose wait is over has settled.
-spec fn State.is_settled(self, id: BookId) -> Bool {
+pub spec fn State.is_settled(self, id: BookId) -> Bool {
   @books.row(id) is none or every order: Name {
     if @held.row((id, order)) is some(held) { @is_waiting(id, held.purchase) }
   }

@@ -640,7 +640,7 @@ pub fn State.books_to_sweep_for_room(self, id: BookId, max_entries: Size) -> Lis
   }
 
   if not @is_out_of_room(id, max_entries) { return [] }
-  due = @books_with_old_rows().filter(other => @client_of(other) == @client_of(id))
+  due = @books_to_sweep().filter(other => @client_of(other) == @client_of(id))
   if due.is_empty() { fail Rejection.full }
   due
 }
@@ -860,10 +860,10 @@ fn extend(edit ends: Map<Name, Moment>, campaign: Name, end: Moment) {
 
 // ## Removing old rows
 
-pub fn State.books_with_old_rows(self) -> List<BookId> {
+pub fn State.books_to_sweep(self) -> List<BookId> {
   @dropped.all().keys() + @books.all().keys().filter(id => {
     (clicks, sales) = @old_rows(id, 1)
-    clicks.size + sales.size > 0
+    clicks.size + sales.size > 0 or @is_settling(id)
   })
 }
 
@@ -873,6 +873,9 @@ pub fn State.remove_old_rows(edit self, id: BookId, limit: Size) {
   claim @follows(old self, id)
   claim identical(@books, old @books) and identical(@totals, old @totals)
 
+  // A sale that's due may still need an old click.
+  claim if not (old self).is_settled(id) { identical(self, old self) }
+
   // Every click that could still earn stays. `follows` says the same of sales.
   claim every key: ClickKey {
     if @books.row(key.0) is some(book) and book.keeps_visit(key.2) {
@@ -880,6 +883,7 @@ pub fn State.remove_old_rows(edit self, id: BookId, limit: Size) {
     }
   }
 
+  if @is_settling(id) { return }
   client = @client_of(id) else return
   (clicks, sales) = @old_rows(id, limit)
   for key in clicks { @remove_click(client, key) }

@@ -117,10 +117,10 @@ test "clicks and sales are removed once they're too old to matter" {
   var state = state_with_sale()
   for (elapsed, clicks, sales) in [(1h, 2, 1), (1h + 1us, 2, 1), (2h, 3, 1), (2h + 1us, 3, 0)] {
     visit_at(edit state, elapsed)
-    for due in state.books_with_old_rows() { state.remove_old_rows(due, 10) }
+    for due in state.books_to_sweep() { state.remove_old_rows(due, 10) }
 
     expect (state.clicks.size(), state.sales.size()) == (clicks, sales)
-    expect state.books_with_old_rows().is_empty()
+    expect state.books_to_sweep().is_empty()
   }
 }
 
@@ -142,6 +142,50 @@ test "each client has its own quota of books" {
   expect state.open_book("acme", "more", settings) fails :many_books
   expect state.open_book("acme", "shop", settings) == id
   expect state.open_book("acm", "more", settings) == BookId(101)
+}
+
+// The last visit needs room in both its trail and its book, and makes every sale due.
+test "sales that settle a few at a time, between sweeps, leave the same rows as all at once" {
+  lookback = Lookback { window: 30h, repeat_gap: 30m, half_life: 1h }
+  var state = State.new()
+  _ = state.open_book("acme", "shop", Settings {
+    lookback,
+    retention: each(0s, 9h),
+    lateness: 1h,
+    wait: 1h,
+  })
+
+  for i in 0..9_998 { click(edit state, id, 10 + i, "junk-{i}") }
+
+  at = Moment.epoch() + 30h
+  for i in 0..1_000 {
+    campaign: Name = if i == 100 { "email" } else { "search" }
+    state.record_visit(id, Visitor(7), Visit { at: at - 1m * i, campaign }, at)
+  }
+
+  for i, buyer in [7, 10, 7, 11, 7] {
+    purchase = Purchase { at: at - 7m * i, visitor: Visitor(u64(buyer)), cents: 1_000_000 }
+    _ = state.record_purchase(id, "A-{i}", purchase, at)
+  }
+
+  state.prepare_for_campaign(id, "spring")
+  state.record_visit(id, Visitor(7), Visit { at: at + 2h, campaign: "spring" }, at + 2h)
+  var at_once = copy state
+  _ = at_once.settle_due_sales(id, max_entries)
+  at_once.remove_old_rows(id, max_entries)
+
+  for _ in 0..5 {
+    expect state.is_settling(id) and state.books_to_sweep() == [id]
+    _ = state.settle_due_sales(id, 1)
+    state.remove_old_rows(id, max_entries)
+  }
+
+  expect state.campaign_totals(id).map(total => total.campaign)
+    == ["email", "junk-0", "junk-1", "search", "spring"]
+  expect state.campaign_totals(id) == at_once.campaign_totals(id)
+  expect state.sales.all().to_list() == at_once.sales.all().to_list()
+  expect state.clicks.all().keys() == at_once.clicks.all().keys()
+  expect state.entries("acme") == state.rows_of("acme")
 }
 
 // ## Keeping clients apart
@@ -192,7 +236,7 @@ fn State.random_change(edit self, edit rng: random.Rng, client: Str, at: Moment)
   (visitor, order) = (Visitor(u64(rng.below(2))), "A-{rng.below(3)}")
   match rng.below(20) {
     0 => @drop_book(client, name)
-    1..=3 => for due in @books_with_old_rows() { @remove_old_rows(due, 1) }
+    1..=3 => for due in @books_to_sweep() { @remove_old_rows(due, 1) }
     4..=7 =>
       _ = @record_refund(book, order, Refund { at, name: "R-{at}", cents: 1 }, at, max_entries)
     8..=11 => _ = @record_purchase(book, order, Purchase { at, visitor, cents: 100 }, at)
@@ -203,7 +247,7 @@ fn State.random_change(edit self, edit rng: random.Rng, client: Str, at: Moment)
     else => @record_visit(book, visitor, Visit { at, campaign: "campaign-{rng.below(3)}" }, at)
   }
 
-  @settle_due_sales(book)
+  _ = @settle_due_sales(book, max_entries)
 }
 
 // Counts a client's clicks, sales, shares and refunds in the tables themselves. A held sale counts

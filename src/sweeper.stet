@@ -1,5 +1,5 @@
 // Removes old rows in the background. A stream removes its own as it goes, but a leap in its time
-// can leave more than one change should handle.
+// can leave more than one change should handle. The same goes for settling sales.
 import tasks
 import server/rules
 import ./books { BookId }
@@ -10,7 +10,7 @@ const rows_per_change = 2_000
 pub fn run() {
   while tasks.sleep(5s) is :woke {
     sweep() catch e {
-      if not tasks.is_canceled() { Log.line("can't remove old rows: {e}") }
+      if not tasks.is_canceled() { Log.line("can't settle sales or remove old rows: {e}") }
     }
   }
 }
@@ -18,17 +18,18 @@ pub fn run() {
 // The books take turns, so that a busy one can't hold up the others.
 fn sweep() {
   loop {
-    due = database.state().books_with_old_rows()
+    due = database.state().books_to_sweep()
     if due.is_empty() { return }
     sweep_once(due)
   }
 }
 
-// Removes one change's worth of old rows from each of the books.
+// Settles one change's worth of due sales in each of the books, and removes as many old rows.
 pub fn sweep_once(due: [BookId]) {
   for id in due {
     database.change(rules.no_caller(), (state, tx) => {
       tx.allow_when_full()
+      _ = state.settle_due_sales(id, rows_per_change)
       state.remove_old_rows(id, rows_per_change)
     })
   }

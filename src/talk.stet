@@ -10,7 +10,7 @@ import ./events
 import ./protocol { Event }
 import ./rejection { Rejection }
 import ./replies
-import ./state { database }
+import ./state { State, database }
 import ./sweeper
 
 const max_line_size = 1_024
@@ -103,13 +103,22 @@ fn respond(edit connection: listener.Connection, edit session: Session, line: [u
     :flush => {
       id = session.book else fail Rejection.no_book
       connection.reserve_memory(database.state().campaign_count(id) * memory_per_total)
-      saved = database.state()
+      saved = settled_state(id)
       connection.send(replies.flushed(saved.book(id), saved.campaign_totals(id)))
     }
     :order(order) => {
       id = session.book else fail Rejection.no_book
-      connection.send(replies.looked_up(order, database.state().balance(id, order)))
+      connection.send(replies.looked_up(order, settled_state(id).balance(id, order)))
     }
+  }
+}
+
+// No figures are shown while only some of a book's due sales have settled.
+fn settled_state(id: BookId) -> Frozen<State> {
+  loop {
+    saved = database.state()
+    if not saved.is_settling(id) { return saved }
+    sweeper.sweep_once([id])
   }
 }
 
