@@ -2,13 +2,10 @@
 import ./books { BookId }
 import ./protocol { Event }
 import ./replies
-import ./state { State }
+import ./state { State, settled_entries_per_change }
 
 // A sale's reply grows with its shares, so this bounds how many of them one change handles.
 const batch_reply_bytes = 128 << 10
-
-// One change settles sales until they come to this many entries.
-const batch_settled_entries = 2_000
 
 // Applies events from the start of the batch, and returns their replies and how many they were.
 // It stops once the replies are large, the client is out of room or too many sales are due. Only
@@ -22,13 +19,16 @@ pub fn apply_batch(
 ) -> (Text, Size) {
   claim state.follows(old state, id)
 
-  var text = "", allowance = state.settle_due_sales(id, batch_settled_entries)
+  var text = "", allowance = state.settle_due_sales(id, settled_entries_per_change)
   for done, event in batch {
     if text.size >= batch_reply_bytes or state.is_settling(id) { return (text, done) }
     if always_needs_room(event) and state.is_out_of_room(id, max_entries) { return (text, done) }
     reply = apply(edit state, id, event, now, max_entries) catch reason {
       if reason is :full { return (text, done) }
       text.add(replies.rejected(reason))
+
+      // This refusal may have read every held sale, so other clients' changes get a turn.
+      if reason is :many_campaigns and state.has_held_sales(id) { return (text, done + 1) }
       continue
     }
 

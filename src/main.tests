@@ -738,7 +738,7 @@ test "whatever fails, a confirmed event is kept, and sending the stream again co
   })
 }
 
-// Each of these sales will have 500 shares, so it takes three changes to settle them.
+// Each of these sales will have 500 shares, so it takes several changes to settle them.
 fn hold_wide_sales(connection: Str) {
   purchases = List.filled_by(10, i => "PURCHASE {noon} 7 A-{i} 500").join("\n")
   expect send(connection, purchases).count("held") == 10

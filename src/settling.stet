@@ -74,19 +74,24 @@ fn State.refund_held_sale(
 // An event can make more sales due than one change should write. Until the rest have settled, their
 // book takes no event, answers no request and removes no row, so no reply can tell.
 
+pub const settled_entries_per_change = 1_000
+
 // Settles due sales until they come to `limit` entries, and returns how much of that is left.
 pub fn State.settle_due_sales(edit self, id: BookId, limit: Size) -> Size {
   book = @books.get(id) else return limit
   var entries = 0
   for (_, order) in @due_sales(id, book, limit) {
     sale = @settle_sale(id, order)
-    @make_postponed_room(id, book, sale.purchase.visitor)
+    @thin_overfull_trail(id, book, sale.purchase.visitor)
     entries += sale.entries()
-    if entries >= limit { return 0 }
+    if entries >= limit { break }
   }
 
-  limit - entries
+  if entries > 0 { @forget_if_overfull(id, book) }
+  max(limit - entries, 0)
 }
+
+pub fn State.has_held_sales(self, id: BookId) -> Bool { @held.count_under(id) > 0 }
 
 pub fn State.is_settling(self, id: BookId) -> Bool {
   @books.get(id) is some(book) and @has_due_sales(id, book)
@@ -110,7 +115,7 @@ fn State.has_due_sales_to(self, id: BookId, book: Book, buyer: Visitor) -> Bool 
 fn State.settle_sale(edit self, id: BookId, order: Name) -> Sale {
   var book = @books.get(id) else panic("only a book's time settles a sale")
   held = @held.get((id, order)) else panic("only a held sale settles")
-  sale = held.settle(@clicks_in_window(id, book, held.purchase), book.settings.lookback)
+  sale = @as_settled(id, book, held)
   book.settle_sale(sale.left)
   book.count_held_shares(-sale.original.shares.size)
 
@@ -119,6 +124,10 @@ fn State.settle_sale(edit self, id: BookId, order: Name) -> Sale {
   @sales.insert((id, order), sale)
   @update_totals(id, sale.left.shares, :add, book.retention_end(sale.purchase.at))
   sale
+}
+
+fn State.as_settled(self, id: BookId, book: Book, held: HeldSale) -> Sale {
+  held.settle(@clicks_in_window(id, book, held.purchase), book.settings.lookback)
 }
 
 // After a leap in time these may be old, but none is removed until the sale has settled.
@@ -137,28 +146,38 @@ fn State.clicks_in_window(self, id: BookId, book: Book, purchase: Purchase) -> L
 // the visit is rejected if it's false.
 fn State.will_have_idle_campaign(self, id: BookId, book: Book) -> Bool {
   var idle = Set.of(@idle_campaigns(id, book))
+  var ruled_out = Set<Visitor>()  // These buyers have no click on an idle campaign.
   end = book.due_through() else return false
   for row in @held.all_by(it => it.time).under(id).through((id, end)) {
     if idle.is_empty() { return false }
     held = row.value()
-    clicks = @clicks_in_window(id, book, held.purchase)
-    if not clicks.any(click => idle.has(click.campaign)) { continue }
-    for share in held.settle(clicks, book.settings.lookback).left.shares {
-      if book.keeps_sale(held.purchase.at) or share.credit != (Credit {}) {
-        idle.swap_remove(share.campaign)
-      }
+    buyer = held.purchase.visitor
+    if ruled_out.has(buyer) { continue }
+    if @clicks.all().under((id, buyer)).keys().any(key => idle.has(key.3)) {
+      for campaign in @campaigns_kept_by(id, book, held) { idle.swap_remove(campaign) }
+    } else {
+      ruled_out.add(buyer)
     }
   }
 
   not idle.is_empty()
 }
 
-fn State.make_postponed_room(edit self, id: BookId, book: Book, buyer: Visitor) {
+// Once the sale has settled, these have credit from it, or the book keeps it and it lists them.
+fn State.campaigns_kept_by(self, id: BookId, book: Book, held: HeldSale) -> List<Name> {
+  is_kept = book.keeps_sale(held.purchase.at)
+  shares = @as_settled(id, book, held).left.shares
+  shares.filter(share => is_kept or share.credit != Credit {}).map(share => share.campaign)
+}
+
+fn State.thin_overfull_trail(edit self, id: BookId, book: Book, buyer: Visitor) {
   if @trail_size(id, book, buyer) > quotas.clicks_per_trail
       and not @has_due_sales_to(id, book, buyer) {
     @thin_trail(id, book.client, buyer, clicks_to_drop(@settled_trail(id, book, buyer), book))
   }
+}
 
+fn State.forget_if_overfull(edit self, id: BookId, book: Book) {
   if @campaign_count(id) > quotas.campaigns_per_book and not @has_due_sales(id, book) {
     @forget_campaigns(id, @idle_campaigns(id, book))
   }

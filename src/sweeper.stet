@@ -3,7 +3,7 @@
 import tasks
 import server/rules
 import ./books { BookId }
-import ./state { database }
+import ./state { database, settled_entries_per_change }
 
 const rows_per_change = 2_000
 
@@ -29,7 +29,7 @@ pub fn sweep_once(due: [BookId]) {
   for id in due {
     database.change(rules.no_caller(), (state, tx) => {
       tx.allow_when_full()
-      _ = state.settle_due_sales(id, rows_per_change)
+      _ = state.settle_due_sales(id, settled_entries_per_change)
       state.remove_old_rows(id, rows_per_change)
     })
   }

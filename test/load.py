@@ -33,7 +33,8 @@ def at(second):
 
 def stream(book, lines):
     """Yields each line's reply, as its last line's words and its cents by campaign and model."""
-    requests = [f"LOGIN {TOKEN}", f"OPEN {book} window=7d retention=30d", *lines, ""]
+    wait = "1h" if book.startswith("waiting") else "0s"
+    requests = [f"LOGIN {TOKEN}", f"OPEN {book} window=7d retention=30d wait={wait}", *lines, ""]
     with socket.create_connection(("127.0.0.1", PORT), timeout=60) as connection:
         threading.Thread(target=connection.sendall, args=["\n".join(requests).encode()]).start()
         with connection.makefile() as replies:
@@ -50,6 +51,8 @@ def read_reply(replies):
         if kind == "CAMPAIGN":
             for model, word in zip(MODELS, words[1:]):
                 shares[words[0], model] = int(word.removeprefix(f"{model}="))
+        elif kind == "HELD":
+            shares[kind] = int(words[0])
         elif kind == "UNCLAIMED":
             shares.update({(None, model): int(words[0]) for model in MODELS})
         else:
@@ -121,6 +124,24 @@ def check_junk_campaigns():
     assert {campaign for campaign, _ in flush("junk")} == {"spring", None}
 
 
+def check_many_due_sales():
+    """One visit settles more shares than a change could save, and then forgets the junk."""
+    campaigns = [f"{number:0128}" for number in range(1_000)]
+    lines = [f"VISIT {at(0)} {10 + i} junk-{i}" for i in range(9_000)]
+    lines += [f"PURCHASE {at(0)} 7 wide-{i} 2000" for i in range(600)]
+    lines += [f"REFUND {at(0)} wide-{i} R-1 1000" for i in range(600)]
+    lines += [f"PURCHASE {at(0)} 8 {i} 1" for i in range(SALES * 10)]
+    lines += [f"VISIT {at(0)} 7 {name}" for name in campaigns]
+    assert all(words[-1] == "held" for words, _ in stream("waiting", lines) if words)
+    assert +flush("waiting") == {"HELD": 600_000 + SALES * 10}
+
+    net_shares("waiting", [f"VISIT {at(365 * 86_400)} 9 spring"])
+    totals = flush("waiting")
+    assert totals.pop("HELD") == 0
+    equal = {campaign: cents for (campaign, model), cents in totals.items() if model == "equal"}
+    assert equal == {**dict.fromkeys(campaigns, 600), "spring": 0, None: SALES * 10}
+
+
 def main():
     books = ["a", "b", "c", "d"]
     server = start_server()
@@ -133,6 +154,7 @@ def main():
             assert list(pool.map(flush, books * 25)) == totals * 25
         check_largest_sizes()
         check_junk_campaigns()
+        check_many_due_sales()
         server.terminate()
         assert server.wait(30) == 0
     finally:
