@@ -78,6 +78,7 @@ pub const settled_entries_per_change = 1_000
 
 // Settles due sales until they come to `limit` entries, and returns how much of that is left.
 pub fn State.settle_due_sales(edit self, id: BookId, limit: Size) -> Size {
+  if @held.size() == 0 { return limit }
   book = @books.get(id) else return limit
   var entries = 0
   for (_, order) in @due_sales(id, book, limit) {
@@ -94,7 +95,7 @@ pub fn State.settle_due_sales(edit self, id: BookId, limit: Size) -> Size {
 pub fn State.has_held_sales(self, id: BookId) -> Bool { @held.count_under(id) > 0 }
 
 pub fn State.is_settling(self, id: BookId) -> Bool {
-  @books.get(id) is some(book) and @has_due_sales(id, book)
+  @held.size() > 0 and @books.get(id) is some(book) and @has_due_sales(id, book)
 }
 
 fn State.due_sales(self, id: BookId, book: Book, limit: Size) -> List<SaleKey> {
