@@ -791,6 +791,6 @@ test "a book that's dropped or still settling gives up its room to another at on
     open_waiting("after")
     expect send("after", "{make_room}\nOPEN other window=1d\n{visit}").ends_with("\nOK")
     wait(10s)
-    expect ["held", "sales", "dropped"].all(name => stored_rows(name).is_empty())
+    expect ["held", "held_by_buyer", "sales", "dropped"].all(name => stored_rows(name).is_empty())
   })
 }

@@ -11,6 +11,7 @@ fn State.hold_sale(edit self, id: BookId, take book: Book, order: Name, purchase
   @books.put(id, book)
   @remove_sale(book.client, (id, order))  // An old sale of this name may not have been removed yet.
   @held.insert((id, order), held)
+  @held_by_buyer.insert(buyer_key((id, order), purchase), Listed {})
   @count_entries(book.client, held.entries() + shares)
 }
 
@@ -40,7 +41,7 @@ fn sole_reach(visit: Visit, trail: [Visit], book: Book) -> (Moment, Moment) {
 }
 
 fn State.held_between(self, id: BookId, buyer: Visitor, start: Moment, end: Moment) -> Size {
-  held = @held.all_by(it => it.buyer).under((id, buyer))
+  held = @held_by_buyer.all().under((id, buyer))
   held.from((id, buyer, start)).through((id, buyer, end)).count()
 }
 
@@ -110,7 +111,7 @@ fn State.has_due_sales(self, id: BookId, book: Book) -> Bool {
 
 fn State.has_due_sales_to(self, id: BookId, book: Book, buyer: Visitor) -> Bool {
   end = book.due_through() else return false
-  @held.all_by(it => it.buyer).under((id, buyer)).through((id, buyer, end)).count() > 0
+  @held_by_buyer.all().under((id, buyer)).through((id, buyer, end)).count() > 0
 }
 
 fn State.settle_sale(edit self, id: BookId, order: Name) -> Sale {
@@ -122,6 +123,7 @@ fn State.settle_sale(edit self, id: BookId, order: Name) -> Sale {
 
   @books.put(id, book)
   @held.remove((id, order))
+  @held_by_buyer.remove(buyer_key((id, order), held.purchase))
   @sales.insert((id, order), sale)
   @update_totals(id, sale.left.shares, :add, book.retention_end(sale.purchase.at))
   sale

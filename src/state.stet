@@ -39,16 +39,19 @@ SaleIndexes is store.Indexes<SaleKey, Sale> {
   fn add_keys(edit self, key: SaleKey, sale: Sale) { @time.add((key.0, sale.purchase.at)) }
 }
 
-data HeldIndexes {
-  time: store.Index<(BookId, Moment)>,
-  buyer: store.Index<(BookId, Visitor, Moment)>,
-}
+data HeldIndexes { time: store.Index<(BookId, Moment)> }
 
 HeldIndexes is store.Indexes<SaleKey, HeldSale> {
-  fn add_keys(edit self, key: SaleKey, held: HeldSale) {
-    @time.add((key.0, held.purchase.at))
-    @buyer.add((key.0, held.purchase.visitor, held.purchase.at))
-  }
+  fn add_keys(edit self, key: SaleKey, held: HeldSale) { @time.add((key.0, held.purchase.at)) }
+}
+
+// Each held sale is also listed under its buyer and its time. An index could do that, but then it
+// couldn't be proved that counting them reads no other book.
+type BuyerKey = (BookId, Visitor, Moment, Name)
+data Listed {}
+
+fn buyer_key(key: SaleKey, purchase: Purchase) -> BuyerKey {
+  (key.0, purchase.visitor, purchase.at, key.1)
 }
 
 // What a campaign has earned. It has a total from its first visit until it's forgotten, even if it
@@ -85,6 +88,7 @@ pub type State {
   clicks: store.Table<ClickKey, Click, store.InMemory, ClickIndexes> = store.Table(),
   sales: store.Table<SaleKey, Sale, store.InMemory, SaleIndexes> = store.Table(),
   held: store.Table<SaleKey, HeldSale, store.InMemory, HeldIndexes> = store.Table(),
+  held_by_buyer: store.Table<BuyerKey, Listed> = store.Table(),
   totals: store.Table<(BookId, Name), Total, store.InMemory, TotalIndexes> = store.Table(),
   dropped: store.Table<BookId, Dropped> = store.Table(),
   entries_by_client: store.Table<Text, Size> = store.Table(),
@@ -907,9 +911,10 @@ fn State.remove_sale(edit self, client: Str, key: SaleKey) {
 }
 
 fn State.remove_held_sale(edit self, client: Str, key: SaleKey) {
-  entries = @held.read(key, held => held.entries()) else return
+  held = @held.get(key) else return
   @held.remove(key)
-  @count_entries(client, -entries)
+  @held_by_buyer.remove(buyer_key(key, held.purchase))
+  @count_entries(client, -held.entries())
 }
 
 fn State.old_rows(self, id: BookId, limit: Size) -> (List<ClickKey>, List<SaleKey>) {
