@@ -59,15 +59,17 @@ pub fn Book.advance(edit self, at: Moment, now: Moment) {
   claim fails == (at - now > 5m or at - now > @settings.lateness)
 
   // Only its time changes, and that never goes back.
-  claim if succeeds {
-    self == Book { ..old self, newest: max(at, (old @newest) else at) }
-  }
+  claim if succeeds { self == (old self).advanced_to(at) }
 
   // No event, however it's dated, can make a purchase that happens now too late.
   claim if not (old self).is_late(now) { not @is_late(now) }
 
   if at - now > min(max_clock_skew, @settings.lateness) { fail Rejection.future }
   @newest = max(at, @newest else at)
+}
+
+pub spec fn Book.advanced_to(self, at: Moment) -> Book {
+  Book { ..self, newest: max(at, @newest else at) }
 }
 
 // An event that's dated at the horizon or later finds all the visits and sales that it needs.
@@ -119,7 +121,7 @@ pub fn Book.keeps_sale(self, at: Moment) -> Bool {
 }
 
 pub fn Book.holds_sale(self, at: Moment) -> Bool {
-  claim result == (@newest is none or (@newest is some(newest) and newest < at + @settings.wait))
+  claim result == (@newest is none or (@newest is some(newest) and newest - at < @settings.wait))
 
   // So the book still has every click that a held sale needs.
   claim if result { not @is_late(at) }
@@ -128,7 +130,15 @@ pub fn Book.holds_sale(self, at: Moment) -> Bool {
 }
 
 // The time of the latest purchase whose wait is over.
-pub fn Book.due_through(self) -> Moment? { (try @newest) - @settings.wait }
+pub fn Book.due_through(self) -> Moment? {
+  claim every at: Moment {
+    (result is some(last) and at <= last) == (@newest is some(time) and time - at >= @settings.wait)
+  }
+
+  newest = try @newest
+  end = newest - @settings.wait  // This stops at the earliest Moment.
+  if newest - end == @settings.wait { end } else { none }
+}
 
 // ## Totals
 

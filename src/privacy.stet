@@ -13,6 +13,12 @@ spec fn State.agrees_on(self, other: State, id: BookId) -> Bool {
     and (every key: SaleKey {
       key.0 != id or identical(@sales.row(key), other.sales.row(key))
     })
+    and (every key: SaleKey {
+      key.0 != id or identical(@held.row(key), other.held.row(key))
+    })
+    and (every key: BuyerKey {
+      key.0 != id or identical(@held_by_buyer.row(key), other.held_by_buyer.row(key))
+    })
     and (every key: (BookId, Name) {
       key.0 != id or identical(@totals.row(key), other.totals.row(key))
     })
@@ -49,8 +55,7 @@ pub fn visit_is_private(
   claim result and one.agrees_on(other, id)
 
   compare_campaign_counts(one, other, id)
-  compare_trails(one, other, id, visitor, visit.at, now)
-  compare_idle_campaigns(one, other, id, visit.at, now)
+  compare_room(one, other, id, visitor, visit, now)
   first = outcome(() => one.record_visit(id, visitor, visit, now))
   second = outcome(() => other.record_visit(id, visitor, visit, now))
   prove first == second
@@ -75,6 +80,7 @@ pub fn purchase_is_private(
   claim result and one.agrees_on(other, id)
 
   compare_trails(one, other, id, purchase.visitor, purchase.at, now)
+  compare_windows(one, other, id, purchase)
   first = outcome(() => one.record_purchase(id, order, purchase, now))
   second = outcome(() => other.record_purchase(id, order, purchase, now))
   prove first == second
@@ -100,9 +106,21 @@ pub fn refund_is_private(
   proved require one.agrees_on(other, id)
   claim result and one.agrees_on(other, id)
 
+  if one.held.get((id, order)) is some(held) { compare_windows(one, other, id, held.purchase) }
   first = outcome(() => one.record_refund(id, order, refund, now, max_entries))
   second = outcome(() => other.record_refund(id, order, refund, now, max_entries))
   prove first == second
+  prove identical(one.sales.row((id, order)), other.sales.row((id, order)))
+  prove identical(one.held.row((id, order)), other.held.row((id, order)))
+  prove identical(one.books.row(id), other.books.row(id))
+  prove every key: BuyerKey {
+    key.0 != id or one.held_by_buyer.row(key) == other.held_by_buyer.row(key)
+  }
+
+  prove if one.books.row(id) is some(book) {
+    one.entries_by_client.row(book.client) == other.entries_by_client.row(book.client)
+  }
+
   prove every campaign: Name {
     every model: Model {
       one.earned(id, campaign, model) == other.earned(id, campaign, model)
@@ -124,6 +142,51 @@ pub fn tick_is_private(
   claim result and one.agrees_on(other, id)
 
   outcome(() => one.record_tick(id, at, now)) == outcome(() => other.record_tick(id, at, now))
+}
+
+// These three are the steps of `settle_due_sales`. That it takes the same ones is only tested.
+pub fn settling_is_private(edit one: State, edit other: State, id: BookId, order: Name) -> Bool {
+  proved require one.agrees_on(other, id)
+  proved require if one.held.row((id, order)) is some(held) {
+    not one.is_waiting(id, held.purchase)
+  }
+
+  claim result and one.agrees_on(other, id)
+
+  compare_windows(one, other, id, one.held_sale(id, order).purchase)
+  (first, second) = (one.settle_sale(id, order), other.settle_sale(id, order))
+  prove first == second
+  proof totals_agree(one, other, id)
+  first == second
+}
+
+pub fn thinning_is_private(
+  edit one: State,
+  edit other: State,
+  id: BookId,
+  book: Book,
+  buyer: Visitor,
+) {
+  proved require one.agrees_on(other, id) and one.is_up_to_date(id, book)
+  claim one.agrees_on(other, id)
+
+  trails_agree(one, other, id, book, buyer)
+  settled_trails_agree(one, other, id, book, buyer)
+  due_sales_agree(one, other, id, book, buyer)
+  spare = clicks_to_drop(one.settled_trail(id, book, buyer), book)
+  other_spare = clicks_to_drop(other.settled_trail(id, book, buyer), book)
+  prove spare == other_spare
+  one.thin_overfull_trail(id, book, buyer)
+  other.thin_overfull_trail(id, book, buyer)
+}
+
+pub fn forgetting_is_private(edit one: State, edit other: State, id: BookId, book: Book) {
+  proved require one.agrees_on(other, id) and one.is_up_to_date(id, book)
+  claim one.agrees_on(other, id)
+
+  compare_campaign_counts(one, other, id)
+  one.forget_if_overfull(id, book)
+  other.forget_if_overfull(id, book)
 }
 
 pub fn room_is_private(one: State, other: State, id: BookId, max_entries: Size) -> Bool {
@@ -218,12 +281,108 @@ fn campaign_ends_agree(one: State, other: State, id: BookId, book: Book) {
   prove every campaign, end in other_ends { one.needs(id, book.settings, campaign, end) }
 }
 
-fn compare_idle_campaigns(one: State, other: State, id: BookId, at: Moment, now: Moment) {
+fn compare_room(one: State, other: State, id: BookId, visitor: Visitor, visit: Visit, now: Moment) {
   proved require one.agrees_on(other, id)
 
   var book = one.book(id) catch _ { return }
-  book.advance(at, now) catch _ { return }
+  book.advance(visit.at, now) catch _ { return }
+  trails_agree(one, other, id, book, visitor)
+  settled_trails_agree(one, other, id, book, visitor)
   idle_campaigns_agree(one, other, id, book)
+  forecasts_agree(one, other, id, book)
+  due_sales_agree(one, other, id, book, visitor)
+  added_shares_agree(one, other, id, book, visitor, visit)
+  spare = outcome(() => one.clicks_to_thin(id, book, visitor))
+  other_spare = outcome(() => other.clicks_to_thin(id, book, visitor))
+  prove spare == other_spare
+}
+
+fn forecasts_agree(one: State, other: State, id: BookId, book: Book) {
+  proved require one.agrees_on(other, id)
+  claim one.will_have_idle_campaign(id, book) == other.will_have_idle_campaign(id, book)
+
+  due = one.due_sales(id, book)
+  for done, (_, order) in due {
+    invariant every key in due[..done] {
+      every campaign: Name {
+        one.would_keep(id, book, key.1, campaign) == other.would_keep(id, book, key.1, campaign)
+      }
+    }
+
+    kept_campaigns_agree(one, other, id, book, order)
+  }
+
+  _ = (one.will_have_idle_campaign(id, book), other.will_have_idle_campaign(id, book))
+}
+
+fn kept_campaigns_agree(one: State, other: State, id: BookId, book: Book, order: Name) {
+  proved require one.agrees_on(other, id)
+  claim every campaign: Name {
+    one.would_keep(id, book, order, campaign) == other.would_keep(id, book, order, campaign)
+  }
+
+  purchase = one.held_sale(id, order).purchase
+  clicks_agree(one, other, id, purchase.visitor, purchase.at - book.settings.lookback.window)
+  (kept, other_kept) =
+    (one.campaigns_kept_by(id, book, order), other.campaigns_kept_by(id, book, order))
+  prove kept == other_kept
+}
+
+fn due_sales_agree(one: State, other: State, id: BookId, book: Book, buyer: Visitor) {
+  proved require one.agrees_on(other, id)
+  claim one.has_due_sales(id, book) == other.has_due_sales(id, book)
+  claim one.has_due_sales_to(id, book, buyer) == other.has_due_sales_to(id, book, buyer)
+
+  _ = (one.has_due_sales_to(id, book, buyer), other.has_due_sales_to(id, book, buyer))
+  end = book.due_through() else return
+  _walk = one.held_by_buyer.all().under((id, buyer)).through((id, buyer, end))
+  _other_walk = other.held_by_buyer.all().under((id, buyer)).through((id, buyer, end))
+  prove every key: BuyerKey { _walk.plan.rows.get(key) == _other_walk.plan.rows.get(key) }
+  prove _walk.plan.rows == _other_walk.plan.rows
+  prove _walk.plan.rows.size() == _other_walk.plan.rows.size()
+}
+
+fn added_shares_agree(
+  one: State,
+  other: State,
+  id: BookId,
+  book: Book,
+  visitor: Visitor,
+  visit: Visit,
+) {
+  proved require one.agrees_on(other, id)
+  claim one.shares_added_by(id, book, visitor, visit)
+    == other.shares_added_by(id, book, visitor, visit)
+
+  held_counts_agree(one, other, id, visitor, visit.at, book.window_end(visit.at))
+  trails_agree(one, other, id, book, visitor)
+  (start, end) = sole_reach(visit, one.trail(id, book, visitor), book)
+  held_counts_agree(one, other, id, visitor, start, end)
+  _ = (
+    one.shares_added_by(id, book, visitor, visit),
+    other.shares_added_by(id, book, visitor, visit),
+  )
+}
+
+fn held_counts_agree(
+  one: State,
+  other: State,
+  id: BookId,
+  buyer: Visitor,
+  start: Moment,
+  end: Moment,
+) {
+  proved require one.agrees_on(other, id)
+  claim one.held_between(id, buyer, start, end) == other.held_between(id, buyer, start, end)
+
+  _ = (one.held_between(id, buyer, start, end), other.held_between(id, buyer, start, end))
+  _walk =
+    one.held_by_buyer.all().under((id, buyer)).from((id, buyer, start)).through((id, buyer, end))
+  _other_walk =
+    other.held_by_buyer.all().under((id, buyer)).from((id, buyer, start)).through((id, buyer, end))
+  prove every key: BuyerKey { _walk.plan.rows.get(key) == _other_walk.plan.rows.get(key) }
+  prove _walk.plan.rows == _other_walk.plan.rows
+  prove _walk.plan.rows.size() == _other_walk.plan.rows.size()
 }
 
 fn idle_campaigns_agree(one: State, other: State, id: BookId, book: Book) {
@@ -244,7 +403,6 @@ fn compare_trails(one: State, other: State, id: BookId, visitor: Visitor, at: Mo
   var book = one.book(id) catch _ { return }
   book.advance(at, now) catch _ { return }
   trails_agree(one, other, id, book, visitor)
-  settled_trails_agree(one, other, id, book, visitor)
 }
 
 fn trails_agree(one: State, other: State, id: BookId, book: Book, visitor: Visitor) {
@@ -255,13 +413,35 @@ fn trails_agree(one: State, other: State, id: BookId, book: Book, visitor: Visit
   _ = (one.trail(id, book, visitor), other.trail(id, book, visitor))
   _ = (one.trail_size(id, book, visitor), other.trail_size(id, book, visitor))
   start = book.visits_start() else return
+  clicks_agree(one, other, id, visitor, start)
+  _walk = one.clicks.all().under((id, visitor)).from((id, visitor, start))
+  _other_walk = other.clicks.all().under((id, visitor)).from((id, visitor, start))
+  prove every key: ClickKey { _walk.plan.rows.get(key) == _other_walk.plan.rows.get(key) }
+  prove _walk.plan.rows == _other_walk.plan.rows
+  prove _walk.plan.rows.size() == _other_walk.plan.rows.size()
+}
+
+fn compare_windows(one: State, other: State, id: BookId, purchase: Purchase) {
+  proved require one.agrees_on(other, id)
+
+  book = one.books.get(id) else return
+  clicks_agree(one, other, id, purchase.visitor, purchase.at - book.settings.lookback.window)
+}
+
+fn clicks_agree(one: State, other: State, id: BookId, visitor: Visitor, start: Moment) {
+  proved require one.agrees_on(other, id)
+  claim one.clicks_since(id, visitor, start) == other.clicks_since(id, visitor, start)
+
+  (clicks, other_clicks) =
+    (one.clicks_since(id, visitor, start), other.clicks_since(id, visitor, start))
   walk = one.clicks.all().under((id, visitor)).from((id, visitor, start))
   other_walk = other.clicks.all().under((id, visitor)).from((id, visitor, start))
   prove every key: ClickKey { walk.plan.rows.get(key) == other_walk.plan.rows.get(key) }
   prove walk.plan.rows == other_walk.plan.rows
-  prove walk.plan.rows.size() == other_walk.plan.rows.size()
 
   (keys, other_keys) = (walk.keys(), other_walk.keys())
+  prove clicks == keys.map(((_, _, at, campaign)) => Visit { at, campaign })
+  prove other_clicks == other_keys.map(((_, _, at, campaign)) => Visit { at, campaign })
   prove every key in keys { other_keys.has(key) }
   prove every key in other_keys { keys.has(key) }
   proof same_members_sorted(keys, other_keys, (a, b) => a < b)

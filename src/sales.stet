@@ -115,7 +115,11 @@ pub fn Sale.reversed_by(self, index: Size) -> Split {
   claim if index == 0 and result.cents == @purchase.cents { result == @original }
 
   var left = copy @original
-  for earlier in @refunds[..index] { _ = left.take_back(earlier.cents) }
+  for done, earlier in @refunds[..index] {
+    invariant if done == 0 { left == @original }
+
+    _ = left.take_back(earlier.cents)
+  }
 
   left.take_back(@refunds[index].cents)
 }
@@ -153,10 +157,16 @@ pub fn HeldSale.refund(edit self, refund: Refund, retention: Period) -> Receipt 
 pub fn HeldSale.settle(self, trail: [Visit], lookback: Lookback) -> Sale {
   claim result.purchase == @purchase and result.refunds == @refunds
   claim result.original == attribution.attribute(trail, @purchase.at, @purchase.cents, lookback)
+  claim splits.is_part_of(result.left, result.original)
 
   original = attribution.attribute(trail, @purchase.at, @purchase.cents, lookback)
   var left = copy original
-  for refund in @refunds { _ = left.take_back(refund.cents) }
+  for done, refund in @refunds {
+    invariant left.cents == @purchase.cents - @refunds[..done].sum(earlier => earlier.cents)
+    invariant splits.is_part_of(left, original) and if done == 0 { left == original }
+
+    _ = left.take_back(refund.cents)
+  }
 
   Sale { purchase: @purchase, original, left, refunds: @refunds }
 }

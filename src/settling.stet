@@ -4,7 +4,7 @@ part of state
 // `book` has the purchase's time counted.
 fn State.hold_sale(edit self, id: BookId, take book: Book, order: Name, purchase: Purchase) {
   held = HeldSale(purchase)
-  shares = Set.of(@clicks_in_window(id, book, purchase).map(click => click.campaign)).size
+  shares = @as_settled(id, book, held).original.shares.size
   book.hold_sale(purchase.cents)
   book.count_held_shares(shares)
 
@@ -53,6 +53,60 @@ fn State.refund_held_sale(
   now: Moment,
   max_entries: Size,
 ) -> Receipt {
+  claim if fails or result.is_repeat { identical(self, old self) }
+  claim @follows(old self, id) and identical(@clicks, old @clicks)
+  claim @sales.differs_only_at(old @sales, (id, order))
+    and @held.differs_only_at(old @held, (id, order))
+
+  // It's accepted on the same terms as a settled sale's.
+  spec is_new = succeeds and not result.is_repeat
+  claim if (old @books).row(id) is some(book) and (old @held).row((id, order)) is some(held) {
+    has_room = ((old @entries_by_client).row(book.client) else 0) < max_entries
+    rest = held.purchase.cents - held.refunds.sum(earlier => earlier.cents)
+    is_unseen = held.refunds.all(earlier => earlier.name != refund.name)
+    is_valid = is_unseen and 0s <= refund.at - held.purchase.at <= book.settings.retention
+    (if succeeds { is_new == is_unseen })
+      and (if is_new {
+        is_valid and (refund.cents == rest or (refund.cents < rest and has_room))
+      })
+      and (if is_valid and refund.cents == rest and refund.at <= now { is_new })
+      and (if fails :full { is_valid and refund.cents < rest and not has_room })
+  } else {
+    fails
+  }
+
+  claim if is_new { @has_reached(old self, id, refund.at, now) }
+
+  // It doesn't end the wait, and comes out of the held total alone.
+  claim if is_new and (old @held).row((id, order)) is some(was) and @is_waiting(id, was.purchase) {
+    result.split is none
+      and @held.row((id, order)) is some(held)
+      and held.purchase == was.purchase
+      and held.refunds == was.refunds + [refund]
+      and identical(@totals, old @totals)
+      and @has_moved_figures(old self, id, refund.cents, held: -refund.cents, unclaimed: 0)
+  }
+
+  // If its own time is past the wait, the sale settles. A full refund then gets the original
+  // shares.
+  claim if is_new
+      and (old @held).row((id, order)) is some(was)
+      and not @is_waiting(id, was.purchase) {
+    @held.row((id, order)) is none
+      and @sales.row((id, order)) is some(sale)
+      and sale.refunds == was.refunds + [refund]
+      and (if refund.cents == was.purchase.cents { result.split == sale.original })
+      and @has_moved_totals(old self, id, sale.left.shares, 1)
+      and @has_dated_campaigns(old self, id, sale)
+      and @has_moved_figures(
+        old self,
+        id,
+        refund.cents,
+        held: -refund.cents - sale.left.cents,
+        unclaimed: sale.left.unclaimed(),
+      )
+  }
+
   var book = @book(id)
   var held = @held.get((id, order)) else fail Rejection.no_sale
   receipt = held.refund(refund, book.settings.retention)
@@ -79,11 +133,22 @@ pub const settled_entries_per_change = 1_000
 
 // Settles due sales until they come to `limit` entries, and returns how much of that is left.
 pub fn State.settle_due_sales(edit self, id: BookId, limit: Size) -> Size {
+  claim @follows(old self, id)
+  claim if (old self).is_settled(id) { identical(self, old self) }
+
   if @held.size() == 0 { return limit }
   book = @books.get(id) else return limit
   var entries = 0
-  for (_, order) in @due_sales(id, book, limit) {
-    sale = @settle_sale(id, order)
+  due = @first_due_sales(id, book, limit)
+  for done, key in due {
+    invariant @follows(old self, id) and @books.row(id)?.newest == book.newest
+    invariant every other: SaleKey {
+      @held.row(other) is none or @held.row(other) == (old @held).row(other)
+    }
+
+    invariant if done == 0 { entries == 0 and identical(self, old self) }
+
+    sale = @settle_sale(id, key.1)
     @thin_overfull_trail(id, book, sale.purchase.visitor)
     entries += sale.entries()
     if entries >= limit { break }
@@ -96,17 +161,53 @@ pub fn State.settle_due_sales(edit self, id: BookId, limit: Size) -> Size {
 pub fn State.has_held_sales(self, id: BookId) -> Bool { @held.count_under(id) > 0 }
 
 pub fn State.is_settling(self, id: BookId) -> Bool {
+  claim result == not @is_settled(id)
+
   @held.size() > 0 and @books.get(id) is some(book) and @has_due_sales(id, book)
 }
 
-fn State.due_sales(self, id: BookId, book: Book, limit: Size) -> List<SaleKey> {
+fn State.first_due_sales(self, id: BookId, book: Book, limit: Size) -> List<SaleKey> {
+  claim every key in result { key.0 == id and @is_due(key, book) }
+  claim every order: Name {
+    if limit > 0 and @is_due((id, order), book) { not result.is_empty() }
+  }
+
   end = book.due_through() else return []
-  @held.all_by(it => it.time).under(id).through((id, end)).limit(limit).keys()
+  keys = @held.all_by(it => it.time).under(id).through((id, end)).limit(limit).keys()
+  prove every key in keys { key.0 == id }
+  prove every key in keys { @held.row(key) is some(held) and held.purchase.at <= end }
+  prove every order: Name {
+    if limit > 0 and @held.row((id, order)) is some(held) and held.purchase.at <= end {
+      not keys.is_empty()
+    }
+  }
+
+  keys
+}
+
+fn State.due_sales(self, id: BookId, book: Book) -> List<SaleKey> {
+  claim every key in result { key.0 == id and @is_due(key, book) }
+  claim every order: Name {
+    if @is_due((id, order), book) { result.has((id, order)) }
+  }
+
+  end = book.due_through() else return []
+  keys = @held.all_by(it => it.time).under(id).through((id, end)).keys()
+  prove every key in keys { key.0 == id }
+  prove every key in keys { @held.row(key) is some(held) and held.purchase.at <= end }
+  prove every order: Name {
+    if @held.row((id, order)) is some(held) and held.purchase.at <= end { keys.has((id, order)) }
+  }
+
+  keys
 }
 
 fn State.has_due_sales(self, id: BookId, book: Book) -> Bool {
-  end = book.due_through() else return false
-  @held.all_by(it => it.time).under(id).through((id, end)).count() > 0
+  claim result == any order: Name { @is_due((id, order), book) }
+
+  keys = @first_due_sales(id, book, 1)
+  prove if keys.first() is some(key) { @is_due((id, key.1), book) }
+  not keys.is_empty()
 }
 
 fn State.has_due_sales_to(self, id: BookId, book: Book, buyer: Visitor) -> Bool {
@@ -115,8 +216,33 @@ fn State.has_due_sales_to(self, id: BookId, book: Book, buyer: Visitor) -> Bool 
 }
 
 fn State.settle_sale(edit self, id: BookId, order: Name) -> Sale {
+  proved require if @held.row((id, order)) is some(held) { not @is_waiting(id, held.purchase) }
+  claim @follows(old self, id) and @books.row(id)?.newest == (old @books).row(id)?.newest
+
+  // It needs no room.
+  claim identical(@clicks, old @clicks) and identical(@entries_by_client, old @entries_by_client)
+
+  // It happens once, since it takes a held sale and leaves a settled one.
+  claim @held.row((id, order)) is none and @held.differs_only_at(old @held, (id, order))
+  claim (old @sales).row((id, order)) is none and @sales.differs_only_at(old @sales, (id, order))
+  claim @sales.row((id, order)) == result
+  claim (old @books).row(id) is some(book)
+    and (old @held).row((id, order)) is some(held)
+    and result == (old self).as_settled(id, book, held)
+
+  // What's left of it moves from the held total to its own campaigns, or to the unclaimed total.
+  claim @has_moved_totals(old self, id, result.left.shares, 1)
+  claim @has_dated_campaigns(old self, id, result)
+  claim @has_moved_figures(
+    old self,
+    id,
+    0,
+    held: -result.left.cents,
+    unclaimed: result.left.unclaimed(),
+  )
+
   var book = @books.get(id) else panic("only a book's time settles a sale")
-  held = @held.get((id, order)) else panic("only a held sale settles")
+  held = @held_sale(id, order)
   sale = @as_settled(id, book, held)
   book.settle_sale(sale.left)
   book.count_held_shares(-sale.original.shares.size)
@@ -126,19 +252,33 @@ fn State.settle_sale(edit self, id: BookId, order: Name) -> Sale {
   @held_by_buyer.remove(buyer_key((id, order), held.purchase))
   @sales.insert((id, order), sale)
   @update_totals(id, sale.left.shares, :add, book.retention_end(sale.purchase.at))
+  proof share_is_within_amount(sale.left)
   sale
 }
 
-fn State.as_settled(self, id: BookId, book: Book, held: HeldSale) -> Sale {
-  held.settle(@clicks_in_window(id, book, held.purchase), book.settings.lookback)
+fn State.held_sale(self, id: BookId, order: Name) -> HeldSale {
+  @held.get((id, order)) else panic("a due sale is held")
 }
 
-// After a leap in time these may be old, but none is removed until the sale has settled.
-fn State.clicks_in_window(self, id: BookId, book: Book, purchase: Purchase) -> List<Visit> {
-  Purchase { at: end, visitor, .. } = purchase
-  clicks =
-    @clicks.all().under((id, visitor)).from((id, visitor, end - book.settings.lookback.window))
-  clicks.through((id, visitor, end)).keys().map(((_, _, at, campaign)) => Visit { at, campaign })
+fn State.as_settled(self, id: BookId, book: Book, held: HeldSale) -> Sale {
+  claim splits.is_part_of(result.left, result.original)
+  claim every share in result.original.shares {
+    any visit: Visit {
+      visit.campaign == share.campaign and @has_click(id, held.purchase.visitor, visit)
+    }
+  }
+
+  // No campaign earns without a click in the window.
+  claim if @books.row(id)?.settings == book.settings {
+    every share in result.original.shares { @led_to(id, share.campaign, held.purchase) }
+  }
+
+  // After a leap in time its clicks may be old, but none is removed until it has settled.
+  lookback = book.settings.lookback
+  held.settle(
+    @clicks_since(id, held.purchase.visitor, held.purchase.at - lookback.window),
+    lookback,
+  )
 }
 
 // ## Making room for a visit
@@ -148,16 +288,37 @@ fn State.clicks_in_window(self, id: BookId, book: Book, purchase: Purchase) -> L
 // Whether a campaign will be idle once the due sales have settled. This settles none of them, since
 // the visit is rejected if it's false.
 fn State.will_have_idle_campaign(self, id: BookId, book: Book) -> Bool {
+  claim result == any campaign: Name {
+    @is_dated_idle(id, book, campaign) and every order: Name {
+      if @is_due((id, order), book) { not @would_keep(id, book, order, campaign) }
+    }
+  }
+
   var idle = Set.of(@idle_campaigns(id, book))
+  if idle.is_empty() { return false }
+
   var ruled_out = Set<Visitor>()  // These buyers have no click on an idle campaign.
-  end = book.due_through() else return false
-  for row in @held.all_by(it => it.time).under(id).through((id, end)) {
+  due = @due_sales(id, book)
+  for done, (_, order) in due {
+    invariant every campaign: Name {
+      idle.has(campaign)
+        == (@is_dated_idle(id, book, campaign)
+          and every key in due[..done] { not @would_keep(id, book, key.1, campaign) })
+    }
+
+    invariant every key: ClickKey {
+      if key.0 == id and ruled_out.has(key.1) and @clicks.row(key) is not none {
+        not idle.has(key.3)
+      }
+    }
+
     if idle.is_empty() { return false }
-    held = row.value()
-    buyer = held.purchase.visitor
+    buyer = @held_sale(id, order).purchase.visitor
     if ruled_out.has(buyer) { continue }
     if @clicks.all().under((id, buyer)).keys().any(key => idle.has(key.3)) {
-      for campaign in @campaigns_kept_by(id, book, held) { idle.swap_remove(campaign) }
+      kept = @campaigns_kept_by(id, book, order)
+      prove every campaign: Name { kept.has(campaign) == @would_keep(id, book, order, campaign) }
+      remove_all(edit idle, kept)
     } else {
       ruled_out.add(buyer)
     }
@@ -166,14 +327,52 @@ fn State.will_have_idle_campaign(self, id: BookId, book: Book) -> Bool {
   not idle.is_empty()
 }
 
+fn remove_all(edit campaigns: Set<Name>, removed: [Name]) {
+  claim every campaign: Name {
+    campaigns.has(campaign) == ((old campaigns).has(campaign) and not removed.has(campaign))
+  }
+
+  for campaign in removed { campaigns.swap_remove(campaign) }
+}
+
 // Once the sale has settled, these have credit from it, or the book keeps it and it lists them.
-fn State.campaigns_kept_by(self, id: BookId, book: Book, held: HeldSale) -> List<Name> {
+fn State.campaigns_kept_by(self, id: BookId, book: Book, order: Name) -> List<Name> {
+  claim every campaign in result { @has_buyer_clicked(id, order, campaign) }
+
+  held = @held_sale(id, order)
   is_kept = book.keeps_sale(held.purchase.at)
   shares = @as_settled(id, book, held).left.shares
   shares.filter(share => is_kept or share.credit != Credit {}).map(share => share.campaign)
 }
 
 fn State.thin_overfull_trail(edit self, id: BookId, book: Book, buyer: Visitor) {
+  proved require @is_up_to_date(id, book)
+  claim @follows(old self, id)
+  claim identical(self, State {
+    ..old self,
+    clicks: @clicks,
+    entries_by_client: @entries_by_client,
+  })
+
+  claim if (old self).trail_size(id, book, buyer) > quotas.clicks_per_trail
+      and not (old self).has_due_sales_to(id, book, buyer) {
+    @has_dropped(
+      old self,
+      id,
+      book.client,
+      buyer,
+      clicks_to_drop((old self).settled_trail(id, book, buyer), book),
+    )
+  } else {
+    identical(self, old self)
+  }
+
+  // It drops no other visitor's click, and none while an event beside it could be on time.
+  claim every key: ClickKey {
+    @clicks.row(key) == (old @clicks).row(key)
+      or (key.1 == buyer and book.is_late(key.2) and @clicks.row(key) is none)
+  }
+
   if @trail_size(id, book, buyer) > quotas.clicks_per_trail
       and not @has_due_sales_to(id, book, buyer) {
     @thin_trail(id, book.client, buyer, clicks_to_drop(@settled_trail(id, book, buyer), book))
@@ -181,6 +380,18 @@ fn State.thin_overfull_trail(edit self, id: BookId, book: Book, buyer: Visitor) 
 }
 
 fn State.forget_if_overfull(edit self, id: BookId, book: Book) {
+  proved require @is_up_to_date(id, book)
+  claim @follows(old self, id) and @has_same_figures(old self, id)
+  claim identical(self, State { ..old self, totals: @totals })
+
+  spec makes_room =
+    (old @totals).count_in(:under(id)) > quotas.campaigns_per_book and (old self).is_settled(id)
+  claim every campaign: Name {
+    is_forgotten = makes_room and (old self).is_dated_idle(id, book, campaign)
+    @totals.row((id, campaign))
+      == if is_forgotten { none } else { (old @totals).row((id, campaign)) }
+  }
+
   if @campaign_count(id) > quotas.campaigns_per_book and not @has_due_sales(id, book) {
     @forget_campaigns(id, @idle_campaigns(id, book))
   }

@@ -6,6 +6,30 @@ spec fn State.has_click(self, id: BookId, visitor: Visitor, visit: Visit) -> Boo
   @clicks.row((id, visitor, visit.at, visit.campaign)) is not none
 }
 
+spec fn is_among(key: ClickKey, id: BookId, visitor: Visitor, clicks: [Visit]) -> Bool {
+  key.0 == id and key.1 == visitor and clicks.has(Visit { at: key.2, campaign: key.3 })
+}
+
+// Just the spare clicks have been removed, and the client has their entries back.
+spec fn State.has_dropped(
+  self,
+  was: State,
+  id: BookId,
+  client: Str,
+  visitor: Visitor,
+  spare: [Visit],
+) -> Bool {
+  (every key: ClickKey {
+    @clicks.row(key) == if is_among(key, id, visitor, spare) { none } else { was.clicks.row(key) }
+  })
+    and if spare.is_empty() {
+      @entries_by_client.row(client) == was.entries_by_client.row(client)
+    } else {
+      @entries_by_client.row(client) is some(used)
+        and used == (was.entries_by_client.row(client) else 0) - spare.size
+    }
+}
+
 // The buyer clicked on the campaign, no later than the purchase and within the book's own window.
 spec fn State.led_to(self, id: BookId, campaign: Name, purchase: Purchase) -> Bool {
   @books.row(id) is some(book) and any visit: Visit {
@@ -38,7 +62,20 @@ spec fn State.has_reached(self, was: State, id: BookId, at: Moment, now: Moment)
 // The book's time is earlier than the purchase's time plus the wait.
 spec fn State.is_waiting(self, id: BookId, purchase: Purchase) -> Bool {
   @books.row(id) is some(book)
-    and if book.newest is some(newest) { newest < purchase.at + book.settings.wait }
+    and if book.newest is some(newest) { newest - purchase.at < book.settings.wait }
+}
+
+// The sale is held, though its wait is over by this book's time.
+spec fn State.is_due(self, key: SaleKey, book: Book) -> Bool {
+  @held.row(key) is some(held)
+    and book.newest is some(newest)
+    and newest - held.purchase.at >= book.settings.wait
+}
+
+// `book` has the saved book's client, settings and time, though its figures may have moved.
+spec fn State.is_up_to_date(self, id: BookId, book: Book) -> Bool {
+  @books.row(id) is some(saved)
+    and (saved.client, saved.settings, saved.newest) == (book.client, book.settings, book.newest)
 }
 
 // Every sale whose wait is over has settled.
@@ -80,6 +117,23 @@ spec fn State.has_same_figures(self, was: State, id: BookId) -> Bool {
       (after.sold, after.refunded, after.unclaimed, after.held)
         == (before.sold, before.refunded, before.unclaimed, before.held)
     }
+}
+
+// The book's figures have moved by these amounts.
+spec fn State.has_moved_figures(
+  self,
+  was: State,
+  id: BookId,
+  refunded: Int,
+  held: Int,
+  unclaimed: Int,
+) -> Bool {
+  was.books.row(id) is some(before)
+    and @books.row(id) is some(after)
+    and after.sold == before.sold
+    and after.refunded == before.refunded + refunded
+    and after.held == before.held + held
+    and after.unclaimed == before.unclaimed + unclaimed
 }
 
 // ## Forgetting campaigns
@@ -144,12 +198,35 @@ spec fn State.has_moved_dates(self, was: State, id: BookId, shares: [Share], end
   }
 }
 
+// The sale's campaigns are kept for its retention period, and no total is added or removed.
+spec fn State.has_dated_campaigns(self, was: State, id: BookId, sale: Sale) -> Bool {
+  was.books.row(id) is some(book)
+    and @has_moved_dates(was, id, sale.left.shares, sale.purchase.at + book.settings.retention)
+    and every key: (BookId, Name) { @totals.row(key)?.book == was.totals.row(key)?.book }
+}
+
 // The campaign has no credit, and its date says that the book needs it no more.
 spec fn State.is_dated_idle(self, id: BookId, book: Book, campaign: Name) -> Bool {
   @totals.row((id, campaign)) is some(total)
     and total.credit == Credit {}
     and total.needed_until is some(end)
     and book.is_late(end)
+}
+
+// The held sale's buyer has clicked on the campaign, and settling would keep it from being idle.
+spec fn State.would_keep(self, id: BookId, book: Book, order: Name, campaign: Name) -> Bool {
+  opaque
+
+  claim if result { @has_buyer_clicked(id, order, campaign) }
+
+  @has_buyer_clicked(id, order, campaign)
+    and if @campaigns_kept_by(id, book, order) returns kept { kept.has(campaign) }
+}
+
+spec fn State.has_buyer_clicked(self, id: BookId, order: Name, campaign: Name) -> Bool {
+  @held.row((id, order)) is some(held) and any visit: Visit {
+    visit.campaign == campaign and @has_click(id, held.purchase.visitor, visit)
+  }
 }
 
 // ## Keeping clients apart
@@ -171,6 +248,10 @@ pub spec fn State.differs_only_in(self, was: State, id: BookId) -> Bool {
     })
     and (every key: SaleKey {
       key.0 == id or identical(@sales.row(key), was.sales.row(key))
+    })
+    and (every key: SaleKey { key.0 == id or identical(@held.row(key), was.held.row(key)) })
+    and (every key: BuyerKey {
+      key.0 == id or identical(@held_by_buyer.row(key), was.held_by_buyer.row(key))
     })
     and (every key: (BookId, Name) {
       key.0 == id or identical(@totals.row(key), was.totals.row(key))
@@ -207,14 +288,29 @@ spec fn State.keeps_sales(self, was: State, id: BookId) -> Bool {
   }
 }
 
-// No campaign has gained more than the book has sold, or lost more than it has refunded.
+// Each held sale is still held, or its wait is over and it has settled. It may since have been
+// forgotten.
+spec fn State.keeps_held_sales(self, was: State, id: BookId) -> Bool {
+  every order: Name {
+    if was.held.row((id, order)) is some(held)
+        and @books.row(id) is some(book)
+        and book.keeps_sale(held.purchase.at) {
+      @held.row((id, order))?.purchase == held.purchase
+        or (not @is_waiting(id, held.purchase)
+          and @sales.row((id, order))?.purchase == held.purchase)
+    }
+  }
+}
+
+// No campaign has gained more than the book has sold and no longer holds, or lost more than it has
+// refunded.
 spec fn State.bounds_totals(self, was: State, id: BookId) -> Bool {
   if was.books.row(id) is some(before) and @books.row(id) is some(after) {
     every campaign: Name {
       every model: Model {
         before.refunded - after.refunded
           <= @earned(id, campaign, model) - was.earned(id, campaign, model)
-          <= after.sold - before.sold
+          <= (after.sold - after.held) - (before.sold - before.held)
       }
     }
   }
@@ -225,6 +321,7 @@ pub spec fn State.follows(self, was: State, id: BookId) -> Bool {
   @differs_only_in(was, id)
     and @keeps_book(was, id)
     and @keeps_sales(was, id)
+    and @keeps_held_sales(was, id)
     and @bounds_totals(was, id)
     and if was.lists_needed_campaigns(id) { @lists_needed_campaigns(id) }
 }

@@ -125,6 +125,15 @@ pub spec fn is_sum(whole: Split, one: Split, other: Split) -> Bool {
     }
 }
 
+// The part lists the same campaigns as the whole, and gives none of them more.
+pub spec fn is_part_of(part: Split, whole: Split) -> Bool {
+  part.shares.size == whole.shares.size and every i, share in part.shares {
+    share.campaign == whole.shares[i].campaign and every model: Model {
+      share.credit.under(model) <= whole.shares[i].credit.under(model)
+    }
+  }
+}
+
 // Takes part of the amount away, in proportion to the shares, and returns what was taken.
 pub fn Split.take_back(edit self, cents: Cents) -> Split {
   require 0 < cents <= @cents

@@ -155,6 +155,17 @@ pub State is saved_state.Stored {
       tx.keeps_rule("a sale keeps its original shares while it can be refunded", sales_are_kept)
     proved require kept_sales
 
+    held_sales_are_kept = after.held.all_changes(before.held, (key, old_held, new_held) => {
+      purchase = old_held?.purchase else return true
+      book = after.books.get(key.0) else return true
+      if new_held?.purchase == purchase or not book.keeps_sale(purchase.at) { return true }
+      not book.holds_sale(purchase.at) and after.sales.get(key)?.purchase == purchase
+    })
+
+    kept_held_sales =
+      tx.keeps_rule("a sale is held until its wait is over, and then settles", held_sales_are_kept)
+    proved require kept_held_sales
+
     // A session holds only a book's id, so that id has to stay its client's.
     books_are_fixed = after.books.all_changes(before.books, (id, old_book, new_book) => {
       book = new_book else return true
@@ -234,7 +245,9 @@ pub fn State.drop_book(edit self, client: Str, name: Name) {
 pub fn State.record_visit(edit self, id: BookId, visitor: Visitor, visit: Visit, now: Moment) {
   claim if fails { identical(self, old self) }
   claim @follows(old self, id) and @has_same_figures(old self, id)
-  claim identical(@sales, old @sales)
+  claim identical(@sales, old @sales) and identical(@held, old @held)
+  claim identical(@held_by_buyer, old @held_by_buyer)
+  claim @books.row(id)?.is_crowded == (old @books).row(id)?.is_crowded
 
   // The click is saved, and one that's sent again changes nothing.
   claim if succeeds and not (old self).has_click(id, visitor, visit) {
@@ -273,6 +286,23 @@ pub fn State.record_visit(edit self, id: BookId, visitor: Visitor, visit: Visit,
         == if is_forgotten { none } else { (old @totals).row((id, campaign)) }
   }
 
+  // It uses an entry for itself and for each share that it adds, and frees those of spare clicks.
+  claim if succeeds
+      and not (old self).has_click(id, visitor, visit)
+      and (old @books).row(id) is some(was) {
+    added = (old self).shares_added_by(id, was.advanced_to(visit.at), visitor, visit)
+    thinned = (old self).clicks_to_thin(id, was.advanced_to(visit.at), visitor)
+    @books.row(id) is some(book)
+      and book.held_shares == was.held_shares + added
+      and @entries_by_client.row(was.client) is some(used)
+      and used == ((old @entries_by_client).row(was.client) else 0) + 1 + added - thinned.size
+      and every key: ClickKey {
+        key == (id, visitor, visit.at, visit.campaign)
+          or @clicks.row(key)
+            == if is_among(key, id, visitor, thinned) { none } else { (old @clicks).row(key) }
+      }
+  }
+
   // A visit that could still earn is refused only for a quota.
   claim if (old @books).row(id) is some(book) and visit.at <= now and book.keeps_visit(visit.at) {
     succeeds
@@ -286,20 +316,11 @@ pub fn State.record_visit(edit self, id: BookId, visitor: Visitor, visit: Visit,
 
   key: ClickKey = (id, visitor, visit.at, visit.campaign)
   if @clicks.has(key) { return }
+  forgotten = @campaigns_to_forget(id, book, visit.campaign)
+  spare = @clicks_to_thin(id, book, visitor)
   new_shares = @shares_added_by(id, book, visitor, visit)
-  var forgotten = List<Name>()
-  if not @has_room_for(id, visit.campaign) {
-    if not @will_have_idle_campaign(id, book) { fail Rejection.many_campaigns }
-    if not @has_due_sales(id, book) { forgotten = @idle_campaigns(id, book) }
-  }
 
-  // A flood of repeated clicks mustn't keep other campaigns out of the trail for the whole window.
-  if @trail_size(id, book, visitor) >= quotas.clicks_per_trail {
-    spare = clicks_to_drop(@settled_trail(id, book, visitor), book)
-    if spare.is_empty() { fail Rejection.many_clicks }
-    if not @has_due_sales_to(id, book, visitor) { @thin_trail(id, book.client, visitor, spare) }
-  }
-
+  @thin_trail(id, book.client, visitor, spare)
   book.count_held_shares(new_shares)
   @books.put(id, book)
   prove if (old self).lists_needed_campaigns(id) { @lists_needed_campaigns(id) }
@@ -310,6 +331,22 @@ pub fn State.record_visit(edit self, id: BookId, visitor: Visitor, visit: Visit,
   prove @lists_until(id, visit.campaign, book.window_end(visit.at))
   @clicks.insert(key, Click {})
   @count_entries(book.client, 1 + new_shares)
+}
+
+// This and `clicks_to_thin` fail if a visit can't be given room. They return nothing if it needs
+// none, or if making it has to wait for sales to settle.
+fn State.campaigns_to_forget(self, id: BookId, book: Book, campaign: Name) -> List<Name> {
+  if @has_room_for(id, campaign) { return [] }
+  if not @will_have_idle_campaign(id, book) { fail Rejection.many_campaigns }
+  if @has_due_sales(id, book) { [] } else { @idle_campaigns(id, book) }
+}
+
+// A flood of repeated clicks mustn't keep other campaigns out of the trail for the whole window.
+fn State.clicks_to_thin(self, id: BookId, book: Book, visitor: Visitor) -> List<Visit> {
+  if @trail_size(id, book, visitor) < quotas.clicks_per_trail { return [] }
+  spare = clicks_to_drop(@settled_trail(id, book, visitor), book)
+  if spare.is_empty() { fail Rejection.many_clicks }
+  if @has_due_sales_to(id, book, visitor) { [] } else { spare }
 }
 
 fn State.list_campaign(edit self, id: BookId, book: Book, visit: Visit) {
@@ -338,14 +375,7 @@ fn State.thin_trail(edit self, id: BookId, client: Str, visitor: Visitor, spare:
     entries_by_client: @entries_by_client,
   })
 
-  // It removes just the spare clicks.
-  claim every key: ClickKey {
-    is_spare = key.0 == id and key.1 == visitor and spare.has(Visit { at: key.2, campaign: key.3 })
-    @clicks.row(key) == if is_spare { none } else { (old @clicks).row(key) }
-  }
-
-  claim (@entries_by_client.row(client) else 0)
-    == ((old @entries_by_client).row(client) else 0) - spare.size
+  claim @has_dropped(old self, id, client, visitor, spare)
 
   for click in spare {
     @remove_click(client, (id, visitor, click.at, click.campaign))
@@ -487,6 +517,26 @@ pub fn State.record_refund(
   claim @follows(old self, id) and identical(@clicks, old @clicks)
   claim @sales.differs_only_at(old @sales, (id, order))
 
+  // No campaign is added or forgotten, and none is kept for longer unless the sale settles.
+  claim every key: (BookId, Name) { @totals.row(key)?.book == (old @totals).row(key)?.book }
+  claim if (old @sales).row((id, order)) is none and @sales.row((id, order)) is some(settled) {
+    @has_dated_campaigns(old self, id, settled)
+  } else {
+    @has_moved_dates(old self, id, [], none)
+  }
+
+  // A held sale too accepts a refund of all that's left, and a partial one only if there's room.
+  claim if (old @books).row(id) is some(book)
+      and (old self).live_sale(id, order) is none
+      and (old @held).row((id, order)) is some(held) {
+    has_room = ((old @entries_by_client).row(book.client) else 0) < max_entries
+    is_rest = refund.cents + held.refunds.sum(earlier => earlier.cents) == held.purchase.cents
+    is_valid = held.refunds.all(earlier => earlier.name != refund.name)
+      and 0s <= refund.at - held.purchase.at <= book.settings.retention
+    (if succeeds and not result.is_repeat { is_valid and (has_room or is_rest) })
+      and (if is_valid and is_rest and refund.at <= now { succeeds and not result.is_repeat })
+  }
+
   // A refund needs a sale of this name in this book. If the sale has had it already, it's a repeat.
   // The claims from here on are about a settled sale, and `refund_held_sale` has the others.
   spec is_new = succeeds and not result.is_repeat and (old self).live_sale(id, order) is not none
@@ -608,11 +658,14 @@ fn State.kept_sale(self, id: BookId, book: Book, order: Name) -> Sale? {
 
 // A trail leaves out the clicks that are waiting to be removed.
 fn State.trail(self, id: BookId, book: Book, visitor: Visitor) -> List<Visit> {
+  @clicks_since(id, visitor, book.visits_start() else return [])
+}
+
+fn State.clicks_since(self, id: BookId, visitor: Visitor, start: Moment) -> List<Visit> {
   // That it misses none is only tested, as the prover can't follow `from` to a key's third part.
   claim every visit in result { @has_click(id, visitor, visit) }
   claim every i in 1..result.size { result[i - 1].at <= result[i].at }
 
-  start = book.visits_start() else return []
   keys = @clicks.all().under((id, visitor)).from((id, visitor, start)).keys()
   keys.map(((_, _, at, campaign)) => Visit { at, campaign })
 }
