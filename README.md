@@ -56,9 +56,9 @@ A request is one line, ending in a newline. Each reply ends with a line that beg
 | `LOGIN token` | Says which client this is. It has to be the first line. |
 | `OPEN book [setting=length …]` | Chooses one of the client's books. A new one is created with these settings, which never change. |
 | `VISIT time visitor campaign` | Adds a click to the visitor's trail. |
-| `PURCHASE time visitor order cents` | Divides the sale among the visits received so far, and returns the shares. |
+| `PURCHASE time visitor order cents` | Divides the sale among the visits received so far, and returns the shares. A book with a `wait` holds it first. |
 | `REFUND time order refund cents` | Reverses some or all of the sale, and returns the shares taken back. `refund` names this refund among the order's. |
-| `TICK time` | Says that time has passed, so that a quiet book forgets old data too. |
+| `TICK time` | Says that time has passed, so that a quiet book settles its sales and forgets old data too. |
 | `FLUSH` | Returns each campaign's totals since the book was created, less refunds. |
 | `ORDER order` | Returns what's left of a sale's shares after its refunds. It changes nothing. |
 | `DROP book` | Deletes a book. |
@@ -72,6 +72,7 @@ A time is in RFC 3339, a visitor is an unsigned 64-bit number, and a name is up 
 | `half_life` | `7d` | Under recency, a visit's weight halves in this time |
 | `retention` | `90d` | How long after a purchase it can be refunded |
 | `lateness` | `1d` | How far a purchase can be behind the book's newest event. Beyond that it gets `ERR late` |
+| `wait` | `0s` | How long a sale is held, so that its clicks can arrive. It's at most `lateness` |
 
 A book goes by its events' times, so old logs can be replayed. It keeps a click for `window` plus `lateness`, and a sale for `retention` plus `lateness`.
 
@@ -83,24 +84,44 @@ A client that has used up its quota gets `ERR full` for a visit, a purchase or a
 
 `OK` means that the event is on disk. If the connection breaks, send everything that wasn't confirmed again. A purchase or refund that was already counted gets the same shares, marked `repeat`, for as long as the book keeps its sale. NOTES.md has the finer rules and the quotas.
 
+### Waiting for clicks
+
+If clicks arrive after their purchases, open the book with a `wait` that's longer than they lag. A sale is then held until the book's time reaches the purchase's time plus `wait`. While it's held, its replies have no shares:
+
+    OK sale A-1 10000 held
+    OK refund A-1 R-1 2500 held
+    OK refund A-1 R-1 2500 held repeat
+    OK order A-1 sold=10000 refunded=2500 net=7500 held
+
+Then it settles. It's divided among the visits accepted so far, and its refunds come out of those shares. No reply announces that, so ask with `ORDER`, or send the purchase again. The server's clock settles nothing, so a quiet book needs a `TICK`.
+
+In such a book a flush has a line `HELD cents` after `UNCLAIMED`, for the held sales less their refunds. They count in `sold`, `refunded` and `net` at once. If one event makes very many sales due, it's confirmed as usual, and the book's next request waits until they've all been divided.
+
 ## What's proved
 
-The proofs cover the functions in src/state.stet that the commands call. Handing them a request and writing out their answer are only tested, and the proofs take the store's word for how its tables work.
+The proofs cover the functions in src/state.stet and src/settling.stet that the commands call. Handing them a request and writing out their answer are only tested, and the proofs take the store's word for how its tables work.
 
 **Dividing a sale**
 - A sale or a refund either has no shares, or has shares that add up to its value under each model. None is negative.
 - A purchase is divided with its own book's settings, among its own visitor's saved clicks, in order of time. No campaign earns without a click in the window, and a click after the purchase or outside the window changes no share.
 - Among the clicks that were found, the first and last in the window get the whole sale under their models. Exactly the repeated clicks are collapsed, and each campaign's equal and recency shares are within a cent of its visits' exact part. That the search misses no click, that a weight halves with each half-life, and who gets a leftover cent are only tested.
 
-**Refunds and totals**
+**Holding and settling**
+- A new purchase is held exactly if its wait isn't over. It and its refunds move the book's sold, refunded and held figures, and no campaign's total, until it settles.
+- A held sale accepts a refund of all that's left on the same terms as a settled one, and no partial refund if its client is out of room.
+- A sale settles only once its wait is over, and is then no longer held. What's left of it moves from the held total to its own campaigns, or to the unclaimed total, and that uses none of the quota. No campaign is left with more than its original share, and refunds that add up to the sale leave nothing.
+- While a sale is due, its book takes no further event, sweeps no row and forgets no campaign.
+- These are only tested: that every due sale does settle, and before a flush or an `ORDER` is answered or its visitor's trail is thinned; that a sale gets all the visits that lag by less than `wait`; that a held sale's partial refunds come out as they would have afterward; and how many entries a held sale uses.
+
+**Refunds and totals,** once a sale has settled
 - A refund goes to the sale of that name in its own book, and counts only within that book's retention period. There, a sale that has had no refund accepts a full one, unless it's dated ahead of the server's clock or the sale has been forgotten. That reverses exactly the original shares.
 - A partial refund is in proportion to what each campaign has left of the sale, to within a cent, and never takes more than that. Refunds that add up to the sale leave nothing.
 - A client that has used up its quota can make no new partial refund. A refund of all that's left is accepted on the same terms as a full one, however full the client is, and one that's sent again is never refused for room. Counting what a client has used is only tested.
-- A sale raises each campaign's total by that campaign's own share, and a refund lowers it likewise. The book's sold, refunded and unclaimed figures move with them. A visit, a tick or the removal of old rows moves none, and a flush gets every campaign's total once.
+- A sale raises each campaign's total by that campaign's own share, and a refund lowers it likewise. The book's sold, refunded and unclaimed figures move with them. A visit, a tick or the removal of old rows moves none, apart from the sales that it settles, and a flush gets every campaign's total once. `ORDER` gets what's left of the sale of that name in its own book.
 - A purchase, refund or click that the book still keeps isn't counted again, and a purchase that it has forgotten is refused. A book records nothing of an event that it rejects or marks `repeat`, though a rejected visit can prompt it to date its campaigns (see below). That a repeated refund is shown the same shares is only tested.
 
 **Forgetting campaigns**
-- Forgetting a campaign moves no total and touches no sale. A visit forgets only when it's accepted, and names a new campaign in a book that's at its limit.
+- Forgetting a campaign moves no total and touches no sale. A visit forgets only when it's accepted, and names a new campaign in a book that's at its limit. If it makes sales due, the book goes over the limit, and forgets once they've settled.
 - Idle campaigns are found by a date on each, which a book keeps from the first time that it has no room for one. If a book lists the campaigns of all its kept clicks and sales, and none is dated too early, that's still so after any event or sweep. That a book starts out that way, and that every idle campaign is forgotten, are only tested.
 
 **Time**
@@ -110,16 +131,17 @@ The proofs cover the functions in src/state.stet that the commands call. Handing
 
 **Keeping clients apart**
 - OPEN and DROP reach only the client's own books. No event or sweep in one book changes another book, or another client's quota. To make room for a client, only its own books are swept.
-- No other client's data changes the answer to an OPEN, DROP, VISIT, PURCHASE, REFUND, TICK or FLUSH, even a refusal, or what an event records (src/privacy.stet).
-- That leaves out `many_books`, making room before a `full`, and that a connection passes on its own client and book, which are only tested. Clients also share the server's time, memory and disk, so one can slow another, or cause a `busy` or a `down`.
+- No other client's data changes the answer to an OPEN, DROP, VISIT, PURCHASE, REFUND, TICK, ORDER or FLUSH, even a refusal, or what an event or the settling of a sale records (src/privacy.stet).
+- That leaves out `many_books`, making room before a `full`, the loop that picks due sales to settle, and that a connection passes on its own client and book, which are only tested. Clients also share the server's time, memory and disk, so one can slow another, or cause a `busy` or a `down`.
 
-**Every write,** including any that's added later, is proved to keep three rules, and is checked for them too:
+**Every write,** including any that's added later, is proved to keep four rules, and is checked for them too:
 - A sale keeps its original shares while it can be refunded.
-- In one change, no campaign gains more than its book sold, or loses more than it refunded.
+- A held sale stays held until its wait is over, and can then only become a settled one, for as long as it can be refunded.
+- In one change, no campaign gains more than the rise in its book's sales less its held total, or loses more than the book refunded.
 - A new book has a new id, and a book keeps its client, name and settings.
 
 ## What's checked or tested
 
-Two more rules are checked on every write, but not proved, and nothing is saved if one is broken. Under each model, the campaigns' totals and the unclaimed total add up to sales less refunds. And no campaign's total is below zero.
+Two more rules are checked on every write, but not proved, and nothing is saved if one is broken. Under each model, the campaigns' totals, the unclaimed total and the held total add up to sales less refunds. And no campaign's total is below zero.
 
-The rest is only tested, including parsing, logging in, the text of replies, quotas, races and crashes. Long streams are compared with a slow model, in hours and in microseconds. A client's replies are compared with and without another client's traffic. test/load.py runs the built server under load and at its largest sizes.
+The rest is only tested, including parsing, logging in, the text of replies, quotas, races and crashes. Long streams are compared with a slow model, in hours and in microseconds, with and without a `wait`. A client's replies are compared with and without another client's traffic. test/load.py runs the built server under load and at its largest sizes.
