@@ -206,13 +206,14 @@ test "ORDER shows what's left of a sale in the open book, even when the client i
 fn random_line(edit rng: random.Rng, step: Int) -> Text {
   at = Moment.epoch() + 1h * (step / 4 + rng.below(3))
   book = "book-{rng.below(2)}"
-  match rng.below(16) {
+  match rng.below(17) {
     0 => "DROP {book}\nOPEN {book} window={2 + rng.below(2)}h retention=4h lateness=2h"
     1 => "OPEN {book} window=2h retention=4h lateness=2h"
     2 => "TICK {at + 2h}"
-    3..=4 => "FLUSH"
+    3..=4 => "FLUSH\nORDER A-{rng.below(3)}"
     5..=7 => "REFUND {at} A-{rng.below(3)} R-{rng.below(2)} {1 + rng.below(50)}"
     8..=10 => "PURCHASE {at} {rng.below(2)} A-{rng.below(3)} {1 + rng.below(100)}"
+    11 => "OPEN waiting window=2h retention=4h lateness=2h wait=2h"
     else => "VISIT {at} {rng.below(2)} campaign-{rng.below(3)}"
   }
 }
