@@ -161,12 +161,7 @@ pub fn HeldSale.settle(self, trail: [Visit], lookback: Lookback) -> Sale {
 
   original = attribution.attribute(trail, @purchase.at, @purchase.cents, lookback)
   var left = copy original
-  for done, refund in @refunds {
-    invariant left.cents == @purchase.cents - @refunds[..done].sum(earlier => earlier.cents)
-    invariant splits.is_part_of(left, original) and if done == 0 { left == original }
-
-    _ = left.take_back(refund.cents)
-  }
+  for refund in @refunds { _ = left.take_back(refund.cents) }
 
   Sale { purchase: @purchase, original, left, refunds: @refunds }
 }

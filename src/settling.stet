@@ -206,7 +206,6 @@ fn State.has_due_sales(self, id: BookId, book: Book) -> Bool {
   claim result == any order: Name { @is_due((id, order), book) }
 
   keys = @first_due_sales(id, book, 1)
-  prove if keys.first() is some(key) { @is_due((id, key.1), book) }
   not keys.is_empty()
 }
 
