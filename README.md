@@ -127,7 +127,7 @@ The proofs cover the functions in src/state.stet and src/settling.stet that the 
 **Time**
 - A book's time is that of its newest event. An event can't move it more than five minutes ahead of the server's clock, or more than `lateness`.
 - A click or sale counts as old exactly when no event that needs it can still arrive on time, and only old ones are swept from a book that hasn't been dropped. That they're all removed in the end is only tested.
-- A visit removes no other visitor's clicks, and no click within `lateness` of the book's newest event. That it removes older ones only to thin a full trail, and that this changes no share while events arrive within `lateness`, are only tested.
+- A visit removes no other visitor's clicks, and no click within `lateness` of the book's newest event. That it removes older ones only to thin a full trail, that settling thins no trail but that visitor's, and that this changes no share while events arrive within `lateness`, are only tested.
 
 **Keeping clients apart**
 - OPEN and DROP reach only the client's own books. No event or sweep in one book changes another book, or another client's quota. To make room for a client, only its own books are swept.

@@ -260,6 +260,14 @@ fn State.held_sale(self, id: BookId, order: Name) -> HeldSale {
 }
 
 fn State.as_settled(self, id: BookId, book: Book, held: HeldSale) -> Sale {
+  // It's divided among its own buyer's clicks, with the book's own settings.
+  claim result.original == attribution.attribute(
+    @clicks_since(id, held.purchase.visitor, held.purchase.at - book.settings.lookback.window),
+    held.purchase.at,
+    held.purchase.cents,
+    book.settings.lookback,
+  )
+
   claim splits.is_part_of(result.left, result.original)
   claim every share in result.original.shares {
     any visit: Visit {
