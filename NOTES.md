@@ -1,7 +1,8 @@
 # Notes
 
 ## Open questions
-None.
+1. **Should a longer `lateness` let in a purchase whose clicks may be gone?** The ticket for SET says that the new value decides what's late. But what a book has forgotten can't come back, so such a purchase could get the wrong shares (rule 8) or be counted twice (rule 5). The rules win, and it still gets `late`. A book remembers when its forgotten clicks were, and not whose, since that would grow without end. So in a busy book that's older than its window, a SET has to come before an outage outlasts `lateness`, and won't let in the purchases that were already late. Giving up rule 8 for them would.
+2. **Should a book that was saved before SET existed be trusted to have forgotten nothing?** It has no record either way, so it isn't. A purchase that was already late at the upgrade stays late, whatever is set.
 
 ## Rules that must always hold
 1. Under each model, a sale's shares add up to its value, to the cent. A sale that no campaign earned is shown as unclaimed.
@@ -17,6 +18,8 @@ None.
 11. If every visit arrives less than `wait` behind the book's time, a sale's shares are those of all the accepted visits in its window, whatever order they came in.
 12. A sale settles exactly once, and a full refund, before or after that, reverses exactly its original shares.
 13. An accepted event settles every sale that it makes due, however many, before any click, sale or campaign is dropped, forgotten or judged idle. A rejected event settles nothing.
+14. A SET moves no total, and changes no settled sale's shares.
+15. A SET that got `OK` survives a crash.
 
 ## Other rules
 - A sale settles when the book's time reaches the purchase's time plus `wait`, or on arrival if it already has. A visit that arrives after that changes no share. So in a book with no `wait`, send a purchase after the visits that led to it.
@@ -36,6 +39,10 @@ None.
 - Commands and names are case-sensitive, and blank lines after the login are ignored.
 - An event is rejected if it's ahead of the server's clock by more than five minutes, or by more than `lateness`.
 - A visit or refund that's later than `lateness` is still accepted if the visit could yet earn, or the refund's sale is still kept.
+- A longer `lateness` brings back no click or sale that was already too old to keep. Whatever the `lateness`, a new purchase gets `late` if it's dated no later than the end of a forgotten click's window, a forgotten sale, or one of that sale's refunds.
+- Once a book has dropped clicks from a full trail, a longer `lateness` can reach back to them. A visit or purchase that's within `lateness`, but dated inside a run of its visitor's clicks that may have been thinned, then gets `late`.
+- A SET takes effect after the sales that were already due have settled. Its words are checked before it needs an open book.
+- A book's time may be up to five minutes ahead of the server's clock. So after a SET to less than that, a purchase that's dated now may be late until the clock catches up.
 - Once a sale is forgotten, it stays in the totals, and its order's name can be used for a new one.
 - A rejected OPEN leaves the connection with no book open.
 - The server closes the connection after `unknown`, `denied`, `too_long` (over 1,024 bytes), `busy`, `down` and `full`. It also closes it after ten idle minutes, or when a line takes over 30 seconds to arrive. A last line with no newline isn't run, and gets no reply. An event that got `down` may have been saved.
@@ -43,6 +50,6 @@ None.
 - A campaign is idle if its totals are zero under all four models, the book keeps no click on it, and no sale that the book keeps lists it. When a visit names a new campaign in a book that has 10,000, the book forgets all of its idle ones, judged with that visit's own time counted. If none is idle, the visit gets `many_campaigns`.
 - Nothing else makes a book forget a campaign, and nor does a visit that's rejected. A flush doesn't list a forgotten campaign, and a later visit can bring its name back as new.
 - A trail holds 1,000 clicks. When it's full, clicks in the middle of runs are dropped, but never one within `lateness` of the book's newest event, counting the new visit. If no older click can be spared, the visit gets `many_clicks` and changes nothing.
-- A client's books may keep 5,000,000 clicks, sales, shares and refunds between them (`--max-entries`). After that its visits and purchases get `full`, even those that are sent again, until a TICK or a DROP makes room. That room can be used at once.
+- A client's books may keep 5,000,000 clicks, sales, shares and refunds between them (`--max-entries`). After that its visits and purchases get `full`, even those that are sent again, until a TICK, a SET or a DROP makes room. That room can be used at once.
 - A held sale uses as many entries as it would if it settled now, so settling needs no room. A lagging visit is accepted if its client has any room, even if the shares that it adds go past the quota.
 - A client that's out of room also gets `full` for a new refund that would leave some of its sale. A refund of all that's left is accepted, one that's sent again gets its shares, and one that's wrong in another way gets its own reason.
