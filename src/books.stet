@@ -33,9 +33,51 @@ pub type Book {
   pub readonly is_crowded: Bool = false,  // Whether it has ever had no room for a new campaign.
   pub readonly held: Int = 0,             // The sales that haven't settled, less their refunds.
   pub readonly held_shares: Size = 0,     // How many shares those would have if they settled now.
+
+  // A purchase that's dated up to this may need a click or a sale that has been removed.
+  pub readonly forgotten_through: Moment? = none,
+
+  // Every click that was dropped from a full trail is earlier than this.
+  pub readonly thinned_before: Moment? = none,
 }
 
-pub Book is store.Row
+pub Book is store.Row {
+  version = 2
+
+  // The first version kept no record of what it removed, so that may be all that it was allowed to.
+  fn upgrade(take old: BookV1) -> Book {
+    horizon = old.newest.map(newest => newest - old.settings.lateness)
+    Book {
+      client: old.client,
+      name: old.name,
+      settings: old.settings,
+      newest: old.newest,
+      sold: old.sold,
+      refunded: old.refunded,
+      unclaimed: old.unclaimed,
+      is_crowded: old.is_crowded,
+      held: old.held,
+      held_shares: old.held_shares,
+      forgotten_through: horizon.map(at => at - 1us),
+      thinned_before: horizon,
+    }
+  }
+}
+
+data BookV1 {
+  client: Text,
+  name: Name,
+  settings: Settings,
+  newest: Moment? = none,
+  sold: Int = 0,
+  refunded: Int = 0,
+  unclaimed: Int = 0,
+  is_crowded: Bool = false,
+  held: Int = 0,
+  held_shares: Size = 0,
+}
+
+pub BookV1 is store.Row
 
 pub fn Book.new(client: Str, name: Name, settings: Settings) -> Book {
   Book { client, name, settings }
@@ -138,6 +180,28 @@ pub fn Book.due_through(self) -> Moment? {
   newest = try @newest
   end = newest - @settings.wait  // This stops at the earliest Moment.
   if newest - end == @settings.wait { end } else { none }
+}
+
+// ## What has been removed
+// Only what's late is ever removed, so this matters once a book's lateness has been raised.
+
+pub fn Book.forget_through(edit self, at: Moment) {
+  @forgotten_through = max(at, @forgotten_through else at)
+}
+
+pub fn Book.has_forgotten(self, at: Moment) -> Bool {
+  @forgotten_through is some(end) and at <= end
+}
+
+pub fn Book.mark_thinned(edit self) {
+  horizon = @horizon() else panic("a book with a full trail has had a visit")
+  @thinned_before = max(horizon, @thinned_before else horizon)
+}
+
+pub fn Book.has_thinned(self, at: Moment) -> Bool { @thinned_before is some(end) and at < end }
+
+pub spec fn Book.without_marks(self) -> Book {
+  Book { ..self, forgotten_through: none, thinned_before: none }
 }
 
 // ## Totals

@@ -12,3 +12,13 @@ test "a sale that would overflow the total is rejected" {
   book.add_sale(splits.divide(5, []))
   expect book.sold == Int.max_value()
 }
+
+test "a book that was saved with no record of what it removed may have removed all that's late" {
+  horizon = Moment.epoch() + 9h
+  empty = BookV1 { client: "acme", name: "shop", settings: Settings { ..settings, lateness: 1h } }
+  expect Book.upgrade(empty) == Book("acme", "shop", empty.settings)
+
+  book = Book.upgrade(BookV1 { ..empty, newest: horizon + 1h })
+  expect book.has_forgotten(horizon - 1us) and not book.has_forgotten(horizon)
+  expect book.has_thinned(horizon - 1us) and not book.has_thinned(horizon)
+}

@@ -357,6 +357,7 @@ fn State.thin_overfull_trail(edit self, id: BookId, book: Book, buyer: Visitor) 
   claim @follows(old self, id)
   claim identical(self, State {
     ..old self,
+    books: @books,
     clicks: @clicks,
     entries_by_client: @entries_by_client,
   })

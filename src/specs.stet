@@ -78,6 +78,11 @@ spec fn State.is_up_to_date(self, id: BookId, book: Book) -> Bool {
     and (saved.client, saved.settings, saved.newest) == (book.client, book.settings, book.newest)
 }
 
+// The book is as it was, apart from its record of what has been removed.
+spec fn State.has_same_book(self, was: State, id: BookId) -> Bool {
+  @books.row(id)?.without_marks() == was.books.row(id)?.without_marks()
+}
+
 // Every sale whose wait is over has settled.
 pub spec fn State.is_settled(self, id: BookId) -> Bool {
   @books.row(id) is none or every order: Name {

@@ -320,9 +320,9 @@ pub fn State.record_visit(edit self, id: BookId, visitor: Visitor, visit: Visit,
   spare = @clicks_to_thin(id, book, visitor)
   new_shares = @shares_added_by(id, book, visitor, visit)
 
-  @thin_trail(id, book.client, visitor, spare)
   book.count_held_shares(new_shares)
   @books.put(id, book)
+  @thin_trail(id, book.client, visitor, spare)
   prove if (old self).lists_needed_campaigns(id) { @lists_needed_campaigns(id) }
   prove every campaign in forgotten { @is_dated_idle(id, book, campaign) }
   @forget_campaigns(id, forgotten)
@@ -371,12 +371,15 @@ fn State.thin_trail(edit self, id: BookId, client: Str, visitor: Visitor, spare:
   claim @differs_only_in(old self, id)
   claim identical(self, State {
     ..old self,
+    books: @books,
     clicks: @clicks,
     entries_by_client: @entries_by_client,
   })
 
   claim @has_dropped(old self, id, client, visitor, spare)
 
+  if spare.is_empty() { return }
+  _ = @books.update(id, book => book.mark_thinned())
   for click in spare {
     @remove_click(client, (id, visitor, click.at, click.campaign))
   }
@@ -928,7 +931,7 @@ pub fn State.books_to_sweep(self) -> List<BookId> {
 // only once their book has been dropped.
 pub fn State.remove_old_rows(edit self, id: BookId, limit: Size) {
   claim @follows(old self, id)
-  claim identical(@books, old @books) and identical(@totals, old @totals)
+  claim @has_same_book(old self, id) and identical(@totals, old @totals)
 
   // A sale that's due may still need an old click.
   claim if not (old self).is_settled(id) { identical(self, old self) }
@@ -943,6 +946,10 @@ pub fn State.remove_old_rows(edit self, id: BookId, limit: Size) {
   if @is_settling(id) { return }
   client = @client_of(id) else return
   (clicks, sales) = @old_rows(id, limit)
+  if clicks.max_by(key => key.2) is some((_, _, at, _)) {
+    _ = @books.update(id, book => book.forget_through(book.window_end(at)))
+  }
+
   for key in clicks { @remove_click(client, key) }
   for key in sales { @remove_sale(client, key) }
   if @books.has(id) { return }
@@ -957,8 +964,10 @@ fn State.remove_click(edit self, client: Str, key: ClickKey) {
   @count_entries(client, -1)
 }
 
+// Its refunds' dates count too, or one could be sent again and taken from a new sale of this name.
 fn State.remove_sale(edit self, client: Str, key: SaleKey) {
-  entries = @sales.read(key, sale => sale.entries()) else return
+  (entries, last_date) = @sales.read(key, sale => (sale.entries(), sale.last_date())) else return
+  _ = @books.update(key.0, book => book.forget_through(last_date))
   @sales.remove(key)
   @count_entries(client, -entries)
 }

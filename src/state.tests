@@ -135,6 +135,34 @@ test "a sale that's waiting to be removed counts as gone" {
   expect state.record_purchase(id, "A-1", purchase, now).split?.unclaimed() == 5
 }
 
+test "a book records the end of the last click's window that it has removed" {
+  var state = state_with_sale()
+  visit_at(edit state, 10m)
+  visit_at(edit state, 30m)
+  visit_at(edit state, 90m)
+  expect state.book(id).forgotten_through is none
+  state.remove_old_rows(id, 10)
+  expect state.book(id).forgotten_through == Moment.epoch() + 70m
+}
+
+test "a book records a removed sale's last refund, whether the sale is swept or replaced" {
+  var state = state_with_sale()
+  now = Moment.epoch() + 3h
+  for elapsed in [100m, 80m] {
+    refund = Refund { at: Moment.epoch() + elapsed, name: "R-{elapsed}", cents: 1 }
+    _ = state.record_refund(id, "A-1", refund, now, max_entries)
+  }
+
+  state.record_tick(id, now, now)
+  if each(false, true) {
+    state.remove_old_rows(id, 10)
+  } else {
+    _ = state.record_purchase(id, "A-1", Purchase { at: now, visitor: Visitor(8), cents: 5 }, now)
+  }
+
+  expect state.book(id).forgotten_through == Moment.epoch() + 100m
+}
+
 test "each client has its own quota of books" {
   var state = state_with_sale()
   settings = state.book(id).settings
@@ -185,6 +213,7 @@ test "sales that settle a few at a time, between sweeps, leave the same rows as 
   expect state.campaign_totals(id) == at_once.campaign_totals(id)
   expect state.sales.all().to_list() == at_once.sales.all().to_list()
   expect state.clicks.all().keys() == at_once.clicks.all().keys()
+  expect state.book(id) == at_once.book(id) and state.book(id).thinned_before == at + 1h
   expect state.entries("acme") == state.rows_of("acme")
 }
 
