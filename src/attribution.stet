@@ -152,7 +152,7 @@ fn collapse(clicks: [Visit], gap: Duration) -> List<Visit> {
 pub fn spare_clicks(trail: [Visit], lookback: Lookback) -> List<Visit> {
   claim every click in result { trail.has(click) }
 
-  gap = min(lookback.repeat_gap, lookback.window)
+  gap = lookback.widest_gap()
   var spare = List<Visit>(), last_kept = 0
   for i in 1..trail.size {
     kept = trail[last_kept]

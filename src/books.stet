@@ -15,12 +15,18 @@ pub data Lookback {
   half_life: HalfLife,  // Under the recency model, a visit's weight halves in this time.
 }
 
+// Thinning a run of clicks leaves no gap in it that's wider than this.
+pub fn Lookback.widest_gap(self) -> Duration { min(@repeat_gap, @window) }
+
 pub data Settings {
   lookback: Lookback,
   retention: Period,  // How long after a purchase it can be refunded.
   lateness: Period,   // How far an event can be behind the newest one, and still be sure to count.
   wait: Period = 0s,  // How long a sale is held, so that the clicks that led to it can arrive.
 } where wait <= lateness
+
+// The settings that never change, which are all but the lateness.
+pub fn Settings.fixed(self) -> (Lookback, Period, Period) { (@lookback, @retention, @wait) }
 
 pub type Book {
   pub readonly client: Text,
@@ -81,6 +87,11 @@ pub BookV1 is store.Row
 
 pub fn Book.new(client: Str, name: Name, settings: Settings) -> Book {
   Book { client, name, settings }
+}
+
+pub fn Book.set_lateness(edit self, lateness: Period) {
+  if lateness < @settings.wait { fail Rejection.bad_setting }
+  @settings = Settings { ..@settings, lateness }
 }
 
 pub fn Book.mark_crowded(edit self) { @is_crowded = true }

@@ -2,7 +2,8 @@ import random
 import ./attribution { Visit }
 import ./quotas
 import ./sales { Receipt }
-import ./values { Name }
+import ./sweeper
+import ./values { Name, Period }
 
 const now: Moment = Moment.from_seconds(1_580_428_800)  // This is @31T00.
 
@@ -543,4 +544,117 @@ test "a visit settles its visitor's sales before it thins their trail" {
 
   regular.stream.max_entries = 50
   expect regular.stream.send("VISIT {start} 8 video") == "OK"
+}
+
+// ## Changing the lateness
+
+fn Stream.set(edit self, lateness: Period) {
+  while not @state.set_lateness(@id, lateness) { sweeper.sweep_book(edit @state, @id) }
+}
+
+// The other sales are older, so with them A-1 is still waiting to be swept when the SET comes.
+test "a longer lateness doesn't bring back a sale, or count it again" {
+  var stream = Stream(uneven_settings)
+  for i in 0..each(0, 10) { stream.accept(["PURCHASE {start - 1m} 7 B-{i} 1"]) }
+  stream.accept(["PURCHASE {start} 7 A-1 900", "TICK {start + 7h + 1us}"])
+  before = stream.flush()
+  stream.set(100h)
+  expect stream.send("PURCHASE {start} 7 A-1 900").starts_with("ERR late ")
+  expect stream.send("REFUND {start} A-1 R-1 900").starts_with("ERR no_sale ")
+  expect stream.flush() == before
+  stream.accept(["PURCHASE {start + 1us} 7 A-2 5"])
+}
+
+test "a forgotten refund can't be taken from a new sale of the same name" {
+  var stream = Stream(uneven_settings)
+  refund = "REFUND {start + 1h} A-1 R-1 100"
+  stream.accept(["PURCHASE {start} 7 A-1 900", refund, "TICK {now}"])
+  stream.set(200h)
+  expect stream.send("PURCHASE {start + 1h} 8 A-1 500").starts_with("ERR late ")
+  stream.accept(["PURCHASE {start + 1h + 1us} 8 A-1 500"])
+  expect stream.send(refund).starts_with("ERR early ")
+}
+
+test "a longer lateness lets in a purchase once its window is past every forgotten click" {
+  var stream = Stream(uneven_settings)
+  for i in 0..each(0, 10) { stream.accept(["VISIT {start - 1m} {10 + i} banner"]) }
+  stream.accept(["VISIT {start} 7 search", "VISIT {start + 1us} 7 email"])
+  if each(false, true) {
+    stream.accept(["TICK {start + 5h + 1us}"])
+  } else {
+    stream.accept(["TICK {start + 3h + 1us}"])
+    stream.set(0s)
+  }
+
+  stream.set(100h)
+  expect stream.send("PURCHASE {start + 3h} 7 A-1 900").starts_with("ERR late ")
+  expect stream.send("PURCHASE {start + 3h + 1us} 7 A-1 900")
+    == "CAMPAIGN email first=900 last=900 equal=900 recency=900\nUNCLAIMED 0\nOK sale A-1 900"
+}
+
+test "a campaign that's idle stays idle under a longer lateness, until it's visited" {
+  var stream = Stream(uneven_settings)
+  for i in 0..10_000 { stream.accept(["VISIT {start} {i} junk-{i}"]) }
+  if each(false, true) {
+    expect stream.send("VISIT {start} 7 spring").starts_with("ERR many_campaigns ")
+  }
+
+  stream.accept(["TICK {start + 6h}"])
+  stream.set(50h)
+  stream.set(100h)
+  stream.accept(["VISIT {start - 10h} 7 junk-0", "VISIT {start} 7 spring"])
+  expect stream.state.campaign_totals(stream.id).map(total => total.campaign)
+    == ["junk-0", "spring"]
+}
+
+// Thinning leaves search's clicks half an hour apart, up to ten minutes before `start`.
+test "a longer lateness lets in no event among its own visitor's dropped clicks" {
+  var regular = Regular("window=2d half_life=1h lateness=10m", 1m, room: 0)
+  regular.click(start, "email")
+  regular.stream.set(100h)
+  at = start - 100m
+  for line in ["VISIT {at} 7 video", "PURCHASE {at} 7 A-1 5"] {
+    expect regular.stream.send(line).starts_with("ERR late ")
+  }
+
+  regular.stream.accept(["VISIT {at + 1m} 8 search", "VISIT {at} 8 video", "PURCHASE {at} 8 A-1 5"])
+  regular.click(start - 1_000m, "video")
+  regular.click(start - 10m, "video")
+  for purchased_at in [start - 1_000m, start - 10m, start] { regular.buy(purchased_at) }
+}
+
+// With the shorter window, the start of the run is forgotten as well as thinned.
+test "however the lateness changes, sales follow the visits that got OK on time" (seed: u64) {
+  var rng = random.new(seed), newest = start, lateness = 10
+  window = each(995m, 720h)
+  var regular = Regular("window={window} half_life=1h lateness=10m", 1m, room: 0)
+  for _ in 0..30 {
+    if rng.below(4) == 0 {
+      lateness = [0, 10, 100, 1_100][rng.below(4)]
+      regular.stream.set(1m * lateness)
+    }
+
+    at = newest + 1m * if rng.below(3) == 0 { rng.below(20) } else { -rng.below(lateness + 1) }
+    click = Visit { at, campaign: campaigns[rng.below(3)] }
+    if regular.stream.send("VISIT {at} 7 {click.campaign}") == "OK" {
+      regular.clicks.add(click)
+      newest = max(newest, at)
+    }
+
+    regular.buy(newest)
+    purchased_at = newest - 1m * rng.below(lateness + 1)
+    var trial = copy regular.stream
+    if not trial.send("PURCHASE {purchased_at} 7 trial 5").starts_with("ERR late ") {
+      regular.buy(purchased_at)
+    }
+  }
+}
+
+// The click at the start of the run is forgotten, and the one after the dropped click isn't.
+test "a dropped click is allowed for when the one before it has been forgotten" {
+  var regular = Regular("window=1000m lateness=0s", 1m, room: 0)
+  regular.click(start, "email")
+  regular.stream.accept(["TICK {start + 2m}"])
+  regular.stream.set(100h)
+  expect regular.stream.send("VISIT {start - 990m} 7 video").starts_with("ERR late ")
 }

@@ -1,5 +1,5 @@
 // The stored data, and the rules that every change to it has to follow.
-part privacy, settling, specs
+part lateness, privacy, settling, specs
 
 import server/saved_state
 import server/store
@@ -9,7 +9,7 @@ import ./quotas
 import ./rejection { Rejection }
 import ./sales { Balance, HeldSale, Purchase, Receipt, Refund, Sale }
 import ./splits { Credit, Model, Share }
-import ./values { Name, Visitor }
+import ./values { Name, Period, Visitor }
 
 data BookIndexes { name: store.Index<(Text, Text)> }
 
@@ -146,8 +146,7 @@ pub State is saved_state.Stored {
 
     sales_are_kept = after.sales.all_changes(before.sales, ((id, _), old_sale, new_sale) => {
       sale = old_sale else return true
-      book = after.books.get(id) else return true
-      if not book.keeps_sale(sale.purchase.at) { return true }
+      if not after.must_keep_sale(before, id, sale.purchase.at) { return true }
       new_sale is some(kept) and kept.purchase == sale.purchase and kept.original == sale.original
     })
 
@@ -158,7 +157,8 @@ pub State is saved_state.Stored {
     held_sales_are_kept = after.held.all_changes(before.held, (key, old_held, new_held) => {
       purchase = old_held?.purchase else return true
       book = after.books.get(key.0) else return true
-      if new_held?.purchase == purchase or not book.keeps_sale(purchase.at) { return true }
+      if new_held?.purchase == purchase { return true }
+      if not after.must_keep_sale(before, key.0, purchase.at) { return true }
       not book.holds_sale(purchase.at) and after.sales.get(key)?.purchase == purchase
     })
 
@@ -170,11 +170,14 @@ pub State is saved_state.Stored {
     books_are_fixed = after.books.all_changes(before.books, (id, old_book, new_book) => {
       book = new_book else return true
       was = old_book else return before.books_created < Int(id) <= after.books_created
-      (book.client, book.name, book.settings) == (was.client, was.name, was.settings)
+      (book.client, book.name, book.settings.fixed())
+        == (was.client, was.name, was.settings.fixed())
     })
 
-    kept_books_are_fixed =
-      tx.keeps_rule("a book has a new id, and keeps its client, name and settings", books_are_fixed)
+    kept_books_are_fixed = tx.keeps_rule(
+      "a book has a new id, and keeps its client, name and fixed settings",
+      books_are_fixed,
+    )
     proved require kept_books_are_fixed
 
     kept_ids_spent =
@@ -183,10 +186,17 @@ pub State is saved_state.Stored {
   }
 }
 
+// A change may sweep a book and then raise its lateness, so this goes by the lateness that it had.
+fn State.must_keep_sale(self, before: State, id: BookId, at: Moment) -> Bool {
+  book = @books.get(id) else return false
+  newest = book.newest else return true
+  settings = before.books.get(id)?.settings else book.settings
+  at >= newest - settings.lateness - settings.retention
+}
+
 // ## Books
 
-// Finds a client's book, or creates it if it's new and has settings. A book's settings never
-// change.
+// Finds a client's book, or creates it if it's new and has settings.
 pub fn State.open_book(edit self, client: Str, name: Name, settings: Settings?) -> BookId {
   // A client only ever gets a book of its own, and no book that was there is changed.
   claim if succeeds {
@@ -316,6 +326,7 @@ pub fn State.record_visit(edit self, id: BookId, visitor: Visitor, visit: Visit,
 
   key: ClickKey = (id, visitor, visit.at, visit.campaign)
   if @clicks.has(key) { return }
+  if @is_among_thinned(id, book, visitor, visit.at) { fail Rejection.late }
   forgotten = @campaigns_to_forget(id, book, visit.campaign)
   spare = @clicks_to_thin(id, book, visitor)
   new_shares = @shares_added_by(id, book, visitor, visit)
@@ -490,6 +501,12 @@ pub fn State.record_purchase(
 
   // Part of a late purchase's trail may be gone, so it would be divided wrongly.
   if book.is_late(purchase.at) { fail Rejection.late }
+
+  // A longer lateness doesn't bring that back, or a sale that this may be a repeat of.
+  if book.has_forgotten(purchase.at) or @is_among_thinned(id, book, purchase.visitor, purchase.at) {
+    fail Rejection.late
+  }
+
   book.advance(purchase.at, now)
   if book.holds_sale(purchase.at) {
     @hold_sale(id, book, order, purchase)
@@ -921,10 +938,12 @@ fn extend(edit ends: Map<Name, Moment>, campaign: Name, end: Moment) {
 // ## Removing old rows
 
 pub fn State.books_to_sweep(self) -> List<BookId> {
-  @dropped.all().keys() + @books.all().keys().filter(id => {
-    (clicks, sales) = @old_rows(id, 1)
-    clicks.size + sales.size > 0 or @is_settling(id)
-  })
+  @dropped.all().keys() + @books.all().keys().filter(id => @has_old_rows(id) or @is_settling(id))
+}
+
+fn State.has_old_rows(self, id: BookId) -> Bool {
+  (clicks, sales) = @old_rows(id, 1)
+  clicks.size + sales.size > 0
 }
 
 // Removes up to `limit` of a book's old clicks, and as many of its old sales. Held sales go

@@ -76,7 +76,7 @@ test "a refund can't be taken from a campaign that earned nothing" {
   })
 }
 
-test "a book can't change hands or settings, and an id isn't used twice" {
+test "a book can't change hands or fixed settings, and an id isn't used twice" {
   var before = state_with_sale()
   settings = before.book(id).settings
   (empty, dropped) =
@@ -86,6 +86,7 @@ test "a book can't change hands or settings, and an id isn't used twice" {
     (empty, Book("bolt", "empty", settings)),
     (empty, Book("acme", "other", settings)),
     (empty, Book("acme", "empty", Settings { ..settings, retention: 1h })),
+    (empty, Book("acme", "empty", Settings { ..settings, lateness: 1h, wait: 1h })),
     (dropped, Book("bolt", "dropped", settings)),
   )
   expect not is_allowed_from(before, state => state.books.put(key, book))
@@ -108,6 +109,8 @@ test "a sale can't be removed while it can be refunded" {
   was_allowed = is_allowed(state => {
     visit_at(edit state, elapsed)
     state.sales.remove((id, "A-1"))
+    state.remove_old_rows(id, 10)
+    expect state.set_lateness(id, each(0s, 1h))
   })
 
   expect was_allowed == (elapsed > 2h)

@@ -3,7 +3,7 @@
 import tasks
 import server/rules
 import ./books { BookId }
-import ./state { database, settled_entries_per_change }
+import ./state { State, database, settled_entries_per_change }
 
 const rows_per_change = 2_000
 
@@ -24,13 +24,17 @@ fn sweep() {
   }
 }
 
-// Settles one change's worth of due sales in each of the books, and removes as many old rows.
 pub fn sweep_once(due: [BookId]) {
   for id in due {
     database.change(rules.no_caller(), (state, tx) => {
       tx.allow_when_full()
-      _ = state.settle_due_sales(id, settled_entries_per_change)
-      state.remove_old_rows(id, rows_per_change)
+      sweep_book(edit state, id)
     })
   }
+}
+
+// Settles one change's worth of due sales, and removes as many old rows.
+pub fn sweep_book(edit state: State, id: BookId) {
+  _ = state.settle_due_sales(id, settled_entries_per_change)
+  state.remove_old_rows(id, rows_per_change)
 }
