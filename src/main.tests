@@ -614,6 +614,110 @@ test "a held sale uses the entries that its shares will, and settles when its cl
   })
 }
 
+// ## Changing the lateness
+
+fn shop_line(lateness: Str) -> Text {
+  "OK book shop window=30d repeat_gap=30m half_life=7d retention=90d lateness={lateness}"
+}
+
+test "a book goes by the lateness that was last set, on every connection and after a restart" {
+  totals = """
+    {email_left}
+    {search_left}
+    UNCLAIMED 1499
+    OK sold=11499 refunded=2500 net=8999
+    """
+  with_server(() => {
+    log_in("before")
+    expect send("before", "SET lateness=7d").starts_with("ERR no_book ")
+    expect send("before", "OPEN shop window=30d") == shop_line("1d")
+    expect send("before", "{early_visit}\n{lagging_visit}\nTICK 2026-03-11T10:00:00Z")
+      == "OK\nOK\nOK"
+    expect send("before", held_purchase).starts_with("ERR late ")
+    expect send("before", "SET lateness=7d") == shop_line("7d")
+    expect send("before", held_purchase) == "{original_shares}\nOK sale A-1 10000"
+
+    power_loss()
+    start([])
+    log_in("first")
+    expect send("first", "OPEN shop window=30d").starts_with("ERR conflict ")
+    expect send("first", "OPEN shop window=30d lateness=7d") == shop_line("7d")
+    expect send("first", "OPEN shop") == shop_line("7d")
+    expect send("first", "PURCHASE 2026-03-04T10:00:00Z 8 A-2 999")
+      == "UNCLAIMED 999\nOK sale A-2 999"
+    expect send("first", "PURCHASE 2026-03-04T09:59:59Z 8 A-3 500").starts_with("ERR late ")
+
+    log_in("second")
+    expect send("second", "OPEN shop\nSET lateness=1h") == "{shop_line("7d")}\n{shop_line("1h")}"
+    expect send("first", "PURCHASE 2026-03-11T08:59:59Z 8 A-3 500").starts_with("ERR late ")
+    expect send("first", "PURCHASE 2026-03-11T09:00:00Z 8 A-3 500")
+      == "UNCLAIMED 500\nOK sale A-3 500"
+    expect send("first", "REFUND 2026-03-11T10:00:00Z A-1 R-1 2500") == """
+      CAMPAIGN search first=2500 last=0 equal=1250 recency=833
+      CAMPAIGN email first=0 last=2500 equal=1250 recency=1667
+      UNCLAIMED 0
+      OK refund A-1 R-1 2500
+      """
+    expect send("first", "FLUSH") == totals
+
+    for line in ["SET", "SET lateness=1d lateness=2d"] {
+      expect send("first", line).starts_with("ERR args ")
+    }
+
+    for word in ["window=7d", "lateness=3651d", "lateness=soon"] {
+      expect send("first", "SET {word}").starts_with("ERR bad_setting ")
+    }
+
+    expect send("first", "FLUSH") == totals
+    expect send("first", "OPEN shop") == shop_line("1h")
+    expect send("first", "SET lateness=1h") == shop_line("1h")
+    expect send("first", "DROP shop\nSET lateness=1h").starts_with("OK\nERR no_book ")
+  })
+}
+
+test "a SET can't go below the wait, doesn't end it, and loses no sale that's due" {
+  purchases = List.filled_by(5_000, i => "PURCHASE {march_8("10:00")} {i + 1} o{i + 1} 100")
+  order = "OK order o999 sold=100 refunded=0 net=100"
+  between = each("", "SET lateness=1h\n", "SET lateness=7d\n")
+  with_server(() => {
+    open_waiting("analyst", "rush")
+    for chunk in purchases.chunks(1_000) {
+      expect send("analyst", chunk.join("\n")).count(" held") == 1_000
+    }
+
+    expect send("analyst", "SET lateness=59m").starts_with("ERR bad_setting ")
+    expect send("analyst", "SET lateness=1h").ends_with(" lateness=1h wait=1h")
+    expect send("analyst", "ORDER o999") == "{order} held"
+    expect send("analyst", "TICK {march_8("11:00")}\n{between}ORDER o999")
+      .ends_with("\nUNCLAIMED 100\n{order}")
+  })
+}
+
+test "a longer lateness keeps a sale for longer" {
+  with_server(() => {
+    log_in("analyst")
+    expect send("analyst", "OPEN brief window=1d retention=2d\nPURCHASE {march} 7 A-1 500")
+      .ends_with("OK sale A-1 500")
+    expect send("analyst", "SET lateness=10d").ends_with(" lateness=10d")
+    expect send("analyst", "TICK 2026-03-13T00:00:00Z\nORDER A-1")
+      == "OK\nUNCLAIMED 500\nOK order A-1 sold=500 refunded=0 net=500"
+    expect send("analyst", "TICK 2026-03-13T00:00:01Z\nORDER A-1").starts_with("OK\nERR no_sale ")
+  })
+}
+
+test "a full client can shorten a lateness, and use the room at once" {
+  with_quota(2, () => {
+    log_in("before")
+    expect send("before", "OPEN past window=1d lateness=200d").starts_with("OK ")
+    expect send("before", "VISIT 2026-01-01T00:00:00Z 1 search\nVISIT {march} 2 search") == "OK\nOK"
+    expect send("before", "VISIT {march} 3 search").starts_with("ERR full ")
+
+    log_in("after")
+    expect send("after", "OPEN past\nSET lateness=1d\nVISIT {march} 3 search")
+      .ends_with(" lateness=1d\nOK")
+  })
+}
+
 // ## Races and faults
 
 test "when analysts send one purchase at once, it's counted once" {

@@ -9,6 +9,7 @@ import ./values { Name, Payment, Period, Visitor }
 pub type Request =
   | login(token: Text)
   | open(book: Name, settings: Settings?)
+  | set(lateness: Period)
   | drop(book: Name)
   | event(Event)
   | flush
@@ -27,6 +28,10 @@ pub fn parse(line: [u8]) -> Request {
     ["LOGIN", token] => :login(token)
     ["OPEN", book] => :open(parse_name(book), none)
     ["OPEN", book, ..] => :open(parse_name(book), parse_settings(words[2..]))
+    ["SET", word] => {
+      some((:lateness, length)) = parse_setting(word) else fail Rejection.bad_setting
+      :set(length)
+    }
     ["DROP", book] => :drop(parse_name(book))
     ["VISIT", at, visitor, campaign] => {
       visit = Visit { at: parse_time(at), campaign: parse_name(campaign) }
@@ -49,7 +54,7 @@ pub fn parse(line: [u8]) -> Request {
     ["FLUSH"] => :flush
     ["ORDER", order] => :order(parse_name(order))
     ["LOGIN", ..] => fail Rejection.denied
-    ["OPEN" | "DROP" | "VISIT" | "PURCHASE" | "REFUND" | "TICK" | "FLUSH" | "ORDER", ..] =>
+    ["OPEN" | "SET" | "DROP" | "VISIT" | "PURCHASE" | "REFUND" | "TICK" | "FLUSH" | "ORDER", ..] =>
       fail Rejection.args
     else => fail Rejection.unknown
   }

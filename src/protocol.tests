@@ -52,6 +52,9 @@ test "an event with a bad word is told which" {
 expect parse("OPEN") fails :args
 expect parse("OPEN café") fails :bad_name
 expect parse("OPEN {"x".repeat(129)}") fails :bad_name
+expect parse("SET lateness=0s") == :set(0s)
+expect parse("SET lateness=3650d") == :set(87_600h)
+expect parse("SET {each("lateness", "lateness=", "lateness=-1s", "wait=1h")}") fails :bad_setting
 expect parse("ORDER") fails :args
 expect parse("ORDER A-1 A-2") fails :args
 expect parse("ORDER café") fails :bad_name

@@ -5,13 +5,14 @@ import server/auth_throttle
 import server/config
 import server/listener
 import server/rules
-import ./books { BookId }
+import ./books { Book, BookId }
 import ./events
 import ./protocol { Event }
 import ./rejection { Rejection }
 import ./replies
 import ./state { State, database }
 import ./sweeper
+import ./values { Period }
 
 const max_line_size = 1_024
 const max_batch_size = 500
@@ -87,6 +88,10 @@ fn respond(edit connection: listener.Connection, edit session: Session, line: [u
       session.book = id
       connection.send(replies.opened(book))
     }
+    :set(lateness) => {
+      id = session.book else fail Rejection.no_book
+      connection.send(replies.opened(save_lateness(id, lateness)))
+    }
     :drop(name) => {
       database.change(rules.no_caller(), (state, tx) => {
         tx.allow_when_full()
@@ -110,6 +115,19 @@ fn respond(edit connection: listener.Connection, edit session: Session, line: [u
       id = session.book else fail Rejection.no_book
       connection.send(replies.looked_up(order, settled_state(id).balance(id, order)))
     }
+  }
+}
+
+// One change both sweeps and sets, so that a busy stream can't keep making old rows in between.
+fn save_lateness(id: BookId, lateness: Period) -> Book {
+  loop {
+    (is_set, book) = database.change(rules.no_caller(), (state, tx) => {
+      tx.allow_when_full()
+      sweeper.sweep_book(edit state, id)
+      (state.set_lateness(id, lateness), state.book(id))
+    })
+
+    if is_set { return book }
   }
 }
 
