@@ -206,7 +206,7 @@ test "ORDER shows what's left of a sale in the open book, even when the client i
 fn random_line(edit rng: random.Rng, step: Int) -> Text {
   at = Moment.epoch() + 1h * (step / 4 + rng.below(3))
   book = "book-{rng.below(2)}"
-  match rng.below(17) {
+  match rng.below(18) {
     0 => "DROP {book}\nOPEN {book} window={2 + rng.below(2)}h retention=4h lateness=2h"
     1 => "OPEN {book} window=2h retention=4h lateness=2h"
     2 => "TICK {at + 2h}"
@@ -214,6 +214,7 @@ fn random_line(edit rng: random.Rng, step: Int) -> Text {
     5..=7 => "REFUND {at} A-{rng.below(3)} R-{rng.below(2)} {1 + rng.below(50)}"
     8..=10 => "PURCHASE {at} {rng.below(2)} A-{rng.below(3)} {1 + rng.below(100)}"
     11 => "OPEN waiting window=2h retention=4h lateness=2h wait=2h"
+    12 => "SET lateness={rng.below(9)}h"
     else => "VISIT {at} {rng.below(2)} campaign-{rng.below(3)}"
   }
 }
@@ -815,7 +816,7 @@ test "no kind of write is confirmed until it's on disk, and then it survives by 
 }
 
 test "a repeat on another connection isn't confirmed before the original is on disk" {
-  line = each(visit, purchase, "OPEN other window=1d")
+  line = each(visit, purchase, "OPEN other window=1d", "SET lateness=7d")
   with_server(() => {
     open_shop("first")
     open_shop("second")
@@ -897,5 +898,39 @@ test "a book that's dropped or still settling gives up its room to another at on
     expect send("after", "{make_room}\nOPEN other window=1d\n{visit}").ends_with("\nOK")
     wait(10s)
     expect ["held", "held_by_buyer", "sales", "dropped"].all(name => stored_rows(name).is_empty())
+  })
+}
+
+test "however SETs race with a purchase that's sent again, it's counted once" {
+  requests = [
+    "SET lateness=0s",
+    "SET lateness=3650d\n{purchase}",
+    "TICK 2020-06-01T00:00:00Z\n{purchase}",
+  ]
+  with_server(() => {
+    for i in 0..3 { open_shop("analyst-{i}") }
+    expect send("analyst-0", "{visit}\n{purchase}").ends_with("OK sale A-1 900")
+    answers = simulate(only: [], () => tasks.map_index(3, i => send("analyst-{i}", requests[i])))
+    expect answers[0] == shop_line("0d") and answers[1].starts_with(shop_line("3650d"))
+    expect answers[1..].all(answer => answer.ends_with(" repeat") or answer.contains("ERR late "))
+    expect send("analyst-0", "FLUSH") == "{search_earns(900)}\nOK sold=900 refunded=0 net=900"
+  })
+}
+
+// The tick leaves some of the sales for the SET to remove, and A-1 is the last of them.
+test "whatever fails, a confirmed SET is kept, and a sale that it follows is counted once" {
+  earlier = List.filled_by(5, i => "PURCHASE 2020-01-02T11:00:00Z 8 B-{i} 20").join("\n")
+  lines = "TICK 2021-01-01T00:00:00Z\nSET lateness=3650d"
+  with_server(() => {
+    open_shop("before")
+    expect send("before", "{earlier}\n{purchase}").ends_with("OK sale A-1 900")
+    first_try = simulate(() => send("before", lines))
+
+    log_in("after")
+    opened = send("after", "OPEN shop")
+    expect opened == shop_line("3650d")
+      or (opened == shop_line("1d") and not first_try.contains("OK book "))
+    expect send("after", "{lines}\n{purchase}").starts_with("OK\n{shop_line("3650d")}\nERR late ")
+    expect send("after", "FLUSH") == "UNCLAIMED 1000\nOK sold=1000 refunded=0 net=1000"
   })
 }

@@ -7,6 +7,7 @@ import ./events
 import ./protocol
 import ./replies
 import ./state { State }
+import ./sweeper
 
 type Length = Int where 0 <= it <= 6
 
@@ -25,6 +26,7 @@ data Sale {
   shares: Shares,
   refunds: List<Refund> = [],
   is_held: Bool = true,
+  is_kept: Bool = true,
 }
 
 data Model {
@@ -38,7 +40,9 @@ data Model {
   max_entries: Size = 100_000,
   newest: Int = 0,
   campaigns: List<Text> = [],
-  clicks: List<Click> = [],
+  clicks: List<Click> = [],  // Sales are divided among all of these, kept or not.
+  kept_clicks: List<Click> = [],
+  forgotten_clicks: List<Click> = [],
   sales: List<Sale> = [],
 }
 
@@ -98,20 +102,36 @@ fn Model.advance(edit self, at: Int) {
       @sales[i].add_refund(refund.at, refund.name, refund.shares.cents)
     }
   }
+
+  @forget()
+}
+
+fn Model.forget(edit self) {
+  horizon = @newest - @lateness
+  @forgotten_clicks += @kept_clicks.filter(click => click.at + @window < horizon)
+  @kept_clicks = @kept_clicks.filter(click => click.at + @window >= horizon)
+  for i in 0..@sales.size {
+    if @sales[i].at + @retention < horizon { @sales[i].is_kept = false }
+  }
+}
+
+fn Model.is_late(self, at: Int) -> Bool {
+  @newest - at > @lateness
+    or @forgotten_clicks.any(click => at <= click.at + @window)
+    or @sales.any(sale => {
+      not sale.is_kept and (at <= sale.at or sale.refunds.any(refund => at <= refund.at))
+    })
 }
 
 fn Model.is_idle(self, campaign: Text) -> Bool {
-  kept_clicks = @clicks.filter(click => @newest - click.at <= @lateness + @window)
-  kept_sales = @sales.filter(sale => @newest - sale.at <= @lateness + @retention)
   [0, 1, 2, 3].all(column => @sales.sum(sale => sale.left_for(campaign, column)) == 0)
-    and not kept_clicks.any(click => click.campaign == campaign)
-    and not kept_sales.any(sale => sale.shares.campaigns.has(campaign))
+    and not @kept_clicks.any(click => click.campaign == campaign)
+    and not @sales.any(sale => sale.is_kept and sale.shares.campaigns.has(campaign))
 }
 
 fn Model.is_full(self) -> Bool {
-  clicks = @clicks.count(click => @newest - click.at <= @lateness + @window)
-  sales = @sales.filter(sale => @newest - sale.at <= @lateness + @retention)
-  clicks + sales.sum(sale => 1 + @share_count(sale) + sale.refunds.size) >= @max_entries
+  sales = @sales.filter(sale => sale.is_kept)
+  @kept_clicks.size + sales.sum(sale => 1 + @share_count(sale) + sale.refunds.size) >= @max_entries
 }
 
 fn Model.share_count(self, sale: Sale) -> Int {
@@ -133,6 +153,7 @@ fn Model.visit(edit self, click: Click) -> Text {
   @advance(click.at)
   @campaigns.push_unique(click.campaign)
   @clicks.push_unique(click)
+  @kept_clicks.push_unique(click)
   "OK\n"
 }
 
@@ -161,7 +182,7 @@ fn Model.divide(self, at: Int, visitor: Int, cents: Int) -> Shares {
 }
 
 fn Model.find_sale(self, order: Int) -> Int? {
-  @sales.find_where(sale => sale.order == order and @newest - sale.at <= @lateness + @retention)
+  @sales.find_where(sale => sale.order == order and sale.is_kept)
 }
 
 fn Model.purchase(edit self, at: Int, visitor: Int, order: Int, cents: Int) -> Text {
@@ -173,7 +194,7 @@ fn Model.purchase(edit self, at: Int, visitor: Int, order: Int, cents: Int) -> T
     return sale.reply(sale.shares, "sale {order} {cents}") + " repeat\n"
   }
 
-  if @newest - at > @lateness { return "ERR late" }
+  if @is_late(at) { return "ERR late" }
   shares = Shares { cents, campaigns: [], columns: [[], [], [], []] }
   @sales.push(Sale { at, visitor, order, shares })
   @advance(at)
@@ -288,6 +309,21 @@ fn Real.expect_reply(edit self, line: Str, expected: Str) {
   }
 }
 
+// Now and then, sets the lateness of both books, which is refused if it's less than the wait.
+fn Real.maybe_set(edit self, edit model: Model, edit rng: random.Rng) {
+  if rng.below(10) > 0 { return }
+  lateness = rng.below(7)
+  :set(length) = protocol.parse("SET lateness={model.unit * lateness}") else panic("that's a SET")
+  if lateness < model.wait {
+    expect @state.set_lateness(@id, length) fails :bad_setting
+    return
+  }
+
+  while not @state.set_lateness(@id, length) { sweeper.sweep_book(edit @state, @id) }
+  model.lateness = lateness
+  model.forget()
+}
+
 fn Real.flush(self) -> Text {
   replies.flushed(@state.book(@id), @state.campaign_totals(@id))
 }
@@ -308,7 +344,9 @@ test "a long stream that's out of order gets the model's replies" (
   var model = Model { unit: each(1h, 1us), window, gap, retention, lateness }
   model.wait = each(0, min(wait, lateness))
   var rng = random.new(seed), real = Real(model), confirmed = List<Text>()
+  has_sets = each(false, true)
   for step in 0..200 {
+    if has_sets { real.maybe_set(edit model, edit rng) }
     (line, expected) = model.random_event(edit rng, 10 + step / 8)
     real.expect_reply(line, expected)
     if not expected.starts_with("ERR") { confirmed.push(line) }
@@ -376,7 +414,9 @@ test "a client near its quota is told that it's full just when the model is" (
   var model = Model { unit: 1h, window: 1, gap: 0, retention, lateness: 3, max_entries }
   model.wait = each(0, 3)
   var rng = random.new(seed), real = Real(model)
+  has_sets = each(false, true)
   for step in 0..400 {
+    if has_sets { real.maybe_set(edit model, edit rng) }
     (line, expected) = model.random_event(edit rng, 10 + step / 16)
     real.expect_reply(line, expected)
   }
@@ -420,7 +460,9 @@ test "a book at its limit of campaigns forgets just those that the model does" (
   var rng = random.new(seed), real = Real(model)
   earners = 10_000 - model.max_campaigns
   real.add_earners(earners)
+  has_sets = each(false, true)
   for step in 0..400 {
+    if has_sets { real.maybe_set(edit model, edit rng) }
     if rng.below(30) == 0 { real.state.remove_old_rows(real.id, 20_000) }
     (line, expected) = model.random_junk_event(edit rng, 10 + step / 3)
     real.expect_reply(line, expected)

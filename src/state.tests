@@ -1,6 +1,7 @@
 // These tests look at the tables, and break each rule in `State.rules` on purpose.
 import random
 import ./books { Lookback }
+import ./sweeper
 
 const id: BookId = BookId(1)
 const max_entries = quotas.entries_per_client
@@ -262,9 +263,13 @@ test "each book has its whole quota of a visitor's clicks, and no more" {
   }
 }
 
+fn State.find_or_open(edit self, client: Str, name: Name) -> BookId {
+  @open_book(client, name, none) catch _ { @open_book(client, name, @book(id).settings) }
+}
+
 fn State.random_change(edit self, edit rng: random.Rng, client: Str, at: Moment) {
   name: Name = "book-{rng.below(2)}"
-  book = @open_book(client, name, @book(id).settings)
+  book = @find_or_open(client, name)
   (visitor, order) = (Visitor(u64(rng.below(2))), "A-{rng.below(3)}")
   match rng.below(20) {
     0 => @drop_book(client, name)
@@ -312,7 +317,7 @@ test "a client's quota is used by just the rows that it keeps" (seed: u64) {
   }
 }
 
-// A change is a batch of events, so it may make a sale, refund it and forget it.
+// A change is a batch of events, so it may make a sale, refund it and forget it. A SET comes last.
 test "the rules allow any batch of events" (seed: u64) {
   var (state, _) = state_with_neighbors(wait: each(0s, 1h))
   var rng = random.new(seed), at = Moment.epoch()
@@ -321,6 +326,12 @@ test "the rules allow any batch of events" (seed: u64) {
     for _ in 0..rng.below(60) {
       at = at + 10m
       state.random_change(edit rng, ["acm", "acme"][rng.below(2)], at) catch _ {}
+    }
+
+    if rng.below(2) == 0 {
+      book = state.find_or_open("acme", "book-0")
+      sweeper.sweep_book(edit state, book)
+      expect state.set_lateness(book, 1h * (1 + rng.below(5)))
     }
 
     var tx = saved_state.fake_tx("", at)
