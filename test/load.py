@@ -142,6 +142,17 @@ def check_many_due_sales():
     assert equal == {**dict.fromkeys(campaigns, 600), "spring": 0, None: SALES * 10}
 
 
+def check_changed_lateness():
+    """One SET makes every click and campaign old, and the next one mustn't bring them back."""
+    lines = [f"VISIT {at(0)} {i} {i % 10_000:0128}" for i in range(max(SALES * 10, 10_000))]
+    lines += [f"TICK {at(8 * 86_400)}", "SET lateness=0s", "SET lateness=3650d"]
+    lines += [f"VISIT {at(86_400)} 7 spring", "SET lateness=1d"]
+    assert sum(1 for _ in stream("reset", lines)) == len(lines)
+    net_shares("reset", [f"PURCHASE {at(7 * 86_400 + 1)} 7 A-1 5"])
+    assert +flush("reset") == {("spring", model): 5 for model in MODELS}
+    assert len(flush("reset")) == 2 * len(MODELS)
+
+
 def main():
     books = ["a", "b", "c", "d"]
     server = start_server()
@@ -155,6 +166,7 @@ def main():
         check_largest_sizes()
         check_junk_campaigns()
         check_many_due_sales()
+        check_changed_lateness()
         server.terminate()
         assert server.wait(30) == 0
     finally:
