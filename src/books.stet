@@ -90,8 +90,18 @@ pub fn Book.new(client: Str, name: Name, settings: Settings) -> Book {
 }
 
 pub fn Book.set_lateness(edit self, lateness: Period) {
+  claim fails == (lateness < @settings.wait)
+  claim @differs_only_in_lateness(old self)
+  claim @settings.lateness == if fails { old @settings.lateness } else { lateness }
+
   if lateness < @settings.wait { fail Rejection.bad_setting }
   @settings = Settings { ..@settings, lateness }
+}
+
+pub spec fn Book.differs_only_in_lateness(self, was: Book) -> Bool {
+  self == Book { ..was, settings: @settings }
+    and @settings.lookback == was.settings.lookback
+    and (@settings.retention, @settings.wait) == (was.settings.retention, was.settings.wait)
 }
 
 pub fn Book.mark_crowded(edit self) { @is_crowded = true }
@@ -197,6 +207,8 @@ pub fn Book.due_through(self) -> Moment? {
 // Only what's late is ever removed, so this matters once a book's lateness has been raised.
 
 pub fn Book.forget_through(edit self, at: Moment) {
+  require @is_late(at)
+
   @forgotten_through = max(at, @forgotten_through else at)
 }
 
@@ -210,6 +222,22 @@ pub fn Book.mark_thinned(edit self) {
 }
 
 pub fn Book.has_thinned(self, at: Moment) -> Bool { @thinned_before is some(end) and at < end }
+
+pub spec fn Book.thinned(self) -> Book {
+  horizon = @horizon() else return self
+  Book { ..self, thinned_before: max(horizon, @thinned_before else horizon) }
+}
+
+// Each mark is where it was, or has moved forward over times that are late.
+pub spec fn Book.extends_marks_of(self, was: Book) -> Bool {
+  (@forgotten_through == was.forgotten_through
+      or (@forgotten_through is some(end) and not was.has_forgotten(end) and @is_late(end)))
+    and (@thinned_before == was.thinned_before
+      or (@thinned_before is some(until)
+        and not was.has_thinned(until)
+        and @horizon() is some(horizon)
+        and until <= horizon))
+}
 
 pub spec fn Book.without_marks(self) -> Book {
   Book { ..self, forgotten_through: none, thinned_before: none }

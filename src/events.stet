@@ -21,6 +21,8 @@ pub fn apply_batch(
 
   var text = "", allowance = state.settle_due_sales(id, settled_entries_per_change)
   for done, event in batch {
+    invariant state.follows(old state, id)
+
     if text.size >= batch_reply_bytes or state.is_settling(id) { return (text, done) }
     if always_needs_room(event) and state.is_out_of_room(id, max_entries) { return (text, done) }
     reply = apply(edit state, id, event, now, max_entries) catch reason {

@@ -3,6 +3,44 @@ part of state
 
 // Returns false, and changes nothing, if the book has to be swept first.
 pub fn State.set_lateness(edit self, id: BookId, lateness: Period) -> Bool {
+  claim if fails or not result { identical(self, old self) }
+  claim identical(self, State { ..old self, books: @books, totals: @totals })
+  claim @differs_only_in(old self, id) and @has_same_figures(old self, id)
+  claim @bounds_totals(old self, id)
+  claim if (old self).lists_needed_campaigns(id) { @lists_needed_campaigns(id) }
+
+  // Any length from the wait up is accepted, and nothing else about the book changes.
+  claim match (old @books).row(id) {
+    some(before) => succeeds == (lateness >= before.settings.wait)
+      and if succeeds and result {
+        @books.row(id) is some(after)
+          and after.settings.lateness == lateness
+          and after.differs_only_in_lateness(before)
+      }
+    none => fails
+  }
+
+  // It waits only for due sales, and for old rows if it's longer.
+  claim if succeeds and (old @books).row(id) is some(before) {
+    result
+      == ((old self).is_settled(id)
+        and (lateness <= before.settings.lateness or (old self).keeps_all_rows(id, before)))
+  }
+
+  // No campaign is added or forgotten, and just the idle ones are dated again.
+  claim if succeeds
+      and result
+      and (old @books).row(id) is some(before)
+      and @books.row(id) is some(after) {
+    every campaign: Name {
+      if lateness > before.settings.lateness and (old self).is_dated_idle(id, before, campaign) {
+        @has_redated(old self, (id, campaign), after)
+      } else {
+        @totals.row((id, campaign)) == (old @totals).row((id, campaign))
+      }
+    }
+  }
+
   was = @book(id)
   var book = copy was
   book.set_lateness(lateness)
@@ -21,8 +59,29 @@ pub fn State.set_lateness(edit self, id: BookId, lateness: Period) -> Bool {
 
 // These campaigns' clicks and sales are gone, so their dates have to be late in this book too.
 fn State.keep_idle(edit self, id: BookId, campaigns: [Name], book: Book) {
+  proved require every campaign in campaigns {
+    @totals.row((id, campaign)) is not none and book.newest is not none
+  }
+
+  claim identical(self, State { ..old self, totals: @totals })
+  claim every key: (BookId, Name) {
+    if key.0 == id and campaigns.has(key.1) {
+      @has_redated(old self, key, book)
+    } else {
+      @totals.row(key) == (old @totals).row(key)
+    }
+  }
+
   horizon = book.horizon() else return
-  for campaign in campaigns {
+  for done, campaign in campaigns {
+    invariant every key: (BookId, Name) {
+      if key.0 == id and campaigns[..done].has(key.1) {
+        @has_redated(old self, key, book)
+      } else {
+        @totals.row(key) == (old @totals).row(key)
+      }
+    }
+
     _ = @totals.update((id, campaign), total => { total.needed_until = horizon - 1us })
   }
 }

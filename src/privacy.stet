@@ -144,6 +144,14 @@ pub fn tick_is_private(
   outcome(() => one.record_tick(id, at, now)) == outcome(() => other.record_tick(id, at, now))
 }
 
+pub fn set_is_private(edit one: State, edit other: State, id: BookId, lateness: Period) -> Bool
+    fails nothing {
+  proved require one.agrees_on(other, id)
+  claim result and one.agrees_on(other, id)
+
+  outcome(() => one.set_lateness(id, lateness)) == outcome(() => other.set_lateness(id, lateness))
+}
+
 // These three are the steps of `settle_due_sales`. That it takes the same ones is only tested.
 pub fn settling_is_private(edit one: State, edit other: State, id: BookId, order: Name) -> Bool {
   proved require one.agrees_on(other, id)
@@ -401,6 +409,7 @@ fn compare_trails(one: State, other: State, id: BookId, visitor: Visitor, at: Mo
   proved require one.agrees_on(other, id)
 
   var book = one.book(id) catch _ { return }
+  trails_agree(one, other, id, book, visitor)
   book.advance(at, now) catch _ { return }
   trails_agree(one, other, id, book, visitor)
 }

@@ -47,6 +47,8 @@ pub fn Sale.entries(self) -> Int { 1 + @original.shares.size + @refunds.size }
 
 // The latest date on the purchase or any of its refunds.
 pub fn Sale.last_date(self) -> Moment {
+  claim result >= @purchase.at and every refund in @refunds { result >= refund.at }
+
   var last = @purchase.at
   for refund in @refunds { last = max(last, refund.at) }
 

@@ -364,13 +364,9 @@ fn State.thin_overfull_trail(edit self, id: BookId, book: Book, buyer: Visitor) 
 
   claim if (old self).trail_size(id, book, buyer) > quotas.clicks_per_trail
       and not (old self).has_due_sales_to(id, book, buyer) {
-    @has_dropped(
-      old self,
-      id,
-      book.client,
-      buyer,
-      clicks_to_drop((old self).settled_trail(id, book, buyer), book),
-    )
+    spare = clicks_to_drop((old self).settled_trail(id, book, buyer), book)
+    @has_dropped(old self, id, book.client, buyer, spare)
+      and @has_marked_thinning(old self, id, spare)
   } else {
     identical(self, old self)
   }

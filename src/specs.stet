@@ -30,6 +30,11 @@ spec fn State.has_dropped(
     }
 }
 
+// The book is as it was, but has noted its horizon if any click was dropped.
+spec fn State.has_marked_thinning(self, was: State, id: BookId, spare: [Visit]) -> Bool {
+  @books.row(id) == if spare.is_empty() { was.books.row(id) } else { was.books.row(id)?.thinned() }
+}
+
 // The buyer clicked on the campaign, no later than the purchase and within the book's own window.
 spec fn State.led_to(self, id: BookId, campaign: Name, purchase: Purchase) -> Bool {
   @books.row(id) is some(book) and any visit: Visit {
@@ -234,6 +239,58 @@ spec fn State.has_buyer_clicked(self, id: BookId, order: Name, campaign: Name) -
   }
 }
 
+// The total is as it was, but dated to just before the book's horizon.
+spec fn State.has_redated(self, was: State, key: (BookId, Name), book: Book) -> Bool {
+  was.totals.row(key) is some(total)
+    and book.horizon() is some(horizon)
+    and @totals.row(key) == Total { ..total, needed_until: horizon - 1us }
+}
+
+// ## Removed rows
+
+// None of the book's clicks or sales is waiting to be removed.
+spec fn State.keeps_all_rows(self, id: BookId, book: Book) -> Bool {
+  (every key: ClickKey {
+    if key.0 == id and @clicks.row(key) is not none { book.keeps_visit(key.2) }
+  })
+    and every order: Name {
+      if @sales.row((id, order)) is some(sale) { book.keeps_sale(sale.purchase.at) }
+    }
+}
+
+// The book's record of what it has removed has only grown, and only by times that are late.
+spec fn State.keeps_marks(self, was: State, id: BookId) -> Bool {
+  if was.books.row(id) is some(before) and @books.row(id) is some(after) {
+    after.extends_marks_of(before)
+  }
+}
+
+// Each click that's gone is on that record, as forgotten or as dropped from a full trail.
+spec fn State.marks_removed_clicks(self, was: State, id: BookId) -> Bool {
+  every key: ClickKey {
+    if key.0 == id
+        and was.clicks.row(key) is not none
+        and @clicks.row(key) is none
+        and @books.row(id) is some(book) {
+      book.has_forgotten(key.2 + book.settings.lookback.window) or book.has_thinned(key.2)
+    }
+  }
+}
+
+// The book has this purchase, or knows that it may have forgotten it. So it can't be counted again.
+spec fn State.knows(self, id: BookId, order: Name, purchase: Purchase) -> Bool {
+  @sales.row((id, order))?.purchase == purchase
+    or @held.row((id, order))?.purchase == purchase
+    or if @books.row(id) is some(book) { book.has_forgotten(purchase.at) }
+}
+
+spec fn State.knows_sales(self, was: State, id: BookId) -> Bool {
+  every order: Name {
+    (if was.sales.row((id, order)) is some(sale) { @knows(id, order, sale.purchase) })
+      and if was.held.row((id, order)) is some(held) { @knows(id, order, held.purchase) }
+  }
+}
+
 // ## Keeping clients apart
 
 // The client whose book this is, or was if it has been dropped.
@@ -327,6 +384,9 @@ pub spec fn State.follows(self, was: State, id: BookId) -> Bool {
     and @keeps_book(was, id)
     and @keeps_sales(was, id)
     and @keeps_held_sales(was, id)
+    and @keeps_marks(was, id)
+    and @marks_removed_clicks(was, id)
+    and @knows_sales(was, id)
     and @bounds_totals(was, id)
     and if was.lists_needed_campaigns(id) { @lists_needed_campaigns(id) }
 }

@@ -304,6 +304,13 @@ pub fn State.record_visit(edit self, id: BookId, visitor: Visitor, visit: Visit,
     thinned = (old self).clicks_to_thin(id, was.advanced_to(visit.at), visitor)
     @books.row(id) is some(book)
       and book.held_shares == was.held_shares + added
+      and book.forgotten_through == was.forgotten_through
+      and book.thinned_before
+        == if thinned.is_empty() {
+          was.thinned_before
+        } else {
+          was.advanced_to(visit.at).thinned().thinned_before
+        }
       and @entries_by_client.row(was.client) is some(used)
       and used == ((old @entries_by_client).row(was.client) else 0) + 1 + added - thinned.size
       and every key: ClickKey {
@@ -313,10 +320,12 @@ pub fn State.record_visit(edit self, id: BookId, visitor: Visitor, visit: Visit,
       }
   }
 
-  // A visit that could still earn is refused only for a quota.
+  // A visit that could still earn is refused only for a quota, or if a longer lateness has put it
+  // on time where clicks were dropped.
   claim if (old @books).row(id) is some(book) and visit.at <= now and book.keeps_visit(visit.at) {
     succeeds
       or fails :many_clicks
+      or (fails :late and book.has_thinned(visit.at) and not book.is_late(visit.at))
       or (fails :many_campaigns and (old @totals).count_in(:under(id)) >= quotas.campaigns_per_book)
   }
 
@@ -388,6 +397,7 @@ fn State.thin_trail(edit self, id: BookId, client: Str, visitor: Visitor, spare:
   })
 
   claim @has_dropped(old self, id, client, visitor, spare)
+  claim @has_marked_thinning(old self, id, spare)
 
   if spare.is_empty() { return }
   _ = @books.update(id, book => book.mark_thinned())
@@ -420,17 +430,24 @@ pub fn State.record_purchase(
     }
   }
 
-  // Nor is one that has been forgotten, since by then it's late (see `Book.keeps_sale`).
+  // Nor is one that has been forgotten. It's late by then (see `Book.keeps_sale`), and if the
+  // lateness is raised, the book still knows of it (see `follows`).
   spec is_new = succeeds and not result.is_repeat
   claim if is_new {
-    (old @books).row(id) is some(book) and not book.is_late(purchase.at)
+    (old @books).row(id) is some(book)
+      and not book.is_late(purchase.at)
+      and not book.has_forgotten(purchase.at)
+      and not (old self).knows(id, order, purchase)
   }
 
-  // A new order is accepted if it's on time and the book has room for its amount.
+  // A new order is accepted if it's on time and after all that the book has removed, and the book
+  // has room for its amount.
   claim if (old @books).row(id) is some(book) and (old self).live_sale(id, order) is none {
     if (old @held).row((id, order)) is none
         and purchase.at <= now
         and not book.is_late(purchase.at)
+        and not book.has_forgotten(purchase.at)
+        and not book.has_thinned(purchase.at)
         and book.sold + purchase.cents <= Int.max_value() {
       succeeds
     }
@@ -942,6 +959,8 @@ pub fn State.books_to_sweep(self) -> List<BookId> {
 }
 
 fn State.has_old_rows(self, id: BookId) -> Bool {
+  claim if @books.row(id) is some(book) { result == not @keeps_all_rows(id, book) }
+
   (clicks, sales) = @old_rows(id, 1)
   clicks.size + sales.size > 0
 }
@@ -965,17 +984,42 @@ pub fn State.remove_old_rows(edit self, id: BookId, limit: Size) {
   if @is_settling(id) { return }
   client = @client_of(id) else return
   (clicks, sales) = @old_rows(id, limit)
-  if clicks.max_by(key => key.2) is some((_, _, at, _)) {
-    _ = @books.update(id, book => book.forget_through(book.window_end(at)))
+  @remove_old_clicks(id, client, clicks)
+  for key in sales {
+    invariant @follows(old self, id) and @has_same_book(old self, id)
+
+    @remove_sale(client, key)
   }
 
-  for key in clicks { @remove_click(client, key) }
-  for key in sales { @remove_sale(client, key) }
   if @books.has(id) { return }
 
   held = @held.all().under(id).limit(limit).keys()
-  for key in held { @remove_held_sale(client, key) }
+  prove every key in held { key.0 == id }
+  prove (old self).owner(id) == client
+  for key in held {
+    invariant @differs_only_in(old self, id)
+
+    @remove_held_sale(client, key)
+  }
+
   if clicks.size < limit and sales.size < limit and held.size < limit { @dropped.remove(id) }
+}
+
+fn State.remove_old_clicks(edit self, id: BookId, client: Str, keys: [ClickKey]) {
+  proved require @owner(id) == client and every key in keys { key.0 == id }
+  claim @follows(old self, id) and @has_same_book(old self, id)
+  claim identical(self, State {
+    ..old self,
+    books: @books,
+    clicks: @clicks,
+    entries_by_client: @entries_by_client,
+  })
+
+  claim every key: ClickKey { keys.has(key) or @clicks.row(key) == (old @clicks).row(key) }
+
+  (_, _, last, _) = keys.max_by(key => key.2) else return
+  _ = @books.update(id, book => book.forget_through(book.window_end(last)))
+  for key in keys { @remove_click(client, key) }
 }
 
 fn State.remove_click(edit self, client: Str, key: ClickKey) {
@@ -1004,6 +1048,9 @@ fn State.old_rows(self, id: BookId, limit: Size) -> (List<ClickKey>, List<SaleKe
   }
 
   claim every key in result.1 { key.0 == id and @live_sale(id, key.1) is none }
+  claim if limit > 0 and @books.row(id) is some(book) {
+    (result.0.is_empty() and result.1.is_empty()) == @keeps_all_rows(id, book)
+  }
 
   book = @books.get(id)
     else return (
@@ -1015,5 +1062,25 @@ fn State.old_rows(self, id: BookId, limit: Size) -> (List<ClickKey>, List<SaleKe
     (book.visits_start(), book.sales_start()) else return ([], [])
   clicks = @clicks.all_by(it => it.time).under(id).before((id, visits_start))
   sales = @sales.all_by(it => it.time).under(id).before((id, sales_start))
-  (clicks.limit(limit).keys(), sales.limit(limit).keys())
+  (click_keys, sale_keys) = (clicks.limit(limit).keys(), sales.limit(limit).keys())
+  prove every key in click_keys { key.0 == id }
+  prove every key in click_keys { @clicks.row(key) is not none and key.2 < visits_start }
+  prove every key in sale_keys { key.0 == id }
+  prove every key in sale_keys {
+    @sales.row(key) is some(sale) and sale.purchase.at < sales_start
+  }
+
+  prove every key: ClickKey {
+    if limit > 0 and key.0 == id and @clicks.row(key) is not none and key.2 < visits_start {
+      not click_keys.is_empty()
+    }
+  }
+
+  prove every order: Name {
+    if limit > 0 and @sales.row((id, order)) is some(sale) and sale.purchase.at < sales_start {
+      not sale_keys.is_empty()
+    }
+  }
+
+  (click_keys, sale_keys)
 }

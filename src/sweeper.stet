@@ -35,6 +35,8 @@ pub fn sweep_once(due: [BookId]) {
 
 // Settles one change's worth of due sales, and removes as many old rows.
 pub fn sweep_book(edit state: State, id: BookId) {
+  claim state.follows(old state, id)
+
   _ = state.settle_due_sales(id, settled_entries_per_change)
   state.remove_old_rows(id, rows_per_change)
 }
