@@ -54,7 +54,8 @@ A request is one line, ending in a newline. Each reply ends with a line that beg
 | Request | What it does |
 |-|-|
 | `LOGIN token` | Says which client this is. It has to be the first line. |
-| `OPEN book [setting=length …]` | Chooses one of the client's books. A new one is created with these settings, which never change. |
+| `OPEN book [setting=length …]` | Chooses one of the client's books. A new one is created with these settings, and only `lateness` can change. |
+| `SET lateness=length` | Raises or lowers the open book's `lateness`, and returns the line that OPEN does. |
 | `VISIT time visitor campaign` | Adds a click to the visitor's trail. |
 | `PURCHASE time visitor order cents` | Divides the sale among the visits received so far, and returns the shares. A book with a `wait` holds it first. |
 | `REFUND time order refund cents` | Reverses some or all of the sale, and returns the shares taken back. `refund` names this refund among the order's. |
@@ -97,9 +98,17 @@ Then it settles. It's divided among the visits accepted so far, and its refunds 
 
 In such a book a flush has a line `HELD cents` after `UNCLAIMED`, for the held sales less their refunds. They count in `sold`, `refunded` and `net` at once. If one event makes very many sales due, it's confirmed as usual, and the book's next request waits until they've all been divided.
 
+### Changing the lateness
+
+`SET lateness=7d` takes any length from the book's `wait` up to ten years. The book then goes by it on every connection, and a later OPEN that gives settings has to give that value. It doesn't move the book's time, and it works when the client is full.
+
+A shorter `lateness` forgets the clicks and sales that it makes old, and their room can be used at once. A longer one keeps what the book still has for longer, and brings nothing back. So a purchase still gets `ERR late` if the book has forgotten a click, anyone's, that's in its window or later, or a sale or refund that's no earlier than it. **Raise `lateness` as soon as a feed goes down,** since a busy book that's older than its window forgets clicks all the time. A longer one is answered once the book's old rows have been removed, which takes about half a minute for 5,000,000.
+
+A book that was saved before SET existed has no record of what it forgot, so a purchase that was late at the upgrade stays late. An earlier build can't read the books that this one saves, so back up before upgrading.
+
 ## What's proved
 
-The proofs cover the functions in src/state.stet and src/settling.stet that the commands call. Handing them a request and writing out their answer are only tested, and the proofs take the store's word for how its tables work.
+The proofs cover the functions in src/state.stet, src/settling.stet and src/lateness.stet that the commands call. Handing them a request and writing out their answer are only tested, and the proofs take the store's word for how its tables work.
 
 **Dividing a sale**
 - A sale or a refund either has no shares, or has shares that add up to its value under each model. None is negative.
@@ -118,30 +127,36 @@ The proofs cover the functions in src/state.stet and src/settling.stet that the 
 - A partial refund is in proportion to what each campaign has left of the sale, to within a cent, and never takes more than that. Refunds that add up to the sale leave nothing.
 - A client that has used up its quota can make no new partial refund. A refund of all that's left is accepted on the same terms as a full one, however full the client is, and one that's sent again is never refused for room. Counting what a client has used is only tested.
 - A sale raises each campaign's total by that campaign's own share, and a refund lowers it likewise. The book's sold, refunded and unclaimed figures move with them. A visit, a tick or the removal of old rows moves none, apart from the sales that it settles, and a flush gets every campaign's total once. `ORDER` gets what's left of the sale of that name in its own book.
-- A purchase, refund or click that the book still keeps isn't counted again, and a purchase that it has forgotten is refused. A book records nothing of an event that it rejects or marks `repeat`, though a rejected visit can prompt it to date its campaigns (see below). That a repeated refund is shown the same shares is only tested.
+- A purchase, refund or click that the book still keeps isn't counted again, and a purchase that it has forgotten is refused, even after a SET. A book records nothing of an event that it rejects or marks `repeat`, though a rejected visit can prompt it to date its campaigns (see below). That a repeated refund is shown the same shares is only tested.
 
 **Forgetting campaigns**
 - Forgetting a campaign moves no total and touches no sale. A visit forgets only when it's accepted, and names a new campaign in a book that's at its limit. If it makes sales due, the book goes over the limit, and forgets once they've settled.
-- Idle campaigns are found by a date on each, which a book keeps from the first time that it has no room for one. If a book lists the campaigns of all its kept clicks and sales, and none is dated too early, that's still so after any event or sweep. That a book starts out that way, and that every idle campaign is forgotten, are only tested.
+- Idle campaigns are found by a date on each, which a book keeps from the first time that it has no room for one. If a book lists the campaigns of all its kept clicks and sales, and none is dated too early, that's still so after any event, sweep or SET. That a book starts out that way, and that every idle campaign is forgotten, are only tested.
 
 **Time**
 - A book's time is that of its newest event. An event can't move it more than five minutes ahead of the server's clock, or more than `lateness`.
-- A click or sale counts as old exactly when no event that needs it can still arrive on time, and only old ones are swept from a book that hasn't been dropped. That they're all removed in the end is only tested.
+- A click or sale counts as old exactly when no event that needs it can still arrive on time, at the book's present `lateness`, and only old ones are swept from a book that hasn't been dropped. That they're all removed in the end is only tested.
 - A visit removes no other visitor's clicks, and no click within `lateness` of the book's newest event. That it removes older ones only to thin a full trail, that settling thins no trail but that visitor's, and that this changes no share while events arrive within `lateness`, are only tested.
 
+**Changing the lateness**
+- A SET in a book is refused just if it's less than the `wait`, and then changes nothing. Otherwise it changes the book's `lateness`, and not its time, its other settings, any total, or any click or sale, held or settled.
+- It takes effect only once the due sales have settled. A longer one also waits until the old clicks and sales have been removed, so none comes back.
+- Whenever a book removes a purchase or a click, it records how far that reaches, and the record never shrinks. No new purchase is accepted that's dated within a forgotten click's window, or no later than a forgotten sale. That it only takes in times that are already late is checked whenever it grows.
+- These are only tested: that a SET's wait ends, that no event gets in on time among clicks that were dropped from a full trail, that a forgotten refund isn't counted again, and what's assumed of a book that was saved before SET existed.
+
 **Keeping clients apart**
-- OPEN and DROP reach only the client's own books. No event or sweep in one book changes another book, or another client's quota. To make room for a client, only its own books are swept.
-- No other client's data changes the answer to an OPEN, DROP, VISIT, PURCHASE, REFUND, TICK, ORDER or FLUSH, even a refusal, or what an event or the settling of a sale records (src/privacy.stet).
+- OPEN and DROP reach only the client's own books. No event, sweep or SET in one book changes another book, or another client's quota. To make room for a client, only its own books are swept.
+- No other client's data changes the answer to an OPEN, SET, DROP, VISIT, PURCHASE, REFUND, TICK, ORDER or FLUSH, even a refusal, or what an event or the settling of a sale records (src/privacy.stet).
 - That leaves out `many_books`, making room before a `full`, the loop that picks due sales to settle, and that a connection passes on its own client and book, which are only tested. Clients also share the server's time, memory and disk, so one can slow another, or cause a `busy` or a `down`.
 
 **Every write,** including any that's added later, is proved to keep four rules, and is checked for them too:
-- A sale keeps its original shares while it can be refunded.
+- A sale keeps its original shares while it can be refunded, going by the `lateness` that the write began with.
 - A held sale stays held until its wait is over, and can then only become a settled one, for as long as it can be refunded.
 - In one change, no campaign gains more than the rise in its book's sales less its held total, or loses more than the book refunded.
-- A new book has a new id, and a book keeps its client, name and settings.
+- A new book has a new id, and a book keeps its client, its name and every setting but `lateness`.
 
 ## What's checked or tested
 
 Two more rules are checked on every write, but not proved, and nothing is saved if one is broken. Under each model, the campaigns' totals, the unclaimed total and the held total add up to sales less refunds. And no campaign's total is below zero.
 
-The rest is only tested, including parsing, logging in, the text of replies, quotas, races and crashes. Long streams are compared with a slow model, in hours and in microseconds, with and without a `wait`. A client's replies are compared with and without another client's traffic. test/load.py runs the built server under load and at its largest sizes.
+The rest is only tested, including parsing, logging in, the text of replies, quotas, races and crashes. Long streams are compared with a slow model, in hours and in microseconds, with and without a `wait` and SETs. A client's replies are compared with and without another client's traffic. test/load.py runs the built server under load and at its largest sizes.
