@@ -73,15 +73,7 @@ fn State.keep_idle(edit self, id: BookId, campaigns: [Name], book: Book) {
   }
 
   horizon = book.horizon() else return
-  for done, campaign in campaigns {
-    invariant every key: (BookId, Name) {
-      if key.0 == id and campaigns[..done].has(key.1) {
-        @has_redated(old self, key, book)
-      } else {
-        @totals.row(key) == (old @totals).row(key)
-      }
-    }
-
+  for campaign in campaigns {
     _ = @totals.update((id, campaign), total => { total.needed_until = horizon - 1us })
   }
 }

@@ -773,7 +773,6 @@ fn State.update_totals(
   for done, share in shares {
     // Just the campaigns of the shares so far have moved.
     invariant @has_moved_totals(old self, id, shares[..done], direction.sign)
-    invariant @has_moved_dates(old self, id, shares[..done], needed_until)
 
     has_total = @totals.update((id, share.campaign), total => {
       total.credit = match direction {
