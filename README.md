@@ -110,6 +110,8 @@ A book that was saved before SET existed has no record of what it forgot, so a p
 
 The proofs cover the functions in src/state.stet, src/settling.stet and src/lateness.stet that the commands call. Handing them a request and writing out their answer are only tested, and the proofs take the store's word for how its tables work.
 
+Below, a held sale is *due* once its wait is over. To *sweep* a book is to remove the clicks and sales that are too old to keep, and to *thin* a full trail is to drop its repeated clicks.
+
 **Dividing a sale**
 - A sale or a refund either has no shares, or has shares that add up to its value under each model. None is negative.
 - A purchase is divided with its own book's settings, among its own visitor's saved clicks, in order of time. No campaign earns without a click in the window, and a click after the purchase or outside the window changes no share.
@@ -119,35 +121,39 @@ The proofs cover the functions in src/state.stet, src/settling.stet and src/late
 - A new purchase is held exactly if its wait isn't over. It and its refunds move the book's sold, refunded and held figures, and no campaign's total, until it settles.
 - A held sale accepts a refund of all that's left on the same terms as a settled one, and no partial refund if its client is out of room.
 - A sale settles only once its wait is over, and is then no longer held. What's left of it moves from the held total to its own campaigns, or to the unclaimed total, and that uses none of the quota. No campaign is left with more than its original share, and refunds that add up to the sale leave nothing.
-- While a sale is due, its book takes no further event, sweeps no row and forgets no campaign.
-- These are only tested: that every due sale does settle, and before a flush or an `ORDER` is answered or its visitor's trail is thinned; that a sale gets all the visits that lag by less than `wait`; that a held sale's partial refunds come out as they would have afterward; and how many entries a held sale uses.
+- While a sale is due, its book takes no further event, isn't swept and forgets no campaign.
+- These are only tested: that every due sale does settle; that it does so before a flush or an `ORDER` is answered, and before its visitor's trail is thinned; that a sale gets all the visits that lag by less than `wait`; that a held sale's partial refunds come out as they would have afterward; and how many entries a held sale uses.
 
 **Refunds and totals,** once a sale has settled
 - A refund goes to the sale of that name in its own book, and counts only within that book's retention period. There, a sale that has had no refund accepts a full one, unless it's dated ahead of the server's clock or the sale has been forgotten. That reverses exactly the original shares.
 - A partial refund is in proportion to what each campaign has left of the sale, to within a cent, and never takes more than that. Refunds that add up to the sale leave nothing.
 - A client that has used up its quota can make no new partial refund. A refund of all that's left is accepted on the same terms as a full one, however full the client is, and one that's sent again is never refused for room. Counting what a client has used is only tested.
-- A sale raises each campaign's total by that campaign's own share, and a refund lowers it likewise. The book's sold, refunded and unclaimed figures move with them. A visit, a tick or the removal of old rows moves none, apart from the sales that it settles, and a flush gets every campaign's total once. `ORDER` gets what's left of the sale of that name in its own book.
-- A purchase, refund or click that the book still keeps isn't counted again, and a purchase that it has forgotten is refused, even after a SET. A book records nothing of an event that it rejects or marks `repeat`, though a rejected visit can prompt it to date its campaigns (see below). That a repeated refund is shown the same shares is only tested.
+- A sale raises each campaign's total by that campaign's own share, and a refund lowers it likewise. The book's sold, refunded and unclaimed figures move with them. A visit, a tick or a sweep moves none, apart from the sales that it settles.
+- A flush gets every campaign's total once, and `ORDER` gets what's left of the sale of that name in its own book.
+- A purchase, refund or click that the book still keeps isn't counted again, and a purchase that it has forgotten is refused, even after a SET. That a repeated refund is shown the same shares is only tested.
+- A book records nothing of an event that it rejects or marks `repeat`.
 
 **Forgetting campaigns**
 - Forgetting a campaign moves no total and touches no sale. A visit forgets only when it's accepted, and names a new campaign in a book that's at its limit. If it makes sales due, the book goes over the limit, and forgets once they've settled.
-- Idle campaigns are found by a date on each, which a book keeps from the first time that it has no room for one. If a book lists the campaigns of all its kept clicks and sales, and none is dated too early, that's still so after any event, sweep or SET. That a book starts out that way, and that every idle campaign is forgotten, are only tested.
+- No event, sweep or SET makes a book forget a campaign while it keeps a click on it or a sale that lists it. The proof takes the book's list of campaigns to be right beforehand. That it starts out right, and that every idle campaign is forgotten, are only tested.
 
 **Time**
-- A book's time is that of its newest event. An event can't move it more than five minutes ahead of the server's clock, or more than `lateness`.
+- A book's time is that of its newest event. No event can put it ahead of the server's clock by more than five minutes, or by more than `lateness` if that's shorter. Up to there, one event can move it any distance.
 - A click or sale counts as old exactly when no event that needs it can still arrive on time, at the book's present `lateness`, and only old ones are swept from a book that hasn't been dropped. That they're all removed in the end is only tested.
-- A visit removes no other visitor's clicks, and no click within `lateness` of the book's newest event. That it removes older ones only to thin a full trail, that settling thins no trail but that visitor's, and that this changes no share while events arrive within `lateness`, are only tested.
+- A visit removes no other visitor's clicks, and no click within `lateness` of the book's newest event. These are only tested: that it removes older ones only to thin a full trail, that settling a sale thins only its own visitor's trail, and that thinning changes no share while events arrive within `lateness`.
 
 **Changing the lateness**
-- A SET in a book is refused just if it's less than the `wait`, and then changes nothing. Otherwise it changes the book's `lateness`, and not its time, its other settings, any total, or any click or sale, held or settled.
+- A SET of a valid length is refused only if it's less than the book's `wait`, and then changes nothing. Otherwise it changes the book's `lateness`, and not its time, its other settings, any total or any sale's shares. But a shorter one can make clicks and sales old at once, and such a sale can no longer be refunded.
 - It takes effect only once the due sales have settled. A longer one also waits until the old clicks and sales have been removed, so none comes back.
-- Whenever a book removes a purchase or a click, it records how far that reaches, and the record never shrinks. No new purchase is accepted that's dated within a forgotten click's window, or no later than a forgotten sale. That it only takes in times that are already late is checked whenever it grows.
-- These are only tested: that a SET's wait ends, that no event gets in on time among clicks that were dropped from a full trail, that a forgotten refund isn't counted again, and what's assumed of a book that was saved before SET existed.
+- Whatever the `lateness`, a new purchase is refused if it's dated no later than a sale that the book has forgotten. That it's also refused within a forgotten click's window is only tested.
+- These are only tested too: that a longer `lateness` lets in a purchase that was late, that a SET is answered in the end, that a forgotten refund isn't counted again, and what happens in a book that was saved before SET existed.
+- After a longer `lateness`, a visit or purchase that's dated among thinned clicks should get `ERR late`. That's only tested, and REVIEWS.md has a case where a purchase gets the wrong shares instead.
 
 **Keeping clients apart**
 - OPEN and DROP reach only the client's own books. No event, sweep or SET in one book changes another book, or another client's quota. To make room for a client, only its own books are swept.
 - No other client's data changes the answer to an OPEN, SET, DROP, VISIT, PURCHASE, REFUND, TICK, ORDER or FLUSH, even a refusal, or what an event or the settling of a sale records (src/privacy.stet).
-- That leaves out `many_books`, making room before a `full`, the loop that picks due sales to settle, and that a connection passes on its own client and book, which are only tested. Clients also share the server's time, memory and disk, so one can slow another, or cause a `busy` or a `down`.
+- That proof leaves out `many_books`, sweeping (also for a SET, or to make room), and choosing which due sales to settle. Those are only tested, as is that a connection acts for its own client and book.
+- Clients share the server's time, memory and disk, so one can slow another, or cause a `busy` or a `down`.
 
 **Every write,** including any that's added later, is proved to keep four rules, and is checked for them too:
 - A sale keeps its original shares while it can be refunded, going by the `lateness` that the write began with.
