@@ -43,3 +43,52 @@ Each of these looks deliberate, and each can cost a user money or credit. I saw 
 - 300 wrong tokens, a second server on the same data (exit 3), a store cut short (exit 4), and a store from the build before SET with a held sale in it.
 - `full` with half a million lines still in flight, and a long stream just under the quota.
 - The largest sizes: 2,000 trails thinned at once, 4,995 sales of 1,000 shares each (2 GB of memory), and lowering and then raising `lateness` over 5,000,000 clicks (15 s). The slowest was settling 500,000 sales of one visitor with 1,000 clicks, at 62 s.
+
+## 2027-01-08, again, at 0ffe33d
+
+Two bugs, both about time. I found no new wrong share, and the bug above is still open. Times are in 2026, in UTC.
+
+### Bug: a new campaign's visit in a full book can take minutes, stop other clients, and get `ERR down`
+
+The book has 10,000 campaigns, and its guest checkouts share visitor 0. Every line but the last gets `OK`.
+
+    OPEN shop window=1d wait=1h
+    VISIT 2026-03-01T00:00:00Z 10 junk-0       and so on, up to visitor 10007 on junk-9997
+    VISIT 2026-03-01T00:00:00Z 0 junk-0
+    VISIT 2026-03-02T00:01:00Z 0 email         999 in all, a second apart, email and search in turn
+    PURCHASE 2026-03-02T01:00:00Z 0 o0 100     and so on, up to o499999
+    VISIT 2026-03-03T01:00:00Z 9 spring
+
+Meanwhile another client sends a visit to its own book five times a second.
+
+**The right answer** to the last line is a prompt `OK`. README.md says that an event that makes very many sales due is "confirmed as usual", and that it's the book's next request that waits. If the third line has visitor 1 in place of 0, the `OK` comes in 0.4 s, and the other client never waits more than 0.3 s.
+
+**The program** answered `ERR down` after about 150 s and closed the connection, in both runs, with a healthy disk and memory to spare. It logged "it took too long, so it wasn't saved". Sent again, the visit got `OK` after 120 s, and the other client's visit waited all of that time. With no other client, the `OK` took 148 s. With 100,000 purchases both clients waited 31 s, and with 20,000 they waited 7 s.
+
+### Bug: blank lines make a stream 24 times slower
+
+After `OPEN shop window=30d`, send 500,000 lines of the form `VISIT time n search`, for different visitors a second apart, with a blank line after each. Read the replies as they come. A script that prints lines that already end in a newline sends just this.
+
+**The right answer** is 500,000 `OK`s in about the 10 s that they take without the blank lines, which NOTES.md says are ignored.
+
+**The program** gave the right replies, but took 233 s. A feed that alternates between two books, with an OPEN before each visit, is as slow: 10 s for 20,000 visits, against 0.3 s.
+
+### For the owner to decide
+
+These follow on from the list above, and I saw them all.
+
+9. **A longer `lateness` can count one order twice.** With `window=30d retention=2d`, visitor 7 buys A-1 for 500 on 1 March at 00:00:00. The shop's retry, dated 00:00:05, gets `conflict`. After a TICK on 5 March and `SET lateness=7d`, send both again. The first gets `late`, but the retry gets `OK`, and a flush shows `sold=1000`. NOTES.md lets a forgotten order's name be used again, but without the SET that can't happen within the first sale's retention period.
+10. **Raising `lateness`, as README.md advises, can cost a busy visitor's credit.** Visitor 7 clicks search every five minutes for five days, then clicks email and buys. Under `1d`, every visit gets `OK` and email is the last visit. If `SET lateness=7d` came first, 440 search clicks and the email click get `many_clicks`, and search gets the whole sale.
+11. **Old, repeated clicks can fill a trail too.** With `window=30d`, visitor 7 clicks search every 20 minutes, 1,000 times, from 1 to 14 March. That's a single visit, yet none of its clicks counts as spare. An email click on 20 March gets `many_clicks` ("too many recent clicks"), as does one as late as 1 April at 00:00:00, and email earns nothing.
+12. **One client that's within its quota can hold up another's full refunds.** With `STET_MEMORY=200M`, one client's 553,000 clicks used up the memory. Another's visit then got `down`, and so did its stream of full refunds, each time it was sent. Refunds sent one at a time got through. README.md doesn't say what the default quota needs: 4,900,000 clicks on long names took 1.7 GB.
+13. **Replacing the data folder under a running server can lose confirmed sales.** I moved the folder and put a copy in its place. The next batch of purchases still got `OK`, and later ones `down`. After a restart that batch was missing. The server has to be stopped first, which README.md doesn't say.
+14. **Clicks with the same time are ordered by name,** so a log in whole seconds favors some names. Search and then email, both at 09:00:00, make email the first visit and search the last.
+
+### What I tried, and found right
+
+- About 7,300 random streams against a model of my own, on a scratch copy with tiny quotas (5 campaigns, 8 clicks, and a few rows to each sweep). Forgetting campaigns, thinning, `full`, waits, SETs, late visits and restarts all met there, and every reply matched. The model copies the program's test for a date among thinned clicks, so it can't see the first review's bug.
+- Four connections sending the same 30,000 sales, while two others kept raising and lowering `lateness`. Each sale counted once.
+- Stores from the first build and from the one before `wait`, with a DROP just before the upgrade. The stream went on with the same replies, and the old builds refused the new store (exit 4).
+- SIGTERM and a failed write in mid-stream, after which just the confirmed sales were there. A flipped bit, and a log that's missing or emptied (exit 4). A data folder reached through a link.
+- 600 silent strangers beside a client that doesn't read, a half-closed connection, odd `TOKENS`, and OPEN's reply sent back as settings.
+- 9,300,000 of the largest sales, up to `total_too_large`, and a book that first runs out of campaigns with 4,900,000 clicks (3 s, and 10 s to restart).
