@@ -719,6 +719,50 @@ test "a full client can shorten a lateness, and use the room at once" {
   })
 }
 
+// The visitor clicks on search every five minutes, and the last click thins their trail.
+fn overfill_trail(connection: Str, visitor: Int, first: Moment) {
+  clicks = List.filled_by(1_001, i => "VISIT {first + 5m * i} {visitor} search").join("\n")
+  expect send(connection, clicks).count("OK") == 1_001
+}
+
+test "a purchase among dropped clicks is late, though a late visit has landed there" {
+  among_dropped = "PURCHASE {march + 26m} 7 A-1 9000"
+  with_server(() => {
+    open_shop("before")
+    overfill_trail("before", 7, march)
+    expect send("before", "VISIT {march + 2m} 7 email\nSET lateness=7d") == "OK\n{shop_line("7d")}"
+    expect send("before", among_dropped).starts_with("ERR late ")
+
+    power_loss()
+    start([])
+    log_in("after")
+    expect send("after", "OPEN shop") == shop_line("7d")
+    expect send("after", among_dropped).starts_with("ERR late ")
+    expect send("after", "PURCHASE 2026-03-04T12:00:00Z 7 A-2 9000") == """
+      CAMPAIGN search first=9000 last=9000 equal=6000 recency=6361
+      CAMPAIGN email first=0 last=0 equal=3000 recency=2639
+      UNCLAIMED 0
+      OK sale A-2 9000
+      """
+    expect send("after", "FLUSH").ends_with("\nOK sold=9000 refunded=0 net=9000")
+  })
+}
+
+test "an event among dropped clicks is late, though late visits have landed on both sides of it" {
+  with_server(() => {
+    open_shop("analyst")
+    overfill_trail("analyst", 7, march)
+    expect send("analyst", "VISIT {march + 2m} 7 email\nVISIT {march + 27m} 7 social") == "OK\nOK"
+    expect send("analyst", "SET lateness=7d") == shop_line("7d")
+    for line in ["VISIT {march + 12m} 7 video", "PURCHASE {march + 26m} 7 A-1 9000"] {
+      expect send("analyst", line).starts_with("ERR late ")
+    }
+
+    totals = send("analyst", "FLUSH")
+    expect not totals.contains("video") and totals.ends_with("\nOK sold=0 refunded=0 net=0")
+  })
+}
+
 // ## Races and faults
 
 test "when analysts send one purchase at once, it's counted once" {
