@@ -221,6 +221,107 @@ test "sales that settle a few at a time, between sweeps, leave the same rows as 
   expect state.entries("acme") == state.rows_of("acme")
 }
 
+// ## Thinning
+
+// The visitor has lost a click between two that they had at these times.
+data Loss { visitor: Visitor, start: Moment, end: Moment }
+
+// A book whose dropped clicks are known from watching its table, and not from its own records.
+type Watched {
+  state: State,
+  clicks: Set<ClickKey> = Set(),  // Every click that got OK.
+  losses: List<Loss> = [],
+  spoiled: Set<Visitor> = Set(),  // A late visit has fallen among these visitors' dropped clicks.
+}
+
+const present: Moment = Moment.epoch() + 1h
+
+// Each visitor has so many clicks at `present` that a dozen earlier ones fill their trail.
+fn Watched.new(lookback: Lookback) -> Watched {
+  var state = State.new()
+  _ = state.open_book("acme", "shop", Settings { lookback, retention: 2h, lateness: 0s })
+  for i in 0..2 * (quotas.clicks_per_trail - 12) {
+    visit = Visit { at: present, campaign: "filler-{i}" }
+    state.record_visit(id, Visitor(u64(i % 2)), visit, present)
+  }
+
+  Watched { state }
+}
+
+fn Watched.set(edit self, lateness: Period) {
+  while not @state.set_lateness(id, lateness) { sweeper.sweep_book(edit @state, id) }
+}
+
+fn Watched.is_among_dropped(self, visitor: Visitor, at: Moment) -> Bool {
+  @losses.any(loss => loss.visitor == visitor and loss.start <= at <= loss.end)
+}
+
+fn Watched.visit(edit self, visitor: Visitor, visit: Visit) {
+  key: ClickKey = (id, visitor, visit.at, visit.campaign)
+  before = @state.clicks.all().under((id, visitor)).before((id, visitor, present)).keys()
+  if before.has(key) { return }
+
+  // The book doesn't remember the losses among clicks that it has since forgotten.
+  book = @state.book(id)
+  must_be_late = @is_among_dropped(visitor, visit.at)
+    and not book.is_late(visit.at)
+    and not book.has_forgotten(book.window_end(visit.at))
+  @state.record_visit(id, visitor, visit, present) catch reason {
+    expect reason is :late or (reason is :many_clicks and not must_be_late)
+    return
+  }
+
+  expect not must_be_late
+  @clicks.add(key)
+  for i, click in before {
+    if @state.clicks.has(click) { continue }
+    start = before[..i].last_where(other => @state.clicks.has(other)) else panic("a run has ends")
+    end = before[i..].first_where(other => @state.clicks.has(other)) else panic("a run has ends")
+    @losses.push(Loss { visitor, start: start.2, end: end.2 })
+  }
+
+  if book.is_late(visit.at) and @is_among_dropped(visitor, visit.at) { @spoiled.add(visitor) }
+}
+
+fn Watched.buy(edit self, visitor: Visitor, at: Moment) {
+  book = @state.book(id)
+  must_be_late = @is_among_dropped(visitor, at)
+  purchase = Purchase { at, visitor, cents: 1_000_000 }
+  receipt = @state.record_purchase(id, "{@state.sales.size()}", purchase, present) catch reason {
+    expect reason is :late
+    return
+  }
+
+  expect not must_be_late
+  if @spoiled.has(visitor) { return }
+  keys = @clicks.filter(key => key.1 == visitor).keys().sorted()
+  trail = keys.map(((_, _, clicked_at, campaign)) => Visit { at: clicked_at, campaign })
+  expect receipt.split == attribution.attribute(trail, at, purchase.cents, book.settings.lookback)
+}
+
+// Visits come on time under a long lateness, and are thinned under a short one, again and again.
+// With the shorter window, clicks are forgotten too.
+test "no event gets in on time among dropped clicks, and sales get the shares of all clicks" (
+  seed: u64,
+) {
+  (unit, window, has_late_visits) = (each(1us, 1m), each(25, 60), each(false, true))
+  var watched = Watched(Lookback { window: unit * window, repeat_gap: unit * 8, half_life: unit })
+  var rng = random.new(seed)
+  for _ in 0..12 {
+    lateness = 1 + rng.below(40)
+    watched.set(unit * lateness)
+    for _ in 0..10 {
+      at = present - unit * (1 + rng.below(if has_late_visits { 40 } else { lateness }))
+      campaign: Name = ["email", "video"].get(rng.below(12)) else "search"
+      watched.visit(Visitor(u64(rng.below(2))), Visit { at, campaign })
+    }
+
+    for ago in 1..=lateness {
+      watched.buy(Visitor(u64(rng.below(2))), present - unit * ago)
+    }
+  }
+}
+
 // ## Keeping clients apart
 
 // Opens a book for each client. Their ids are in this order, so acme's rows have others on both
