@@ -181,9 +181,9 @@ pub fn thinning_is_private(
   trails_agree(one, other, id, book, buyer)
   settled_trails_agree(one, other, id, book, buyer)
   due_sales_agree(one, other, id, book, buyer)
-  spare = clicks_to_drop(one.settled_trail(id, book, buyer), book)
-  other_spare = clicks_to_drop(other.settled_trail(id, book, buyer), book)
-  prove spare == other_spare
+  thinning = plan_thinning(one.settled_trail(id, book, buyer), book)
+  other_thinning = plan_thinning(other.settled_trail(id, book, buyer), book)
+  prove thinning == other_thinning
   one.thin_overfull_trail(id, book, buyer)
   other.thin_overfull_trail(id, book, buyer)
 }
@@ -300,9 +300,9 @@ fn compare_room(one: State, other: State, id: BookId, visitor: Visitor, visit: V
   forecasts_agree(one, other, id, book)
   due_sales_agree(one, other, id, book, visitor)
   added_shares_agree(one, other, id, book, visitor, visit)
-  spare = outcome(() => one.clicks_to_thin(id, book, visitor))
-  other_spare = outcome(() => other.clicks_to_thin(id, book, visitor))
-  prove spare == other_spare
+  thinning = outcome(() => one.thinning_for_visit(id, book, visitor))
+  other_thinning = outcome(() => other.thinning_for_visit(id, book, visitor))
+  prove thinning == other_thinning
 }
 
 fn forecasts_agree(one: State, other: State, id: BookId, book: Book) {
@@ -464,11 +464,11 @@ fn settled_trails_agree(one: State, other: State, id: BookId, book: Book, visito
   (some(start), some(horizon)) = (book.visits_start(), book.horizon()) else return
   walk = one.clicks.all().under((id, visitor)).from((id, visitor, start))
   other_walk = other.clicks.all().under((id, visitor)).from((id, visitor, start))
-  keys = walk.before((id, visitor, horizon)).keys()
-  other_keys = other_walk.before((id, visitor, horizon)).keys()
-  prove every key in keys { other_keys.has(key) }
-  prove every key in other_keys { keys.has(key) }
-  proof same_members_sorted(keys, other_keys, (a, b) => a < b)
+  rows = walk.before((id, visitor, horizon)).to_list()
+  other_rows = other_walk.before((id, visitor, horizon)).to_list()
+  prove every row in rows { other_rows.has(row) }
+  prove every row in other_rows { rows.has(row) }
+  proof same_members_sorted(rows, other_rows, (a, b) => a.0 < b.0)
 }
 
 proof fn totals_agree(one: State, other: State, id: BookId) {

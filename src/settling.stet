@@ -364,22 +364,23 @@ fn State.thin_overfull_trail(edit self, id: BookId, book: Book, buyer: Visitor) 
 
   claim if (old self).trail_size(id, book, buyer) > quotas.clicks_per_trail
       and not (old self).has_due_sales_to(id, book, buyer) {
-    spare = clicks_to_drop((old self).settled_trail(id, book, buyer), book)
-    @has_dropped(old self, id, book.client, buyer, spare)
-      and @has_marked_thinning(old self, id, spare)
+    thinning = plan_thinning((old self).settled_trail(id, book, buyer), book)
+    @has_dropped(old self, id, book.client, buyer, thinning)
+      and @has_marked_thinning(old self, id, thinning.spare)
   } else {
     identical(self, old self)
   }
 
-  // It drops no other visitor's click, and none while an event beside it could be on time.
+  // It drops or changes no other visitor's click, and none while an event beside it could be on
+  // time.
   claim every key: ClickKey {
     @clicks.row(key) == (old @clicks).row(key)
-      or (key.1 == buyer and book.is_late(key.2) and @clicks.row(key) is none)
+      or (key.1 == buyer and book.is_late(key.2) and (old @clicks).row(key) is not none)
   }
 
   if @trail_size(id, book, buyer) > quotas.clicks_per_trail
       and not @has_due_sales_to(id, book, buyer) {
-    @thin_trail(id, book.client, buyer, clicks_to_drop(@settled_trail(id, book, buyer), book))
+    @thin_trail(id, book.client, buyer, plan_thinning(@settled_trail(id, book, buyer), book))
   }
 }
 

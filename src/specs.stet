@@ -6,27 +6,49 @@ spec fn State.has_click(self, id: BookId, visitor: Visitor, visit: Visit) -> Boo
   @clicks.row((id, visitor, visit.at, visit.campaign)) is not none
 }
 
-spec fn is_among(key: ClickKey, id: BookId, visitor: Visitor, clicks: [Visit]) -> Bool {
-  key.0 == id and key.1 == visitor and clicks.has(Visit { at: key.2, campaign: key.3 })
+// One of the visitor's own clicks ends a gap that has this time in it, or at either end.
+spec fn State.has_gap_at(self, id: BookId, book: Book, visitor: Visitor, at: Moment) -> Bool {
+  book.has_thinned(at) and any key: ClickKey {
+    key.0 == id
+      and key.1 == visitor
+      and @clicks.row(key)?.gap_start is some(start)
+      and start <= at <= key.2
+  }
 }
 
-// Just the spare clicks have been removed, and the client has their entries back.
+// What a click's row becomes when this visitor's trail is thinned.
+spec fn State.thinned_row(
+  self,
+  key: ClickKey,
+  id: BookId,
+  visitor: Visitor,
+  thinning: Thinning,
+) -> Click? {
+  click = try @clicks.row(key)
+  visit = Visit { at: key.2, campaign: key.3 }
+  if key.0 != id or key.1 != visitor or thinning.spare.is_empty() { return click }
+  if thinning.spare.has(visit) { return none }
+  if thinning.gap_starts.get(visit) is some(start) { Click { gap_start: start } } else { click }
+}
+
+// Just the spare clicks have been removed, their gaps are recorded, and the client has their
+// entries back.
 spec fn State.has_dropped(
   self,
   was: State,
   id: BookId,
   client: Str,
   visitor: Visitor,
-  spare: [Visit],
+  thinning: Thinning,
 ) -> Bool {
   (every key: ClickKey {
-    @clicks.row(key) == if is_among(key, id, visitor, spare) { none } else { was.clicks.row(key) }
+    @clicks.row(key) == was.thinned_row(key, id, visitor, thinning)
   })
-    and if spare.is_empty() {
+    and if thinning.spare.is_empty() {
       @entries_by_client.row(client) == was.entries_by_client.row(client)
     } else {
       @entries_by_client.row(client) is some(used)
-        and used == (was.entries_by_client.row(client) else 0) - spare.size
+        and used == (was.entries_by_client.row(client) else 0) - thinning.spare.size
     }
 }
 

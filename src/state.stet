@@ -1,5 +1,5 @@
 // The stored data, and the rules that every change to it has to follow.
-part lateness, privacy, settling, specs
+part lateness, privacy, settling, specs, thinning
 
 import server/saved_state
 import server/store
@@ -17,10 +17,13 @@ BookIndexes is store.Indexes<BookId, Book> {
   fn add_keys(edit self, _id: BookId, row: Book) { @name.add_unique((row.client, row.name)) }
 }
 
-// A click is all key, so one that's sent twice is kept once. A visitor's clicks sort by time, and
+// A click is its key, so one that's sent twice is kept once. A visitor's clicks sort by time, and
 // then by campaign.
 type ClickKey = (BookId, Visitor, Moment, Name)
-data Click {}
+
+// Dropping clicks from a full trail leaves a gap between two that stay. The later one has the time
+// of the earlier, so the record is forgotten with it, and no visit that lands there can hide it.
+data Click { gap_start: Moment? = none }
 
 data ClickIndexes { time: store.Index<(BookId, Moment)> }
 
@@ -266,11 +269,11 @@ pub fn State.record_visit(edit self, id: BookId, visitor: Visitor, visit: Visit,
 
   claim if (old self).has_click(id, visitor, visit) { identical(self, old self) }
 
-  // No other click is added, and no other visitor's is removed.
+  // No other click is added, and no other visitor's is removed or changed.
   claim every key: ClickKey {
     key == (id, visitor, visit.at, visit.campaign)
       or @clicks.row(key) == (old @clicks).row(key)
-      or (key.1 == visitor and @clicks.row(key) is none)
+      or (key.1 == visitor and (old @clicks).row(key) is not none)
   }
 
   // No click is dropped while an event that's dated beside it could still be on time.
@@ -301,23 +304,29 @@ pub fn State.record_visit(edit self, id: BookId, visitor: Visitor, visit: Visit,
       and not (old self).has_click(id, visitor, visit)
       and (old @books).row(id) is some(was) {
     added = (old self).shares_added_by(id, was.advanced_to(visit.at), visitor, visit)
-    thinned = (old self).clicks_to_thin(id, was.advanced_to(visit.at), visitor)
+    thinning = (old self).thinning_for_visit(id, was.advanced_to(visit.at), visitor)
     @books.row(id) is some(book)
       and book.held_shares == was.held_shares + added
       and book.forgotten_through == was.forgotten_through
       and book.thinned_before
-        == if thinned.is_empty() {
+        == if thinning.spare.is_empty() {
           was.thinned_before
         } else {
           was.advanced_to(visit.at).thinned().thinned_before
         }
       and @entries_by_client.row(was.client) is some(used)
-      and used == ((old @entries_by_client).row(was.client) else 0) + 1 + added - thinned.size
+      and used
+        == ((old @entries_by_client).row(was.client) else 0) + 1 + added - thinning.spare.size
       and every key: ClickKey {
         key == (id, visitor, visit.at, visit.campaign)
-          or @clicks.row(key)
-            == if is_among(key, id, visitor, thinned) { none } else { (old @clicks).row(key) }
+          or @clicks.row(key) == (old self).thinned_row(key, id, visitor, thinning)
       }
+  }
+
+  // A new click gets into a gap in its visitor's trail only if it's later than the lateness.
+  claim if succeeds and not (old self).has_click(id, visitor, visit) {
+    (old @books).row(id) is some(book)
+      and (book.is_late(visit.at) or not (old self).has_gap_at(id, book, visitor, visit.at))
   }
 
   // A visit that could still earn is refused only for a quota, or if a longer lateness has put it
@@ -337,12 +346,12 @@ pub fn State.record_visit(edit self, id: BookId, visitor: Visitor, visit: Visit,
   if @clicks.has(key) { return }
   if @is_among_thinned(id, book, visitor, visit.at) { fail Rejection.late }
   forgotten = @campaigns_to_forget(id, book, visit.campaign)
-  spare = @clicks_to_thin(id, book, visitor)
+  thinning = @thinning_for_visit(id, book, visitor)
   new_shares = @shares_added_by(id, book, visitor, visit)
 
   book.count_held_shares(new_shares)
   @books.put(id, book)
-  @thin_trail(id, book.client, visitor, spare)
+  @thin_trail(id, book.client, visitor, thinning)
   prove if (old self).lists_needed_campaigns(id) { @lists_needed_campaigns(id) }
   prove every campaign in forgotten { @is_dated_idle(id, book, campaign) }
   @forget_campaigns(id, forgotten)
@@ -353,8 +362,8 @@ pub fn State.record_visit(edit self, id: BookId, visitor: Visitor, visit: Visit,
   @count_entries(book.client, 1 + new_shares)
 }
 
-// This and `clicks_to_thin` fail if a visit can't be given room. They return nothing if it needs
-// none, or if making it has to wait for sales to settle.
+// This and `thinning_for_visit` fail if a visit can't be given room. They return nothing if it
+// needs none, or if making it has to wait for sales to settle.
 fn State.campaigns_to_forget(self, id: BookId, book: Book, campaign: Name) -> List<Name> {
   if @has_room_for(id, campaign) { return [] }
   if not @will_have_idle_campaign(id, book) { fail Rejection.many_campaigns }
@@ -362,11 +371,11 @@ fn State.campaigns_to_forget(self, id: BookId, book: Book, campaign: Name) -> Li
 }
 
 // A flood of repeated clicks mustn't keep other campaigns out of the trail for the whole window.
-fn State.clicks_to_thin(self, id: BookId, book: Book, visitor: Visitor) -> List<Visit> {
-  if @trail_size(id, book, visitor) < quotas.clicks_per_trail { return [] }
-  spare = clicks_to_drop(@settled_trail(id, book, visitor), book)
-  if spare.is_empty() { fail Rejection.many_clicks }
-  if @has_due_sales_to(id, book, visitor) { [] } else { spare }
+fn State.thinning_for_visit(self, id: BookId, book: Book, visitor: Visitor) -> Thinning {
+  if @trail_size(id, book, visitor) < quotas.clicks_per_trail { return Thinning {} }
+  thinning = plan_thinning(@settled_trail(id, book, visitor), book)
+  if thinning.spare.is_empty() { fail Rejection.many_clicks }
+  if @has_due_sales_to(id, book, visitor) { Thinning {} } else { thinning }
 }
 
 fn State.list_campaign(edit self, id: BookId, book: Book, visit: Visit) {
@@ -377,32 +386,6 @@ fn State.list_campaign(edit self, id: BookId, book: Book, visit: Visit) {
     @totals.insert(key, Total { book: id, needed_until: if book.is_crowded { end } else { none } })
   } else if found?.needed_until is not none {
     _ = @totals.update(key, total => total.keep_until(end))
-  }
-}
-
-// An event that's dated among dropped clicks would miss them. So the only ones to go are those
-// where no event can be on time.
-fn clicks_to_drop(trail: [Visit], book: Book) -> List<Visit> {
-  attribution.spare_clicks(trail.filter(click => book.is_late(click.at)), book.settings.lookback)
-}
-
-fn State.thin_trail(edit self, id: BookId, client: Str, visitor: Visitor, spare: [Visit]) {
-  proved require @owner(id) == client
-  claim @differs_only_in(old self, id)
-  claim identical(self, State {
-    ..old self,
-    books: @books,
-    clicks: @clicks,
-    entries_by_client: @entries_by_client,
-  })
-
-  claim @has_dropped(old self, id, client, visitor, spare)
-  claim @has_marked_thinning(old self, id, spare)
-
-  if spare.is_empty() { return }
-  _ = @books.update(id, book => book.mark_thinned())
-  for click in spare {
-    @remove_click(client, (id, visitor, click.at, click.campaign))
   }
 }
 
@@ -438,6 +421,11 @@ pub fn State.record_purchase(
       and not book.is_late(purchase.at)
       and not book.has_forgotten(purchase.at)
       and not (old self).knows(id, order, purchase)
+  }
+
+  // None is accepted in a gap in its visitor's trail.
+  claim if is_new and (old @books).row(id) is some(book) {
+    not (old self).has_gap_at(id, book, purchase.visitor, purchase.at)
   }
 
   // A new order is accepted if it's on time and after all that the book has removed, and the book
@@ -709,10 +697,11 @@ fn State.clicks_since(self, id: BookId, visitor: Visitor, start: Moment) -> List
 
 // The part of a trail that's older than the lateness. Reading no more keeps it cheap to refuse a
 // flood.
-fn State.settled_trail(self, id: BookId, book: Book, visitor: Visitor) -> List<Visit> {
+fn State.settled_trail(self, id: BookId, book: Book, visitor: Visitor) -> List<(Visit, Click)> {
   (some(start), some(horizon)) = (book.visits_start(), book.horizon()) else return []
   clicks = @clicks.all().under((id, visitor)).from((id, visitor, start))
-  clicks.before((id, visitor, horizon)).keys().map(((_, _, at, campaign)) => Visit { at, campaign })
+  rows = clicks.before((id, visitor, horizon)).to_list()
+  rows.map((((_, _, at, campaign), click)) => (Visit { at, campaign }, click))
 }
 
 fn State.trail_size(self, id: BookId, book: Book, visitor: Visitor) -> Size {

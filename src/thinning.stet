@@ -1,0 +1,87 @@
+// Drops repeated clicks from a full trail, and records the gaps that they leave.
+part of state
+
+// The clicks to drop, and when each gap then starts, by the click that ends it.
+data Thinning { spare: List<Visit> = [], gap_starts: Map<Visit, Moment> = Map() }
+
+// An event that's dated among dropped clicks would miss them. So the only ones to go are those
+// where no event can be on time.
+fn plan_thinning(trail: [(Visit, Click)], book: Book) -> Thinning {
+  late = trail.filter_map(((visit, _)) => if book.is_late(visit.at) { visit } else { none })
+  spare = attribution.spare_clicks(late, book.settings.lookback)
+  Thinning { spare, gap_starts: find_gap_starts(trail, spare) }
+}
+
+// `spare` is in the trail's order. A spare click may end an earlier gap, which the new one takes
+// in.
+fn find_gap_starts(trail: [(Visit, Click)], spare: [Visit]) -> Map<Visit, Moment> {
+  var starts = Map<Visit, Moment>(), open_since: Moment? = none, dropped = 0
+  for i in 1..trail.size {
+    (visit, click) = trail[i]
+    start = min(open_since else trail[i - 1].0.at, click.gap_start else visit.at)
+    if spare.get(dropped) == visit {
+      open_since = start
+      dropped += 1
+    } else if open_since is not none {
+      starts[visit] = start
+      open_since = none
+    }
+  }
+
+  starts
+}
+
+fn State.thin_trail(edit self, id: BookId, client: Str, visitor: Visitor, thinning: Thinning) {
+  proved require @owner(id) == client
+  claim @differs_only_in(old self, id)
+  claim identical(self, State {
+    ..old self,
+    books: @books,
+    clicks: @clicks,
+    entries_by_client: @entries_by_client,
+  })
+
+  claim @has_dropped(old self, id, client, visitor, thinning)
+  claim @has_marked_thinning(old self, id, thinning.spare)
+
+  if thinning.spare.is_empty() { return }
+  _ = @books.update(id, book => book.mark_thinned())
+  for end, start in thinning.gap_starts {
+    _ = @clicks.update((id, visitor, end.at, end.campaign), click => { click.gap_start = start })
+  }
+
+  for click in thinning.spare {
+    @remove_click(client, (id, visitor, click.at, click.campaign))
+  }
+}
+
+// Whether an event that's on time may be dated among clicks that were dropped from this trail.
+fn State.is_among_thinned(self, id: BookId, book: Book, visitor: Visitor, at: Moment) -> Bool {
+  if book.is_late(at) { return false }
+  @is_in_gap(id, book, visitor, at)
+    or (book.has_thinned(at) and is_in_run(at, @trail(id, book, visitor), book))
+}
+
+fn State.is_in_gap(self, id: BookId, book: Book, visitor: Visitor, at: Moment) -> Bool {
+  claim result == @has_gap_at(id, book, visitor, at)
+
+  if not book.has_thinned(at) { return false }
+  rows = @clicks.all().under((id, visitor)).to_list()
+  rows.any(((key, click)) => click.gap_start is some(start) and start <= at <= key.2)
+}
+
+// Gaps that an earlier build left have no record, so they're inferred from the trail.
+// A click is only dropped from between two on its own campaign that are no more than `gap` apart.
+// The earlier of them may since have been forgotten.
+fn is_in_run(at: Moment, trail: [Visit], book: Book) -> Bool {
+  gap = book.settings.lookback.widest_gap()
+  for i, next in trail {
+    earliest = next.at - gap
+    if not (earliest <= at <= next.at) { continue }
+    if book.has_forgotten(book.window_end(earliest)) { return true }
+    last = trail.get(i - 1) else continue
+    if last.campaign == next.campaign and earliest <= last.at <= at { return true }
+  }
+
+  false
+}
