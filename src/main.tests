@@ -763,6 +763,27 @@ test "an event among dropped clicks is late, though late visits have landed on b
   })
 }
 
+test "thinning one visitor's trail doesn't make another's events late" {
+  march_7 = march + 24h * 6
+  with_server(() => {
+    open_shop("analyst")
+    for at in [march_7 + 9h, march_7 + 9h + 20m] {
+      expect send("analyst", "VISIT {at} 7 search") == "OK"
+    }
+
+    overfill_trail("analyst", 5, march_7)
+    expect send("analyst", "SET lateness=7d") == shop_line("7d")
+    expect send("analyst", "VISIT 2026-03-07T09:10:00Z 7 email") == "OK"
+    expect send("analyst", "PURCHASE 2026-03-07T09:20:00Z 7 A-1 9000") == """
+      CAMPAIGN search first=9000 last=9000 equal=6000 recency=6000
+      CAMPAIGN email first=0 last=0 equal=3000 recency=3000
+      UNCLAIMED 0
+      OK sale A-1 9000
+      """
+    expect send("analyst", "PURCHASE 2026-03-07T00:26:00Z 5 A-2 9000").starts_with("ERR late ")
+  })
+}
+
 // ## Races and faults
 
 test "when analysts send one purchase at once, it's counted once" {
