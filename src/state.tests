@@ -266,8 +266,10 @@ fn Watched.visit(edit self, visitor: Visitor, visit: Visit) {
   must_be_late = @is_among_dropped(visitor, visit.at)
     and not book.is_late(visit.at)
     and not book.has_forgotten(book.window_end(visit.at))
+  may_be_late = not book.keeps_visit(visit.at)
+    or (@is_among_dropped(visitor, visit.at) and not book.is_late(visit.at))
   @state.record_visit(id, visitor, visit, present) catch reason {
-    expect reason is :late or (reason is :many_clicks and not must_be_late)
+    expect (reason is :late and may_be_late) or (reason is :many_clicks and not must_be_late)
     return
   }
 
@@ -285,10 +287,10 @@ fn Watched.visit(edit self, visitor: Visitor, visit: Visit) {
 
 fn Watched.buy(edit self, visitor: Visitor, at: Moment) {
   book = @state.book(id)
-  must_be_late = @is_among_dropped(visitor, at)
+  must_be_late = @is_among_dropped(visitor, at) or book.has_forgotten(at)
   purchase = Purchase { at, visitor, cents: 1_000_000 }
   receipt = @state.record_purchase(id, "{@state.sales.size()}", purchase, present) catch reason {
-    expect reason is :late
+    expect reason is :late and must_be_late
     return
   }
 
@@ -301,7 +303,7 @@ fn Watched.buy(edit self, visitor: Visitor, at: Moment) {
 
 // Visits come on time under a long lateness, and are thinned under a short one, again and again.
 // With the shorter window, clicks are forgotten too.
-test "no event gets in on time among dropped clicks, and sales get the shares of all clicks" (
+test "thinning makes late just the events among their visitor's dropped clicks, and changes no share" (
   seed: u64,
 ) {
   (unit, window, has_late_visits) = (each(1us, 1m), each(25, 60), each(false, true))
