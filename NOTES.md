@@ -21,6 +21,7 @@
 14. A SET moves no total, and changes no settled sale's shares.
 15. A SET that got `OK` survives a crash.
 16. A purchase that's accepted is divided as if no click had been dropped, so long as no visit later than `lateness` has fallen among its visitor's dropped clicks. One that's dated among dropped clicks is never accepted.
+17. Thinning one visitor's trail never makes another's event late.
 
 ## Other rules
 - A sale settles when the book's time reaches the purchase's time plus `wait`, or on arrival if it already has. A visit that arrives after that changes no share. So in a book with no `wait`, send a purchase after the visits that led to it.

@@ -43,12 +43,16 @@ pub type Book {
   // A purchase that's dated up to this may need a click or a sale that has been removed.
   pub readonly forgotten_through: Moment? = none,
 
-  // Every click that was dropped from a full trail is earlier than this.
-  pub readonly thinned_before: Moment? = none,
+  // Every gap that's on record in a trail is earlier than this, so later events needn't look.
+  pub readonly gaps_before: Moment? = none,
+
+  // An earlier build may have dropped clicks before this, and kept no record of whose they were.
+  pub readonly unrecorded_before: Moment? = none,
 }
 
 pub Book is store.Row {
   version = 2
+  unrecorded_before as "thinned_before"
 
   // The first version kept no record of what it removed, so that may be all that it was allowed to.
   fn upgrade(take old: BookV1) -> Book {
@@ -65,7 +69,7 @@ pub Book is store.Row {
       held: old.held,
       held_shares: old.held_shares,
       forgotten_through: horizon.map(at => at - 1us),
-      thinned_before: horizon,
+      unrecorded_before: horizon,
     }
   }
 }
@@ -218,29 +222,34 @@ pub fn Book.has_forgotten(self, at: Moment) -> Bool {
 
 pub fn Book.mark_thinned(edit self) {
   horizon = @horizon() else panic("a book with a full trail has had a visit")
-  @thinned_before = max(horizon, @thinned_before else horizon)
+  @gaps_before = max(horizon, @gaps_before else horizon)
 }
 
-pub fn Book.has_thinned(self, at: Moment) -> Bool { @thinned_before is some(end) and at < end }
+pub fn Book.has_thinned(self, at: Moment) -> Bool { @gaps_before is some(end) and at < end }
+
+pub fn Book.may_have_unrecorded_gap(self, at: Moment) -> Bool {
+  @unrecorded_before is some(end) and at < end
+}
 
 pub spec fn Book.thinned(self) -> Book {
   horizon = @horizon() else return self
-  Book { ..self, thinned_before: max(horizon, @thinned_before else horizon) }
+  Book { ..self, gaps_before: max(horizon, @gaps_before else horizon) }
 }
 
 // Each mark is where it was, or has moved forward over times that are late.
 pub spec fn Book.extends_marks_of(self, was: Book) -> Bool {
   (@forgotten_through == was.forgotten_through
       or (@forgotten_through is some(end) and not was.has_forgotten(end) and @is_late(end)))
-    and (@thinned_before == was.thinned_before
-      or (@thinned_before is some(until)
+    and (@gaps_before == was.gaps_before
+      or (@gaps_before is some(until)
         and not was.has_thinned(until)
         and @horizon() is some(horizon)
         and until <= horizon))
+    and @unrecorded_before == was.unrecorded_before
 }
 
 pub spec fn Book.without_marks(self) -> Book {
-  Book { ..self, forgotten_through: none, thinned_before: none }
+  Book { ..self, forgotten_through: none, gaps_before: none }
 }
 
 // ## Totals

@@ -6,6 +6,11 @@ const settings: Settings = Settings {
   lateness: 0s,
 }
 
+// The book as it would be read if a build that kept no record of gaps had saved it.
+pub fn saved_without_gaps(book: Book) -> Book {
+  Book { ..book, gaps_before: none, unrecorded_before: book.gaps_before }
+}
+
 test "a sale that would overflow the total is rejected" {
   var book = Book { client: "acme", name: "shop", settings, sold: Int.max_value() - 5 }
   expect book.add_sale(splits.divide(6, [])) fails :total_too_large
@@ -20,5 +25,5 @@ test "a book that was saved with no record of what it removed may have removed a
 
   book = Book.upgrade(BookV1 { ..empty, newest: horizon + 1h })
   expect book.has_forgotten(horizon - 1us) and not book.has_forgotten(horizon)
-  expect book.has_thinned(horizon - 1us) and not book.has_thinned(horizon)
+  expect book.may_have_unrecorded_gap(horizon - 1us) and not book.may_have_unrecorded_gap(horizon)
 }

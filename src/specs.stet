@@ -16,6 +16,10 @@ spec fn State.has_gap_at(self, id: BookId, book: Book, visitor: Visitor, at: Mom
   }
 }
 
+spec fn State.may_have_gap_at(self, id: BookId, book: Book, visitor: Visitor, at: Moment) -> Bool {
+  @has_gap_at(id, book, visitor, at) or book.may_have_unrecorded_gap(at)
+}
+
 // What a click's row becomes when this visitor's trail is thinned.
 spec fn State.thinned_row(
   self,

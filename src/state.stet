@@ -308,11 +308,11 @@ pub fn State.record_visit(edit self, id: BookId, visitor: Visitor, visit: Visit,
     @books.row(id) is some(book)
       and book.held_shares == was.held_shares + added
       and book.forgotten_through == was.forgotten_through
-      and book.thinned_before
+      and book.gaps_before
         == if thinning.spare.is_empty() {
-          was.thinned_before
+          was.gaps_before
         } else {
-          was.advanced_to(visit.at).thinned().thinned_before
+          was.advanced_to(visit.at).thinned().gaps_before
         }
       and @entries_by_client.row(was.client) is some(used)
       and used
@@ -330,11 +330,13 @@ pub fn State.record_visit(edit self, id: BookId, visitor: Visitor, visit: Visit,
   }
 
   // A visit that could still earn is refused only for a quota, or if a longer lateness has put it
-  // on time where clicks were dropped.
+  // on time where its own visitor's clicks were dropped.
   claim if (old @books).row(id) is some(book) and visit.at <= now and book.keeps_visit(visit.at) {
     succeeds
       or fails :many_clicks
-      or (fails :late and book.has_thinned(visit.at) and not book.is_late(visit.at))
+      or (fails :late
+        and (old self).may_have_gap_at(id, book, visitor, visit.at)
+        and not book.is_late(visit.at))
       or (fails :many_campaigns and (old @totals).count_in(:under(id)) >= quotas.campaigns_per_book)
   }
 
@@ -428,14 +430,14 @@ pub fn State.record_purchase(
     not (old self).has_gap_at(id, book, purchase.visitor, purchase.at)
   }
 
-  // A new order is accepted if it's on time and after all that the book has removed, and the book
-  // has room for its amount.
+  // A new order is accepted if it's on time, after all that the book has forgotten and in no gap in
+  // its own visitor's trail, and the book has room for its amount.
   claim if (old @books).row(id) is some(book) and (old self).live_sale(id, order) is none {
     if (old @held).row((id, order)) is none
         and purchase.at <= now
         and not book.is_late(purchase.at)
         and not book.has_forgotten(purchase.at)
-        and not book.has_thinned(purchase.at)
+        and not (old self).may_have_gap_at(id, book, purchase.visitor, purchase.at)
         and book.sold + purchase.cents <= Int.max_value() {
       succeeds
     }

@@ -217,7 +217,7 @@ test "sales that settle a few at a time, between sweeps, leave the same rows as 
   expect state.campaign_totals(id) == at_once.campaign_totals(id)
   expect state.sales.all().to_list() == at_once.sales.all().to_list()
   expect state.clicks.all().keys() == at_once.clicks.all().keys()
-  expect state.book(id) == at_once.book(id) and state.book(id).thinned_before == at + 1h
+  expect state.book(id) == at_once.book(id) and state.book(id).gaps_before == at + 1h
   expect state.entries("acme") == state.rows_of("acme")
 }
 
@@ -285,6 +285,10 @@ fn Watched.visit(edit self, visitor: Visitor, visit: Visit) {
   if book.is_late(visit.at) and @is_among_dropped(visitor, visit.at) { @spoiled.add(visitor) }
 }
 
+fn Watched.click(edit self, visitor: Visitor, ago: Duration) {
+  @visit(visitor, Visit { at: present - ago, campaign: "search" })
+}
+
 fn Watched.buy(edit self, visitor: Visitor, at: Moment) {
   book = @state.book(id)
   must_be_late = @is_among_dropped(visitor, at) or book.has_forgotten(at)
@@ -321,6 +325,46 @@ test "thinning makes late just the events among their visitor's dropped clicks, 
     for ago in 1..=lateness {
       watched.buy(Visitor(u64(rng.below(2))), present - unit * ago)
     }
+  }
+}
+
+// Late visits to email and search land in the first gap, so the second one starts inside it.
+test "a gap stays on record when the click that ended it is dropped" {
+  var watched = Watched(Lookback { window: 1h, repeat_gap: 8m, half_life: 1h })
+  visitor = Visitor(0)
+  for ago in 30..=38 { watched.click(visitor, 1m * ago) }
+  for i in 0..4 {
+    watched.visit(visitor, Visit { at: present, campaign: "banner-{i}" })
+  }
+
+  watched.visit(visitor, Visit { at: present - 33m, campaign: "email" })
+  for ago in 26..=32 { watched.click(visitor, 1m * ago) }
+  expect not watched.state.clicks.has((id, visitor, present - 30m, "search"))
+
+  watched.set(1h)
+  for ago in 25..=39 { watched.buy(visitor, present - 1m * ago) }
+}
+
+test "an earlier build's gaps still make events late, and later thinning adds none to them" {
+  var watched = Watched(Lookback { window: each(34m, 1h), repeat_gap: 8m, half_life: 1h })
+  (visitor, other) = (Visitor(0), Visitor(1))
+  watched.set(10m)
+  for ago in 28..=35 { watched.click(visitor, 1m * ago) }
+  for ago in 0..5 { watched.click(visitor, 1s * ago) }
+  for key in watched.state.clicks.all().keys() { watched.state.clicks.put(key, Click {}) }
+  watched.state.books.put(id, books.saved_without_gaps(watched.state.book(id)))
+
+  // With the shorter window, this forgets the click before the gap.
+  watched.set(0s)
+  for ago in 1..=7 { watched.click(visitor, 1m * ago + 1s) }
+  for ago in [9m, 4m] { watched.click(other, ago) }
+
+  watched.set(1h)
+  expect watched.losses.any(loss => loss.start > present - 10m)
+  watched.click(visitor, 30m)
+  watched.click(other, 5m)
+  for ago in 1..=40 {
+    for buyer in [visitor, other] { watched.buy(buyer, present - 1m * ago) }
   }
 }
 

@@ -59,7 +59,7 @@ fn State.thin_trail(edit self, id: BookId, client: Str, visitor: Visitor, thinni
 fn State.is_among_thinned(self, id: BookId, book: Book, visitor: Visitor, at: Moment) -> Bool {
   if book.is_late(at) { return false }
   @is_in_gap(id, book, visitor, at)
-    or (book.has_thinned(at) and is_in_run(at, @trail(id, book, visitor), book))
+    or (book.may_have_unrecorded_gap(at) and is_in_run(at, @trail(id, book, visitor), book))
 }
 
 fn State.is_in_gap(self, id: BookId, book: Book, visitor: Visitor, at: Moment) -> Bool {
