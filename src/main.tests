@@ -784,6 +784,28 @@ test "thinning one visitor's trail doesn't make another's events late" {
   })
 }
 
+test "a longer lateness doesn't let a forgotten order's retry count as a second sale" {
+  end = march + 48h
+  with_server(() => {
+    log_in("before")
+    expect send("before", "OPEN retry window=30d retention=2d\nPURCHASE {march} 7 A-1 500")
+      .ends_with("OK sale A-1 500")
+    expect send("before", "PURCHASE {march + 5s} 7 A-1 500").starts_with("ERR conflict ")
+    expect send("before", "TICK 2026-03-05T00:00:00Z\nSET lateness=7d").ends_with(" lateness=7d")
+
+    power_loss()
+    start([])
+    log_in("after")
+    expect send("after", "OPEN retry").ends_with(" lateness=7d")
+    for words in ["{march + 5s} 7 A-1", "{end} 7 A-1", "{end} 8 A-2"] {
+      expect send("after", "PURCHASE {words} 500").starts_with("ERR late ")
+    }
+
+    expect send("after", "FLUSH") == "UNCLAIMED 500\nOK sold=500 refunded=0 net=500"
+    expect send("after", "PURCHASE {end + 1s} 7 A-1 500") == "UNCLAIMED 500\nOK sale A-1 500"
+  })
+}
+
 // ## Races and faults
 
 test "when analysts send one purchase at once, it's counted once" {
