@@ -118,9 +118,7 @@ fn Model.forget(edit self) {
 fn Model.is_late(self, at: Int) -> Bool {
   @newest - at > @lateness
     or @forgotten_clicks.any(click => at <= click.at + @window)
-    or @sales.any(sale => {
-      not sale.is_kept and (at <= sale.at or sale.refunds.any(refund => at <= refund.at))
-    })
+    or @sales.any(sale => not sale.is_kept and at <= sale.at + @retention)
 }
 
 fn Model.is_idle(self, campaign: Text) -> Bool {

@@ -303,11 +303,12 @@ spec fn State.marks_removed_clicks(self, was: State, id: BookId) -> Bool {
   }
 }
 
-// The book has this purchase, or knows that it may have forgotten it. So it can't be counted again.
+// The book has this purchase, or knows that it may have forgotten a sale whose retention period
+// ends as late. So its order's name can't be counted again within that period.
 spec fn State.knows(self, id: BookId, order: Name, purchase: Purchase) -> Bool {
   @sales.row((id, order))?.purchase == purchase
     or @held.row((id, order))?.purchase == purchase
-    or if @books.row(id) is some(book) { book.has_forgotten(purchase.at) }
+    or if @books.row(id) is some(book) { book.has_forgotten(purchase.at + book.settings.retention) }
 }
 
 spec fn State.knows_sales(self, was: State, id: BookId) -> Bool {

@@ -425,6 +425,14 @@ pub fn State.record_purchase(
       and not (old self).knows(id, order, purchase)
   }
 
+  // An order's name counts for a second sale only if that's dated after the first one's retention
+  // period.
+  claim if is_new and (old @books).row(id) is some(book) {
+    every first: Purchase {
+      if (old self).knows(id, order, first) { purchase.at > first.at + book.settings.retention }
+    }
+  }
+
   // None is accepted in a gap in its visitor's trail.
   claim if is_new and (old @books).row(id) is some(book) {
     not (old self).has_gap_at(id, book, purchase.visitor, purchase.at)
