@@ -22,6 +22,7 @@
 15. A SET that got `OK` survives a crash.
 16. A purchase that's accepted is divided as if no click had been dropped, so long as no visit later than `lateness` has fallen among its visitor's dropped clicks. One that's dated among dropped clicks is never accepted.
 17. Thinning one visitor's trail never makes another's event late.
+18. However `lateness` changes, an order's name never counts for a second sale that's dated within the first one's retention period.
 
 ## Other rules
 - A sale settles when the book's time reaches the purchase's time plus `wait`, or on arrival if it already has. A visit that arrives after that changes no share. So in a book with no `wait`, send a purchase after the visits that led to it.
@@ -41,11 +42,11 @@
 - Commands and names are case-sensitive, and blank lines after the login are ignored.
 - An event is rejected if it's ahead of the server's clock by more than five minutes, or by more than `lateness`.
 - A visit or refund that's later than `lateness` is still accepted if the visit could yet earn, or the refund's sale is still kept.
-- A longer `lateness` brings back no click or sale that was already too old to keep. Whatever the `lateness`, a new purchase gets `late` if it's dated no later than the end of a forgotten click's window, a forgotten sale, or one of that sale's refunds.
+- A longer `lateness` brings back no click or sale that was already too old to keep. Whatever the `lateness`, a new purchase gets `late` if it's dated no later than the end of a forgotten click's window or of a forgotten sale's retention period, whatever its name or visitor.
 - Once a book has dropped clicks from a full trail, a longer `lateness` can reach back to them. A new visit or purchase that's within `lateness`, but dated among its visitor's dropped clicks, then gets `late`, whatever visits have landed there. That's from the click that stayed before them to the one that stayed after them, including both. Once the later one is forgotten, a visit there is accepted again, and can earn nothing.
 - A SET takes effect after the sales that were already due have settled. Its words are checked before it needs an open book.
 - A book's time may be up to five minutes ahead of the server's clock. So after a SET to less than that, a purchase that's dated now may be late until the clock catches up.
-- Once a sale is forgotten, it stays in the totals, and its order's name can be used for a new one.
+- Once a sale is forgotten, it stays in the totals, and its order's name can be used for a new one that's dated after its retention period.
 - A rejected OPEN leaves the connection with no book open.
 - The server closes the connection after `unknown`, `denied`, `too_long` (over 1,024 bytes), `busy`, `down` and `full`. It also closes it after ten idle minutes, or when a line takes over 30 seconds to arrive. A last line with no newline isn't run, and gets no reply. An event that got `down` may have been saved.
 - A client may have 100 books, and a book 10,000 campaigns. A sale may have 100 partial refunds, and then one of all that's left.

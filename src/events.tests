@@ -562,7 +562,8 @@ test "a longer lateness doesn't bring back a sale, or count it again" {
   expect stream.send("PURCHASE {start} 7 A-1 900").starts_with("ERR late ")
   expect stream.send("REFUND {start} A-1 R-1 900").starts_with("ERR no_sale ")
   expect stream.flush() == before
-  stream.accept(["PURCHASE {start + 1us} 7 A-2 5"])
+  expect stream.send("PURCHASE {start + 5h} 7 A-2 5").starts_with("ERR late ")
+  stream.accept(["PURCHASE {start + 5h + 1us} 7 A-2 5"])
 }
 
 test "a forgotten refund can't be taken from a new sale of the same name" {
@@ -571,7 +572,7 @@ test "a forgotten refund can't be taken from a new sale of the same name" {
   stream.accept(["PURCHASE {start} 7 A-1 900", refund, "TICK {now}"])
   stream.set(200h)
   expect stream.send("PURCHASE {start + 1h} 8 A-1 500").starts_with("ERR late ")
-  stream.accept(["PURCHASE {start + 1h + 1us} 8 A-1 500"])
+  stream.accept(["PURCHASE {start + 5h + 1us} 8 A-1 500"])
   expect stream.send(refund).starts_with("ERR early ")
 }
 

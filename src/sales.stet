@@ -45,16 +45,6 @@ pub fn Sale.new(purchase: Purchase, trail: [Visit], lookback: Lookback) -> Sale 
 // How much of its client's quota the sale uses.
 pub fn Sale.entries(self) -> Int { 1 + @original.shares.size + @refunds.size }
 
-// The latest date on the purchase or any of its refunds.
-pub fn Sale.last_date(self) -> Moment {
-  claim result >= @purchase.at and every refund in @refunds { result >= refund.at }
-
-  var last = @purchase.at
-  for refund in @refunds { last = max(last, refund.at) }
-
-  last
-}
-
 // Returns the shares that the refund reverses.
 pub fn Sale.refund(edit self, refund: Refund, retention: Period) -> Receipt {
   spec is_new = (old @refunds).all(earlier => earlier.name != refund.name)

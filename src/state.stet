@@ -1025,10 +1025,11 @@ fn State.remove_click(edit self, client: Str, key: ClickKey) {
   @count_entries(client, -1)
 }
 
-// Its refunds' dates count too, or one could be sent again and taken from a new sale of this name.
+// The book records its whole retention period. A purchase in that may be a retry of it, and one of
+// its refunds could be sent again and taken from a new sale of this name.
 fn State.remove_sale(edit self, client: Str, key: SaleKey) {
-  (entries, last_date) = @sales.read(key, sale => (sale.entries(), sale.last_date())) else return
-  _ = @books.update(key.0, book => book.forget_through(last_date))
+  (entries, at) = @sales.read(key, sale => (sale.entries(), sale.purchase.at)) else return
+  _ = @books.update(key.0, book => book.forget_through(book.retention_end(at)))
   @sales.remove(key)
   @count_entries(client, -entries)
 }

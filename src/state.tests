@@ -149,7 +149,7 @@ test "a book records the end of the last click's window that it has removed" {
   expect state.book(id).forgotten_through == Moment.epoch() + 70m
 }
 
-test "a book records a removed sale's last refund, whether the sale is swept or replaced" {
+test "a book records a removed sale's retention period, whether the sale is swept or replaced" {
   var state = state_with_sale()
   now = Moment.epoch() + 3h
   for elapsed in [100m, 80m] {
@@ -164,7 +164,7 @@ test "a book records a removed sale's last refund, whether the sale is swept or 
     _ = state.record_purchase(id, "A-1", Purchase { at: now, visitor: Visitor(8), cents: 5 }, now)
   }
 
-  expect state.book(id).forgotten_through == Moment.epoch() + 100m
+  expect state.book(id).forgotten_through == Moment.epoch() + 2h
 }
 
 test "each client has its own quota of books" {
