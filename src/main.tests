@@ -310,6 +310,26 @@ test "blank lines are ignored" {
   })
 }
 
+// Each wait for the disk takes a second, so this counts them. Returns the replies too.
+fn timed_stream(book: Str, lines: Str) -> (Text, Int) {
+  log_in(book)
+  expect send(book, "OPEN {book} window=30d").starts_with("OK book ")
+  set_disk_fault(:slow(1s))
+  since = checkpoint()
+  reply = write_bytes_until(book, "{lines}FLUSH\n", 10m, so_far => so_far.bytes().contains("net="))
+  seconds = (checkpoint().at - since.at) / 1_000
+  set_disk_fault(:ok)
+  (reply.bytes().utf8_lossy(), seconds)
+}
+
+test "visits with a blank line after each share their waits for the disk" {
+  visits = List.filled_by(30, i => "VISIT {march + 1s * i} {i} search\n")
+  spaced = List.filled_by(30, i => visits[i] + ["\n", "   \n", "\r\n"][i % 3])
+  with_server(() => {
+    expect timed_stream("gaps", spaced.join("")) == timed_stream("plain", visits.join(""))
+  })
+}
+
 test "a line isn't run until all of it has arrived" {
   with_server(() => {
     open_shop("analyst")
