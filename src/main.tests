@@ -330,6 +330,34 @@ test "visits with a blank line after each share their waits for the disk" {
   })
 }
 
+test "wherever blank lines come in a stream, they change no reply and add no wait" (seed: u64) {
+  var rng = random.new(seed), plain = "", spaced = ""
+  for step in 0..40 {
+    (at, order) = (march + 1m * step, "A-{rng.below(5)}")
+    line = [
+      "VISIT {at} {rng.below(2)} campaign-{rng.below(3)}",
+      "PURCHASE {at} {rng.below(2)} {order} 100",
+      "REFUND {at} {order} R-{step} 40",
+      "TICK {at}",
+    ][rng.below(4)]
+    plain.add("{line}\n")
+    for _ in 0..rng.below(4) { spaced.add(["\n", "\r\n", " \n", "\t \r\n"][rng.below(4)]) }
+    spaced.add("{line}\n")
+  }
+
+  with_server(() => {
+    expect timed_stream("gaps", spaced) == timed_stream("plain", plain)
+  })
+}
+
+test "a blank line that's too long ends a stream, as any other does" {
+  with_server(() => {
+    open_shop("analyst")
+    reply = write_bytes("analyst", "{visit}\n{" ".repeat(1_025)}\n{purchase}\n", 10s)
+    expect reply.bytes() == "OK\nERR too_long the line is too long\n" and reply.is_closed()
+  })
+}
+
 test "a line isn't run until all of it has arrived" {
   with_server(() => {
     open_shop("analyst")

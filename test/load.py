@@ -17,6 +17,7 @@ SALES = int(os.environ.get("SALES", 5_000))
 TOKEN = "acme-0123456789abcdef"
 MODELS = ["first", "last", "equal", "recency"]
 MAX_CENTS = 10**12
+MARCH = 1_772_323_200  # This is 2026-03-01T00:00:00Z.
 
 
 def start_server():
@@ -31,10 +32,11 @@ def at(second):
     return time.strftime("%Y-%m-%dT%H:%M:%SZ", time.gmtime(second))
 
 
-def stream(book, lines):
+def stream(book, lines, settings=None):
     """Yields each line's reply, as its last line's words and its cents by campaign and model."""
     wait = "1h" if book.startswith("waiting") else "0s"
-    requests = [f"LOGIN {TOKEN}", f"OPEN {book} window=7d retention=30d wait={wait}", *lines, ""]
+    settings = settings or f"window=7d retention=30d wait={wait}"
+    requests = [f"LOGIN {TOKEN}", f"OPEN {book} {settings}", *lines, ""]
     with socket.create_connection(("127.0.0.1", PORT), timeout=60) as connection:
         threading.Thread(target=connection.sendall, args=["\n".join(requests).encode()]).start()
         with connection.makefile() as replies:
@@ -153,6 +155,28 @@ def check_changed_lateness():
     assert len(flush("reset")) == 2 * len(MODELS)
 
 
+def timed(book, lines, settings):
+    """Returns how many seconds it takes for every line to get OK."""
+    started = time.monotonic()
+    assert sum(1 for _ in stream(book, lines, settings)) == len(lines)
+    return time.monotonic() - started
+
+
+def check_blank_lines():
+    """The best of three runs is compared, since the machine may be busy."""
+    visits = [f"VISIT {at(MARCH + i)} {i} search" for i in range(50_000)]
+    spaced = [f"{line}\n" + ["", "   ", "\r"][i % 3] for i, line in enumerate(visits)]
+    runs = [
+        (timed(f"plain-{i}", visits, "window=30d"), timed(f"gaps-{i}", spaced, "window=30d"))
+        for i in range(3)
+    ]
+    plain, with_blanks = map(min, zip(*runs))
+    assert with_blanks <= 2 * plain, runs
+
+    [(_, shares)] = stream("gaps-0", [f"PURCHASE {at(MARCH + 86_400)} 49999 A-1 500"], "window=30d")
+    assert +Counter(shares) == {("search", model): 500 for model in MODELS}
+
+
 def main():
     books = ["a", "b", "c", "d"]
     server = start_server()
@@ -167,6 +191,7 @@ def main():
         check_junk_campaigns()
         check_many_due_sales()
         check_changed_lateness()
+        check_blank_lines()
         server.terminate()
         assert server.wait(30) == 0
     finally:
