@@ -60,6 +60,8 @@ pub fn parse(line: [u8]) -> Request {
   }
 }
 
+pub fn is_blank(line: [u8]) -> Bool { line.trim().is_empty() }
+
 // True of any OPEN, even one that doesn't parse.
 pub fn is_open(line: [u8]) -> Bool { line.words().first() is some(word) and word == "OPEN" }
 

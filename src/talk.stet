@@ -36,7 +36,7 @@ pub fn handle_connection(
   var session = Session { client, max_entries }
   loop {
     line = next_line(edit connection)
-    if line.trim().is_empty() { continue }
+    if protocol.is_blank(line) { continue }
     respond(edit connection, edit session, line) catch e {
       reason: Rejection = match e {
         listener.EndReason(ending) => fail ending
@@ -144,20 +144,20 @@ fn settled_state(id: BookId) -> Frozen<State> {
 fn gather_batch(edit connection: listener.Connection, first: Event) -> List<Event> {
   var batch: List<Event> = [first]
   while batch.size < max_batch_size {
-    (event, size) = peek_event(connection.buffered()) else break
-    connection.skip(size)
-    batch.push(event)
+    input = connection.buffered()
+    end = input.first_items(max_line_size).find('\n') else break
+    if not protocol.is_blank(input[..end]) { batch.push(as_event(input[..end]) else break) }
+    connection.skip(end + 1)
   }
 
   batch
 }
 
-// Returns the event on the first line, and that line's size. Anything else is left for `respond`.
-fn peek_event(input: [u8]) -> (Event, Int)? {
-  end = try input.first_items(max_line_size).find('\n')
-  request = protocol.parse(input[..end]) catch _ { return none }
+// Any other line is left for `respond`.
+fn as_event(line: [u8]) -> Event? {
+  request = protocol.parse(line) catch _ { return none }
   :event(event) = request else return none
-  (event, end + 1)
+  event
 }
 
 fn save_batch(edit connection: listener.Connection, id: BookId, batch: [Event], max_entries: Size) {
