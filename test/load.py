@@ -15,6 +15,7 @@ from concurrent.futures import ThreadPoolExecutor
 PORT = int(os.environ["PORT"])
 SALES = int(os.environ.get("SALES", 5_000))
 TOKEN = "acme-0123456789abcdef"
+OTHER_TOKEN = "bolt-0123456789abcdef"
 MODELS = ["first", "last", "equal", "recency"]
 MAX_CENTS = 10**12
 MARCH = 1_772_323_200  # This is 2026-03-01T00:00:00Z.
@@ -22,7 +23,7 @@ MARCH = 1_772_323_200  # This is 2026-03-01T00:00:00Z.
 
 def start_server():
     command = [os.environ["PROGRAM"], "--listen", f"127.0.0.1:{PORT}"]
-    env = {**os.environ, "TOKENS": f"acme:{TOKEN}", "DATA": "data"}
+    env = {**os.environ, "TOKENS": f"acme:{TOKEN},bolt:{OTHER_TOKEN}", "DATA": "data"}
     server = subprocess.Popen(command, env=env, stdout=subprocess.PIPE)
     assert server.stdout.readline().startswith(b"listening on ")
     return server

@@ -1,0 +1,83 @@
+#!/usr/bin/env python3
+"""Names a new campaign in a full book, in a visit that makes very many sales due.
+
+PROGRAM and PORT are as in load.py. DUE is the number of sales, and SECONDS is the longest that
+the visit, or another client, may wait.
+"""
+import os
+import socket
+import time
+from collections import Counter
+from concurrent.futures import ThreadPoolExecutor
+
+from load import MARCH, MODELS, OTHER_TOKEN, PORT, at, start_server, stream, timed
+
+DUE = int(os.environ.get("DUE", 20_000))
+SECONDS = float(os.environ.get("SECONDS", 1))
+HOUR, DAY = 3_600, 86_400
+BOUGHT = MARCH + DAY + HOUR
+SPRING = f"VISIT {at(BOUGHT + DAY)} 9 spring"
+
+
+def beside_other_client(work):
+    """Returns the work's result, and checks that another client's visits are prompt meanwhile."""
+    with socket.create_connection(("127.0.0.1", PORT), timeout=60) as connection:
+        with connection.makefile("rw") as other, ThreadPoolExecutor(1) as pool:
+
+            def send(line):
+                started = time.monotonic()
+                print(line, file=other, flush=True)
+                assert other.readline().startswith("OK")
+                return time.monotonic() - started
+
+            send(f"LOGIN {OTHER_TOKEN}")
+            send("OPEN shop window=1d")
+            job, waits = pool.submit(work), []
+            while not job.done():
+                time.sleep(0.05)
+                waits.append(send(f"VISIT {at(MARCH)} {time.monotonic_ns()} search"))
+            assert max(waits, default=0) < SECONDS, max(waits)
+            return job.result()
+
+
+def crowd(junk_at=MARCH, click_at=MARCH):
+    """The book has 10,000 campaigns, and visitor 0 has a full trail with one click on junk-0."""
+    lines = [f"VISIT {at(junk_at if i else MARCH)} {10 + i} junk-{i}" for i in range(9_998)]
+    lines.append(f"VISIT {at(click_at)} 0 junk-0")
+    campaigns = ["email", "search"]
+    lines += [f"VISIT {at(MARCH + DAY + 60 + i)} 0 {campaigns[i % 2]}" for i in range(999)]
+    return lines + [f"PURCHASE {at(BOUGHT)} 0 o{i} 100" for i in range(DUE)]
+
+
+def check_visit(book, settings, lines, visit):
+    """Returns the book's totals after the visit."""
+    timed(book, lines, settings)
+    seconds = beside_other_client(lambda: timed(book, [visit], settings))
+    assert seconds < SECONDS, (book, seconds)
+
+    [(words, totals)] = beside_other_client(lambda: list(stream(book, ["FLUSH"], settings)))
+    assert words == [f"sold={DUE * 100}", "refunded=0", f"net={DUE * 100}"]
+    assert totals.pop("HELD") == 0
+    assert +Counter(totals) == {
+        **{("email", model): DUE * cents for model, cents in zip(MODELS, [100, 100, 50, 50])},
+        **{("search", model): DUE * 50 for model in ["equal", "recency"]},
+    }
+    timed(book, [f"DROP {book}"], settings)
+    return {campaign for campaign, _ in totals if campaign}
+
+
+def check_early_click():
+    listed = check_visit("crowd", "window=1d wait=1h", crowd(), SPRING)
+    assert listed == {"email", "search", "spring"}
+
+
+def main():
+    server = start_server()
+    try:
+        check_early_click()
+    finally:
+        server.kill()
+
+
+if __name__ == "__main__":
+    main()
