@@ -530,6 +530,19 @@ test "a visit settles nothing if the sales that it would settle leave no campaig
   }
 }
 
+// The trail is full, so the visit is refused even if the junk is idle.
+test "a batch ends after any refusal that had to look through the held sales" {
+  var stream = Stream("{uneven_settings} wait=20m")
+  (junk_at, reason) = each((start, "many_campaigns"), (start - 5h, "many_clicks"))
+  for i in 0..9_000 { stream.accept(["VISIT {junk_at} {10 + i} junk-{i}"]) }
+  for i in 0..1_000 { stream.accept(["VISIT {start} 7 campaign-{i}"]) }
+  stream.accept(["PURCHASE {start} 8 A-1 900"])
+
+  :event(event) = protocol.parse("VISIT {start + 1h} 7 spring") else panic("that's an event")
+  (reply, count) = apply_batch(edit stream.state, stream.id, [event, event], now, 1_000_000)
+  expect reply.starts_with("ERR {reason} ") and count == 1
+}
+
 // Thinning would drop the clicks just before the purchases, and so backdate the visit to search.
 test "a visit settles its visitor's sales before it thins their trail" {
   var regular = Regular("window=2d half_life=10h lateness=1h wait=1h", 1m, room: 1)

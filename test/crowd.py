@@ -16,6 +16,7 @@ DUE = int(os.environ.get("DUE", 20_000))
 SECONDS = float(os.environ.get("SECONDS", 1))
 HOUR, DAY = 3_600, 86_400
 BOUGHT = MARCH + DAY + HOUR
+MIDWAY = MARCH + DAY + 560  # This is among visitor 0's other clicks.
 SPRING = f"VISIT {at(BOUGHT + DAY)} 9 spring"
 
 
@@ -71,10 +72,34 @@ def check_early_click():
     assert listed == {"email", "search", "spring"}
 
 
+def check_only_idle_campaign():
+    listed = check_visit("only", "window=1d wait=1h", crowd(junk_at=MARCH + DAY), SPRING)
+    assert len(listed) == 10_000 and "junk-0" not in listed
+
+
+def check_click_that_earns_no_cent():
+    """The click is in every sale's window, and the visit makes the book forget those sales."""
+    visit = f"VISIT {at(BOUGHT + 2 * DAY)} 9 spring"
+    listed = check_visit("tiny", "window=1d wait=1h retention=0s", crowd(click_at=MIDWAY), visit)
+    assert listed == {"email", "search", "spring"}
+
+
+def check_refused_visits():
+    """Each of these would have room for its campaign, and has none in its trail."""
+    settings = "window=1d wait=1h"
+    timed("refused", crowd(click_at=MIDWAY), settings)
+    visits = [f"VISIT {at(BOUGHT + DAY)} 0 spring"] * 200
+    replies = beside_other_client(lambda: list(stream("refused", visits, settings, "ERR")))
+    assert [words[0] for words, _ in replies] == ["many_clicks"] * len(visits)
+
+
 def main():
     server = start_server()
     try:
         check_early_click()
+        check_only_idle_campaign()
+        check_click_that_earns_no_cent()
+        check_refused_visits()
     finally:
         server.kill()
 

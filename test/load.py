@@ -33,21 +33,21 @@ def at(second):
     return time.strftime("%Y-%m-%dT%H:%M:%SZ", time.gmtime(second))
 
 
-def stream(book, lines, settings=None):
+def stream(book, lines, settings=None, ending="OK"):
     """Yields each line's reply, as its last line's words and its cents by campaign and model."""
     wait = "1h" if book.startswith("waiting") else "0s"
     settings = settings or f"window=7d retention=30d wait={wait}"
     requests = [f"LOGIN {TOKEN}", f"OPEN {book} {settings}", *lines, ""]
-    with socket.create_connection(("127.0.0.1", PORT), timeout=60) as connection:
+    with socket.create_connection(("127.0.0.1", PORT), timeout=600) as connection:
         threading.Thread(target=connection.sendall, args=["\n".join(requests).encode()]).start()
         with connection.makefile() as replies:
             for _ in ["LOGIN", "OPEN"]:
                 read_reply(replies)
             for _ in lines:
-                yield read_reply(replies)
+                yield read_reply(replies, ending)
 
 
-def read_reply(replies):
+def read_reply(replies, ending="OK"):
     shares = {}
     while True:
         kind, *words = replies.readline().split()
@@ -59,7 +59,7 @@ def read_reply(replies):
         elif kind == "UNCLAIMED":
             shares.update({(None, model): int(words[0]) for model in MODELS})
         else:
-            assert kind == "OK", words
+            assert kind == ending, words
             return words, shares
 
 
