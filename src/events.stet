@@ -30,7 +30,12 @@ pub fn apply_batch(
       text.add(replies.rejected(reason))
 
       // This refusal may have read every held sale, so other clients' changes get a turn.
-      if reason is :many_campaigns and state.has_held_sales(id) { return (text, done + 1) }
+      if reason is :many_campaigns | :many_clicks
+          and event is :visit(_, visit)
+          and state.needs_forecast(id, visit.campaign) {
+        return (text, done + 1)
+      }
+
       continue
     }
 

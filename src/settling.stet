@@ -158,8 +158,6 @@ pub fn State.settle_due_sales(edit self, id: BookId, limit: Size) -> Size {
   max(limit - entries, 0)
 }
 
-pub fn State.has_held_sales(self, id: BookId) -> Bool { @held.count_under(id) > 0 }
-
 pub fn State.is_settling(self, id: BookId) -> Bool {
   claim result == not @is_settled(id)
 
@@ -271,7 +269,9 @@ fn State.as_settled(self, id: BookId, book: Book, held: HeldSale) -> Sale {
   claim splits.is_part_of(result.left, result.original)
   claim every share in result.original.shares {
     any visit: Visit {
-      visit.campaign == share.campaign and @has_click(id, held.purchase.visitor, visit)
+      visit.campaign == share.campaign
+        and @has_click(id, held.purchase.visitor, visit)
+        and 0s <= held.purchase.at - visit.at <= book.settings.lookback.window
     }
   }
 
@@ -292,6 +292,11 @@ fn State.as_settled(self, id: BookId, book: Book, held: HeldSale) -> Sale {
 // The sales that a visit makes due come before the clicks that it drops and the campaigns that it
 // forgets. So it may leave a trail or a book one over its quota, until they've settled.
 
+// Whether a visit to this campaign may have to look through all of the book's held sales.
+pub fn State.needs_forecast(self, id: BookId, campaign: Name) -> Bool {
+  not @has_room_for(id, campaign) and @held.count_under(id) > 0
+}
+
 // Whether a campaign will be idle once the due sales have settled. This settles none of them, since
 // the visit is rejected if it's false.
 fn State.will_have_idle_campaign(self, id: BookId, book: Book) -> Bool {
@@ -304,8 +309,11 @@ fn State.will_have_idle_campaign(self, id: BookId, book: Book) -> Bool {
   var idle = Set.of(@idle_campaigns(id, book))
   if idle.is_empty() { return false }
 
-  var ruled_out = Set<Visitor>()  // These buyers have no click on an idle campaign.
   due = @due_sales(id, book)
+  if @has_unclicked(id, due, idle) { return true }
+
+  // Dividing a sale reads a whole trail, so that's done only if its window has an idle campaign.
+  var idle_clicks = Map<Visitor, List<Moment>>()
   for done, (_, order) in due {
     invariant every campaign: Name {
       idle.has(campaign)
@@ -314,24 +322,74 @@ fn State.will_have_idle_campaign(self, id: BookId, book: Book) -> Bool {
     }
 
     invariant every key: ClickKey {
-      if key.0 == id and ruled_out.has(key.1) and @clicks.row(key) is not none {
-        not idle.has(key.3)
+      if key.0 == id
+          and @clicks.row(key) is not none
+          and idle.has(key.3)
+          and idle_clicks.get(key.1) is some(earlier) {
+        earlier.has(key.2)
       }
     }
 
     if idle.is_empty() { return false }
-    buyer = @held_sale(id, order).purchase.visitor
-    if ruled_out.has(buyer) { continue }
-    if @clicks.all().under((id, buyer)).keys().any(key => idle.has(key.3)) {
+    purchase = @held_sale(id, order).purchase
+    buyer = purchase.visitor
+    if not idle_clicks.has(buyer) { idle_clicks[buyer] = @times_of_clicks_on(id, buyer, idle) }
+    start = purchase.at - book.settings.lookback.window
+    if idle_clicks[buyer].any(at => start <= at <= purchase.at) {
       kept = @campaigns_kept_by(id, book, order)
       prove every campaign: Name { kept.has(campaign) == @would_keep(id, book, order, campaign) }
       remove_all(edit idle, kept)
-    } else {
-      ruled_out.add(buyer)
+      idle_clicks.swap_remove(buyer)  // Some of those campaigns may no longer be idle.
     }
   }
 
   not idle.is_empty()
+}
+
+// Whether one of the campaigns has no click from any of these held sales' buyers.
+fn State.has_unclicked(self, id: BookId, sales: [SaleKey], campaigns: Set<Name>) -> Bool {
+  claim if result {
+    any campaign in campaigns {
+      every sale in sales { not @has_buyer_clicked(id, sale.1, campaign) }
+    }
+  }
+
+  var unclicked = copy campaigns, buyers = Set<Visitor>()
+  for done, (_, order) in sales {
+    invariant every campaign in unclicked {
+      campaigns.has(campaign)
+        and every sale in sales[..done] { not @has_buyer_clicked(id, sale.1, campaign) }
+    }
+
+    invariant every key: ClickKey {
+      if key.0 == id and buyers.has(key.1) and @clicks.row(key) is not none {
+        not unclicked.has(key.3)
+      }
+    }
+
+    if unclicked.is_empty() { return false }
+    buyer = @held_sale(id, order).purchase.visitor
+    if buyers.add(buyer) {
+      remove_all(edit unclicked, @clicks.all().under((id, buyer)).keys().map(key => key.3))
+    }
+  }
+
+  not unclicked.is_empty()
+}
+
+fn State.times_of_clicks_on(
+  self,
+  id: BookId,
+  visitor: Visitor,
+  campaigns: Set<Name>,
+) -> List<Moment> {
+  claim every key: ClickKey {
+    if key.0 == id and key.1 == visitor and @clicks.row(key) is not none and campaigns.has(key.3) {
+      result.has(key.2)
+    }
+  }
+
+  @clicks.all().under((id, visitor)).keys().filter(key => campaigns.has(key.3)).map(key => key.2)
 }
 
 fn remove_all(edit campaigns: Set<Name>, removed: [Name]) {
@@ -344,7 +402,7 @@ fn remove_all(edit campaigns: Set<Name>, removed: [Name]) {
 
 // Once the sale has settled, these have credit from it, or the book keeps it and it lists them.
 fn State.campaigns_kept_by(self, id: BookId, book: Book, order: Name) -> List<Name> {
-  claim every campaign in result { @has_buyer_clicked(id, order, campaign) }
+  claim every campaign in result { @has_click_in_window(id, book, order, campaign) }
 
   held = @held_sale(id, order)
   is_kept = book.keeps_sale(held.purchase.at)

@@ -253,15 +253,29 @@ spec fn State.is_dated_idle(self, id: BookId, book: Book, campaign: Name) -> Boo
 spec fn State.would_keep(self, id: BookId, book: Book, order: Name, campaign: Name) -> Bool {
   opaque
 
-  claim if result { @has_buyer_clicked(id, order, campaign) }
+  claim if result { @has_click_in_window(id, book, order, campaign) }
 
-  @has_buyer_clicked(id, order, campaign)
+  @has_click_in_window(id, book, order, campaign)
     and if @campaigns_kept_by(id, book, order) returns kept { kept.has(campaign) }
 }
 
 spec fn State.has_buyer_clicked(self, id: BookId, order: Name, campaign: Name) -> Bool {
   @held.row((id, order)) is some(held) and any visit: Visit {
     visit.campaign == campaign and @has_click(id, held.purchase.visitor, visit)
+  }
+}
+
+spec fn State.has_click_in_window(
+  self,
+  id: BookId,
+  book: Book,
+  order: Name,
+  campaign: Name,
+) -> Bool {
+  @held.row((id, order)) is some(held) and any visit: Visit {
+    visit.campaign == campaign
+      and @has_click(id, held.purchase.visitor, visit)
+      and 0s <= held.purchase.at - visit.at <= book.settings.lookback.window
   }
 }
 

@@ -1,8 +1,8 @@
 #!/usr/bin/env python3
 """Names a new campaign in a full book, in a visit that makes very many sales due.
 
-PROGRAM and PORT are as in load.py. DUE is the number of sales, and SECONDS is the longest that
-the visit, or another client, may wait.
+PROGRAM and PORT are as in load.py. DUE is the number of sales, and PATIENCE is the most seconds
+that the visit, or another client, may wait.
 """
 import os
 import socket
@@ -13,7 +13,7 @@ from concurrent.futures import ThreadPoolExecutor
 from load import MARCH, MODELS, OTHER_TOKEN, PORT, at, start_server, stream, timed
 
 DUE = int(os.environ.get("DUE", 20_000))
-SECONDS = float(os.environ.get("SECONDS", 1))
+PATIENCE = float(os.environ.get("PATIENCE", 1))
 HOUR, DAY = 3_600, 86_400
 BOUGHT = MARCH + DAY + HOUR
 MIDWAY = MARCH + DAY + 560  # This is among visitor 0's other clicks.
@@ -37,7 +37,7 @@ def beside_other_client(work):
             while not job.done():
                 time.sleep(0.05)
                 waits.append(send(f"VISIT {at(MARCH)} {time.monotonic_ns()} search"))
-            assert max(waits, default=0) < SECONDS, max(waits)
+            assert max(waits, default=0) < PATIENCE, max(waits)
             return job.result()
 
 
@@ -54,7 +54,7 @@ def check_visit(book, settings, lines, visit):
     """Returns the book's totals after the visit."""
     timed(book, lines, settings)
     seconds = beside_other_client(lambda: timed(book, [visit], settings))
-    assert seconds < SECONDS, (book, seconds)
+    assert seconds < PATIENCE, (book, seconds)
 
     [(words, totals)] = beside_other_client(lambda: list(stream(book, ["FLUSH"], settings)))
     assert words == [f"sold={DUE * 100}", "refunded=0", f"net={DUE * 100}"]
