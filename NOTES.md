@@ -1,8 +1,7 @@
 # Notes
 
 ## Open questions
-1. **Should a longer `lateness` let in a purchase whose clicks may be gone?** The ticket for SET says that the new value decides what's late. But what a book has forgotten can't come back, so such a purchase could get the wrong shares (rule 8) or be counted twice (rule 5). The rules win, and it still gets `late`. A book remembers when its forgotten clicks were, and not whose, since that would grow without end. So in a busy book that's older than its window, a SET has to come before an outage outlasts `lateness`, and won't let in the purchases that were already late. Giving up rule 8 for them would.
-2. **Should a book that was saved before SET existed be trusted to have forgotten nothing?** It has no record either way, so it isn't. A purchase that was already late at the upgrade stays late, whatever is set.
+None.
 
 ## Rules that must always hold
 1. Under each model, a sale's shares add up to its value, to the cent. A sale that no campaign earned is shown as unclaimed.
@@ -42,7 +41,9 @@
 - Commands and names are case-sensitive, and blank lines after the login are ignored.
 - An event is rejected if it's ahead of the server's clock by more than five minutes, or by more than `lateness`.
 - A visit or refund that's later than `lateness` is still accepted if the visit could yet earn, or the refund's sale is still kept.
-- A longer `lateness` brings back no click or sale that was already too old to keep. Whatever the `lateness`, a new purchase gets `late` if it's dated no later than the end of a forgotten click's window or of a forgotten sale's retention period, whatever its name or visitor.
+- A longer `lateness` brings back no click or sale that was already too old to keep. Whatever the `lateness`, a new purchase gets `late` if it's dated no later than the end of a forgotten click's window or of a forgotten sale's retention period, whatever its name or visitor. Rules 5 and 8 outrank the new `lateness` there.
+- A book remembers when its forgotten clicks were, and not whose. So in a busy book that's older than its window, a SET has to come before an outage outlasts `lateness`, and won't let in the purchases that were already late.
+- A book that was saved before SET existed isn't trusted to have forgotten nothing. A purchase that was already late at the upgrade stays late, whatever is set.
 - Once a book has dropped clicks from a full trail, a longer `lateness` can reach back to them. A new visit or purchase that's within `lateness`, but dated among its visitor's dropped clicks, then gets `late`, whatever visits have landed there. That's from the click that stayed before them to the one that stayed after them, including both. Once the later one is forgotten, a visit there is accepted again, and can earn nothing.
 - A SET takes effect after the sales that were already due have settled. Its words are checked before it needs an open book.
 - A book's time may be up to five minutes ahead of the server's clock. So after a SET to less than that, a purchase that's dated now may be late until the clock catches up.
