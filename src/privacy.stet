@@ -60,6 +60,18 @@ pub fn visit_is_private(
   second = outcome(() => other.record_visit(id, visitor, visit, now))
   prove first == second
   prove one.books.row(id) == other.books.row(id)
+  prove if one.books.row(id) is some(book) {
+    one.entries_by_client.row(book.client) == other.entries_by_client.row(book.client)
+  }
+
+  prove every key: ClickKey {
+    key.0 != id
+      or key == (id, visitor, visit.at, visit.campaign)
+      or one.clicks.row(key) == other.clicks.row(key)
+  }
+
+  prove one.clicks.row((id, visitor, visit.at, visit.campaign))
+    == other.clicks.row((id, visitor, visit.at, visit.campaign))
   prove one.totals.row((id, visit.campaign)) == other.totals.row((id, visit.campaign))
   prove every campaign: Name {
     campaign == visit.campaign or one.totals.row((id, campaign)) == other.totals.row((id, campaign))
@@ -84,6 +96,17 @@ pub fn purchase_is_private(
   first = outcome(() => one.record_purchase(id, order, purchase, now))
   second = outcome(() => other.record_purchase(id, order, purchase, now))
   prove first == second
+  prove identical(one.sales.row((id, order)), other.sales.row((id, order)))
+  prove identical(one.held.row((id, order)), other.held.row((id, order)))
+  prove identical(one.books.row(id), other.books.row(id))
+  prove every key: BuyerKey {
+    key.0 != id or one.held_by_buyer.row(key) == other.held_by_buyer.row(key)
+  }
+
+  prove if one.books.row(id) is some(book) {
+    one.entries_by_client.row(book.client) == other.entries_by_client.row(book.client)
+  }
+
   prove every campaign: Name {
     every model: Model {
       one.earned(id, campaign, model) == other.earned(id, campaign, model)
@@ -294,15 +317,31 @@ fn compare_room(one: State, other: State, id: BookId, visitor: Visitor, visit: V
 
   var book = one.book(id) catch _ { return }
   book.advance(visit.at, now) catch _ { return }
-  trails_agree(one, other, id, book, visitor)
-  settled_trails_agree(one, other, id, book, visitor)
+  gaps_agree(one, other, id, book, visitor, visit.at)
   idle_campaigns_agree(one, other, id, book)
   forecasts_agree(one, other, id, book)
-  due_sales_agree(one, other, id, book, visitor)
   added_shares_agree(one, other, id, book, visitor, visit)
+  thinnings_agree(one, other, id, book, visitor)
+}
+
+fn gaps_agree(one: State, other: State, id: BookId, book: Book, visitor: Visitor, at: Moment) {
+  proved require one.agrees_on(other, id)
+  claim one.is_among_thinned(id, book, visitor, at) == other.is_among_thinned(id, book, visitor, at)
+
+  trails_agree(one, other, id, book, visitor)
+  prove one.has_gap_at(id, book, visitor, at) == other.has_gap_at(id, book, visitor, at)
+  _ = (one.is_among_thinned(id, book, visitor, at), other.is_among_thinned(id, book, visitor, at))
+}
+
+fn thinnings_agree(one: State, other: State, id: BookId, book: Book, visitor: Visitor) {
+  proved require one.agrees_on(other, id)
+
+  trails_agree(one, other, id, book, visitor)
+  settled_trails_agree(one, other, id, book, visitor)
+  due_sales_agree(one, other, id, book, visitor)
   thinning = outcome(() => one.thinning_for_visit(id, book, visitor))
   other_thinning = outcome(() => other.thinning_for_visit(id, book, visitor))
-  prove thinning == other_thinning
+  prove identical(thinning, other_thinning)
 }
 
 fn forecasts_agree(one: State, other: State, id: BookId, book: Book) {
@@ -409,7 +448,7 @@ fn compare_trails(one: State, other: State, id: BookId, visitor: Visitor, at: Mo
   proved require one.agrees_on(other, id)
 
   var book = one.book(id) catch _ { return }
-  trails_agree(one, other, id, book, visitor)
+  gaps_agree(one, other, id, book, visitor, at)
   book.advance(at, now) catch _ { return }
   trails_agree(one, other, id, book, visitor)
 }

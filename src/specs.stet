@@ -20,6 +20,12 @@ spec fn State.may_have_gap_at(self, id: BookId, book: Book, visitor: Visitor, at
   @has_gap_at(id, book, visitor, at) or book.may_have_unrecorded_gap(at)
 }
 
+spec fn visit_of(key: ClickKey) -> Visit { Visit { at: key.2, campaign: key.3 } }
+
+spec fn is_among(key: ClickKey, id: BookId, visitor: Visitor, clicks: [Visit]) -> Bool {
+  key.0 == id and key.1 == visitor and clicks.has(visit_of(key))
+}
+
 // What a click's row becomes when this visitor's trail is thinned.
 spec fn State.thinned_row(
   self,
@@ -28,11 +34,21 @@ spec fn State.thinned_row(
   visitor: Visitor,
   thinning: Thinning,
 ) -> Click? {
+  if thinning.spare.is_empty() { return @clicks.row(key) }
+  if is_among(key, id, visitor, thinning.spare) { return none }
+  @row_with_gap(key, id, visitor, thinning)
+}
+
+spec fn State.row_with_gap(
+  self,
+  key: ClickKey,
+  id: BookId,
+  visitor: Visitor,
+  thinning: Thinning,
+) -> Click? {
   click = try @clicks.row(key)
-  visit = Visit { at: key.2, campaign: key.3 }
-  if key.0 != id or key.1 != visitor or thinning.spare.is_empty() { return click }
-  if thinning.spare.has(visit) { return none }
-  if thinning.gap_starts.get(visit) is some(start) { Click { gap_start: start } } else { click }
+  start = thinning.gap_starts.get(visit_of(key)) else return click
+  if key.0 == id and key.1 == visitor { Click { gap_start: start } } else { click }
 }
 
 // Just the spare clicks have been removed, their gaps are recorded, and the client has their

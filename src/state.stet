@@ -264,7 +264,8 @@ pub fn State.record_visit(edit self, id: BookId, visitor: Visitor, visit: Visit,
 
   // The click is saved, and one that's sent again changes nothing.
   claim if succeeds and not (old self).has_click(id, visitor, visit) {
-    @has_click(id, visitor, visit) and @has_reached(old self, id, visit.at, now)
+    @clicks.row((id, visitor, visit.at, visit.campaign)) == (Click {})
+      and @has_reached(old self, id, visit.at, now)
   }
 
   claim if (old self).has_click(id, visitor, visit) { identical(self, old self) }
@@ -297,6 +298,17 @@ pub fn State.record_visit(edit self, id: BookId, visitor: Visitor, visit: Visit,
     campaign == visit.campaign
       or @totals.row((id, campaign))
         == if is_forgotten { none } else { (old @totals).row((id, campaign)) }
+  }
+
+  // Its own campaign is listed, and kept until the click's window ends.
+  claim if succeeds
+      and not (old self).has_click(id, visitor, visit)
+      and (old @books).row(id) is some(was) {
+    end = was.window_end(visit.at)
+    @totals.row((id, visit.campaign)) == match (old @totals).row((id, visit.campaign)) {
+      some(total) => Total { ..total, needed_until: total.needed_until.map(at => max(at, end)) }
+      none => Total { book: id, needed_until: if was.is_crowded { end } else { none } }
+    }
   }
 
   // It uses an entry for itself and for each share that it adds, and frees those of spare clicks.
@@ -496,6 +508,39 @@ pub fn State.record_purchase(
       and book.refunded == was.refunded
       and book.unclaimed == was.unclaimed + (if is_unclaimed(result) { purchase.cents } else { 0 })
       and book.held == was.held + (if is_held { purchase.cents } else { 0 })
+  }
+
+  // It uses an entry for itself and for each share that it has, or would if it settled now. It
+  // frees those of an old sale of this name, which the book records as forgotten.
+  claim if is_new and (old @books).row(id) is some(was) and @books.row(id) is some(book) {
+    replaced = (old @sales).row((id, order))
+    shares = result.split?.shares.size else (book.held_shares - was.held_shares)
+    freed = if replaced is some(sale) { sale.entries() } else { 0 }
+    @entries_by_client.row(was.client) is some(used)
+      and used == ((old @entries_by_client).row(was.client) else 0) + 1 + shares - freed
+      and (book.is_crowded, book.gaps_before) == (was.is_crowded, was.gaps_before)
+      and book.forgotten_through
+        == if replaced is some(sale) {
+          end = was.retention_end(sale.purchase.at)
+          some(max(end, was.forgotten_through else end))
+        } else {
+          was.forgotten_through
+        }
+      and book.held_shares - was.held_shares
+        == if is_held {
+          attribution.attribute(
+            (old self).clicks_since(
+              id,
+              purchase.visitor,
+              purchase.at - was.settings.lookback.window,
+            ),
+            purchase.at,
+            purchase.cents,
+            was.settings.lookback,
+          ).shares.size
+        } else {
+          0
+        }
   }
 
   // No campaign earns without a click in the window.

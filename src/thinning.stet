@@ -7,14 +7,18 @@ data Thinning { spare: List<Visit> = [], gap_starts: Map<Visit, Moment> = Map() 
 // An event that's dated among dropped clicks would miss them. So the only ones to go are those
 // where no event can be on time.
 fn plan_thinning(trail: [(Visit, Click)], book: Book) -> Thinning {
-  late = trail.filter_map(((visit, _)) => if book.is_late(visit.at) { visit } else { none })
-  spare = attribution.spare_clicks(late, book.settings.lookback)
-  Thinning { spare, gap_starts: find_gap_starts(trail, spare) }
+  claim every click in result.spare { book.is_late(click.at) }
+  claim every end, _ in result.gap_starts { book.is_late(end.at) }
+
+  late = trail.filter(((visit, _)) => book.is_late(visit.at))
+  spare = attribution.spare_clicks(late.map(((visit, _)) => visit), book.settings.lookback)
+  Thinning { spare, gap_starts: find_gap_starts(late, spare) }
 }
 
-// `spare` is in the trail's order. A spare click may end an earlier gap, which the new one takes
-// in.
+// `spare` is in the trail's order. If one of them ended a gap, the new gap covers that too.
 fn find_gap_starts(trail: [(Visit, Click)], spare: [Visit]) -> Map<Visit, Moment> {
+  claim every end, _ in result { trail.any(((visit, _)) => visit == end) }
+
   var starts = Map<Visit, Moment>(), open_since: Moment? = none, dropped = 0
   for i in 1..trail.size {
     (visit, click) = trail[i]
@@ -47,10 +51,28 @@ fn State.thin_trail(edit self, id: BookId, client: Str, visitor: Visitor, thinni
   if thinning.spare.is_empty() { return }
   _ = @books.update(id, book => book.mark_thinned())
   for end, start in thinning.gap_starts {
+    invariant every key: ClickKey {
+      @clicks.row(key)
+        == if _rest.has(visit_of(key)) {
+          (old @clicks).row(key)
+        } else {
+          (old self).row_with_gap(key, id, visitor, thinning)
+        }
+    }
+
     _ = @clicks.update((id, visitor, end.at, end.campaign), click => { click.gap_start = start })
   }
 
-  for click in thinning.spare {
+  for done, click in thinning.spare {
+    invariant every key: ClickKey {
+      @clicks.row(key)
+        == if is_among(key, id, visitor, thinning.spare[..done]) {
+          none
+        } else {
+          (old self).row_with_gap(key, id, visitor, thinning)
+        }
+    }
+
     @remove_click(client, (id, visitor, click.at, click.campaign))
   }
 }
