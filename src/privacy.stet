@@ -363,10 +363,11 @@ fn kept_campaigns_agree(one: State, other: State, id: BookId, book: Book, order:
     one.would_keep(id, book, order, campaign) == other.would_keep(id, book, order, campaign)
   }
 
-  purchase = one.held_sale(id, order).purchase
+  held = one.held_sale(id, order)
+  purchase = held.purchase
   clicks_agree(one, other, id, purchase.visitor, purchase.at - book.settings.lookback.window)
   (kept, other_kept) =
-    (one.campaigns_kept_by(id, book, order), other.campaigns_kept_by(id, book, order))
+    (one.campaigns_kept_by(id, book, held), other.campaigns_kept_by(id, book, held))
   prove kept == other_kept
 }
 

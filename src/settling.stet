@@ -312,8 +312,9 @@ fn State.will_have_idle_campaign(self, id: BookId, book: Book) -> Bool {
   due = @due_sales(id, book)
   if @has_unclicked(id, due, idle) { return true }
 
-  // Dividing a sale reads a whole trail, so that's done only if its window has an idle campaign.
-  var idle_clicks = Map<Visitor, List<Moment>>()
+  // Dividing a sale reads a whole trail. So that's done only if its window has an idle campaign,
+  // and only once for sales that differ just in name.
+  var idle_clicks = Map<Visitor, List<Moment>>(), divided = Set<HeldSale>()
   for done, (_, order) in due {
     invariant every campaign: Name {
       idle.has(campaign)
@@ -330,16 +331,34 @@ fn State.will_have_idle_campaign(self, id: BookId, book: Book) -> Bool {
       }
     }
 
+    invariant every other: Name {
+      if @held.row((id, other)) is some(alike) and divided.has(alike) {
+        every campaign in idle { not @would_keep(id, book, other, campaign) }
+      }
+    }
+
     if idle.is_empty() { return false }
-    purchase = @held_sale(id, order).purchase
+    held = @held_sale(id, order)
+    purchase = held.purchase
     buyer = purchase.visitor
     if not idle_clicks.has(buyer) { idle_clicks[buyer] = @times_of_clicks_on(id, buyer, idle) }
     start = purchase.at - book.settings.lookback.window
-    if idle_clicks[buyer].any(at => start <= at <= purchase.at) {
-      kept = @campaigns_kept_by(id, book, order)
-      prove every campaign: Name { kept.has(campaign) == @would_keep(id, book, order, campaign) }
+    if idle_clicks[buyer].any(at => start <= at <= purchase.at) and divided.add(held) {
+      kept = @campaigns_kept_by(id, book, held)
+      prove every other: Name {
+        if @held.row((id, other)) == held {
+          every campaign: Name { kept.has(campaign) == @would_keep(id, book, other, campaign) }
+        }
+      }
+
       remove_all(edit idle, kept)
       idle_clicks.swap_remove(buyer)  // Some of those campaigns may no longer be idle.
+    }
+  }
+
+  prove every campaign in idle {
+    @is_dated_idle(id, book, campaign) and every order: Name {
+      if @is_due((id, order), book) { not @would_keep(id, book, order, campaign) }
     }
   }
 
@@ -401,10 +420,9 @@ fn remove_all(edit campaigns: Set<Name>, removed: [Name]) {
 }
 
 // Once the sale has settled, these have credit from it, or the book keeps it and it lists them.
-fn State.campaigns_kept_by(self, id: BookId, book: Book, order: Name) -> List<Name> {
-  claim every campaign in result { @has_click_in_window(id, book, order, campaign) }
+fn State.campaigns_kept_by(self, id: BookId, book: Book, held: HeldSale) -> List<Name> {
+  claim every campaign in result { @has_click_in_window(id, book, held.purchase, campaign) }
 
-  held = @held_sale(id, order)
   is_kept = book.keeps_sale(held.purchase.at)
   shares = @as_settled(id, book, held).left.shares
   shares.filter(share => is_kept or share.credit != Credit {}).map(share => share.campaign)

@@ -265,14 +265,17 @@ spec fn State.is_dated_idle(self, id: BookId, book: Book, campaign: Name) -> Boo
     and book.is_late(end)
 }
 
-// The held sale's buyer has clicked on the campaign, and settling would keep it from being idle.
+// The held sale's window has a click on the campaign, and settling would keep it from being idle.
 spec fn State.would_keep(self, id: BookId, book: Book, order: Name, campaign: Name) -> Bool {
   opaque
 
-  claim if result { @has_click_in_window(id, book, order, campaign) }
+  claim if result {
+    @held.row((id, order)) is some(sale) and @has_click_in_window(id, book, sale.purchase, campaign)
+  }
 
-  @has_click_in_window(id, book, order, campaign)
-    and if @campaigns_kept_by(id, book, order) returns kept { kept.has(campaign) }
+  @held.row((id, order)) is some(held)
+    and @has_click_in_window(id, book, held.purchase, campaign)
+    and if @campaigns_kept_by(id, book, held) returns kept { kept.has(campaign) }
 }
 
 spec fn State.has_buyer_clicked(self, id: BookId, order: Name, campaign: Name) -> Bool {
@@ -285,13 +288,13 @@ spec fn State.has_click_in_window(
   self,
   id: BookId,
   book: Book,
-  order: Name,
+  purchase: Purchase,
   campaign: Name,
 ) -> Bool {
-  @held.row((id, order)) is some(held) and any visit: Visit {
+  any visit: Visit {
     visit.campaign == campaign
-      and @has_click(id, held.purchase.visitor, visit)
-      and 0s <= held.purchase.at - visit.at <= book.settings.lookback.window
+      and @has_click(id, purchase.visitor, visit)
+      and 0s <= purchase.at - visit.at <= book.settings.lookback.window
   }
 }
 

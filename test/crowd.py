@@ -84,6 +84,14 @@ def check_click_that_earns_no_cent():
     assert listed == {"email", "search", "spring"}
 
 
+def check_only_idle_campaign_that_earns_no_cent():
+    """Nothing but dividing a sale shows that junk-0 is idle."""
+    lines = crowd(junk_at=BOUGHT, click_at=MIDWAY)
+    visit = f"VISIT {at(BOUGHT + 2 * DAY)} 9 spring"
+    listed = check_visit("close", "window=1d wait=1h retention=0s", lines, visit)
+    assert len(listed) == 10_000 and "junk-0" not in listed
+
+
 def check_refused_visits():
     """Each of these would have room for its campaign, and has none in its trail."""
     settings = "window=1d wait=1h"
@@ -99,6 +107,7 @@ def main():
         check_early_click()
         check_only_idle_campaign()
         check_click_that_earns_no_cent()
+        check_only_idle_campaign_that_earns_no_cent()
         check_refused_visits()
     finally:
         server.kill()
