@@ -98,19 +98,28 @@ Then it settles. It's divided among the visits accepted so far, and its refunds 
 
 In such a book a flush has a line `HELD cents` after `UNCLAIMED`, for the held sales less their refunds. They count in `sold`, `refunded` and `net` at once. If one event makes very many sales due, it's confirmed as usual, and the book's next request waits until they've all been divided.
 
+One rare visit can still be slow, and keep other clients waiting. It names a new campaign in a book that has 10,000, where the due sales' buyers have clicked on every idle campaign, and its own time is so far ahead that the book forgets those sales. Each one with an idle campaign in its window is then divided first, until that campaign earns a cent. Sales with the same buyer, time, amount and refunds count as one, and each takes about 0.3 ms if its trail is full. A `TICK` and a `FLUSH` before the visit avoid it.
+
 ### Changing the lateness
 
 `SET lateness=7d` takes any length from the book's `wait` up to ten years. The book then goes by it on every connection, and a later OPEN that gives settings has to give that value. It doesn't move the book's time, and it works when the client is full.
 
-A shorter `lateness` forgets the clicks and sales that it makes old, and their room can be used at once. A longer one keeps what the book still has for longer, and brings nothing back. So a purchase still gets `ERR late` if the book has forgotten a click, anyone's, that's in its window or later, or a sale or refund that's no earlier than it. **Raise `lateness` as soon as a feed goes down,** since a busy book that's older than its window forgets clicks all the time. A longer one is answered once the book's old rows have been removed, which takes about half a minute for 5,000,000.
+A shorter `lateness` forgets the clicks and sales that it makes old, and their room can be used at once. A longer one keeps what the book still has for longer, and brings nothing back. So a purchase still gets `ERR late` if the book has forgotten a click, anyone's, that's in its window or later, or a sale whose retention period ends no earlier than it. A new visit or purchase that's within `lateness` gets `ERR late` too if it's dated among its own visitor's dropped clicks. **Raise `lateness` as soon as a feed goes down,** since a busy book that's older than its window forgets clicks all the time. A longer one is answered once the book's old rows have been removed, which takes about half a minute for 5,000,000.
 
-A book that was saved before SET existed has no record of what it forgot, so a purchase that was late at the upgrade stays late. An earlier build can't read the books that this one saves, so back up before upgrading.
+A book that was saved before SET existed has no record of what it forgot, so a purchase that was late at the upgrade stays late.
+
+A book from any earlier build also lacks a full record of the clicks that it had already dropped and the sales that it had already forgotten. If a longer `lateness` reaches back to that part of its past, three things can go wrong there:
+- A purchase among dropped clicks may be accepted, with the wrong shares, if a late visit has landed among them.
+- A forgotten order's retry may count as a second sale, if it's dated after that sale and its refunds.
+- A visit or purchase between two close clicks on one campaign may get `ERR late`, though its visitor has lost none.
+
+An earlier build may refuse the data that this one saves, so back up before upgrading.
 
 ## What's proved
 
-The proofs cover the functions in src/state.stet, src/settling.stet and src/lateness.stet that the commands call. Handing them a request and writing out their answer are only tested, and the proofs take the store's word for how its tables work.
+The proofs cover the functions in src/state.stet, src/settling.stet, src/thinning.stet and src/lateness.stet that the commands call. Handing them a request and writing out their answer are only tested, and the proofs take the store's word for how its tables work.
 
-Below, a held sale is *due* once its wait is over. To *sweep* a book is to remove the clicks and sales that are too old to keep, and to *thin* a full trail is to drop its repeated clicks.
+Below, a held sale is *due* once its wait is over. To *sweep* a book is to remove the clicks and sales that are too old to keep, and to *thin* a full trail is to drop its repeated clicks, which leaves *gaps* in it.
 
 **Dividing a sale**
 - A sale or a refund either has no shares, or has shares that add up to its value under each model. None is negative.
@@ -145,9 +154,9 @@ Below, a held sale is *due* once its wait is over. To *sweep* a book is to remov
 **Changing the lateness**
 - A SET of a valid length is refused only if it's less than the book's `wait`, and then changes nothing. Otherwise it changes the book's `lateness`, and not its time, its other settings, any total or any sale's shares. But a shorter one can make clicks and sales old at once, and such a sale can no longer be refunded.
 - It takes effect only once the due sales have settled. A longer one also waits until the old clicks and sales have been removed, so none comes back.
-- Whatever the `lateness`, a new purchase is refused if it's dated no later than a sale that the book has forgotten. That it's also refused within a forgotten click's window is only tested.
-- These are only tested too: that a longer `lateness` lets in a purchase that was late, that a SET is answered in the end, that a forgotten refund isn't counted again, and what happens in a book that was saved before SET existed.
-- After a longer `lateness`, a visit or purchase that's dated among thinned clicks should get `ERR late`. That's only tested, and REVIEWS.md has a case where a purchase gets the wrong shares instead.
+- Whatever the `lateness`, a new purchase is refused if it's dated no later than the end of a forgotten sale's retention period. So an order's name never counts for a second sale within the first one's. That it's also refused within a forgotten click's window is only tested.
+- These are only tested too: that a longer `lateness` lets in a purchase that was late, that a SET is answered in the end, that a forgotten refund isn't counted again, and what happens in a book that an earlier build saved.
+- A new visit or purchase that's within `lateness` is refused if it's dated in a gap that its visitor's trail has on record. Another visitor's gaps never make it late. These are only tested: that the record has every dropped click in it, and nothing but their gaps; and that a purchase outside the gaps is divided as if no click had been dropped.
 
 **Keeping clients apart**
 - OPEN and DROP reach only the client's own books. No event, sweep or SET in one book changes another book, or another client's quota. To make room for a client, only its own books are swept.
@@ -165,4 +174,4 @@ Below, a held sale is *due* once its wait is over. To *sweep* a book is to remov
 
 Two more rules are checked on every write, but not proved, and nothing is saved if one is broken. Under each model, the campaigns' totals, the unclaimed total and the held total add up to sales less refunds. And no campaign's total is below zero.
 
-The rest is only tested, including parsing, logging in, the text of replies, quotas, races and crashes. Long streams are compared with a slow model, in hours and in microseconds, with and without a `wait` and SETs. A client's replies are compared with and without another client's traffic. test/load.py runs the built server under load and at its largest sizes.
+The rest is only tested, including parsing, logging in, the text of replies, quotas, races and crashes. Long streams are compared with a slow model, in hours and in microseconds, with and without a `wait` and SETs. A client's replies are compared with and without another client's traffic. Thinning is compared with a record of every click, under late visits and SETs. test/load.py runs the built server under load and at its largest sizes. test/crowd.py times a new campaign's visit that makes 20,000 sales due, and slow/crowd.sh does so with 500,000.

@@ -92,9 +92,9 @@ fn State.is_in_gap(self, id: BookId, book: Book, visitor: Visitor, at: Moment) -
   rows.any(((key, click)) => click.gap_start is some(start) and start <= at <= key.2)
 }
 
-// Gaps that an earlier build left have no record, so they're inferred from the trail.
-// A click is only dropped from between two on its own campaign that are no more than `gap` apart.
-// The earlier of them may since have been forgotten.
+// Gaps that an earlier build left have no record, so this guesses at them. A click is only dropped
+// from between two on its own campaign that are no more than `gap` apart. The earlier of them may
+// since have been forgotten.
 fn is_in_run(at: Moment, trail: [Visit], book: Book) -> Bool {
   gap = book.settings.lookback.widest_gap()
   for i, next in trail {
