@@ -65,6 +65,14 @@ test "nothing runs without a valid token, or after a second LOGIN" {
   })
 }
 
+test "a blank line before the LOGIN is denied" {
+  with_server(() => {
+    reply = write_bytes("stranger", "\nLOGIN acme-0123456789abcdef\n", 1s)
+    expect reply.bytes() == "ERR denied log in once, on the first line, with a valid token\n"
+    expect reply.is_closed()
+  })
+}
+
 test "a client can't open another's book" {
   with_server(() => {
     log_in("ann", "acme")
@@ -91,6 +99,17 @@ test "a book keeps the settings that it was created with" {
   })
 }
 
+test "OPEN's reply gives settings that open the same book" {
+  given = "window=1h30m repeat_gap=90s half_life=1500ms retention=36h lateness=0s"
+  shown = "window=90m repeat_gap=1m30s half_life=1.5s retention=36h lateness=0d"
+  with_server(() => {
+    log_in("analyst")
+    for settings in [given, shown] {
+      expect send("analyst", "OPEN odd {settings}") == "OK book odd {shown}"
+    }
+  })
+}
+
 test "a book's wait never changes, and is shown only if it has one" {
   defaults = "window=30d repeat_gap=30m half_life=7d retention=90d lateness=1d"
   with_server(() => {
@@ -114,6 +133,25 @@ test "events after a rejected OPEN don't go into the book before it" {
     open_shop("analyst")
     expect send("analyst", rejected).starts_with("ERR ")
     expect send("analyst", visit).starts_with("ERR no_book ")
+  })
+}
+
+test "times match to the microsecond in any zone, and names differ by case" {
+  visits = "VISIT 2026-03-01T10:00:00.0000009Z 7 email\nVISIT 2026-03-01T10:00:00Z 7 Email"
+  sale = """
+    CAMPAIGN Email first=901 last=0 equal=451 recency=451
+    CAMPAIGN email first=0 last=901 equal=450 recency=450
+    UNCLAIMED 0
+    OK sale A-1 901
+    """
+  with_server(() => {
+    log_in("analyst")
+    expect send("analyst", "OPEN zones window=30d\n{visits}").ends_with("\nOK\nOK")
+    expect send("analyst", "PURCHASE 2026-03-01T10:00:00Z 7 A-1 901") == sale
+    expect send("analyst", "PURCHASE 2026-03-01T05:00:00.0000005-05:00 7 A-1 901")
+      == "{sale} repeat"
+    expect send("analyst", "PURCHASE 2026-03-01T10:00:00.000001Z 7 A-1 901")
+      .starts_with("ERR conflict ")
   })
 }
 
@@ -491,6 +529,16 @@ test "a flood of clicks is refused until it's old, and its sales keep the right 
   })
 }
 
+test "clicks that are more than half of the repeat gap apart are never spare" {
+  (pace, reply) = each((15m, "OK"), (16m, "ERR many_clicks the visitor has too many recent clicks"))
+  clicks = List.filled_by(1_000, i => "VISIT {march + pace * i} 7 search").join("\n")
+  with_server(() => {
+    open_shop("analyst")
+    expect send("analyst", clicks).count("OK") == 1_000
+    expect send("analyst", "VISIT 2026-03-20T00:00:00Z 7 email") == reply
+  })
+}
+
 test "junk campaigns make way for a new one once their clicks are old" {
   junk = List.filled_by(10_000, i => "VISIT {march} {i + 1} j{i + 1}").join("\n")
   full_refund = "REFUND {march} A-2 R-1 300"
@@ -754,6 +802,18 @@ test "a longer lateness keeps a sale for longer" {
   })
 }
 
+test "a shorter lateness can't be undone" {
+  with_server(() => {
+    log_in("analyst")
+    expect send("analyst", "OPEN slip window=30d retention=2d lateness=7d").starts_with("OK ")
+    expect send("analyst", "PURCHASE {march} 7 A-1 500\nTICK 2026-03-06T00:00:00Z\nORDER A-1")
+      .ends_with("\nOK order A-1 sold=500 refunded=0 net=500")
+    expect send("analyst", "SET lateness=7m\nSET lateness=7d").count("OK book slip ") == 2
+    expect send("analyst", "REFUND 2026-03-02T00:00:00Z A-1 R-1 500").starts_with("ERR no_sale ")
+    expect send("analyst", "FLUSH") == "UNCLAIMED 500\nOK sold=500 refunded=0 net=500"
+  })
+}
+
 test "a full client can shorten a lateness, and use the room at once" {
   with_quota(2, () => {
     log_in("before")
@@ -808,6 +868,22 @@ test "an event among dropped clicks is late, though late visits have landed on b
 
     totals = send("analyst", "FLUSH")
     expect not totals.contains("video") and totals.ends_with("\nOK sold=0 refunded=0 net=0")
+  })
+}
+
+test "a gap is forgotten with the click that ends it, and a visit there earns nothing" {
+  with_server(() => {
+    log_in("analyst")
+    expect send("analyst", "OPEN faded window=4d").starts_with("OK ")
+    overfill_trail("analyst", 7, march)
+    expect send("analyst", "TICK 2026-03-06T00:45:00Z\nSET lateness=30d").ends_with(" lateness=30d")
+    expect send("analyst", "VISIT {march + 12m} 7 email") == "OK"
+    for line in ["VISIT {march + 42m} 7 video", "PURCHASE 2026-03-05T00:30:00Z 7 A-1 900"] {
+      expect send("analyst", line).starts_with("ERR late ")
+    }
+
+    expect send("analyst", "PURCHASE 2026-03-05T00:30:01Z 7 A-1 900")
+      == "{search_earns(900)}\nOK sale A-1 900"
   })
 }
 

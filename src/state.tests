@@ -368,6 +368,28 @@ test "an earlier build's gaps still make events late, and later thinning adds no
   }
 }
 
+// The clicks that stay are exactly `repeat_gap` apart, which is the widest that a gap can be.
+test "an earlier build's widest gap makes events late" {
+  march = Moment.from_seconds(1_772_323_200)  // This is 2026-03-01T00:00:00Z.
+  (visitor, now) = (Visitor(7), march + 720h)
+  lookback = Lookback { window: 720h, repeat_gap: 30m, half_life: 168h }
+  var state = State.new()
+  _ = state.open_book("acme", "shop", Settings { lookback, retention: 2_160h, lateness: 24h })
+  for i in 0..=1_000 {
+    state.record_visit(id, visitor, Visit { at: march + 5m * i, campaign: "search" }, now)
+  }
+
+  for key in state.clicks.all().keys() { state.clicks.put(key, Click {}) }
+  state.books.put(id, books.saved_without_gaps(state.book(id)))
+  expect state.clicks.all().keys()[..2].map(key => key.2) == [march, march + 30m]
+
+  expect state.set_lateness(id, 168h)
+  email = Visit { at: march + 12m, campaign: "email" }
+  expect state.record_visit(id, visitor, email, now) fails :late
+  purchase = Purchase { at: march + 26m, visitor, cents: 9_000 }
+  expect state.record_purchase(id, "A-1", purchase, now) fails :late
+}
+
 // ## Keeping clients apart
 
 // Opens a book for each client. Their ids are in this order, so acme's rows have others on both
