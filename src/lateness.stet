@@ -56,24 +56,3 @@ pub fn State.set_lateness(edit self, id: BookId, lateness: Period) -> Bool {
   @books.put(id, book)
   true
 }
-
-// These campaigns' clicks and sales are gone, so their dates have to be late in this book too.
-fn State.keep_idle(edit self, id: BookId, campaigns: [Name], book: Book) {
-  proved require every campaign in campaigns {
-    @totals.row((id, campaign)) is not none and book.newest is not none
-  }
-
-  claim identical(self, State { ..old self, totals: @totals })
-  claim every key: (BookId, Name) {
-    if key.0 == id and campaigns.has(key.1) {
-      @has_redated(old self, key, book)
-    } else {
-      @totals.row(key) == (old @totals).row(key)
-    }
-  }
-
-  horizon = book.horizon() else return
-  for campaign in campaigns {
-    _ = @totals.update((id, campaign), total => { total.needed_until = horizon - 1us })
-  }
-}

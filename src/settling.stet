@@ -292,142 +292,6 @@ fn State.as_settled(self, id: BookId, book: Book, held: HeldSale) -> Sale {
 // The sales that a visit makes due come before the clicks that it drops and the campaigns that it
 // forgets. So it may leave a trail or a book one over its quota, until they've settled.
 
-// Whether a visit to this campaign may have to look through all of the book's held sales.
-pub fn State.needs_forecast(self, id: BookId, campaign: Name) -> Bool {
-  not @has_room_for(id, campaign) and @held.count_under(id) > 0
-}
-
-// Whether a campaign will be idle once the due sales have settled. This settles none of them, since
-// the visit is rejected if it's false.
-fn State.will_have_idle_campaign(self, id: BookId, book: Book) -> Bool {
-  claim result == any campaign: Name {
-    @is_dated_idle(id, book, campaign) and every order: Name {
-      if @is_due((id, order), book) { not @would_keep(id, book, order, campaign) }
-    }
-  }
-
-  var idle = Set.of(@idle_campaigns(id, book))
-  if idle.is_empty() { return false }
-
-  due = @due_sales(id, book)
-  if @has_unclicked(id, due, idle) { return true }
-
-  // Dividing a sale reads a whole trail. So that's done only if its window has an idle campaign,
-  // and only once for sales that differ just in name.
-  var idle_clicks = Map<Visitor, List<Moment>>(), divided = Set<HeldSale>()
-  for done, (_, order) in due {
-    invariant every campaign: Name {
-      idle.has(campaign)
-        == (@is_dated_idle(id, book, campaign)
-          and every key in due[..done] { not @would_keep(id, book, key.1, campaign) })
-    }
-
-    invariant every key: ClickKey {
-      if key.0 == id
-          and @clicks.row(key) is not none
-          and idle.has(key.3)
-          and idle_clicks.get(key.1) is some(earlier) {
-        earlier.has(key.2)
-      }
-    }
-
-    invariant every other: Name {
-      if @held.row((id, other)) is some(alike) and divided.has(alike) {
-        every campaign in idle { not @would_keep(id, book, other, campaign) }
-      }
-    }
-
-    if idle.is_empty() { return false }
-    held = @held_sale(id, order)
-    purchase = held.purchase
-    buyer = purchase.visitor
-    if not idle_clicks.has(buyer) { idle_clicks[buyer] = @times_of_clicks_on(id, buyer, idle) }
-    start = purchase.at - book.settings.lookback.window
-    if idle_clicks[buyer].any(at => start <= at <= purchase.at) and divided.add(held) {
-      kept = @campaigns_kept_by(id, book, held)
-      prove every other: Name {
-        if @held.row((id, other)) == held {
-          every campaign: Name { kept.has(campaign) == @would_keep(id, book, other, campaign) }
-        }
-      }
-
-      remove_all(edit idle, kept)
-      idle_clicks.swap_remove(buyer)  // Some of those campaigns may no longer be idle.
-    }
-  }
-
-  prove every campaign in idle {
-    @is_dated_idle(id, book, campaign) and every order: Name {
-      if @is_due((id, order), book) { not @would_keep(id, book, order, campaign) }
-    }
-  }
-
-  not idle.is_empty()
-}
-
-// Whether one of the campaigns has no click from any of these held sales' buyers.
-fn State.has_unclicked(self, id: BookId, sales: [SaleKey], campaigns: Set<Name>) -> Bool {
-  claim if result {
-    any campaign in campaigns {
-      every sale in sales { not @has_buyer_clicked(id, sale.1, campaign) }
-    }
-  }
-
-  var unclicked = copy campaigns, buyers = Set<Visitor>()
-  for done, (_, order) in sales {
-    invariant every campaign in unclicked {
-      campaigns.has(campaign)
-        and every sale in sales[..done] { not @has_buyer_clicked(id, sale.1, campaign) }
-    }
-
-    invariant every key: ClickKey {
-      if key.0 == id and buyers.has(key.1) and @clicks.row(key) is not none {
-        not unclicked.has(key.3)
-      }
-    }
-
-    if unclicked.is_empty() { return false }
-    buyer = @held_sale(id, order).purchase.visitor
-    if buyers.add(buyer) {
-      remove_all(edit unclicked, @clicks.all().under((id, buyer)).keys().map(key => key.3))
-    }
-  }
-
-  not unclicked.is_empty()
-}
-
-fn State.times_of_clicks_on(
-  self,
-  id: BookId,
-  visitor: Visitor,
-  campaigns: Set<Name>,
-) -> List<Moment> {
-  claim every key: ClickKey {
-    if key.0 == id and key.1 == visitor and @clicks.row(key) is not none and campaigns.has(key.3) {
-      result.has(key.2)
-    }
-  }
-
-  @clicks.all().under((id, visitor)).keys().filter(key => campaigns.has(key.3)).map(key => key.2)
-}
-
-fn remove_all(edit campaigns: Set<Name>, removed: [Name]) {
-  claim every campaign: Name {
-    campaigns.has(campaign) == ((old campaigns).has(campaign) and not removed.has(campaign))
-  }
-
-  for campaign in removed { campaigns.swap_remove(campaign) }
-}
-
-// Once the sale has settled, these have credit from it, or the book keeps it and it lists them.
-fn State.campaigns_kept_by(self, id: BookId, book: Book, held: HeldSale) -> List<Name> {
-  claim every campaign in result { @has_click_in_window(id, book, held.purchase, campaign) }
-
-  is_kept = book.keeps_sale(held.purchase.at)
-  shares = @as_settled(id, book, held).left.shares
-  shares.filter(share => is_kept or share.credit != Credit {}).map(share => share.campaign)
-}
-
 fn State.thin_overfull_trail(edit self, id: BookId, book: Book, buyer: Visitor) {
   proved require @is_up_to_date(id, book)
   claim @follows(old self, id)
@@ -457,23 +321,5 @@ fn State.thin_overfull_trail(edit self, id: BookId, book: Book, buyer: Visitor) 
   if @trail_size(id, book, buyer) > quotas.clicks_per_trail
       and not @has_due_sales_to(id, book, buyer) {
     @thin_trail(id, book.client, buyer, plan_thinning(@settled_trail(id, book, buyer), book))
-  }
-}
-
-fn State.forget_if_overfull(edit self, id: BookId, book: Book) {
-  proved require @is_up_to_date(id, book)
-  claim @follows(old self, id) and @has_same_figures(old self, id)
-  claim identical(self, State { ..old self, totals: @totals })
-
-  spec makes_room =
-    (old @totals).count_in(:under(id)) > quotas.campaigns_per_book and (old self).is_settled(id)
-  claim every campaign: Name {
-    is_forgotten = makes_room and (old self).is_dated_idle(id, book, campaign)
-    @totals.row((id, campaign))
-      == if is_forgotten { none } else { (old @totals).row((id, campaign)) }
-  }
-
-  if @campaign_count(id) > quotas.campaigns_per_book and not @has_due_sales(id, book) {
-    @forget_campaigns(id, @idle_campaigns(id, book))
   }
 }

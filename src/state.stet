@@ -1,5 +1,5 @@
 // The stored data, and the rules that every change to it has to follow.
-part lateness, privacy, settling, specs, thinning
+part campaigns, lateness, privacy, settling, specs, thinning
 
 import server/saved_state
 import server/store
@@ -376,31 +376,12 @@ pub fn State.record_visit(edit self, id: BookId, visitor: Visitor, visit: Visit,
   @count_entries(book.client, 1 + new_shares)
 }
 
-// This and `thinning_for_visit` fail if a visit can't be given room. They return nothing if it
-// needs none, or if making it has to wait for sales to settle.
-fn State.campaigns_to_forget(self, id: BookId, book: Book, campaign: Name) -> List<Name> {
-  if @has_room_for(id, campaign) { return [] }
-  if not @will_have_idle_campaign(id, book) { fail Rejection.many_campaigns }
-  if @has_due_sales(id, book) { [] } else { @idle_campaigns(id, book) }
-}
-
 // A flood of repeated clicks mustn't keep other campaigns out of the trail for the whole window.
 fn State.thinning_for_visit(self, id: BookId, book: Book, visitor: Visitor) -> Thinning {
   if @trail_size(id, book, visitor) < quotas.clicks_per_trail { return Thinning {} }
   thinning = plan_thinning(@settled_trail(id, book, visitor), book)
   if thinning.spare.is_empty() { fail Rejection.many_clicks }
   if @has_due_sales_to(id, book, visitor) { Thinning {} } else { thinning }
-}
-
-fn State.list_campaign(edit self, id: BookId, book: Book, visit: Visit) {
-  key: (BookId, Name) = (id, visit.campaign)
-  end = book.window_end(visit.at)
-  found = @totals.get(key)
-  if found is none {
-    @totals.insert(key, Total { book: id, needed_until: if book.is_crowded { end } else { none } })
-  } else if found?.needed_until is not none {
-    _ = @totals.update(key, total => total.keep_until(end))
-  }
 }
 
 pub fn State.record_purchase(
@@ -838,8 +819,6 @@ fn State.turnover(self, id: BookId) -> (Int, Int)? {
   @books.read(id, book => (book.sold - book.held, book.refunded))
 }
 
-pub fn State.campaign_count(self, id: BookId) -> Int { @totals.count_under(id) }
-
 // These are in order of their campaigns' names.
 pub fn State.campaign_totals(self, id: BookId) -> List<Share> {
   claim every share in result { @totals.row((id, share.campaign))?.credit == share.credit }
@@ -851,148 +830,6 @@ pub fn State.campaign_totals(self, id: BookId) -> List<Share> {
 
   rows = @totals.all().under(id).to_list()
   rows.map((((_, campaign), total)) => Share { campaign, credit: total.credit })
-}
-
-// ## Finding idle campaigns
-
-// These have no credit, and the book keeps no click on them and no sale that lists them.
-fn State.idle_campaigns(self, id: BookId, book: Book) -> List<Name> {
-  claim every campaign: Name { result.has(campaign) == @is_dated_idle(id, book, campaign) }
-
-  horizon = book.horizon() else return []
-  keys = @totals.all_by(it => it.without_credit).under(id).before((id, horizon)).keys()
-  prove every key in keys { key.0 == id }
-  prove every key in keys {
-    @totals.row(key) is some(total) and total.credit == Credit {}
-  }
-
-  prove every key in keys { @is_dated_idle(id, book, key.1) }
-  prove every campaign: Name {
-    if @is_dated_idle(id, book, campaign) { keys.has((id, campaign)) }
-  }
-
-  keys.map(key => key.1)
-}
-
-fn State.forget_campaigns(edit self, id: BookId, campaigns: [Name]) {
-  proved require @books.row(id) is some(book)
-    and every campaign in campaigns { @is_dated_idle(id, book, campaign) }
-  claim if (old self).lists_needed_campaigns(id) { @lists_needed_campaigns(id) }
-  claim identical(self, State { ..old self, totals: @totals })
-  claim every key: (BookId, Name) {
-    @totals.row(key)
-      == if key.0 == id and campaigns.has(key.1) { none } else { (old @totals).row(key) }
-  }
-
-  for campaign in campaigns { @totals.remove((id, campaign)) }
-}
-
-// The first time that a book has no room for a campaign, this dates all of those that it has. Call
-// it before a visit. It's kept even if the visit is rejected, so that a flood can't repeat the
-// work.
-pub fn State.prepare_for_campaign(edit self, id: BookId, campaign: Name) {
-  claim @follows(old self, id) and @has_same_figures(old self, id)
-  claim identical(self, State { ..old self, books: @books, totals: @totals })
-  claim every key: (BookId, Name) { @totals.row(key)?.book == (old @totals).row(key)?.book }
-  claim @books.row(id)?.newest == (old @books).row(id)?.newest
-
-  if @has_room_for(id, campaign) { return }
-  var book = @books.get(id) else return
-  if book.is_crowded { return }
-  horizon = book.horizon() else panic("a book with campaigns has had a visit")
-
-  // Any late date will do for a campaign whose clicks and sales have all been swept.
-  @date_campaigns(id, @campaign_ends(id, book), otherwise: horizon - 1us)
-  book.mark_crowded()
-  @books.put(id, book)
-}
-
-fn State.has_room_for(self, id: BookId, campaign: Name) -> Bool {
-  @totals.has((id, campaign)) or @campaign_count(id) < quotas.campaigns_per_book
-}
-
-fn State.date_campaigns(edit self, id: BookId, ends: Map<Name, Moment>, otherwise: Moment) {
-  claim identical(self, State { ..old self, totals: @totals })
-  claim every key: (BookId, Name) {
-    @totals.row(key)
-      == if key.0 == id and (old @totals).row(key) is some(total) {
-        some(Total { ..total, needed_until: ends.get(key.1) else otherwise })
-      } else {
-        (old @totals).row(key)
-      }
-  }
-
-  keys = @totals.keys_in(:under(id))
-  for done, key in keys {
-    invariant every other: (BookId, Name) {
-      @totals.row(other)
-        == if keys[..done].has(other) and (old @totals).row(other) is some(was) {
-          some(Total { ..was, needed_until: ends.get(other.1) else otherwise })
-        } else {
-          (old @totals).row(other)
-        }
-    }
-
-    _ = @totals.update(key, total => { total.needed_until = ends.get(key.1) else otherwise })
-  }
-}
-
-fn State.campaign_ends(self, id: BookId, book: Book) -> Map<Name, Moment> {
-  claim every campaign, end in result { @needs(id, book.settings, campaign, end) }
-  claim every key: ClickKey {
-    if key.0 == id and @clicks.row(key) is not none {
-      reaches(result, key.3, book.window_end(key.2))
-    }
-  }
-
-  claim every key: SaleKey {
-    if key.0 == id and @sales.row(key) is some(sale) {
-      every share in sale.original.shares {
-        reaches(result, share.campaign, book.retention_end(sale.purchase.at))
-      }
-    }
-  }
-
-  var ends = Map<Name, Moment>()
-  for click in @clicks.all().under(id) {
-    invariant every key: ClickKey {
-      if key.0 == id and @clicks.row(key) is not none and _rest.rows_left().get(key) is none {
-        reaches(ends, key.3, book.window_end(key.2))
-      }
-    }
-
-    (_, _, at, campaign) = click.key()
-    extend(edit ends, campaign, book.window_end(at))
-  }
-
-  spec of_clicks = ends
-  for row in @sales.all().under(id) {
-    invariant every campaign, end in of_clicks { reaches(ends, campaign, end) }
-    invariant every key: SaleKey {
-      if key.0 == id and @sales.row(key) is some(done) and _rest.rows_left().get(key) is none {
-        every share in done.original.shares {
-          reaches(ends, share.campaign, book.retention_end(done.purchase.at))
-        }
-      }
-    }
-
-    sale = row.value()
-    spec earlier = ends
-    for i, share in sale.original.shares {
-      invariant every campaign, end in earlier { reaches(ends, campaign, end) }
-      invariant every done in sale.original.shares[..i] {
-        reaches(ends, done.campaign, book.retention_end(sale.purchase.at))
-      }
-
-      extend(edit ends, share.campaign, book.retention_end(sale.purchase.at))
-    }
-  }
-
-  ends
-}
-
-fn extend(edit ends: Map<Name, Moment>, campaign: Name, end: Moment) {
-  ends[campaign] = max(end, ends.get(campaign) else end)
 }
 
 // ## Removing old rows
