@@ -287,39 +287,3 @@ fn State.as_settled(self, id: BookId, book: Book, held: HeldSale) -> Sale {
     lookback,
   )
 }
-
-// ## Making room for a visit
-// The sales that a visit makes due come before the clicks that it drops and the campaigns that it
-// forgets. So it may leave a trail or a book one over its quota, until they've settled.
-
-fn State.thin_overfull_trail(edit self, id: BookId, book: Book, buyer: Visitor) {
-  proved require @is_up_to_date(id, book)
-  claim @follows(old self, id)
-  claim identical(self, State {
-    ..old self,
-    books: @books,
-    clicks: @clicks,
-    entries_by_client: @entries_by_client,
-  })
-
-  claim if (old self).trail_size(id, book, buyer) > quotas.clicks_per_trail
-      and not (old self).has_due_sales_to(id, book, buyer) {
-    thinning = plan_thinning((old self).settled_trail(id, book, buyer), book)
-    @has_dropped(old self, id, book.client, buyer, thinning)
-      and @has_marked_thinning(old self, id, thinning.spare)
-  } else {
-    identical(self, old self)
-  }
-
-  // It drops or changes no other visitor's click, and none while an event beside it could be on
-  // time.
-  claim every key: ClickKey {
-    @clicks.row(key) == (old @clicks).row(key)
-      or (key.1 == buyer and book.is_late(key.2) and (old @clicks).row(key) is not none)
-  }
-
-  if @trail_size(id, book, buyer) > quotas.clicks_per_trail
-      and not @has_due_sales_to(id, book, buyer) {
-    @thin_trail(id, book.client, buyer, plan_thinning(@settled_trail(id, book, buyer), book))
-  }
-}

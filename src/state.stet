@@ -376,14 +376,6 @@ pub fn State.record_visit(edit self, id: BookId, visitor: Visitor, visit: Visit,
   @count_entries(book.client, 1 + new_shares)
 }
 
-// A flood of repeated clicks mustn't keep other campaigns out of the trail for the whole window.
-fn State.thinning_for_visit(self, id: BookId, book: Book, visitor: Visitor) -> Thinning {
-  if @trail_size(id, book, visitor) < quotas.clicks_per_trail { return Thinning {} }
-  thinning = plan_thinning(@settled_trail(id, book, visitor), book)
-  if thinning.spare.is_empty() { fail Rejection.many_clicks }
-  if @has_due_sales_to(id, book, visitor) { Thinning {} } else { thinning }
-}
-
 pub fn State.record_purchase(
   edit self,
   id: BookId,
@@ -729,20 +721,6 @@ fn State.clicks_since(self, id: BookId, visitor: Visitor, start: Moment) -> List
 
   keys = @clicks.all().under((id, visitor)).from((id, visitor, start)).keys()
   keys.map(((_, _, at, campaign)) => Visit { at, campaign })
-}
-
-// The part of a trail that's older than the lateness. Reading no more keeps it cheap to refuse a
-// flood.
-fn State.settled_trail(self, id: BookId, book: Book, visitor: Visitor) -> List<(Visit, Click)> {
-  (some(start), some(horizon)) = (book.visits_start(), book.horizon()) else return []
-  clicks = @clicks.all().under((id, visitor)).from((id, visitor, start))
-  rows = clicks.before((id, visitor, horizon)).to_list()
-  rows.map((((_, _, at, campaign), click)) => (Visit { at, campaign }, click))
-}
-
-fn State.trail_size(self, id: BookId, book: Book, visitor: Visitor) -> Size {
-  start = book.visits_start() else return 0
-  @clicks.all().under((id, visitor)).from((id, visitor, start)).count()
 }
 
 // ## Each client's quota

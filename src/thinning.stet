@@ -4,6 +4,62 @@ part of state
 // The clicks to drop, and when each gap then starts, by the click that ends it.
 data Thinning { spare: List<Visit> = [], gap_starts: Map<Visit, Moment> = Map() }
 
+// A flood of repeated clicks mustn't keep other campaigns out of the trail for the whole window.
+// This fails if a full trail has no click to spare. It drops none if the visitor's sales have to
+// settle first, and the trail is then one over its quota until `thin_overfull_trail`.
+fn State.thinning_for_visit(self, id: BookId, book: Book, visitor: Visitor) -> Thinning {
+  if @trail_size(id, book, visitor) < quotas.clicks_per_trail { return Thinning {} }
+  thinning = plan_thinning(@settled_trail(id, book, visitor), book)
+  if thinning.spare.is_empty() { fail Rejection.many_clicks }
+  if @has_due_sales_to(id, book, visitor) { Thinning {} } else { thinning }
+}
+
+fn State.thin_overfull_trail(edit self, id: BookId, book: Book, buyer: Visitor) {
+  proved require @is_up_to_date(id, book)
+  claim @follows(old self, id)
+  claim identical(self, State {
+    ..old self,
+    books: @books,
+    clicks: @clicks,
+    entries_by_client: @entries_by_client,
+  })
+
+  claim if (old self).trail_size(id, book, buyer) > quotas.clicks_per_trail
+      and not (old self).has_due_sales_to(id, book, buyer) {
+    thinning = plan_thinning((old self).settled_trail(id, book, buyer), book)
+    @has_dropped(old self, id, book.client, buyer, thinning)
+      and @has_marked_thinning(old self, id, thinning.spare)
+  } else {
+    identical(self, old self)
+  }
+
+  // It drops or changes no other visitor's click, and none while an event beside it could be on
+  // time.
+  claim every key: ClickKey {
+    @clicks.row(key) == (old @clicks).row(key)
+      or (key.1 == buyer and book.is_late(key.2) and (old @clicks).row(key) is not none)
+  }
+
+  if @trail_size(id, book, buyer) > quotas.clicks_per_trail
+      and not @has_due_sales_to(id, book, buyer) {
+    @thin_trail(id, book.client, buyer, plan_thinning(@settled_trail(id, book, buyer), book))
+  }
+}
+
+fn State.trail_size(self, id: BookId, book: Book, visitor: Visitor) -> Size {
+  start = book.visits_start() else return 0
+  @clicks.all().under((id, visitor)).from((id, visitor, start)).count()
+}
+
+// The part of a trail that's older than the lateness. Reading no more keeps it cheap to refuse a
+// flood.
+fn State.settled_trail(self, id: BookId, book: Book, visitor: Visitor) -> List<(Visit, Click)> {
+  (some(start), some(horizon)) = (book.visits_start(), book.horizon()) else return []
+  clicks = @clicks.all().under((id, visitor)).from((id, visitor, start))
+  rows = clicks.before((id, visitor, horizon)).to_list()
+  rows.map((((_, _, at, campaign), click)) => (Visit { at, campaign }, click))
+}
+
 // An event that's dated among dropped clicks would miss them. So the only ones to go are those
 // where no event can be on time.
 fn plan_thinning(trail: [(Visit, Click)], book: Book) -> Thinning {
@@ -76,6 +132,8 @@ fn State.thin_trail(edit self, id: BookId, client: Str, visitor: Visitor, thinni
     @remove_click(client, (id, visitor, click.at, click.campaign))
   }
 }
+
+// ## Events among dropped clicks
 
 // Whether an event that's on time may be dated among clicks that were dropped from this trail.
 fn State.is_among_thinned(self, id: BookId, book: Book, visitor: Visitor, at: Moment) -> Bool {
