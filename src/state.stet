@@ -1,5 +1,5 @@
 // The stored data, and the rules that every change to it has to follow.
-part campaigns, lateness, privacy, settling, specs, sweeping, thinning
+part campaigns, entries, lateness, privacy, settling, specs, sweeping, thinning, totals
 
 import server/saved_state
 import server/store
@@ -187,6 +187,11 @@ pub State is saved_state.Stored {
       tx.keeps_rule("a dropped book's id stays used", after.books_created >= before.books_created)
     proved require kept_ids_spent
   }
+}
+
+// A book's sales, less what it still holds, and its refunds. Neither ever falls.
+fn State.turnover(self, id: BookId) -> (Int, Int)? {
+  @books.read(id, book => (book.sold - book.held, book.refunded))
 }
 
 // A change may sweep a book and then raise its lateness, so this goes by the lateness that it had.
@@ -721,91 +726,4 @@ fn State.clicks_since(self, id: BookId, visitor: Visitor, start: Moment) -> List
 
   keys = @clicks.all().under((id, visitor)).from((id, visitor, start)).keys()
   keys.map(((_, _, at, campaign)) => Visit { at, campaign })
-}
-
-// ## Each client's quota
-
-pub fn State.is_out_of_room(self, id: BookId, max_entries: Size) -> Bool {
-  @books.get(id) is some(book) and @entries(book.client) >= max_entries
-}
-
-// Old rows count until they're removed, so a client that's out of room is full only if it has none.
-// Returns the client's books that have some, or no books if it has room already.
-pub fn State.books_to_sweep_for_room(self, id: BookId, max_entries: Size) -> List<BookId> {
-  claim if succeeds {
-    every other in result { @owner(other) == @owner(id) }
-  }
-
-  if not @is_out_of_room(id, max_entries) { return [] }
-  due = @books_to_sweep().filter(other => @client_of(other) == @client_of(id))
-  if due.is_empty() { fail Rejection.full }
-  due
-}
-
-fn State.client_of(self, id: BookId) -> Text? {
-  @books.get(id)?.client else @dropped.get(id)?.client
-}
-
-fn State.entries(self, client: Str) -> Size { @entries_by_client.get(client) else 0 }
-
-fn State.count_entries(edit self, client: Str, change: Int) {
-  @entries_by_client.put(client, @entries(client) + change)
-}
-
-// ## Totals
-
-table Direction | sign: Int {
-  add           | 1
-  subtract      | -1
-}
-
-fn State.update_totals(
-  edit self,
-  id: BookId,
-  shares: [Share],
-  direction: Direction,
-  needed_until: Moment? = none,
-) {
-  claim @has_moved_totals(old self, id, shares, direction.sign)
-  claim identical(self, State { ..old self, totals: @totals })
-  claim every key: (BookId, Name) { @totals.row(key)?.book == (old @totals).row(key)?.book }
-  claim @differs_only_in(old self, id)
-  claim @has_moved_dates(old self, id, shares, needed_until)
-  claim every share in shares { @totals.row((id, share.campaign)) is not none }
-
-  for done, share in shares {
-    // Just the campaigns of the shares so far have moved.
-    invariant @has_moved_totals(old self, id, shares[..done], direction.sign)
-
-    has_total = @totals.update((id, share.campaign), total => {
-      total.credit = match direction {
-        :add => total.credit.plus(share.credit)
-        :subtract => total.credit.minus(share.credit)
-      }
-
-      if needed_until is some(end) { total.keep_until(end) }
-    })
-
-    if not has_total {
-      panic("a campaign has a total while its clicks or sales are kept")
-    }
-  }
-}
-
-// A book's sales, less what it still holds, and its refunds. Neither ever falls.
-fn State.turnover(self, id: BookId) -> (Int, Int)? {
-  @books.read(id, book => (book.sold - book.held, book.refunded))
-}
-
-// These are in order of their campaigns' names.
-pub fn State.campaign_totals(self, id: BookId) -> List<Share> {
-  claim every share in result { @totals.row((id, share.campaign))?.credit == share.credit }
-  claim every campaign: Name {
-    if @totals.row((id, campaign)) is not none { result.any(share => share.campaign == campaign) }
-  }
-
-  claim every i in 1..result.size { result[i - 1].campaign < result[i].campaign }
-
-  rows = @totals.all().under(id).to_list()
-  rows.map((((_, campaign), total)) => Share { campaign, credit: total.credit })
 }
