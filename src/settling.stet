@@ -45,86 +45,6 @@ fn State.held_between(self, id: BookId, buyer: Visitor, start: Moment, end: Mome
   held.from((id, buyer, start)).through((id, buyer, end)).count()
 }
 
-fn State.refund_held_sale(
-  edit self,
-  id: BookId,
-  order: Name,
-  refund: Refund,
-  now: Moment,
-  max_entries: Size,
-) -> Receipt {
-  claim if fails or result.is_repeat { identical(self, old self) }
-  claim @follows(old self, id) and identical(@clicks, old @clicks)
-  claim @sales.differs_only_at(old @sales, (id, order))
-    and @held.differs_only_at(old @held, (id, order))
-
-  // It's accepted on the same terms as a settled sale's.
-  spec is_new = succeeds and not result.is_repeat
-  claim if (old @books).row(id) is some(book) and (old @held).row((id, order)) is some(held) {
-    has_room = ((old @entries_by_client).row(book.client) else 0) < max_entries
-    rest = held.purchase.cents - held.refunds.sum(earlier => earlier.cents)
-    is_unseen = held.refunds.all(earlier => earlier.name != refund.name)
-    is_valid = is_unseen and 0s <= refund.at - held.purchase.at <= book.settings.retention
-    (if succeeds { is_new == is_unseen })
-      and (if is_new {
-        is_valid and (refund.cents == rest or (refund.cents < rest and has_room))
-      })
-      and (if is_valid and refund.cents == rest and refund.at <= now { is_new })
-      and (if fails :full { is_valid and refund.cents < rest and not has_room })
-  } else {
-    fails
-  }
-
-  claim if is_new { @has_reached(old self, id, refund.at, now) }
-
-  // It doesn't end the wait, and comes out of the held total alone.
-  claim if is_new and (old @held).row((id, order)) is some(was) and @is_waiting(id, was.purchase) {
-    result.split is none
-      and @held.row((id, order)) is some(held)
-      and held.purchase == was.purchase
-      and held.refunds == was.refunds + [refund]
-      and identical(@totals, old @totals)
-      and @has_moved_figures(old self, id, refund.cents, held: -refund.cents, unclaimed: 0)
-  }
-
-  // If its own time is past the wait, the sale settles. A full refund then gets the original
-  // shares.
-  claim if is_new
-      and (old @held).row((id, order)) is some(was)
-      and not @is_waiting(id, was.purchase) {
-    @held.row((id, order)) is none
-      and @sales.row((id, order)) is some(sale)
-      and sale.refunds == was.refunds + [refund]
-      and (if refund.cents == was.purchase.cents { result.split == sale.original })
-      and @has_moved_totals(old self, id, sale.left.shares, 1)
-      and @has_dated_campaigns(old self, id, sale)
-      and @has_moved_figures(
-        old self,
-        id,
-        refund.cents,
-        held: -refund.cents - sale.left.cents,
-        unclaimed: sale.left.unclaimed(),
-      )
-  }
-
-  var book = @book(id)
-  var held = @held.get((id, order)) else fail Rejection.no_sale
-  receipt = held.refund(refund, book.settings.retention)
-  if receipt.is_repeat { return receipt }
-  book.advance(refund.at, now)
-  if held.net() > 0 and @is_out_of_room(id, max_entries) { fail Rejection.full }
-  book.add_held_refund(refund.cents)
-
-  @books.put(id, book)
-  @held.put((id, order), held)
-  @count_entries(book.client, 1)
-  if book.holds_sale(held.purchase.at) { return receipt }
-
-  // The refund's own time has made the sale due.
-  sale = @settle_sale(id, order)
-  Receipt { split: sale.reversed_by(sale.refunds.size - 1), is_repeat: false }
-}
-
 // ## Settling
 // An event can make more sales due than one change should write. Until the rest have settled, their
 // book takes no event, answers no request and removes no row, so no reply can tell.
