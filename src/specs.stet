@@ -67,8 +67,7 @@ spec fn State.has_dropped(
     and if thinning.spare.is_empty() {
       @entries_by_client.row(client) == was.entries_by_client.row(client)
     } else {
-      @entries_by_client.row(client) is some(used)
-        and used == (was.entries_by_client.row(client) else 0) - thinning.spare.size
+      @has_used_entries(was, client, -thinning.spare.size)
     }
 }
 
@@ -128,6 +127,12 @@ spec fn State.is_up_to_date(self, id: BookId, book: Book) -> Bool {
 // The book is as it was, apart from its record of what has been removed.
 spec fn State.has_same_book(self, was: State, id: BookId) -> Bool {
   @books.row(id)?.without_marks() == was.books.row(id)?.without_marks()
+}
+
+// The client has used this many more entries of its quota, or fewer if it's negative.
+spec fn State.has_used_entries(self, was: State, client: Str, count: Int) -> Bool {
+  @entries_by_client.row(client) is some(used)
+    and used == (was.entries_by_client.row(client) else 0) + count
 }
 
 // Every sale whose wait is over has settled.

@@ -2,89 +2,20 @@
 part of state
 
 pub fn State.record_visit(edit self, id: BookId, visitor: Visitor, visit: Visit, now: Moment) {
-  claim if fails { identical(self, old self) }
+  spec is_new = succeeds and not (old self).has_click(id, visitor, visit)
+  claim if not is_new { identical(self, old self) }
   claim @follows(old self, id) and @has_same_figures(old self, id)
   claim identical(@sales, old @sales) and identical(@held, old @held)
   claim identical(@held_by_buyer, old @held_by_buyer)
-  claim @books.row(id)?.is_crowded == (old @books).row(id)?.is_crowded
 
-  // The click is saved, and one that's sent again changes nothing.
-  claim if succeeds and not (old self).has_click(id, visitor, visit) {
-    @clicks.row((id, visitor, visit.at, visit.campaign)) == (Click {})
-      and @has_reached(old self, id, visit.at, now)
-  }
-
-  claim if (old self).has_click(id, visitor, visit) { identical(self, old self) }
-
-  // No other click is added, and no other visitor's is removed or changed.
-  claim every key: ClickKey {
-    key == (id, visitor, visit.at, visit.campaign)
-      or @clicks.row(key) == (old @clicks).row(key)
-      or (key.1 == visitor and (old @clicks).row(key) is not none)
-  }
-
-  // No click is dropped while an event that's dated beside it could still be on time.
-  claim every key: ClickKey {
-    if (old @clicks).row(key) is not none and @clicks.row(key) is none {
-      @books.row(id) is some(book) and book.is_late(key.2)
-    }
-  }
-
-  // The campaigns that are dated as idle are forgotten, but only to let a new one into a full book,
-  // and not while a sale is due.
-  spec makes_room = succeeds
-    and not (old self).has_click(id, visitor, visit)
-    and (old @totals).row((id, visit.campaign)) is none
-    and (old @totals).count_in(:under(id)) >= quotas.campaigns_per_book
-  claim every campaign: Name {
-    is_forgotten = makes_room
-      and @is_settled(id)
-      and @books.row(id) is some(book)
-      and (old self).is_dated_idle(id, book, campaign)
-    campaign == visit.campaign
-      or @totals.row((id, campaign))
-        == if is_forgotten { none } else { (old @totals).row((id, campaign)) }
-  }
-
-  // Its own campaign is listed, and kept until the click's window ends.
-  claim if succeeds
-      and not (old self).has_click(id, visitor, visit)
-      and (old @books).row(id) is some(was) {
-    end = was.window_end(visit.at)
-    @totals.row((id, visit.campaign)) == match (old @totals).row((id, visit.campaign)) {
-      some(total) => Total { ..total, needed_until: total.needed_until.map(at => max(at, end)) }
-      none => Total { book: id, needed_until: if was.is_crowded { end } else { none } }
-    }
-  }
-
-  // It uses an entry for itself and for each share that it adds, and frees those of spare clicks.
-  claim if succeeds
-      and not (old self).has_click(id, visitor, visit)
-      and (old @books).row(id) is some(was) {
-    added = (old self).shares_added_by(id, was.advanced_to(visit.at), visitor, visit)
-    thinning = (old self).thinning_for_visit(id, was.advanced_to(visit.at), visitor)
-    @books.row(id) is some(book)
-      and book.held_shares == was.held_shares + added
-      and book.forgotten_through == was.forgotten_through
-      and book.gaps_before
-        == if thinning.spare.is_empty() {
-          was.gaps_before
-        } else {
-          was.advanced_to(visit.at).thinned().gaps_before
-        }
-      and @entries_by_client.row(was.client) is some(used)
-      and used
-        == ((old @entries_by_client).row(was.client) else 0) + 1 + added - thinning.spare.size
-      and every key: ClickKey {
-        key == (id, visitor, visit.at, visit.campaign)
-          or @clicks.row(key) == (old self).thinned_row(key, id, visitor, thinning)
-      }
-  }
-
-  // A new click gets into a gap in its visitor's trail only if it's later than the lateness.
-  claim if succeeds and not (old self).has_click(id, visitor, visit) {
-    (old @books).row(id) is some(book)
-      and (book.is_late(visit.at) or not (old self).has_gap_at(id, book, visitor, visit.at))
+  claim if is_new { (old self).may_accept_visit(id, visitor, visit) }
+  claim if is_new { @has_reached(old self, id, visit.at, now) }
+  claim if is_new { @has_added_click(old self, id, visitor, visit) }
+  claim if is_new { @has_listed_campaign(old self, id, visit) }
+  claim if is_new and (old @books).row(id) is some(book) {
+    added = (old self).shares_added_by(id, book.advanced_to(visit.at), visitor, visit)
+    thinning = (old self).thinning_for_visit(id, book.advanced_to(visit.at), visitor)
+    @has_counted_visit(old self, id, visitor, visit, added, thinning)
   }
 
   // A visit that could still earn is refused only for a quota, or if a longer lateness has put it
@@ -134,4 +65,81 @@ fn State.clicks_since(self, id: BookId, visitor: Visitor, start: Moment) -> List
 
   keys = @clicks.all().under((id, visitor)).from((id, visitor, start)).keys()
   keys.map(((_, _, at, campaign)) => Visit { at, campaign })
+}
+
+// ## What a new visit does
+
+// It gets into a gap in its visitor's trail only if it's later than the lateness.
+spec fn State.may_accept_visit(self, id: BookId, visitor: Visitor, visit: Visit) -> Bool {
+  @books.row(id) is some(book)
+    and (book.is_late(visit.at) or not @has_gap_at(id, book, visitor, visit.at))
+}
+
+// Its click is saved, and no other is added. No other visitor's click is removed or changed, and
+// none is dropped while an event that's dated beside it could still be on time.
+spec fn State.has_added_click(
+  self,
+  was: State,
+  id: BookId,
+  visitor: Visitor,
+  visit: Visit,
+) -> Bool {
+  added: ClickKey = (id, visitor, visit.at, visit.campaign)
+  @clicks.row(added) == (Click {})
+    and (every key: ClickKey {
+      key == added
+        or @clicks.row(key) == was.clicks.row(key)
+        or (key.1 == visitor and was.clicks.row(key) is not none)
+    })
+    and every key: ClickKey {
+      if was.clicks.row(key) is not none and @clicks.row(key) is none {
+        @books.row(id) is some(book) and book.is_late(key.2)
+      }
+    }
+}
+
+// Its campaign is listed, and kept until the click's window ends. Those that are dated as idle are
+// forgotten, but only to let a new one into a full book, and not while a sale is due.
+spec fn State.has_listed_campaign(self, was: State, id: BookId, visit: Visit) -> Bool {
+  (some(before), some(after)) = (was.books.row(id), @books.row(id)) else return false
+  end = before.window_end(visit.at)
+  listed = match was.totals.row((id, visit.campaign)) {
+    some(total) => Total { ..total, needed_until: total.needed_until.map(at => max(at, end)) }
+    none => Total { book: id, needed_until: if before.is_crowded { end } else { none } }
+  }
+
+  makes_room = was.totals.row((id, visit.campaign)) is none
+    and was.totals.count_in(:under(id)) >= quotas.campaigns_per_book
+    and @is_settled(id)
+  after.is_crowded == before.is_crowded
+    and @totals.row((id, visit.campaign)) == listed
+    and every campaign: Name {
+      is_forgotten = makes_room and was.is_dated_idle(id, after, campaign)
+      campaign == visit.campaign
+        or @totals.row((id, campaign))
+          == if is_forgotten { none } else { was.totals.row((id, campaign)) }
+    }
+}
+
+// It uses an entry for itself and for each share that it has added to a held sale. The spare clicks
+// are dropped, their gaps are recorded, and their entries are freed.
+spec fn State.has_counted_visit(
+  self,
+  was: State,
+  id: BookId,
+  visitor: Visitor,
+  visit: Visit,
+  added_shares: Int,
+  thinning: Thinning,
+) -> Bool {
+  (some(before), some(after)) = (was.books.row(id), @books.row(id)) else return false
+  thinned = if thinning.spare.is_empty() { before } else { before.advanced_to(visit.at).thinned() }
+  after.held_shares == before.held_shares + added_shares
+    and after.forgotten_through == before.forgotten_through
+    and after.gaps_before == thinned.gaps_before
+    and @has_used_entries(was, before.client, 1 + added_shares - thinning.spare.size)
+    and every key: ClickKey {
+      key == (id, visitor, visit.at, visit.campaign)
+        or @clicks.row(key) == was.thinned_row(key, id, visitor, thinning)
+    }
 }
