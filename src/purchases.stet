@@ -8,142 +8,40 @@ pub fn State.record_purchase(
   purchase: Purchase,
   now: Moment,
 ) -> Receipt {
-  claim if fails or result.is_repeat { identical(self, old self) }
+  spec is_new = succeeds and not result.is_repeat
+  claim if not is_new { identical(self, old self) }
   claim @follows(old self, id) and identical(@clicks, old @clicks)
   claim @sales.differs_only_at(old @sales, (id, order))
 
-  // An order that's still kept is never counted again. If it's the same purchase, it gets the
-  // shares that it got before.
-  claim match (old self).live_sale(id, order) {
-    some(earlier) => succeeds == (earlier.purchase == purchase)
-      and if succeeds { result.is_repeat and result.split == earlier.original }
-    none => match (old @held).row((id, order)) {
-      some(earlier) => (if succeeds {
-        earlier.purchase == purchase and result.is_repeat and result.split is none
-      }) and if earlier.purchase == purchase and @books.row(id) is not none { succeeds }
-      none => if succeeds { not result.is_repeat }
-    }
+  // An order that's still kept is never counted again. The same purchase gets the same shares.
+  claim match (old self).kept_order(id, order) {
+    some((earlier, split)) => succeeds == (earlier == purchase)
+      and if succeeds { result.is_repeat and result.split == split }
+    none => succeeds == is_new and if (old self).must_accept_purchase(id, purchase, now) { is_new }
   }
 
-  // Nor is one that has been forgotten. It's late by then (see `Book.keeps_sale`), and if the
-  // lateness is raised, the book still knows of it (see `follows`).
-  spec is_new = succeeds and not result.is_repeat
-  claim if is_new {
-    (old @books).row(id) is some(book)
-      and not book.is_late(purchase.at)
-      and not book.has_forgotten(purchase.at)
-      and not (old self).knows(id, order, purchase)
-  }
-
-  // An order's name counts for a second sale only if that's dated after the first one's retention
-  // period.
-  claim if is_new and (old @books).row(id) is some(book) {
-    every first: Purchase {
-      if (old self).knows(id, order, first) { purchase.at > first.at + book.settings.retention }
-    }
-  }
-
-  // None is accepted in a gap in its visitor's trail.
-  claim if is_new and (old @books).row(id) is some(book) {
-    not (old self).has_gap_at(id, book, purchase.visitor, purchase.at)
-  }
-
-  // A new order is accepted if it's on time, after all that the book has forgotten and in no gap in
-  // its own visitor's trail, and the book has room for its amount.
-  claim if (old @books).row(id) is some(book) and (old self).live_sale(id, order) is none {
-    if (old @held).row((id, order)) is none
-        and purchase.at <= now
-        and not book.is_late(purchase.at)
-        and not book.has_forgotten(purchase.at)
-        and not (old self).may_have_gap_at(id, book, purchase.visitor, purchase.at)
-        and book.sold + purchase.cents <= Int.max_value() {
-      succeeds
-    }
-  }
-
-  // It's held just if its wait isn't over, and then no campaign gains from it yet.
-  spec is_held = is_new and result.split is none
-  claim if is_new { is_held == @is_waiting(id, purchase) }
-  claim if is_held {
-    @held.row((id, order)) == HeldSale(purchase)
-      and @held.differs_only_at(old @held, (id, order))
-      and @sales.row((id, order)) is none
-      and identical(@totals, old @totals)
-  } else {
-    identical(@held, old @held)
-  }
-
-  // Otherwise it's divided among the buyer's trail with the book's own settings, and saved with
-  // those shares.
-  claim if is_new and not is_held {
-    (old @books).row(id) is some(was)
-      and @books.row(id) is some(book)
-      and result.split == attribution.attribute(
-        (old self).trail(id, book, purchase.visitor),
-        purchase.at,
-        purchase.cents,
-        was.settings.lookback,
-      )
-  }
-
-  claim if is_new and not is_held {
-    @live_sale(id, order) is some(sale)
-      and sale.purchase == purchase
-      and sale.original == result.split
-      and sale.refunds.is_empty()
-  }
-
-  // Each campaign's total goes up by its own share, and the book's by the sale.
-  claim if is_new and result.split is some(split) {
-    @has_moved_totals(old self, id, split.shares, 1)
-  }
-
+  claim if is_new { (old self).may_accept_purchase(id, order, purchase) }
   claim if is_new { @has_reached(old self, id, purchase.at, now) }
+  claim if is_new { @has_counted_purchase(old self, id, order, purchase, result) }
   claim if is_new {
-    (old @books).row(id) is some(was)
-      and @books.row(id) is some(book)
-      and book.sold == was.sold + purchase.cents
-      and book.refunded == was.refunded
-      and book.unclaimed == was.unclaimed + (if is_unclaimed(result) { purchase.cents } else { 0 })
-      and book.held == was.held + (if is_held { purchase.cents } else { 0 })
+    match result.split {
+      some(split) => @has_saved_sale(old self, id, order, purchase, split)
+      none => @has_held_sale(old self, id, order, purchase)
+    }
   }
 
-  // It uses an entry for itself and for each share that it has, or would if it settled now. It
-  // frees those of an old sale of this name, which the book records as forgotten.
+  // It's divided among the buyer's trail with the book's own settings. If it's held, the book just
+  // counts the shares that it would have now.
   claim if is_new and (old @books).row(id) is some(was) and @books.row(id) is some(book) {
-    replaced = (old @sales).row((id, order))
-    shares = result.split?.shares.size else (book.held_shares - was.held_shares)
-    freed = if replaced is some(sale) { sale.entries() } else { 0 }
-    @entries_by_client.row(was.client) is some(used)
-      and used == ((old @entries_by_client).row(was.client) else 0) + 1 + shares - freed
-      and (book.is_crowded, book.gaps_before) == (was.is_crowded, was.gaps_before)
-      and book.forgotten_through
-        == if replaced is some(sale) {
-          end = was.retention_end(sale.purchase.at)
-          some(max(end, was.forgotten_through else end))
-        } else {
-          was.forgotten_through
-        }
-      and book.held_shares - was.held_shares
-        == if is_held {
-          attribution.attribute(
-            (old self).clicks_since(
-              id,
-              purchase.visitor,
-              purchase.at - was.settings.lookback.window,
-            ),
-            purchase.at,
-            purchase.cents,
-            was.settings.lookback,
-          ).shares.size
-        } else {
-          0
-        }
-  }
-
-  // No campaign earns without a click in the window.
-  claim if is_new and result.split is some(split) {
-    every share in split.shares { (old self).led_to(id, share.campaign, purchase) }
+    (at, buyer, lookback) = (purchase.at, purchase.visitor, was.settings.lookback)
+    if result.split is some(split) {
+      split
+        == attribution.attribute((old self).trail(id, book, buyer), at, purchase.cents, lookback)
+    } else {
+      clicks = (old self).clicks_since(id, buyer, at - lookback.window)
+      book.held_shares - was.held_shares
+        == attribution.attribute(clicks, at, purchase.cents, lookback).shares.size
+    }
   }
 
   var book = @book(id)
@@ -206,4 +104,102 @@ pub fn State.balance(self, id: BookId, order: Name) -> Balance {
 fn State.kept_sale(self, id: BookId, book: Book, order: Name) -> Sale? {
   sale = try @sales.get((id, order))
   if book.keeps_sale(sale.purchase.at) { sale } else { none }
+}
+
+// ## Which purchases count
+
+// The purchase that the book keeps under this name, and its original shares unless it's held.
+spec fn State.kept_order(self, id: BookId, order: Name) -> (Purchase, Split?)? {
+  if @books.row(id) is none { return none }
+  if @live_sale(id, order) is some(sale) { return (sale.purchase, some(sale.original)) }
+  held = try @held.row((id, order))
+  (held.purchase, none)
+}
+
+// It's on time, after all that the book has forgotten, and in no gap in its visitor's trail. If its
+// order's name has counted before, it's dated after that sale's retention period. The book knows of
+// such a sale even once it has been removed (see `follows`).
+spec fn State.may_accept_purchase(self, id: BookId, order: Name, purchase: Purchase) -> Bool {
+  @books.row(id) is some(book)
+    and not book.is_late(purchase.at)
+    and not book.has_forgotten(purchase.at)
+    and not @has_gap_at(id, book, purchase.visitor, purchase.at)
+    and every first: Purchase {
+      if @knows(id, order, first) { purchase.at > first.at + book.settings.retention }
+    }
+}
+
+// Nothing is against a new order: not its time, a gap that an earlier build may have left, or the
+// size of the book's total.
+spec fn State.must_accept_purchase(self, id: BookId, purchase: Purchase, now: Moment) -> Bool {
+  @books.row(id) is some(book)
+    and purchase.at <= now
+    and not book.is_late(purchase.at)
+    and not book.has_forgotten(purchase.at)
+    and not @may_have_gap_at(id, book, purchase.visitor, purchase.at)
+    and book.sold + purchase.cents <= Int.max_value()
+}
+
+// ## What a new purchase does
+
+// Its wait isn't over, so no campaign gains from it yet.
+spec fn State.has_held_sale(self, was: State, id: BookId, order: Name, purchase: Purchase) -> Bool {
+  @is_waiting(id, purchase)
+    and @held.row((id, order)) == HeldSale(purchase)
+    and @held.differs_only_at(was.held, (id, order))
+    and @sales.row((id, order)) is none
+    and identical(@totals, was.totals)
+}
+
+// Its wait is over, so it's saved with its shares, and each campaign's total goes up by its own. No
+// campaign earns without a click in the window.
+spec fn State.has_saved_sale(
+  self,
+  was: State,
+  id: BookId,
+  order: Name,
+  purchase: Purchase,
+  split: Split,
+) -> Bool {
+  not @is_waiting(id, purchase)
+    and identical(@held, was.held)
+    and @live_sale(id, order) is some(sale)
+    and sale.purchase == purchase
+    and sale.original == split
+    and sale.refunds.is_empty()
+    and @has_moved_totals(was, id, split.shares, 1)
+    and was.books.row(id) is some(book)
+    and @books.row(id)?.held_shares == book.held_shares
+    and every share in split.shares { was.has_click_in_window(id, book, purchase, share.campaign) }
+}
+
+// The book's figures go up by the sale. It uses an entry for itself and for each share that it has,
+// or would if it settled now. It frees those of an old sale of this name, which the book records as
+// forgotten.
+spec fn State.has_counted_purchase(
+  self,
+  was: State,
+  id: BookId,
+  order: Name,
+  purchase: Purchase,
+  receipt: Receipt,
+) -> Bool {
+  (some(before), some(after)) = (was.books.row(id), @books.row(id)) else return false
+  shares = receipt.split?.shares.size else (after.held_shares - before.held_shares)
+  (freed, forgotten_through) = match was.sales.row((id, order)) {
+    some(replaced) => {
+      end = before.retention_end(replaced.purchase.at)
+      (replaced.entries(), some(max(end, before.forgotten_through else end)))
+    }
+    none => (0, before.forgotten_through)
+  }
+
+  after.sold == before.sold + purchase.cents
+    and after.refunded == before.refunded
+    and after.unclaimed
+      == before.unclaimed + (if is_unclaimed(receipt) { purchase.cents } else { 0 })
+    and after.held == before.held + (if receipt.split is none { purchase.cents } else { 0 })
+    and @has_used_entries(was, before.client, 1 + shares - freed)
+    and after.forgotten_through == forgotten_through
+    and (after.is_crowded, after.gaps_before) == (before.is_crowded, before.gaps_before)
 }

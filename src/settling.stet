@@ -187,17 +187,10 @@ fn State.as_settled(self, id: BookId, book: Book, held: HeldSale) -> Sale {
   )
 
   claim splits.is_part_of(result.left, result.original)
-  claim every share in result.original.shares {
-    any visit: Visit {
-      visit.campaign == share.campaign
-        and @has_click(id, held.purchase.visitor, visit)
-        and 0s <= held.purchase.at - visit.at <= book.settings.lookback.window
-    }
-  }
 
   // No campaign earns without a click in the window.
-  claim if @books.row(id)?.settings == book.settings {
-    every share in result.original.shares { @led_to(id, share.campaign, held.purchase) }
+  claim every share in result.original.shares {
+    @has_click_in_window(id, book, held.purchase, share.campaign)
   }
 
   // After a leap in time its clicks may be old, but none is removed until it has settled.

@@ -76,9 +76,15 @@ spec fn State.has_marked_thinning(self, was: State, id: BookId, spare: [Visit]) 
   @books.row(id) == if spare.is_empty() { was.books.row(id) } else { was.books.row(id)?.thinned() }
 }
 
-// The buyer clicked on the campaign, no later than the purchase and within the book's own window.
-spec fn State.led_to(self, id: BookId, campaign: Name, purchase: Purchase) -> Bool {
-  @books.row(id) is some(book) and any visit: Visit {
+// The buyer clicked on the campaign, no later than the purchase and within the book's window.
+spec fn State.has_click_in_window(
+  self,
+  id: BookId,
+  book: Book,
+  purchase: Purchase,
+  campaign: Name,
+) -> Bool {
+  any visit: Visit {
     visit.campaign == campaign
       and @has_click(id, purchase.visitor, visit)
       and 0s <= purchase.at - visit.at <= book.settings.lookback.window
@@ -289,20 +295,6 @@ spec fn State.has_buyer_clicked(self, id: BookId, order: Name, campaign: Name) -
   }
 }
 
-spec fn State.has_click_in_window(
-  self,
-  id: BookId,
-  book: Book,
-  purchase: Purchase,
-  campaign: Name,
-) -> Bool {
-  any visit: Visit {
-    visit.campaign == campaign
-      and @has_click(id, purchase.visitor, visit)
-      and 0s <= purchase.at - visit.at <= book.settings.lookback.window
-  }
-}
-
 // The total is as it was, but dated to just before the book's horizon.
 spec fn State.has_redated(self, was: State, key: (BookId, Name), book: Book) -> Bool {
   was.totals.row(key) is some(total)
@@ -456,7 +448,7 @@ pub spec fn State.follows(self, was: State, id: BookId) -> Bool {
     and if was.lists_needed_campaigns(id) { @lists_needed_campaigns(id) }
 }
 
-proof fn share_is_within_amount(split: splits.Split) {
+proof fn share_is_within_amount(split: Split) {
   claim every campaign: Name {
     every model: Model { 0 <= share_of(split.shares, campaign, model) <= split.cents }
   }

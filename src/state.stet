@@ -11,7 +11,7 @@ import ./books { Book, BookId, Settings }
 import ./quotas
 import ./rejection { Rejection }
 import ./sales { Balance, HeldSale, Purchase, Receipt, Refund, Sale }
-import ./splits { Credit, Model, Share }
+import ./splits { Credit, Model, Share, Split }
 import ./values { Name, Period, Visitor }
 
 data BookIndexes { name: store.Index<(Text, Text)> }
