@@ -129,6 +129,8 @@ pub fn refund_is_private(
   first = outcome(() => one.record_refund(id, order, refund, now, max_entries))
   second = outcome(() => other.record_refund(id, order, refund, now, max_entries))
   prove first == second
+  prove one.books.row(id)?.newest == other.books.row(id)?.newest
+  prove one.books.row(id)?.settings == other.books.row(id)?.settings
   prove identical(one.sales.row((id, order)), other.sales.row((id, order)))
   prove identical(one.held.row((id, order)), other.held.row((id, order)))
   prove identical(one.books.row(id), other.books.row(id))

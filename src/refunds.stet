@@ -9,90 +9,28 @@ pub fn State.record_refund(
   now: Moment,
   max_entries: Size,
 ) -> Receipt {
-  claim if fails or result.is_repeat { identical(self, old self) }
+  spec is_new = succeeds and not result.is_repeat
+  claim if not is_new { identical(self, old self) }
   claim @follows(old self, id) and identical(@clicks, old @clicks)
   claim @sales.differs_only_at(old @sales, (id, order))
+  claim @held.differs_only_at(old @held, (id, order))
+  claim @keeps_campaigns(old self, id, order)
 
-  // No campaign is added or forgotten, and none is kept for longer unless the sale settles.
-  claim every key: (BookId, Name) { @totals.row(key)?.book == (old @totals).row(key)?.book }
-  claim if (old @sales).row((id, order)) is none and @sales.row((id, order)) is some(settled) {
-    @has_dated_campaigns(old self, id, settled)
-  } else {
-    @has_moved_dates(old self, id, [], none)
-  }
-
-  // A held sale too accepts a refund of all that's left, and a partial one only if there's room.
-  claim if (old @books).row(id) is some(book)
-      and (old self).live_sale(id, order) is none
-      and (old @held).row((id, order)) is some(held) {
-    has_room = ((old @entries_by_client).row(book.client) else 0) < max_entries
-    is_rest = refund.cents + held.refunds.sum(earlier => earlier.cents) == held.purchase.cents
-    is_valid = held.refunds.all(earlier => earlier.name != refund.name)
-      and 0s <= refund.at - held.purchase.at <= book.settings.retention
-    (if succeeds and not result.is_repeat { is_valid and (has_room or is_rest) })
-      and (if is_valid and is_rest and refund.at <= now { succeeds and not result.is_repeat })
-  }
-
-  // A refund needs a sale of this name in this book. If the sale has had it already, it's a repeat.
-  // The claims from here on are about a settled sale, and `refund_held_sale` has the others.
-  spec is_new = succeeds and not result.is_repeat and (old self).live_sale(id, order) is not none
-  claim match (old self).live_sale(id, order) {
-    some(sale) => if succeeds {
-      result.is_repeat == sale.refunds.any(earlier => earlier.name == refund.name)
-    }
-    none => fails or (old @held).row((id, order)) is not none
-  }
-
-  claim if (old @books).row(id) is some(book) and (old self).live_sale(id, order) is some(sale) {
-    is_in_time = 0s <= refund.at - sale.purchase.at <= book.settings.retention
-    is_full = sale.refunds.is_empty() and refund.cents == sale.purchase.cents
-
-    // It counts only within the book's own retention period. There a full refund is accepted, and
-    // reverses exactly the original shares.
-    (if is_new { is_in_time })
-      and (if is_in_time and is_full and refund.at <= now {
-        is_new and result.split == sale.original
-      })
-  }
-
-  // A client that's out of room can make no new refund that leaves some of its sale. But a refund
-  // of all that's left is accepted, and one that's sent again isn't told `full`.
-  claim if (old @books).row(id) is some(book) and (old self).live_sale(id, order) is some(sale) {
-    has_room = ((old @entries_by_client).row(book.client) else 0) < max_entries
-    is_rest = refund.cents == sale.left.cents
-    is_valid = sale.refunds.all(earlier => earlier.name != refund.name)
-      and 0s <= refund.at - sale.purchase.at <= book.settings.retention
-    (if is_new { has_room or is_rest })
-      and (if is_valid and is_rest and refund.at <= now { is_new })
-      and (if fails :full { is_valid and refund.cents < sale.left.cents and not has_room })
-  }
-
-  // It comes out of what that sale had left, in proportion, and the sale remembers it.
-  claim if is_new {
-    (old self).live_sale(id, order) is some(was)
-      and @sales.row((id, order)) is some(sale)
-      and result.split is some(split)
-      and split.cents == refund.cents
-      and splits.is_sum(was.left, split, sale.left)
-      and (every model: Model { splits.is_in_proportion(split, was.left.shares, model) })
-      and sale.refunds == was.refunds + [refund]
-      and sale.purchase == was.purchase
-      and sale.original == was.original
-  }
-
-  // Each campaign's total goes down by its own share, and the book's by the refund.
-  claim if is_new {
-    result.split is some(split) and @has_moved_totals(old self, id, split.shares, -1)
-  }
+  // The terms are the same whether or not the sale is held. Only a partial refund needs room.
+  spec kind = (old self).kind_of_refund(id, order, refund)
+  spec lacks_room = kind is :partial and (old self).has_used_quota(id, max_entries)
+  claim if succeeds { kind is not :invalid and result.is_repeat == (kind is :seen) }
+  claim if kind is :rest and refund.at <= now { succeeds }
+  claim if lacks_room { fails } else { never fails :full }
 
   claim if is_new { @has_reached(old self, id, refund.at, now) }
+  claim if is_new { @has_counted_refund(old self, id, order) }
   claim if is_new {
-    (old @books).row(id) is some(was)
-      and @books.row(id) is some(book)
-      and book.sold == was.sold
-      and book.refunded == was.refunded + refund.cents
-      and book.unclaimed == was.unclaimed - (if is_unclaimed(result) { refund.cents } else { 0 })
-      and book.held == was.held
+    if (old self).live_sale(id, order) is none {
+      @has_refunded_held(old self, id, order, refund, result)
+    } else {
+      @has_refunded_settled(old self, id, order, refund, result)
+    }
   }
 
   var book = @book(id)
@@ -123,59 +61,14 @@ fn State.refund_held_sale(
   now: Moment,
   max_entries: Size,
 ) -> Receipt {
-  claim if fails or result.is_repeat { identical(self, old self) }
+  spec is_new = succeeds and not result.is_repeat
+  claim if not is_new { identical(self, old self) }
   claim @follows(old self, id) and identical(@clicks, old @clicks)
   claim @sales.differs_only_at(old @sales, (id, order))
     and @held.differs_only_at(old @held, (id, order))
 
-  // It's accepted on the same terms as a settled sale's.
-  spec is_new = succeeds and not result.is_repeat
-  claim if (old @books).row(id) is some(book) and (old @held).row((id, order)) is some(held) {
-    has_room = ((old @entries_by_client).row(book.client) else 0) < max_entries
-    rest = held.purchase.cents - held.refunds.sum(earlier => earlier.cents)
-    is_unseen = held.refunds.all(earlier => earlier.name != refund.name)
-    is_valid = is_unseen and 0s <= refund.at - held.purchase.at <= book.settings.retention
-    (if succeeds { is_new == is_unseen })
-      and (if is_new {
-        is_valid and (refund.cents == rest or (refund.cents < rest and has_room))
-      })
-      and (if is_valid and refund.cents == rest and refund.at <= now { is_new })
-      and (if fails :full { is_valid and refund.cents < rest and not has_room })
-  } else {
-    fails
-  }
-
   claim if is_new { @has_reached(old self, id, refund.at, now) }
-
-  // It doesn't end the wait, and comes out of the held total alone.
-  claim if is_new and (old @held).row((id, order)) is some(was) and @is_waiting(id, was.purchase) {
-    result.split is none
-      and @held.row((id, order)) is some(held)
-      and held.purchase == was.purchase
-      and held.refunds == was.refunds + [refund]
-      and identical(@totals, old @totals)
-      and @has_moved_figures(old self, id, refund.cents, held: -refund.cents, unclaimed: 0)
-  }
-
-  // If its own time is past the wait, the sale settles. A full refund then gets the original
-  // shares.
-  claim if is_new
-      and (old @held).row((id, order)) is some(was)
-      and not @is_waiting(id, was.purchase) {
-    @held.row((id, order)) is none
-      and @sales.row((id, order)) is some(sale)
-      and sale.refunds == was.refunds + [refund]
-      and (if refund.cents == was.purchase.cents { result.split == sale.original })
-      and @has_moved_totals(old self, id, sale.left.shares, 1)
-      and @has_dated_campaigns(old self, id, sale)
-      and @has_moved_figures(
-        old self,
-        id,
-        refund.cents,
-        held: -refund.cents - sale.left.cents,
-        unclaimed: sale.left.unclaimed(),
-      )
-  }
+  claim if is_new { @has_refunded_held(old self, id, order, refund, result) }
 
   var book = @book(id)
   var held = @held.get((id, order)) else fail Rejection.no_sale
@@ -193,4 +86,125 @@ fn State.refund_held_sale(
   // The refund's own time has made the sale due.
   sale = @settle_sale(id, order)
   Receipt { split: sale.reversed_by(sale.refunds.size - 1), is_repeat: false }
+}
+
+// ## Which refunds count
+
+spec type RefundKind = invalid | seen | partial | rest
+
+// A refund needs a sale of this name in this book. If the sale has had one of the same name, it has
+// been seen. Otherwise it has to be in the retention period, and for no more than is left.
+spec fn State.kind_of_refund(self, id: BookId, order: Name, refund: Refund) -> RefundKind {
+  book = @books.row(id) else return :invalid
+  (purchase, earlier) = match (@live_sale(id, order), @held.row((id, order))) {
+    (some(sale), _) => (sale.purchase, sale.refunds)
+    (none, some(held)) => (held.purchase, held.refunds)
+    (none, none) => return :invalid
+  }
+
+  if earlier.any(other => other.name == refund.name) { return :seen }
+  left = purchase.cents - earlier.sum(other => other.cents)
+  is_in_time = 0s <= refund.at - purchase.at <= book.settings.retention
+  if not is_in_time or refund.cents > left { return :invalid }
+  if refund.cents == left { :rest } else { :partial }
+}
+
+spec fn State.has_used_quota(self, id: BookId, max_entries: Size) -> Bool {
+  @books.row(id) is some(book) and (@entries_by_client.row(book.client) else 0) >= max_entries
+}
+
+// ## What a new refund does
+
+// No campaign is added or forgotten, and none is kept for longer unless the sale settles.
+spec fn State.keeps_campaigns(self, was: State, id: BookId, order: Name) -> Bool {
+  (every key: (BookId, Name) { @totals.row(key)?.book == was.totals.row(key)?.book })
+    and if was.sales.row((id, order)) is none and @sales.row((id, order)) is some(settled) {
+      @has_dated_campaigns(was, id, settled)
+    } else {
+      @has_moved_dates(was, id, [], none)
+    }
+}
+
+// It uses one entry. If it settles its sale, the book no longer counts that among the held ones.
+spec fn State.has_counted_refund(self, was: State, id: BookId, order: Name) -> Bool {
+  (some(before), some(after)) = (was.books.row(id), @books.row(id)) else return false
+  @has_used_entries(was, before.client, 1)
+    and (after.is_crowded, after.forgotten_through, after.gaps_before)
+      == (before.is_crowded, before.forgotten_through, before.gaps_before)
+    and if was.sales.row((id, order)) is none and @sales.row((id, order)) is some(settled) {
+      listing = buyer_key((id, order), settled.purchase)
+      after.held_shares == before.held_shares - settled.original.shares.size
+        and @held_by_buyer.row(listing) is none
+        and @held_by_buyer.differs_only_at(was.held_by_buyer, listing)
+    } else {
+      after.held_shares == before.held_shares and identical(@held_by_buyer, was.held_by_buyer)
+    }
+}
+
+// It comes out of what the settled sale had left, in proportion, and the sale remembers it. A full
+// refund reverses exactly the original shares. Each campaign's total goes down by its own share,
+// and the book's by the refund.
+spec fn State.has_refunded_settled(
+  self,
+  was: State,
+  id: BookId,
+  order: Name,
+  refund: Refund,
+  receipt: Receipt,
+) -> Bool {
+  was.sales.row((id, order)) is some(before)
+    and @sales.row((id, order)) is some(after)
+    and receipt.split is some(split)
+    and split.cents == refund.cents
+    and splits.is_sum(before.left, split, after.left)
+    and (every model: Model { splits.is_in_proportion(split, before.left.shares, model) })
+    and (if refund.cents == before.purchase.cents { split == before.original })
+    and after.refunds == before.refunds + [refund]
+    and after.purchase == before.purchase
+    and after.original == before.original
+    and identical(@held, was.held)
+    and @has_moved_totals(was, id, split.shares, -1)
+    and @has_moved_figures(
+      was,
+      id,
+      refund.cents,
+      held: 0,
+      unclaimed: if is_unclaimed(receipt) { -refund.cents } else { 0 },
+    )
+}
+
+// It comes out of the held total alone, unless its own time is past the wait. The sale then
+// settles, and a full refund gets the original shares.
+spec fn State.has_refunded_held(
+  self,
+  was: State,
+  id: BookId,
+  order: Name,
+  refund: Refund,
+  receipt: Receipt,
+) -> Bool {
+  before = was.held.row((id, order)) else return false
+  if @is_waiting(id, before.purchase) {
+    receipt.split is none
+      and @held.row((id, order)) is some(after)
+      and after.purchase == before.purchase
+      and after.refunds == before.refunds + [refund]
+      and identical(@sales, was.sales)
+      and identical(@totals, was.totals)
+      and @has_moved_figures(was, id, refund.cents, held: -refund.cents, unclaimed: 0)
+  } else {
+    @held.row((id, order)) is none
+      and @sales.row((id, order)) is some(sale)
+      and sale.refunds == before.refunds + [refund]
+      and (if refund.cents == before.purchase.cents { receipt.split == sale.original })
+      and @has_moved_totals(was, id, sale.left.shares, 1)
+      and @has_dated_campaigns(was, id, sale)
+      and @has_moved_figures(
+        was,
+        id,
+        refund.cents,
+        held: -refund.cents - sale.left.cents,
+        unclaimed: sale.left.unclaimed(),
+      )
+  }
 }
