@@ -18,15 +18,15 @@ spec fn rewards_ends(share: Share, visits: [Visit], reward: Int) -> Bool {
 }
 
 // The clicks that count as visits: those that the next click doesn't repeat.
-spec fn unrepeated(clicks: [Visit], gap: Duration) -> [Visit] {
-  range_list(0, clicks.size).filter(i => not is_repeated(clicks, i, gap)).map(i => clicks[i])
+spec fn unrepeated(clicks: [Visit], repeat_gap: Duration) -> [Visit] {
+  range_list(0, clicks.size).filter(i => not is_repeated(clicks, i, repeat_gap)).map(i => clicks[i])
 }
 
-spec fn is_repeated(clicks: [Visit], i: Int, gap: Duration) -> Bool {
+spec fn is_repeated(clicks: [Visit], i: Int, repeat_gap: Duration) -> Bool {
   clicks.get(i) is some(click)
     and clicks.get(i + 1) is some(next)
     and next.campaign == click.campaign
-    and next.at - click.at <= gap
+    and next.at - click.at <= repeat_gap
 }
 
 spec fn visits_to(campaign: Str, visits: [Visit]) -> Int {
@@ -118,9 +118,10 @@ pub proof fn other_visits_earn_nothing(
     == attribute(earlier + later, purchased_at, cents, lookback)
 }
 
-// A run of clicks on one campaign, each within `gap` of the one before, becomes its last click.
-fn collapse(clicks: [Visit], gap: Duration) -> List<Visit> {
-  claim result == unrepeated(clicks, gap)
+// A run of clicks on one campaign, each within `repeat_gap` of the one before, becomes its last
+// click.
+fn collapse(clicks: [Visit], repeat_gap: Duration) -> List<Visit> {
+  claim result == unrepeated(clicks, repeat_gap)
   claim every visit in result { clicks.has(visit) }
   claim every click in clicks { result.any(visit => visit.campaign == click.campaign) }
   claim result.first()?.campaign == clicks.first()?.campaign and result.last() == clicks.last()
@@ -131,13 +132,15 @@ fn collapse(clicks: [Visit], gap: Duration) -> List<Visit> {
       visits.is_empty()
     } else {
       visits
-        == range_list(0, done - 1).filter(i => not is_repeated(clicks, i, gap)).map(i => clicks[i])
+        == range_list(0, done - 1)
+            .filter(i => not is_repeated(clicks, i, repeat_gap))
+            .map(i => clicks[i])
           + [clicks[done - 1]]
     }
 
     if visits.last() is some(last)
         and last.campaign == click.campaign
-        and click.at - last.at <= gap {
+        and click.at - last.at <= repeat_gap {
       visits[visits.size - 1] = click
     } else {
       visits.push(click)
@@ -152,13 +155,17 @@ fn collapse(clicks: [Visit], gap: Duration) -> List<Visit> {
 pub fn spare_clicks(trail: [Visit], lookback: Lookback) -> List<Visit> {
   claim every click in result { trail.has(click) }
 
-  gap = lookback.widest_gap()
+  widest = lookback.widest_gap()
   var spare = List<Visit>(), last_kept = 0
   for i in 1..trail.size {
     kept = trail[last_kept]
     next = trail.get(i + 1) else break
     is_one_campaign = kept.campaign == trail[i].campaign and kept.campaign == next.campaign
-    if is_one_campaign and next.at - kept.at <= gap { spare.push(trail[i]) } else { last_kept = i }
+    if is_one_campaign and next.at - kept.at <= widest {
+      spare.push(trail[i])
+    } else {
+      last_kept = i
+    }
   }
 
   spare

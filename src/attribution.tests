@@ -31,7 +31,7 @@ test "a run of clicks is one visit, at the time of its last click" {
     == ["a 700 0 350 233", "b 0 700 350 467"]
 }
 
-test "a click after a longer gap, or after another campaign, is a new visit" {
+test "a click after a longer pause, or after another campaign, is a new visit" {
   expect shares([(170, "a"), (180, "a"), (190, "b")]) == ["a 700 0 467 300", "b 0 700 233 400"]
   expect shares([(188, "a"), (189, "b"), (190, "a")]) == ["a 700 700 467 467", "b 0 0 233 233"]
 }

@@ -345,3 +345,24 @@ fn State.campaigns_kept_by(self, id: BookId, book: Book, held: HeldSale) -> List
   shares = @as_settled(id, book, held).left.shares
   shares.filter(share => is_kept or share.credit != Credit {}).map(share => share.campaign)
 }
+
+// The held sale's window has a click on the campaign, and settling would keep it from being idle.
+// This shares `campaigns_kept_by` with the code, so that function is checked only by its own claim
+// and by tests.
+spec fn State.would_keep(self, id: BookId, book: Book, order: Name, campaign: Name) -> Bool {
+  opaque
+
+  claim if result {
+    @held.row((id, order)) is some(sale) and @has_click_in_window(id, book, sale.purchase, campaign)
+  }
+
+  @held.row((id, order)) is some(held)
+    and @has_click_in_window(id, book, held.purchase, campaign)
+    and if @campaigns_kept_by(id, book, held) returns kept { kept.has(campaign) }
+}
+
+spec fn State.has_buyer_clicked(self, id: BookId, order: Name, campaign: Name) -> Bool {
+  @held.row((id, order)) is some(held) and any visit: Visit {
+    visit.campaign == campaign and @has_click(id, held.purchase.visitor, visit)
+  }
+}

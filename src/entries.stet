@@ -13,9 +13,9 @@ pub fn State.books_to_sweep_for_room(self, id: BookId, max_entries: Size) -> Lis
   }
 
   if not @is_out_of_room(id, max_entries) { return [] }
-  due = @books_to_sweep().filter(other => @client_of(other) == @client_of(id))
-  if due.is_empty() { fail Rejection.full }
-  due
+  ids = @books_to_sweep().filter(other => @client_of(other) == @client_of(id))
+  if ids.is_empty() { fail Rejection.full }
+  ids
 }
 
 fn State.client_of(self, id: BookId) -> Text? {

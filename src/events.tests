@@ -232,7 +232,7 @@ test "a refund is accepted from the purchase's microsecond to the retention peri
   stream.accept(["REFUND {start} A-1 R-1 1", "REFUND {start + 5h} A-1 R-2 899"])
 }
 
-test "a click is a repeat up to the gap's last microsecond" {
+test "a click is a repeat up to the last microsecond of repeat_gap" {
   (pause, equal) = each((7m, 450), (7m + 1us, 600))
   var stream = Stream(uneven_settings)
   stream.accept([

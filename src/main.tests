@@ -364,7 +364,7 @@ test "visits with a blank line after each share their waits for the disk" {
   visits = List.filled_by(30, i => "VISIT {march + 1s * i} {i} search\n")
   spaced = List.filled_by(30, i => visits[i] + ["\n", "   \n", "\r\n"][i % 3])
   with_server(() => {
-    expect timed_stream("gaps", spaced.join("")) == timed_stream("plain", visits.join(""))
+    expect timed_stream("spaced", spaced.join("")) == timed_stream("plain", visits.join(""))
   })
 }
 
@@ -384,7 +384,7 @@ test "wherever blank lines come in a stream, they change no reply and add no wai
   }
 
   with_server(() => {
-    expect timed_stream("gaps", spaced) == timed_stream("plain", plain)
+    expect timed_stream("spaced", spaced) == timed_stream("plain", plain)
   })
 }
 
@@ -529,7 +529,7 @@ test "a flood of clicks is refused until it's old, and its sales keep the right 
   })
 }
 
-test "clicks that are more than half of the repeat gap apart are never spare" {
+test "clicks that are more than half of repeat_gap apart are never spare" {
   (pace, reply) = each((15m, "OK"), (16m, "ERR many_clicks the visitor has too many recent clicks"))
   clicks = List.filled_by(1_000, i => "VISIT {march + pace * i} 7 search").join("\n")
   with_server(() => {

@@ -32,7 +32,7 @@ data Sale {
 data Model {
   unit: Duration,
   window: Length,
-  gap: Length,
+  repeat_gap: Length,
   retention: Length,
   lateness: Length,
   wait: Length = 0,
@@ -164,7 +164,7 @@ fn Model.divide(self, at: Int, visitor: Int, cents: Int) -> Shares {
     campaigns.push_unique(click.campaign)
     is_repeated = clicks.get(i + 1) is some(next)
       and next.campaign == click.campaign
-      and next.at - click.at <= @gap
+      and next.at - click.at <= @repeat_gap
     if not is_repeated { visits.push(click) }
   }
 
@@ -273,7 +273,7 @@ type Real { state: State, id: BookId, max_entries: Size }
 
 fn Real.new(model: Model) -> Real {
   unit = model.unit
-  lookback = "window={unit * model.window} repeat_gap={unit * model.gap} half_life={unit}"
+  lookback = "window={unit * model.window} repeat_gap={unit * model.repeat_gap} half_life={unit}"
   delays = "lateness={unit * model.lateness} wait={unit * model.wait}"
   :open(name, settings) = protocol.parse(
     "OPEN shop {lookback} retention={unit * model.retention} {delays}"
@@ -289,11 +289,11 @@ fn Real.send(edit self, line: Str) -> Text {
     (reply, count) =
       events.apply_batch(edit @state, @id, [event], Moment.epoch() + 200h, @max_entries)
     if count == 1 { return reply }
-    due = @state.books_to_sweep_for_room(@id, @max_entries) catch reason {
+    to_sweep = @state.books_to_sweep_for_room(@id, @max_entries) catch reason {
       return replies.rejected(reason)
     }
 
-    for book in due { @state.remove_old_rows(book, 1) }
+    for book in to_sweep { @state.remove_old_rows(book, 1) }
   }
 }
 
@@ -334,12 +334,12 @@ fn Real.look_up(self, order: Int) -> Text {
 test "a long stream that's out of order gets the model's replies" (
   seed: u64,
   window: Length,
-  gap: Length,
+  repeat_gap: Length,
   retention: Length,
   lateness: Length,
   wait: Length,
 ) {
-  var model = Model { unit: each(1h, 1us), window, gap, retention, lateness }
+  var model = Model { unit: each(1h, 1us), window, repeat_gap, retention, lateness }
   model.wait = each(0, min(wait, lateness))
   var rng = random.new(seed), real = Real(model), confirmed = List<Text>()
   has_sets = each(false, true)
@@ -364,9 +364,9 @@ test "a long stream that's out of order gets the model's replies" (
 test "if no visit lags by as much as the wait, every sale gets all the visits in its window" (
   seed: u64,
   window: Length,
-  gap: Length,
+  repeat_gap: Length,
 ) {
-  var model = Model { unit: 1us, window, gap, retention: 6, lateness: 6, wait: 6 }
+  var model = Model { unit: 1us, window, repeat_gap, retention: 6, lateness: 6, wait: 6 }
   var rng = random.new(seed), real = Real(model), bought = List<(Int, Int)>()
   for step in 0..100 {
     (at, visitor) = (10 + step / 3 - rng.below(6), rng.below(2))
@@ -409,7 +409,7 @@ test "a client near its quota is told that it's full just when the model is" (
   retention: Length,
   max_entries: SmallQuota,
 ) {
-  var model = Model { unit: 1h, window: 1, gap: 0, retention, lateness: 3, max_entries }
+  var model = Model { unit: 1h, window: 1, repeat_gap: 0, retention, lateness: 3, max_entries }
   model.wait = each(0, 3)
   var rng = random.new(seed), real = Real(model)
   has_sets = each(false, true)
@@ -453,7 +453,7 @@ test "a book at its limit of campaigns forgets just those that the model does" (
   retention: Length,
   lateness: Length,
 ) {
-  var model = Model { unit: 1us, window, gap: 1, retention, lateness, max_campaigns: 6 }
+  var model = Model { unit: 1us, window, repeat_gap: 1, retention, lateness, max_campaigns: 6 }
   model.wait = each(0, lateness)
   var rng = random.new(seed), real = Real(model)
   earners = 10_000 - model.max_campaigns

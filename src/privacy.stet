@@ -37,7 +37,7 @@ pub fn preparation_is_private(edit one: State, edit other: State, id: BookId, ca
   proved require one.agrees_on(other, id)
   claim one.agrees_on(other, id)
 
-  compare_campaign_counts(one, other, id)
+  campaign_counts_agree(one, other, id)
   if one.books.get(id) is some(book) { campaign_ends_agree(one, other, id, book) }
   one.prepare_for_campaign(id, campaign)
   other.prepare_for_campaign(id, campaign)
@@ -54,8 +54,8 @@ pub fn visit_is_private(
   proved require one.agrees_on(other, id)
   claim result and one.agrees_on(other, id)
 
-  compare_campaign_counts(one, other, id)
-  compare_room(one, other, id, visitor, visit, now)
+  campaign_counts_agree(one, other, id)
+  visit_lookups_agree(one, other, id, visitor, visit, now)
   first = outcome(() => one.record_visit(id, visitor, visit, now))
   second = outcome(() => other.record_visit(id, visitor, visit, now))
   prove first == second
@@ -91,8 +91,8 @@ pub fn purchase_is_private(
   proved require one.agrees_on(other, id)
   claim result and one.agrees_on(other, id)
 
-  compare_trails(one, other, id, purchase.visitor, purchase.at, now)
-  compare_windows(one, other, id, purchase)
+  purchase_lookups_agree(one, other, id, purchase.visitor, purchase.at, now)
+  windows_agree(one, other, id, purchase)
   first = outcome(() => one.record_purchase(id, order, purchase, now))
   second = outcome(() => other.record_purchase(id, order, purchase, now))
   prove first == second
@@ -125,7 +125,7 @@ pub fn refund_is_private(
   proved require one.agrees_on(other, id)
   claim result and one.agrees_on(other, id)
 
-  if one.held.get((id, order)) is some(held) { compare_windows(one, other, id, held.purchase) }
+  if one.held.get((id, order)) is some(held) { windows_agree(one, other, id, held.purchase) }
   first = outcome(() => one.record_refund(id, order, refund, now, max_entries))
   second = outcome(() => other.record_refund(id, order, refund, now, max_entries))
   prove first == second
@@ -182,7 +182,7 @@ pub fn settling_is_private(edit one: State, edit other: State, id: BookId, order
 
   claim result and one.agrees_on(other, id)
 
-  compare_windows(one, other, id, one.held_sale(id, order).purchase)
+  windows_agree(one, other, id, one.held_sale(id, order).purchase)
   (first, second) = (one.settle_sale(id, order), other.settle_sale(id, order))
   prove first == second
   proof totals_agree(one, other, id)
@@ -200,10 +200,10 @@ pub fn thinning_is_private(
   claim one.agrees_on(other, id)
 
   trails_agree(one, other, id, book, buyer)
-  settled_trails_agree(one, other, id, book, buyer)
+  late_clicks_agree(one, other, id, book, buyer)
   due_sales_agree(one, other, id, book, buyer)
-  thinning = plan_thinning(one.settled_trail(id, book, buyer), book)
-  other_thinning = plan_thinning(other.settled_trail(id, book, buyer), book)
+  thinning = plan_thinning(one.late_clicks(id, book, buyer), book)
+  other_thinning = plan_thinning(other.late_clicks(id, book, buyer), book)
   prove thinning == other_thinning
   one.thin_overfull_trail(id, book, buyer)
   other.thin_overfull_trail(id, book, buyer)
@@ -213,7 +213,7 @@ pub fn forgetting_is_private(edit one: State, edit other: State, id: BookId, boo
   proved require one.agrees_on(other, id) and one.is_up_to_date(id, book)
   claim one.agrees_on(other, id)
 
-  compare_campaign_counts(one, other, id)
+  campaign_counts_agree(one, other, id)
   one.forget_if_overfull(id, book)
   other.forget_if_overfull(id, book)
 }
@@ -286,9 +286,11 @@ pub fn drop_is_private(edit one: State, edit other: State, client: Str, name: Na
 }
 
 // ## Lemmas
-// These are ordinary functions, since a proof only knows about a walk that code has made.
+// Each `…_agree` shows that some lookups give the same answers in both states. One with no claim is
+// a series of steps, which the prover reads where it's called. All but the last are ordinary
+// functions, since a proof only knows about a walk that code has made.
 
-fn compare_campaign_counts(one: State, other: State, id: BookId) {
+fn campaign_counts_agree(one: State, other: State, id: BookId) {
   proved require one.agrees_on(other, id)
   claim one.campaign_count(id) == other.campaign_count(id)
 
@@ -310,7 +312,14 @@ fn campaign_ends_agree(one: State, other: State, id: BookId, book: Book) {
   prove every campaign, end in other_ends { one.needs(id, book.settings, campaign, end) }
 }
 
-fn compare_room(one: State, other: State, id: BookId, visitor: Visitor, visit: Visit, now: Moment) {
+fn visit_lookups_agree(
+  one: State,
+  other: State,
+  id: BookId,
+  visitor: Visitor,
+  visit: Visit,
+  now: Moment,
+) {
   proved require one.agrees_on(other, id)
 
   var book = one.book(id) catch _ { return }
@@ -334,7 +343,7 @@ fn thinnings_agree(one: State, other: State, id: BookId, book: Book, visitor: Vi
   proved require one.agrees_on(other, id)
 
   trails_agree(one, other, id, book, visitor)
-  settled_trails_agree(one, other, id, book, visitor)
+  late_clicks_agree(one, other, id, book, visitor)
   due_sales_agree(one, other, id, book, visitor)
   thinning = outcome(() => one.thinning_for_visit(id, book, visitor))
   other_thinning = outcome(() => other.thinning_for_visit(id, book, visitor))
@@ -442,7 +451,14 @@ fn idle_campaigns_agree(one: State, other: State, id: BookId, book: Book) {
   prove if other_idle.first() is some(campaign) { idle.has(campaign) }
 }
 
-fn compare_trails(one: State, other: State, id: BookId, visitor: Visitor, at: Moment, now: Moment) {
+fn purchase_lookups_agree(
+  one: State,
+  other: State,
+  id: BookId,
+  visitor: Visitor,
+  at: Moment,
+  now: Moment,
+) {
   proved require one.agrees_on(other, id)
 
   var book = one.book(id) catch _ { return }
@@ -467,7 +483,7 @@ fn trails_agree(one: State, other: State, id: BookId, book: Book, visitor: Visit
   prove _walk.plan.rows.size() == _other_walk.plan.rows.size()
 }
 
-fn compare_windows(one: State, other: State, id: BookId, purchase: Purchase) {
+fn windows_agree(one: State, other: State, id: BookId, purchase: Purchase) {
   proved require one.agrees_on(other, id)
 
   book = one.books.get(id) else return
@@ -493,11 +509,11 @@ fn clicks_agree(one: State, other: State, id: BookId, visitor: Visitor, start: M
   proof same_members_sorted(keys, other_keys, (a, b) => a < b)
 }
 
-fn settled_trails_agree(one: State, other: State, id: BookId, book: Book, visitor: Visitor) {
+fn late_clicks_agree(one: State, other: State, id: BookId, book: Book, visitor: Visitor) {
   proved require one.agrees_on(other, id)
-  claim one.settled_trail(id, book, visitor) == other.settled_trail(id, book, visitor)
+  claim one.late_clicks(id, book, visitor) == other.late_clicks(id, book, visitor)
 
-  _ = (one.settled_trail(id, book, visitor), other.settled_trail(id, book, visitor))
+  _ = (one.late_clicks(id, book, visitor), other.late_clicks(id, book, visitor))
   (some(start), some(horizon)) = (book.visits_start(), book.horizon()) else return
   walk = one.clicks.all().under((id, visitor)).from((id, visitor, start))
   other_walk = other.clicks.all().under((id, visitor)).from((id, visitor, start))

@@ -1,5 +1,6 @@
-// The terms that state.stet's claims use. They read the tables directly, and share no lookup with
-// the code that they judge.
+// The terms that the state's claims share. They read the tables directly, and use none of the
+// state's own lookups, though they do call a book's rules about time. A term that serves just one
+// event, or the forecast of idle campaigns, follows that code.
 part of state
 
 spec fn State.has_click(self, id: BookId, visitor: Visitor, visit: Visit) -> Bool {
@@ -274,25 +275,6 @@ spec fn State.is_dated_idle(self, id: BookId, book: Book, campaign: Name) -> Boo
     and total.credit == Credit {}
     and total.needed_until is some(end)
     and book.is_late(end)
-}
-
-// The held sale's window has a click on the campaign, and settling would keep it from being idle.
-spec fn State.would_keep(self, id: BookId, book: Book, order: Name, campaign: Name) -> Bool {
-  opaque
-
-  claim if result {
-    @held.row((id, order)) is some(sale) and @has_click_in_window(id, book, sale.purchase, campaign)
-  }
-
-  @held.row((id, order)) is some(held)
-    and @has_click_in_window(id, book, held.purchase, campaign)
-    and if @campaigns_kept_by(id, book, held) returns kept { kept.has(campaign) }
-}
-
-spec fn State.has_buyer_clicked(self, id: BookId, order: Name, campaign: Name) -> Bool {
-  @held.row((id, order)) is some(held) and any visit: Visit {
-    visit.campaign == campaign and @has_click(id, held.purchase.visitor, visit)
-  }
 }
 
 // The total is as it was, but dated to just before the book's horizon.

@@ -121,7 +121,7 @@ test "clicks and sales are removed once they're too old to matter" {
   var state = state_with_sale()
   for (elapsed, clicks, sales) in [(1h, 2, 1), (1h + 1us, 2, 1), (2h, 3, 1), (2h + 1us, 3, 0)] {
     visit_at(edit state, elapsed)
-    for due in state.books_to_sweep() { state.remove_old_rows(due, 10) }
+    for book in state.books_to_sweep() { state.remove_old_rows(book, 10) }
 
     expect (state.clicks.size(), state.sales.size()) == (clicks, sales)
     expect state.books_to_sweep().is_empty()
@@ -442,7 +442,7 @@ fn State.random_change(edit self, edit rng: random.Rng, client: Str, at: Moment)
   (visitor, order) = (Visitor(u64(rng.below(2))), "A-{rng.below(3)}")
   match rng.below(20) {
     0 => @drop_book(client, name)
-    1..=3 => for due in @books_to_sweep() { @remove_old_rows(due, 1) }
+    1..=3 => for swept in @books_to_sweep() { @remove_old_rows(swept, 1) }
     4..=7 =>
       _ = @record_refund(book, order, Refund { at, name: "R-{at}", cents: 1 }, at, max_entries)
     8..=11 => _ = @record_purchase(book, order, Purchase { at, visitor, cents: 100 }, at)

@@ -18,14 +18,14 @@ pub fn run() {
 // The books take turns, so that a busy one can't hold up the others.
 fn sweep() {
   loop {
-    due = database.state().books_to_sweep()
-    if due.is_empty() { return }
-    sweep_once(due)
+    ids = database.state().books_to_sweep()
+    if ids.is_empty() { return }
+    sweep_once(ids)
   }
 }
 
-pub fn sweep_once(due: [BookId]) {
-  for id in due {
+pub fn sweep_once(ids: [BookId]) {
+  for id in ids {
     database.change(rules.no_caller(), (state, tx) => {
       tx.allow_when_full()
       sweep_book(edit state, id)

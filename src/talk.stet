@@ -163,7 +163,7 @@ fn as_event(line: [u8]) -> Event? {
 fn save_batch(edit connection: listener.Connection, id: BookId, batch: [Event], max_entries: Size) {
   var done = 0
   while done < batch.size {
-    (text, count, due) = database.change(rules.no_caller(), (state, tx) => {
+    (text, count, books_to_sweep) = database.change(rules.no_caller(), (state, tx) => {
       (answers, applied) = events.apply_batch(edit state, id, batch[done..], tx.now, max_entries)
 
       // This may fail with `full`. After the change, a refund might no longer need room.
@@ -172,7 +172,7 @@ fn save_batch(edit connection: listener.Connection, id: BookId, batch: [Event], 
     })
 
     if count == 0 {
-      sweeper.sweep_once(due)
+      sweeper.sweep_once(books_to_sweep)
       continue
     }
 

@@ -9,7 +9,7 @@ data Thinning { spare: List<Visit> = [], gap_starts: Map<Visit, Moment> = Map() 
 // settle first, and the trail is then one over its quota until `thin_overfull_trail`.
 fn State.thinning_for_visit(self, id: BookId, book: Book, visitor: Visitor) -> Thinning {
   if @trail_size(id, book, visitor) < quotas.clicks_per_trail { return Thinning {} }
-  thinning = plan_thinning(@settled_trail(id, book, visitor), book)
+  thinning = plan_thinning(@late_clicks(id, book, visitor), book)
   if thinning.spare.is_empty() { fail Rejection.many_clicks }
   if @has_due_sales_to(id, book, visitor) { Thinning {} } else { thinning }
 }
@@ -26,7 +26,7 @@ fn State.thin_overfull_trail(edit self, id: BookId, book: Book, buyer: Visitor) 
 
   claim if (old self).trail_size(id, book, buyer) > quotas.clicks_per_trail
       and not (old self).has_due_sales_to(id, book, buyer) {
-    thinning = plan_thinning((old self).settled_trail(id, book, buyer), book)
+    thinning = plan_thinning((old self).late_clicks(id, book, buyer), book)
     @has_dropped(old self, id, book.client, buyer, thinning)
       and @has_marked_thinning(old self, id, thinning.spare)
   } else {
@@ -42,7 +42,7 @@ fn State.thin_overfull_trail(edit self, id: BookId, book: Book, buyer: Visitor) 
 
   if @trail_size(id, book, buyer) > quotas.clicks_per_trail
       and not @has_due_sales_to(id, book, buyer) {
-    @thin_trail(id, book.client, buyer, plan_thinning(@settled_trail(id, book, buyer), book))
+    @thin_trail(id, book.client, buyer, plan_thinning(@late_clicks(id, book, buyer), book))
   }
 }
 
@@ -53,7 +53,7 @@ fn State.trail_size(self, id: BookId, book: Book, visitor: Visitor) -> Size {
 
 // The part of a trail that's older than the lateness. Reading no more keeps it cheap to refuse a
 // flood.
-fn State.settled_trail(self, id: BookId, book: Book, visitor: Visitor) -> List<(Visit, Click)> {
+fn State.late_clicks(self, id: BookId, book: Book, visitor: Visitor) -> List<(Visit, Click)> {
   (some(start), some(horizon)) = (book.visits_start(), book.horizon()) else return []
   clicks = @clicks.all().under((id, visitor)).from((id, visitor, start))
   rows = clicks.before((id, visitor, horizon)).to_list()
@@ -151,12 +151,12 @@ fn State.is_in_gap(self, id: BookId, book: Book, visitor: Visitor, at: Moment) -
 }
 
 // Gaps that an earlier build left have no record, so this guesses at them. A click is only dropped
-// from between two on its own campaign that are no more than `gap` apart. The earlier of them may
-// since have been forgotten.
+// from between two on its own campaign that are no more than `widest_gap` apart. The earlier of
+// them may since have been forgotten.
 fn is_in_run(at: Moment, trail: [Visit], book: Book) -> Bool {
-  gap = book.settings.lookback.widest_gap()
+  widest = book.settings.lookback.widest_gap()
   for i, next in trail {
-    earliest = next.at - gap
+    earliest = next.at - widest
     if not (earliest <= at <= next.at) { continue }
     if book.has_forgotten(book.window_end(earliest)) { return true }
     last = trail.get(i - 1) else continue
