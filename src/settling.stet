@@ -59,7 +59,7 @@ pub fn State.settle_due_sales(edit self, id: BookId, limit: Size) -> Size {
   if @held.size() == 0 { return limit }
   book = @books.get(id) else return limit
   var entries = 0
-  due = @first_due_sales(id, book, limit)
+  due = @due_sales(id, book, limit)
   for done, key in due {
     invariant @follows(old self, id) and @books.row(id)?.newest == book.newest
     invariant every other: SaleKey {
@@ -84,37 +84,26 @@ pub fn State.is_settling(self, id: BookId) -> Bool {
   @held.size() > 0 and @books.get(id) is some(book) and @has_due_sales(id, book)
 }
 
-fn State.first_due_sales(self, id: BookId, book: Book, limit: Size) -> List<SaleKey> {
+// Returns them all, or the earliest ones if there's a limit.
+fn State.due_sales(self, id: BookId, book: Book, limit: Size? = none) -> List<SaleKey> {
   claim every key in result { key.0 == id and @is_due(key, book) }
   claim every order: Name {
-    if limit > 0 and @is_due((id, order), book) { not result.is_empty() }
+    if @is_due((id, order), book) and limit != 0 { not result.is_empty() }
+  }
+
+  claim every order: Name {
+    if @is_due((id, order), book) and limit is none { result.has((id, order)) }
   }
 
   end = book.due_through() else return []
-  keys = @held.all_by(it => it.time).under(id).through((id, end)).limit(limit).keys()
+  due = @held.all_by(it => it.time).under(id).through((id, end))
+  keys = if limit is some(count) { due.limit(count).keys() } else { due.keys() }
   prove every key in keys { key.0 == id }
   prove every key in keys { @held.row(key) is some(held) and held.purchase.at <= end }
   prove every order: Name {
-    if limit > 0 and @held.row((id, order)) is some(held) and held.purchase.at <= end {
-      not keys.is_empty()
+    if @held.row((id, order)) is some(held) and held.purchase.at <= end {
+      if limit is some(count) { count == 0 or not keys.is_empty() } else { keys.has((id, order)) }
     }
-  }
-
-  keys
-}
-
-fn State.due_sales(self, id: BookId, book: Book) -> List<SaleKey> {
-  claim every key in result { key.0 == id and @is_due(key, book) }
-  claim every order: Name {
-    if @is_due((id, order), book) { result.has((id, order)) }
-  }
-
-  end = book.due_through() else return []
-  keys = @held.all_by(it => it.time).under(id).through((id, end)).keys()
-  prove every key in keys { key.0 == id }
-  prove every key in keys { @held.row(key) is some(held) and held.purchase.at <= end }
-  prove every order: Name {
-    if @held.row((id, order)) is some(held) and held.purchase.at <= end { keys.has((id, order)) }
   }
 
   keys
@@ -123,7 +112,7 @@ fn State.due_sales(self, id: BookId, book: Book) -> List<SaleKey> {
 fn State.has_due_sales(self, id: BookId, book: Book) -> Bool {
   claim result == any order: Name { @is_due((id, order), book) }
 
-  keys = @first_due_sales(id, book, 1)
+  keys = @due_sales(id, book, limit: 1)
   not keys.is_empty()
 }
 
