@@ -224,44 +224,44 @@ fn State.will_have_idle_campaign(self, id: BookId, book: Book) -> Bool {
     }
   }
 
-  var idle = Set.of(@idle_campaigns(id, book))
+  idle = Set.of(@idle_campaigns(id, book))
   if idle.is_empty() { return false }
-
   due = @due_sales(id, book)
-  if @has_unclicked(id, due, idle) { return true }
 
-  // Dividing a sale reads a whole trail. So that's done only if its window has an idle campaign,
-  // and only once for sales that differ just in name.
-  var idle_clicks = Map<Visitor, List<Moment>>(), divided = Set<HeldSale>()
-  for done, (_, order) in due {
+  // The second test would do alone. The first usually has the answer, and divides no sale.
+  @has_unclicked(id, due, idle) or not @left_idle(id, book, due, idle).is_empty()
+}
+
+// Those of the campaigns that none of these held sales would keep. Dividing a sale reads a whole
+// trail, so this skips one that differs from an earlier one only in name, or can keep none of them.
+fn State.left_idle(
+  self,
+  id: BookId,
+  book: Book,
+  sales: [SaleKey],
+  campaigns: Set<Name>,
+) -> Set<Name> {
+  claim every campaign: Name {
+    result.has(campaign) == (campaigns.has(campaign) and @none_keeps(id, book, sales, campaign))
+  }
+
+  var idle = copy campaigns, divided = Set<HeldSale>(), times = ClickTimes()
+  for done, (_, order) in sales {
     invariant every campaign: Name {
       idle.has(campaign)
-        == (@is_dated_idle(id, book, campaign)
-          and every key in due[..done] { not @would_keep(id, book, key.1, campaign) })
+        == (campaigns.has(campaign) and @none_keeps(id, book, sales[..done], campaign))
     }
 
-    invariant every key: ClickKey {
-      if key.0 == id
-          and @clicks.row(key) is not none
-          and idle.has(key.3)
-          and idle_clicks.get(key.1) is some(earlier) {
-        earlier.has(key.2)
-      }
-    }
-
+    invariant @covers_clicks_on(id, idle, times)
     invariant every other: Name {
       if @held.row((id, other)) is some(alike) and divided.has(alike) {
         every campaign in idle { not @would_keep(id, book, other, campaign) }
       }
     }
 
-    if idle.is_empty() { return false }
+    if idle.is_empty() { break }
     held = @held_sale(id, order)
-    purchase = held.purchase
-    buyer = purchase.visitor
-    if not idle_clicks.has(buyer) { idle_clicks[buyer] = @times_of_clicks_on(id, buyer, idle) }
-    start = purchase.at - book.settings.lookback.window
-    if idle_clicks[buyer].any(at => start <= at <= purchase.at) and divided.add(held) {
+    if not divided.has(held) and @may_credit_any(id, book, held.purchase, idle, edit times) {
       kept = @campaigns_kept_by(id, book, held)
       prove every other: Name {
         if @held.row((id, other)) == held {
@@ -270,17 +270,37 @@ fn State.will_have_idle_campaign(self, id: BookId, book: Book) -> Bool {
       }
 
       remove_all(edit idle, kept)
-      idle_clicks.swap_remove(buyer)  // Some of those campaigns may no longer be idle.
+      divided.add(held)
     }
   }
 
-  prove every campaign in idle {
-    @is_dated_idle(id, book, campaign) and every order: Name {
-      if @is_due((id, order), book) { not @would_keep(id, book, order, campaign) }
-    }
+  idle
+}
+
+// When each buyer clicked on the campaigns that were idle when their trail was last read.
+type ClickTimes = Map<Visitor, List<Moment>>
+
+// Whether the purchase's window has a click on one of the idle campaigns. Those only get fewer, so
+// the times from an earlier call are enough to rule that out.
+fn State.may_credit_any(
+  self,
+  id: BookId,
+  book: Book,
+  purchase: Purchase,
+  idle: Set<Name>,
+  edit times: ClickTimes,
+) -> Bool {
+  proved require @covers_clicks_on(id, idle, times)
+  claim @covers_clicks_on(id, idle, times)
+  claim result or every campaign in idle { not @has_click_in_window(id, book, purchase, campaign) }
+
+  (buyer, start) = (purchase.visitor, purchase.at - book.settings.lookback.window)
+  if times.get(buyer) is some(known) and not known.any(at => start <= at <= purchase.at) {
+    return false
   }
 
-  not idle.is_empty()
+  times[buyer] = @times_of_clicks_on(id, buyer, idle)
+  times[buyer].any(at => start <= at <= purchase.at)
 }
 
 // Whether one of the campaigns has no click from any of these held sales' buyers.
@@ -359,6 +379,22 @@ spec fn State.would_keep(self, id: BookId, book: Book, order: Name, campaign: Na
   @held.row((id, order)) is some(held)
     and @has_click_in_window(id, book, held.purchase, campaign)
     and if @campaigns_kept_by(id, book, held) returns kept { kept.has(campaign) }
+}
+
+spec fn State.none_keeps(self, id: BookId, book: Book, sales: [SaleKey], campaign: Name) -> Bool {
+  every sale in sales { not @would_keep(id, book, sale.1, campaign) }
+}
+
+// Each buyer that has times has those of all their clicks on these campaigns.
+spec fn State.covers_clicks_on(self, id: BookId, campaigns: Set<Name>, times: ClickTimes) -> Bool {
+  every key: ClickKey {
+    if key.0 == id
+        and @clicks.row(key) is not none
+        and campaigns.has(key.3)
+        and times.get(key.1) is some(known) {
+      known.has(key.2)
+    }
+  }
 }
 
 spec fn State.has_buyer_clicked(self, id: BookId, order: Name, campaign: Name) -> Bool {
