@@ -2,43 +2,8 @@ import random
 import ./attribution { Visit }
 import ./quotas
 import ./sales { Receipt }
-import ./sweeper
-import ./values { Name, Period }
-
-const now: Moment = Moment.from_seconds(1_580_428_800)  // This is @31T00.
-
-// One book, with no server or disk around it.
-type Stream { state: State, id: BookId, max_entries: Size = quotas.entries_per_client }
-
-fn Stream.new(settings: Str) -> Stream {
-  :open(name, chosen) = protocol.parse("OPEN shop {settings}") else panic("that's an OPEN")
-  var state = State.new()
-  id = state.open_book("acme", name, chosen)
-  Stream { state, id }
-}
-
-// A time is written as @ and the day and hour in January 2020, as in @02T09.
-fn Stream.send(edit self, line: Str) -> Text {
-  words = line.words().map(word => match word.strip_prefix("@") {
-    some(hour) => "2020-01-{hour}:00:00Z"
-    none => "{word}"
-  })
-
-  :event(event) = protocol.parse(words.join(" ")) else panic("that's an event")
-  (reply, _) = apply_batch(edit @state, @id, [event], now, @max_entries)
-
-  // The server settles the rest of the due sales before the book's next request.
-  _ = @state.settle_due_sales(@id, quotas.entries_per_client)
-  reply.trim_end()
-}
-
-fn Stream.accept(edit self, lines: [Str]) {
-  for line in lines { expect not @send(line).starts_with("ERR") }
-}
-
-fn Stream.flush(self) -> Text {
-  replies.flushed(@state.book(@id), @state.campaign_totals(@id)).trim_end()
-}
+import ./stream { Stream, now }
+import ./values { Name }
 
 test "a purchase is divided among its own visitor's visits, in order of their times" {
   var stream = Stream("window=2h half_life=1h")
@@ -367,7 +332,7 @@ fn Regular.click(edit self, at: Moment, campaign: Name) {
 // Expects a purchase to get the shares that it would if no click had been dropped.
 fn Regular.buy(edit self, at: Moment) {
   trail = @clicks.keys().sorted_by(click => (click.at, click.campaign[..]))
-  lookback = @stream.state.book(@stream.id).settings.lookback
+  lookback = @stream.book().settings.lookback
   split = attribution.attribute(trail, at, 1_000_000, lookback)
   @orders += 1
   expect @stream.send("PURCHASE {at} 7 {@orders} 1000000")
@@ -378,7 +343,7 @@ fn Regular.buy(edit self, at: Moment) {
 test "a full trail refuses visits until the microsecond that it has an old click to spare" {
   var regular = Regular("window=1d lateness=1000m", 1m, room: 0)
   expect regular.stream.send("VISIT {start + 3m} 7 email").starts_with("ERR many_clicks ")
-  expect regular.stream.state.book(regular.stream.id).newest == start
+  expect regular.stream.book().newest == start
 
   regular.click(start + 3m + 1us, "email")
   expect regular.stream.send("VISIT {start + 3m + 1us} 7 video").starts_with("ERR many_clicks ")
@@ -522,6 +487,7 @@ test "a visit settles nothing if the sales that it would settle leave no campaig
 
   before = stream.flush()
   reply = stream.send("VISIT {start + elapsed} 8 spring")
+  stream.settle()
   if is_refunded and elapsed > 7h {
     expect reply == "OK" and stream.state.campaign_count(stream.id) == 10_000
     expect not stream.flush().contains("search")
@@ -560,10 +526,6 @@ test "a visit settles its visitor's sales before it thins their trail" {
 }
 
 // ## Changing the lateness
-
-fn Stream.set(edit self, lateness: Period) {
-  while not @state.set_lateness(@id, lateness) { sweeper.sweep_book(edit @state, @id) }
-}
 
 // The other sales are older, so with them A-1 is still waiting to be swept when the SET comes.
 test "a longer lateness doesn't bring back a sale, or count it again" {

@@ -2,12 +2,8 @@
 // them. Times are whole units and the half-life is one unit, so the model needs no floats. When the
 // unit is a microsecond, the least slack in any setting shows.
 import random
-import ./books { BookId }
-import ./events
 import ./protocol
-import ./replies
-import ./state { State }
-import ./sweeper
+import ./stream { Stream }
 
 type Length = Int where 0 <= it <= 6
 
@@ -240,7 +236,7 @@ fn Model.flush(self) -> Text {
   held = @sales.filter(sale => sale.is_held).sum(sale => sale.left().cents)
   var text = Shares { cents: sold - refunded - held, campaigns, columns }.lines()
   if @wait > 0 { text.add("HELD {held}\n") }
-  "{text}OK sold={sold} refunded={refunded} net={sold - refunded}\n"
+  "{text}OK sold={sold} refunded={refunded} net={sold - refunded}"
 }
 
 // Makes up an event at about this time. Returns its line, and the model's reply.
@@ -268,38 +264,19 @@ fn Model.random_event(edit self, edit rng: random.Rng, about: Int) -> (Text, Tex
 
 fn Model.timestamp(self, at: Int) -> Moment { Moment.epoch() + @unit * at }
 
-// The real state, and the book in it that has the model's settings.
-type Real { state: State, id: BookId, max_entries: Size }
-
-fn Real.new(model: Model) -> Real {
+// Opens a real book with the model's settings.
+fn open_like(model: Model) -> Stream {
   unit = model.unit
   lookback = "window={unit * model.window} repeat_gap={unit * model.repeat_gap} half_life={unit}"
   delays = "lateness={unit * model.lateness} wait={unit * model.wait}"
-  :open(name, settings) = protocol.parse(
-    "OPEN shop {lookback} retention={unit * model.retention} {delays}"
-  ) else panic("that's an OPEN")
-  var state = State.new()
-  id = state.open_book("acme", name, settings)
-  Real { state, id, max_entries: model.max_entries }
-}
-
-fn Real.send(edit self, line: Str) -> Text {
-  :event(event) = protocol.parse(line) else panic("that's an event")
-  loop {
-    (reply, count) =
-      events.apply_batch(edit @state, @id, [event], Moment.epoch() + 200h, @max_entries)
-    if count == 1 { return reply }
-    to_sweep = @state.books_to_sweep_for_room(@id, @max_entries) catch reason {
-      return replies.rejected(reason)
-    }
-
-    for book in to_sweep { @state.remove_old_rows(book, 1) }
-  }
+  var real = Stream("{lookback} retention={unit * model.retention} {delays}")
+  real.max_entries = model.max_entries
+  real
 }
 
 // The model gives an error's reason, and not its message.
-fn Real.expect_reply(edit self, line: Str, expected: Str) {
-  reply = @send(line)
+fn Stream.expect_reply(edit self, line: Str, expected: Str) {
+  reply = @reply(line)
   if expected.starts_with("ERR") {
     expect reply.starts_with("{expected} ")
   } else {
@@ -308,27 +285,18 @@ fn Real.expect_reply(edit self, line: Str, expected: Str) {
 }
 
 // Now and then, sets the lateness of both books, which is refused if it's less than the wait.
-fn Real.maybe_set(edit self, edit model: Model, edit rng: random.Rng) {
+fn Stream.maybe_set(edit self, edit model: Model, edit rng: random.Rng) {
   if rng.below(10) > 0 { return }
   lateness = rng.below(7)
   :set(length) = protocol.parse("SET lateness={model.unit * lateness}") else panic("that's a SET")
   if lateness < model.wait {
-    expect @state.set_lateness(@id, length) fails :bad_setting
+    expect @set(length) fails :bad_setting
     return
   }
 
-  while not @state.set_lateness(@id, length) { sweeper.sweep_book(edit @state, @id) }
+  @set(length)
   model.lateness = lateness
   model.forget()
-}
-
-fn Real.flush(self) -> Text {
-  replies.flushed(@state.book(@id), @state.campaign_totals(@id))
-}
-
-fn Real.look_up(self, order: Int) -> Text {
-  balance = @state.balance(@id, "{order}") catch reason { return "ERR {reason.name}" }
-  replies.looked_up("{order}", balance)
 }
 
 test "a long stream that's out of order gets the model's replies" (
@@ -341,7 +309,7 @@ test "a long stream that's out of order gets the model's replies" (
 ) {
   var model = Model { unit: each(1h, 1us), window, repeat_gap, retention, lateness }
   model.wait = each(0, min(wait, lateness))
-  var rng = random.new(seed), real = Real(model), confirmed = List<Text>()
+  var rng = random.new(seed), real = open_like(model), confirmed = List<Text>()
   has_sets = each(false, true)
   for step in 0..200 {
     if has_sets { real.maybe_set(edit model, edit rng) }
@@ -350,7 +318,7 @@ test "a long stream that's out of order gets the model's replies" (
     if not expected.starts_with("ERR") { confirmed.push(line) }
 
     order = 10 + step / 8 - step % 8
-    expect real.look_up(order) == model.look_up(order)
+    expect real.look_up("{order}") == model.look_up(order)
     expect real.flush() == model.flush()
   }
 
@@ -367,7 +335,7 @@ test "if no visit lags by as much as the wait, every sale gets all the visits in
   repeat_gap: Length,
 ) {
   var model = Model { unit: 1us, window, repeat_gap, retention: 6, lateness: 6, wait: 6 }
-  var rng = random.new(seed), real = Real(model), bought = List<(Int, Int)>()
+  var rng = random.new(seed), real = open_like(model), bought = List<(Int, Int)>()
   for step in 0..100 {
     (at, visitor) = (10 + step / 3 - rng.below(6), rng.below(2))
     if rng.below(3) == 0 {
@@ -411,7 +379,7 @@ test "a client near its quota is told that it's full just when the model is" (
 ) {
   var model = Model { unit: 1h, window: 1, repeat_gap: 0, retention, lateness: 3, max_entries }
   model.wait = each(0, 3)
-  var rng = random.new(seed), real = Real(model)
+  var rng = random.new(seed), real = open_like(model)
   has_sets = each(false, true)
   for step in 0..400 {
     if has_sets { real.maybe_set(edit model, edit rng) }
@@ -438,7 +406,7 @@ fn Model.random_junk_event(edit self, edit rng: random.Rng, about: Int) -> (Text
 }
 
 // Adds campaigns that the model doesn't know of. Each has earned something, so it's never idle.
-fn Real.add_earners(edit self, count: Int) {
+fn Stream.add_earners(edit self, count: Int) {
   at = Moment.epoch()
   for i in 0..count {
     @expect_reply("VISIT {at} {100 + i % 10} earner-{i}", "OK\n")
@@ -455,7 +423,7 @@ test "a book at its limit of campaigns forgets just those that the model does" (
 ) {
   var model = Model { unit: 1us, window, repeat_gap: 1, retention, lateness, max_campaigns: 6 }
   model.wait = each(0, lateness)
-  var rng = random.new(seed), real = Real(model)
+  var rng = random.new(seed), real = open_like(model)
   earners = 10_000 - model.max_campaigns
   real.add_earners(earners)
   has_sets = each(false, true)
