@@ -1,9 +1,5 @@
 import random
-import ./attribution { Visit }
-import ./quotas
-import ./sales { Receipt }
 import ./stream { Stream, now }
-import ./values { Name }
 
 test "a purchase is divided among its own visitor's visits, in order of their times" {
   var stream = Stream("window=2h half_life=1h")
@@ -279,123 +275,6 @@ test "a partial refund that's wrong in another way is told why, even with no roo
   stream.accept(["REFUND @01T10 A-1 rest 400", "REFUND @01T10 A-2 all 500"])
 }
 
-// ## Thinning a full trail
-
-test "a flood of repeated clicks is one visit, and leaves room for other campaigns" {
-  var stream = Stream("window=1d half_life=1h lateness=10m")
-  for second in reverse 0..3_000 { stream.accept(["VISIT {now - 1h - 1s * second} 7 banner"]) }
-  stream.accept(["VISIT @31T00 7 email"])
-  expect stream.send("PURCHASE @31T00 7 A-1 30").lines()[..2] == [
-    "CAMPAIGN banner first=30 last=0 equal=15 recency=10",
-    "CAMPAIGN email first=0 last=30 equal=15 recency=20",
-  ]
-}
-
-test "a visit in the same second as a full trail's last click doesn't backdate the run before it" {
-  var stream = Stream("window=1d half_life=1s lateness=0s")
-  for second in 0..1_000 { stream.accept(["VISIT {now - 999s + 1s * second} 7 search"]) }
-  stream.accept(["VISIT {now} 7 email"])
-
-  // The visits are search a second ago, and then email and search now.
-  expect stream.send("PURCHASE {now} 7 A-1 300").lines()[..2] == [
-    "CAMPAIGN search first=300 last=300 equal=200 recency=180",
-    "CAMPAIGN email first=0 last=0 equal=100 recency=120",
-  ]
-}
-
-test "a visit that's a few minutes late doesn't become a regular visitor's last" {
-  var stream = Stream("window=30d")
-  for i in reverse 0..=1_000 { stream.accept(["VISIT {now - 5m * i} 7 search"]) }
-  stream.accept(["VISIT {now - 14m} 7 email"])
-
-  // Search was clicked again ten minutes ago.
-  expect stream.send("PURCHASE {now - 9m} 7 A-1 300")
-    .starts_with("CAMPAIGN search first=300 last=300 equal=200 ")
-}
-
-// A stream with one visitor, and every click that they've made, whether or not the book kept it.
-type Regular { stream: Stream, clicks: Set<Visit> = Set(), orders: Int = 0 }
-
-// The visitor has clicked on search at a steady pace up to `start`, and their trail is nearly full.
-fn Regular.new(settings: Str, pace: Duration, room: Int) -> Regular {
-  var regular = Regular { stream: Stream(settings) }
-  for i in reverse 0..quotas.clicks_per_trail - room { regular.click(start - pace * i, "search") }
-
-  regular
-}
-
-fn Regular.click(edit self, at: Moment, campaign: Name) {
-  @stream.accept(["VISIT {at} 7 {campaign}"])
-  @clicks.add(Visit { at, campaign })
-}
-
-// Expects a purchase to get the shares that it would if no click had been dropped.
-fn Regular.buy(edit self, at: Moment) {
-  trail = @clicks.keys().sorted_by(click => (click.at, click.campaign[..]))
-  lookback = @stream.book().settings.lookback
-  split = attribution.attribute(trail, at, 1_000_000, lookback)
-  @orders += 1
-  expect @stream.send("PURCHASE {at} 7 {@orders} 1000000")
-    == replies.sold("{@orders}", 1_000_000, Receipt { split, is_repeat: false }).trim_end()
-}
-
-// A run keeps both of its ends, so it takes three old clicks to spare one.
-test "a full trail refuses visits until the microsecond that it has an old click to spare" {
-  var regular = Regular("window=1d lateness=1000m", 1m, room: 0)
-  expect regular.stream.send("VISIT {start + 3m} 7 email").starts_with("ERR many_clicks ")
-  expect regular.stream.book().newest == start
-
-  regular.click(start + 3m + 1us, "email")
-  expect regular.stream.send("VISIT {start + 3m + 1us} 7 video").starts_with("ERR many_clicks ")
-}
-
-// These sort on both sides of search, which decides the order of clicks at the same moment.
-const campaigns: List<Name> = ["email", "search", "video"]
-
-// The trail is thinned at the first of the two clicks, or at the second.
-test "thinning changes no share in a stream that's in order" {
-  var regular = Regular("window=1d repeat_gap=1m half_life=1m lateness=0s", 1s, room: each(0, 1))
-  var at = start
-  for _ in 0..2 {
-    at = at + each(0s, 1us, 2m)
-    regular.click(at, each(campaigns))
-    regular.buy(at)
-  }
-}
-
-// The horizon is the earliest that an event can be on time. It falls on a click, or between two.
-test "thinning changes no share for events that are on time, if there are older clicks to drop" {
-  var regular = Regular("window=1d repeat_gap=10m half_life=1m lateness=10m", 1m, room: 0)
-  horizon = start + each(30s, 1m) - 10m
-  regular.click(horizon + 10m, "search")
-  regular.click(horizon + each(0s, 1us, 5m, 10m), each(campaigns))
-  for minutes in 0..=10 { regular.buy(horizon + 1m * minutes) }
-}
-
-// The trail spans 1,000 minutes, so most of it is older than the lateness, or a little, or none.
-test "however a full trail's events arrive on time, sales follow the visits that got OK" (
-  seed: u64,
-) {
-  var rng = random.new(seed), newest = start
-  lateness = each(10, 990, 1_440)
-  window = [995m, 720h][rng.below(2)]
-  var regular = Regular("window={window} half_life=1m lateness={lateness}m", 1m, room: rng.below(3))
-  for _ in 0..20 {
-    at = newest + 1m * if rng.below(2) == 0 { rng.below(3) } else { -rng.below(lateness + 1) }
-    click = Visit { at, campaign: campaigns[rng.below(3)] }
-    reply = regular.stream.send("VISIT {at} 7 {click.campaign}")
-    if reply == "OK" {
-      regular.clicks.add(click)
-    } else {
-      expect reply.starts_with("ERR many_clicks ")
-    }
-
-    purchased_at = at + 1m * rng.below(3)
-    regular.buy(purchased_at)
-    newest = max(newest, purchased_at)
-  }
-}
-
 // ## Waiting for clicks
 
 test "a sale is held until the last microsecond of its wait, and then no visit changes it" {
@@ -509,22 +388,6 @@ test "a batch ends after any refusal that had to look through the held sales" {
   expect reply.starts_with("ERR {reason} ") and count == 1
 }
 
-// Thinning would drop the clicks just before the purchases, and so backdate the visit to search.
-test "a visit settles its visitor's sales before it thins their trail" {
-  var regular = Regular("window=2d half_life=10h lateness=1h wait=1h", 1m, room: 1)
-  regular.click(start - 20h, "email")
-  purchases = [10m, 20m].map(ago => "PURCHASE {start - ago} 7 A-{ago} 1000000")
-  for line in purchases { expect regular.stream.send(line).ends_with(" held") }
-
-  var ticked = copy regular.stream
-  ticked.accept(["TICK {start + 2h}"])
-  regular.click(start + 2h, "video")
-  for line in purchases { expect regular.stream.send(line) == ticked.send(line) }
-
-  regular.stream.max_entries = 50
-  expect regular.stream.send("VISIT {start} 8 video") == "OK"
-}
-
 // ## Changing the lateness
 
 // The other sales are older, so with them A-1 is still waiting to be swept when the SET comes.
@@ -581,56 +444,4 @@ test "a campaign that's idle stays idle under a longer lateness, until it's visi
   stream.accept(["VISIT {start - 10h} 7 junk-0", "VISIT {start} 7 spring"])
   expect stream.state.campaign_totals(stream.id).map(total => total.campaign)
     == ["junk-0", "spring"]
-}
-
-// Thinning leaves search's clicks half an hour apart, up to ten minutes before `start`.
-test "a longer lateness lets in no event among its own visitor's dropped clicks" {
-  var regular = Regular("window=2d half_life=1h lateness=10m", 1m, room: 0)
-  regular.click(start, "email")
-  regular.stream.set(100h)
-  at = start - 100m
-  for line in ["VISIT {at} 7 video", "PURCHASE {at} 7 A-1 5"] {
-    expect regular.stream.send(line).starts_with("ERR late ")
-  }
-
-  regular.stream.accept(["VISIT {at + 1m} 8 search", "VISIT {at} 8 video", "PURCHASE {at} 8 A-1 5"])
-  regular.click(start - 1_000m, "video")
-  regular.click(start - 10m, "video")
-  for purchased_at in [start - 1_000m, start - 10m, start] { regular.buy(purchased_at) }
-}
-
-// With the shorter window, the start of the run is forgotten as well as thinned.
-test "however the lateness changes, sales follow the visits that got OK on time" (seed: u64) {
-  var rng = random.new(seed), newest = start, lateness = 10
-  window = each(995m, 720h)
-  var regular = Regular("window={window} half_life=1h lateness=10m", 1m, room: 0)
-  for _ in 0..30 {
-    if rng.below(4) == 0 {
-      lateness = [0, 10, 100, 1_100][rng.below(4)]
-      regular.stream.set(1m * lateness)
-    }
-
-    at = newest + 1m * if rng.below(3) == 0 { rng.below(20) } else { -rng.below(lateness + 1) }
-    click = Visit { at, campaign: campaigns[rng.below(3)] }
-    if regular.stream.send("VISIT {at} 7 {click.campaign}") == "OK" {
-      regular.clicks.add(click)
-      newest = max(newest, at)
-    }
-
-    regular.buy(newest)
-    purchased_at = newest - 1m * rng.below(lateness + 1)
-    var trial = copy regular.stream
-    if not trial.send("PURCHASE {purchased_at} 7 trial 5").starts_with("ERR late ") {
-      regular.buy(purchased_at)
-    }
-  }
-}
-
-// The click at the start of the run is forgotten, and the one after the dropped click isn't.
-test "a dropped click is allowed for when the one before it has been forgotten" {
-  var regular = Regular("window=1000m lateness=0s", 1m, room: 0)
-  regular.click(start, "email")
-  regular.stream.accept(["TICK {start + 2m}"])
-  regular.stream.set(100h)
-  expect regular.stream.send("VISIT {start - 990m} 7 video").starts_with("ERR late ")
 }

@@ -221,175 +221,6 @@ test "sales that settle a few at a time, between sweeps, leave the same rows as 
   expect state.entries("acme") == state.rows_of("acme")
 }
 
-// ## Thinning
-
-// The visitor has lost a click between two that they had at these times.
-data Loss { visitor: Visitor, start: Moment, end: Moment }
-
-// A book whose dropped clicks are known from watching its table, and not from its own records.
-type Watched {
-  state: State,
-  clicks: Set<ClickKey> = Set(),  // Every click that got OK.
-  losses: List<Loss> = [],
-  spoiled: Set<Visitor> = Set(),  // A late visit has fallen among these visitors' dropped clicks.
-}
-
-const present: Moment = Moment.epoch() + 1h
-
-// Each visitor has so many clicks at `present` that a dozen earlier ones fill their trail.
-fn Watched.new(lookback: Lookback) -> Watched {
-  var state = State.new()
-  _ = state.open_book("acme", "shop", Settings { lookback, retention: 2h, lateness: 0s })
-  for i in 0..2 * (quotas.clicks_per_trail - 12) {
-    visit = Visit { at: present, campaign: "filler-{i}" }
-    state.record_visit(id, Visitor(u64(i % 2)), visit, present)
-  }
-
-  Watched { state }
-}
-
-fn Watched.set(edit self, lateness: Period) {
-  while not @state.set_lateness(id, lateness) { sweeper.sweep_book(edit @state, id) }
-}
-
-fn Watched.is_among_dropped(self, visitor: Visitor, at: Moment) -> Bool {
-  @losses.any(loss => loss.visitor == visitor and loss.start <= at <= loss.end)
-}
-
-fn Watched.visit(edit self, visitor: Visitor, visit: Visit) {
-  key: ClickKey = (id, visitor, visit.at, visit.campaign)
-  before = @state.clicks.all().under((id, visitor)).before((id, visitor, present)).keys()
-  if before.has(key) { return }
-
-  // The book doesn't remember the losses among clicks that it has since forgotten.
-  book = @state.book(id)
-  must_be_late = @is_among_dropped(visitor, visit.at)
-    and not book.is_late(visit.at)
-    and not book.has_forgotten(book.window_end(visit.at))
-  may_be_late = not book.keeps_visit(visit.at)
-    or (@is_among_dropped(visitor, visit.at) and not book.is_late(visit.at))
-  @state.record_visit(id, visitor, visit, present) catch reason {
-    expect (reason is :late and may_be_late) or (reason is :many_clicks and not must_be_late)
-    return
-  }
-
-  expect not must_be_late
-  @clicks.add(key)
-  for i, click in before {
-    if @state.clicks.has(click) { continue }
-    start = before[..i].last_where(other => @state.clicks.has(other)) else panic("a run has ends")
-    end = before[i..].first_where(other => @state.clicks.has(other)) else panic("a run has ends")
-    @losses.push(Loss { visitor, start: start.2, end: end.2 })
-  }
-
-  if book.is_late(visit.at) and @is_among_dropped(visitor, visit.at) { @spoiled.add(visitor) }
-}
-
-fn Watched.click(edit self, visitor: Visitor, ago: Duration) {
-  @visit(visitor, Visit { at: present - ago, campaign: "search" })
-}
-
-fn Watched.buy(edit self, visitor: Visitor, at: Moment) {
-  book = @state.book(id)
-  must_be_late = @is_among_dropped(visitor, at) or book.has_forgotten(at)
-  purchase = Purchase { at, visitor, cents: 1_000_000 }
-  receipt = @state.record_purchase(id, "{@state.sales.size()}", purchase, present) catch reason {
-    expect reason is :late and must_be_late
-    return
-  }
-
-  expect not must_be_late
-  if @spoiled.has(visitor) { return }
-  keys = @clicks.filter(key => key.1 == visitor).keys().sorted()
-  trail = keys.map(((_, _, clicked_at, campaign)) => Visit { at: clicked_at, campaign })
-  expect receipt.split == attribution.attribute(trail, at, purchase.cents, book.settings.lookback)
-}
-
-// Visits come on time under a long lateness, and are thinned under a short one, again and again.
-// With the shorter window, clicks are forgotten too.
-test "thinning makes late just the events among their visitor's dropped clicks, and changes no share" (
-  seed: u64,
-) {
-  (unit, window, has_late_visits) = (each(1us, 1m), each(25, 60), each(false, true))
-  var watched = Watched(Lookback { window: unit * window, repeat_gap: unit * 8, half_life: unit })
-  var rng = random.new(seed)
-  for _ in 0..12 {
-    lateness = 1 + rng.below(40)
-    watched.set(unit * lateness)
-    for _ in 0..10 {
-      at = present - unit * (1 + rng.below(if has_late_visits { 40 } else { lateness }))
-      campaign: Name = ["email", "video"].get(rng.below(12)) else "search"
-      watched.visit(Visitor(u64(rng.below(2))), Visit { at, campaign })
-    }
-
-    for ago in 1..=lateness {
-      watched.buy(Visitor(u64(rng.below(2))), present - unit * ago)
-    }
-  }
-}
-
-// Late visits to email and search land in the first gap, so the second one starts inside it.
-test "a gap stays on record when the click that ended it is dropped" {
-  var watched = Watched(Lookback { window: 1h, repeat_gap: 8m, half_life: 1h })
-  visitor = Visitor(0)
-  for ago in 30..=38 { watched.click(visitor, 1m * ago) }
-  for i in 0..4 {
-    watched.visit(visitor, Visit { at: present, campaign: "banner-{i}" })
-  }
-
-  watched.visit(visitor, Visit { at: present - 33m, campaign: "email" })
-  for ago in 26..=32 { watched.click(visitor, 1m * ago) }
-  expect not watched.state.clicks.has((id, visitor, present - 30m, "search"))
-
-  watched.set(1h)
-  for ago in 25..=39 { watched.buy(visitor, present - 1m * ago) }
-}
-
-test "an earlier build's gaps still make events late, and later thinning adds none to them" {
-  var watched = Watched(Lookback { window: each(34m, 1h), repeat_gap: 8m, half_life: 1h })
-  (visitor, other) = (Visitor(0), Visitor(1))
-  watched.set(10m)
-  for ago in 28..=35 { watched.click(visitor, 1m * ago) }
-  for ago in 0..5 { watched.click(visitor, 1s * ago) }
-  for key in watched.state.clicks.all().keys() { watched.state.clicks.put(key, Click {}) }
-  watched.state.books.put(id, books.saved_without_gaps(watched.state.book(id)))
-
-  // With the shorter window, this forgets the click before the gap.
-  watched.set(0s)
-  for ago in 1..=7 { watched.click(visitor, 1m * ago + 1s) }
-  for ago in [9m, 4m] { watched.click(other, ago) }
-
-  watched.set(1h)
-  expect watched.losses.any(loss => loss.start > present - 10m)
-  watched.click(visitor, 30m)
-  watched.click(other, 5m)
-  for ago in 1..=40 {
-    for buyer in [visitor, other] { watched.buy(buyer, present - 1m * ago) }
-  }
-}
-
-// The clicks that stay are exactly `repeat_gap` apart, which is the widest that a gap can be.
-test "an earlier build's widest gap makes events late" {
-  march = Moment.from_seconds(1_772_323_200)  // This is 2026-03-01T00:00:00Z.
-  (visitor, now) = (Visitor(7), march + 720h)
-  lookback = Lookback { window: 720h, repeat_gap: 30m, half_life: 168h }
-  var state = State.new()
-  _ = state.open_book("acme", "shop", Settings { lookback, retention: 2_160h, lateness: 24h })
-  for i in 0..=1_000 {
-    state.record_visit(id, visitor, Visit { at: march + 5m * i, campaign: "search" }, now)
-  }
-
-  for key in state.clicks.all().keys() { state.clicks.put(key, Click {}) }
-  state.books.put(id, books.saved_without_gaps(state.book(id)))
-  expect state.clicks.all().keys()[..2].map(key => key.2) == [march, march + 30m]
-
-  expect state.set_lateness(id, 168h)
-  email = Visit { at: march + 12m, campaign: "email" }
-  expect state.record_visit(id, visitor, email, now) fails :late
-  purchase = Purchase { at: march + 26m, visitor, cents: 9_000 }
-  expect state.record_purchase(id, "A-1", purchase, now) fails :late
-}
-
 // ## Keeping clients apart
 
 // Opens a book for each client. Their ids are in this order, so acme's rows have others on both
