@@ -10,7 +10,7 @@ with scenarios
 
 const tokens_setting = "TOKENS=acme:acme-0123456789abcdef,bolt:bolt-0123456789abcdef"
 
-fn with_server(scenario: fn()) {
+pub fn with_server(scenario: fn()) {
   scenarios.run(main, settings: [tokens_setting, "--listen", "127.0.0.1:8090"], scenario)
 }
 
@@ -23,15 +23,15 @@ fn with_quota(max_entries: Int, scenario: fn()) {
 }
 
 // Sends lines on the named connection, which stays open, and returns what comes back.
-fn send(connection: Str, lines: Str) -> Text {
+pub fn send(connection: Str, lines: Str) -> Text {
   write_bytes(connection, "{lines}\n", 10s).bytes().utf8_lossy().trim_end()
 }
 
-fn log_in(connection: Str, client: Str = "acme") {
+pub fn log_in(connection: Str, client: Str = "acme") {
   expect send(connection, "LOGIN {client}-0123456789abcdef") == "OK client {client}"
 }
 
-fn open_shop(connection: Str, client: Str = "acme") {
+pub fn open_shop(connection: Str, client: Str = "acme") {
   log_in(connection, client)
   expect send(connection, "OPEN shop window=30d").starts_with("OK book shop ")
 }
@@ -45,7 +45,7 @@ fn earns(campaign: Str, cents: Int) -> Text {
   "CAMPAIGN {campaign} first={cents} last={cents} equal={cents} recency={cents}"
 }
 
-fn search_earns(cents: Int) -> Text { "{earns("search", cents)}\nUNCLAIMED 0" }
+pub fn search_earns(cents: Int) -> Text { "{earns("search", cents)}\nUNCLAIMED 0" }
 
 test "nothing runs without a valid token, or after a second LOGIN" {
   lines = each(
@@ -504,40 +504,7 @@ test "a client near its quota gets the same replies, whether or not it waits for
 
 // ## At the quotas
 
-const march: Moment = Moment.from_seconds(1_772_323_200)  // This is 2026-03-01T00:00:00Z.
-
-test "a flood of clicks is refused until it's old, and its sales keep the right last visit" {
-  clicks = List.filled_by(1_001, i => "VISIT {march + 1m * i} 7 search").join("\n")
-  refusal = "ERR many_clicks the visitor has too many recent clicks"
-  with_server(() => {
-    open_shop("analyst")
-    answers = send("analyst", clicks)
-    expect answers.lines()[1_000..] == [refusal]
-    expect answers.starts_with("OK\n".repeat(1_000))
-    expect send("analyst", "VISIT 2026-03-01T10:05:00Z 7 email") == refusal
-    expect send("analyst", "PURCHASE 2026-03-01T10:10:00Z 7 A-1 10000")
-      == "{search_earns(10_000)}\nOK sale A-1 10000"
-    expect send("analyst", "FLUSH") == "{search_earns(10_000)}\nOK sold=10000 refunded=0 net=10000"
-
-    expect send("analyst", "VISIT 2026-03-03T00:00:00Z 7 email") == "OK"
-    expect send("analyst", "PURCHASE 2026-03-03T00:01:00Z 7 A-2 10000") == """
-      CAMPAIGN search first=10000 last=0 equal=5000 recency=4677
-      CAMPAIGN email first=0 last=10000 equal=5000 recency=5323
-      UNCLAIMED 0
-      OK sale A-2 10000
-      """
-  })
-}
-
-test "clicks that are more than half of repeat_gap apart are never spare" {
-  (pace, reply) = each((15m, "OK"), (16m, "ERR many_clicks the visitor has too many recent clicks"))
-  clicks = List.filled_by(1_000, i => "VISIT {march + pace * i} 7 search").join("\n")
-  with_server(() => {
-    open_shop("analyst")
-    expect send("analyst", clicks).count("OK") == 1_000
-    expect send("analyst", "VISIT 2026-03-20T00:00:00Z 7 email") == reply
-  })
-}
+pub const march: Moment = Moment.from_seconds(1_772_323_200)  // This is 2026-03-01T00:00:00Z.
 
 test "junk campaigns make way for a new one once their clicks are old" {
   junk = List.filled_by(10_000, i => "VISIT {march} {i + 1} j{i + 1}").join("\n")
@@ -713,7 +680,7 @@ test "a held sale uses the entries that its shares will, and settles when its cl
 
 // ## Changing the lateness
 
-fn shop_line(lateness: Str) -> Text {
+pub fn shop_line(lateness: Str) -> Text {
   "OK book shop window=30d repeat_gap=30m half_life=7d retention=90d lateness={lateness}"
 }
 
@@ -824,87 +791,6 @@ test "a full client can shorten a lateness, and use the room at once" {
     log_in("after")
     expect send("after", "OPEN past\nSET lateness=1d\nVISIT {march} 3 search")
       .ends_with(" lateness=1d\nOK")
-  })
-}
-
-// The visitor clicks on search every five minutes, and the last click thins their trail.
-fn overfill_trail(connection: Str, visitor: Int, first: Moment) {
-  clicks = List.filled_by(1_001, i => "VISIT {first + 5m * i} {visitor} search").join("\n")
-  expect send(connection, clicks).count("OK") == 1_001
-}
-
-test "a purchase among dropped clicks is late, though a late visit has landed there" {
-  among_dropped = "PURCHASE {march + 26m} 7 A-1 9000"
-  with_server(() => {
-    open_shop("before")
-    overfill_trail("before", 7, march)
-    expect send("before", "VISIT {march + 2m} 7 email\nSET lateness=7d") == "OK\n{shop_line("7d")}"
-    expect send("before", among_dropped).starts_with("ERR late ")
-
-    power_loss()
-    start([])
-    log_in("after")
-    expect send("after", "OPEN shop") == shop_line("7d")
-    expect send("after", among_dropped).starts_with("ERR late ")
-    expect send("after", "PURCHASE 2026-03-04T12:00:00Z 7 A-2 9000") == """
-      CAMPAIGN search first=9000 last=9000 equal=6000 recency=6361
-      CAMPAIGN email first=0 last=0 equal=3000 recency=2639
-      UNCLAIMED 0
-      OK sale A-2 9000
-      """
-    expect send("after", "FLUSH").ends_with("\nOK sold=9000 refunded=0 net=9000")
-  })
-}
-
-test "an event among dropped clicks is late, though late visits have landed on both sides of it" {
-  with_server(() => {
-    open_shop("analyst")
-    overfill_trail("analyst", 7, march)
-    expect send("analyst", "VISIT {march + 2m} 7 email\nVISIT {march + 27m} 7 social") == "OK\nOK"
-    expect send("analyst", "SET lateness=7d") == shop_line("7d")
-    for line in ["VISIT {march + 12m} 7 video", "PURCHASE {march + 26m} 7 A-1 9000"] {
-      expect send("analyst", line).starts_with("ERR late ")
-    }
-
-    totals = send("analyst", "FLUSH")
-    expect not totals.contains("video") and totals.ends_with("\nOK sold=0 refunded=0 net=0")
-  })
-}
-
-test "a gap is forgotten with the click that ends it, and a visit there earns nothing" {
-  with_server(() => {
-    log_in("analyst")
-    expect send("analyst", "OPEN faded window=4d").starts_with("OK ")
-    overfill_trail("analyst", 7, march)
-    expect send("analyst", "TICK 2026-03-06T00:45:00Z\nSET lateness=30d").ends_with(" lateness=30d")
-    expect send("analyst", "VISIT {march + 12m} 7 email") == "OK"
-    for line in ["VISIT {march + 42m} 7 video", "PURCHASE 2026-03-05T00:30:00Z 7 A-1 900"] {
-      expect send("analyst", line).starts_with("ERR late ")
-    }
-
-    expect send("analyst", "PURCHASE 2026-03-05T00:30:01Z 7 A-1 900")
-      == "{search_earns(900)}\nOK sale A-1 900"
-  })
-}
-
-test "thinning one visitor's trail doesn't make another's events late" {
-  march_7 = march + 24h * 6
-  with_server(() => {
-    open_shop("analyst")
-    for at in [march_7 + 9h, march_7 + 9h + 20m] {
-      expect send("analyst", "VISIT {at} 7 search") == "OK"
-    }
-
-    overfill_trail("analyst", 5, march_7)
-    expect send("analyst", "SET lateness=7d") == shop_line("7d")
-    expect send("analyst", "VISIT 2026-03-07T09:10:00Z 7 email") == "OK"
-    expect send("analyst", "PURCHASE 2026-03-07T09:20:00Z 7 A-1 9000") == """
-      CAMPAIGN search first=9000 last=9000 equal=6000 recency=6000
-      CAMPAIGN email first=0 last=0 equal=3000 recency=3000
-      UNCLAIMED 0
-      OK sale A-1 9000
-      """
-    expect send("analyst", "PURCHASE 2026-03-07T00:26:00Z 5 A-2 9000").starts_with("ERR late ")
   })
 }
 

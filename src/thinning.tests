@@ -1,5 +1,7 @@
 // Thinning is checked against a record of every click, whether or not the book kept it.
 import random
+import server/scenarios
+import ./main { log_in, march, open_shop, search_earns, send, shop_line, with_server }
 import ./replies
 import ./stream { Stream, now }
 
@@ -339,7 +341,6 @@ test "an earlier build's gaps still make events late, and later thinning adds no
 
 // The clicks that stay are exactly `repeat_gap` apart, which is the widest that a gap can be.
 test "an earlier build's widest gap makes events late" {
-  march = Moment.from_seconds(1_772_323_200)  // This is 2026-03-01T00:00:00Z.
   var stream = Stream("window=30d")
   stream.clock = march + 720h
   for i in 0..=1_000 { stream.accept(["VISIT {march + 5m * i} 7 search"]) }
@@ -350,4 +351,124 @@ test "an earlier build's widest gap makes events late" {
   for line in ["VISIT {march + 12m} 7 email", "PURCHASE {march + 26m} 7 A-1 9000"] {
     expect stream.send(line).starts_with("ERR late ")
   }
+}
+
+// ## Through the server
+
+test "a flood of clicks is refused until it's old, and its sales keep the right last visit"
+    with scenarios {
+  clicks = List.filled_by(1_001, i => "VISIT {march + 1m * i} 7 search").join("\n")
+  refusal = "ERR many_clicks the visitor has too many recent clicks"
+  with_server(() => {
+    open_shop("analyst")
+    answers = send("analyst", clicks)
+    expect answers.lines()[1_000..] == [refusal]
+    expect answers.starts_with("OK\n".repeat(1_000))
+    expect send("analyst", "VISIT 2026-03-01T10:05:00Z 7 email") == refusal
+    expect send("analyst", "PURCHASE 2026-03-01T10:10:00Z 7 A-1 10000")
+      == "{search_earns(10_000)}\nOK sale A-1 10000"
+    expect send("analyst", "FLUSH") == "{search_earns(10_000)}\nOK sold=10000 refunded=0 net=10000"
+
+    expect send("analyst", "VISIT 2026-03-03T00:00:00Z 7 email") == "OK"
+    expect send("analyst", "PURCHASE 2026-03-03T00:01:00Z 7 A-2 10000") == """
+      CAMPAIGN search first=10000 last=0 equal=5000 recency=4677
+      CAMPAIGN email first=0 last=10000 equal=5000 recency=5323
+      UNCLAIMED 0
+      OK sale A-2 10000
+      """
+  })
+}
+
+test "clicks that are more than half of repeat_gap apart are never spare" with scenarios {
+  (pace, reply) = each((15m, "OK"), (16m, "ERR many_clicks the visitor has too many recent clicks"))
+  clicks = List.filled_by(1_000, i => "VISIT {march + pace * i} 7 search").join("\n")
+  with_server(() => {
+    open_shop("analyst")
+    expect send("analyst", clicks).count("OK") == 1_000
+    expect send("analyst", "VISIT 2026-03-20T00:00:00Z 7 email") == reply
+  })
+}
+
+// The visitor clicks on search every five minutes, and the last click thins their trail.
+fn overfill_trail(connection: Str, visitor: Int, first: Moment) {
+  clicks = List.filled_by(1_001, i => "VISIT {first + 5m * i} {visitor} search").join("\n")
+  expect send(connection, clicks).count("OK") == 1_001
+}
+
+test "a purchase among dropped clicks is late, though a late visit has landed there"
+    with scenarios {
+  among_dropped = "PURCHASE {march + 26m} 7 A-1 9000"
+  with_server(() => {
+    open_shop("before")
+    overfill_trail("before", 7, march)
+    expect send("before", "VISIT {march + 2m} 7 email\nSET lateness=7d") == "OK\n{shop_line("7d")}"
+    expect send("before", among_dropped).starts_with("ERR late ")
+
+    scenarios.power_loss()
+    scenarios.start([])
+    log_in("after")
+    expect send("after", "OPEN shop") == shop_line("7d")
+    expect send("after", among_dropped).starts_with("ERR late ")
+    expect send("after", "PURCHASE 2026-03-04T12:00:00Z 7 A-2 9000") == """
+      CAMPAIGN search first=9000 last=9000 equal=6000 recency=6361
+      CAMPAIGN email first=0 last=0 equal=3000 recency=2639
+      UNCLAIMED 0
+      OK sale A-2 9000
+      """
+    expect send("after", "FLUSH").ends_with("\nOK sold=9000 refunded=0 net=9000")
+  })
+}
+
+test "an event among dropped clicks is late, though late visits have landed on both sides of it"
+    with scenarios {
+  with_server(() => {
+    open_shop("analyst")
+    overfill_trail("analyst", 7, march)
+    expect send("analyst", "VISIT {march + 2m} 7 email\nVISIT {march + 27m} 7 social") == "OK\nOK"
+    expect send("analyst", "SET lateness=7d") == shop_line("7d")
+    for line in ["VISIT {march + 12m} 7 video", "PURCHASE {march + 26m} 7 A-1 9000"] {
+      expect send("analyst", line).starts_with("ERR late ")
+    }
+
+    totals = send("analyst", "FLUSH")
+    expect not totals.contains("video") and totals.ends_with("\nOK sold=0 refunded=0 net=0")
+  })
+}
+
+test "a gap is forgotten with the click that ends it, and a visit there earns nothing"
+    with scenarios {
+  with_server(() => {
+    log_in("analyst")
+    expect send("analyst", "OPEN faded window=4d").starts_with("OK ")
+    overfill_trail("analyst", 7, march)
+    expect send("analyst", "TICK 2026-03-06T00:45:00Z\nSET lateness=30d").ends_with(" lateness=30d")
+    expect send("analyst", "VISIT {march + 12m} 7 email") == "OK"
+    for line in ["VISIT {march + 42m} 7 video", "PURCHASE 2026-03-05T00:30:00Z 7 A-1 900"] {
+      expect send("analyst", line).starts_with("ERR late ")
+    }
+
+    expect send("analyst", "PURCHASE 2026-03-05T00:30:01Z 7 A-1 900")
+      == "{search_earns(900)}\nOK sale A-1 900"
+  })
+}
+
+test "thinning one visitor's trail doesn't make another's events late" with scenarios {
+  march_7 = march + 24h * 6
+  with_server(() => {
+    open_shop("analyst")
+    for at in [march_7 + 9h, march_7 + 9h + 20m] {
+      expect send("analyst", "VISIT {at} 7 search") == "OK"
+    }
+
+    overfill_trail("analyst", 5, march_7)
+    expect send("analyst", "SET lateness=7d") == shop_line("7d")
+    expect send("analyst", "VISIT 2026-03-07T09:10:00Z 7 email") == "OK"
+    expect send("analyst", "PURCHASE 2026-03-07T09:20:00Z 7 A-1 9000") == """
+      CAMPAIGN search first=9000 last=9000 equal=6000 recency=6000
+      CAMPAIGN email first=0 last=0 equal=3000 recency=3000
+      UNCLAIMED 0
+      OK sale A-1 9000
+      """
+    expect send("analyst", "PURCHASE 2026-03-07T00:26:00Z 5 A-2 9000").starts_with("ERR late ")
+  })
 }
