@@ -577,8 +577,8 @@ fn march_8(hour_and_minute: Str) -> Text { "2026-03-08T{hour_and_minute}:00Z" }
 
 const early_visit = "VISIT 2026-03-01T09:55:00Z 7 search"
 const lagging_visit = "VISIT 2026-03-08T09:55:00Z 7 email"
-const held_purchase = "PURCHASE 2026-03-08T10:00:00Z 7 A-1 10000"
-const held_refund = "REFUND 2026-03-08T10:30:00Z A-1 R-1 2500"
+const march_purchase = "PURCHASE 2026-03-08T10:00:00Z 7 A-1 10000"
+const march_refund = "REFUND 2026-03-08T10:30:00Z A-1 R-1 2500"
 
 const original_shares = """
   CAMPAIGN search first=10000 last=0 equal=5000 recency=3333
@@ -601,10 +601,10 @@ test "a sale and its refund are held across a restart, and settle with the click
     """
   with_server(() => {
     open_waiting("before")
-    expect send("before", "{early_visit}\n{held_purchase}") == "OK\nOK sale A-1 10000 held"
-    expect send("before", held_purchase) == "OK sale A-1 10000 held repeat"
-    expect send("before", held_refund) == "OK refund A-1 R-1 2500 held"
-    expect send("before", held_refund) == "OK refund A-1 R-1 2500 held repeat"
+    expect send("before", "{early_visit}\n{march_purchase}") == "OK\nOK sale A-1 10000 held"
+    expect send("before", march_purchase) == "OK sale A-1 10000 held repeat"
+    expect send("before", march_refund) == "OK refund A-1 R-1 2500 held"
+    expect send("before", march_refund) == "OK refund A-1 R-1 2500 held repeat"
     expect send("before", "REFUND {march_8("12:00")} A-1 R-2 8000").starts_with("ERR over ")
     expect send("before", "VISIT 2026-03-08T10:59:59Z 7 social\n{lagging_visit}") == "OK\nOK"
     expect send("before", "ORDER A-1\nFLUSH") == while_held
@@ -616,8 +616,8 @@ test "a sale and its refund are held across a restart, and settle with the click
 
     expect send("after", "TICK {march_8("11:00")}\nVISIT {march_8("09:59")} 7 social") == "OK\nOK"
     expect send("after", "ORDER A-1") == "{search_left}\n{email_left}\nUNCLAIMED 0\n{order_line}"
-    expect send("after", held_purchase) == "{original_shares}\nOK sale A-1 10000 repeat"
-    expect send("after", held_refund) == """
+    expect send("after", march_purchase) == "{original_shares}\nOK sale A-1 10000 repeat"
+    expect send("after", march_refund) == """
       CAMPAIGN search first=2500 last=0 equal=1250 recency=833
       CAMPAIGN email first=0 last=2500 equal=1250 recency=1667
       UNCLAIMED 0
@@ -667,7 +667,7 @@ test "a leap in time settles a sale before its campaign can be judged idle" {
 test "a held sale uses the entries that its shares will, and settles when its client is full" {
   with_quota(5, () => {
     open_waiting("before")
-    expect send("before", "{early_visit}\n{held_purchase}\n{lagging_visit}")
+    expect send("before", "{early_visit}\n{march_purchase}\n{lagging_visit}")
       == "OK\nOK sale A-1 10000 held\nOK"
     expect send("before", "VISIT {march_8("10:00")} 8 search").starts_with("ERR full ")
 
@@ -697,9 +697,9 @@ test "a book goes by the lateness that was last set, on every connection and aft
     expect send("before", "OPEN shop window=30d") == shop_line("1d")
     expect send("before", "{early_visit}\n{lagging_visit}\nTICK 2026-03-11T10:00:00Z")
       == "OK\nOK\nOK"
-    expect send("before", held_purchase).starts_with("ERR late ")
+    expect send("before", march_purchase).starts_with("ERR late ")
     expect send("before", "SET lateness=7d") == shop_line("7d")
-    expect send("before", held_purchase) == "{original_shares}\nOK sale A-1 10000"
+    expect send("before", march_purchase) == "{original_shares}\nOK sale A-1 10000"
 
     power_loss()
     start([])

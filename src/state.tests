@@ -167,15 +167,6 @@ test "a book records a removed sale's retention period, whether the sale is swep
   expect state.book(id).forgotten_through == Moment.epoch() + 2h
 }
 
-test "each client has its own quota of books" {
-  var state = state_with_sale()
-  settings = state.book(id).settings
-  for i in 1..100 { _ = state.open_book("acme", "book-{i}", settings) }
-  expect state.open_book("acme", "more", settings) fails :many_books
-  expect state.open_book("acme", "shop", settings) == id
-  expect state.open_book("acm", "more", settings) == BookId(101)
-}
-
 // The last visit needs room in both its trail and its book, and makes every sale due.
 test "sales that settle a few at a time, between sweeps, leave the same rows as all at once" {
   lookback = Lookback { window: 30h, repeat_gap: 30m, half_life: 1h }
@@ -239,12 +230,16 @@ fn click(edit state: State, book: BookId, visitor: Int, campaign: Name) {
 }
 
 test "each client has its whole quota of books, and no more" {
-  var (state, _) = state_with_neighbors()
+  var (state, ids) = state_with_neighbors()
   settings = state.book(id).settings
   for client in ["acm", "acme-2", "acme"] {
     for i in 1..100 { _ = state.open_book(client, "book-{i}", settings) }
     expect state.open_book(client, "more", settings) fails :many_books
   }
+
+  // A book that's there can still be opened, and a refusal uses up no id.
+  expect state.open_book("acme", "shop", settings) == ids[1]
+  expect state.open_book("ac", "more", settings) == BookId(301)
 }
 
 test "each book has its whole quota of campaigns, and no more" {
