@@ -1,7 +1,7 @@
 #!/usr/bin/env python3
 """Names a new campaign in a full book, in a visit that makes very many sales due.
 
-PROGRAM and PORT are as in load.py. DUE is the number of sales, and PATIENCE is the most seconds
+PROGRAM and PORT are as in client.py. DUE is the number of sales, and PATIENCE is the most seconds
 that the visit, or another client, may wait.
 """
 import os
@@ -10,7 +10,7 @@ import time
 from collections import Counter
 from concurrent.futures import ThreadPoolExecutor
 
-from load import MARCH, MODELS, OTHER_TOKEN, PORT, at, start_server, stream, timed
+from client import MARCH, MODELS, OTHER_TOKEN, PORT, Book, at, start_server
 
 DUE = int(os.environ.get("DUE", 20_000))
 PATIENCE = float(os.environ.get("PATIENCE", 1))
@@ -50,37 +50,40 @@ def crowd(junk_at=MARCH, click_at=MARCH):
     return lines + [f"PURCHASE {at(BOUGHT)} 0 o{i} 100" for i in range(DUE)]
 
 
-def check_visit(book, settings, lines, visit):
+def check_visit(book, lines, visit):
     """Returns the book's totals after the visit."""
-    timed(book, lines, settings)
-    seconds = beside_other_client(lambda: timed(book, [visit], settings))
+    book.send(lines)
+    seconds = beside_other_client(lambda: book.seconds_to_send([visit]))
     assert seconds < PATIENCE, (book, seconds)
 
-    [(words, totals)] = beside_other_client(lambda: list(stream(book, ["FLUSH"], settings)))
+    [(words, totals)] = beside_other_client(lambda: list(book.stream(["FLUSH"])))
     assert words == [f"sold={DUE * 100}", "refunded=0", f"net={DUE * 100}"]
     assert totals.pop("HELD") == 0
     assert +Counter(totals) == {
         **{("email", model): DUE * cents for model, cents in zip(MODELS, [100, 100, 50, 50])},
         **{("search", model): DUE * 50 for model in ["equal", "recency"]},
     }
-    timed(book, [f"DROP {book}"], settings)
+    book.send([f"DROP {book.name}"])
     return {campaign for campaign, _ in totals if campaign}
 
 
 def check_early_click():
-    listed = check_visit("crowd", "window=1d wait=1h", crowd(), SPRING)
+    book = Book("crowd", "window=1d wait=1h")
+    listed = check_visit(book, crowd(), SPRING)
     assert listed == {"email", "search", "spring"}
 
 
 def check_only_idle_campaign():
-    listed = check_visit("only", "window=1d wait=1h", crowd(junk_at=MARCH + DAY), SPRING)
+    book = Book("only", "window=1d wait=1h")
+    listed = check_visit(book, crowd(junk_at=MARCH + DAY), SPRING)
     assert len(listed) == 10_000 and "junk-0" not in listed
 
 
 def check_click_that_earns_no_cent():
     """The click is in every sale's window, and the visit makes the book forget those sales."""
     visit = f"VISIT {at(BOUGHT + 2 * DAY)} 9 spring"
-    listed = check_visit("tiny", "window=1d wait=1h retention=0s", crowd(click_at=MIDWAY), visit)
+    book = Book("tiny", "window=1d wait=1h retention=0s")
+    listed = check_visit(book, crowd(click_at=MIDWAY), visit)
     assert listed == {"email", "search", "spring"}
 
 
@@ -88,16 +91,17 @@ def check_only_idle_campaign_that_earns_no_cent():
     """Nothing but dividing a sale shows that junk-0 is idle."""
     lines = crowd(junk_at=BOUGHT, click_at=MIDWAY)
     visit = f"VISIT {at(BOUGHT + 2 * DAY)} 9 spring"
-    listed = check_visit("close", "window=1d wait=1h retention=0s", lines, visit)
+    book = Book("close", "window=1d wait=1h retention=0s")
+    listed = check_visit(book, lines, visit)
     assert len(listed) == 10_000 and "junk-0" not in listed
 
 
 def check_refused_visits():
     """Each of these would have room for its campaign, and has none in its trail."""
-    settings = "window=1d wait=1h"
-    timed("refused", crowd(click_at=MIDWAY), settings)
+    book = Book("refused", "window=1d wait=1h")
+    book.send(crowd(click_at=MIDWAY))
     visits = [f"VISIT {at(BOUGHT + DAY)} 0 spring"] * 200
-    replies = beside_other_client(lambda: list(stream("refused", visits, settings, "ERR")))
+    replies = beside_other_client(lambda: list(book.stream(visits, "ERR")))
     assert [words[0] for words, _ in replies] == ["many_clicks"] * len(visits)
 
 
