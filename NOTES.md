@@ -19,7 +19,7 @@ None.
 
 **Dividing a sale**
 - A visit that arrives after a sale has settled changes no share. So in a book with no `wait`, send a purchase after the visits that led to it.
-- The window and the retention period include both of their ends.
+- A book has one currency. The window and the retention period include both of their ends.
 - A click repeats only the visitor's previous one, so search, email, search is three visits. Clicks are collapsed after the window is applied, and a run of them is dated by its last click.
 - Anything finer than a microsecond is dropped from a time, so a visit in the purchase's own microsecond earns. Visits at the same microsecond are in order of their campaigns' names, whichever arrived first.
 - Equal shares are for each visit, so a campaign with two visits gets two.
@@ -32,11 +32,9 @@ None.
 - Once a sale is forgotten, it stays in the totals, and its order's name can be used for a new one that's dated after its retention period.
 - "Among dropped clicks" runs from the click that stayed before them to the one that stayed after them, including both, whatever visits have landed there. Once the later one is forgotten, a visit there is accepted again, and can earn nothing.
 - A book's time may be up to five minutes ahead of the server's clock. So after a SET to less than that, a purchase that's dated now may be late until the clock catches up.
-- One event can move a book's time far ahead, up to the present. So in a replay of old logs, a misdated line expires the trails and the sales, and makes the lines after it late, and the book has to be dropped and replayed. A `lateness` as long as the log prevents that.
 
 **Room**
-- A client may have 100 books. A sale may have 100 partial refunds, and then one of all that's left. A book has one currency, and an amount is from 1 to 1,000,000,000,000 cents. A setting is at most ten years.
-- A client's books may keep 5,000,000 clicks, sales, shares and refunds between them (`--max-entries`). The room that a TICK, a SET or a DROP makes can be used at once.
+- The room that a TICK, a SET or a DROP makes can be used at once.
 - Only a visit that's accepted makes a book forget campaigns. It forgets all of its idle ones, judged with that visit's own time counted. A flush doesn't list a forgotten campaign, and a later visit can bring its name back as new.
 - A full trail drops only clicks in the middle of runs, and goes by the book's time with the new visit counted.
 - A held sale uses as many entries as it would if it settled now, so settling needs no room. A lagging visit is accepted if its client has any room, even if the shares that it adds go past the quota.
