@@ -351,6 +351,9 @@ test "an earlier build's widest gap makes events late" {
   for line in ["VISIT {march + 12m} 7 email", "PURCHASE {march + 26m} 7 A-1 9000"] {
     expect stream.send(line).starts_with("ERR late ")
   }
+
+  // The gap includes the click that starts it.
+  expect stream.send("VISIT {march} 7 email").starts_with("ERR late ")
 }
 
 // ## Through the server
