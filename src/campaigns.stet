@@ -252,6 +252,7 @@ fn State.left_idle(
         == (campaigns.has(campaign) and @none_keeps(id, book, sales[..done], campaign))
     }
 
+    // The skips are safe, since `idle` only gets smaller.
     invariant @covers_clicks_on(id, idle, times)
     invariant every other: Name {
       if @held.row((id, other)) is some(alike) and divided.has(alike) {

@@ -73,9 +73,6 @@ pub fn visit_is_private(
   prove one.clicks.row((id, visitor, visit.at, visit.campaign))
     == other.clicks.row((id, visitor, visit.at, visit.campaign))
   prove one.totals.row((id, visit.campaign)) == other.totals.row((id, visit.campaign))
-  prove every campaign: Name {
-    campaign == visit.campaign or one.totals.row((id, campaign)) == other.totals.row((id, campaign))
-  }
 
   first == second
 }

@@ -115,11 +115,7 @@ pub fn Sale.reversed_by(self, index: Size) -> Split {
   claim if index == 0 and result.cents == @purchase.cents { result == @original }
 
   var left = copy @original
-  for done, earlier in @refunds[..index] {
-    invariant if done == 0 { left == @original }
-
-    _ = left.take_back(earlier.cents)
-  }
+  for earlier in @refunds[..index] { _ = left.take_back(earlier.cents) }
 
   left.take_back(@refunds[index].cents)
 }
