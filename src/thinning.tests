@@ -29,26 +29,26 @@ type Watched {
 fn steady_trail(settings: Str, pace: Duration, room: Int) -> Watched {
   var watched = Watched { stream: Stream(settings) }
   for i in reverse 0..quotas.clicks_per_trail - room {
-    watched.fill(present - pace * i, "search", regular)
+    at = present - pace * i
+    expect watched.stream.send("VISIT {at} 7 search") == "OK"
+    watched.clicks.add((watched.stream.id, regular, at, "search"))
   }
 
   watched
 }
 
-// Both visitors have so many clicks at `present` that a dozen earlier ones fill their trails.
+// Both visitors have so many clicks at `present` that a dozen earlier ones fill their trails. Those
+// aren't on the record, so purchases have to be earlier too.
 fn padded_trails(lookback: Str) -> Watched {
-  var watched = Watched { stream: Stream("{lookback} retention=2h lateness=0s") }
+  var stream = Stream("{lookback} retention=2h lateness=0s")
   for visitor in [regular, stranger] {
-    for i in 0..quotas.clicks_per_trail - 12 { watched.fill(present, "filler-{i}", visitor) }
+    for i in 0..quotas.clicks_per_trail - 12 {
+      visit = Visit { at: present, campaign: "filler-{i}" }
+      stream.state.record_visit(stream.id, visitor, visit, now)
+    }
   }
 
-  watched
-}
-
-// Adds a click without watching for losses, so the trail has to have room.
-fn Watched.fill(edit self, at: Moment, campaign: Name, visitor: Visitor) {
-  expect @stream.send("VISIT {at} {u64(visitor)} {campaign}") == "OK"
-  @clicks.add((@stream.id, visitor, at, campaign))
+  Watched { stream }
 }
 
 fn Watched.has(self, click: ClickKey) -> Bool { @stream.state.clicks.has(click) }
@@ -61,9 +61,10 @@ fn Watched.is_among_dropped(self, visitor: Visitor, at: Moment) -> Bool {
 // clicks.
 fn Watched.try_click(edit self, at: Moment, campaign: Name, visitor: Visitor = regular) -> Text {
   key: ClickKey = (@stream.id, visitor, at, campaign)
-  before = @stream.state.clicks.all().under((@stream.id, visitor)).keys()
   is_new = not @has(key)
   book = @stream.book()
+  trail = @stream.state.clicks.all().under((@stream.id, visitor))
+  before = trail.before((@stream.id, visitor, max(at, book.newest else at))).keys()
   is_in_gap = is_new and @is_among_dropped(visitor, at) and not book.is_late(at)
 
   // The book doesn't remember the losses among clicks that it has since forgotten.
